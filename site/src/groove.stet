@@ -1,0 +1,61 @@
+// What a person makes: a carpet for each drummer, the doorknobs along it, and the wires between
+// the lanes.
+
+pub const lane_count = 5
+pub const steps_per_bar = 16
+pub const max_pile = 8
+pub const max_gap = 20
+pub const max_wire_amount = 9
+pub const max_wires = 8
+
+pub table Drum | label: Str {
+  kick         | "Kick"
+  snare        | "Snare"
+  hat          | "Hat"
+  tom          | "Tom"
+  bell         | "Bell"
+}
+
+pub type Step = Int where 0 <= it < steps_per_bar
+
+// The thickness of the carpet, which is the charge that a drummer gathers by crossing it.
+pub type Pile = Int where 0 <= it <= max_pile
+
+// The distance to a doorknob, which is the charge that a spark to it costs.
+pub type Gap = Int where 1 <= it <= max_gap
+
+pub data Tile { pile: Pile = 0, gap: Gap? = none }
+
+pub type Effect = charges | drains
+pub type WireAmount = Int where 1 <= it <= max_wire_amount
+
+// Each spark in the lane `from` charges or drains the lane `to`.
+pub data Wire { from: Drum, to: Drum, effect: Effect, amount: WireAmount } where from != to
+
+pub data Groove {
+  lanes: [[Tile; steps_per_bar]; lane_count] = [[Tile {}; steps_per_bar]; lane_count],
+  wires: List<Wire> = [],
+} where wires.size <= max_wires
+
+pub fn Groove.tile(self, drum: Drum, step: Step) -> Tile { @lanes[Int(drum)][step] }
+
+pub fn Groove.set_pile(edit self, drum: Drum, step: Step, pile: Pile) {
+  @lanes[Int(drum)][step].pile = pile
+}
+
+// A gap of none takes the doorknob away.
+pub fn Groove.set_gap(edit self, drum: Drum, step: Step, gap: Gap?) {
+  @lanes[Int(drum)][step].gap = gap
+}
+
+// Lays out a whole lane from a digit for each step's pile, and a (step, gap) for each doorknob.
+pub fn Groove.lay(edit self, drum: Drum, piles: Str, knobs: [(Step, Gap)]) {
+  require piles.size == steps_per_bar
+
+  for step in 0..steps_per_bar {
+    pile = piles[step].to_digit(10) else panic("a pile has to be a digit")
+    @lanes[Int(drum)][step] = Tile { pile }
+  }
+
+  for (step, gap) in knobs { @set_gap(drum, step, gap) }
+}
