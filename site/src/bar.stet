@@ -1,0 +1,76 @@
+// Plays a groove for one bar.
+import ./charge { Account, Charges, shuffle }
+import ./groove { Drum, Groove, Step, steps_per_bar }
+
+// What every drummer holds after this step.
+fn after_step(groove: Groove, step: Step, charges: Charges) -> Charges {
+  claim every drum: Drum {
+    result[Int(drum)] == shuffle(groove, step, charges, drum).stored
+  }
+
+  var after = charges
+  for drum in Drum.all {
+    after[Int(drum)] = shuffle(groove, step, charges, drum).stored
+  }
+
+  after
+}
+
+// What every drummer holds after the first `count` steps of a bar.
+spec fn after_steps(groove: Groove, start: Charges, count: Int) -> Charges {
+  if count <= 0 or count > steps_per_bar { return start }
+  after_step(groove, count - 1, after_steps(groove, start, count - 1))
+}
+
+// What every drummer carries into the next bar.
+pub fn leftovers(groove: Groove, start: Charges) -> Charges {
+  claim result == after_steps(groove, start, steps_per_bar)
+
+  var charges = start
+  for step in 0..steps_per_bar {
+    invariant charges == after_steps(groove, start, step)
+
+    charges = after_step(groove, step, charges)
+  }
+
+  charges
+}
+
+// One drummer's bar, with an account for each step and one for all of them together.
+pub type Walk { pub readonly steps: List<Account>, pub readonly total: Account }
+  claim @steps.size == steps_per_bar
+  claim @total.carried_in == @steps[0].carried_in
+  claim every step in 1..steps_per_bar { @steps[step].carried_in == @steps[step - 1].stored }
+  claim @total.stored == @steps[steps_per_bar - 1].stored
+  claim @total.sparked == @steps.sum(account => account.sparked)
+
+pub fn walk(groove: Groove, start: Charges, drum: Drum) -> Walk {
+  claim every step in 0..steps_per_bar {
+    result.steps[step] == shuffle(groove, step, after_steps(groove, start, step), drum)
+  }
+
+  claim result.total.carried_in == start[Int(drum)]
+  claim result.total.stored == leftovers(groove, start)[Int(drum)]
+
+  var charges = start, steps = List<Account>(), total = Account(start[Int(drum)])
+  for step in 0..steps_per_bar {
+    invariant charges == after_steps(groove, start, step) and total.stored == charges[Int(drum)]
+
+    account = shuffle(groove, step, charges, drum)
+    total = total.followed_by(account)
+    steps.push(account)
+    charges = after_step(groove, step, charges)
+  }
+
+  Walk { steps, total }
+}
+
+// The steps on which the drummer sparks.
+pub fn Walk.hits(self) -> List<Int> {
+  var hits = List<Int>()
+  for step, account in @steps {
+    if account.sparked > 0 { hits.push(step) }
+  }
+
+  hits
+}

@@ -1,0 +1,28 @@
+import ./charge { no_charges }
+import ./groove { Wire }
+
+test "the remainder is carried into the next bar, and moves its hits" {
+  var groove = Groove {}
+  groove.lay(:tom, "1111111111111111", [(3, 6), (7, 6), (11, 6), (15, 6)])
+
+  expect walk(groove, no_charges, :tom).hits() == [7, 11]
+  carried = leftovers(groove, no_charges)
+  expect carried == [0, 0, 0, 4, 0]
+  expect walk(groove, carried, :tom).hits() == [3, 7, 15]
+}
+
+test "a bar's account adds up its steps" {
+  var groove = Groove {
+    wires: [
+      Wire { from: :kick, to: :hat, effect: :charges, amount: 3 },
+      Wire { from: :bell, to: :hat, effect: :drains, amount: 5 },
+    ],
+  }
+
+  groove.lay(:kick, "1000000010000000", [(0, 1), (8, 1)])
+  groove.lay(:bell, "0000000000001000", [(12, 1)])
+  groove.lay(:hat, "0440000000000071", [(4, 7)])
+
+  expect walk(groove, [0, 0, 2, 0, 0], :hat).total
+    is Account { carried_in: 2, gathered: 16, wired_in: 6, sparked: 7, drained: 5, stored: 12 }
+}
