@@ -1,0 +1,89 @@
+// Songs to start from.
+import ./groove { Groove, Wire }
+import ./song { Song }
+
+pub table Preset | label: Str      | blurb: Str {
+  sock_hop       | "Sock hop"      | "A swung backbeat with a wandering bell"
+  shag_disco     | "Shag disco"    | "Four on the floor, in deep pile"
+  slow_storm     | "Slow storm"    | "Long swells that break on the toms"
+  crossed_wires  | "Crossed wires" | "Two lanes with no carpet at all"
+}
+
+pub fn Preset.song(self) -> Song {
+  match self {
+    :sock_hop => Song { groove: sock_hop(), tempo: 100, swing: 16 }
+    :shag_disco => Song { groove: shag_disco(), tempo: 120, swing: 0 }
+    :slow_storm => Song { groove: slow_storm(), tempo: 84, swing: 8 }
+    :crossed_wires => Song { groove: crossed_wires(), tempo: 128, swing: 10 }
+  }
+}
+
+fn sock_hop() -> Groove {
+  var groove = Groove {
+    wires: [
+      Wire { from: :kick, to: :bell, effect: :charges, amount: 2 },
+      Wire { from: :tom, to: :hat, effect: :drains, amount: 2 },
+    ],
+  }
+
+  groove.lay(:kick, "8311234431001234", [(0, 8), (6, 11), (10, 11), (15, 20)])
+  groove.lay(:snare, "1246210012467311", [(4, 15), (7, 5), (12, 19), (15, 9)])
+  groove.lay(:hat, "3232343232323454", [
+    (0, 2), (2, 5), (4, 5), (6, 5), (8, 5), (10, 5), (12, 3), (14, 16), (15, 7),
+  ])
+  groove.lay(:tom, "0011223344554321", [(7, 16), (11, 10), (13, 10), (14, 15)])
+  groove.lay(:bell, "2454210012332100", [(3, 11), (6, 14), (11, 14), (14, 8)])
+  groove
+}
+
+fn shag_disco() -> Groove {
+  var groove = Groove { wires: [Wire { from: :snare, to: :bell, effect: :charges, amount: 2 }] }
+  groove.lay(:kick, "8124812481248124", [(0, 8), (4, 15), (8, 15), (12, 15), (15, 14)])
+  groove.lay(:snare, "0135700001357012", [(4, 15), (12, 17), (15, 6)])
+  groove.lay(:hat, "1363136313631484", [
+    (1, 5), (2, 9), (3, 4), (6, 10), (7, 4), (10, 10), (11, 4), (14, 13),
+  ])
+  groove.lay(:tom, "3210001234432100", [(3, 13), (10, 19), (13, 9)])
+  groove.lay(:bell, "0124653100246420", [(3, 11), (6, 13), (9, 10), (12, 13), (14, 12)])
+  groove
+}
+
+fn slow_storm() -> Groove {
+  var groove = Groove {
+    wires: [
+      Wire { from: :tom, to: :bell, effect: :charges, amount: 1 },
+      Wire { from: :snare, to: :tom, effect: :drains, amount: 4 },
+      Wire { from: :bell, to: :kick, effect: :charges, amount: 2 },
+    ],
+  }
+
+  groove.lay(:kick, "8100000123210000", [(0, 8), (10, 16), (11, 8)])
+  groove.lay(:snare, "0000123460000011", [(8, 15), (15, 9)])
+  groove.lay(:hat, "1122334455443322", [
+    (0, 2), (2, 4), (4, 3), (6, 4), (8, 8), (9, 6), (10, 8), (11, 6), (12, 4), (14, 12),
+  ])
+  groove.lay(:tom, "0000011223345678", [(10, 14), (12, 13), (13, 13), (14, 17), (15, 17)])
+  groove.lay(:bell, "1233210000123321", [(0, 13), (3, 12), (6, 13), (12, 11)])
+  groove
+}
+
+fn crossed_wires() -> Groove {
+  var groove = Groove {
+    wires: [
+      Wire { from: :kick, to: :tom, effect: :charges, amount: 7 },
+      Wire { from: :hat, to: :bell, effect: :charges, amount: 3 },
+      Wire { from: :bell, to: :snare, effect: :charges, amount: 2 },
+      Wire { from: :tom, to: :kick, effect: :charges, amount: 3 },
+      Wire { from: :snare, to: :hat, effect: :drains, amount: 1 },
+    ],
+  }
+
+  groove.lay(:kick, "8011102011102011", [(0, 8), (3, 7), (8, 10), (11, 5)])
+  groove.lay(:snare, "0012300001230001", [(4, 6), (10, 6), (12, 5), (15, 8)])
+  groove.lay(:hat, "2121212121212121", [
+    (0, 2), (2, 2), (4, 2), (6, 5), (8, 2), (10, 2), (12, 2), (14, 6),
+  ])
+  groove.lay(:tom, "0000000000000000", [(2, 9), (6, 12), (14, 14)])
+  groove.lay(:bell, "0000000000000000", [(1, 9), (5, 12), (7, 12), (9, 8), (13, 8)])
+  groove
+}

@@ -1,0 +1,25 @@
+// A groove, and the pace that it's played at.
+import ./groove { Groove, Step }
+
+pub const min_tempo = 60
+pub const max_tempo = 180
+pub const max_swing = 50
+
+// Beats a minute. A beat is four steps.
+pub type Tempo = Int where min_tempo <= it <= max_tempo
+
+// How late every second step comes, as a percentage of a step.
+pub type Swing = Int where 0 <= it <= max_swing
+
+pub data Song { groove: Groove, tempo: Tempo, swing: Swing }
+
+// The time from this step to the next.
+pub fn Song.step_seconds(self, step: Step) -> F64 {
+  percent = if step % 2 == 0 { 100 + @swing } else { 100 - @swing }
+  15.0 / F64(@tempo) * F64(percent) / 100.0
+}
+
+test "swing lends time from each second step to the one before it" {
+  song = Song { groove: Groove {}, tempo: 120, swing: 50 }
+  expect song.step_seconds(0) == 0.1875 and song.step_seconds(1) == 0.0625
+}
