@@ -1,0 +1,15 @@
+main { display: grid; grid-template-columns: minmax(0, 1fr); gap: 0.6rem; max-width: 88rem; margin: auto; padding: 0.75rem 1.25rem 3rem }
+
+.masthead { display: flex; flex-wrap: wrap; align-items: center; justify-content: space-between; gap: 0.6rem 1.25rem }
+
+h1 { margin: 0; font-size: 1.65rem; line-height: 1 }
+h1 em { color: var(--brass); text-shadow: 0 0 18px #ffcf5a66 }
+
+h1 small {
+  display: block;
+  margin-top: 0.3rem;
+  color: var(--muted-foreground);
+  font: 600 0.65rem var(--font-sans);
+  letter-spacing: 0.32em;
+  text-transform: uppercase;
+}

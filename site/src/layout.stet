@@ -1,0 +1,31 @@
+// Where things are in a lane's picture. Charge and gaps share one scale, so a doorknob fires just
+// where the swell of charge rises to meet it.
+import ./groove
+
+pub const lane_height = 126.0
+pub const floor_y = 113.0
+pub const knob_radius = 9.0
+
+// A drummer's fingertip, which is where a charge or a gap of 0 would be.
+pub const hand_y = 79.0
+
+const charge_scale = 3.0
+const pile_scale = 4.0
+
+pub fn charge_y(charge: Int) -> F64 { hand_y - F64(charge) * charge_scale }
+
+// The middle of a doorknob. The gap is measured to its underside.
+pub fn knob_y(gap: Int) -> F64 { charge_y(gap) - knob_radius }
+
+pub fn pile_y(pile: Int) -> F64 { floor_y - F64(pile) * pile_scale }
+
+// The steps have a landing at each end, where the charge that's carried over is shown.
+pub data Layout { step_width: F64, landing: F64 }
+
+pub const wide = Layout { step_width: 56.0, landing: 52.0 }
+
+pub fn Layout.width(self) -> F64 { @left(groove.steps_per_bar) + @landing }
+
+pub fn Layout.left(self, step: Int) -> F64 { @landing + F64(step) * @step_width }
+
+pub fn Layout.center(self, step: Int) -> F64 { @left(step) + @step_width / 2.0 }

@@ -1,0 +1,24 @@
+.stage {
+  display: grid;
+  grid-template-columns: 7rem minmax(0, 1000fr);
+  overflow: hidden;
+  border: 1px solid var(--border);
+  border-radius: 14px;
+  background: #0e0a17;
+}
+
+.ruler { grid-column: 2; width: 100% }
+.ruler text { fill: #857c9c; font-size: 10px; text-anchor: middle }
+.ruler .downbeat { fill: var(--foreground); font-size: 12px; font-weight: 700 }
+
+.storey { display: contents }
+
+header {
+  grid-column: 1;
+  padding: 0.6rem 0.75rem;
+  border-bottom: 2px solid #0e0a17;
+  border-left: 4px solid var(--lane);
+  background: color-mix(in oklab, var(--lane) 7%, #130f1f);
+}
+
+h2 { margin: 0; color: var(--lane); font-size: 1.15rem }
