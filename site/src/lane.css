@@ -1,4 +1,9 @@
-.lane { display: block; width: 100%; user-select: none }
+.lane { display: block; width: 100%; cursor: crosshair; touch-action: none; user-select: none }
+.lane.over-knob { cursor: ns-resize }
+
+/* A touch is lost if the shape that it began on is redrawn, so only the lane itself takes any. */
+.lane > :global(*) { pointer-events: none }
+
 text { text-anchor: middle; dominant-baseline: central; font-size: 10px; font-weight: 700 }
 
 .wall { fill: color-mix(in oklab, var(--lane) 9%, #171226) }
@@ -27,3 +32,6 @@ text { text-anchor: middle; dominant-baseline: central; font-size: 10px; font-we
 .knob.fires text { fill: #33200a }
 
 .transfer { fill: var(--wire); stroke: #171226; stroke-width: 3; paint-order: stroke }
+
+.outline { fill: none; stroke: #fff; stroke-dasharray: 3 2; opacity: 0.8 }
+.outline text { fill: #fff; stroke: none }

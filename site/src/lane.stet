@@ -1,13 +1,29 @@
 // One drummer's corridor: the carpet, the doors, and the swell of charge between them.
 import ./bar { Walk }
 import ./charge { Account }
+import ./gesture { Gesture, Point }
 import ./groove { Drum, Gap, Pile, steps_per_bar }
-import ./layout { Layout, charge_y, floor_y, hand_y, knob_radius, knob_y, lane_height }
+import ./layout {
+  Layout, charge_y, floor_y, hand_y, knob_radius, knob_y, lane_height, gap_at, pile_y,
+}
 import ./shapes
 import ./studio
 
 pub view Lane(drum: Drum, walk: Walk, layout: Layout) {
+  var pointer: Point? = none
   live swell = shapes.swell(layout, walk)
+
+  // What a press would do where the pointer is.
+  live aim = if @pointer is some(pointer) {
+    Gesture.at(studio.groove, drum, layout, pointer)
+  } else {
+    none
+  }
+
+  fn locate(event: PointerEvent) -> Point {
+    scale = layout.width() / event.width
+    Point { x: event.x * scale, y: event.y * scale }
+  }
 
   <svg
     id="lane-{drum.name}"
@@ -15,6 +31,15 @@ pub view Lane(drum: Drum, walk: Walk, layout: Layout) {
     viewBox="0 0 {layout.width()} {lane_height}"
     role="img"
     aria-label="{drum.label} lane"
+    class.over-knob={@aim is some(:pressing(_, _, _))}
+    on.pointerdown={if event.button == 0 { studio.press(event.id, drum, layout, locate(event)) }}
+    on.pointermove={
+      @pointer = locate(event)
+      studio.drag(event.id, layout, locate(event))
+    }
+    on.pointerup={studio.release(event.id)}
+    on.pointercancel={studio.cancel(event.id)}
+    on.pointerleave={@pointer = none}
   >
     <Corridor layout={layout}/>
     for step in 0..steps_per_bar {
@@ -36,7 +61,28 @@ pub view Lane(drum: Drum, walk: Walk, layout: Layout) {
     <text class="carried" x={layout.width() - layout.landing / 2.0} y={lane_height - 6.0}>
       "out {walk.total.stored}"
     </text>
+    if @pointer is some(pointer) and @aim is some(aim) and not studio.is_drawing {
+      <Ghost layout={layout} aim={aim} y={pointer.y}/>
+    }
   </svg>
+}
+
+// An outline of what a press would put here.
+view Ghost(layout: Layout, aim: Gesture, y: F64) {
+  <g class="outline">
+    match aim {
+      :painting(step, pile) => <path d="M{layout.left(step)} {pile_y(pile)} h{layout.step_width}"/>
+      :pressing(step, _, offset) => <circle
+        cx={layout.center(step)}
+        cy={y + offset}
+        r={knob_radius + 3.0}
+      />
+      :dragging(step, _) => {
+        <circle cx={layout.center(step)} cy={knob_y(gap_at(y))} r={knob_radius}/>
+        <text x={layout.center(step) - 18.0} y={knob_y(gap_at(y))}>"{gap_at(y)}"</text>
+      }
+    }
+  </g>
 }
 
 view Corridor(layout: Layout) {

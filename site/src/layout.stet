@@ -1,6 +1,6 @@
 // Where things are in a lane's picture. Charge and gaps share one scale, so a doorknob fires just
 // where the swell of charge rises to meet it.
-import ./groove
+import ./groove { Gap, Pile, Step, max_gap, max_pile, steps_per_bar }
 
 pub const lane_height = 126.0
 pub const floor_y = 113.0
@@ -19,13 +19,26 @@ pub fn knob_y(gap: Int) -> F64 { charge_y(gap) - knob_radius }
 
 pub fn pile_y(pile: Int) -> F64 { floor_y - F64(pile) * pile_scale }
 
+pub fn gap_at(y: F64) -> Gap {
+  ((knob_y(0) - y) / charge_scale).round().to_int_clamped(1, max_gap)
+}
+
+pub fn pile_at(y: F64) -> Pile {
+  ((floor_y - y) / pile_scale).round().to_int_clamped(0, max_pile)
+}
+
 // The steps have a landing at each end, where the charge that's carried over is shown.
 pub data Layout { step_width: F64, landing: F64 }
 
 pub const wide = Layout { step_width: 56.0, landing: 52.0 }
 
-pub fn Layout.width(self) -> F64 { @left(groove.steps_per_bar) + @landing }
+pub fn Layout.width(self) -> F64 { @left(steps_per_bar) + @landing }
 
 pub fn Layout.left(self, step: Int) -> F64 { @landing + F64(step) * @step_width }
 
 pub fn Layout.center(self, step: Int) -> F64 { @left(step) + @step_width / 2.0 }
+
+// The nearest step.
+pub fn Layout.step_at(self, x: F64) -> Step {
+  ((x - @landing) / @step_width).floor().to_int_clamped(0, steps_per_bar - 1)
+}

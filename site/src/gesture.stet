@@ -1,0 +1,63 @@
+// What a press and a drag in a lane do to a groove. A press near the floor paints carpet, and one
+// on the wall places or picks up a doorknob.
+import ./groove { Drum, Groove, Pile, Step, max_pile }
+import ./layout { Layout, gap_at, hand_y, knob_radius, knob_y, pile_at }
+
+// How far the pointer may slip before a click on a doorknob becomes a drag.
+const slip = 2.5
+
+// A place in a lane's picture.
+pub data Point { x: F64, y: F64 }
+
+pub type Gesture =
+  | painting(step: Step, pile: Pile)
+  // The pointer is down on a doorknob, and hasn't moved yet.
+  | pressing(step: Step, y: F64, offset: F64)
+  // The doorknob's middle stays `offset` below the pointer, so that it doesn't jump when grabbed.
+  | dragging(step: Step, offset: F64)
+
+// The gesture that a press here would begin. There's none on a landing.
+pub fn Gesture.at(groove: Groove, drum: Drum, layout: Layout, point: Point) -> Gesture? {
+  step = layout.step_at(point.x)
+  if not (layout.left(step) <= point.x <= layout.left(step + 1)) { return none }
+  if point.y > hand_y { return :painting(step, pile_at(point.y)) }
+
+  if groove.tile(drum, step).gap is some(gap) {
+    offset = knob_y(gap) - point.y
+    distance = offset.hypot(layout.center(step) - point.x)
+    if distance <= knob_radius + slip { return :pressing(step, point.y, offset) }
+  }
+
+  :dragging(step, 0.0)
+}
+
+pub fn Gesture.move_to(edit self, edit groove: Groove, drum: Drum, layout: Layout, point: Point) {
+  if self is :pressing(step, y, offset) and (point.y - y).abs() > slip {
+    self = :dragging(step, offset)
+  }
+
+  match self {
+    :painting(last_step, last_pile) => {
+      (step, pile) = (layout.step_at(point.x), pile_at(point.y))
+      paint_slope(edit groove, drum, (last_step, last_pile), (step, pile))
+      self = :painting(step, pile)
+    }
+    :pressing(_, _, _) => {}
+    :dragging(step, offset) => groove.set_gap(drum, step, gap_at(point.y + offset))
+  }
+}
+
+// A click on a doorknob takes it away.
+pub fn Gesture.release(self, edit groove: Groove, drum: Drum) {
+  if self is :pressing(step, _, _) { groove.set_gap(drum, step, none) }
+}
+
+// A quick stroke skips steps, so those between its ends are filled in along a straight line.
+fn paint_slope(edit groove: Groove, drum: Drum, from: (Step, Pile), to: (Step, Pile)) {
+  for step in min(from.0, to.0) + 1..max(from.0, to.0) {
+    rise = F64((to.1 - from.1) * (step - from.0)) / F64(to.0 - from.0)
+    groove.set_pile(drum, step, (F64(from.1) + rise).round().to_int_clamped(0, max_pile))
+  }
+
+  groove.set_pile(drum, to.0, to.1)
+}

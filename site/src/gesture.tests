@@ -1,0 +1,71 @@
+import test_tabs { css, open_tab }
+import ./helpers {
+  carpet_y, click_at, first_kick_piles, gap_y, knobs, lane, piles, press_at, step_x,
+}
+
+with test_tabs
+
+test "a quick stroke paints a slope, and is undone in one step" {
+  tab = open_tab("/")
+  press_at(tab, "kick", 10, carpet_y(8))
+  tab.point_at(lane("kick"), step_x(2), carpet_y(0))
+  tab.pointer_up()
+  expect piles(tab, "kick") == "8301234567801234"
+  tab.click("Undo")
+  expect piles(tab, "kick") == first_kick_piles and tab.is_disabled("Undo")
+  tab.click("Redo")
+  expect piles(tab, "kick") == "8301234567801234"
+}
+
+test "a stroke that strays out of its lane stays within the limits, and touches nothing else" {
+  tab = open_tab("/")
+  press_at(tab, "snare", 13, carpet_y(8))
+  tab.point_at(lane("snare"), 1010.0, -30.0)
+  tab.pointer_up()
+  expect piles(tab, "snare") == "1246210012467888" and knobs(tab, "snare") == "15 5 19 9"
+  expect piles(tab, "kick") == first_kick_piles
+}
+
+test "a click on the wall places a knob, a drag moves it, and another click removes it" {
+  tab = open_tab("/")
+  click_at(tab, "kick", 3, gap_y(5))
+  expect knobs(tab, "kick") == "8 5 11 11 20"
+  expect tab.texts(css("#lane-kick .fires")) == ["8", "5", "11"]
+
+  press_at(tab, "kick", 3, gap_y(5) + 6.0)
+  tab.point_at(lane("kick"), step_x(5), gap_y(6) + 6.0)
+  tab.pointer_up()
+  expect knobs(tab, "kick") == "8 6 11 11 20"
+  expect tab.texts(css("#lane-kick .fires")) == ["8", "11", "11"]
+
+  click_at(tab, "kick", 3, gap_y(6))
+  expect knobs(tab, "kick") == "8 11 11 20"
+}
+
+test "a knob that's dragged away and back stays, and leaves nothing to undo" {
+  tab = open_tab("/")
+  press_at(tab, "kick", 0, gap_y(8))
+  tab.point_at(lane("kick"), step_x(0), gap_y(15))
+  tab.point_at(lane("kick"), step_x(0), gap_y(8))
+  tab.pointer_up()
+  expect knobs(tab, "kick") == "8 11 11 20" and tab.is_disabled("Undo")
+}
+
+test "an interrupted touch is taken back" {
+  tab = open_tab("/")
+  tab.finger_down(lane("kick"), step_x(1), carpet_y(7))
+  expect piles(tab, "kick") == "8711234431001234"
+  tab.cancel_touch()
+  expect piles(tab, "kick") == first_kick_piles and tab.is_disabled("Undo")
+}
+
+test "a second finger takes over, and the first no longer paints" {
+  tab = open_tab("/")
+  tab.finger_down(lane("kick"), step_x(1), carpet_y(7))
+  tab.finger_down(lane("tom"), step_x(0), carpet_y(5), finger: 2)
+  tab.finger_move(lane("kick"), step_x(6), carpet_y(7))
+  tab.finger_up()
+  tab.finger_move(lane("tom"), step_x(2), carpet_y(5), finger: 2)
+  tab.finger_up(finger: 2)
+  expect piles(tab, "kick") == "8711234431001234" and piles(tab, "tom") == "5551223344554321"
+}

@@ -1,0 +1,26 @@
+// Steps and questions that the page tests share. Places in a lane are worked out here by hand.
+import test_tabs { BrowserTab, css }
+
+pub const first_kick_piles = "8311234431001234"
+
+pub fn lane(name: Str) -> Text { css("#lane-{name}") }
+
+pub fn step_x(step: Int) -> F64 { F64(80 + 56 * step) }
+
+pub fn carpet_y(pile: Int) -> F64 { F64(113 - 4 * pile) }
+
+pub fn gap_y(gap: Int) -> F64 { F64(70 - 3 * gap) }
+
+pub fn piles(tab: BrowserTab, name: Str) -> Text { tab.texts(css("#lane-{name} .pile")).join("") }
+
+pub fn knobs(tab: BrowserTab, name: Str) -> Text { tab.texts(css("#lane-{name} .knob")).join(" ") }
+
+pub fn press_at(tab: BrowserTab, name: Str, step: Int, y: F64) {
+  tab.point_at(lane(name), step_x(step), y)
+  tab.pointer_down()
+}
+
+pub fn click_at(tab: BrowserTab, name: Str, step: Int, y: F64) {
+  press_at(tab, name, step, y)
+  tab.pointer_up()
+}
