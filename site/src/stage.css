@@ -12,10 +12,17 @@
 .ruler .downbeat { fill: var(--foreground); font-size: 12px; font-weight: 700 }
 
 .storey { display: contents }
+.corridor { position: relative }
+.silenced .corridor { opacity: 0.45 }
 
 header {
+  display: grid;
   grid-column: 1;
-  padding: 0.6rem 0.75rem;
+  grid-template-columns: 1fr auto;
+  align-content: center;
+  align-items: center;
+  gap: 0.3rem 0;
+  padding: 0 0.5rem 0 0.7rem;
   border-bottom: 2px solid #0e0a17;
   border-left: 4px solid var(--lane);
   background: color-mix(in oklab, var(--lane) 7%, #130f1f);

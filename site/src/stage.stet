@@ -1,25 +1,38 @@
 // The lanes, stacked like the floors of a house.
-import ./bar { walk }
+import icons { Icon }
 import ./groove { Drum, steps_per_bar }
 import ./lane { Brass, Lane }
 import ./layout { Layout, wide }
-import ./studio
+import ./player
 
 pub view Stage() {
   <section class="stage" aria-label="Lanes">
     <Brass/>
     <Ruler layout={wide}/>
-    for drum in Drum.all {
-      <div class="storey {drum.name}">
-        <header><h2>{drum.label}</h2></header>
-        <Lane
-          drum={drum}
-          walk={walk(studio.groove, studio.forecast.start_of(0), drum)}
-          layout={wide}
-        />
-      </div>
-    }
+    for drum in Drum.all { <Storey drum={drum} layout={wide}/> }
   </section>
+}
+
+view Storey(drum: Drum, layout: Layout) {
+  live walk = player.walks[Int(drum)]
+  live is_muted = player.muted.has(drum)
+
+  <div class="storey {drum.name}" class.silenced={@is_muted}>
+    <header>
+      <h2>{drum.label}</h2>
+      <button
+        class="ghost icon small"
+        aria-label="Mute {drum.label}"
+        aria-pressed={@is_muted}
+        on.click={player.toggle_mute(drum)}
+      >
+        <Icon name={if @is_muted { icons.volume_x } else { icons.volume_2 }}/>
+      </button>
+    </header>
+    <div class="corridor">
+      <Lane drum={drum} walk={@walk} layout={layout}/>
+    </div>
+  </div>
 }
 
 // Counts the steps as a drummer would: "1 e & a 2 e & a".

@@ -7,10 +7,13 @@ import ./layout { Layout }
 import ./presets { Preset }
 import ./song { Song }
 
-// A gesture that's under way. All of it is one step of the history.
-data Stroke { pointer: Int, drum: Drum, gesture: Gesture, before: Song }
+// A gesture that's under way.
+data Stroke { pointer: Int, drum: Drum, gesture: Gesture }
 
 pub var song = Preset.sock_hop.song()
+
+// The song as it was before the stroke or slide that's under way.
+var settled = Preset.sock_hop.song()
 var history = undo.History<Song>.new(max_steps: 200)
 var stroke: Stroke? = none
 
@@ -20,25 +23,33 @@ pub live can_undo = @history.can_undo()
 pub live can_redo = @history.can_redo()
 pub live is_drawing = @stroke is not none
 
-fn finish_change(before: Song) {
-  if before == @song { return }
-  @history.record(before)
+// Ends any stroke or slide, and makes all that it did one step of the history.
+pub fn settle() {
+  @stroke = none
+  if @song == @settled { return }
+  @history.record(@settled)
+  @settled = @song
 }
 
+// Makes a part of a change, as a slider does while it moves.
+pub fn slide(make_change: pure fn(edit Song)) { make_change(edit @song) }
+
 pub fn undo_change() {
-  end_stroke()
+  settle()
   @history.undo(edit @song)
+  @settled = @song
 }
 
 pub fn redo_change() {
-  end_stroke()
+  settle()
   @history.redo(edit @song)
+  @settled = @song
 }
 
 pub fn press(pointer: Int, drum: Drum, layout: Layout, point: Point) {
-  end_stroke()
+  settle()
   gesture = Gesture.at(@groove, drum, layout, point) else return
-  @stroke = Stroke { pointer, drum, gesture, before: @song }
+  @stroke = Stroke { pointer, drum, gesture }
   drag(pointer, layout, point)
 }
 
@@ -55,19 +66,14 @@ pub fn drag(pointer: Int, layout: Layout, point: Point) {
 pub fn release(pointer: Int) {
   if @stroke is some(stroke) and stroke.pointer == pointer {
     stroke.gesture.release(edit @song.groove, stroke.drum)
-    end_stroke()
+    settle()
   }
 }
 
 // Takes back a stroke that the browser interrupted.
 pub fn cancel(pointer: Int) {
   if @stroke is some(stroke) and stroke.pointer == pointer {
-    @song = stroke.before
+    @song = @settled
     @stroke = none
   }
-}
-
-// Keeps what a stroke has done so far, and ignores the rest of it.
-fn end_stroke() {
-  if @stroke.take() is some(stroke) { finish_change(stroke.before) }
 }

@@ -1,0 +1,75 @@
+// Plays hits through Web Audio. It's a port, so that tests can listen in.
+import browser
+import ./groove { Drum, Gap }
+import ./synth
+
+pub port Speaker {
+  // A browser allows this only after a click or a key press.
+  wake() within 2s -> ready | unavailable
+
+  // `at` is a time by `seconds_now`.
+  play(drum: Drum, gap: Gap, at: F64)
+}
+
+pub fn seconds_now() -> F64 { F64(Clock.monotonic_micros()) / 1_000_000.0 }
+
+// A wave shaper takes levels up to 1, so the mix is turned down by this much on its way in.
+const headroom = 4.0
+
+// The audio clock moves in jumps, so only a difference of more than this many seconds is drift.
+const max_drift = 0.05
+
+data Output { context: AudioContext, input: GainNode }
+
+var output: Output? = none
+var buffers = Map<(Drum, Int), AudioBuffer>()
+
+// How far the audio clock is ahead of the page's.
+var clock_offset = 0.0
+
+pub data WebAudio {}
+
+pub WebAudio is Speaker {
+  fn wake(self) -> Speaker.wake { await wake_output() }
+  fn play(self, drum: Drum, gap: Gap, at: F64) { start_hit(drum, gap, at) }
+}
+
+fn wake_output() -> Speaker.wake {
+  if @output is none and window.supports("AudioContext") { @output = connect() }
+  context = @output?.context else return :unavailable
+  await context.resume() catch _ { return :unavailable }
+  @clock_offset = context.current_time - seconds_now()
+  :ready
+}
+
+fn start_hit(drum: Drum, gap: Gap, at: F64) {
+  Output { context, input } = @output else return
+
+  // A suspended clock stands still, so hits would pile up and then all sound at once.
+  if context.state != :running { return }
+
+  measured = context.current_time - seconds_now()
+  if (measured - @clock_offset).abs() > max_drift { @clock_offset = measured }
+  source = AudioBufferSourceNode(context, buffer: buffer_for(drum, gap))
+  source.connect(input)
+  source.start(max(0.0, at + @clock_offset))
+}
+
+fn connect() -> Output {
+  context = AudioContext()
+  input = GainNode(context, gain: 1.0 / headroom)
+  curve = List.filled_by(2_001, index => synth.limit(F64(index - 1_000) / 1_000.0 * headroom))
+  limiter = WaveShaperNode(context, curve: curve)
+  input.connect(limiter)
+  limiter.connect(context.destination)
+  Output { context, input }
+}
+
+fn buffer_for(drum: Drum, gap: Gap) -> AudioBuffer {
+  if @buffers.get((drum, gap)) is some(buffer) { return buffer }
+  samples = synth.hit(drum, gap)
+  buffer = AudioBuffer(length: samples.size, sample_rate: synth.sample_rate)
+  buffer.copy_to_channel(samples, 0)
+  @buffers[(drum, gap)] = buffer
+  buffer
+}
