@@ -1,5 +1,7 @@
 // Steps and questions that the page tests share. Places in a lane are worked out here by hand.
 import test_tabs { BrowserTab, css }
+import ./groove { Drum, Gap }
+import ./speaker { Speaker }
 
 pub const first_kick_piles = "8311234431001234"
 
@@ -23,4 +25,12 @@ pub fn press_at(tab: BrowserTab, name: Str, step: Int, y: F64) {
 pub fn click_at(tab: BrowserTab, name: Str, step: Int, y: F64) {
   press_at(tab, name, step, y)
   tab.pointer_up()
+}
+
+// A speaker that only lets its calls be recorded.
+pub data Ear {}
+
+pub Ear is Speaker {
+  fn wake(self) -> Speaker.wake { :ready }
+  fn play(self, _drum: Drum, _gap: Gap, _at: F64) {}
 }

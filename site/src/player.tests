@@ -1,13 +1,5 @@
 import test_tabs { css, open_tab, wait }
-import ./groove { Gap }
-import ./helpers { click_at, gap_y }
-
-data Ear {}
-
-Ear is Speaker {
-  fn wake(self) -> Speaker.wake { :ready }
-  fn play(self, _drum: Drum, _gap: Gap, _at: F64) {}
-}
+import ./helpers { Ear, click_at, gap_y }
 
 with test_tabs, Speaker = Ear {}
 

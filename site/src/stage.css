@@ -29,3 +29,8 @@ header {
 }
 
 h2 { margin: 0; color: var(--lane); font-size: 1.15rem }
+
+.gauge { grid-column: 1 / -1; height: 5px; overflow: hidden; border-radius: 3px; background: #ffffff1a }
+.gauge div { height: 100%; background: var(--lane) }
+.held { grid-column: 1 / -1; margin: 0; color: var(--muted-foreground); font-size: 0.75rem }
+.held b { color: var(--foreground) }

@@ -1,5 +1,7 @@
 // The lanes, stacked like the floors of a house.
 import icons { Icon }
+import ./charge { capacity }
+import ./drummer { Drummer }
 import ./groove { Drum, steps_per_bar }
 import ./lane { Brass, Lane }
 import ./layout { Layout, wide }
@@ -15,6 +17,12 @@ pub view Stage() {
 
 view Storey(drum: Drum, layout: Layout) {
   live walk = player.walks[Int(drum)]
+  live held = if player.step is some(step) {
+    @walk.steps[step].stored
+  } else {
+    @walk.total.carried_in
+  }
+
   live is_muted = player.muted.has(drum)
 
   <div class="storey {drum.name}" class.silenced={@is_muted}>
@@ -28,9 +36,12 @@ view Storey(drum: Drum, layout: Layout) {
       >
         <Icon name={if @is_muted { icons.volume_x } else { icons.volume_2 }}/>
       </button>
+      <div class="gauge"><div style.width="{@held * 100 / capacity}%"></div></div>
+      <p class="held">"holds " <b>"{@held}"</b></p>
     </header>
     <div class="corridor">
       <Lane drum={drum} walk={@walk} layout={layout}/>
+      <Drummer walk={@walk} charge={@held} layout={layout}/>
     </div>
   </div>
 }
