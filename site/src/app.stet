@@ -4,6 +4,7 @@ import ./speaker { Speaker, WebAudio }
 import ./stage { Stage }
 import ./toolbar { Toolbar }
 import ./transport { Transport }
+import ./wiring { Wiring }
 
 with Speaker = WebAudio {}
 
@@ -15,6 +16,7 @@ view Page() {
       <Toolbar/>
     </header>
     <Stage/>
+    <Wiring/>
     <tooltips.Tooltips/>
     <toasts.ToastList/>
   </main>

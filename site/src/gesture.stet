@@ -6,8 +6,13 @@ import ./layout { Layout, gap_at, hand_y, knob_radius, knob_y, pile_at }
 // How far the pointer may slip before a click on a doorknob becomes a drag.
 const slip = 2.5
 
-// A place in a lane's picture.
+// A place in a picture.
 pub data Point { x: F64, y: F64 }
+
+// Where the pointer is in a picture of this width, at whatever size that's drawn.
+pub fn Point.of(event: PointerEvent, width: F64) -> Point {
+  Point { x: event.x * width / event.width, y: event.y * width / event.width }
+}
 
 pub type Gesture =
   | painting(step: Step, pile: Pile)

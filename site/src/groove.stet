@@ -32,6 +32,15 @@ pub type WireAmount = Int where 1 <= it <= max_wire_amount
 // Each spark in the lane `from` charges or drains the lane `to`.
 pub data Wire { from: Drum, to: Drum, effect: Effect, amount: WireAmount } where from != to
 
+// These move one end of a wire. If that would join a lane to itself, the wire turns round.
+pub fn Wire.leading_from(self, from: Drum) -> Wire {
+  Wire { ..self, from, to: if from == @to { @from } else { @to } }
+}
+
+pub fn Wire.leading_to(self, to: Drum) -> Wire {
+  Wire { ..self, to, from: if to == @from { @to } else { @from } }
+}
+
 pub data Groove {
   lanes: [[Tile; steps_per_bar]; lane_count] = [[Tile {}; steps_per_bar]; lane_count],
   wires: List<Wire> = [],
@@ -46,6 +55,13 @@ pub fn Groove.set_pile(edit self, drum: Drum, step: Step, pile: Pile) {
 // A gap of none takes the doorknob away.
 pub fn Groove.set_gap(edit self, drum: Drum, step: Step, gap: Gap?) {
   @lanes[Int(drum)][step].gap = gap
+}
+
+// Adds a wire that's strong enough to be heard.
+pub fn Groove.connect(edit self, from: Drum, to: Drum) {
+  require from != to and @wires.size < max_wires
+
+  @wires.push(Wire { from, to, effect: :charges, amount: 3 })
 }
 
 // Lays out a whole lane from a digit for each step's pile, and a (step, gap) for each doorknob.

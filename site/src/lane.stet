@@ -20,10 +20,7 @@ pub view Lane(drum: Drum, walk: Walk, layout: Layout) {
     none
   }
 
-  fn locate(event: PointerEvent) -> Point {
-    scale = layout.width() / event.width
-    Point { x: event.x * scale, y: event.y * scale }
-  }
+  fn locate(event: PointerEvent) -> Point { Point.of(event, layout.width()) }
 
   <svg
     id="lane-{drum.name}"

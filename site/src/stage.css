@@ -1,6 +1,7 @@
 .stage {
   display: grid;
-  grid-template-columns: 7rem minmax(0, 1000fr);
+  /* These are the widths of the two pictures, so that both are drawn at one scale. */
+  grid-template-columns: 7rem minmax(0, 1000fr) minmax(0, 150fr);
   overflow: hidden;
   border: 1px solid var(--border);
   border-radius: 14px;
@@ -34,3 +35,6 @@ h2 { margin: 0; color: var(--lane); font-size: 1.15rem }
 .gauge div { height: 100%; background: var(--lane) }
 .held { grid-column: 1 / -1; margin: 0; color: var(--muted-foreground); font-size: 0.75rem }
 .held b { color: var(--foreground) }
+
+.bay { z-index: 1; grid-area: 2 / 3 / span 5 }
+.bay-title { grid-area: 1 / 3; align-self: center; margin: 0 0.5rem; color: var(--muted-foreground); font-size: 0.7rem }

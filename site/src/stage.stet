@@ -5,6 +5,7 @@ import ./drummer { Drummer }
 import ./groove { Drum, steps_per_bar }
 import ./lane { Brass, Lane }
 import ./layout { Layout, wide }
+import ./patch_bay { PatchBay }
 import ./player
 
 pub view Stage() {
@@ -12,6 +13,8 @@ pub view Stage() {
     <Brass/>
     <Ruler layout={wide}/>
     for drum in Drum.all { <Storey drum={drum} layout={wide}/> }
+    <p class="bay-title">"Wires"</p>
+    <div class="bay"><PatchBay/></div>
   </section>
 }
 

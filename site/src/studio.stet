@@ -2,7 +2,7 @@
 import extra/undo
 import ./forecast { Forecast }
 import ./gesture { Gesture, Point }
-import ./groove { Drum }
+import ./groove { Drum, Wire }
 import ./layout { Layout }
 import ./presets { Preset }
 import ./song { Song }
@@ -31,8 +31,22 @@ pub fn settle() {
   @settled = @song
 }
 
+fn change(make_change: pure fn(edit Song)) {
+  settle()
+  make_change(edit @song)
+  settle()
+}
+
 // Makes a part of a change, as a slider does while it moves.
 pub fn slide(make_change: pure fn(edit Song)) { make_change(edit @song) }
+
+pub fn add_wire(from: Drum, to: Drum) { change(song => song.groove.connect(from, to)) }
+
+pub fn set_wire(index: Int, wire: Wire) { change(song => song.groove.wires[index] = wire) }
+
+pub fn cut_wire(index: Int) {
+  change(song => { _ = song.groove.wires.remove(index) })
+}
 
 pub fn undo_change() {
   settle()

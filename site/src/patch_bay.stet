@@ -1,0 +1,93 @@
+// The wires as they run between the lanes, and the sockets that a new one is dragged from.
+import widgets/toasts
+import ./gesture { Point }
+import ./groove { Drum, Wire, lane_count, max_wires }
+import ./layout { lane_height }
+import ./player
+import ./studio
+
+const width = 150.0
+const height: F64 = lane_height * F64(lane_count)
+const socket_x = 20.0
+
+// A wire that's being pulled out of a socket.
+data Pull { from: Drum, end: Point }
+
+fn socket_y(drum: Drum) -> F64 { (F64(Int(drum)) + 0.5) * lane_height }
+
+fn lane_at(point: Point) -> Drum? {
+  Drum.all.first_where(drum => (socket_y(drum) - point.y).abs() <= lane_height / 2.0)
+}
+
+fn locate(event: PointerEvent) -> Point { Point.of(event, width) }
+
+pub view PatchBay() {
+  var pull: Pull? = none
+
+  fn pick_up(point: Point) {
+    @pull = lane_at(point).map(from => Pull { from, end: point })
+  }
+
+  fn plug_in() {
+    Pull { from, end } = @pull.take() else return
+    to = lane_at(end) else return
+    if from == to {
+      toasts.show("Drag from a socket to another lane, to run a wire there.")
+    } else if studio.groove.wires.size == max_wires {
+      toasts.show("All {max_wires} wires are in use. Cut one first.")
+    } else {
+      studio.add_wire(from, to)
+    }
+  }
+
+  <svg
+    id="patch-bay"
+    viewBox="0 0 {width} {height}"
+    role="img"
+    aria-label="Wires between the lanes"
+    on.pointerdown={if event.button == 0 and not event.target_is_self { pick_up(locate(event)) }}
+    on.pointermove={if edit @pull is some(pull) { pull.end = locate(event) }}
+    on.pointerup={plug_in()}
+    on.pointercancel={@pull = none}
+  >
+    for index, wire in studio.groove.wires key index {
+      <Cable wires={studio.groove.wires} index={index} wire={wire}/>
+    }
+    for drum in Drum.all {
+      <g
+        class="socket {drum.name}"
+        class.aimed={@pull is some(pull) and lane_at(pull.end) == drum}
+        transform="translate({socket_x} {socket_y(drum)})"
+        data-tip="Drag to another lane to wire it"
+      >
+        <circle r="12"/>
+        <path d="M-3.5 -3.5 v7 M3.5 -3.5 v7"/>
+      </g>
+    }
+    if @pull is some(Pull { from, end }) {
+      <path
+        class="loose"
+        d="M{socket_x} {socket_y(from)} C{width} {socket_y(from)} {width} {end.y} {end.x} {end.y}"
+      />
+    }
+  </svg>
+}
+
+view Cable(wires: [Wire], index: Int, wire: Wire) {
+  live is_live = player.step is some(step) and player.walks[Int(wire.from)].steps[step].sparked > 0
+
+  // Each wire has a track of its own, and those that end in one lane take turns for a height.
+  live track_x = 40.0 + 108.0 * F64(index + 1) / F64(wires.size + 1)
+  live turn = wires[..index].count(other => other.to == wire.to) % 3
+  live direction = if Int(wire.to) > Int(wire.from) { 1.0 } else { -1.0 }
+  live end_y = socket_y(wire.to) - @direction * (22.0 + 17.0 * F64(@turn))
+  live bend = 14.0 * @direction
+
+  <g class="cable {wire.effect.name}" class.live={@is_live}>
+    <path d="M{socket_x} {socket_y(wire.from)} H{@track_x - 14.0} q14 0 14 {@bend} V{@end_y - @bend} q0 {@bend} -14 {@bend} H4 m6 -5 l-6 5 l6 5"/>
+    <rect x="17" y={@end_y - 7.5} width="24" height="15" rx="7.5"/>
+    <text x="29" y={@end_y}>
+      if wire.effect == :charges { "+{wire.amount}" } else { "−{wire.amount}" }
+    </text>
+  </g>
+}
