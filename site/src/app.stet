@@ -1,5 +1,6 @@
 import widgets/toasts
 import widgets/tooltips
+import ./preview { BarCounter, Preview }
 import ./speaker { Speaker, WebAudio }
 import ./stage { Stage }
 import ./toolbar { Toolbar }
@@ -13,9 +14,11 @@ view Page() {
     <header class="masthead">
       <h1>"Carpet " <em>"Spark"</em> " " <small>"drum machine"</small></h1>
       <Transport/>
+      <BarCounter/>
       <Toolbar/>
     </header>
     <Stage/>
+    <Preview/>
     <Wiring/>
     <tooltips.Tooltips/>
     <toasts.ToastList/>

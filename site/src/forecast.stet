@@ -1,7 +1,7 @@
 // Works out when a groove repeats. Bars are counted from 0, and every drummer starts uncharged.
-import ./bar { leftovers }
+import ./bar { Walk, leftovers, walk }
 import ./charge { Charges, no_charges }
-import ./groove { Groove }
+import ./groove { Drum, Groove, lane_count }
 
 // How many bars the forecast looks ahead. Some grooves take millions to come round.
 pub const horizon = 999
@@ -109,6 +109,18 @@ pub fn Forecast.start_of(self, bar: Size) -> Charges {
   }
 
   charges
+}
+
+// Each drummer's walk through a bar.
+pub fn Forecast.walks_in(self, bar: Size) -> List<Walk> {
+  claim result.size == lane_count
+  claim every lane in 0..lane_count {
+    result[lane].total.carried_in == carried_into(@groove, bar)[lane]
+      and result[lane].total.stored == carried_into(@groove, bar + 1)[lane]
+  }
+
+  start = @start_of(bar)
+  Drum.all.map(drum => walk(@groove, start, drum))
 }
 
 // Once the leftovers have matched, so do those of every later bar.

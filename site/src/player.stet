@@ -3,8 +3,6 @@
 // The player keeps no charge of its own. It reads each bar from the forecast, so what's heard is
 // what's drawn, even just after an edit.
 import widgets/toasts
-import ./bar { Walk, walk }
-import ./forecast { Forecast }
 import ./groove { Drum, Step, steps_per_bar }
 import ./speaker { Speaker, seconds_now }
 import ./studio
@@ -30,15 +28,10 @@ var cues = List<Cue>()
 
 // The bar that the lanes show. An edit may have shortened the loop since it was chosen.
 pub live shown_bar = studio.forecast.first_like(@current_bar)
-pub live walks = walks_in(studio.forecast, @shown_bar)
+pub live walks = studio.forecast.walks_in(@shown_bar)
 
 live upcoming_bar = @upcoming.bar
-live upcoming_walks = walks_in(studio.forecast, @upcoming_bar)
-
-fn walks_in(forecast: Forecast, bar: Size) -> List<Walk> {
-  start = forecast.start_of(bar)
-  Drum.all.map(drum => walk(forecast.groove, start, drum))
-}
+live upcoming_walks = studio.forecast.walks_in(@upcoming_bar)
 
 pub fn toggle() {
   @is_playing = not @is_playing
@@ -52,6 +45,8 @@ pub fn go_to(bar: Size) {
   @cues.clear()
   @step = none
 }
+
+pub fn skip(bars: Int) { go_to(max(0, @shown_bar + bars)) }
 
 pub fn toggle_mute(drum: Drum) {
   if @muted.has(drum) { @muted.swap_remove(drum) } else { @muted.add(drum) }

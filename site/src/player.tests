@@ -49,6 +49,7 @@ test "the sliders set the pace, and each is one step to undo" {
 
 test "a knob that's placed while it plays is heard in the same bar" {
   tab = open_tab("/")
+  tab.set_frame_rate(5)
   tab.click("Play")
   wait(500ms)
   click_at(tab, "kick", 14, gap_y(6))

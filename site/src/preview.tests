@@ -1,0 +1,48 @@
+import test_tabs { BrowserTab, css, open_tab, wait }
+import ./helpers { Ear }
+import ./speaker { Speaker }
+
+with test_tabs, Speaker = Ear {}
+
+fn leftovers_of(tab: BrowserTab, bar: Int) -> Text {
+  tab.texts(css("[aria-label='Go to bar {bar}'] .leftover")).join(" ")
+}
+
+test "the preview shows each bar up to the repeat, and marks the leftovers that match" {
+  tab = open_tab("/")
+  expect tab.texts(css(".preview h2, .counter span")) == List.filled(2, "Repeats every 12 bars")
+  expect tab.is_visible(
+    "Bar 13 leaves every lane the same charge as bar 1 did, so it goes back to bar 2."
+  )
+  expect tab.count(css(".bar")) == 13
+  expect tab.texts(css(".matched .title")) == ["1 · lead-in", "13"]
+  expect leftovers_of(tab, 1) == "10 7 5 4 3" and leftovers_of(tab, 13) == "10 7 5 4 3"
+  expect leftovers_of(tab, 2) == "0 0 10 8 8"
+
+  // The kick's second bar has hits on steps 0, 6, 10 and 15.
+  expect tab.attribute(css("[aria-label='Go to bar 2'] .kick .hits"), "d")
+    == "M7.0 -1v2M35.8 -1v2M55.0 -1v2M79.0 -1v2"
+}
+
+test "choosing a bar shows it in the lanes, and the last leads back into the loop" {
+  tab = open_tab("/")
+  tab.click("Previous bar")
+  expect tab.texts(css(".counter b")) == ["Bar 1"]
+  tab.click("Go to bar 13")
+  tab.click("Next bar")
+  expect tab.texts(css(".counter b, [aria-current=true] .title")) == ["Bar 2", "2"]
+  expect tab.texts(css("#lane-snare .carried")) == ["in 7", "out 0"]
+  tab.click("Back to bar 1")
+  expect tab.texts(css("#lane-snare .carried")) == ["in 0", "out 7"]
+}
+
+test "playing past the last bar skips the lead-in" {
+  tab = open_tab("/")
+  tab.click("Play")
+  wait(1s)
+  tab.click("Go to bar 13")
+  wait(2s)
+  expect tab.texts(css(".counter b")) == ["Bar 13"]
+  wait(1s)
+  expect tab.texts(css(".counter b")) == ["Bar 2"]
+}
