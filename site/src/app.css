@@ -13,3 +13,5 @@ h1 small {
   letter-spacing: 0.32em;
   text-transform: uppercase;
 }
+
+.panels { display: grid; grid-template-columns: minmax(0, 2fr) minmax(0, 3fr); gap: inherit }

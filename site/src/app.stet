@@ -1,5 +1,6 @@
 import widgets/toasts
 import widgets/tooltips
+import ./ledger { Ledger }
 import ./preview { BarCounter, Preview }
 import ./speaker { Speaker, WebAudio }
 import ./stage { Stage }
@@ -19,7 +20,7 @@ view Page() {
     </header>
     <Stage/>
     <Preview/>
-    <Wiring/>
+    <div class="panels"><Wiring/><Ledger/></div>
     <tooltips.Tooltips/>
     <toasts.ToastList/>
   </main>
