@@ -36,6 +36,12 @@ pub fn Gesture.at(groove: Groove, drum: Drum, layout: Layout, point: Point) -> G
   :dragging(step, 0.0)
 }
 
+pub fn Gesture.step(self) -> Step {
+  match self {
+    :painting(step, _) | :pressing(step, _, _) | :dragging(step, _) => step
+  }
+}
+
 pub fn Gesture.move_to(edit self, edit groove: Groove, drum: Drum, layout: Layout, point: Point) {
   if self is :pressing(step, y, offset) and (point.y - y).abs() > slip {
     self = :dragging(step, offset)

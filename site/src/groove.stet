@@ -26,6 +26,15 @@ pub type Gap = Int where 1 <= it <= max_gap
 
 pub data Tile { pile: Pile = 0, gap: Gap? = none }
 
+pub fn Tile.thickened(self, units: Int) -> Tile {
+  Tile { ..self, pile: (@pile + units).clamp(0, max_pile) }
+}
+
+// Widening a tile with no doorknob gives it one, and closing the gap takes it away.
+pub fn Tile.widened(self, units: Int) -> Tile {
+  Tile { ..self, gap: Gap.of(min((@gap else 0) + units, max_gap)) }
+}
+
 pub type Effect = charges | drains
 pub type WireAmount = Int where 1 <= it <= max_wire_amount
 

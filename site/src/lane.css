@@ -35,3 +35,7 @@ text { text-anchor: middle; dominant-baseline: central; font-size: 10px; font-we
 
 .outline { fill: none; stroke: #fff; stroke-dasharray: 3 2; opacity: 0.8 }
 .outline text { fill: #fff; stroke: none }
+
+.cursor { fill: #ffffff0a; stroke: #ffffff70 }
+.lane:focus { outline: none }
+.lane:focus-visible .cursor { stroke: #fff; stroke-width: 2 }

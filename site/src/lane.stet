@@ -1,6 +1,7 @@
 // One drummer's corridor: the carpet, the doors, and the swell of charge between them.
 import ./bar { Walk }
 import ./charge { Account }
+import ./cursor { Spot }
 import ./gesture { Gesture, Point }
 import ./groove { Drum, Gap, Pile, steps_per_bar }
 import ./layout {
@@ -22,21 +23,39 @@ pub view Lane(drum: Drum, walk: Walk, layout: Layout) {
 
   fn locate(event: PointerEvent) -> Point { Point.of(event, layout.width()) }
 
+  fn follow(event: PointerEvent) {
+    @pointer = locate(event)
+    if studio.stroke is some(stroke) {
+      cursor.select(stroke.drum, stroke.gesture.step())
+    } else {
+      cursor.hover(@aim.map(gesture => Spot { drum, step: gesture.step() }))
+    }
+  }
+
   <svg
     id="lane-{drum.name}"
     class="lane"
     viewBox="0 0 {layout.width()} {lane_height}"
-    role="img"
+    role="application"
+    tabindex="0"
     aria-label="{drum.label} lane"
     class.over-knob={@aim is some(:pressing(_, _, _))}
-    on.pointerdown={if event.button == 0 { studio.press(event.id, drum, layout, locate(event)) }}
+    on.focus={cursor.enter(drum)}
+    on.keydown={cursor.press_key(drum, event)}
+    on.pointerdown={
+      if event.button == 0 { studio.press(event.id, drum, layout, locate(event)) }
+      follow(event)
+    }
     on.pointermove={
-      @pointer = locate(event)
       studio.drag(event.id, layout, locate(event))
+      follow(event)
     }
     on.pointerup={studio.release(event.id)}
     on.pointercancel={studio.cancel(event.id)}
-    on.pointerleave={@pointer = none}
+    on.pointerleave={
+      @pointer = none
+      cursor.hover(none)
+    }
   >
     <Corridor layout={layout}/>
     for step in 0..steps_per_bar {
@@ -58,7 +77,17 @@ pub view Lane(drum: Drum, walk: Walk, layout: Layout) {
     <text class="carried" x={layout.width() - layout.landing / 2.0} y={lane_height - 6.0}>
       "out {walk.total.stored}"
     </text>
-    if @pointer is some(pointer) and @aim is some(aim) and not studio.is_drawing {
+    if cursor.selected is some(spot) and spot.drum == drum {
+      <rect
+        class="cursor"
+        x={layout.left(spot.step)}
+        y="1"
+        width={layout.step_width}
+        height={lane_height - 2.0}
+        rx="4"
+      />
+    }
+    if @pointer is some(pointer) and @aim is some(aim) and studio.stroke is none {
       <Ghost layout={layout} aim={aim} y={pointer.y}/>
     }
   </svg>

@@ -2,7 +2,7 @@
   display: grid;
   /* These are the widths of the two pictures, so that both are drawn at one scale. */
   grid-template-columns: 7rem minmax(0, 1000fr) minmax(0, 150fr);
-  overflow: hidden;
+  overflow: clip;
   border: 1px solid var(--border);
   border-radius: 14px;
   background: #0e0a17;

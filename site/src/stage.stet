@@ -3,6 +3,7 @@ import icons { Icon }
 import ./charge { capacity }
 import ./drummer { Drummer }
 import ./groove { Drum, steps_per_bar }
+import ./inspector { Inspector }
 import ./lane { Brass, Lane }
 import ./layout { Layout, wide }
 import ./patch_bay { PatchBay }
@@ -15,6 +16,7 @@ pub view Stage() {
     for drum in Drum.all { <Storey drum={drum} layout={wide}/> }
     <p class="bay-title">"Wires"</p>
     <div class="bay"><PatchBay/></div>
+    <Inspector/>
   </section>
 }
 

@@ -2,26 +2,25 @@
 import extra/undo
 import ./forecast { Forecast }
 import ./gesture { Gesture, Point }
-import ./groove { Drum, Wire }
+import ./groove { Drum, Step, Tile, Wire }
 import ./layout { Layout }
 import ./presets { Preset }
 import ./song { Song }
 
 // A gesture that's under way.
-data Stroke { pointer: Int, drum: Drum, gesture: Gesture }
+pub data Stroke { pointer: Int, drum: Drum, gesture: Gesture }
 
 pub var song = Preset.sock_hop.song()
 
 // The song as it was before the stroke or slide that's under way.
 var settled = Preset.sock_hop.song()
 var history = undo.History<Song>.new(max_steps: 200)
-var stroke: Stroke? = none
+pub var stroke: Stroke? = none
 
 pub live groove = @song.groove
 pub live forecast = Forecast(@groove)
 pub live can_undo = @history.can_undo()
 pub live can_redo = @history.can_redo()
-pub live is_drawing = @stroke is not none
 
 // Ends any stroke or slide, and makes all that it did one step of the history.
 pub fn settle() {
@@ -39,6 +38,10 @@ fn change(make_change: pure fn(edit Song)) {
 
 // Makes a part of a change, as a slider does while it moves.
 pub fn slide(make_change: pure fn(edit Song)) { make_change(edit @song) }
+
+pub fn set_tile(drum: Drum, step: Step, tile: Tile) {
+  change(song => song.groove.lanes[Int(drum)][step] = tile)
+}
 
 pub fn add_wire(from: Drum, to: Drum) { change(song => song.groove.connect(from, to)) }
 

@@ -1,0 +1,23 @@
+.inspector {
+  position: sticky;
+  bottom: 0;
+  z-index: 2;
+  display: flex;
+  flex-wrap: wrap;
+  grid-column: 1 / -1;
+  align-items: center;
+  justify-content: space-between;
+  gap: 0.25rem 1.25rem;
+  min-height: 2.75rem;
+  padding: 0.35rem 1rem;
+  border-top: 1px solid var(--border);
+  background: var(--card);
+  font-size: 0.875rem;
+}
+
+p { flex: 1 1 20rem; margin: 0 }
+b { color: var(--lane, var(--brass)) }
+
+.stepper { display: flex; align-items: center }
+.stepper span { margin-right: 0.4rem; color: var(--muted-foreground) }
+.stepper strong { width: 3.6rem; font-size: 0.8rem; text-align: center }

@@ -1,0 +1,86 @@
+// Tells the story of one step, and has buttons to set it exactly.
+import icons { Icon }
+import ./charge { Account }
+import ./cursor { Spot }
+import ./groove { Gap, max_gap, max_pile }
+import ./player
+import ./studio
+
+pub view Inspector() {
+  <div class="inspector">
+    if cursor.inspected is some(spot) {
+      <Details spot={spot}/>
+    } else {
+      <p>
+        <b>"Drag along a floor"</b> " to paint carpet, since thicker pile gathers more charge. "
+        <b>"Click a wall"</b> " to hang a doorknob. It sparks when the swell of charge reaches it."
+      </p>
+    }
+  </div>
+}
+
+view Details(spot: Spot) {
+  live tile = studio.groove.tile(spot.drum, spot.step)
+  live account = player.walks[Int(spot.drum)].steps[spot.step]
+
+  <p
+    class="{spot.drum.name}"
+    aria-live={if player.is_playing { "off" } else { "polite" }}
+    aria-atomic="true"
+  >
+    <b>"{spot.drum.label}, step {spot.step + 1}: "</b>
+    {story(@account, @tile.gap)}
+  </p>
+  <Stepper
+    label="Pile"
+    amount={@tile.pile}
+    most={max_pile}
+    zero="0"
+    on.nudge={studio.set_tile(spot.drum, spot.step, @tile.thickened(value))}
+  />
+  <Stepper
+    label="Gap"
+    amount={@tile.gap else 0}
+    most={max_gap}
+    zero="no knob"
+    on.nudge={studio.set_tile(spot.drum, spot.step, @tile.widened(value))}
+  />
+}
+
+fn story(account: Account, knob: Gap?) -> Text {
+  var text = "arrives with {account.carried_in}, gathers {account.gathered}"
+  if account.sparked > 0 {
+    text += ", sparks {account.sparked}"
+  } else if knob is some(gap) {
+    text += ", is {gap - account.carried_in - account.gathered} short of the knob"
+  }
+
+  if account.wired_in > 0 { text += ", gets {account.wired_in} by wire" }
+  if account.drained > 0 { text += ", has {account.drained} drained" }
+  "{text} and keeps {account.stored}."
+}
+
+view Stepper(label: Str, amount: Int, most: Int, zero: Str, on.nudge: Int) {
+  <div class="stepper" role="group" aria-label={label}>
+    <span>{label}</span>
+    <button
+      class="icon small"
+      aria-label="{label} down"
+      disabled={amount == 0}
+      on.click={on.nudge(-1)}
+    >
+      <Icon name={icons.minus}/>
+    </button>
+    <strong>
+      if amount == 0 { {zero} } else { "{amount}" }
+    </strong>
+    <button
+      class="icon small"
+      aria-label="{label} up"
+      disabled={amount == most}
+      on.click={on.nudge(1)}
+    >
+      <Icon name={icons.plus}/>
+    </button>
+  </div>
+}
