@@ -1,19 +1,25 @@
-// The song that's being worked on, and its history.
+// The song that's being worked on, and its history. It's saved in the browser after each change.
+import router
+import storage
 import extra/undo
+import widgets/toasts
 import ./forecast { Forecast }
 import ./gesture { Gesture, Point }
 import ./groove { Drum, Step, Tile, Wire }
 import ./layout { Layout }
 import ./presets { Preset }
 import ./song { Song }
+import ./song_code
 
 // A gesture that's under way.
 pub data Stroke { pointer: Int, drum: Drum, gesture: Gesture }
 
-pub var song = Preset.sock_hop.song()
+live slot = storage.slot("song", "", on.outside_change: start_over())
+
+pub var song = saved_song()
 
 // The song as it was before the stroke or slide that's under way.
-var settled = Preset.sock_hop.song()
+var settled = saved_song()
 var history = undo.History<Song>.new(max_steps: 200)
 pub var stroke: Stroke? = none
 
@@ -22,12 +28,51 @@ pub live forecast = Forecast(@groove)
 pub live can_undo = @history.can_undo()
 pub live can_redo = @history.can_redo()
 
+fn saved_song() -> Song { song_code.decode(@slot.value) else Preset.sock_hop.song() }
+
+fn save() {
+  @settled = @song
+  @slot.set(song_code.encode(@song))
+
+  // Otherwise a reload would bring the link's song back in place of this one.
+  if not router.fragment().is_empty() { router.replace("/") }
+}
+
+// Takes up what another tab has saved. The history goes, or Undo would erase that tab's work.
+fn start_over() {
+  @stroke = none
+  @history.clear()
+  @song = saved_song()
+  @settled = @song
+  if song_code.decode(router.fragment()) is some(shared) { borrow(shared) }
+}
+
+// Shows a shared song. The person's own stays saved, until they make a change.
+fn borrow(shared: Song) {
+  @stroke = none
+  @history.record(@song)
+  @song = shared
+  @settled = shared
+}
+
+task open_link {
+  restart on router.fragment()
+
+  if router.fragment().is_empty() { return }
+  if song_code.decode(router.fragment()) is some(shared) {
+    borrow(shared)
+    toasts.show("This is a shared groove. Change it to make it yours, or undo to get yours back.")
+  } else {
+    toasts.show("That link is damaged, so its groove couldn't be opened.", kind: :error)
+  }
+}
+
 // Ends any stroke or slide, and makes all that it did one step of the history.
 pub fn settle() {
   @stroke = none
   if @song == @settled { return }
   @history.record(@settled)
-  @settled = @song
+  save()
 }
 
 fn change(make_change: pure fn(edit Song)) {
@@ -54,13 +99,13 @@ pub fn cut_wire(index: Int) {
 pub fn undo_change() {
   settle()
   @history.undo(edit @song)
-  @settled = @song
+  save()
 }
 
 pub fn redo_change() {
   settle()
   @history.redo(edit @song)
-  @settled = @song
+  save()
 }
 
 pub fn press(pointer: Int, drum: Drum, layout: Layout, point: Point) {

@@ -1,0 +1,69 @@
+import test_tabs { css, open_blank_tab, open_tab }
+import ./helpers { first_kick_piles, knobs, lane, piles }
+
+with test_tabs
+
+const edited_piles = "2311234431001234"
+
+// The kick has one tuft and one knob, and the other lanes are bare.
+const link = "/#v1-90-5--13" + "0".repeat(158)
+
+test "an edit and its undoing each outlast a reload" {
+  tab = open_tab("/")
+  tab.press_in(lane("kick"), "2")
+  tab.reload()
+  expect piles(tab, "kick") == edited_piles
+  tab.press_in(lane("kick"), "5")
+  tab.click("Undo")
+  tab.reload()
+  expect piles(tab, "kick") == edited_piles
+}
+
+test "two tabs share one song, and neither can undo the other's work" {
+  (first, second) = (open_tab("/"), open_tab("/"))
+  first.press_in(lane("kick"), "2")
+  second.press_in(lane("tom"), "enter")
+  expect piles(second, "kick") == edited_piles and knobs(first, "tom") == "8 16 10 10 15"
+  expect first.is_disabled("Undo")
+}
+
+test "a copied link opens the same song for someone else" {
+  tab = open_tab("/")
+  tab.press_in(lane("kick"), "2")
+  tab.click("Copy a link")
+  (_, code) = (tab.copied() else "").cut('#')
+  friend = open_tab("/#{code else ""}", browser: "friend")
+  expect piles(friend, "kick") == edited_piles and friend.texts(css(".cable")) == ["+2", "−2"]
+}
+
+test "opening a link doesn't overwrite your own song" {
+  tab = open_tab("/")
+  tab.press_in(lane("kick"), "2")
+  tab.visit(link)
+  expect knobs(tab, "kick") == "3" and tab.texts(css(".preview h2")) == ["Repeats every 3 bars"]
+  expect piles(open_tab("/"), "kick") == edited_piles
+  tab.click("Undo")
+  expect piles(tab, "kick") == edited_piles and tab.address() == "/"
+}
+
+test "an edit to a shared song is kept" {
+  tab = open_tab(link)
+  tab.press_in(lane("kick"), "2")
+  tab.reload()
+  expect piles(tab, "kick") == "2000000000000000"
+}
+
+test "a damaged link or save falls back to the first song" {
+  tab = open_blank_tab()
+  tab.store(:local, "song", "\"v1-nonsense\"")
+  tab.visit("/#v1-90")
+  expect piles(tab, "kick") == first_kick_piles
+  expect tab.is_visible("That link is damaged, so its groove couldn't be opened.")
+}
+
+test "editing goes on when storage is full" {
+  tab = open_tab("/")
+  tab.set_storage_full(true)
+  tab.press_in(lane("kick"), "2")
+  expect piles(tab, "kick") == edited_piles
+}
