@@ -84,6 +84,8 @@ fn change(make_change: pure fn(edit Song)) {
 // Makes a part of a change, as a slider does while it moves.
 pub fn slide(make_change: pure fn(edit Song)) { make_change(edit @song) }
 
+pub fn load(loaded: Song) { change(song => song = loaded) }
+
 pub fn set_tile(drum: Drum, step: Step, tile: Tile) {
   change(song => song.groove.lanes[Int(drum)][step] = tile)
 }

@@ -1,9 +1,22 @@
 // The buttons that act on the whole song.
 import browser
 import icons { Icon }
+import widgets/menus
 import widgets/toasts
+import ./groove { Groove }
+import ./player
+import ./presets { Preset }
+import ./song { Song }
 import ./song_code
 import ./studio
+import ./surprise
+
+fn start_from(song: Song) {
+  studio.load(song)
+  player.go_to(0)
+}
+
+pub fn surprise_me() { start_from(surprise.song(Random.below(1_000_000_000))) }
 
 action copy_link() {
   skip if running
@@ -18,6 +31,8 @@ action copy_link() {
 
 pub view Toolbar() {
   <div class="toolbar">
+    <GrooveMenu/>
+    <Tool label="Surprise me" on.click={surprise_me()}><Icon name={icons.dices}/></Tool>
     <Tool label="Undo" disabled={not studio.can_undo} on.click={studio.undo_change()}>
       <Icon name={icons.undo_2}/>
     </Tool>
@@ -26,6 +41,29 @@ pub view Toolbar() {
     </Tool>
     <Tool label="Copy a link" on.click={copy_link()}><Icon name={icons.link}/></Tool>
   </div>
+}
+
+view GrooveMenu() {
+  <menus.Menu>
+    view label() {
+      "Grooves"
+      <Icon name={icons.chevron_down}/>
+    }
+    for preset in Preset.all {
+      <Choice label={preset.label} blurb={preset.blurb} on.pick={start_from(preset.song())}/>
+    }
+    <Choice
+      label="Bare floors"
+      blurb="Start from nothing"
+      on.pick={start_from(Song { ..studio.song, groove: Groove {} })}
+    />
+  </menus.Menu>
+}
+
+view Choice(label: Str, blurb: Str, on.pick) {
+  <menus.MenuItem on.click={on.pick()}>
+    <span class="choice"><b>{label}</b><small>{blurb}</small></span>
+  </menus.MenuItem>
 }
 
 view Tool(label: Str, children: view(), ...button) {

@@ -1,0 +1,35 @@
+import test_tabs { BrowserTab, css, open_tab }
+import ./helpers { first_kick_piles, piles }
+
+with test_tabs
+
+fn choose(tab: BrowserTab, name: Str) {
+  tab.click("Grooves")
+  tab.click(css("[role=menuitem]", showing: name))
+}
+
+test "a preset starts from its first bar, and can be undone" {
+  tab = open_tab("/")
+  tab.click("Go to bar 4")
+  choose(tab, "Shag disco")
+  expect tab.texts(css(".counter p > *")) == ["Bar 1", "Repeats every 4 bars"]
+  expect tab.value("Tempo") == "120"
+  tab.click("Undo")
+  expect piles(tab, "kick") == first_kick_piles and tab.value("Tempo") == "100"
+}
+
+test "bare floors have no carpet, knobs or wires" {
+  tab = open_tab("/")
+  choose(tab, "Bare floors")
+  expect tab.count(css(".strands, .knob, .cable")) == 0
+  expect tab.is_visible("Bar 1 leaves every lane empty, so it goes back to bar 1.")
+}
+
+test "each surprise is different" {
+  tab = open_tab("/")
+  tab.click("Surprise me")
+  first = tab.texts(css(".pile"))
+  expect piles(tab, "kick") != first_kick_piles
+  tab.click("Surprise me")
+  expect tab.texts(css(".pile")) != first
+}
