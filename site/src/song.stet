@@ -1,5 +1,5 @@
 // A groove, and the pace that it's played at.
-import ./groove { Groove, Step }
+import ./groove { Groove, Step, steps_per_bar }
 
 pub const min_tempo = 60
 pub const max_tempo = 180
@@ -13,10 +13,12 @@ pub type Swing = Int where 0 <= it <= max_swing
 
 pub data Song { groove: Groove, tempo: Tempo, swing: Swing }
 
+pub fn Song.bar_seconds(self) -> F64 { 4.0 * 60.0 / F64(@tempo) }
+
 // The time from this step to the next.
 pub fn Song.step_seconds(self, step: Step) -> F64 {
   percent = if step % 2 == 0 { 100 + @swing } else { 100 - @swing }
-  15.0 / F64(@tempo) * F64(percent) / 100.0
+  @bar_seconds() / F64(steps_per_bar) * F64(percent) / 100.0
 }
 
 test "swing lends time from each second step to the one before it" {

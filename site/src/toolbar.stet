@@ -3,9 +3,10 @@ import browser
 import icons { Icon }
 import widgets/menus
 import widgets/toasts
-import ./groove { Groove }
+import ./groove { Drum, Groove }
 import ./player
 import ./presets { Preset }
+import ./recording { Excerpt }
 import ./song { Song }
 import ./song_code
 import ./studio
@@ -29,6 +30,17 @@ action copy_link() {
   }
 }
 
+fn download() {
+  excerpt = Excerpt.of(studio.forecast)
+  bytes = recording.wav(studio.song, excerpt, Drum.all.filter(drum => not player.muted.has(drum)))
+  Files.download(File([Uint8Array(bytes)], "carpet-spark.wav", type: "audio/wav"))
+  if excerpt.is_loop {
+    toasts.show("Here's one whole loop, of {excerpt.count.with_noun("bar", "bars")}.")
+  } else {
+    toasts.show("The loop is too long for one file, so here are the first {excerpt.count} bars.")
+  }
+}
+
 pub view Toolbar() {
   <div class="toolbar">
     <GrooveMenu/>
@@ -40,6 +52,7 @@ pub view Toolbar() {
       <Icon name={icons.redo_2}/>
     </Tool>
     <Tool label="Copy a link" on.click={copy_link()}><Icon name={icons.link}/></Tool>
+    <Tool label="Download as WAV" on.click={download()}><Icon name={icons.download}/></Tool>
   </div>
 }
 

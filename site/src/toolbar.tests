@@ -33,3 +33,15 @@ test "each surprise is different" {
   tab.click("Surprise me")
   expect tab.texts(css(".pile")) != first
 }
+
+test "the download is a WAV file that's exactly one loop long" {
+  tab = open_tab("/")
+  choose(tab, "Shag disco")
+  tab.click("Download as WAV")
+  expect tab.is_visible("Here's one whole loop, of 4 bars.")
+
+  // Eight seconds, at two bytes a sample.
+  body = tab.downloads()[0].body
+  expect body.starts_with("RIFF") and body.size == 44 + 705_600 and body.le32(40) == 705_600
+  expect body.le32(24) == 44_100 and body[44..].any(byte => byte != 0)
+}

@@ -1,0 +1,75 @@
+// Renders a song as a WAV file.
+import ./forecast { Forecast }
+import ./groove { Drum, steps_per_bar }
+import ./song { Song }
+import ./synth { sample_rate, samples_in }
+
+// At the slowest tempo, this is two minutes and 11 MB.
+pub const max_bars = 32
+
+// The bars to record. If they're a whole loop, the file can be played round and round.
+pub data Excerpt { first: Size, count: Size, is_loop: Bool }
+
+pub fn Excerpt.of(forecast: Forecast) -> Excerpt {
+  if forecast.repeat() is some(found) and found.length <= max_bars {
+    Excerpt { first: found.lead_in, count: found.length, is_loop: true }
+  } else {
+    Excerpt { first: 0, count: max_bars, is_loop: false }
+  }
+}
+
+pub fn wav(song: Song, excerpt: Excerpt, drums: [Drum]) -> List<u8> {
+  samples = mix(song, excerpt, drums)
+  var file = header(2 * samples.size)
+  for sample in samples {
+    level = (synth.limit(F64(sample)) * 32_767.0).to_int_clamped(-32_767, 32_767)
+    file.put_le16(u16.wrap(level))
+  }
+
+  file
+}
+
+fn mix(song: Song, excerpt: Excerpt, drums: [Drum]) -> List<F32> {
+  forecast = Forecast(song.groove)
+  length = samples_in(F64(excerpt.count) * song.bar_seconds())
+  var track = List.filled(length, F32(0.0)), time = 0.0, hits = Map<(Drum, Int), List<F32>>()
+  for bar in excerpt.first..excerpt.first + excerpt.count {
+    walks = forecast.walks_in(bar)
+    for step in 0..steps_per_bar {
+      for drum in drums {
+        gap = walks[Int(drum)].steps[step].sparked
+        if gap == 0 { continue }
+        if not hits.has((drum, gap)) { hits[(drum, gap)] = synth.hit(drum, gap) }
+        add_sound(edit track, samples_in(time), hits[(drum, gap)], wraps: excerpt.is_loop)
+      }
+
+      time += song.step_seconds(step)
+    }
+  }
+
+  track
+}
+
+// In a loop, sound that rings past the end comes round to the start, so the join can't be heard.
+fn add_sound(edit track: List<F32>, start: Int, sound: [F32], wraps: Bool = false) {
+  if not wraps { track.grow_by(max(0, start + sound.size - track.size), 0.0) }
+  length = track.size
+  for offset, sample in sound { track[(start + offset) % length] += sample }
+}
+
+fn header(data_bytes: Int) -> List<u8> {
+  var bytes = List<u8>()
+  bytes.extend("RIFF")
+  bytes.put_le32(u32(36 + data_bytes))
+  bytes.extend("WAVEfmt ")
+  bytes.put_le32(16)  // The size of the format's fields
+  bytes.put_le16(1)   // Plain samples
+  bytes.put_le16(1)   // One channel
+  bytes.put_le32(sample_rate)
+  bytes.put_le32(2 * sample_rate)  // Bytes a second
+  bytes.put_le16(2)                // Bytes a sample
+  bytes.put_le16(16)               // Bits a sample
+  bytes.extend("data")
+  bytes.put_le32(u32(data_bytes))
+  bytes
+}
