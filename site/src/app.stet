@@ -1,5 +1,7 @@
 import widgets/toasts
 import widgets/tooltips
+import ./commands
+import ./help { Help }
 import ./ledger { Ledger }
 import ./preview { BarCounter, Preview }
 import ./speaker { Speaker, WebAudio }
@@ -11,7 +13,7 @@ import ./wiring { Wiring }
 with Speaker = WebAudio {}
 
 view Page() {
-  <main class="dark">
+  <main class="dark" on.keydown={commands.press(event)}>
     <header class="masthead">
       <h1>"Carpet " <em>"Spark"</em> " " <small>"drum machine"</small></h1>
       <Transport/>
@@ -21,6 +23,7 @@ view Page() {
     <Stage/>
     <Preview/>
     <div class="panels"><Wiring/><Ledger/></div>
+    <Help/>
     <tooltips.Tooltips/>
     <toasts.ToastList/>
   </main>

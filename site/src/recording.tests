@@ -1,8 +1,9 @@
+import ./groove { Groove }
 import ./presets { Preset }
 
 // A bar is two seconds, and the bell rings on the last step of every second one.
 fn lone_bell() -> Song {
-  var groove = groove.Groove {}
+  var groove = Groove {}
   groove.lay(:bell, "5000000000000000", [(15, 10)])
   Song { groove, tempo: 120, swing: 0 }
 }

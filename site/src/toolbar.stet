@@ -4,6 +4,7 @@ import icons { Icon }
 import widgets/menus
 import widgets/toasts
 import ./groove { Drum, Groove }
+import ./help
 import ./player
 import ./presets { Preset }
 import ./recording { Excerpt }
@@ -53,6 +54,7 @@ pub view Toolbar() {
     </Tool>
     <Tool label="Copy a link" on.click={copy_link()}><Icon name={icons.link}/></Tool>
     <Tool label="Download as WAV" on.click={download()}><Icon name={icons.download}/></Tool>
+    <Tool label="How it works" on.click={help.open()}><Icon name={icons.circle_help}/></Tool>
   </div>
 }
 

@@ -1,0 +1,9 @@
+.help { width: min(52rem, 100vw - 1.5rem); max-width: none }
+header { display: flex; align-items: center; justify-content: space-between }
+h2 { margin: 0 }
+h3 { margin: 1rem 0 0.25rem; color: var(--brass); font-size: 1rem }
+p { margin: 0; font-size: 0.9rem }
+
+.topics { display: flex; flex-wrap: wrap; gap: 0 2.5rem }
+.topics > :first-child { flex: 3 1 20rem }
+.topics > :last-child { flex: 2 1 14rem }

@@ -1,0 +1,67 @@
+// The dialog that explains the machine.
+import widgets/dialog
+import widgets/shortcuts
+import ./charge { capacity }
+import ./commands
+import ./groove { max_gap, max_pile }
+
+const lane_keys: List<(Text, Text)> = [
+  ("Choose a step", "← →"),
+  ("Change the pile", "↑ ↓"),
+  ("Set the pile", "0 to {max_pile}"),
+  ("Add or remove a knob", "Enter"),
+  ("Change the gap", "Shift ↑ ↓"),
+]
+
+var is_open = false
+
+pub fn open() { @is_open = true }
+
+pub view Help() {
+  if @is_open {
+    <dialog.Dialog class="help" aria-label="How it works" on.close={@is_open = false}>
+      <header>
+        <h2>"How it works"</h2>
+        <button on.click={@is_open = false}>"Close"</button>
+      </header>
+      <div class="topics">
+        <Basics/>
+        <Keys/>
+      </div>
+    </dialog.Dialog>
+  }
+}
+
+view Basics() {
+  <div>
+    <h3>"Carpet gives charge"</h3>
+    <p>
+      "Drag along a floor to paint it. A drummer gathers from 0 to {max_pile} units at each step, and can carry up to {capacity}. The rest drains away."
+    </p>
+    <h3>"Doorknobs spend it"</h3>
+    <p>
+      "Click a wall to hang a knob, drag it to set a gap of 1 to {max_gap}, and click it to take it away. Brass knobs fire in this bar, and gray ones are out of reach. Wider gaps hit harder, open the hat, and play lower notes on the tom and the bell."
+    </p>
+    <h3>"Wires pass it on"</h3>
+    <p>
+      "A wire acts after all of a step's sparks, so what it brings is spent on a later step. A muted lane still works its wires."
+    </p>
+    <h3>"Leftovers make the groove"</h3>
+    <p>
+      "What isn't spent is carried into the next bar, which may then play differently. Move one knob by a single unit, and watch the length of the loop change."
+    </p>
+  </div>
+}
+
+view Keys() {
+  <div>
+    <h3>"Keys"</h3>
+    <shortcuts.Sheet commands={commands.all}/>
+    <h3>"Keys in a lane"</h3>
+    <dl class="shortcuts">
+      for (purpose, keys) in lane_keys key purpose {
+        <div><dt>{purpose}</dt><dd><kbd>{keys}</kbd></dd></div>
+      }
+    </dl>
+  </div>
+}
