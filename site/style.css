@@ -26,6 +26,7 @@
 .drains { --wire: #ff8fbd }
 
 .card { display: grid; grid-template-columns: minmax(0, 1fr); align-content: start; gap: 0.75rem; padding: 0.9rem 1rem 1rem; border-radius: 14px }
-.card > header { display: flex; flex-wrap: wrap; align-items: center; justify-content: space-between; gap: 0.5rem 1rem }
+.card > header { display: flex; flex-wrap: wrap; align-items: center; justify-content: space-between; gap: 0.5rem 1rem; margin: 0 }
+.card hgroup { flex: 1 1 11rem }
 .card h2 { margin: 0; font-size: 1.15rem }
 .card p { margin: 0.15rem 0 0; color: var(--muted-foreground); font-size: 0.85rem }

@@ -15,3 +15,13 @@ h1 small {
 }
 
 .panels { display: grid; grid-template-columns: minmax(0, 2fr) minmax(0, 3fr); gap: inherit }
+
+@media (max-width: 66rem) {
+  .panels { grid-template-columns: minmax(0, 1fr) }
+}
+
+@media (max-width: 52rem) {
+  main { padding-inline: 0.6rem }
+  .masthead > :global(*) { flex: 1 1 20rem; justify-content: space-between; min-width: 0 }
+  h1 small { display: inline; letter-spacing: 0.2em }
+}

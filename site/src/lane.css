@@ -1,7 +1,7 @@
-.lane { display: block; width: 100%; cursor: crosshair; touch-action: none; user-select: none }
+.lane { display: block; width: 100%; cursor: crosshair; touch-action: pan-y; user-select: none }
 .lane.over-knob { cursor: ns-resize }
 
-/* A touch is lost if the shape that it began on is redrawn, so only the lane itself takes any. */
+/* A touch is lost if the shape that it began on is redrawn, so the lane itself takes them. */
 .lane > :global(*) { pointer-events: none }
 
 text { text-anchor: middle; dominant-baseline: central; font-size: 10px; font-weight: 700 }

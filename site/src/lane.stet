@@ -50,6 +50,10 @@ pub view Lane(drum: Drum, walk: Walk, layout: Layout) {
       studio.drag(event.id, layout, locate(event))
       follow(event)
     }
+    // A finger that sets off up or down scrolls the page, unless it's on a knob.
+    on.touchstart={
+      if studio.stroke?.gesture is some(:pressing(_, _, _)) { event.prevent_default() }
+    }
     on.pointerup={studio.release(event.id)}
     on.pointercancel={studio.cancel(event.id)}
     on.pointerleave={
@@ -69,7 +73,7 @@ pub view Lane(drum: Drum, walk: Walk, layout: Layout) {
       if tile.gap is some(gap) {
         <Knob x={layout.center(step)} step={step} gap={gap} fires={account.sparked > 0}/>
       }
-      <Transfers x={layout.center(step)} account={account}/>
+      <Transfers x={layout.center(step) + layout.step_width / 3.0} account={account}/>
     }
     <text class="carried" x={layout.landing / 2.0} y={lane_height - 6.0}>
       "in {walk.total.carried_in}"
@@ -154,10 +158,10 @@ view Knob(x: F64, step: Int, gap: Gap, fires: Bool) {
 // Marks the charge that arrives by wire on a step, and the charge that's drained.
 view Transfers(x: F64, account: Account) {
   if account.wired_in > 0 {
-    <text class="transfer charges" x={x + 19.0} y={hand_y - 18.0}>"+{account.wired_in}"</text>
+    <text class="transfer charges" x={x} y={hand_y - 18.0}>"+{account.wired_in}"</text>
   }
   if account.drained > 0 {
-    <text class="transfer drains" x={x + 19.0} y={hand_y - 7.0}>"−{account.drained}"</text>
+    <text class="transfer drains" x={x} y={hand_y - 7.0}>"−{account.drained}"</text>
   }
 }
 

@@ -31,6 +31,7 @@ pub fn pile_at(y: F64) -> Pile {
 pub data Layout { step_width: F64, landing: F64 }
 
 pub const wide = Layout { step_width: 56.0, landing: 52.0 }
+pub const narrow = Layout { step_width: 25.0, landing: 34.0 }
 
 pub fn Layout.width(self) -> F64 { @left(steps_per_bar) + @landing }
 

@@ -10,6 +10,9 @@ const width = 150.0
 const height: F64 = lane_height * F64(lane_count)
 const socket_x = 20.0
 
+// The heights at which wires enter a lane, measured from its socket.
+const arrivals = [-22.0, 22.0, -38.0, 38.0, -54.0, 54.0]
+
 // A wire that's being pulled out of a socket.
 data Pull { from: Drum, end: Point }
 
@@ -61,7 +64,7 @@ pub view PatchBay() {
         data-tip="Drag to another lane to wire it"
       >
         <circle r="12"/>
-        <path d="M-3.5 -3.5 v7 M3.5 -3.5 v7"/>
+        <path d="M-4 -4.5 v3.5 M4 -4.5 v3.5 M0 4.5 v0.5"/>
       </g>
     }
     if @pull is some(Pull { from, end }) {
@@ -78,15 +81,16 @@ view Cable(wires: [Wire], index: Int, wire: Wire) {
 
   // Each wire has a track of its own, and those that end in one lane take turns for a height.
   live track_x = 40.0 + 108.0 * F64(index + 1) / F64(wires.size + 1)
-  live turn = wires[..index].count(other => other.to == wire.to) % 3
+  live turn = wires[..index].count(other => other.to == wire.to)
   live direction = if Int(wire.to) > Int(wire.from) { 1.0 } else { -1.0 }
-  live end_y = socket_y(wire.to) - @direction * (22.0 + 17.0 * F64(@turn))
+  live end_y = socket_y(wire.to) + arrivals[@turn % arrivals.size]
+  live label_x = 29.0 + 26.0 * F64(@turn / arrivals.size)
   live bend = 14.0 * @direction
 
   <g class="cable {wire.effect.name}" class.live={@is_live}>
     <path d="M{socket_x} {socket_y(wire.from)} H{@track_x - 14.0} q14 0 14 {@bend} V{@end_y - @bend} q0 {@bend} -14 {@bend} H4 m6 -5 l-6 5 l6 5"/>
-    <rect x="17" y={@end_y - 7.5} width="24" height="15" rx="7.5"/>
-    <text x="29" y={@end_y}>
+    <rect x={@label_x - 12.0} y={@end_y - 7.5} width="24" height="15" rx="7.5"/>
+    <text x={@label_x} y={@end_y}>
       if wire.effect == :charges { "+{wire.amount}" } else { "−{wire.amount}" }
     </text>
   </g>

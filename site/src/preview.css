@@ -4,7 +4,7 @@
 
 label { flex: 0 1 18rem; gap: 0; font-size: 0.8rem }
 
-.bars { display: grid; grid-template-columns: repeat(auto-fill, minmax(5.4rem, 1fr)); gap: 0.35rem }
+.bars { display: grid; grid-template-columns: repeat(auto-fill, minmax(clamp(5.4rem, 9vw, 7.1rem), 1fr)); gap: 0.35rem }
 .bar { display: block; padding: 0; border: 1px solid var(--border); border-radius: 7px; background: #110d1b }
 .bar:hover { border-color: var(--muted-foreground) }
 .bar.lead-in { border-style: dashed; background: none }

@@ -6,7 +6,7 @@ import ./groove { Drum }
 import ./player
 import ./studio
 
-const bars_per_page = 26
+const bars_per_page = 30
 
 live repeat = studio.forecast.repeat()
 live bar_count = studio.forecast.bar_count()

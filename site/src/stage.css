@@ -38,3 +38,13 @@ h2 { margin: 0; color: var(--lane); font-size: 1.15rem }
 
 .bay { z-index: 1; grid-area: 2 / 3 / span 5 }
 .bay-title { grid-area: 1 / 3; align-self: center; margin: 0 0.5rem; color: var(--muted-foreground); font-size: 0.7rem }
+
+/* A phone has each lane's name above it, and leaves the wires to their list. */
+@media (max-width: 52rem) {
+  .stage { display: block; margin-inline: -0.6rem; border-inline: 0; border-radius: 0 }
+  .bay, .bay-title { display: none }
+  .ruler { display: block }
+  header { grid-template-columns: 3.5rem auto 1fr 3.5rem; gap: 0.6rem }
+  h2 { font-size: 1rem }
+  .gauge, .held { grid-column: auto }
+}

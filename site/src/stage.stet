@@ -5,15 +5,28 @@ import ./drummer { Drummer }
 import ./groove { Drum, steps_per_bar }
 import ./inspector { Inspector }
 import ./lane { Brass, Lane }
-import ./layout { Layout, wide }
+import ./layout { Layout, narrow, wide }
 import ./patch_bay { PatchBay }
 import ./player
+
+// This matches the query in stage.css.
+const small_screen = "(max-width: 52rem)"
+
+var is_small = Window.matches_media(small_screen)
+live fitting_layout = if @is_small { narrow } else { wide }
+
+task watch_size {
+  loop {
+    await Window.wait_for(["resize"])
+    @is_small = Window.matches_media(small_screen)
+  }
+}
 
 pub view Stage() {
   <section class="stage" aria-label="Lanes">
     <Brass/>
-    <Ruler layout={wide}/>
-    for drum in Drum.all { <Storey drum={drum} layout={wide}/> }
+    <Ruler layout={@fitting_layout}/>
+    for drum in Drum.all { <Storey drum={drum} layout={@fitting_layout}/> }
     <p class="bay-title">"Wires"</p>
     <div class="bay"><PatchBay/></div>
     <Inspector/>

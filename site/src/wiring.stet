@@ -10,7 +10,7 @@ pub view Wiring() {
     <header>
       <hgroup>
         <h2>"Wires"</h2>
-        <p>"One lane's spark can charge or drain another. {@wires.size} of {max_wires} in use."</p>
+        <p>"One lane's spark can charge or drain another. You can have up to {max_wires}."</p>
       </hgroup>
       <button
         class="small"

@@ -1,0 +1,34 @@
+import test_tabs { BrowserTab, css, open_tab }
+import ./helpers { carpet_y, first_kick_piles, gap_y, knobs, lane, piles }
+
+with test_tabs
+
+fn open_phone() -> BrowserTab {
+  tab = open_tab("/")
+  tab.resize(360, 740)
+  tab
+}
+
+fn phone_x(step: Int) -> F64 { 46.5 + 25.0 * F64(step) }
+
+test "the page fits a phone, where a finger paints carpet and drags knobs" {
+  tab = open_phone()
+  expect not tab.overflows_horizontally(css("html"))
+  tab.finger_down(lane("kick"), phone_x(12), carpet_y(6))
+  tab.finger_move(lane("kick"), phone_x(15), carpet_y(6))
+  tab.finger_up()
+  expect piles(tab, "kick") == "8311234431006666"
+
+  tab.finger_down(lane("kick"), phone_x(0), gap_y(8))
+  tab.finger_move(lane("kick"), phone_x(0), gap_y(19))
+  tab.finger_up()
+  expect knobs(tab, "kick") == "19 11 11 20"
+}
+
+test "scrolling a phone across a lane changes nothing" {
+  tab = open_phone()
+  tab.finger_down(lane("kick"), phone_x(3), carpet_y(5))
+  tab.finger_move(lane("kick"), phone_x(3), -60.0)
+  tab.finger_up()
+  expect piles(tab, "kick") == first_kick_piles and tab.is_disabled("Undo")
+}
