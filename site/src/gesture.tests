@@ -69,3 +69,11 @@ test "a second finger takes over, and the first no longer paints" {
   tab.finger_up(finger: 2)
   expect piles(tab, "kick") == "8711234431001234" and piles(tab, "tom") == "5551223344554321"
 }
+
+test "a context menu ends a stroke, since it swallows the button's release" {
+  tab = open_tab("/")
+  press_at(tab, "kick", 1, carpet_y(7))
+  tab.fire_event(lane("kick"), "contextmenu")
+  tab.point_at(lane("kick"), step_x(9), carpet_y(7))
+  expect piles(tab, "kick") == "8711234431001234" and tab.is_enabled("Undo")
+}

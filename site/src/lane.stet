@@ -43,7 +43,9 @@ pub view Lane(drum: Drum, walk: Walk, layout: Layout) {
     on.focus={cursor.enter(drum)}
     on.keydown={cursor.press_key(drum, event)}
     on.pointerdown={
-      if event.button == 0 { studio.press(event.id, drum, layout, locate(event)) }
+      if event.button == 0 and not event.ctrl {
+        studio.press(event.id, drum, layout, locate(event))
+      }
       follow(event)
     }
     on.pointermove={
@@ -55,6 +57,7 @@ pub view Lane(drum: Drum, walk: Walk, layout: Layout) {
       if studio.stroke?.gesture is some(:pressing(_, _, _)) { event.prevent_default() }
     }
     on.pointerup={studio.release(event.id)}
+    on.contextmenu={studio.settle()}
     on.pointercancel={studio.cancel(event.id)}
     on.pointerleave={
       @pointer = none

@@ -22,7 +22,9 @@ pub fn song(seed: Int) -> Song {
   var rng = random.new(seed)
   var groove = draft(edit rng)
   for _ in 0..max_tries {
-    if Forecast(copy groove).repeat() is some(found) and found.lead_in <= 3 and 3 <= found.length <= 24 {
+    if Forecast(copy groove).repeat() is some(found)
+        and found.lead_in <= 3
+        and 3 <= found.length <= 24 {
       break
     }
 
