@@ -3,13 +3,14 @@
 @palette { color: #ffcf5a }
 
 /* The page is always dark, since sparks show best at night. */
-:root, .dark {
+html, body { background: #141020 }
+
+.dark {
   --font-heading: "Iowan Old Style", Georgia, "DejaVu Serif", serif;
   --background: #141020;
   --foreground: #f3eefc;
   --card: #1c172c;
-  --sidebar: #1c172c;
-  --primary-text: #ffcf5a;
+  --secondary: #322a4b;
   --popover: #241e38;
   --muted: #241e38;
   --muted-foreground: #b0a7c7;
