@@ -32,3 +32,10 @@ test "scrolling a phone across a lane changes nothing" {
   tab.finger_up()
   expect piles(tab, "kick") == first_kick_piles and tab.is_disabled("Undo")
 }
+
+test "the page survives being used at random" {
+  set_time_limit(120s)
+  tab = open_tab("/")
+  tab.set_frame_rate(4)
+  tab.run_random_steps(40)
+}

@@ -64,3 +64,22 @@ test "a hidden tab keeps time" {
   wait(3s)
   expect heard(:kick) == [(8, 0), (11, 900), (11, 1500), (8, 2400)]
 }
+
+test "without sound, the drummers still walk, and the page says why it's quiet" {
+  tab = open_tab("/")
+  Speaker.wake.answer_next(:unavailable)
+  tab.click("Play")
+  wait(3s)
+  expect tab.is_visible("This browser won't play sound, so the drummers are miming.")
+  expect tab.texts(css(".counter b")) == ["Bar 2"]
+}
+
+test "stopping and starting at once plays from the top of the bar, and only once" {
+  tab = open_tab("/")
+  tab.click("Play")
+  wait(1s)
+  tab.click("Stop")
+  tab.click("Play")
+  wait(2s)
+  expect heard(:kick).map(hit => hit.0) == [8, 11, 8, 11, 11]
+}

@@ -46,3 +46,20 @@ test "playing past the last bar skips the lead-in" {
   wait(1s)
   expect tab.texts(css(".counter b")) == ["Bar 2"]
 }
+
+// Three lanes gather one unit a bar, for knobs of 7, 11 and 13. They meet again after 1,001 bars.
+test "a groove with no repeat in sight says so, and can be stepped past the horizon" {
+  bare = "0".repeat(30)
+  tab = open_tab("/#v1-120-0--17{bare}1b{bare}1d{bare}00{bare}00{bare}")
+  expect tab.texts(css(".preview h2")) == ["No repeat within 999 bars"]
+  tab.type("Go to bar", "999")
+  expect tab.texts(css(".preview label")) == ["Bars 991 to 999 of 999"]
+  expect leftovers_of(tab, 999) == "5 9 11 0 0" and tab.count(css(".matched")) == 0
+  tab.click("Next bar")
+  tab.click("Next bar")
+  expect tab.texts(css(".counter b, .fires")) == ["Bar 1001", "7", "11", "13"]
+
+  // Undo brings back a lead-in of 1 and a loop of 12, in which bar 1001 is bar 5.
+  tab.click("Undo")
+  expect tab.texts(css(".counter b")) == ["Bar 5"]
+}

@@ -76,7 +76,8 @@ view GrooveMenu() {
 }
 
 view Choice(label: Str, blurb: Str, on.pick) {
-  <menus.MenuItem on.click={on.pick()}>
+  // Here Space picks the item, so it mustn't reach the shortcut for Play.
+  <menus.MenuItem on.click={on.pick()} on.keydown.space={event.stop_propagation()}>
     <span class="choice"><b>{label}</b><small>{blurb}</small></span>
   </menus.MenuItem>
 }

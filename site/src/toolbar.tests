@@ -45,3 +45,11 @@ test "the download is a WAV file that's exactly one loop long" {
   expect body.starts_with("RIFF") and body.size == 44 + 705_600 and body.le32(40) == 705_600
   expect body.le32(24) == 44_100 and body[44..].any(byte => byte != 0)
 }
+
+test "space picks a menu's item, and doesn't start the song" {
+  tab = open_tab("/")
+  tab.press_in("Grooves", "enter")
+  tab.press("down")
+  tab.press("space")
+  expect tab.value("Tempo") == "120" and tab.is_visible("Play")
+}
