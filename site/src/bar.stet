@@ -42,7 +42,10 @@ pub type Walk { pub readonly steps: List<Account>, pub readonly total: Account }
   claim @total.carried_in == @steps[0].carried_in
   claim every step in 1..steps_per_bar { @steps[step].carried_in == @steps[step - 1].stored }
   claim @total.stored == @steps[steps_per_bar - 1].stored
+  claim @total.gathered == @steps.sum(account => account.gathered)
+  claim @total.wired_in == @steps.sum(account => account.wired_in)
   claim @total.sparked == @steps.sum(account => account.sparked)
+  claim @total.drained == @steps.sum(account => account.drained)
 
 pub fn walk(groove: Groove, start: Charges, drum: Drum) -> Walk {
   claim every step in 0..steps_per_bar {

@@ -34,6 +34,7 @@ pub type Forecast {
 
 pub fn Forecast.new(take groove: Groove) -> Forecast {
   claim result.groove == groove
+  claim terminates
 
   var starts: List<Charges> = [no_charges]
   loop {
@@ -62,7 +63,7 @@ pub fn Forecast.repeat(self) -> Repeat? {
         == carried_into(@groove, found.lead_in)
   }
 
-  // No sooner repeat is missed, and none is reported only if there's none within the horizon.
+  // If there's a repeat within the horizon, the first one is reported.
   claim every later in 0..=horizon {
     every earlier in 0..later {
       if carried_into(@groove, earlier) == carried_into(@groove, later) {
@@ -76,7 +77,11 @@ pub fn Forecast.repeat(self) -> Repeat? {
 }
 
 // How many bars pass before the repeat or the horizon.
-pub fn Forecast.bar_count(self) -> Int { @starts.size }
+pub fn Forecast.bar_count(self) -> Int {
+  claim result == if @repeat() is some(found) { found.lead_in + found.length } else { horizon }
+
+  @starts.size
+}
 
 // The first bar that's known to play just as this one does.
 pub fn Forecast.first_like(self, bar: Size) -> Size {
@@ -117,6 +122,15 @@ pub fn Forecast.walks_in(self, bar: Size) -> List<Walk> {
   claim every lane in 0..lane_count {
     result[lane].total.carried_in == carried_into(@groove, bar)[lane]
       and result[lane].total.stored == carried_into(@groove, bar + 1)[lane]
+  }
+
+  // In any bar that's played or drawn, nothing sounds without a knob and the charge to reach it.
+  claim every lane in 0..lane_count {
+    every step, account in result[lane].steps {
+      account.sparked == 0
+        or (@groove.lanes[lane][step].gap == account.sparked
+          and account.sparked <= account.carried_in + account.gathered)
+    }
   }
 
   start = @start_of(bar)
