@@ -6,32 +6,9 @@
 
 text { text-anchor: middle; dominant-baseline: central; font-size: 10px; font-weight: 700 }
 
-.wall { fill: color-mix(in oklab, var(--lane) 9%, #171226) }
-.beat { fill: #fff; opacity: 0.03 }
-.wainscot { fill: #000; opacity: 0.22 }
-.seam { stroke: #fff; opacity: 0.05 }
-.floor { fill: #0e0a17 }
-.door { fill: color-mix(in oklab, var(--lane) 13%, #272038); stroke: #0005 }
-.panel { fill: #0002; stroke: #ffffff0d }
-
 .swell { fill: none; stroke: var(--lane); stroke-width: 1.6; stroke-linejoin: round }
 .swell-fill { fill: var(--lane); opacity: 0.17 }
-
-.strands { fill: none; stroke-width: 3.2; stroke-linecap: round }
-.layer-0 { stroke: var(--lane) }
-.layer-1 { stroke: color-mix(in oklab, var(--lane) 78%, #2a1030) }
-.layer-2 { stroke: color-mix(in oklab, var(--lane) 58%, #2a1030) }
-.pile, .carried { fill: var(--lane); font-size: 9.5px }
-.pile.bare { fill: #857c9c }
-
-.knob path { fill: none; stroke: #9a91b3; stroke-dasharray: 1 4; stroke-linecap: round }
-.knob circle { fill: #352d48; stroke: #857c9c; stroke-width: 1.2 }
-.knob text { fill: #d5cee6; font-size: 10.5px }
-.knob.fires path { stroke: var(--spark); stroke-width: 1.4; stroke-dasharray: none }
-.knob.fires circle { fill: url(#brass); stroke: #6b4410 }
-.knob.fires text { fill: #33200a }
-
-.transfer { fill: var(--wire); stroke: #171226; stroke-width: 3; paint-order: stroke }
+.carried { fill: var(--lane) }
 
 .outline { fill: none; stroke: #fff; stroke-dasharray: 3 2; opacity: 0.8 }
 .outline text { fill: #fff; stroke: none }

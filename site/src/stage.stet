@@ -2,9 +2,10 @@
 import icons { Icon }
 import ./charge { capacity }
 import ./drummer { Drummer }
+import ./furnishings { Brass }
 import ./groove { Drum, steps_per_bar }
 import ./inspector { Inspector }
-import ./lane { Brass, Lane }
+import ./lane { Lane }
 import ./layout { Layout, narrow, wide }
 import ./patch_bay { PatchBay }
 import ./player

@@ -1,0 +1,66 @@
+// The things that a lane's picture is made of.
+import ./charge { Account }
+import ./groove { Gap, Pile, steps_per_bar }
+import ./layout { Layout, charge_y, floor_y, hand_y, knob_radius, knob_y, lane_height }
+import ./shapes
+
+pub view Corridor(layout: Layout) {
+  <rect class="wall" width={layout.width()} height={lane_height}/>
+  for step in 0..steps_per_bar by 8 {
+    <rect class="beat" x={layout.left(step)} width={layout.step_width * 4.0} height={floor_y}/>
+  }
+  <rect class="wainscot" y={hand_y} width={layout.width()} height={floor_y - hand_y}/>
+  for step in 0..=steps_per_bar {
+    <path class="seam" d="M{layout.left(step)} 0 V{floor_y}"/>
+  }
+  <rect class="floor" y={floor_y} width={layout.width()} height={lane_height - floor_y}/>
+}
+
+pub view Door(layout: Layout, step: Int) {
+  live width = layout.step_width * 0.72
+  live left = layout.center(step) - @width / 2.0
+
+  <rect class="door" x={@left} y="4" width={@width} height={floor_y - 4.0} rx="3"/>
+  <rect class="panel" x={@left + @width * 0.16} y="11" width={@width * 0.68} height="60" rx="2"/>
+  <rect class="panel" x={@left + @width * 0.16} y="84" width={@width * 0.68} height="23" rx="2"/>
+}
+
+pub view Carpet(layout: Layout, step: Int, pile: Pile) {
+  if pile > 0 {
+    for layer in 0..3 {
+      <path class="strands layer-{layer}" d={shapes.strands(layout, step, pile, layer)}/>
+    }
+  }
+  <text class="pile" class.bare={pile == 0} x={layout.center(step)} y={lane_height - 5.5}>
+    "{pile}"
+  </text>
+}
+
+pub view Knob(x: F64, step: Int, gap: Gap, fires: Bool) {
+  <g class="knob" class.fires={fires}>
+    <path d={if fires { shapes.bolt(x, gap, step) } else { "M{x} {hand_y} V{charge_y(gap)}" }}/>
+    <circle cx={x} cy={knob_y(gap)} r={knob_radius}/>
+    <text x={x} y={knob_y(gap)}>"{gap}"</text>
+  </g>
+}
+
+// Marks the charge that arrives by wire on a step, and the charge that's drained.
+pub view Transfers(x: F64, account: Account) {
+  if account.wired_in > 0 {
+    <text class="transfer charges" x={x} y={hand_y - 18.0}>"+{account.wired_in}"</text>
+  }
+  if account.drained > 0 {
+    <text class="transfer drains" x={x} y={hand_y - 7.0}>"−{account.drained}"</text>
+  }
+}
+
+// The shine on a doorknob that fires, which all the lanes share.
+pub view Brass() {
+  <svg class="sr-only" aria-hidden="true">
+    <radialGradient id="brass" cx="0.35" cy="0.3" r="0.8">
+      <stop offset="0" stop-color="#fff6cf"/>
+      <stop offset="0.45" stop-color="#ffcf5a"/>
+      <stop offset="1" stop-color="#c08420"/>
+    </radialGradient>
+  </svg>
+}
