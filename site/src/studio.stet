@@ -61,7 +61,7 @@ task open_link {
   if router.fragment().is_empty() { return }
   if song_code.decode(router.fragment()) is some(shared) {
     borrow(shared)
-    toasts.show("This is a shared groove. Change it to make it yours, or undo to get yours back.")
+    toasts.show("This groove is shared. A change saves it in place of yours, and Undo goes back.")
   } else {
     toasts.show("That link is damaged, so its groove couldn't be opened.", kind: :error)
   }
