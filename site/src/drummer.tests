@@ -1,4 +1,4 @@
-import test_tabs { css, open_tab, wait }
+import test_tabs { becomes_true, css, open_tab, wait }
 import ./helpers { Ear }
 import ./speaker { Speaker }
 
@@ -16,7 +16,15 @@ test "the drummers who can pay are zapped, and each meter shows what's kept" {
   expect tab.count(css(".zapped")) == 2 and tab.count(css(".spark")) == 2
   expect tab.count(css(".kick .zapped, .hat .zapped")) == 2
   expect tab.attribute(css(".kick .flare"), "cx") == "416"
+  expect tab.texts(css(".cable.live")) == ["+2"]
 
   tab.click("Stop")
   expect tab.count(css(".spark")) == 0 and tab.texts(css(".kick .held")) == ["holds 0"]
+}
+
+test "a drummer's finger is at the knob as it fires" {
+  tab = open_tab("/")
+  tab.click("Play")
+  expect becomes_true(1s, () => tab.count(css(".snare .zapped")) == 1)
+  expect (tab.attribute(css(".snare .figure"), "transform") else "").starts_with("translate(304.")
 }

@@ -53,3 +53,11 @@ test "space picks a menu's item, and doesn't start the song" {
   tab.press("space")
   expect tab.value("Tempo") == "120" and tab.is_visible("Play")
 }
+
+test "muted lanes are left out of the download" {
+  tab = open_tab("/")
+  choose(tab, "Shag disco")
+  for name in ["Kick", "Snare", "Hat", "Tom", "Bell"] { tab.click("Mute {name}") }
+  tab.click("Download as WAV")
+  expect tab.downloads()[0].body[44..].all(byte => byte == 0)
+}

@@ -50,3 +50,9 @@ test "there's no ninth wire" {
   pull_from_snare(tab, 300.0)
   expect tab.count(css(".cable")) == 8 and tab.is_visible("All 8 wires are in use. Cut one first.")
 }
+
+test "a wire is drawn from its lane's socket into the lane that it acts on" {
+  tab = open_tab("/")
+  expect (tab.attribute(css(".cable.drains path"), "d") else "").starts_with("M20 441 ")
+  expect tab.attribute(css(".cable.drains text"), "y") == "293"
+}
