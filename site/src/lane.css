@@ -8,6 +8,7 @@ text { text-anchor: middle; dominant-baseline: central; font-size: 10px; font-we
 
 .swell { fill: none; stroke: var(--lane); stroke-width: 1.6; stroke-linejoin: round }
 .swell-fill { fill: var(--lane); opacity: 0.17 }
+.hint { fill: var(--muted-foreground); font-size: 13px; font-weight: 400 }
 .carried { fill: var(--lane) }
 
 .outline { fill: none; stroke: #fff; stroke-dasharray: 3 2; opacity: 0.8 }

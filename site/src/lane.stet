@@ -62,6 +62,7 @@ pub view Lane(drum: Drum, walk: Walk, layout: Layout) {
     }
   >
     <Picture drum={drum} walk={walk} layout={layout}/>
+    <Hints drum={drum} x={layout.width() / 2.0}/>
     if cursor.selected is some(spot) and spot.drum == drum {
       <rect
         class="cursor"
@@ -101,6 +102,18 @@ view Picture(drum: Drum, walk: Walk, layout: Layout) {
   <text class="carried" x={layout.width() - layout.landing / 2.0} y={lane_height - 6.0}>
     "out {walk.total.stored}"
   </text>
+}
+
+// Says what a lane still lacks.
+view Hints(drum: Drum, x: F64) {
+  live tiles = studio.groove.lanes[Int(drum)]
+
+  if @tiles.all(tile => tile.gap is none) {
+    <text class="hint" x={x} y={hand_y / 2.0}>"Click up here to hang a doorknob"</text>
+  }
+  if @tiles.all(tile => tile.pile == 0) {
+    <text class="hint" x={x} y={pile_y(4)}>"Drag along here to paint carpet"</text>
+  }
 }
 
 // An outline of what a press would put here.

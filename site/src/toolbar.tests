@@ -22,6 +22,8 @@ test "bare floors have no carpet, knobs or wires" {
   tab = open_tab("/")
   choose(tab, "Bare floors")
   expect tab.count(css(".strands, .knob, .cable")) == 0
+  expect tab.texts(css("#lane-hat .hint"))
+    == ["Click up here to hang a doorknob", "Drag along here to paint carpet"]
   expect tab.is_visible("Bar 1 leaves every lane empty, so it goes back to bar 1.")
 }
 
