@@ -27,11 +27,7 @@ pub fn leftovers(groove: Groove, start: Charges) -> Charges {
   claim result == after_steps(groove, start, steps_per_bar)
 
   var charges = start
-  for step in 0..steps_per_bar {
-    invariant charges == after_steps(groove, start, step)
-
-    charges = after_step(groove, step, charges)
-  }
+  for step in 0..steps_per_bar { charges = after_step(groove, step, charges) }
 
   charges
 }

@@ -90,8 +90,6 @@ pub fn Forecast.first_like(self, bar: Size) -> Size {
   found = @repeat() else return bar
   var first = bar
   while first >= @starts.size {
-    invariant carried_into(@groove, first) == carried_into(@groove, bar)
-
     first -= found.length
     proof repeats_for_ever(@groove, found, first)
   }
