@@ -57,26 +57,54 @@ fn wired_total(groove: Groove, step: Step, charges: Charges, drum: Drum, effect:
   })
 }
 
+// Whether this drummer is at a knob, with enough in hand to pay for its gap.
+spec fn can_pay(groove: Groove, step: Step, charges: Charges, drum: Drum) -> Bool {
+  tile = groove.lanes[Int(drum)][step]
+  tile.gap is some(gap) and charges[Int(drum)] + tile.pile >= gap
+}
+
+// What the wires into a lane are set to move, counting only those whose own lane sparks.
+spec fn triggered(groove: Groove, step: Step, charges: Charges, to: Drum, effect: Effect) -> Int {
+  groove.wires
+    .filter(
+      wire => wire.to == to and wire.effect == effect and can_pay(groove, step, charges, wire.from)
+    )
+    .sum(wire => wire.amount)
+}
+
 // One drummer's step, given what every drummer arrived with.
 pub fn shuffle(groove: Groove, step: Step, charges: Charges, drum: Drum) -> Account {
-  spec here = groove.tile(drum, step)
+  spec here = groove.lanes[Int(drum)][step]
   spec in_hand = charges[Int(drum)] + here.pile
+  spec given = triggered(groove, step, charges, drum, :charges)
+  spec taken = triggered(groove, step, charges, drum, :drains)
 
   claim result.carried_in == charges[Int(drum)] and result.gathered == here.pile
 
   // A knob fires exactly when its gap can be paid for, and it costs just that.
   claim result.sparked == if here.gap is some(gap) and in_hand >= gap { gap } else { 0 }
+  claim (result.sparked > 0) == can_pay(groove, step, charges, drum)
+
+  // Each wire moves exactly its amount when its lane sparks. A drain stops at nothing left, and
+  // what's then over 24 units goes into the floor.
+  claim result.wired_in == given
+  claim result.stored == min(24, max(0, in_hand - result.sparked + given - taken))
 
   // Nobody sparks on credit, even if a wire is about to pay it back.
   claim result.sparked <= in_hand
 
-  // Charge doesn't turn up without a wire to bring it, or go missing while there's room for it.
-  claim if not groove.wires.any(wire => wire.to == drum and wire.effect == :charges) {
-    result.wired_in == 0
+  // Charge doesn't turn up, or go missing while there's room for it, without a wire and a spark at
+  // its other end.
+  claim if result.wired_in != 0 {
+    any wire in groove.wires {
+      wire.to == drum and wire.effect == :charges and can_pay(groove, step, charges, wire.from)
+    }
   }
 
-  claim if not groove.wires.any(wire => wire.to == drum and wire.effect == :drains) {
-    result.drained == 0 or result.stored == capacity
+  claim if result.drained != 0 and result.stored != capacity {
+    any wire in groove.wires {
+      wire.to == drum and wire.effect == :drains and can_pay(groove, step, charges, wire.from)
+    }
   }
 
   tile = groove.tile(drum, step)
