@@ -17,7 +17,7 @@ fn after_step(groove: Groove, step: Step, charges: Charges) -> Charges {
 }
 
 // What every drummer holds after the first `count` steps of a bar.
-spec fn after_steps(groove: Groove, start: Charges, count: Int) -> Charges {
+pub spec fn after_steps(groove: Groove, start: Charges, count: Int) -> Charges {
   if count <= 0 or count > steps_per_bar { return start }
   after_step(groove, count - 1, after_steps(groove, start, count - 1))
 }
@@ -66,6 +66,8 @@ pub fn walk(groove: Groove, start: Charges, drum: Drum) -> Walk {
 
 // The steps on which the drummer sparks.
 pub fn Walk.hits(self) -> List<Int> {
+  claim result == range_list(0, steps_per_bar).filter(step => @steps[step].sparked > 0)
+
   var hits = List<Int>()
   for step, account in @steps {
     if account.sparked > 0 { hits.push(step) }

@@ -1,13 +1,17 @@
 // Works out when a groove repeats. Bars are counted from 0, and every drummer starts uncharged.
-import ./bar { Walk, leftovers, walk }
-import ./charge { Charges, no_charges }
-import ./groove { Drum, Groove, lane_count }
+import ./bar { Walk, after_steps, leftovers, walk }
+import ./charge { Charges, no_charges, shuffle }
+import ./groove { Drum, Groove, lane_count, steps_per_bar }
 
 // How many bars the forecast looks ahead. Some grooves take millions to come round.
 pub const horizon = 999
 
 // What the drummers carry into a bar, found by playing every bar before it.
 spec fn carried_into(groove: Groove, bar: Int) -> Charges {
+  claim if bar == 0 {
+    every charge in result { charge == 0 }
+  }
+
   if bar <= 0 { no_charges } else { leftovers(groove, carried_into(groove, bar - 1)) }
 }
 
@@ -63,8 +67,8 @@ pub fn Forecast.repeat(self) -> Repeat? {
         == carried_into(@groove, found.lead_in)
   }
 
-  // If there's a repeat within the horizon, the first one is reported.
-  claim every later in 0..=horizon {
+  // If there's a repeat within 999 bars, the first one is reported.
+  claim every later in 0..=999 {
     every earlier in 0..later {
       if carried_into(@groove, earlier) == carried_into(@groove, later) {
         result is some(found) and found.lead_in + found.length <= later
@@ -86,6 +90,9 @@ pub fn Forecast.bar_count(self) -> Int {
 // The first bar that's known to play just as this one does.
 pub fn Forecast.first_like(self, bar: Size) -> Size {
   claim carried_into(@groove, result) == carried_into(@groove, bar)
+
+  // It's always one of the preview's bars, unless there's no repeat to go round.
+  claim if @repeat() is none or bar < @bar_count() { result == bar } else { result < @bar_count() }
 
   found = @repeat() else return bar
   var first = bar
@@ -120,6 +127,14 @@ pub fn Forecast.walks_in(self, bar: Size) -> List<Walk> {
   claim every lane in 0..lane_count {
     result[lane].total.carried_in == carried_into(@groove, bar)[lane]
       and result[lane].total.stored == carried_into(@groove, bar + 1)[lane]
+  }
+
+  // Every step that's played or drawn keeps the rules for carpet, knobs and wires.
+  claim every drum: Drum {
+    every step in 0..steps_per_bar {
+      result[Int(drum)].steps[step]
+        == shuffle(@groove, step, after_steps(@groove, carried_into(@groove, bar), step), drum)
+    }
   }
 
   // In any bar that's played or drawn, nothing sounds without a knob and the charge to reach it.
