@@ -3,7 +3,7 @@
 import ./groove { Drum, Groove, Pile, Step, max_pile }
 import ./layout { Layout, gap_at, hand_y, knob_radius, knob_y, pile_at }
 
-// How far the pointer may slip before a click on a doorknob becomes a drag.
+// How far the pointer may slip, in any direction, before a click on a doorknob becomes a drag.
 const slip = 2.5
 
 // A place in a picture.
@@ -17,7 +17,7 @@ pub fn Point.of(event: PointerEvent, width: F64) -> Point {
 pub type Gesture =
   | painting(step: Step, pile: Pile)
   // The pointer is down on a doorknob, and hasn't moved yet.
-  | pressing(step: Step, y: F64, offset: F64)
+  | pressing(step: Step, start: Point, offset: F64)
   // The doorknob's middle stays `offset` below the pointer, so that it doesn't jump when grabbed.
   | dragging(step: Step, offset: F64)
 
@@ -30,7 +30,7 @@ pub fn Gesture.at(groove: Groove, drum: Drum, layout: Layout, point: Point) -> G
   if groove.tile(drum, step).gap is some(gap) {
     offset = knob_y(gap) - point.y
     distance = offset.hypot(layout.center(step) - point.x)
-    if distance <= knob_radius + slip { return :pressing(step, point.y, offset) }
+    if distance <= knob_radius + slip { return :pressing(step, point, offset) }
   }
 
   :dragging(step, 0.0)
@@ -43,7 +43,8 @@ pub fn Gesture.step(self) -> Step {
 }
 
 pub fn Gesture.move_to(edit self, edit groove: Groove, drum: Drum, layout: Layout, point: Point) {
-  if self is :pressing(step, y, offset) and (point.y - y).abs() > slip {
+  if self is :pressing(step, start, offset)
+      and ((point.x - start.x).abs() > slip or (point.y - start.y).abs() > slip) {
     self = :dragging(step, offset)
   }
 

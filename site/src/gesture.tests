@@ -51,6 +51,22 @@ test "a knob that's dragged away and back stays, and leaves nothing to undo" {
   expect knobs(tab, "kick") == "8 11 11 20" and tab.is_disabled("Undo")
 }
 
+test "a knob that's dragged sideways stays as it was" {
+  tab = open_tab("/")
+  press_at(tab, "kick", 6, gap_y(11))
+  tab.point_at(lane("kick"), each(step_x(8), step_x(4), step_x(6) + 4.0), gap_y(11))
+  tab.pointer_up()
+  expect knobs(tab, "kick") == "8 11 11 20" and tab.is_disabled("Undo")
+}
+
+test "a click that slips a little still takes a knob away" {
+  tab = open_tab("/")
+  press_at(tab, "kick", 6, gap_y(11))
+  tab.point_at(lane("kick"), step_x(6) + 1.0, gap_y(11) + 1.0)
+  tab.pointer_up()
+  expect knobs(tab, "kick") == "8 11 20"
+}
+
 test "an interrupted touch is taken back" {
   tab = open_tab("/")
   tab.finger_down(lane("kick"), step_x(1), carpet_y(7))
