@@ -1,6 +1,6 @@
 // What a press and a drag in a lane do to a groove. A press near the floor paints carpet, and one
 // on the wall places or picks up a doorknob.
-import ./groove { Drum, Groove, Pile, Step, max_pile }
+import ./groove { Drum, Groove, Pile, Step, lane_count, max_pile, steps_per_bar }
 import ./layout { Layout, gap_at, hand_y, knob_radius, knob_y, pile_at }
 
 // How far the pointer may slip, in any direction, before a click on a doorknob becomes a drag.
@@ -43,6 +43,28 @@ pub fn Gesture.step(self) -> Step {
 }
 
 pub fn Gesture.move_to(edit self, edit groove: Groove, drum: Drum, layout: Layout, point: Point) {
+  // A drag never turns back into a click, and a press stays one only while the pointer is near.
+  claim if self is :pressing(_, start, _) {
+    identical(self, old self)
+      and not ((point.x - start.x).abs() > 2.5 or (point.y - start.y).abs() > 2.5)
+  }
+
+  // Painting changes only its own lane's carpet, and dragging only its own knob, which it never
+  // takes away.
+  claim groove.wires == old groove.wires
+  claim every lane in 0..lane_count {
+    every step in 0..steps_per_bar {
+      (was, now) = ((old groove).lanes[lane][step], groove.lanes[lane][step])
+      now == was
+        or (lane == Int(drum)
+          and if old self is :painting(_, _) {
+            now.gap == was.gap
+          } else {
+            step == (old self).step() and now.pile == was.pile and now.gap is not none
+          })
+    }
+  }
+
   if self is :pressing(step, start, offset)
       and ((point.x - start.x).abs() > slip or (point.y - start.y).abs() > slip) {
     self = :dragging(step, offset)
@@ -61,6 +83,8 @@ pub fn Gesture.move_to(edit self, edit groove: Groove, drum: Drum, layout: Layou
 
 // A click on a doorknob takes it away.
 pub fn Gesture.release(self, edit groove: Groove, drum: Drum) {
+  claim if self is not :pressing(_, _, _) { groove == old groove }
+
   if self is :pressing(step, _, _) { groove.set_gap(drum, step, none) }
 }
 
