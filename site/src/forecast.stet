@@ -7,7 +7,7 @@ import ./groove { Drum, Groove, lane_count, steps_per_bar }
 pub const horizon = 999
 
 // What the drummers carry into a bar, found by playing every bar before it.
-spec fn carried_into(groove: Groove, bar: Int) -> Charges {
+pub spec fn carried_into(groove: Groove, bar: Int) -> Charges {
   claim if bar == 0 {
     every charge in result { charge == 0 }
   }

@@ -1,5 +1,5 @@
 // Renders a song as a WAV file.
-import ./forecast { Forecast }
+import ./forecast { Forecast, Repeat, carried_into }
 import ./groove { Drum, steps_per_bar }
 import ./song { Song }
 import ./synth { sample_rate, samples_in }
@@ -11,6 +11,19 @@ pub const max_bars = 32
 pub data Excerpt { first: Size, count: Size, is_loop: Bool }
 
 pub fn Excerpt.of(forecast: Forecast) -> Excerpt {
+  claim result.is_loop == (forecast.repeat() is some(found) and found.length <= 32)
+  claim if result.is_loop {
+    forecast.repeat() == Repeat { lead_in: result.first, length: result.count }
+  } else {
+    result.first == 0 and result.count == 32
+  }
+
+  // A file that's called a loop ends with just the charge that it began with.
+  claim if result.is_loop {
+    carried_into(forecast.groove, result.first + result.count)
+      == carried_into(forecast.groove, result.first)
+  }
+
   if forecast.repeat() is some(found) and found.length <= max_bars {
     Excerpt { first: found.lead_in, count: found.length, is_loop: true }
   } else {

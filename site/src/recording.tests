@@ -1,4 +1,4 @@
-import ./groove { Groove }
+import ./groove { Groove, Wire }
 import ./presets { Preset }
 
 // A bar is two seconds, and the bell rings on the last step of every second one.
@@ -18,6 +18,18 @@ test "a loop is recorded without its lead-in, and a long one is cut short" {
   expect Excerpt.of(Forecast(groove)) == Excerpt { first: 0, count: 32, is_loop: false }
 }
 
+test "a loop of 32 bars is recorded whole, and one of 33 isn't" {
+  // The kick sparks in every 16th bar, and it takes two of its sparks to pay for the snare's.
+  var groove = Groove { wires: [Wire { from: :kick, to: :snare, effect: :charges, amount: 1 }] }
+  groove.lay(:kick, "1000000000000000", [(0, 16)])
+  groove.lay(:snare, "0000000000000000", [(1, 2)])
+  expect Excerpt.of(Forecast(copy groove)) == Excerpt { first: 0, count: 32, is_loop: true }
+
+  groove.set_gap(:kick, 0, 11)
+  groove.set_gap(:snare, 1, 3)
+  expect Excerpt.of(Forecast(groove)) == Excerpt { first: 0, count: 32, is_loop: false }
+}
+
 test "a hit lands on its sample, and its tail comes round to the start of a loop" {
   track = mix(lone_bell(), Excerpt { first: 0, count: 2, is_loop: true }, Drum.all)
   bell = synth.hit(:bell, 10)
@@ -33,4 +45,52 @@ test "a recording that isn't a loop rings out at its end" {
 
 test "a drum that's left out isn't heard" {
   expect is_silent(mix(lone_bell(), Excerpt { first: 0, count: 2, is_loop: true }, [:kick]))
+}
+
+// A file's samples, each from -32,768 to 32,767.
+fn levels_in(file: [u8]) -> List<Int> {
+  file[44..].chunks(2).map(pair => Int(i16.wrap(Int(pair[0]) + 256 * Int(pair[1]))))
+}
+
+const one_bar = Excerpt { first: 0, count: 1, is_loop: true }
+
+// At 100 beats a minute, a step is 6,615 samples.
+test "swing delays every second step in the file, and leaves the bar as long as it was" {
+  (swing, delay) = each((0, 0), (20, 1_323), (40, 2_646))
+  var groove = Groove {}
+  groove.lay(:hat, "1110000000000001", [(0, 1), (1, 1), (2, 1), (15, 1)])
+  levels = levels_in(wav(Song { groove, tempo: 100, swing }, one_bar, Drum.all))
+
+  var expected = List.filled(16 * 6_615, 0.0)
+  for start in [0, 6_615 + delay, 2 * 6_615, 15 * 6_615 + delay] {
+    for offset, sample in synth.hit(:hat, 1) { expected[start + offset] = F64(sample) * 32_767.0 }
+  }
+
+  expect levels.size == expected.size
+  for at, level in levels { expect (F64(level) - expected[at]).abs() < 1.0 }
+}
+
+test "hits that land together are added up, and their peaks are rounded off and not clipped" {
+  var groove = Groove {}
+  for drum in Drum.all { groove.lay(drum, "8000000000000000", [(0, 8)]) }
+  levels = levels_in(wav(Song { groove, tempo: 120, swing: 0 }, one_bar, Drum.all))
+  hits = Drum.all.map(drum => synth.hit(drum, 8))
+  sums = List.filled_by(4_000, at => hits.sum(hit => F64(hit[at])))
+
+  expect sums.any(sum => sum > 1.0) and sums.any(sum => sum < -1.0)
+  expect levels.all(level => level.abs() < 32_500)
+  for at, sum in sums {
+    expect (F64(levels[at]) - synth.limit(sum) * 32_767.0).abs() < 1.1
+  }
+}
+
+test "the header says 16-bit mono at 44,100 samples a second, and how long the file is" {
+  file = wav(lone_bell(), one_bar, Drum.all)
+  expect file.size == 44 + 176_400
+  expect file.starts_with("RIFF") and file.le32(4) == 176_436
+  expect file[8..].starts_with("WAVEfmt ") and file.le32(16) == 16
+  expect file.le16(20) == 1 and file.le16(22) == 1
+  expect file.le32(24) == 44_100 and file.le32(28) == 88_200
+  expect file.le16(32) == 2 and file.le16(34) == 16
+  expect file[36..].starts_with("data") and file.le32(40) == 176_400
 }

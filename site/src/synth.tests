@@ -33,3 +33,10 @@ test "the tom and the bell fall in pitch as the gap widens" {
 }
 
 expect limit(0.5) == 0.5 and 0.98 < limit(4.0) < 1.0 and limit(-4.0) == -limit(4.0)
+
+test "the limiter has no jumps, and never makes a louder sound quieter" {
+  for hundredths in -400..400 {
+    rise = limit(F64(hundredths + 1) / 100.0) - limit(F64(hundredths) / 100.0)
+    expect 0.0 <= rise < 0.0101
+  }
+}

@@ -63,3 +63,20 @@ test "muted lanes are left out of the download" {
   tab.click("Download as WAV")
   expect tab.downloads()[0].body[44..].all(byte => byte == 0)
 }
+
+// The kick's only hit is on the second step, which is 6,615 samples in, and 1,323 more with swing.
+test "the download follows the sliders" {
+  tab = open_tab("/#v1-120-0--0011" + "0".repeat(156))
+  tab.type("Tempo", "100")
+  tab.type("Swing", "20")
+  tab.click("Download as WAV")
+  expect tab.downloads()[0].body[44..].find_where(byte => byte != 0) == 2 * 7_938
+}
+
+// Lanes that come round in 3 and 11 bars repeat together in 33.
+test "a loop that's too long is cut to 32 bars, and the page says so" {
+  tab = open_tab("/#v1-180-0--13{"0".repeat(30)}1b{"0".repeat(126)}")
+  tab.click("Download as WAV")
+  expect tab.is_visible("The loop is too long for one file, so here are the first 32 bars.")
+  expect tab.downloads()[0].body.size == 44 + 2 * 32 * 58_800
+}
