@@ -52,7 +52,10 @@ fn start_hit(drum: Drum, gap: Gap, at: F64) {
   if (measured - @clock_offset).abs() > max_drift { @clock_offset = measured }
   source = AudioBufferSourceNode(context, buffer: buffer_for(drum, gap))
   source.connect(input)
-  source.start(max(0.0, at + @clock_offset))
+
+  // A hit that starts between two samples is interpolated, which dulls its treble.
+  first_sample = ((at + @clock_offset) * context.sample_rate).round()
+  source.start(max(0.0, first_sample / context.sample_rate))
 }
 
 fn connect() -> Output {
