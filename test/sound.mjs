@@ -39,3 +39,82 @@ test("Play is heard at once, and matches the WAV file sample for sample", async 
     assert.equal(wrong, -1, `sample ${wrong} is ${heard[start + wrong]}, and not ${file[wrong]}`)
   })
 })
+
+// The hat ticks on every step, which lasts 125 ms, and falls silent in between. The kick and the
+// snare have no carpet yet, and no knobs, so painting them changes the loop but not the sound.
+const ticking = song(120, 0, { hat: "11".repeat(16) })
+
+// A tick starts where sound follows silence.
+function tickStarts(samples) {
+  const starts = []
+  let lastSound = -Infinity
+  for (const [at, sample] of samples.entries()) {
+    if (Math.abs(sample) < 0.001) continue
+    if (at - lastSound > sampleRate / 100) starts.push(at)
+    lastSound = at
+  }
+
+  return starts
+}
+
+// Plays the ticking song through a disturbance, and returns the steps that weren't 125 ms long.
+function unevenSteps(disturb) {
+  return withSong(ticking, async page => {
+    await page.click(".play")
+    await page.run(() => ear.listen(1))
+    await disturb(page)
+    await page.run(() => ear.listen(2))
+    const samples = await page.run(() => ear.samples)
+    const starts = tickStarts(samples)
+    assert.ok(starts[0] < sampleRate, "the beat didn't begin")
+    assert.ok(samples.length - starts.at(-1) < sampleRate / 4, "the beat didn't go on")
+    return starts.slice(1)
+      .map((at, index) => Math.round((at - starts[index]) * 1000 / sampleRate))
+      .filter(milliseconds => milliseconds !== 125)
+  })
+}
+
+function freeze(page, milliseconds) {
+  return page.run(milliseconds => {
+    const end = performance.now() + milliseconds
+    while (performance.now() < end);
+  }, milliseconds)
+}
+
+test("the beat is steady while you paint, on a machine half as fast as this", async () => {
+  const zigzag = Array.from({ length: 16 }, (_, step) => [0.08 + 0.056 * step, step % 2 ? 0.65 : 0.8])
+  assert.deepEqual(await unevenSteps(async page => {
+    await page.send("Emulation.setCPUThrottlingRate", { rate: 2 })
+    for (const lane of ["#lane-kick", "#lane-snare"]) {
+      await page.drag(lane, zigzag)
+      assert.equal(await page.text(`${lane} .pile`), "38".repeat(8))
+    }
+    await page.send("Emulation.setCPUThrottlingRate", { rate: 1 })
+  }), [])
+})
+
+test("the beat is steady while the page freezes for half a second", async () => {
+  assert.deepEqual(await unevenSteps(page => freeze(page, 500)), [])
+})
+
+test("after a long freeze, the beat picks up again without rushing", async () => {
+  const uneven = await unevenSteps(page => freeze(page, 2_000))
+  assert.ok(uneven.length === 1 && uneven[0] > 125, `the uneven steps were ${uneven}`)
+})
+
+test("hits that were sent ahead aren't heard after Mute or Stop", async () => {
+  await withSong(ticking, async page => {
+    async function isHeardAfter(button) {
+      await page.click(button)
+      return page.run(async () => {
+        await ear.listen(0.75)
+        return ear.samples.slice(-0.25 * 44_100).some(sample => sample !== 0)
+      })
+    }
+
+    const heard = []
+    const mute = "[aria-label='Mute Hat']"
+    for (const button of [".play", mute, mute, ".play", ".play"]) heard.push(await isHeardAfter(button))
+    assert.deepEqual(heard, [true, false, true, false, true])
+  })
+})

@@ -33,4 +33,5 @@ pub data Ear {}
 pub Ear is Speaker {
   fn wake(self) -> Speaker.wake { :ready }
   fn play(self, _drum: Drum, _gap: Gap, _at: F64) {}
+  fn cancel(self, _drum: Drum, _at: F64) {}
 }

@@ -1,19 +1,25 @@
-// Plays the song. Steps are sent to the speaker a little early, and shown when they're heard.
+// Plays the song. Steps are sent to the speaker well ahead, and shown when they're heard. After an
+// edit, the hits that it changes are taken back, and the rest are left to sound on time.
 //
 // The player keeps no charge of its own. It reads each bar from the forecast, so what's heard is
 // what's drawn, even just after an edit.
 import widgets/toasts
-import ./groove { Drum, Step, steps_per_bar }
+import ./groove { Drum, Gap, Step, steps_per_bar }
 import ./speaker { Speaker, seconds_now }
 import ./studio
 
 // How many seconds early a step is sent. A pause in the page that's shorter than this isn't heard.
-const lookahead = 0.15
+const lookahead = 1.5
+
+// A step that's due within this many seconds is too near to change.
+const notice = 0.15
 
 pub data Place { bar: Size, step: Step }
 
+data Hit { drum: Drum, gap: Gap, at: F64 }
+
 // A step that has been sent to the speaker, with its time and length in seconds.
-data Cue { place: Place, at: F64, length: F64 }
+data Cue { place: Place, at: F64, length: F64, hits: List<Hit> }
 
 pub var is_playing = false
 pub var muted = Set<Drum>()
@@ -23,8 +29,11 @@ pub var step: Step? = none
 pub var progress = 0.0
 
 var current_bar: Size = 0
-var upcoming = Place { bar: 0, step: 0 }
 var cues = List<Cue>()
+
+// The step after the last cue, and its time.
+var upcoming = Place { bar: 0, step: 0 }
+var due = 0.0
 
 // The bar that the lanes show. An edit may have shortened the loop since it was chosen.
 pub live shown_bar = studio.forecast.first_like(@current_bar)
@@ -35,15 +44,21 @@ live upcoming_walks = studio.forecast.walks_in(@upcoming_bar)
 
 pub fn toggle() {
   @is_playing = not @is_playing
+  for hit in rewind_to(seconds_now()) { Speaker.cancel(hit.drum, hit.at) }
+  @cues.clear()
   go_to(@shown_bar)
 }
 
 // Shows this bar, and plays on from its start.
 pub fn go_to(bar: Size) {
   @current_bar = studio.forecast.first_like(bar)
-  @upcoming = Place { bar: @current_bar, step: 0 }
-  @cues.clear()
   @step = none
+
+  (now, is_under_way) = (seconds_now(), not @cues.is_empty())
+  sent = rewind_to(now + notice)
+  @cues.clear()
+  @upcoming = Place { bar: @current_bar, step: 0 }
+  if is_under_way { cue_ahead(now, sent) }
 }
 
 pub fn skip(bars: Int) { go_to(max(0, @shown_bar + bars)) }
@@ -59,23 +74,60 @@ task schedule {
     toasts.show("This browser won't play sound, so the drummers are miming.", kind: :warning)
   }
 
-  var due = 0.0
+  @due = 0.0
   loop {
-    // After a stall, the groove picks up where it was, and doesn't rush through what it missed.
-    now = seconds_now()
-    if due <= now { due = now + lookahead / 2.0 }
-    while due < now + lookahead { due += cue_step(due) }
-    @cues.retain(cue => cue.at + cue.length > now)
+    cue_ahead(seconds_now(), [])
     await sleep(25ms)
   }
 }
 
-// Sends the upcoming step to the speaker, and returns its length.
-fn cue_step(at: F64) -> F64 {
-  place = copy @upcoming
+task follow_edits {
+  restart on studio.song, @muted
+
+  if @cues.is_empty() { return }
+  now = seconds_now()
+  cue_ahead(now, rewind_to(now + notice))
+}
+
+// Drops the cues from this time on, and returns their hits, which the speaker still has.
+fn rewind_to(time: F64) -> List<Hit> {
+  first = @cues.find_where(cue => cue.at >= time) else return []
+  sent = @cues[first..].flat_map(cue => cue.hits)
+  @upcoming = @cues[first].place
+  @due = @cues[first].at
+  @cues.truncate(first)
+  sent
+}
+
+// Cues steps up to the lookahead, and has the speaker play their hits in place of those in `sent`.
+fn cue_ahead(now: F64, sent: [Hit]) {
+  // After a stall, the groove picks up where it was, and doesn't rush through what it missed.
+  if @due <= now { @due = now + notice / 2.0 }
+  @cues.retain(cue => cue.at + cue.length > now)
+
+  var wanted = List<Hit>()
+  while @due < now + lookahead {
+    cue = next_cue()
+    wanted.extend(cue.hits)
+    @cues.push(cue)
+  }
+
+  for hit in sent {
+    if not wanted.has(hit) { Speaker.cancel(hit.drum, hit.at) }
+  }
+
+  for hit in wanted {
+    if not sent.has(hit) { Speaker.play(hit.drum, hit.gap, hit.at) }
+  }
+}
+
+// Returns the upcoming step's cue, and moves on to the step after it.
+fn next_cue() -> Cue {
+  (place, at) = (copy @upcoming, @due)
+  var hits = List<Hit>()
   for drum in Drum.all {
-    sparked = @upcoming_walks[Int(drum)].steps[place.step].sparked
-    if sparked > 0 and not @muted.has(drum) { Speaker.play(drum, sparked, at) }
+    gap = @upcoming_walks[Int(drum)].steps[place.step].sparked
+    if gap > 0 and not @muted.has(drum) { hits.push(Hit { drum, gap, at }) }
   }
 
   @upcoming = if place.step + 1 < steps_per_bar {
@@ -85,8 +137,8 @@ fn cue_step(at: F64) -> F64 {
   }
 
   length = studio.song.step_seconds(place.step)
-  @cues.push(Cue { place, at, length })
-  length
+  @due += length
+  Cue { place, at, length, hits }
 }
 
 task follow {

@@ -1,13 +1,22 @@
 import test_tabs { css, open_tab, wait }
-import ./helpers { Ear, click_at, gap_y }
+import ./helpers { Ear, click_at, gap_y, lane }
 
 with test_tabs, Speaker = Ear {}
 
-// The gap of each hit on this drum, and its time in milliseconds after the very first hit.
+fn page_seconds() -> F64 { F64(Clock.monotonic_micros()) / 1_000_000.0 }
+
+// The gap of each hit that has sounded on this drum, and its time in milliseconds after the very
+// first hit.
 fn heard(drum: Drum) -> List<(Int, Int)> {
-  hits = Speaker.play.calls.map(call => call.args)
+  var hits = Speaker.play.calls.map(call => call.args).sorted_by(hit => hit.at)
+  for call in Speaker.cancel.calls {
+    index = hits.find_where(hit => hit.drum == call.args.drum and hit.at == call.args.at)
+    hits.remove(index else panic("a hit was canceled that hadn't been sent"))
+  }
+
+  now = page_seconds()
   hits
-    .filter(hit => hit.drum == drum)
+    .filter(hit => hit.drum == drum and hit.at <= now)
     .map(
       hit => (Int(hit.gap), ((hit.at - hits[0].at) * 1000.0).round().to_int_clamped(0, 1_000_000))
     )
@@ -17,7 +26,7 @@ fn heard(drum: Drum) -> List<(Int, Int)> {
 test "the knobs that are paid for are heard on time, and the carry pays for one more in bar 2" {
   tab = open_tab("/")
   tab.click("Play")
-  wait(4_680ms)
+  wait(4_760ms)
   expect heard(:kick)
     == [(8, 0), (11, 900), (11, 1500), (8, 2400), (11, 3300), (11, 3900), (20, 4674)]
   expect tab.texts(css("#lane-kick .carried")) == ["in 10", "out 0"]
@@ -41,7 +50,7 @@ test "the sliders set the pace, and each is one step to undo" {
   tab.type("Tempo", "150")
   tab.type("Swing", "50")
   tab.click("Play")
-  wait(1_450ms)
+  wait(1_500ms)
   expect heard(:bell) == [(11, 350), (14, 1150), (8, 1400)]
   tab.click("Undo")
   expect tab.texts(css(".transport b")) == ["150 bpm", "16%"]
@@ -82,4 +91,56 @@ test "stopping and starting at once plays from the top of the bar, and only once
   tab.click("Play")
   wait(2s)
   expect heard(:kick).map(hit => hit.0) == [8, 11, 8, 11, 11]
+}
+
+test "hits are sent over a second early, so that a pause in the page isn't heard" {
+  tab = open_tab("/")
+  tab.click("Play")
+  for _ in 0..30 {
+    wait(100ms)
+    expect Speaker.play.calls.any(call => call.args.at > page_seconds() + 1.0)
+  }
+}
+
+test "an edit takes back the hits that it changes, and no others" {
+  tab = open_tab("/")
+  tab.click("Play")
+  tab.focus(lane("snare"))
+  for key in ["right", "right", "right", "right", "enter"] { tab.press(key) }
+  wait(2s)
+
+  // With its first knob gone, the snare can afford the second.
+  expect heard(:snare) == [(5, 1074), (19, 1800)]
+  expect heard(:kick) == [(8, 0), (11, 900), (11, 1500)]
+  expect Speaker.cancel.calls.map(call => call.args.drum) == [:snare]
+}
+
+test "a lane that's muted while it plays misses just the hits until it's unmuted" {
+  tab = open_tab("/")
+  tab.click("Play")
+  wait(700ms)
+  tab.click("Mute Kick")
+  wait(600ms)
+  tab.click("Mute Kick")
+  wait(1_200ms)
+  expect heard(:kick) == [(8, 0), (11, 1500), (8, 2400)]
+}
+
+// The first four steps take 600 ms, and each pair after them takes 200.
+test "a new tempo takes over within two steps, with none skipped or played twice" {
+  tab = open_tab("/")
+  tab.click("Play")
+  wait(500ms)
+  tab.type("Tempo", "150")
+  wait(1_500ms)
+  expect heard(:kick) == [(8, 0), (11, 800), (11, 1200), (8, 1800)]
+}
+
+test "a bar that's chosen while it plays comes in on the beat, in place of what was sent" {
+  tab = open_tab("/")
+  tab.click("Play")
+  wait(500ms)
+  tab.click("Go to bar 2")
+  wait(2_500ms)
+  expect heard(:kick) == [(8, 0), (8, 600), (11, 1500), (11, 2100), (20, 2874)]
 }

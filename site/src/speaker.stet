@@ -9,6 +9,9 @@ pub port Speaker {
 
   // `at` is a time by `seconds_now`.
   play(drum: Drum, gap: Gap, at: F64)
+
+  // Takes back a hit that hasn't begun.
+  cancel(drum: Drum, at: F64)
 }
 
 pub fn seconds_now() -> F64 { F64(Clock.monotonic_micros()) / 1_000_000.0 }
@@ -21,8 +24,12 @@ const max_drift = 0.05
 
 data Output { context: AudioContext, input: GainNode }
 
+// A hit that Web Audio has been given.
+data Pending { drum: Drum, at: F64, source: AudioBufferSourceNode }
+
 var output: Output? = none
 var buffers = Map<(Drum, Int), AudioBuffer>()
+var pending = List<Pending>()
 
 // How far the audio clock is ahead of the page's.
 var clock_offset = 0.0
@@ -32,6 +39,7 @@ pub data WebAudio {}
 pub WebAudio is Speaker {
   fn wake(self) -> Speaker.wake { await wake_output() }
   fn play(self, drum: Drum, gap: Gap, at: F64) { start_hit(drum, gap, at) }
+  fn cancel(self, drum: Drum, at: F64) { cancel_hit(drum, at) }
 }
 
 fn wake_output() -> Speaker.wake {
@@ -56,6 +64,15 @@ fn start_hit(drum: Drum, gap: Gap, at: F64) {
   // A hit that starts between two samples is interpolated, which dulls its treble.
   first_sample = ((at + @clock_offset) * context.sample_rate).round()
   source.start(max(0.0, first_sample / context.sample_rate))
+
+  now = seconds_now()
+  @pending.retain(hit => hit.at > now)
+  @pending.push(Pending { drum, at, source })
+}
+
+fn cancel_hit(drum: Drum, at: F64) {
+  index = @pending.find_where(hit => hit.drum == drum and hit.at == at) else return
+  @pending.remove(index).source.stop()
 }
 
 fn connect() -> Output {

@@ -61,6 +61,14 @@ class Page {
     }, selector)
   }
 
+  // The text of all the elements that match, run together.
+  text(selector) {
+    return this.run(
+      selector => Array.from(document.querySelectorAll(selector), node => node.textContent).join(""),
+      selector,
+    )
+  }
+
   // Presses at the first point, moves through the rest and lets go. Each is a pair of fractions of
   // the element's width and height.
   async drag(selector, points) {

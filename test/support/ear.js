@@ -6,7 +6,7 @@ window.ear = {
   // The page is handed a context that's already tapped, so not even its first sample is missed.
   // It's suspended, as a browser may leave it until the page resumes it.
   async open() {
-    const context = new AudioContext({ sampleRate: 44_100 })
+    const context = this.context = new AudioContext({ sampleRate: 44_100 })
     await context.suspend()
     await context.audioWorklet.addModule("/tap.js")
     const tap = new AudioWorkletNode(context, "tap")
@@ -33,7 +33,7 @@ window.ear = {
   },
 
   async listen(seconds) {
-    const end = this.samples.length + seconds * 44_100
+    const end = (this.context.currentTime + seconds) * 44_100
     await this.until(() => this.samples.length >= end)
   },
 
