@@ -97,6 +97,14 @@ test("the beat is steady while the page freezes for half a second", async () => 
   assert.deepEqual(await unevenSteps(page => freeze(page, 500)), [])
 })
 
+test("when the audio device pauses, the beat carries on from where it was", async () => {
+  assert.deepEqual(await unevenSteps(page => page.run(async () => {
+    await ear.context.suspend()
+    await new Promise(resolve => setTimeout(resolve, 300))
+    await ear.context.resume()
+  })), [])
+})
+
 test("after a long freeze, the beat picks up again without rushing", async () => {
   const uneven = await unevenSteps(page => freeze(page, 2_000))
   assert.ok(uneven.length === 1 && uneven[0] > 125, `the uneven steps were ${uneven}`)

@@ -14,8 +14,6 @@ pub port Speaker {
   cancel(drum: Drum, at: F64)
 }
 
-pub fn seconds_now() -> F64 { F64(Clock.monotonic_micros()) / 1_000_000.0 }
-
 // A wave shaper takes levels up to 1, so the mix is turned down by this much on its way in.
 const headroom = 4.0
 
@@ -31,8 +29,27 @@ var output: Output? = none
 var buffers = Map<(Drum, Int), AudioBuffer>()
 var pending = List<Pending>()
 
-// How far the audio clock is ahead of the page's.
-var clock_offset = 0.0
+// How far the audio clock is ahead of `seconds_now`. It's fixed from when that clock starts until
+// the next wake, so that the hits stay evenly spaced.
+var clock_offset: F64? = none
+
+// How much the audio clock has gained on the page's.
+var drift = 0.0
+
+// The page's clock, kept in step with the audio clock. That stands still while the sound is
+// suspended, so this does too, or hits would pile up and then all sound at once.
+pub fn seconds_now() -> F64 {
+  now = F64(Clock.monotonic_micros()) / 1_000_000.0 + @drift
+  context = @output?.context else return now
+  is_running = context.state == :running
+  if @clock_offset is none and is_running { @clock_offset = context.current_time - now }
+  offset = @clock_offset else return now
+
+  gained = context.current_time - offset - now
+  if is_running and gained.abs() <= max_drift { return now }
+  @drift += gained
+  now + gained
+}
 
 pub data WebAudio {}
 
@@ -45,24 +62,20 @@ pub WebAudio is Speaker {
 fn wake_output() -> Speaker.wake {
   if @output is none and window.supports("AudioContext") { @output = connect() }
   context = @output?.context else return :unavailable
+  @clock_offset = none
   await context.resume() catch _ { return :unavailable }
-  @clock_offset = context.current_time - seconds_now()
   :ready
 }
 
 fn start_hit(drum: Drum, gap: Gap, at: F64) {
   Output { context, input } = @output else return
-
-  // A suspended clock stands still, so hits would pile up and then all sound at once.
-  if context.state != :running { return }
-
-  measured = context.current_time - seconds_now()
-  if (measured - @clock_offset).abs() > max_drift { @clock_offset = measured }
+  offset = @clock_offset else return
   source = AudioBufferSourceNode(context, buffer: buffer_for(drum, gap))
   source.connect(input)
 
-  // A hit that starts between two samples is interpolated, which dulls its treble.
-  first_sample = ((at + @clock_offset) * context.sample_rate).round()
+  // A hit that starts between two samples is interpolated, which dulls its treble. Times often
+  // fall right on a sample or halfway between two, so the rounding mustn't turn at either.
+  first_sample = ((at + offset) * context.sample_rate + 0.001).floor()
   source.start(max(0.0, first_sample / context.sample_rate))
 
   now = seconds_now()
