@@ -23,6 +23,15 @@ const fullKit = song(100, 20, {
   bell: "88",
 })
 
+// Each sound takes 20 ms longer to make, as it might on a phone.
+function slowDownSynthesis() {
+  const { copyToChannel } = AudioBuffer.prototype
+  AudioBuffer.prototype.copyToChannel = function (...args) {
+    ear.freeze(20)
+    copyToChannel.apply(this, args)
+  }
+}
+
 test("Play is heard at once, and matches the WAV file sample for sample", async () => {
   await withSong(fullKit, async page => {
     await page.click("[aria-label='Download as WAV']")
@@ -30,6 +39,7 @@ test("Play is heard at once, and matches the WAV file sample for sample", async 
     assert.equal(file.length, 32 * 6_615)
     assert.ok(file.some(sample => sample > 0.9))
 
+    await page.run(slowDownSynthesis)
     await page.click(".play")
     await page.run(() => ear.listen(6))
     const heard = await page.run(() => ear.samples)
@@ -74,13 +84,6 @@ function unevenSteps(disturb) {
   })
 }
 
-function freeze(page, milliseconds) {
-  return page.run(milliseconds => {
-    const end = performance.now() + milliseconds
-    while (performance.now() < end);
-  }, milliseconds)
-}
-
 test("the beat is steady while you paint, on a machine half as fast as this", async () => {
   const zigzag = Array.from({ length: 16 }, (_, step) => [0.08 + 0.056 * step, step % 2 ? 0.65 : 0.8])
   assert.deepEqual(await unevenSteps(async page => {
@@ -94,7 +97,7 @@ test("the beat is steady while you paint, on a machine half as fast as this", as
 })
 
 test("the beat is steady while the page freezes for half a second", async () => {
-  assert.deepEqual(await unevenSteps(page => freeze(page, 500)), [])
+  assert.deepEqual(await unevenSteps(page => page.run(() => ear.freeze(500))), [])
 })
 
 test("when the audio device pauses, the beat carries on from where it was", async () => {
@@ -106,7 +109,7 @@ test("when the audio device pauses, the beat carries on from where it was", asyn
 })
 
 test("after a long freeze, the beat picks up again without rushing", async () => {
-  const uneven = await unevenSteps(page => freeze(page, 2_000))
+  const uneven = await unevenSteps(page => page.run(() => ear.freeze(2_000)))
   assert.ok(uneven.length === 1 && uneven[0] > 125, `the uneven steps were ${uneven}`)
 })
 

@@ -32,6 +32,7 @@ pub data Ear {}
 
 pub Ear is Speaker {
   fn wake(self) -> Speaker.wake { :ready }
+  fn prepare(self, _drum: Drum, _gap: Gap) {}
   fn play(self, _drum: Drum, _gap: Gap, _at: F64) {}
   fn cancel(self, _drum: Drum, _at: F64) {}
 }

@@ -72,6 +72,11 @@ task schedule {
 
   if await Speaker.wake() is :unavailable {
     toasts.show("This browser won't play sound, so the drummers are miming.", kind: :warning)
+  } else {
+    // The first beat is sent too near its time for its sounds to be made on the way.
+    for first_step in 0..4 {
+      for hit in hits_on(first_step, 0.0) { Speaker.prepare(hit.drum, hit.gap) }
+    }
   }
 
   @due = 0.0
@@ -124,12 +129,7 @@ fn cue_ahead(now: F64, sent: [Hit]) {
 // Returns the upcoming step's cue, and moves on to the step after it.
 fn next_cue() -> Cue {
   (place, at) = (copy @upcoming, @due)
-  var hits = List<Hit>()
-  for drum in Drum.all {
-    gap = @upcoming_walks[Int(drum)].steps[place.step].sparked
-    if gap > 0 and not @muted.has(drum) { hits.push(Hit { drum, gap, at }) }
-  }
-
+  hits = hits_on(place.step, at)
   @upcoming = if place.step + 1 < steps_per_bar {
     Place { ..place, step: place.step + 1 }
   } else {
@@ -139,6 +139,17 @@ fn next_cue() -> Cue {
   length = studio.song.step_seconds(place.step)
   @due += length
   Cue { place, at, length, hits }
+}
+
+// What's to be heard on a step of the upcoming bar.
+fn hits_on(cued_step: Step, at: F64) -> List<Hit> {
+  var hits = List<Hit>()
+  for drum in Drum.all {
+    gap = @upcoming_walks[Int(drum)].steps[cued_step].sparked
+    if gap > 0 and not @muted.has(drum) { hits.push(Hit { drum, gap, at }) }
+  }
+
+  hits
 }
 
 task follow {

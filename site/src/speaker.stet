@@ -7,6 +7,9 @@ pub port Speaker {
   // A browser allows this only after a click or a key press.
   wake() within 2s -> ready | unavailable
 
+  // Makes a hit's sound, which would otherwise be made when it's first sent.
+  prepare(drum: Drum, gap: Gap)
+
   // `at` is a time by `seconds_now`.
   play(drum: Drum, gap: Gap, at: F64)
 
@@ -55,6 +58,7 @@ pub data WebAudio {}
 
 pub WebAudio is Speaker {
   fn wake(self) -> Speaker.wake { await wake_output() }
+  fn prepare(self, drum: Drum, gap: Gap) { _ = buffer_for(drum, gap) }
   fn play(self, drum: Drum, gap: Gap, at: F64) { start_hit(drum, gap, at) }
   fn cancel(self, drum: Drum, at: F64) { cancel_hit(drum, at) }
 }

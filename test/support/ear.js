@@ -37,6 +37,12 @@ window.ear = {
     await this.until(() => this.samples.length >= end)
   },
 
+  // Holds up the page, as slow code would.
+  freeze(milliseconds) {
+    const end = performance.now() + milliseconds
+    while (performance.now() < end);
+  },
+
   // The samples of the WAV file that was downloaded, from -1 to 1.
   async downloaded() {
     await this.until(() => this.download)
