@@ -23,6 +23,9 @@ var settled = saved_song()
 var history = undo.History<Song>.new(max_steps: 200)
 pub var stroke: Stroke? = none
 
+// Whether the song came from a link, and hasn't been saved.
+var is_borrowed = false
+
 pub live groove = @song.groove
 pub live forecast = Forecast(@groove)
 pub live can_undo = @history.can_undo()
@@ -32,6 +35,7 @@ fn saved_song() -> Song { song_code.decode(@slot.value) else Preset.sock_hop.son
 
 fn save() {
   @settled = @song
+  @is_borrowed = false
   @slot.set(song_code.encode(@song))
 
   // Otherwise a reload would bring the link's song back in place of this one.
@@ -44,13 +48,15 @@ fn start_over() {
   @history.clear()
   @song = saved_song()
   @settled = @song
+  @is_borrowed = false
   if song_code.decode(router.fragment()) is some(shared) { borrow(shared) }
 }
 
 // Shows a shared song. The person's own stays saved, until they make a change.
 fn borrow(shared: Song) {
   @stroke = none
-  @history.record(@song)
+  if not @is_borrowed { @history.record(@song) }
+  @is_borrowed = true
   @song = shared
   @settled = shared
 }
@@ -100,12 +106,14 @@ pub fn cut_wire(index: Int) {
 
 pub fn undo_change() {
   settle()
+  if not @can_undo { return }
   @history.undo(edit @song)
   save()
 }
 
 pub fn redo_change() {
   settle()
+  if not @can_redo { return }
   @history.redo(edit @song)
   save()
 }

@@ -46,6 +46,24 @@ test "opening a link doesn't overwrite your own song" {
   expect piles(tab, "kick") == edited_piles and tab.address() == "/"
 }
 
+test "the key for Redo, with nothing to redo, doesn't save a shared song over yours" {
+  tab = open_tab("/")
+  tab.press_in(lane("kick"), "2")
+  tab.visit(link)
+  tab.press("ctrl+shift+z")
+  expect piles(open_tab("/"), "kick") == edited_piles and tab.address() == link
+}
+
+test "after two links, Undo goes back to your own song" {
+  tab = open_tab("/")
+  tab.press_in(lane("kick"), "2")
+  tab.visit(link)
+  tab.visit(link.replace("--13", "--14"))
+  expect knobs(tab, "kick") == "4"
+  tab.click("Undo")
+  expect piles(open_tab("/"), "kick") == edited_piles and piles(tab, "kick") == edited_piles
+}
+
 test "an edit to a shared song is kept" {
   tab = open_tab(link)
   tab.press_in(lane("kick"), "2")
