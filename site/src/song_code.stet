@@ -23,6 +23,8 @@ pub fn encode(song: Song) -> Text {
 // Returns none if the text is damaged. The tiles come last and their number is fixed, so a link
 // that has been cut short is always noticed.
 pub fn decode(code: Str) -> Song? {
+  claim never panics
+
   ["v1", tempo, swing, wires, tiles] = code.split('-').list() else return none
   Song {
     groove: try read_groove(try read_numbers(tiles), try read_numbers(wires)),
