@@ -101,11 +101,7 @@ test("the beat is steady while the page freezes for half a second", async () => 
 })
 
 test("when the audio device pauses, the beat carries on from where it was", async () => {
-  assert.deepEqual(await unevenSteps(page => page.run(async () => {
-    await ear.context.suspend()
-    await new Promise(resolve => setTimeout(resolve, 300))
-    await ear.context.resume()
-  })), [])
+  assert.deepEqual(await unevenSteps(page => page.run(() => ear.pause(300))), [])
 })
 
 test("after a long freeze, the beat picks up again without rushing", async () => {
@@ -127,5 +123,41 @@ test("hits that were sent ahead aren't heard after Mute or Stop", async () => {
     const mute = "[aria-label='Mute Hat']"
     for (const button of [".play", mute, mute, ".play", ".play"]) heard.push(await isHeardAfter(button))
     assert.deepEqual(heard, [true, false, true, false, true])
+  })
+})
+
+test("a drummer is zapped as the hit is heard, before the audio device pauses and after", async () => {
+  await withSong(song(120, 0, { hat: "1100000000000000".repeat(2) }), async page => {
+    await page.click(".play")
+    const zaps = await page.run(async () => {
+      async function nextZap() {
+        await ear.until(() => !document.querySelector(".zapped"))
+        await ear.until(() => document.querySelector(".zapped"))
+        return ear.context.currentTime
+      }
+
+      const before = await nextZap()
+      await ear.pause(500)
+      const after = await nextZap()
+      await ear.listen(0.5)
+      return [before, after]
+    })
+
+    // A zap shows for 125 ms, and the clocks may be 50 ms apart.
+    const hits = tickStarts(await page.run(() => ear.samples)).map(at => at / sampleRate)
+    for (const zap of zaps) {
+      assert.ok(hits.some(hit => hit - 0.1 < zap && zap < hit + 0.3), `seen at ${zap}, heard at ${hits}`)
+    }
+  })
+})
+
+test("a browser that refuses sound gets a warning, and drummers who still walk", async () => {
+  await withSong(ticking, async page => {
+    await page.run(() => { ear.context.resume = () => Promise.reject(new DOMException("No sound")) })
+    await page.click(".play")
+    await page.run(async () => {
+      await ear.until(() => document.body.textContent.includes("This browser won't play sound"))
+      await ear.until(() => document.querySelector(".hat .flare")?.getAttribute("cx") > 500)
+    })
   })
 })

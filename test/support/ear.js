@@ -43,6 +43,13 @@ window.ear = {
     while (performance.now() < end);
   },
 
+  // Holds up the audio clock, as a phone call or a change of headphones would.
+  async pause(milliseconds) {
+    await this.context.suspend()
+    await new Promise(resolve => setTimeout(resolve, milliseconds))
+    await this.context.resume()
+  },
+
   // The samples of the WAV file that was downloaded, from -1 to 1.
   async downloaded() {
     await this.until(() => this.download)
