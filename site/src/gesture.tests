@@ -67,6 +67,15 @@ test "a click that slips a little still takes a knob away" {
   expect knobs(tab, "kick") == "8 11 20"
 }
 
+test "a click on a landing changes nothing" {
+  tab = open_tab("/")
+  for step in [-1, 16] {
+    for y in [gap_y(5), carpet_y(1)] { click_at(tab, "kick", step, y) }
+  }
+
+  expect piles(tab, "kick") == first_kick_piles and tab.is_disabled("Undo")
+}
+
 test "an interrupted touch is taken back" {
   tab = open_tab("/")
   tab.finger_down(lane("kick"), step_x(1), carpet_y(7))

@@ -64,6 +64,14 @@ test "after two links, Undo goes back to your own song" {
   expect piles(open_tab("/"), "kick") == edited_piles and piles(tab, "kick") == edited_piles
 }
 
+test "a shared song stays open while another tab saves, and Undo goes to that tab's work" {
+  (own, visitor) = (open_tab("/"), open_tab(link))
+  own.press_in(lane("kick"), "2")
+  expect knobs(visitor, "kick") == "3"
+  visitor.click("Undo")
+  expect piles(visitor, "kick") == edited_piles and piles(own, "kick") == edited_piles
+}
+
 test "an edit to a shared song is kept" {
   tab = open_tab(link)
   tab.press_in(lane("kick"), "2")

@@ -43,6 +43,14 @@ test "a wire that would join a lane to itself turns round" {
   expect tab.value("Wire 1 from") == "kick" and tab.value("Wire 1 to") == "bell"
 }
 
+test "moving one end of a wire leaves the other where it was" {
+  tab = open_tab("/")
+  tab.type("Wire 1 from", "Hat")
+  expect tab.value("Wire 1 from") == "hat" and tab.value("Wire 1 to") == "bell"
+  tab.type("Wire 1 to", "Tom")
+  expect tab.value("Wire 1 from") == "hat" and tab.value("Wire 1 to") == "tom"
+}
+
 test "there's no ninth wire" {
   tab = open_tab("/")
   for _ in 0..6 { tab.click("Add a wire") }
