@@ -126,7 +126,7 @@ test("hits that were sent ahead aren't heard after Mute or Stop", async () => {
   })
 })
 
-test("a drummer is zapped as the hit is heard, before the audio device pauses and after", async () => {
+test("a drummer is zapped as the hit is heard, even after the clocks pause or drift", async () => {
   await withSong(song(120, 0, { hat: "1100000000000000".repeat(2) }), async page => {
     await page.click(".play")
     const zaps = await page.run(async () => {
@@ -136,11 +136,14 @@ test("a drummer is zapped as the hit is heard, before the audio device pauses an
         return ear.context.currentTime
       }
 
-      const before = await nextZap()
+      const first = await nextZap()
       await ear.pause(500)
-      const after = await nextZap()
+      const afterPause = await nextZap()
+      const trueNow = performance.now.bind(performance)
+      performance.now = () => trueNow() + 500
+      const afterDrift = await nextZap()
       await ear.listen(0.5)
-      return [before, after]
+      return [first, afterPause, afterDrift]
     })
 
     // A zap shows for 125 ms, and the clocks may be 50 ms apart.
