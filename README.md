@@ -9,14 +9,16 @@ It's written in Stet, whose pages are experimental. It has been tried only in Ch
     stet run --watch    # serves the page, and prints its address
     stet prove          # proves the claims
     stet test           # runs the tests, some of them in Chromium
+    stet test --scripts # also listens to the built page, which needs node and Chromium
     stet release        # writes the site to site/dist
 
 ## How to use it
 
 - Press **Play**, or Space. **Grooves** has songs to start from, and the dice make one up.
 - **Drag along a floor** to paint carpet. The higher you drag, the thicker it is.
-- **Click a wall** to hang a doorknob. Drag it to set its gap, and click it to take it away. A
-  wider gap costs more and hits harder. It also opens the hat, and lowers the tom and the bell.
+- **Click a wall** to hang a doorknob. Drag it up or down to set its gap, and click it to take it
+  away. A wider gap costs more and hits harder. It also opens the hat, and lowers the tom and the
+  bell.
 - **Drag from a socket** to another lane to run a wire, or add one in the list of wires.
 - The **preview** shows each bar up to the repeat. Click one to see it in the lanes and the ledger.
 - The song is saved in the browser. You can copy it as a link, or download one loop as a WAV file.
@@ -36,32 +38,64 @@ The brief leaves these open, so they're this page's choices.
   lane that gathers more than it spends would never repeat.
 - Bar 1 starts with no charge, and every later bar follows from it. So an edit made while it plays
   changes the present bar to what it would have been, had the edit always been there.
+- Hits are sent to Web Audio 1.5 s early, so a busy page doesn't upset the beat. After a longer
+  freeze, the song picks up where it was. An edit changes every hit that's at least 150 ms away.
+- A knob that's dragged sideways stays where it is.
 - The preview looks 999 bars ahead. If there's no repeat by then, it says so, and the song plays on.
 - A muted lane still works its wires. It's left out of a download.
-- Opening a link leaves your own song saved, until you change the shared one.
+- Opening a link leaves your own song saved, until you change the shared one. Undo goes back to
+  yours, and bringing the shared one back with Redo counts as a change.
 
 ## What's proved
 
-These hold for every groove. The claims are in site/src, in charge.stet, bar.stet and forecast.stet.
+These hold for every groove. The claims are in site/src, in the files that are named.
+
+**Charge** (charge.stet, bar.stet)
 
 - In every step and every bar, what a lane carries in, gathers and gets by wire equals what it
   stores, sparks and has drained. Each step and each bar starts with just what the last one left.
-- A drummer gathers exactly the pile. A lane gets nothing by wire unless a charging wire leads to
-  it, and unless a draining wire does, it's drained only when it's full.
+- A drummer gathers exactly the pile.
 - A knob fires exactly when its drummer can pay, and costs exactly its gap.
+- A wire acts on just the steps where its own lane sparks. A charging wire then brings exactly its
+  amount, and a draining wire takes its amount, or all that's there. Nothing else is drained, except
+  what's left over 24 units.
+
+**The repeat** (forecast.stet)
+
 - A reported repeat has the same leftover charge in every lane, and so do all the bars after it,
   one loop apart. If there's a repeat within 999 bars, the first one is reported.
-- Going round the loop gives the same charges as playing every bar from the start.
+- Going round the loop gives the same charges as playing every bar from an empty start, and every
+  step of every bar keeps the rules above.
+
+Those proofs stop at each step's figures. Turning them into a picture and a sound is only tested.
+
+**The rest**
+
+- The bars chosen for a download are one whole loop if that's 32 bars or fewer, and otherwise the
+  first 32 (recording.stet). Mixing them is only tested.
+- Painting changes nothing but its own lane's carpet. Dragging a knob changes nothing but its gap,
+  and never takes it away. A press that has moved, in any direction, by more than a slip of about
+  3 pixels is no longer a click (gesture.stet). What a press lands on, and the pile or gap that a
+  drag sets, are only tested.
+- No link or saved text makes the code that reads it panic (song_code.stet). That a song reads back
+  as it was written is only tested, on generated songs.
+
+Apart from that last one, the claims are about calls that return. A limit that the compiler can't
+prove, such as an index or the cap of 8 wires, is checked at run time.
 
 ## What's only tested
 
-- When a wire acts and how much it moves, against a plain model of the rules on generated grooves.
 - All that the page draws and does: painting, touch, keys, undo, saving, links, and the figures in
   the lanes, the preview and the ledger.
-- Which hits are sent to the speaker and when, the drums' levels and pitches, and the WAV file.
+- Which hits sound and when, including after an edit, a mute, a new tempo or a jump to another bar.
+- The drums' levels and pitches, and the WAV file's header, timing, swing and limiter.
+- What comes out of Web Audio. test/sound.mjs records the built page in Chromium, on the real clock.
+  One song has to match its WAV file sample for sample. Another has to keep its beat to the
+  millisecond while carpet is painted, the page freezes or the audio device pauses. The script also
+  checks Mute and Stop, and that the sparks are drawn as they're heard.
 
-The last step into Web Audio, in speaker.stet, has no test of its own. Its timing and level were
-measured once in Chromium, and nobody has yet judged the sound by ear.
+That recording is made in a headless browser, at 44,100 samples a second. No test has a real sound
+card, and nobody has yet judged the sound by ear.
 
 ## Stet's parts
 
