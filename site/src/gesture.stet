@@ -49,6 +49,10 @@ pub fn Gesture.move_to(edit self, edit groove: Groove, drum: Drum, layout: Layou
       and not ((point.x - start.x).abs() > 2.5 or (point.y - start.y).abs() > 2.5)
   }
 
+  // A stroke goes on painting, or else keeps hold of the knob that it began on.
+  claim (self is :painting(_, _)) == (old self is :painting(_, _))
+  claim self is :painting(_, _) or @step() == (old self).step()
+
   // Painting changes only its own lane's carpet, and dragging only its own knob, which it never
   // takes away.
   claim groove.wires == old groove.wires
