@@ -72,6 +72,36 @@ test "a shared song stays open while another tab saves, and Undo goes to that ta
   expect piles(visitor, "kick") == edited_piles and piles(own, "kick") == edited_piles
 }
 
+test "undoing a change to a shared song saves your own again" {
+  tab = open_tab("/")
+  tab.press_in(lane("kick"), "2")
+  tab.visit(link)
+  tab.press_in(lane("kick"), "5")
+  tab.click("Undo")
+  expect piles(open_tab("/"), "kick") == edited_piles
+  expect piles(tab, "kick") == "1000000000000000" and tab.address() == link
+}
+
+test "going between your song and a shared one by Undo and Redo leaves yours saved" {
+  tab = open_tab("/")
+  tab.press_in(lane("kick"), "2")
+  tab.visit(link)
+  tab.click("Undo")
+  tab.click("Redo")
+  expect piles(open_tab("/"), "kick") == edited_piles
+  expect knobs(tab, "kick") == "3" and tab.address() == link
+}
+
+test "Back from a link shows your own song, and Forward the shared one" {
+  tab = open_tab("/")
+  tab.press_in(lane("kick"), "2")
+  tab.visit(link)
+  tab.back()
+  expect piles(tab, "kick") == edited_piles
+  tab.forward()
+  expect knobs(tab, "kick") == "3"
+}
+
 test "an edit to a shared song is kept" {
   tab = open_tab(link)
   tab.press_in(lane("kick"), "2")
