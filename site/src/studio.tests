@@ -1,4 +1,4 @@
-import test_tabs { css, open_blank_tab, open_tab }
+import test_tabs { BrowserTab, css, open_blank_tab, open_tab }
 import ./helpers { first_kick_piles, knobs, lane, piles }
 
 with test_tabs
@@ -107,6 +107,48 @@ test "an edit to a shared song is kept" {
   tab.press_in(lane("kick"), "2")
   tab.reload()
   expect piles(tab, "kick") == "2000000000000000"
+}
+
+type Move = change | change_elsewhere | visit | visit_another | undo | redo | back | reload
+
+// Enough of the song on show to tell apart any two in the next test.
+fn look(tab: BrowserTab) -> Text { "{knobs(tab, "kick")}, {piles(tab, "tom")}" }
+
+test "in any session, only a song of your own is saved, and a reload would show what's on show" (
+  moves: [Move; 9],
+) {
+  set_time_limit(120s)
+  another_link = link.replace("--13", "--14")
+  links = Map.of([(link, "3"), (another_link, "4")], pair => (pair.0, "{pair.1}, {"0".repeat(16)}"))
+  (tab, saved) = (open_tab("/"), open_tab("/"))
+  var own_songs: List<Text> = [look(tab)], visits = 0
+  for move in moves {
+    saved_before = look(saved)
+    match move {
+      :change | :change_elsewhere => {
+        editor = if move == :change { tab } else { saved }
+        editor.press_in(lane("tom"), if piles(editor, "tom")[0] == '8' { "1" } else { "up" })
+        own_songs.push(look(editor))
+        expect look(saved) == look(editor)
+      }
+      :visit | :visit_another => {
+        address = if move == :visit { link } else { another_link }
+        if tab.address() != address { visits += 1 }
+        tab.visit(address)
+      }
+      :undo => tab.press("ctrl+z")
+      :redo => tab.press("ctrl+shift+z")
+      :back => if visits > 0 {
+        visits -= 1
+        tab.back()
+      }
+      :reload => tab.reload()
+    }
+
+    expect own_songs.has(look(saved))
+    if move is :visit | :visit_another | :back | :reload { expect look(saved) == saved_before }
+    expect look(tab) == if tab.address() == "/" { look(saved) } else { links[tab.address()] }
+  }
 }
 
 test "a damaged link or save falls back to the first song" {
