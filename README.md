@@ -43,8 +43,8 @@ The brief leaves these open, so they're this page's choices.
 - A knob that's dragged sideways stays where it is.
 - The preview looks 999 bars ahead. If there's no repeat by then, it says so, and the song plays on.
 - A muted lane still works its wires. It's left out of a download.
-- Opening a link leaves your own song saved, until you change the shared one. Undo goes back to
-  yours, and bringing the shared one back with Redo counts as a change.
+- Opening a link leaves your own song saved, until you change the shared one. Undoing that
+  change saves yours again. Undo or Back takes you from an unchanged link to your own song.
 
 ## What's proved
 

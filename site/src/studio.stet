@@ -14,17 +14,20 @@ import ./song_code
 // A gesture that's under way.
 pub data Stroke { pointer: Int, drum: Drum, gesture: Gesture }
 
+// A step of the history. Only the person's own song is ever saved. A shared one lies over it, and
+// is kept in the page's address.
+data Version { own: Song, shared: Song? = none }
+
+fn Version.shown(self) -> Song { @shared else @own }
+
 live slot = storage.slot("song", "", on.outside_change: start_over())
 
 pub var song = saved_song()
 
-// The song as it was before the stroke or slide that's under way.
-var settled = saved_song()
-var history = undo.History<Song>.new(max_steps: 200)
+// How things stood before the stroke or slide that's under way.
+var settled = Version { own: saved_song() }
+var history = undo.History<Version>.new(max_steps: 200)
 pub var stroke: Stroke? = none
-
-// Whether the song came from a link, and hasn't been saved.
-var is_borrowed = false
 
 pub live groove = @song.groove
 pub live forecast = Forecast(@groove)
@@ -33,42 +36,48 @@ pub live can_redo = @history.can_redo()
 
 fn saved_song() -> Song { song_code.decode(@slot.value) else Preset.sock_hop.song() }
 
-fn save() {
-  @settled = @song
-  @is_borrowed = false
-  @slot.set(song_code.encode(@song))
+// Drops any stroke or slide that's under way.
+fn show_settled() {
+  @stroke = none
+  @song = @settled.shown()
+}
 
-  // Otherwise a reload would bring the link's song back in place of this one.
-  if not router.fragment().is_empty() { router.replace("/") }
+// Has the storage and the address follow the history, so that a reload shows the same song.
+fn save() {
+  @slot.set(song_code.encode(@settled.own))
+  if @settled.shared is some(shared) {
+    router.replace("/#{song_code.encode(shared)}")
+  } else if not router.fragment().is_empty() {
+    router.replace("/")
+  }
 }
 
 // Takes up what another tab has saved. The history goes, or Undo would erase that tab's work.
 fn start_over() {
-  @stroke = none
   @history.clear()
-  @song = saved_song()
-  @settled = @song
-  @is_borrowed = false
-  if song_code.decode(router.fragment()) is some(shared) { borrow(shared) }
+  @settled = Version { own: saved_song() }
+  show_settled()
+  follow_address()
 }
 
-// Shows a shared song. The person's own stays saved, until they make a change.
-fn borrow(shared: Song) {
-  @stroke = none
-  if not @is_borrowed { @history.record(@song) }
-  @is_borrowed = true
-  @song = shared
-  @settled = shared
+// Shows the song that's in the address, or the person's own if there's none.
+fn follow_address() {
+  shared = song_code.decode(router.fragment())
+  if shared == @settled.shared { return }
+
+  // Links that are opened in a row are one step, so that Undo goes straight back from any of them.
+  if shared is none or @settled.shared is none { @history.record(@settled) }
+  @settled.shared = shared
+  show_settled()
 }
 
 task open_link {
   restart on router.fragment()
 
-  if router.fragment().is_empty() { return }
-  if song_code.decode(router.fragment()) is some(shared) {
-    borrow(shared)
+  follow_address()
+  if @settled.shared is not none {
     toasts.show("This groove is shared. A change saves it in place of yours, and Undo goes back.")
-  } else {
+  } else if not router.fragment().is_empty() {
     toasts.show("That link is damaged, so its groove couldn't be opened.", kind: :error)
   }
 }
@@ -76,8 +85,9 @@ task open_link {
 // Ends any stroke or slide, and makes all that it did one step of the history.
 pub fn settle() {
   @stroke = none
-  if @song == @settled { return }
+  if @song == @settled.shown() { return }
   @history.record(@settled)
+  @settled = Version { own: @song }
   save()
 }
 
@@ -106,15 +116,15 @@ pub fn cut_wire(index: Int) {
 
 pub fn undo_change() {
   settle()
-  if not @can_undo { return }
-  @history.undo(edit @song)
+  if not @history.undo(edit @settled) { return }
+  show_settled()
   save()
 }
 
 pub fn redo_change() {
   settle()
-  if not @can_redo { return }
-  @history.redo(edit @song)
+  if not @history.redo(edit @settled) { return }
+  show_settled()
   save()
 }
 
@@ -144,8 +154,5 @@ pub fn release(pointer: Int) {
 
 // Takes back a stroke that the browser interrupted.
 pub fn cancel(pointer: Int) {
-  if @stroke is some(stroke) and stroke.pointer == pointer {
-    @song = @settled
-    @stroke = none
-  }
+  if @stroke is some(stroke) and stroke.pointer == pointer { show_settled() }
 }

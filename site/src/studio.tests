@@ -1,3 +1,4 @@
+import random
 import test_tabs { BrowserTab, css, open_blank_tab, open_tab }
 import ./helpers { first_kick_piles, knobs, lane, piles }
 
@@ -114,15 +115,17 @@ type Move = change | change_elsewhere | visit | visit_another | undo | redo | ba
 // Enough of the song on show to tell apart any two in the next test.
 fn look(tab: BrowserTab) -> Text { "{knobs(tab, "kick")}, {piles(tab, "tom")}" }
 
-test "in any session, only a song of your own is saved, and a reload would show what's on show" (
-  moves: [Move; 9],
-) {
+test "in any session, only a song of your own is saved, and a reload would show what's on show" {
   set_time_limit(120s)
+
+  // A page is slow to open, so a few long sessions cover more than many short ones would.
+  var rng = random.new(each(0..4))
   another_link = link.replace("--13", "--14")
   links = Map.of([(link, "3"), (another_link, "4")], pair => (pair.0, "{pair.1}, {"0".repeat(16)}"))
   (tab, saved) = (open_tab("/"), open_tab("/"))
   var own_songs: List<Text> = [look(tab)], visits = 0
-  for move in moves {
+  for _ in 0..60 {
+    move = Move.all[rng.below(Move.all.size)]
     saved_before = look(saved)
     match move {
       :change | :change_elsewhere => {
