@@ -162,6 +162,18 @@ test "a damaged link or save falls back to the first song" {
   expect tab.is_visible("That link is damaged, so its groove couldn't be opened.")
 }
 
+test "a save that can't be read is reported, and is set aside by the next change" {
+  unreadable = each("\"v2-from-a-later-page\"", "\"v1-90-5--13\"", "not even JSON")
+  tab = open_blank_tab()
+  tab.store(:local, "song", unreadable)
+  tab.visit("/")
+  tab.press_in(lane("kick"), "2")
+  expect tab.stored(:local, "song.unread") == unreadable
+  expect tab.is_visible("Your saved song couldn't be read, so here's a new one.")
+  tab.reload()
+  expect piles(tab, "kick") == edited_piles and not tab.has_text(css("body"), "couldn't be read")
+}
+
 test "editing goes on when storage is full" {
   tab = open_tab("/")
   tab.set_storage_full(true)
