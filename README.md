@@ -45,6 +45,8 @@ The brief leaves these open, so they're this page's choices.
 - A muted lane still works its wires. It's left out of a download.
 - Opening a link leaves your own song saved, until you change the shared one. Undoing that
   change saves yours again. Undo or Back takes you from an unchanged link to your own song.
+- If the saved song can't be read, the page says so, and starts a new one. The old text is kept in
+  the browser's storage, under `song.unread`.
 
 ## What's proved
 

@@ -1,4 +1,5 @@
 // The song that's being worked on, and its history. It's saved in the browser after each change.
+import json
 import router
 import storage
 import extra/undo
@@ -20,7 +21,7 @@ data Version { own: Song, shared: Song? = none }
 
 fn Version.shown(self) -> Song { @shared else @own }
 
-live slot = storage.slot("song", "", on.outside_change: start_over())
+live slot = storage.slot("song", "", from_text: readable_code, on.outside_change: start_over())
 
 pub var song = saved_song()
 
@@ -34,7 +35,19 @@ pub live forecast = Forecast(@groove)
 pub live can_undo = @history.can_undo()
 pub live can_redo = @history.can_redo()
 
+// The slot keeps a copy of any text that this refuses, and doesn't just save over it.
+fn readable_code(saved: Str) -> Text? {
+  code = try json.try_decode<Text>(saved)
+  if song_code.decode(code) is none { none } else { code }
+}
+
 fn saved_song() -> Song { song_code.decode(@slot.value) else Preset.sock_hop.song() }
+
+task report_unreadable {
+  run while @slot.is_unreadable
+
+  toasts.show("Your saved song couldn't be read, so here's a new one.", kind: :warning)
+}
 
 // Drops any stroke or slide that's under way.
 fn show_settled() {
