@@ -144,3 +144,14 @@ test "a bar that's chosen while it plays comes in on the beat, in place of what 
   wait(2_500ms)
   expect heard(:kick) == [(8, 0), (8, 600), (11, 1500), (11, 2100), (20, 2874)]
 }
+
+// The kick's second hit is due 975 ms after Play.
+test "Stop takes back a hit that a jump to another bar had left to sound" {
+  tab = open_tab("/")
+  tab.click("Play")
+  wait(880ms)
+  tab.click("Next bar")
+  tab.click("Stop")
+  wait(1s)
+  expect heard(:kick) == [(8, 0)]
+}
