@@ -1,3 +1,4 @@
+import random
 import test_tabs { css, open_tab, wait }
 import ./helpers { Ear, click_at, gap_y, lane }
 
@@ -5,16 +6,26 @@ with test_tabs, Speaker = Ear {}
 
 fn page_seconds() -> F64 { F64(Clock.monotonic_micros()) / 1_000_000.0 }
 
-// The gap of each hit that has sounded on this drum, and its time in milliseconds after the very
-// first hit.
-fn heard(drum: Drum) -> List<(Int, Int)> {
-  var hits = Speaker.play.calls.map(call => call.args).sorted_by(hit => hit.at)
+// The hits that have been sent and not taken back, in the order that they sound.
+fn standing_hits() -> List<Hit> {
+  var hits = Speaker.play.calls.map(call => Hit {
+    drum: call.args.drum,
+    gap: call.args.gap,
+    at: call.args.at,
+  })
+
   for call in Speaker.cancel.calls {
     index = hits.find_where(hit => hit.drum == call.args.drum and hit.at == call.args.at)
     hits.remove(index else panic("a hit was canceled that hadn't been sent"))
   }
 
-  now = page_seconds()
+  hits.sorted_by(hit => hit.at)
+}
+
+// The gap of each hit that has sounded on this drum, and its time in milliseconds after the very
+// first hit.
+fn heard(drum: Drum) -> List<(Int, Int)> {
+  (hits, now) = (standing_hits(), page_seconds())
   hits
     .filter(hit => hit.drum == drum and hit.at <= now)
     .map(
@@ -154,4 +165,32 @@ test "Stop takes back a hit that a jump to another bar had left to sound" {
   tab.click("Stop")
   wait(1s)
   expect heard(:kick) == [(8, 0)]
+}
+
+// A step lasts at least 70 ms at these tempos.
+test "in any session, nothing is left to sound after Stop, and no drum's hit is doubled" {
+  set_time_limit(120s)
+  var rng = random.new(each(0..4))
+  tab = open_tab("/")
+  tab.set_frame_rate(5)
+  controls = ["Next bar", "Previous bar", "Mute Hat", "Add a wire", "Cut wire 1"]
+  for _ in 0..8 {
+    tab.click("Play")
+    for _ in 0..rng.between(1, 4) {
+      wait(Duration.from_ms(rng.below(400)))
+      control = controls[rng.below(controls.size)]
+      if tab.is_visible(control) and tab.is_enabled(control) { tab.click(control) }
+      if rng.below(4) == 0 { tab.type("Tempo", "{rng.between(60, 180)}") }
+    }
+
+    tab.click("Stop")
+    expect standing_hits().filter(hit => hit.at > page_seconds()) == []
+  }
+
+  for drum in Drum.all {
+    times = standing_hits().filter(hit => hit.drum == drum).map(hit => hit.at)
+    for later in 1..times.size { expect times[later] - times[later - 1] > 0.069 }
+  }
+
+  expect heard(:hat).size > 0
 }
