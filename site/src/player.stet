@@ -19,7 +19,7 @@ pub data Place { bar: Size, step: Step }
 data Hit { drum: Drum, gap: Gap, at: F64 }
 
 // A step that has been sent to the speaker, with its time and length in seconds.
-data Cue { place: Place, at: F64, length: F64, hits: List<Hit> }
+data Cue { place: Place, at: F64, length: F64 }
 
 pub var is_playing = false
 pub var muted = Set<Drum>()
@@ -30,6 +30,9 @@ pub var progress = 0.0
 
 var current_bar: Size = 0
 var cues = List<Cue>()
+
+// The hits that the speaker has yet to play. After a jump, the nearest of them have no cue.
+var sent = List<Hit>()
 
 // The step after the last cue, and its time.
 var upcoming = Place { bar: 0, step: 0 }
@@ -44,7 +47,12 @@ live upcoming_walks = studio.forecast.walks_in(@upcoming_bar)
 
 pub fn toggle() {
   @is_playing = not @is_playing
-  for hit in rewind_to(seconds_now()) { Speaker.cancel(hit.drum, hit.at) }
+  now = seconds_now()
+  for hit in @sent {
+    if hit.at > now { Speaker.cancel(hit.drum, hit.at) }
+  }
+
+  @sent.clear()
   @cues.clear()
   go_to(@shown_bar)
 }
@@ -55,10 +63,10 @@ pub fn go_to(bar: Size) {
   @step = none
 
   (now, is_under_way) = (seconds_now(), not @cues.is_empty())
-  sent = rewind_to(now + notice)
+  rewind_to(now + notice)
   @cues.clear()
   @upcoming = Place { bar: @current_bar, step: 0 }
-  if is_under_way { cue_ahead(now, sent) }
+  if is_under_way { cue_ahead(now) }
 }
 
 pub fn skip(bars: Int) { go_to(max(0, @shown_bar + bars)) }
@@ -81,7 +89,7 @@ task schedule {
 
   @due = 0.0
   loop {
-    cue_ahead(seconds_now(), [])
+    cue_ahead(seconds_now())
     await sleep(25ms)
   }
 }
@@ -91,54 +99,56 @@ task follow_edits {
 
   if @cues.is_empty() { return }
   now = seconds_now()
-  cue_ahead(now, rewind_to(now + notice))
+  rewind_to(now + notice)
+  cue_ahead(now)
 }
 
-// Drops the cues from this time on, and returns their hits, which the speaker still has.
-fn rewind_to(time: F64) -> List<Hit> {
-  first = @cues.find_where(cue => cue.at >= time) else return []
-  sent = @cues[first..].flat_map(cue => cue.hits)
+// Drops the cues from this time on, so that their steps are cued afresh.
+fn rewind_to(time: F64) {
+  first = @cues.find_where(cue => cue.at >= time) else return
   @upcoming = @cues[first].place
   @due = @cues[first].at
   @cues.truncate(first)
-  sent
 }
 
-// Cues steps up to the lookahead, and has the speaker play their hits in place of those in `sent`.
-fn cue_ahead(now: F64, sent: [Hit]) {
+// Cues steps up to the lookahead. Their hits take the place of any that were sent for that time.
+fn cue_ahead(now: F64) {
   // After a stall, the groove picks up where it was, and doesn't rush through what it missed.
   if @due <= now { @due = now + notice / 2.0 }
   @cues.retain(cue => cue.at + cue.length > now)
 
+  from = @due
+  replaced = @sent.filter(hit => hit.at >= from)
+  @sent.retain(hit => now < hit.at < from)
+
   var wanted = List<Hit>()
   while @due < now + lookahead {
-    cue = next_cue()
-    wanted.extend(cue.hits)
-    @cues.push(cue)
+    wanted.extend(hits_on(@upcoming.step, @due))
+    cue_upcoming()
   }
 
-  for hit in sent {
+  for hit in replaced {
     if not wanted.has(hit) { Speaker.cancel(hit.drum, hit.at) }
   }
 
   for hit in wanted {
-    if not sent.has(hit) { Speaker.play(hit.drum, hit.gap, hit.at) }
+    if not replaced.has(hit) { Speaker.play(hit.drum, hit.gap, hit.at) }
   }
+
+  @sent.extend(wanted)
 }
 
-// Returns the upcoming step's cue, and moves on to the step after it.
-fn next_cue() -> Cue {
-  (place, at) = (copy @upcoming, @due)
-  hits = hits_on(place.step, at)
+// Adds the upcoming step's cue, and moves on to the step after it.
+fn cue_upcoming() {
+  place = copy @upcoming
+  length = studio.song.step_seconds(place.step)
+  @cues.push(Cue { place, at: @due, length })
+  @due += length
   @upcoming = if place.step + 1 < steps_per_bar {
     Place { ..place, step: place.step + 1 }
   } else {
     Place { bar: studio.forecast.first_like(place.bar + 1), step: 0 }
   }
-
-  length = studio.song.step_seconds(place.step)
-  @due += length
-  Cue { place, at, length, hits }
 }
 
 // What's to be heard on a step of the upcoming bar.
