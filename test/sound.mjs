@@ -156,7 +156,9 @@ test("a drummer is zapped as the hit is heard, even after the clocks pause or dr
 
 test("a browser that refuses sound gets a warning, and drummers who still walk", async () => {
   await withSong(ticking, async page => {
-    await page.run(() => { ear.context.resume = () => Promise.reject(new DOMException("No sound")) })
+    await page.run(() => {
+      AudioContext.prototype.resume = () => Promise.reject(new DOMException("No sound"))
+    })
     await page.click(".play")
     await page.run(async () => {
       await ear.until(() => document.body.textContent.includes("This browser won't play sound"))

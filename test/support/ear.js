@@ -1,27 +1,37 @@
 // Runs in the page before its own script, and records all that reaches the loudspeaker.
 window.ear = {
-  // Every sample so far, at 44,100 a second.
+  // Every sample so far, at the rate of the page's context.
   samples: [],
 
   // The page is handed a context that's already tapped, so not even its first sample is missed.
-  // It's suspended, as a browser may leave it until the page resumes it.
+  // Unless it asks for 44,100 samples a second, it gets 48,000, as it would from most sound cards.
   async open() {
-    const context = this.context = new AudioContext({ sampleRate: 44_100 })
-    await context.suspend()
-    await context.audioWorklet.addModule("/tap.js")
-    const tap = new AudioWorkletNode(context, "tap")
-    tap.port.onmessage = message => this.samples.push(...message.data)
-    tap.connect(context.destination)
-    window.AudioContext = new Proxy(AudioContext, { construct: () => context })
+    const taps = { 44_100: await this.makeTap(44_100), 48_000: await this.makeTap(48_000) }
+    window.AudioContext = new Proxy(AudioContext, {
+      construct: (_, [options]) => this.context = taps[options?.sampleRate ?? 48_000].context,
+    })
 
     const { connect } = AudioNode.prototype
     AudioNode.prototype.connect = function (target, ...rest) {
-      if (target === context.destination) connect.call(this, tap)
+      if (target === this.context.destination) connect.call(this, taps[this.context.sampleRate])
       return connect.call(this, target, ...rest)
     }
 
     const { createObjectURL } = URL
     URL.createObjectURL = file => createObjectURL(this.download = file)
+  },
+
+  // Its context is suspended, as a browser may leave it until the page resumes it.
+  async makeTap(sampleRate) {
+    const context = new AudioContext({ sampleRate })
+    await context.suspend()
+    await context.audioWorklet.addModule("/tap.js")
+    const tap = new AudioWorkletNode(context, "tap")
+    tap.port.onmessage = message => {
+      if (context === this.context) this.samples.push(...message.data)
+    }
+    tap.connect(context.destination)
+    return tap
   },
 
   async until(condition) {
@@ -33,7 +43,7 @@ window.ear = {
   },
 
   async listen(seconds) {
-    const end = (this.context.currentTime + seconds) * 44_100
+    const end = (this.context.currentTime + seconds) * this.context.sampleRate
     await this.until(() => this.samples.length >= end)
   },
 
