@@ -96,8 +96,8 @@ prove, such as an index or the cap of 8 wires, is checked at run time.
   millisecond while carpet is painted, the page freezes or the audio device pauses. The script also
   checks Mute and Stop, and that the sparks are drawn as they're heard.
 
-That recording is made in a headless browser, at 44,100 samples a second. No test has a real sound
-card, and nobody has yet judged the sound by ear.
+That recording is made in a headless browser, before the sound is converted to the card's own rate.
+No test has a real sound card, and nobody has yet judged the sound by ear.
 
 ## Stet's parts
 

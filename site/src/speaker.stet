@@ -93,7 +93,8 @@ fn cancel_hit(drum: Drum, at: F64) {
 }
 
 fn connect() -> Output {
-  context = AudioContext()
+  // At the sound card's own rate, each hit would be interpolated, which dulls its treble.
+  context = AudioContext(sample_rate: synth.sample_rate)
   input = GainNode(context, gain: 1.0 / headroom)
   curve = List.filled_by(2_001, index => synth.limit(F64(index - 1_000) / 1_000.0 * headroom))
   limiter = WaveShaperNode(context, curve: curve)
