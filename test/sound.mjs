@@ -67,21 +67,32 @@ function tickStarts(samples) {
   return starts
 }
 
-// Plays the ticking song through a disturbance, and returns the steps that weren't 125 ms long.
-function unevenSteps(disturb) {
-  return withSong(ticking, async page => {
-    await page.click(".play")
-    await page.run(() => ear.listen(1))
-    await disturb(page)
-    await page.run(() => ear.listen(2))
-    const samples = await page.run(() => ear.samples)
-    const starts = tickStarts(samples)
-    assert.ok(starts[0] < sampleRate, "the beat didn't begin")
-    assert.ok(samples.length - starts.at(-1) < sampleRate / 4, "the beat didn't go on")
-    return starts.slice(1)
-      .map((at, index) => Math.round((at - starts[index]) * 1000 / sampleRate))
-      .filter(milliseconds => milliseconds !== 125)
-  })
+// Plays the ticking song through a disturbance. Steps can't be timed in a recording that has a piece
+// missing, so that one is made again.
+async function recordTicking(disturb) {
+  for (let take = 1; take <= 8; take++) {
+    const samples = await withSong(ticking, async page => {
+      await page.click(".play")
+      await page.run(() => ear.listen(1))
+      await disturb(page)
+      await page.run(() => ear.listen(2))
+      return page.run(() => ear.hasMissedSome ? null : ear.samples)
+    })
+    if (samples) return samples
+  }
+
+  assert.fail("every recording had a piece missing")
+}
+
+// The steps that weren't 125 ms long.
+async function unevenSteps(disturb) {
+  const samples = await recordTicking(disturb)
+  const starts = tickStarts(samples)
+  assert.ok(starts[0] < sampleRate, "the beat didn't begin")
+  assert.ok(samples.length - starts.at(-1) < sampleRate / 4, "the beat didn't go on")
+  return starts.slice(1)
+    .map((at, index) => Math.round((at - starts[index]) * 1000 / sampleRate))
+    .filter(milliseconds => milliseconds !== 125)
 }
 
 test("the beat is steady while you paint, on a machine half as fast as this", async () => {

@@ -3,6 +3,9 @@ window.ear = {
   // Every sample so far, at the rate of the page's context.
   samples: [],
 
+  // As Chromium suspends a context, it sometimes counts a few blocks that it never hands to the tap.
+  hasMissedSome: false,
+
   // The page is handed a context that's already tapped, so not even its first sample is missed.
   // Unless it asks for 44,100 samples a second, it gets 48,000, as it would from most sound cards.
   async open() {
@@ -27,8 +30,12 @@ window.ear = {
     await context.suspend()
     await context.audioWorklet.addModule("/tap.js")
     const tap = new AudioWorkletNode(context, "tap")
-    tap.port.onmessage = message => {
-      if (context === this.context) this.samples.push(...message.data)
+    let next
+    tap.port.onmessage = ({ data: { first, block } }) => {
+      if (context !== this.context) return
+      if (first !== (next ?? first)) this.hasMissedSome = true
+      next = first + block.length
+      this.samples.push(...block)
     }
     tap.connect(context.destination)
     return tap
