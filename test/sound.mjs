@@ -120,6 +120,26 @@ test("after a long freeze, the beat picks up again without rushing", async () =>
   assert.ok(uneven.length === 1 && uneven[0] > 125, `the uneven steps were ${uneven}`)
 })
 
+// The slowest tempo, a wide knob on every step, and no repeat within 999 bars.
+const heaviest = song(60, 0, Object.fromEntries(
+  Object.entries({ kick: "j", snare: "h", hat: "d", tom: "k", bell: "b" })
+    .map(([drum, gap]) => [drum, `8${gap}`.repeat(15) + `7${gap}`]),
+))
+
+// Hits are sent 1.5 s ahead, so the beat has a gap if the page is held up for longer than that.
+test("the largest download doesn't break the beat, on a machine half as fast as this", async () => {
+  await withSong(heaviest, async page => {
+    await page.click(".play")
+    await page.send("Emulation.setCPUThrottlingRate", { rate: 2 })
+    await page.run(() => ear.timeFreezes())
+    await page.click("[aria-label='Download as WAV']")
+    await page.run(() => ear.until(() => ear.download))
+    assert.ok(await page.run(() => ear.download.size) >= 2 * 128 * sampleRate)
+    const longest = await page.run(() => ear.longestFreeze())
+    assert.ok(longest < 1_500, `the page froze for ${longest} ms`)
+  })
+})
+
 test("hits that were sent ahead aren't heard after Mute or Stop", async () => {
   await withSong(ticking, async page => {
     async function isHeardAfter(button) {

@@ -60,6 +60,18 @@ window.ear = {
     while (performance.now() < end);
   },
 
+  timeFreezes() {
+    this.freezes = []
+    new PerformanceObserver(tasks => this.freezes.push(...tasks.getEntries().map(task => task.duration)))
+      .observe({ type: "longtask" })
+  },
+
+  // The most milliseconds that the page has been held up for, since this was last asked.
+  async longestFreeze() {
+    await this.listen(0.25)
+    return Math.max(0, ...this.freezes.splice(0))
+  },
+
   // Holds up the audio clock, as a phone call or a change of headphones would.
   async pause(milliseconds) {
     await this.context.suspend()
