@@ -127,16 +127,26 @@ const heaviest = song(60, 0, Object.fromEntries(
 ))
 
 // Hits are sent 1.5 s ahead, so the beat has a gap if the page is held up for longer than that.
-test("the largest download doesn't break the beat, on a machine half as fast as this", async () => {
+test("no button at the top breaks the heaviest song's beat, on a machine half as fast", async () => {
   await withSong(heaviest, async page => {
     await page.click(".play")
     await page.send("Emulation.setCPUThrottlingRate", { rate: 2 })
     await page.run(() => ear.timeFreezes())
-    await page.click("[aria-label='Download as WAV']")
-    await page.run(() => ear.until(() => ear.download))
+
+    // These come last, since they replace the song.
+    const last = ["Surprise me", "Undo"]
+    const labels = await page.run(() => Array.from(
+      document.querySelectorAll(".masthead button[aria-label]:enabled"),
+      button => button.ariaLabel,
+    ))
+    for (const label of [...labels.filter(label => !last.includes(label)), ...last]) {
+      await page.run(label => document.querySelector(`button[aria-label='${label}']`).click(), label)
+      if (label === "Download as WAV") await page.run(() => ear.until(() => ear.download))
+      const longest = await page.run(() => ear.longestFreeze())
+      assert.ok(longest < 1_500, `${label} froze the page for ${longest} ms`)
+    }
+
     assert.ok(await page.run(() => ear.download.size) >= 2 * 128 * sampleRate)
-    const longest = await page.run(() => ear.longestFreeze())
-    assert.ok(longest < 1_500, `the page froze for ${longest} ms`)
   })
 })
 
