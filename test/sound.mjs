@@ -3,15 +3,9 @@
 // shows what really comes out of Web Audio, and when.
 import assert from "node:assert/strict"
 import { test } from "node:test"
-import { withSong } from "./support/browser.mjs"
+import { song, withSong } from "./support/browser.mjs"
 
 const sampleRate = 44_100
-
-// A song's link. Each lane has a symbol for each step's pile and one for its gap.
-function song(tempo, swing, { kick = "", snare = "", hat = "", tom = "", bell = "" }) {
-  const tiles = [kick, snare, hat, tom, bell].map(lane => lane.padEnd(32, "0"))
-  return `v1-${tempo}-${swing}--${tiles.join("")}`
-}
 
 // All five drums land together, which needs the limiter. The hat has three gaps, one of them on a
 // swung step, and the tom's second knob fires only in bar 2. Each step is a whole number of samples.
@@ -118,36 +112,6 @@ test("when the audio device pauses, the beat carries on from where it was", asyn
 test("after a long freeze, the beat picks up again without rushing", async () => {
   const uneven = await unevenSteps(page => page.run(() => ear.freeze(2_000)))
   assert.ok(uneven.length === 1 && uneven[0] > 125, `the uneven steps were ${uneven}`)
-})
-
-// The slowest tempo, a wide knob on every step, and no repeat within 999 bars.
-const heaviest = song(60, 0, Object.fromEntries(
-  Object.entries({ kick: "j", snare: "h", hat: "d", tom: "k", bell: "b" })
-    .map(([drum, gap]) => [drum, `8${gap}`.repeat(15) + `7${gap}`]),
-))
-
-// Hits are sent 1.5 s ahead, so the beat has a gap if the page is held up for longer than that.
-test("no button at the top breaks the heaviest song's beat, on a machine half as fast", async () => {
-  await withSong(heaviest, async page => {
-    await page.click(".play")
-    await page.send("Emulation.setCPUThrottlingRate", { rate: 2 })
-    await page.run(() => ear.timeFreezes())
-
-    // These come last, since they replace the song.
-    const last = ["Surprise me", "Undo"]
-    const labels = await page.run(() => Array.from(
-      document.querySelectorAll(".masthead button[aria-label]:enabled"),
-      button => button.ariaLabel,
-    ))
-    for (const label of [...labels.filter(label => !last.includes(label)), ...last]) {
-      await page.run(label => document.querySelector(`button[aria-label='${label}']`).click(), label)
-      if (label === "Download as WAV") await page.run(() => ear.until(() => ear.download))
-      const longest = await page.run(() => ear.longestFreeze())
-      assert.ok(longest < 1_500, `${label} froze the page for ${longest} ms`)
-    }
-
-    assert.ok(await page.run(() => ear.download.size) >= 2 * 128 * sampleRate)
-  })
 })
 
 test("hits that were sent ahead aren't heard after Mute or Stop", async () => {

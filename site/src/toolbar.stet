@@ -1,6 +1,7 @@
 // The buttons that act on the whole song.
 import browser
 import icons { Icon }
+import worker
 import widgets/menus
 import widgets/toasts
 import ./groove { Drum, Groove }
@@ -31,9 +32,16 @@ action copy_link() {
   }
 }
 
-fn download() {
-  excerpt = Excerpt.of(studio.forecast)
-  bytes = recording.wav(studio.song, excerpt, Drum.all.filter(drum => not player.muted.has(drum)))
+// A long file takes seconds to mix, which would break the beat if the page did it itself.
+action download() {
+  skip if running
+
+  (song, excerpt) = (copy studio.song, Excerpt.of(studio.forecast))
+  drums = Drum.all.filter(drum => not player.muted.has(drum))
+
+  // If the page has gone offline, the worker's script may be out of reach.
+  from_worker = await worker.run(() => recording.wav(song, excerpt, drums))
+  bytes = from_worker else recording.wav(song, excerpt, drums)
   Files.download(File([Uint8Array(bytes)], "carpet-spark.wav", type: "audio/wav"))
   if excerpt.is_loop {
     toasts.show("Here's one whole loop, of {excerpt.count.with_noun("bar", "bars")}.")
@@ -53,7 +61,9 @@ pub view Toolbar() {
       <Icon name={icons.redo_2}/>
     </Tool>
     <Tool label="Copy a link" on.click={copy_link()}><Icon name={icons.link}/></Tool>
-    <Tool label="Download as WAV" on.click={download()}><Icon name={icons.download}/></Tool>
+    <Tool label="Download as WAV" aria-busy={download.running} on.click={download()}>
+      <Icon name={icons.download}/>
+    </Tool>
     <Tool label="How it works" on.click={help.open()}><Icon name={icons.circle_help}/></Tool>
   </div>
 }

@@ -1,4 +1,4 @@
-import test_tabs { BrowserTab, css, open_tab }
+import test_tabs { BrowserTab, becomes_true, css, open_tab }
 import ./helpers { first_kick_piles, piles }
 
 with test_tabs
@@ -6,6 +6,11 @@ with test_tabs
 fn choose(tab: BrowserTab, name: Str) {
   tab.click("Grooves")
   tab.click(css("[role=menuitem]", showing: name))
+}
+
+fn download_from(tab: BrowserTab) {
+  tab.click("Download as WAV")
+  expect becomes_true(1s, () => tab.downloads().size == 1)
 }
 
 test "a preset starts from its first bar, and can be undone" {
@@ -39,7 +44,7 @@ test "each surprise is different" {
 test "the download is a WAV file that's exactly one loop long" {
   tab = open_tab("/")
   choose(tab, "Shag disco")
-  tab.click("Download as WAV")
+  download_from(tab)
   expect tab.is_visible("Here's one whole loop, of 4 bars.")
 
   // Eight seconds, at two bytes a sample.
@@ -60,7 +65,7 @@ test "muted lanes are left out of the download" {
   tab = open_tab("/")
   choose(tab, "Shag disco")
   for name in ["Kick", "Snare", "Hat", "Tom", "Bell"] { tab.click("Mute {name}") }
-  tab.click("Download as WAV")
+  download_from(tab)
   expect tab.downloads()[0].body[44..].all(byte => byte == 0)
 }
 
@@ -69,14 +74,24 @@ test "the download follows the sliders" {
   tab = open_tab("/#v1-120-0--0011" + "0".repeat(156))
   tab.type("Tempo", "100")
   tab.type("Swing", "20")
-  tab.click("Download as WAV")
+  download_from(tab)
   expect tab.downloads()[0].body[44..].find_where(byte => byte != 0) == 2 * 7_938
 }
 
 // Lanes that come round in 3 and 11 bars repeat together in 33.
 test "a loop that's too long is cut to 32 bars, and the page says so" {
   tab = open_tab("/#v1-180-0--13{"0".repeat(30)}1b{"0".repeat(126)}")
-  tab.click("Download as WAV")
+  download_from(tab)
   expect tab.is_visible("The loop is too long for one file, so here are the first 32 bars.")
   expect tab.downloads()[0].body.size == 44 + 2 * 32 * 58_800
+}
+
+test "a change while the file is being mixed doesn't get into it" {
+  tab = open_tab("/")
+  choose(tab, "Shag disco")
+  tab.click("Download as WAV")
+  tab.click("Undo")
+  expect tab.downloads().is_empty() and becomes_true(1s, () => tab.downloads().size == 1)
+  expect tab.downloads()[0].body.size == 44 + 705_600
+  expect tab.is_visible("Here's one whole loop, of 4 bars.")
 }

@@ -88,6 +88,12 @@ class Page {
   click(selector) { return this.drag(selector, [[0.5, 0.5]]) }
 }
 
+// A song's link. Each lane has a symbol for each step's pile and one for its gap.
+export function song(tempo, swing, { kick = "", snare = "", hat = "", tom = "", bell = "" }) {
+  const tiles = [kick, snare, hat, tom, bell].map(lane => lane.padEnd(32, "0"))
+  return `v1-${tempo}-${swing}--${tiles.join("")}`
+}
+
 // Opens a song's link in a new browser, so that none of the page's code has been warmed up.
 export async function withSong(code, use) {
   const server = await serve(process.env.SITE)

@@ -1,0 +1,49 @@
+#!/usr/bin/env node
+// Tries the built page on the song that makes the most work for it.
+import assert from "node:assert/strict"
+import { test } from "node:test"
+import { song, withSong } from "./support/browser.mjs"
+
+// 32 bars of four seconds each, at two bytes a sample.
+const largestFile = 2 * 128 * 44_100
+
+// The slowest tempo, a wide knob on every step, and no repeat within 999 bars.
+const heaviest = song(60, 0, Object.fromEntries(
+  Object.entries({ kick: "j", snare: "h", hat: "d", tom: "k", bell: "b" })
+    .map(([drum, gap]) => [drum, `8${gap}`.repeat(15) + `7${gap}`]),
+))
+
+// Hits are sent 1.5 s ahead, so the beat has a gap if the page is held up for longer than that.
+test("no button at the top breaks the heaviest song's beat, on a machine half as fast", async () => {
+  await withSong(heaviest, async page => {
+    await page.click(".play")
+    await page.send("Emulation.setCPUThrottlingRate", { rate: 2 })
+    await page.run(() => ear.timeFreezes())
+
+    // These come last, since they replace the song.
+    const last = ["Surprise me", "Undo"]
+    const labels = await page.run(() => Array.from(
+      document.querySelectorAll(".masthead button[aria-label]:enabled"),
+      button => button.ariaLabel,
+    ))
+    for (const label of [...labels.filter(label => !last.includes(label)), ...last]) {
+      await page.run(label => document.querySelector(`button[aria-label='${label}']`).click(), label)
+      if (label === "Download as WAV") await page.run(() => ear.until(() => ear.download))
+      const longest = await page.run(() => ear.longestFreeze())
+      assert.ok(longest < 1_500, `${label} froze the page for ${longest} ms`)
+    }
+
+    assert.ok(await page.run(() => ear.download.size) >= largestFile)
+  })
+})
+
+test("a download still works if the worker that mixes it can't be loaded", async () => {
+  await withSong(heaviest, async page => {
+    await page.run(() => {
+      window.Worker = new Proxy(Worker, { construct: (Real, [, options]) => new Real("/gone.js", options) })
+    })
+    await page.click("[aria-label='Download as WAV']")
+    await page.run(() => ear.until(() => ear.download))
+    assert.ok(await page.run(() => ear.download.size) >= largestFile)
+  })
+})
