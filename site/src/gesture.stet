@@ -85,9 +85,16 @@ pub fn Gesture.move_to(edit self, edit groove: Groove, drum: Drum, layout: Layou
   }
 }
 
-// A click on a doorknob takes it away.
+// A click on a doorknob takes it away. Letting go changes nothing else.
 pub fn Gesture.release(self, edit groove: Groove, drum: Drum) {
-  claim if self is not :pressing(_, _, _) { groove == old groove }
+  claim groove.wires == old groove.wires
+  claim every lane in 0..lane_count {
+    every step in 0..steps_per_bar {
+      (was, now) = ((old groove).lanes[lane][step], groove.lanes[lane][step])
+      is_clicked = self is :pressing(_, _, _) and lane == Int(drum) and step == @step()
+      now.pile == was.pile and now.gap == if is_clicked { none } else { was.gap }
+    }
+  }
 
   if self is :pressing(step, _, _) { groove.set_gap(drum, step, none) }
 }
