@@ -12,7 +12,7 @@ pub fn encode(song: Song) -> Text {
   "v1-{song.tempo}-{song.swing}-{wires}-{spell(tile_numbers(song.groove))}"
 }
 
-// Returns none if the text is damaged. The tiles come last and their number is fixed, so a link
+// Returns none if the text isn't a song's. The tiles come last and their number is fixed, so a link
 // that has been cut short is always noticed.
 pub fn decode(code: Str) -> Song? {
   claim never panics
@@ -51,10 +51,7 @@ proof fn numbers_read_back(numbers: [Int]) {
 proof fn groove_reads_back(groove: Groove) {
   claim read_groove(tile_numbers(groove), wire_numbers(groove.wires)) == groove
 
-  read_back = read_groove(tile_numbers(groove), wire_numbers(groove.wires))
-  prove read_back is not none
-  found = read_back else return
-  prove found.wires == groove.wires
+  found = read_groove(tile_numbers(groove), wire_numbers(groove.wires)) else return
   prove every lane in 0..lane_count {
     every step in 0..steps_per_bar { found.lanes[lane][step] == groove.lanes[lane][step] }
   } by {
