@@ -12,6 +12,23 @@ It's written in Stet, whose pages are experimental. It has been tried only in Ch
     stet test --scripts # also listens to the built page, which needs node and Chromium
     stet release        # writes the site to site/dist
 
+## Open questions
+
+The brief doesn't settle these. The first should be decided before the page is made public.
+
+1. **Should the page keep more than one song?** It keeps one. A preset, the dice, or any change to a
+   shared song, even to its tempo, replaces yours in every tab. Only Undo in that tab brings yours
+   back, for 200 steps, and not after a reload or a change in another tab. The alternative is a list
+   of saved songs, to which each of those adds.
+2. **Should two fingers on the lanes zoom?** Now each one paints or hangs a knob, so a pinch edits
+   the song. The alternative is to take back the first finger's stroke, and let the browser zoom.
+3. **Should a finger be allowed to slip further in a tap?** On a phone, a tap on a knob that moves
+   about 2 pixels is a drag, and changes the gap by one. With more room, it would take the knob away
+   as was meant, but so would a short drag.
+4. **Should an edit during play keep the charge that the drummers hold?** Now every bar is worked
+   out afresh from bar 1, so what they hold can jump, and a knob can fire on charge that the listener
+   never saw gathered. If it were kept, what's heard could differ from the preview.
+
 ## How to use it
 
 - Press **Play**, or Space. **Grooves** has songs to start from, and the dice make one up.
@@ -22,7 +39,7 @@ It's written in Stet, whose pages are experimental. It has been tried only in Ch
 - **Drag from a socket** to another lane to run a wire, or add one in the list of wires.
 - The **preview** shows each bar up to the repeat. Click one to see it in the lanes and the ledger.
 - The song is saved in the browser. You can copy it as a link, or download one loop as a WAV file.
-  A loop of over 32 bars is cut short there. Press **?** for the keys.
+  If the loop is over 32 bars, the file has the song's first 32. Press **?** for the keys.
 
 ## The rules
 
@@ -74,13 +91,15 @@ Those proofs stop at each step's figures. Turning them into a picture and a soun
 **The rest**
 
 - The bars chosen for a download are one whole loop if that's 32 bars or fewer, and otherwise the
-  first 32 (recording.stet). Mixing them is only tested.
+  song's first 32 (recording.stet). Mixing them is only tested.
 - Painting changes nothing but its own lane's carpet. Dragging a knob changes nothing but its gap,
-  and never takes it away. A press that has moved, in any direction, by more than a slip of about
-  3 pixels is no longer a click (gesture.stet). What a press lands on, and the pile or gap that a
-  drag sets, are only tested.
-- No link or saved text makes the code that reads it panic (song_code.stet). That a song reads back
-  as it was written is only tested, on generated songs.
+  and never takes it away. A click on a knob takes it away, and changes nothing else. A press that
+  has moved, in any direction, by more than a slip of 2 or 3 pixels is no longer a click
+  (gesture.stet). What a press lands on, that a smaller slip is still a click, and the pile or gap
+  that a drag sets, are only tested.
+- Every song reads back from its text just as it was written, and no link or saved text makes the
+  code that reads it panic (song_code.stet). Which song is saved, and when, is only tested. A link
+  has no checksum, so one with a mistyped symbol may open as a slightly different song.
 
 Apart from that last one, the claims are about calls that return. A limit that the compiler can't
 prove, such as an index or the cap of 8 wires, is checked at run time.
@@ -88,15 +107,18 @@ prove, such as an index or the cap of 8 wires, is checked at run time.
 ## What's only tested
 
 - All that the page draws and does: painting, touch, keys, undo, saving, links, and the figures in
-  the lanes, the preview and the ledger.
+  the lanes, the preview and the ledger. Random sessions of links, changes, Undo, Back and two tabs
+  check that an unchanged shared song is never saved.
 - Which hits sound and when, including after an edit, a mute, a new tempo or a jump to another bar.
 - The drums' levels and pitches, and the WAV file's header, timing, swing and limiter.
 - What comes out of Web Audio. test/sound.mjs records the built page in Chromium, on the real clock.
   One song has to match its WAV file sample for sample. Another has to keep its beat to the
   millisecond while carpet is painted, the page freezes or the audio device pauses. The script also
   checks Mute and Stop, and that the sparks are drawn as they're heard.
+- That no button at the top of the page holds it up for long enough to break the beat, even with the
+  largest download (test/heavy.mjs).
 
-That recording is made in a headless browser, before the sound is converted to the card's own rate.
+The recording is made in a headless browser, before the sound is converted to the card's own rate.
 No test has a real sound card, and nobody has yet judged the sound by ear.
 
 ## Stet's parts
