@@ -1,15 +1,7 @@
-import test_tabs { BrowserTab, css, open_tab }
-import ./helpers { carpet_y, first_kick_piles, gap_y, knobs, lane, piles }
+import test_tabs { css, open_tab }
+import ./helpers { carpet_y, first_kick_piles, gap_y, knobs, lane, open_phone, phone_x, piles }
 
 with test_tabs
-
-fn open_phone() -> BrowserTab {
-  tab = open_tab("/")
-  tab.resize(360, 740)
-  tab
-}
-
-fn phone_x(step: Int) -> F64 { 46.5 + 25.0 * F64(step) }
 
 test "the page fits a phone, where a finger paints carpet and drags knobs" {
   tab = open_phone()

@@ -1,5 +1,5 @@
 // Steps and questions that the page tests share. Places in a lane are worked out here by hand.
-import test_tabs { BrowserTab, css }
+import test_tabs { BrowserTab, css, open_tab }
 import ./groove { Drum, Gap }
 import ./speaker { Speaker }
 
@@ -9,6 +9,8 @@ pub fn lane(name: Str) -> Text { css("#lane-{name}") }
 
 pub fn step_x(step: Int) -> F64 { F64(80 + 56 * step) }
 
+pub fn phone_x(step: Int) -> F64 { 46.5 + 25.0 * F64(step) }
+
 pub fn carpet_y(pile: Int) -> F64 { F64(113 - 4 * pile) }
 
 pub fn gap_y(gap: Int) -> F64 { F64(70 - 3 * gap) }
@@ -16,6 +18,12 @@ pub fn gap_y(gap: Int) -> F64 { F64(70 - 3 * gap) }
 pub fn piles(tab: BrowserTab, name: Str) -> Text { tab.texts(css("#lane-{name} .pile")).join("") }
 
 pub fn knobs(tab: BrowserTab, name: Str) -> Text { tab.texts(css("#lane-{name} .knob")).join(" ") }
+
+pub fn open_phone(width: Int = 360) -> BrowserTab {
+  tab = open_tab("/")
+  tab.resize(width, 740)
+  tab
+}
 
 pub fn press_at(tab: BrowserTab, name: Str, step: Int, y: F64) {
   tab.point_at(lane(name), step_x(step), y)
