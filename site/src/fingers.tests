@@ -1,5 +1,6 @@
-import test_tabs { BrowserTab, css }
-import ./helpers { carpet_y, gap_y, lane, open_phone, phone_x, piles }
+import random
+import test_tabs { BrowserTab, css, open_tab }
+import ./helpers { carpet_y, gap_y, lane, open_phone, phone_x, piles, step_x }
 
 with test_tabs
 
@@ -25,4 +26,58 @@ test "a second finger takes back what the first did, on a floor or a knob" {
   tab.finger_move(lane("kick"), phone_x(15), carpet_y(6))
   tab.finger_up()
   expect piles(tab, "kick") == "8311234431006666"
+}
+
+data Place { target: Text, x: F64, y: F64 }
+
+// A floor, bare wall, a knob, two sockets and a lane's name.
+fn places() -> List<Place> {
+  [
+    Place { target: lane("kick"), x: step_x(4), y: carpet_y(7) },
+    Place { target: lane("hat"), x: step_x(9), y: gap_y(12) },
+    Place { target: lane("snare"), x: step_x(4), y: gap_y(15) },
+    Place { target: css("#patch-bay"), x: 20.0, y: 63.0 },
+    Place { target: css("#patch-bay"), x: 20.0, y: 189.0 },
+    Place { target: css(".storey.hat h2"), x: 10.0, y: 10.0 },
+  ]
+}
+
+test "from when a second finger lands until the last one lifts, the song is as it was" {
+  set_time_limit(120s)
+
+  tab = open_tab("/")
+  (before, first) = (music(tab), each(0..places().size))
+  var rng = random.new(first)
+  for second in 0..places().size {
+    if second == first { continue }
+    var fingers = Map<Int, Place>()
+    for finger, place in [places()[first], places()[second]] {
+      tab.finger_down(place.target, place.x, place.y, finger: finger + 1)
+      fingers[finger + 1] = place
+
+      // A phone sends this for a finger that rests for a moment, even if it opens no menu.
+      if rng.below(2) == 0 { tab.fire_event(lane("kick"), "contextmenu") }
+    }
+
+    while not fingers.is_empty() {
+      expect music(tab) == before
+      (finger, place) = (rng.below(3) + 1, places()[rng.below(places().size)])
+      if not fingers.has(finger) {
+        tab.finger_down(place.target, place.x, place.y, finger: finger)
+        fingers[finger] = place
+        continue
+      }
+
+      match rng.below(4) {
+        0 => tab.finger_move(place.target, place.x, place.y, finger: finger)
+        1 => tab.press_in(lane("tom"), "7")
+        else => {
+          tab.finger_up(finger: finger)
+          fingers.swap_remove(finger)
+        }
+      }
+    }
+
+    expect music(tab) == before and tab.is_disabled("Undo") and tab.stored_keys(:local).is_empty()
+  }
 }
