@@ -14,20 +14,12 @@ It's written in Stet, whose pages are experimental. It has been tried only in Ch
 
 ## Open questions
 
-The brief doesn't settle these. The first should be decided before the page is made public.
+The brief doesn't settle this. It should be decided before the page is made public.
 
 1. **Should the page keep more than one song?** It keeps one. A preset, the dice, or any change to a
    shared song, even to its tempo, replaces yours in every tab. Only Undo in that tab brings yours
    back, for 200 steps, and not after a reload or a change in another tab. The alternative is a list
    of saved songs, to which each of those adds.
-2. **Should two fingers on the lanes zoom?** Now each one paints or hangs a knob, so a pinch edits
-   the song. The alternative is to take back the first finger's stroke, and let the browser zoom.
-3. **Should a finger be allowed to slip further in a tap?** On a phone, a tap on a knob that moves
-   about 2 pixels is a drag, and changes the gap by one. With more room, it would take the knob away
-   as was meant, but so would a short drag.
-4. **Should an edit during play keep the charge that the drummers hold?** Now every bar is worked
-   out afresh from bar 1, so what they hold can jump, and a knob can fire on charge that the listener
-   never saw gathered. If it were kept, what's heard could differ from the preview.
 
 ## How to use it
 
@@ -36,6 +28,7 @@ The brief doesn't settle these. The first should be decided before the page is m
 - **Click a wall** to hang a doorknob. Drag it up or down to set its gap, and click it to take it
   away. A wider gap costs more and hits harder. It also opens the hat, and lowers the tom and the
   bell.
+- **Pinch** the lanes to zoom. Two fingers never change the song.
 - **Drag from a socket** to another lane to run a wire, or add one in the list of wires.
 - The **preview** shows each bar up to the repeat. Click one to see it in the lanes and the ledger.
 - The song is saved in the browser. You can copy it as a link, or download one loop as a WAV file.
@@ -46,6 +39,7 @@ The brief doesn't settle these. The first should be decided before the page is m
 1. Charge is counted in whole units, and all of it is stored, sparked or drained.
 2. A knob fires only when its gap is paid for.
 3. A repeat is reported only when every lane's leftover charge matches too.
+4. Two fingers on the lanes never change a song.
 
 The brief leaves these open, so they're this page's choices.
 
@@ -54,10 +48,17 @@ The brief leaves these open, so they're this page's choices.
 - A drummer carries at most 24 units to the next step, and the rest counts as drained. Otherwise a
   lane that gathers more than it spends would never repeat.
 - Bar 1 starts with no charge, and every later bar follows from it. So an edit made while it plays
-  changes the present bar to what it would have been, had the edit always been there.
+  changes the present bar to what it would have been, had the edit always been there. What the
+  drummers hold can jump, but what's heard is what the preview shows.
 - Hits are sent to Web Audio 1.5 s early, so a busy page doesn't upset the beat. After a longer
-  freeze, the song picks up where it was. An edit changes every hit that's at least 150 ms away.
+  freeze there's a gap, and the song picks up where it was. An edit changes every hit that's at least
+  150 ms away.
+- The picture lags while the heaviest song is painted, by about 60 ms a move.
 - A knob that's dragged sideways stays where it is.
+- A tap that slips 3 pixels is a drag. A gap that's off by one is less harm than a knob that vanishes.
+- A second finger takes back what the first one did, if either is on the lanes, their names or the
+  sockets. Nothing is then edited, even by a key, until all fingers have lifted. The pinch may not
+  zoom if it begins on a knob, or if the first finger has already dragged along a floor.
 - The preview looks 999 bars ahead. If there's no repeat by then, it says so, and the song plays on.
 - A muted lane still works its wires. It's left out of a download.
 - Opening a link leaves your own song saved, until you change the shared one. Undoing that
@@ -109,6 +110,8 @@ prove, such as an index or the cap of 8 wires, is checked at run time.
 - All that the page draws and does: painting, touch, keys, undo, saving, links, and the figures in
   the lanes, the preview and the ledger. Random sessions of links, changes, Undo, Back and two tabs
   check that an unchanged shared song is never saved.
+- That two fingers change nothing, over generated sessions of touches, and that they zoom the built
+  page (test/pinch.mjs). The touches are Chromium's emulated ones, and no real phone was tried.
 - Which hits sound and when, including after an edit, a mute, a new tempo or a jump to another bar.
 - The drums' levels and pitches, and the WAV file's header, timing, swing and limiter.
 - What comes out of Web Audio. test/sound.mjs records the built page in Chromium, on the real clock.

@@ -1,6 +1,6 @@
 import random
 import test_tabs { BrowserTab, css, open_tab }
-import ./helpers { carpet_y, gap_y, lane, open_phone, phone_x, piles, step_x }
+import ./helpers { carpet_y, gap_y, knobs, lane, open_phone, phone_x, piles, step_x }
 
 with test_tabs
 
@@ -48,12 +48,13 @@ test "from when a second finger lands until the last one lifts, the song is as i
   tab = open_tab("/")
   (before, first) = (music(tab), each(0..places().size))
   var rng = random.new(first)
-  for second in 0..places().size {
-    if second == first { continue }
-    var fingers = Map<Int, Place>()
+
+  // A touch is slow to test, so each place is paired with two others.
+  for second in [(first + 1) % places().size, (first + 3) % places().size] {
+    var fingers = Set<Int>(), has_moved = false
     for finger, place in [places()[first], places()[second]] {
       tab.finger_down(place.target, place.x, place.y, finger: finger + 1)
-      fingers[finger + 1] = place
+      fingers.add(finger + 1)
 
       // A phone sends this for a finger that rests for a moment, even if it opens no menu.
       if rng.below(2) == 0 { tab.fire_event(lane("kick"), "contextmenu") }
@@ -63,13 +64,18 @@ test "from when a second finger lands until the last one lifts, the song is as i
       expect music(tab) == before
       (finger, place) = (rng.below(3) + 1, places()[rng.below(places().size)])
       if not fingers.has(finger) {
+        // A zoom can put the place off the screen. test/pinch.mjs lands a finger during one.
+        if has_moved { continue }
         tab.finger_down(place.target, place.x, place.y, finger: finger)
-        fingers[finger] = place
+        fingers.add(finger)
         continue
       }
 
       match rng.below(4) {
-        0 => tab.finger_move(place.target, place.x, place.y, finger: finger)
+        0 => {
+          tab.finger_move(place.target, place.x, place.y, finger: finger)
+          has_moved = true
+        }
         1 => tab.press_in(lane("tom"), "7")
         else => {
           tab.finger_up(finger: finger)
@@ -80,4 +86,28 @@ test "from when a second finger lands until the last one lifts, the song is as i
 
     expect music(tab) == before and tab.is_disabled("Undo") and tab.stored_keys(:local).is_empty()
   }
+}
+
+test "a finger that rests keeps what it has painted, and doesn't take a knob away" {
+  tab = open_phone()
+  for (step, y) in [(1, carpet_y(7)), (6, gap_y(11))] {
+    tab.finger_down(lane("kick"), phone_x(step), y)
+    tab.fire_event(lane("kick"), "contextmenu")
+    if step == 1 { tab.finger_move(lane("kick"), phone_x(9), y) }
+    tab.finger_up()
+  }
+
+  tab.reload()
+  expect piles(tab, "kick") == "8711234431001234" and knobs(tab, "kick") == "8 11 11 20"
+}
+
+// The inspector's first words give way to a step's story as soon as a lane is touched.
+test "a pinch ends even if what a finger landed on has gone, or the touch is interrupted" {
+  tab = open_phone()
+  tab.finger_down(css(".inspector p"), 40.0, 10.0)
+  tab.finger_down(lane("kick"), phone_x(1), carpet_y(7), finger: 2)
+  tab.finger_up(finger: 2)
+  if each(true, false) { tab.finger_up() } else { tab.cancel_touch() }
+  tab.press_in(lane("kick"), "5")
+  expect piles(tab, "kick") == "5311234431001234"
 }

@@ -84,17 +84,6 @@ test "an interrupted touch is taken back" {
   expect piles(tab, "kick") == first_kick_piles and tab.is_disabled("Undo")
 }
 
-test "a second finger takes over, and the first no longer paints" {
-  tab = open_tab("/")
-  tab.finger_down(lane("kick"), step_x(1), carpet_y(7))
-  tab.finger_down(lane("tom"), step_x(0), carpet_y(5), finger: 2)
-  tab.finger_move(lane("kick"), step_x(6), carpet_y(7))
-  tab.finger_up()
-  tab.finger_move(lane("tom"), step_x(2), carpet_y(5), finger: 2)
-  tab.finger_up(finger: 2)
-  expect piles(tab, "kick") == "8711234431001234" and piles(tab, "tom") == "5551223344554321"
-}
-
 test "a context menu ends a stroke, since it swallows the button's release" {
   tab = open_tab("/")
   press_at(tab, "kick", 1, carpet_y(7))

@@ -50,6 +50,10 @@ view Basics() {
     <p>
       "What isn't spent is carried into the next bar, which may then play differently. Move one knob by a single unit, and watch the length of the loop change."
     </p>
+    <h3>"Two fingers zoom"</h3>
+    <p>
+      "Pinch the lanes, away from the knobs, to read the small figures. A second finger takes back what the first one did, so a pinch never changes your song."
+    </p>
   </div>
 }
 

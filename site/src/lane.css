@@ -1,4 +1,4 @@
-.lane { display: block; width: 100%; cursor: crosshair; touch-action: pan-y; user-select: none }
+.lane { display: block; width: 100%; cursor: crosshair; touch-action: pan-y pinch-zoom; user-select: none }
 .lane.over-knob { cursor: ns-resize }
 
 /* A touch is lost if the shape that it began on is redrawn, so the lane itself takes them. */

@@ -1,6 +1,7 @@
 // One drummer's corridor: the carpet, the doors, and the swell of charge between them.
 import ./bar { Walk }
 import ./cursor { Spot }
+import ./fingers
 import ./furnishings { Carpet, Corridor, Door, Knob, Transfers }
 import ./gesture { Gesture, Point }
 import ./groove { Drum, steps_per_bar }
@@ -40,8 +41,8 @@ pub view Lane(drum: Drum, walk: Walk, layout: Layout) {
     on.focus={cursor.enter(drum)}
     on.keydown={cursor.press_key(drum, event)}
     on.pointerdown={
-      if event.button == 0 and not event.ctrl {
-        studio.press(event.id, drum, layout, locate(event))
+      if event.button == 0 and not event.ctrl and not fingers.is_extra(event.handle) {
+        studio.press(event.id, event.touch, drum, layout, locate(event))
       }
       follow(event)
     }
@@ -54,7 +55,7 @@ pub view Lane(drum: Drum, walk: Walk, layout: Layout) {
       if studio.stroke?.gesture is some(:pressing(_, _, _)) { event.prevent_default() }
     }
     on.pointerup={studio.release(event.id)}
-    on.contextmenu={studio.settle()}
+    on.contextmenu={studio.stop_for_menu()}
     on.pointercancel={studio.cancel(event.id)}
     on.pointerleave={
       @pointer = none
@@ -73,7 +74,10 @@ pub view Lane(drum: Drum, walk: Walk, layout: Layout) {
         rx="4"
       />
     }
-    if @pointer is some(pointer) and @aim is some(aim) and studio.stroke is none {
+    if @pointer is some(pointer)
+        and @aim is some(aim)
+        and studio.stroke is none
+        and not studio.is_pinching {
       <Ghost layout={layout} aim={aim} y={pointer.y}/>
     }
   </svg>

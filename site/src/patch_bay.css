@@ -1,4 +1,4 @@
-svg { display: block; width: 100%; overflow: visible; touch-action: none; user-select: none }
+svg { display: block; width: 100%; overflow: visible; touch-action: pinch-zoom; user-select: none }
 path { fill: none; stroke-width: 2.5; stroke-linecap: round; stroke-linejoin: round }
 
 .socket { fill: #1c172c; stroke: var(--lane); stroke-width: 2; cursor: grab }

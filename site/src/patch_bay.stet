@@ -27,6 +27,12 @@ fn locate(event: PointerEvent) -> Point { Point.of(event, width) }
 pub view PatchBay() {
   var pull: Pull? = none
 
+  task let_go_in_pinch {
+    run while studio.is_pinching and @pull is not none
+
+    @pull = none
+  }
+
   fn pick_up(point: Point) {
     @pull = lane_at(point).map(from => Pull { from, end: point })
   }

@@ -12,8 +12,14 @@ import ./presets { Preset }
 import ./song { Song }
 import ./song_code
 
-// A gesture that's under way.
-pub data Stroke { pointer: Int, drum: Drum, gesture: Gesture }
+// A gesture that's under way. One that has stopped does no more, but can still be taken back.
+pub data Stroke {
+  pointer: Int,
+  is_finger: Bool,
+  drum: Drum,
+  gesture: Gesture,
+  has_stopped: Bool = false,
+}
 
 // A step of the history. Only the person's own song is ever saved. A shared one lies over it, and
 // is kept in the page's address.
@@ -29,6 +35,9 @@ pub var song = saved_song()
 var settled = Version { own: saved_song() }
 var history = undo.History<Version>.new(max_steps: 200)
 pub var stroke: Stroke? = none
+
+// Nothing is edited during a pinch.
+pub var is_pinching = false
 
 pub live groove = @song.groove
 pub live forecast = Forecast(@groove)
@@ -106,12 +115,14 @@ pub fn settle() {
 
 fn change(make_change: pure fn(edit Song)) {
   settle()
-  make_change(edit @song)
+  slide(make_change)
   settle()
 }
 
 // Makes a part of a change, as a slider does while it moves.
-pub fn slide(make_change: pure fn(edit Song)) { make_change(edit @song) }
+pub fn slide(make_change: pure fn(edit Song)) {
+  if not @is_pinching { make_change(edit @song) }
+}
 
 pub fn load(loaded: Song) { change(song => song = loaded) }
 
@@ -129,27 +140,28 @@ pub fn cut_wire(index: Int) {
 
 pub fn undo_change() {
   settle()
-  if not @history.undo(edit @settled) { return }
+  if @is_pinching or not @history.undo(edit @settled) { return }
   show_settled()
   save()
 }
 
 pub fn redo_change() {
   settle()
-  if not @history.redo(edit @settled) { return }
+  if @is_pinching or not @history.redo(edit @settled) { return }
   show_settled()
   save()
 }
 
-pub fn press(pointer: Int, drum: Drum, layout: Layout, point: Point) {
+pub fn press(pointer: Int, is_finger: Bool, drum: Drum, layout: Layout, point: Point) {
+  if @is_pinching { return }
   settle()
   gesture = Gesture.at(@groove, drum, layout, point) else return
-  @stroke = Stroke { pointer, drum, gesture }
+  @stroke = Stroke { pointer, is_finger, drum, gesture }
   drag(pointer, layout, point)
 }
 
 pub fn drag(pointer: Int, layout: Layout, point: Point) {
-  if edit @stroke is some(stroke) and stroke.pointer == pointer {
+  if edit @stroke is some(stroke) and stroke.pointer == pointer and not stroke.has_stopped {
     var changed = copy @groove
     stroke.gesture.move_to(edit changed, stroke.drum, layout, point)
 
@@ -160,7 +172,18 @@ pub fn drag(pointer: Int, layout: Layout, point: Point) {
 
 pub fn release(pointer: Int) {
   if @stroke is some(stroke) and stroke.pointer == pointer {
-    stroke.gesture.release(edit @song.groove, stroke.drum)
+    if not stroke.has_stopped { stroke.gesture.release(edit @song.groove, stroke.drum) }
+    settle()
+  }
+}
+
+// A context menu ends a stroke, since it swallows a button's release. A phone asks for one whenever
+// a finger rests, and a second may yet join that, so a finger's stroke isn't settled until it
+// lifts.
+pub fn stop_for_menu() {
+  if edit @stroke is some(stroke) and stroke.is_finger {
+    stroke.has_stopped = true
+  } else {
     settle()
   }
 }
@@ -169,3 +192,11 @@ pub fn release(pointer: Int) {
 pub fn cancel(pointer: Int) {
   if @stroke is some(stroke) and stroke.pointer == pointer { show_settled() }
 }
+
+// Takes back what the first finger did.
+pub fn begin_pinch() {
+  @is_pinching = true
+  show_settled()
+}
+
+pub fn end_pinch() { @is_pinching = false }
