@@ -35,6 +35,11 @@ pub fn click_at(tab: BrowserTab, name: Str, step: Int, y: F64) {
   tab.pointer_up()
 }
 
+pub fn choose(tab: BrowserTab, name: Str) {
+  tab.click("Grooves")
+  tab.click(css("[role=menuitem]", showing: name))
+}
+
 // A speaker that only lets its calls be recorded.
 pub data Ear {}
 

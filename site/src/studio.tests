@@ -9,6 +9,36 @@ const edited_piles = "2311234431001234"
 // The kick has one tuft and one knob, and the other lanes are bare.
 const link = "/#v1-90-5--13" + "0".repeat(158)
 
+// The music of the song on show, as its link has it.
+fn code(tab: BrowserTab) -> Text {
+  tab.click("Copy a link")
+  (_, fragment) = (tab.copied() else "").cut('#')
+  fragment else panic("a link has a fragment")
+}
+
+// Whether this text will still be in the browser once the tab has closed.
+fn is_stored(tab: BrowserTab, text: Str) -> Bool {
+  tab.stored_keys(:local).any(key => (tab.stored(:local, key) else "").contains(text))
+}
+
+test "your song outlasts the dice and a reload" {
+  tab = open_tab("/")
+  tab.press_in(lane("kick"), "2")
+  mine = code(tab)
+  tab.click("Surprise me")
+  tab.reload()
+  expect is_stored(tab, mine)
+}
+
+test "your song outlasts a change to a friend's" {
+  tab = open_tab("/")
+  tab.press_in(lane("kick"), "2")
+  mine = code(tab)
+  tab.visit(link)
+  tab.press_in("Tempo", "right")
+  expect tab.value("Tempo") == "91" and is_stored(tab, mine)
+}
+
 test "an edit and its undoing each outlast a reload" {
   tab = open_tab("/")
   tab.press_in(lane("kick"), "2")

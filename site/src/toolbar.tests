@@ -1,12 +1,7 @@
 import test_tabs { BrowserTab, becomes_true, css, open_tab }
-import ./helpers { first_kick_piles, piles }
+import ./helpers { choose, first_kick_piles, piles }
 
 with test_tabs
-
-fn choose(tab: BrowserTab, name: Str) {
-  tab.click("Grooves")
-  tab.click(css("[role=menuitem]", showing: name))
-}
 
 fn download_from(tab: BrowserTab) {
   tab.click("Download as WAV")
