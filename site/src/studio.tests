@@ -1,6 +1,6 @@
 import random
 import test_tabs { BrowserTab, css, open_blank_tab, open_tab }
-import ./helpers { first_kick_piles, knobs, lane, piles }
+import ./helpers { choose, first_kick_piles, knobs, lane, piles }
 
 with test_tabs
 
@@ -37,6 +37,45 @@ test "your song outlasts a change to a friend's" {
   tab.visit(link)
   tab.press_in("Tempo", "right")
   expect tab.value("Tempo") == "91" and is_stored(tab, mine)
+}
+
+type Errand = paint | nudge_tempo | reload | preset | dice | bare_floors | link
+
+fn all_stored(tab: BrowserTab) -> List<Text?> {
+  tab.stored_keys(:local).map(key => tab.stored(:local, key))
+}
+
+test "in any session, every song that was changed stays saved, and looking saves nothing" {
+  set_time_limit(120s)
+
+  var rng = random.new(each(0..3))
+  tabs = [open_tab("/"), open_tab("/")]
+
+  // The songs that were changed and then left, and each tab's song if that has been changed.
+  var left = List<Text>(), in_hand: List<Text?> = [none, none]
+  for turn in 0..30 {
+    (which, errand) = (rng.below(2), Errand.all[rng.below(Errand.all.size)])
+    (tab, before) = (tabs[which], all_stored(tabs[which]))
+    match errand {
+      :paint => tab.press_in(lane("tom"), if piles(tab, "tom")[0] == '8' { "1" } else { "8" })
+      :nudge_tempo => tab.press_in("Tempo", "right")
+      :reload => tab.reload()
+      :preset => choose(tab, ["Sock hop", "Slow storm"][rng.below(2)])
+      :dice => tab.click("Surprise me")
+      :bare_floors => choose(tab, "Bare floors")
+      :link => tab.visit(link.replace("-90-", "-{90 + turn}-"))
+    }
+
+    if errand is :paint | :nudge_tempo {
+      in_hand[which] = code(tab)
+    } else {
+      if errand != :reload and in_hand[which].take() is some(song) { left.push(song) }
+      expect all_stored(tab) == before
+    }
+
+    expect left.all(song => is_stored(tab, song))
+    expect in_hand.all(song => song.map(text => is_stored(tab, text)) else true)
+  }
 }
 
 test "an edit and its undoing each outlast a reload" {
