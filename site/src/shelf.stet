@@ -61,13 +61,12 @@ pub fn Shelf.read_again(edit self) -> List<Text> {
   changed
 }
 
-// Returns the new song's id, or none if the browser refuses it.
-pub fn Shelf.add(edit self, wanted_name: Str, song: Song) -> Text? {
-  var id = random_id()
-  while @texts.has(id) { id = random_id() }
+pub fn Shelf.add(edit self, id: Str, wanted_name: Str, song: Song) -> Bool {
+  require not @songs.has(id) and not @texts.has(id)
+
   name = song_name.first_free(wanted_name, Set.of(@songs.map((_, entry) => entry.name)))
   place = (@songs.map((_, entry) => entry.place).max() else 0) + 1
-  if @write(id, Entry { name, place, song }) { id } else { none }
+  @write(id, Entry { name, place, song })
 }
 
 pub fn Shelf.set_music(edit self, id: Str, song: Song) -> Bool {
@@ -103,8 +102,6 @@ fn Shelf.write(edit self, id: Str, take entry: Entry) -> Bool {
 }
 
 fn key_of(id: Str) -> Text { "{key_prefix}{id}" }
-
-fn random_id() -> Text { "{Random.below(1_000_000_000_000_000)}" }
 
 fn stored_texts() -> Map<Text, Text> {
   var texts = Map<Text, Text>()

@@ -10,7 +10,9 @@ fn listed(shelf: Shelf) -> List<Text> {
 }
 
 fn add_song(edit shelf: Shelf, name: Str, tempo: Int) -> Text {
-  shelf.add(name, at_tempo(tempo)) else panic("there's room")
+  id = "{name}-{tempo}"
+  expect shelf.add(id, name, at_tempo(tempo))
+  id
 }
 
 fn save_as_old_page(tempo: Int) {
@@ -57,7 +59,7 @@ test "a save that's refused leaves the list as it was" {
   var shelf = Shelf()
   id = add_song(edit shelf, "Hop", 90)
   Storage.is_full = true
-  expect shelf.add("Hop", at_tempo(91)) is none
+  expect not shelf.add("new", "Hop", at_tempo(91))
   expect not shelf.set_music(id, at_tempo(92)) and not shelf.rename(id, "Skip")
   expect listed(shelf) == ["Hop 90"] and listed(Shelf()) == ["Hop 90"]
 }
