@@ -12,15 +12,6 @@ It's written in Stet, whose pages are experimental. It has been tried only in Ch
     stet test --scripts # also listens to the built page, which needs node and Chromium
     stet release        # writes the site to site/dist
 
-## Open questions
-
-The brief doesn't settle this. It should be decided before the page is made public.
-
-1. **Should the page keep more than one song?** It keeps one. A preset, the dice, or any change to a
-   shared song, even to its tempo, replaces yours in every tab. Only Undo in that tab brings yours
-   back, for 200 steps, and not after a reload or a change in another tab. The alternative is a list
-   of saved songs, to which each of those adds.
-
 ## How to use it
 
 - Press **Play**, or Space. **Grooves** has songs to start from, and the dice make one up.
@@ -31,8 +22,9 @@ The brief doesn't settle this. It should be decided before the page is made publ
 - **Pinch** the lanes to zoom. Two fingers never change the song.
 - **Drag from a socket** to another lane to run a wire, or add one in the list of wires.
 - The **preview** shows each bar up to the repeat. Click one to see it in the lanes and the ledger.
-- The song is saved in the browser. You can copy it as a link, or download one loop as a WAV file.
-  If the loop is over 32 bars, the file has the song's first 32. Press **?** for the keys.
+- **My songs** lists the songs that are saved in this browser.
+- You can copy a song as a link, or download one loop as a WAV file. If the loop is over 32 bars,
+  the file has the song's first 32. Press **?** for the keys.
 
 ## The rules
 
@@ -40,6 +32,8 @@ The brief doesn't settle this. It should be decided before the page is made publ
 2. A knob fires only when its gap is paid for.
 3. A repeat is reported only when every lane's leftover charge matches too.
 4. Two fingers on the lanes never change a song.
+5. A song leaves your list only when you delete it, and changes only when you change that very song.
+6. Looking at a preset, a roll of the dice or a link never adds to your list.
 
 The brief leaves these open, so they're this page's choices.
 
@@ -61,10 +55,31 @@ The brief leaves these open, so they're this page's choices.
   zoom if it begins on a knob, or if the first finger has already dragged along a floor.
 - The preview looks 999 bars ahead. If there's no repeat by then, it says so, and the song plays on.
 - A muted lane still works its wires. It's left out of a download.
-- Opening a link leaves your own song saved, until you change the shared one. Undoing that
-  change saves yours again. Undo or Back takes you from an unchanged link to your own song.
-- If the saved song can't be read, the page says so, and starts a new one. The old text is kept in
-  the browser's storage, under `song.unread`.
+
+## My songs
+
+- The list has each song's name and tempo, newest first by when it joined, and marks the open one.
+  Picking one opens it at bar 1. A change is saved at once, to the open song alone.
+- A preset, the dice, Bare floors, a link and a first visit each show a song that's **not kept** yet.
+  It survives a reload, and joins the list at its first change, or when you press **Keep**.
+  **Keep a copy** adds a copy of a listed song, and opens it.
+- A new song is named after its preset or its original, or else "Surprise", "Untitled" or "Shared
+  groove". If that's taken, it gets the lowest free number from 2. So a copy of "Verse 2" is
+  "Verse 2 2". Links don't carry names.
+- The plain address opens the listed song that was last opened or changed, or else the newest. A
+  reload keeps the tab's own song, and Back from a link shows the one that the tab had before.
+- Undo and Redo step through this tab's last 200 changes and openings. Undoing a song's first
+  change leaves it on the list.
+- All tabs show the same list, and two tabs on one song follow each other. When another tab changes
+  a song, this one can no longer undo its own changes to that song. Its other steps stay.
+- If a saved song can't be read, the page says so at each visit, and leaves its text where it is.
+- If the browser refuses a save, the page says so, and the list stays as it was. A listed song is
+  marked **Not saved** until a later change gets through.
+
+Each song is in the browser's local storage, under a key of its own that begins with `songs/`. There's
+room for some 17,000. A browser that's killed can lose its last minute of saves. The song that an
+earlier version of the page kept under `song` becomes "My song", once. What a tab that still runs
+that version saves there afterwards isn't taken in.
 
 ## What's proved
 

@@ -4,6 +4,7 @@ import ./commands
 import ./help { Help }
 import ./ledger { Ledger }
 import ./preview { BarCounter, Preview }
+import ./song_bar { SongBar }
 import ./speaker { Speaker, WebAudio }
 import ./stage { Stage }
 import ./toolbar { Toolbar }
@@ -20,6 +21,7 @@ view Page() {
       <BarCounter/>
       <Toolbar/>
     </header>
+    <SongBar/>
     <Stage/>
     <Preview/>
     <div class="panels"><Wiring/><Ledger/></div>

@@ -26,8 +26,8 @@ pub fn press(event: KeyEvent) {
     :previous_bar => player.skip(-1)
     :next_bar => player.skip(1)
     :surprise => toolbar.surprise_me()
-    :undo => studio.undo_change()
-    :redo => studio.redo_change()
+    :undo => studio.go(:undo)
+    :redo => studio.go(:redo)
     :help => help.open()
   }
 }

@@ -1,6 +1,9 @@
 // Steps and questions that the page tests share. Places in a lane are worked out here by hand.
-import test_tabs { BrowserTab, css, open_tab }
+import test_tabs { BrowserTab, css, open_blank_tab, open_tab }
 import ./groove { Drum, Gap }
+import ./presets { Preset }
+import ./song { Song }
+import ./song_code
 import ./speaker { Speaker }
 
 pub const first_kick_piles = "8311234431001234"
@@ -38,6 +41,37 @@ pub fn click_at(tab: BrowserTab, name: Str, step: Int, y: F64) {
 pub fn choose(tab: BrowserTab, name: Str) {
   tab.click("Grooves")
   tab.click(css("[role=menuitem]", showing: name))
+}
+
+// A browser in which the page that kept one song has saved Sock hop, at a tempo of 90.
+pub fn open_my_song() -> BrowserTab {
+  tab = open_blank_tab()
+  tab.store(:local, "song", "\"{song_code.encode(Song { ..Preset.sock_hop.song(), tempo: 90 })}\"")
+  tab.visit("/")
+  tab
+}
+
+pub fn set_tempo(tab: BrowserTab, tempo: Int) {
+  tab.type("Tempo", "{tempo}")
+  tab.press("tab")
+}
+
+// The open song's name, whether it isn't kept, and its tempo.
+pub fn shown(tab: BrowserTab) -> Text {
+  "{tab.texts(css(".song-bar p > *")).join(", ")} {tab.value("Tempo")}"
+}
+
+// The rows of My songs.
+pub fn listed(tab: BrowserTab) -> List<Text> {
+  tab.click("My songs")
+  rows = tab.texts(css(".song .pick"))
+  tab.click("Close")
+  rows
+}
+
+pub fn pick_song(tab: BrowserTab, name: Str) {
+  tab.click("My songs")
+  tab.click(css(".song .name", text: name))
 }
 
 // A speaker that only lets its calls be recorded.

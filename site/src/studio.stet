@@ -1,14 +1,16 @@
-// The song that's being worked on, and its history. It's saved in the browser after each change.
-import json
+// The song that's being worked on, the list that it's saved in after each change, and the address.
+import page
 import router
 import storage
-import extra/undo
 import widgets/toasts
+import ./bookmark
+import ./desk { sheet_of }
 import ./forecast { Forecast }
 import ./gesture { Gesture, Point }
 import ./groove { Drum, Step, Tile, Wire }
+import ./history { Direction, Sheet }
 import ./layout { Layout }
-import ./presets { Preset }
+import ./shelf { watched_prefix }
 import ./song { Song }
 import ./song_code
 
@@ -21,19 +23,12 @@ pub data Stroke {
   has_stopped: Bool = false,
 }
 
-// A step of the history. Only the person's own song is ever saved. A shared one lies over it, and
-// is kept in the page's address.
-data Version { own: Song, shared: Song? = none }
-
-fn Version.shown(self) -> Song { @shared else @own }
-
-live slot = storage.slot("song", "", from_text: readable_code, on.outside_change: start_over())
-
-pub var song = saved_song()
+var desk = bookmark.first_desk()
 
 // How things stood before the stroke or slide that's under way.
-var settled = Version { own: saved_song() }
-var history = undo.History<Version>.new(max_steps: 200)
+live settled = @desk.history.now()
+
+pub var song = @settled.song
 pub var stroke: Stroke? = none
 
 // Nothing is edited during a pinch.
@@ -41,76 +36,100 @@ pub var is_pinching = false
 
 pub live groove = @song.groove
 pub live forecast = Forecast(@groove)
-pub live can_undo = @history.can_undo()
-pub live can_redo = @history.can_redo()
+pub live can_undo = @desk.history.can_go(:undo)
+pub live can_redo = @desk.history.can_go(:redo)
 
-// The slot keeps a copy of any text that this refuses, and doesn't just save over it.
-fn readable_code(saved: Str) -> Text? {
-  code = try json.try_decode<Text>(saved)
-  if song_code.decode(code) is none { none } else { code }
+pub live shelf = @desk.shelf
+pub live name = @settled.name
+pub live kept_id = @desk.kept_id()
+pub live is_saved = @kept_id is some(id) and @shelf.songs[id].song == @settled.song
+
+pub live unreadable_notice: Text? = match @shelf.unreadable_count() {
+  0 => none
+  1 => "A saved song couldn't be read. Its text is still in this browser."
+  count => "{count} saved songs couldn't be read. Their text is still in this browser."
 }
 
-fn saved_song() -> Song { song_code.decode(@slot.value) else Preset.sock_hop.song() }
+live other_tabs = storage.watch(watched_prefix, on.outside_change: catch_up())
 
 task report_unreadable {
-  run while @slot.is_unreadable
+  restart on @unreadable_notice
 
-  toasts.show("Your saved song couldn't be read, so here's a new one.", kind: :warning)
+  if @unreadable_notice is some(notice) { toasts.show(notice, kind: :warning) }
+}
+
+// A run of refusals shows one notice at a time.
+action report_refusal() {
+  skip if running
+
+  toasts.show(
+    "This browser refused to save that. Its storage may be full, or turned off.",
+    kind: :error,
+    duration: 8s,
+  )
+  await sleep(8s)
 }
 
 // Drops any stroke or slide that's under way.
 fn show_settled() {
   @stroke = none
-  @song = @settled.shown()
+  @song = @settled.song
 }
 
-// Has the storage and the address follow the history, so that a reload shows the same song.
-fn save() {
-  @slot.set(song_code.encode(@settled.own))
-  if @settled.shared is some(shared) {
-    router.replace("/#{song_code.encode(shared)}")
+// Takes in what other tabs have done. A tab that was asleep may not have heard, so this also comes
+// before each save.
+fn catch_up() {
+  was = copy @settled.song
+  @desk.catch_up()
+  if @settled.song != was { show_settled() }
+  _ = bookmark.set_for_tab(@settled)
+}
+
+// Shows the song that has just been opened or changed, and sees that a reload would show it too.
+fn finish(is_stored: Bool) {
+  show_settled()
+  if @settled.is_link {
+    router.replace("/#{song_code.encode(@song)}")
   } else if not router.fragment().is_empty() {
     router.replace("/")
   }
+
+  is_marked = bookmark.set_for_tab(@settled)
+  is_last = @kept_id.map(id => bookmark.set_last(id)) else true
+  if not (is_stored and is_marked and is_last) { report_refusal() }
 }
 
-// Takes up what another tab has saved. The history goes, or Undo would erase that tab's work.
-fn start_over() {
-  @history.clear()
-  @settled = Version { own: saved_song() }
-  show_settled()
-  follow_address()
+fn show(take sheet: Sheet) {
+  @desk.open(sheet)
+  finish(true)
 }
 
-// Shows the song that's in the address, or the person's own if there's none.
-fn follow_address() {
-  shared = song_code.decode(router.fragment())
-  if shared == @settled.shared { return }
-
-  // Links that are opened in a row are one step, so that Undo goes straight back from any of them.
-  if shared is none or @settled.shared is none { @history.record(@settled) }
-  @settled.shared = shared
-  show_settled()
-}
-
-task open_link {
+task follow_address {
   restart on router.fragment()
 
-  follow_address()
-  if @settled.shared is not none {
-    toasts.show("This groove is shared. A change saves it in place of yours, and Undo goes back.")
-  } else if not router.fragment().is_empty() {
+  if song_code.decode(router.fragment()) is some(shared) {
+    if @settled.is_link and @settled.song == shared { return }
+    show(Sheet { name: "Shared groove", song: shared, is_link: true })
+    toasts.show("This groove is shared. Change it or press Keep, and it joins My songs.")
+    return
+  }
+
+  if not router.fragment().is_empty() {
     toasts.show("That link is damaged, so its groove couldn't be opened.", kind: :error)
   }
+
+  catch_up()
+  if @settled.is_link { show(bookmark.for_tab(@shelf) else bookmark.last(@shelf)) }
 }
 
 // Ends any stroke or slide, and makes all that it did one step of the history.
 pub fn settle() {
   @stroke = none
-  if @song == @settled.shown() { return }
-  @history.record(@settled)
-  @settled = Version { own: @song }
-  save()
+  if @song == @settled.song { return }
+
+  // If another tab has changed this song meanwhile, catching up drops the stroke.
+  catch_up()
+  if @song != @settled.song { finish(@desk.change(@song, page.uuid())) }
 }
 
 fn change(make_change: pure fn(edit Song)) {
@@ -124,7 +143,23 @@ pub fn slide(make_change: pure fn(edit Song)) {
   if not @is_pinching { make_change(edit @song) }
 }
 
-pub fn load(loaded: Song) { change(song => song = loaded) }
+// Shows a song that isn't kept yet.
+pub fn look_at(name: Str, song: Song) {
+  settle()
+  show(Sheet { name, song })
+}
+
+pub fn pick(id: Str) {
+  settle()
+  catch_up()
+  show(sheet_of(@shelf, id) else return)
+}
+
+pub fn keep() {
+  settle()
+  catch_up()
+  finish(@desk.keep(page.uuid()))
+}
 
 pub fn set_tile(drum: Drum, step: Step, tile: Tile) {
   change(song => song.groove.lanes[Int(drum)][step] = tile)
@@ -138,18 +173,10 @@ pub fn cut_wire(index: Int) {
   change(song => { _ = song.groove.wires.remove(index) })
 }
 
-pub fn undo_change() {
+pub fn go(direction: Direction) {
   settle()
-  if @is_pinching or not @history.undo(edit @settled) { return }
-  show_settled()
-  save()
-}
-
-pub fn redo_change() {
-  settle()
-  if @is_pinching or not @history.redo(edit @settled) { return }
-  show_settled()
-  save()
+  catch_up()
+  if not @is_pinching and @desk.history.can_go(direction) { finish(@desk.go(direction)) }
 }
 
 pub fn press(pointer: Int, is_finger: Bool, drum: Drum, layout: Layout, point: Point) {

@@ -1,6 +1,8 @@
 import random
 import test_tabs { BrowserTab, css, open_blank_tab, open_tab }
-import ./helpers { choose, first_kick_piles, knobs, lane, piles }
+import ./helpers {
+  choose, first_kick_piles, knobs, lane, listed, open_my_song, pick_song, piles, set_tempo, shown,
+}
 
 with test_tabs
 
@@ -28,6 +30,8 @@ test "your song outlasts the dice and a reload" {
   tab.click("Surprise me")
   tab.reload()
   expect is_stored(tab, mine)
+  pick_song(tab, "Sock hop")
+  expect code(tab) == mine
 }
 
 test "your song outlasts a change to a friend's" {
@@ -90,7 +94,7 @@ test "an edit and its undoing each outlast a reload" {
 }
 
 test "two tabs share one song, and neither can undo the other's work" {
-  (first, second) = (open_tab("/"), open_tab("/"))
+  (first, second) = (open_my_song(), open_tab("/"))
   first.press_in(lane("kick"), "2")
   second.press_in(lane("tom"), "enter")
   expect piles(second, "kick") == edited_piles and knobs(first, "tom") == "8 16 10 10 15"
@@ -124,32 +128,36 @@ test "the key for Redo, with nothing to redo, doesn't save a shared song over yo
   expect piles(open_tab("/"), "kick") == edited_piles and tab.address() == link
 }
 
-test "after two links, Undo goes back to your own song" {
+test "Undo goes back through two links to your own song" {
   tab = open_tab("/")
   tab.press_in(lane("kick"), "2")
   tab.visit(link)
   tab.visit(link.replace("--13", "--14"))
   expect knobs(tab, "kick") == "4"
   tab.click("Undo")
+  expect knobs(tab, "kick") == "3" and tab.address() == link
+  tab.click("Undo")
   expect piles(open_tab("/"), "kick") == edited_piles and piles(tab, "kick") == edited_piles
 }
 
 test "a shared song stays open while another tab saves, and Undo goes to that tab's work" {
-  (own, visitor) = (open_tab("/"), open_tab(link))
+  (own, visitor) = (open_my_song(), open_tab(link))
   own.press_in(lane("kick"), "2")
   expect knobs(visitor, "kick") == "3"
   visitor.click("Undo")
   expect piles(visitor, "kick") == edited_piles and piles(own, "kick") == edited_piles
 }
 
-test "undoing a change to a shared song saves your own again" {
+test "undoing a change to a shared song leaves it on the list, beside your own" {
   tab = open_tab("/")
   tab.press_in(lane("kick"), "2")
   tab.visit(link)
   tab.press_in(lane("kick"), "5")
   tab.click("Undo")
-  expect piles(open_tab("/"), "kick") == edited_piles
-  expect piles(tab, "kick") == "1000000000000000" and tab.address() == link
+  expect piles(tab, "kick") == "1000000000000000" and tab.address() == "/"
+  expect listed(tab) == ["Shared groove Open 90 bpm", "Sock hop 100 bpm"]
+  pick_song(tab, "Sock hop")
+  expect piles(tab, "kick") == edited_piles
 }
 
 test "going between your song and a shared one by Undo and Redo leaves yours saved" {
@@ -184,24 +192,27 @@ type Move = change | change_elsewhere | visit | visit_another | undo | redo | ba
 // Enough of the song on show to tell apart any two in the next test.
 fn look(tab: BrowserTab) -> Text { "{knobs(tab, "kick")}, {piles(tab, "tom")}" }
 
-test "in any session, only a song of your own is saved, and a reload would show what's on show" {
+test "in any session, your song has only your own changes, and a reload shows what's on show" {
   set_time_limit(120s)
 
   // A page is slow to open, so a few long sessions cover more than many short ones would.
   var rng = random.new(each(0..4))
   another_link = link.replace("--13", "--14")
   links = Map.of([(link, "3"), (another_link, "4")], pair => (pair.0, "{pair.1}, {"0".repeat(16)}"))
-  (tab, saved) = (open_tab("/"), open_tab("/"))
+  (tab, saved) = (open_my_song(), open_tab("/"))
   var own_songs: List<Text> = [look(tab)], visits = 0
   for _ in 0..60 {
     move = Move.all[rng.below(Move.all.size)]
-    saved_before = look(saved)
+    (saved_before, shown_before) = (look(saved), look(tab))
     match move {
       :change | :change_elsewhere => {
         editor = if move == :change { tab } else { saved }
         editor.press_in(lane("tom"), if piles(editor, "tom")[0] == '8' { "1" } else { "up" })
-        own_songs.push(look(editor))
-        expect look(saved) == look(editor)
+        if shown(editor) == "My song 90" {
+          own_songs.push(look(editor))
+        } else {
+          expect look(saved) == saved_before
+        }
       }
       :visit | :visit_another => {
         address = if move == :visit { link } else { another_link }
@@ -219,7 +230,10 @@ test "in any session, only a song of your own is saved, and a reload would show 
 
     expect own_songs.has(look(saved))
     if move is :visit | :visit_another | :back | :reload { expect look(saved) == saved_before }
-    expect look(tab) == if tab.address() == "/" { look(saved) } else { links[tab.address()] }
+    if move == :reload { expect look(tab) == shown_before }
+    if shown(tab) == "My song 90" { expect look(tab) == look(saved) }
+    expect shown(tab).contains("Not kept") == (tab.address() != "/")
+    if tab.address() != "/" { expect look(tab) == links[tab.address()] }
   }
 }
 
@@ -231,21 +245,38 @@ test "a damaged link or save falls back to the first song" {
   expect tab.is_visible("That link is damaged, so its groove couldn't be opened.")
 }
 
-test "a save that can't be read is reported, and is set aside by the next change" {
+test "an old save that can't be read is reported, and its text is kept" {
   unreadable = each("\"v2-from-a-later-page\"", "\"v1-90-5--13\"", "not even JSON")
   tab = open_blank_tab()
   tab.store(:local, "song", unreadable)
   tab.visit("/")
   tab.press_in(lane("kick"), "2")
-  expect tab.stored(:local, "song.unread") == unreadable
-  expect tab.is_visible("Your saved song couldn't be read, so here's a new one.")
+  expect tab.is_visible("A saved song couldn't be read. Its text is still in this browser.")
   tab.reload()
-  expect piles(tab, "kick") == edited_piles and not tab.has_text(css("body"), "couldn't be read")
+  expect piles(tab, "kick") == edited_piles and tab.stored(:local, "song") == unreadable
 }
 
-test "editing goes on when storage is full" {
+const refusal = "This browser refused to save that. Its storage may be full, or turned off."
+
+test "editing goes on when storage is full, and the song joins the list once there's room" {
   tab = open_tab("/")
   tab.set_storage_full(true)
   tab.press_in(lane("kick"), "2")
-  expect piles(tab, "kick") == edited_piles
+  tab.click("Keep")
+  expect piles(tab, "kick") == edited_piles and tab.count(css(".toast"), showing: refusal) == 1
+  expect shown(tab) == "Sock hop, Not kept yet 100" and listed(tab).is_empty()
+  tab.set_storage_full(false)
+  set_tempo(tab, 101)
+  expect listed(tab) == ["Sock hop Open 101 bpm"] and piles(open_tab("/"), "kick") == edited_piles
+}
+
+test "a listed song is marked while a change to it isn't saved" {
+  tab = open_my_song()
+  tab.set_storage_full(true)
+  set_tempo(tab, 100)
+  expect tab.is_visible(refusal) and shown(tab) == "My song, Not saved 100"
+  expect listed(tab) == ["My song Open 90 bpm"]
+  tab.set_storage_full(false)
+  tab.press_in(lane("kick"), "2")
+  expect shown(tab) == "My song 100" and listed(tab) == ["My song Open 100 bpm"]
 }

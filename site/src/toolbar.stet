@@ -14,12 +14,14 @@ import ./song_code
 import ./studio
 import ./surprise
 
-fn start_from(song: Song) {
-  studio.load(song)
+fn start_from(name: Str, song: Song) {
+  studio.look_at(name, song)
   player.go_to(0)
 }
 
-pub fn surprise_me() { start_from(surprise.song(Random.below(1_000_000_000))) }
+pub fn surprise_me() {
+  start_from("Surprise", surprise.song(Random.below(1_000_000_000)))
+}
 
 action copy_link() {
   skip if running
@@ -54,10 +56,10 @@ pub view Toolbar() {
   <div class="toolbar">
     <GrooveMenu/>
     <Tool label="Surprise me" on.click={surprise_me()}><Icon name={icons.dices}/></Tool>
-    <Tool label="Undo" disabled={not studio.can_undo} on.click={studio.undo_change()}>
+    <Tool label="Undo" disabled={not studio.can_undo} on.click={studio.go(:undo)}>
       <Icon name={icons.undo_2}/>
     </Tool>
-    <Tool label="Redo" disabled={not studio.can_redo} on.click={studio.redo_change()}>
+    <Tool label="Redo" disabled={not studio.can_redo} on.click={studio.go(:redo)}>
       <Icon name={icons.redo_2}/>
     </Tool>
     <Tool label="Copy a link" on.click={copy_link()}><Icon name={icons.link}/></Tool>
@@ -75,12 +77,16 @@ view GrooveMenu() {
       <Icon name={icons.chevron_down}/>
     }
     for preset in Preset.all {
-      <Choice label={preset.label} blurb={preset.blurb} on.pick={start_from(preset.song())}/>
+      <Choice
+        label={preset.label}
+        blurb={preset.blurb}
+        on.pick={start_from(preset.label, preset.song())}
+      />
     }
     <Choice
       label="Bare floors"
       blurb="Start from nothing"
-      on.pick={start_from(Song { ..studio.song, groove: Groove {} })}
+      on.pick={start_from("Untitled", Song { ..studio.song, groove: Groove {} })}
     />
   </menus.Menu>
 }
