@@ -22,7 +22,7 @@ It's written in Stet, whose pages are experimental. It has been tried only in Ch
 - **Pinch** the lanes to zoom. Two fingers never change the song.
 - **Drag from a socket** to another lane to run a wire, or add one in the list of wires.
 - The **preview** shows each bar up to the repeat. Click one to see it in the lanes and the ledger.
-- **My songs** lists the songs that are saved in this browser.
+- **My songs** lists the songs that are saved in this browser, to open, rename or delete.
 - You can copy a song as a link, or download one loop as a WAV file. If the loop is over 32 bars,
   the file has the song's first 32. Press **?** for the keys.
 
@@ -65,11 +65,15 @@ The brief leaves these open, so they're this page's choices.
   **Keep a copy** adds a copy of a listed song, and opens it.
 - A new song is named after its preset or its original, or else "Surprise", "Untitled" or "Shared
   groove". If that's taken, it gets the lowest free number from 2. So a copy of "Verse 2" is
-  "Verse 2 2". Links don't carry names.
+  "Verse 2 2", and the number may take a name past 40 characters. Links don't carry names.
+- **Rename** trims the name, and takes 1 to 40 characters, counting an emoji as one. Two songs may be
+  given the same name.
+- **Delete** asks first. A tab that has the song open goes on showing it, as not kept.
 - The plain address opens the listed song that was last opened or changed, or else the newest. A
   reload keeps the tab's own song, and Back from a link shows the one that the tab had before.
-- Undo and Redo step through this tab's last 200 changes and openings. Undoing a song's first
-  change leaves it on the list.
+- Undo and Redo step through this tab's last 200 changes and openings, but not renaming or
+  deleting. Undoing a song's first change leaves it on the list, and a deleted one is shown as not
+  kept.
 - All tabs show the same list, and two tabs on one song follow each other. When another tab changes
   a song, this one can no longer undo its own changes to that song. Its other steps stay.
 - If a saved song can't be read, the page says so at each visit, and leaves its text where it is.

@@ -1,3 +1,4 @@
+import widgets/dialog
 import widgets/toasts
 import widgets/tooltips
 import ./commands
@@ -26,6 +27,7 @@ view Page() {
     <Preview/>
     <div class="panels"><Wiring/><Ledger/></div>
     <Help/>
+    <dialog.ConfirmDialog/>
     <tooltips.Tooltips/>
     <toasts.ToastList/>
   </main>

@@ -74,6 +74,21 @@ pub fn pick_song(tab: BrowserTab, name: Str) {
   tab.click(css(".song .name", text: name))
 }
 
+pub fn delete_song(tab: BrowserTab, name: Str) {
+  tab.click("My songs")
+  tab.click("Delete {name}")
+  tab.click("Delete")
+  tab.click("Close")
+}
+
+pub fn rename_song(tab: BrowserTab, name: Str, typed: Str) {
+  tab.click("My songs")
+  tab.click("Rename {name}")
+  tab.type("New name", typed)
+  tab.press("enter")
+  tab.click("Close")
+}
+
 // A speaker that only lets its calls be recorded.
 pub data Ear {}
 

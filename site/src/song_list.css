@@ -12,3 +12,7 @@ ul { max-height: 60dvh; margin: 0; padding: 0; overflow-y: auto; list-style: non
 .name { overflow-wrap: anywhere; white-space: pre-wrap }
 .badge { flex: none }
 .tempo { flex: none; margin-inline-start: auto; color: var(--muted-foreground); font-size: 0.85rem }
+
+form { display: flex; flex-flow: row wrap; gap: 0.4rem; width: 100%; padding: 0.25rem 0.25rem 0.75rem }
+input { flex: 1 1 6rem; width: auto; min-width: 0 }
+small { width: 100% }

@@ -3,6 +3,7 @@ import icons { Icon }
 import widgets/dialog
 import ./player
 import ./shelf { Entry }
+import ./song_name
 import ./studio
 
 pub view SongList() {
@@ -44,8 +45,28 @@ view Songs(on.pick) {
   </ul>
 }
 
+action ask_to_delete(id: Text, name: Text) {
+  skip if running
+
+  question = "Delete “{name}”?"
+  if await dialog.confirm(
+    question,
+    detail: "Undo won't put it back on the list.",
+    accept: "Delete",
+    is_destructive: true,
+  ) {
+    studio.delete(id)
+  }
+}
+
 view Row(id: Str, entry: Entry, on.pick) {
+  var is_renaming = false
   live is_open = studio.kept_id == id
+
+  fn stop_renaming() {
+    @is_renaming = false
+    Window.focus("rename-{id}")
+  }
 
   <li class="song">
     <button class="plain pick" aria-current={@is_open} autofocus={@is_open} on.click={on.pick()}>
@@ -54,5 +75,51 @@ view Row(id: Str, entry: Entry, on.pick) {
       if @is_open { <span class="badge primary">"Open"</span> " " }
       <span class="tempo">"{entry.song.tempo} bpm"</span>
     </button>
+    <button
+      id="rename-{id}"
+      class="ghost icon"
+      aria-label="Rename {entry.name}"
+      data-tip="Rename"
+      on.click={@is_renaming = true}
+    >
+      <Icon name={icons.pencil}/>
+    </button>
+    <button
+      class="ghost icon"
+      aria-label="Delete {entry.name}"
+      data-tip="Delete"
+      on.click={ask_to_delete(id, entry.name)}
+    >
+      <Icon name={icons.trash_2}/>
+    </button>
+    if @is_renaming {
+      <NameForm id={id} name={entry.name} on.close={stop_renaming()}/>
+    }
   </li>
+}
+
+view NameForm(id: Str, name: Str, on.close) {
+  var typed: Text = name
+  var is_refused = false
+
+  fn submit() {
+    if song_name.from_typed(@typed) is some(new_name) {
+      studio.rename(id, new_name)
+      on.close()
+    } else {
+      @is_refused = true
+    }
+  }
+
+  // Escape closes just this form, and not the list.
+  <form on.submit={submit()} on.keydown.escape.prevent={on.close()}>
+    <input aria-label="New name" aria-invalid={@is_refused} autofocus value={edit @typed}/>
+    <button class="primary">"Rename"</button>
+    <button type="button" on.click={on.close()}>"Cancel"</button>
+    if @is_refused {
+      <small class="danger" role="alert">
+        "A name needs 1 to {song_name.max_length} characters."
+      </small>
+    }
+  </form>
 }

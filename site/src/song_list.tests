@@ -1,6 +1,7 @@
 import test_tabs { css, open_tab }
 import ./helpers {
-  choose, first_kick_piles, lane, listed, open_my_song, pick_song, piles, set_tempo, shown,
+  choose, delete_song, first_kick_piles, lane, listed, open_my_song, open_phone, pick_song, piles,
+  rename_song, set_tempo, shown,
 }
 import ./presets { Preset }
 import ./song_code
@@ -55,7 +56,7 @@ test "a song is picked by the keys, and opens at bar 1" {
   tab.click("Go to bar 3")
   tab.press_in("My songs", "enter")
   expect tab.is_focused(css(".pick", showing: "Slow storm"))
-  tab.press("tab")
+  for _ in 0..3 { tab.press("tab") }
   tab.press("space")
   expect shown(tab) == "My song 90" and tab.texts(css(".counter b")) == ["Bar 1"]
   expect tab.is_focused("My songs") and tab.is_visible("Play")
@@ -74,4 +75,80 @@ test "Undo and Redo step through changes and openings, and take no song off the 
   expect tab.is_disabled("Undo") and listed(tab) == ["Slow storm 84 bpm", "My song Open 90 bpm"]
   for _ in 0..3 { tab.click("Redo") }
   expect tab.is_disabled("Redo") and listed(tab) == ["Slow storm Open 86 bpm", "My song 95 bpm"]
+}
+
+test "a deleted song's name is free again" {
+  tab = open_tab("/")
+  expect shown(tab) == "Sock hop, Not kept yet 100" and listed(tab).is_empty()
+  tab.press_in(lane("kick"), "2")
+  expect listed(tab) == ["Sock hop Open 100 bpm"]
+  choose(tab, "Sock hop")
+  tab.press_in(lane("kick"), "3")
+  expect listed(tab) == ["Sock hop 2 Open 100 bpm", "Sock hop 100 bpm"]
+  delete_song(tab, "Sock hop")
+  choose(tab, "Sock hop")
+  tab.click("Keep")
+  expect listed(tab) == ["Sock hop Open 100 bpm", "Sock hop 2 100 bpm"]
+}
+
+test "Delete asks first, and Undo doesn't put the song back" {
+  tab = open_my_song()
+  set_tempo(tab, 95)
+  tab.click("My songs")
+  tab.click("Delete My song")
+  expect tab.is_visible("Delete “My song”?")
+  tab.click("Cancel")
+  tab.click("Close")
+  expect listed(tab) == ["My song Open 95 bpm"]
+
+  delete_song(tab, "My song")
+  tab.click("Undo")
+  expect shown(tab) == "My song, Not kept yet 90"
+  tab.reload()
+  expect shown(tab) == "My song, Not kept yet 90" and listed(tab).is_empty()
+  expect shown(open_tab("/")) == "Sock hop, Not kept yet 100"
+}
+
+test "a name is trimmed and shown as typed, and a copy is a song of its own" {
+  tab = open_my_song()
+  for typed in ["  Verse idea  ", "   ", "a".repeat(41)] {
+    rename_song(tab, if typed.contains("Verse") { "My song" } else { "Verse idea" }, typed)
+    expect listed(tab) == ["Verse idea Open 90 bpm"] and tab.is_disabled("Undo")
+  }
+
+  tab.click("Keep a copy")
+  tab.press_in(lane("kick"), "2")
+  expect shown(tab) == "Verse idea 2 90" and piles(tab, "kick") != first_kick_piles
+  pick_song(tab, "Verse idea")
+  expect piles(tab, "kick") == first_kick_piles
+
+  rename_song(tab, "Verse idea", "<b>é</b>")
+  expect shown(tab) == "<b>é</b> 90"
+  tab.reload()
+  expect listed(tab) == ["Verse idea 2 90 bpm", "<b>é</b> Open 90 bpm"]
+}
+
+test "a name that's refused is explained, and Escape leaves the list open" {
+  tab = open_my_song()
+  tab.click("My songs")
+  tab.press_in("Rename My song", "enter")
+  expect tab.is_focused("New name") and tab.value("New name") == "My song"
+  tab.type("New name", " ")
+  tab.press("enter")
+  expect tab.is_visible("A name needs 1 to 40 characters.")
+  tab.press("escape")
+  expect tab.is_focused("Rename My song") and not tab.is_visible("New name")
+}
+
+test "the longest name and its copy fit a phone, where a finger picks a song" {
+  (tab, long_name) = (open_phone(), "W".repeat(40))
+  tab.tap("Keep")
+  rename_song(tab, "Sock hop", long_name)
+  tab.tap("Keep a copy")
+  tab.reload()
+  expect shown(tab) == "{long_name} 2 100" and not tab.overflows_horizontally(css("html"))
+  tab.tap("My songs")
+  expect not tab.overflows_horizontally(css(".song-list, .song-list ul"))
+  tab.tap(css(".song .name", text: long_name))
+  expect shown(tab) == "{long_name} 100"
 }

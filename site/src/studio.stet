@@ -161,6 +161,17 @@ pub fn keep() {
   finish(@desk.keep(page.uuid()))
 }
 
+pub fn rename(id: Str, name: Str) {
+  catch_up()
+  is_stored = @desk.rename(id, name)
+  if not (bookmark.set_for_tab(@settled) and is_stored) { report_refusal() }
+}
+
+pub fn delete(id: Str) {
+  catch_up()
+  if not @desk.delete(id) { report_refusal() }
+}
+
 pub fn set_tile(drum: Drum, step: Step, tile: Tile) {
   change(song => song.groove.lanes[Int(drum)][step] = tile)
 }
