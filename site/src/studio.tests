@@ -1,7 +1,8 @@
 import random
 import test_tabs { BrowserTab, css, open_blank_tab, open_tab }
 import ./helpers {
-  choose, first_kick_piles, knobs, lane, listed, open_my_song, pick_song, piles, set_tempo, shown,
+  carpet_y, choose, delete_song, first_kick_piles, knobs, lane, listed, open_my_song, pick_song,
+  press_at, rename_song, piles, set_tempo, shown,
 }
 
 with test_tabs
@@ -99,6 +100,46 @@ test "two tabs share one song, and neither can undo the other's work" {
   second.press_in(lane("tom"), "enter")
   expect piles(second, "kick") == edited_piles and knobs(first, "tom") == "8 16 10 10 15"
   expect first.is_disabled("Undo")
+}
+
+test "tabs on different songs share the list, and don't disturb each other" {
+  (first, second) = (open_my_song(), open_tab("/"))
+  choose(second, "Slow storm")
+  second.click("Keep")
+  set_tempo(first, 91)
+  set_tempo(second, 85)
+  first.click("Undo")
+  expect listed(first) == ["Slow storm 85 bpm", "My song Open 90 bpm"]
+  expect listed(second) == ["Slow storm Open 85 bpm", "My song 90 bpm"]
+
+  delete_song(second, "My song")
+  expect shown(first) == "My song, Not kept yet 90" and listed(first) == ["Slow storm 85 bpm"]
+  expect listed(second) == ["Slow storm Open 85 bpm"]
+  set_tempo(first, 92)
+  expect listed(first) == ["My song Open 92 bpm", "Slow storm 85 bpm"]
+  expect listed(second) == ["My song 92 bpm", "Slow storm Open 85 bpm"]
+}
+
+test "a stroke and its Undo go on while another tab renames its song and changes a copy" {
+  (first, second) = (open_my_song(), open_tab("/"))
+  press_at(first, "kick", 0, carpet_y(2))
+  rename_song(second, "My song", "Verse")
+  second.click("Keep a copy")
+  set_tempo(second, 70)
+  first.pointer_up()
+  expect piles(open_tab("/"), "kick") == edited_piles and shown(first) == "Verse 90"
+  first.click("Undo")
+  expect piles(first, "kick") == first_kick_piles
+  expect listed(first) == ["Verse 2 70 bpm", "Verse Open 90 bpm"]
+}
+
+test "a tab that slept through another's change doesn't erase it" {
+  tab = open_my_song()
+  set_tempo(tab, 91)
+  theirs = (tab.stored(:local, "songs/first") else "").replace("v1-91-", "v1-150-")
+  tab.store(:local, "songs/first", theirs, is_heard: false)
+  if each(true, false) { tab.click("Undo") } else { tab.press_in(lane("kick"), "2") }
+  expect shown(tab) == "My song 150" and tab.stored(:local, "songs/first") == theirs
 }
 
 test "a copied link opens the same song for someone else" {
@@ -254,6 +295,30 @@ test "an old save that can't be read is reported, and its text is kept" {
   expect tab.is_visible("A saved song couldn't be read. Its text is still in this browser.")
   tab.reload()
   expect piles(tab, "kick") == edited_piles and tab.stored(:local, "song") == unreadable
+}
+
+test "a damaged song costs none of the others, and its text stays" {
+  tab = open_my_song()
+  for name in ["Slow storm", "Shag disco"] {
+    choose(tab, name)
+    tab.click("Keep")
+  }
+
+  key = tab.stored_keys(:local)
+      .first_where(key => (tab.stored(:local, key) else "").contains("Slow storm"))
+    else ""
+  damaged = (tab.stored(:local, key) else "").replace("-8810", "-881")
+  tab.store(:local, key, damaged)
+  tab.reload()
+  expect tab.is_visible("A saved song couldn't be read. Its text is still in this browser.")
+  expect listed(tab) == ["Shag disco Open 120 bpm", "My song 90 bpm"]
+
+  set_tempo(tab, 121)
+  pick_song(tab, "My song")
+  expect piles(tab, "kick") == first_kick_piles
+  set_tempo(tab, 91)
+  tab.reload()
+  expect listed(tab) == ["Shag disco 121 bpm", "My song Open 91 bpm"] and is_stored(tab, damaged)
 }
 
 const refusal = "This browser refused to save that. Its storage may be full, or turned off."
