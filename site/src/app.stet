@@ -1,10 +1,12 @@
 import widgets/dialog
 import widgets/toasts
 import widgets/tooltips
+import ./bookmark
 import ./commands
 import ./help { Help }
 import ./ledger { Ledger }
 import ./preview { BarCounter, Preview }
+import ./shelf
 import ./song_bar { SongBar }
 import ./speaker { Speaker, WebAudio }
 import ./stage { Stage }
@@ -13,6 +15,10 @@ import ./transport { Transport }
 import ./wiring { Wiring }
 
 with Speaker = WebAudio {}
+
+// Only the list and the bookmarks write to the browser's storage, and no song goes without a yes.
+claim never uses Storage.set except [shelf.Shelf.write, shelf.Shelf.delete, bookmark.update]
+claim before shelf.Shelf.delete(_, _) { dialog.confirm returned true }
 
 view Page() {
   <main class="dark" on.keydown={commands.press(event)}>

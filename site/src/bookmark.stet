@@ -56,5 +56,7 @@ pub fn last(shelf: Shelf) -> Sheet {
 }
 
 fn update(area: page.StorageArea, key: Str, text: Str) -> Bool {
+  proved require key == tab_key or key == last_key
+
   Storage.get(area, key) == text or Storage.set(area, key, text)
 }

@@ -46,6 +46,8 @@ pub fn Shelf.newest_first(self) -> List<Text> {
 
 // Takes in what other tabs have done, and returns the ids of the songs that have new music.
 pub fn Shelf.read_again(edit self) -> List<Text> {
+  claim never uses Storage.set
+
   texts = stored_texts()
   var changed = List<Text>()
   for id, text in texts {
@@ -63,6 +65,7 @@ pub fn Shelf.read_again(edit self) -> List<Text> {
 
 pub fn Shelf.add(edit self, id: Str, wanted_name: Str, song: Song) -> Bool {
   require not @songs.has(id) and not @texts.has(id)
+  claim before Storage.set(_, key, _) { key == key_of(id) }
 
   name = song_name.first_free(wanted_name, Set.of(@songs.map((_, entry) => entry.name)))
   place = (@songs.map((_, entry) => entry.place).max() else 0) + 1
@@ -71,18 +74,21 @@ pub fn Shelf.add(edit self, id: Str, wanted_name: Str, song: Song) -> Bool {
 
 pub fn Shelf.set_music(edit self, id: Str, song: Song) -> Bool {
   require @songs.has(id)
+  claim before Storage.set(_, key, _) { key == key_of(id) }
 
   @write(id, Entry { ..@songs[id], song })
 }
 
 pub fn Shelf.rename(edit self, id: Str, name: Str) -> Bool {
   require @songs.has(id)
+  claim before Storage.set(_, key, _) { key == key_of(id) }
 
   @write(id, Entry { ..@songs[id], name })
 }
 
 pub fn Shelf.delete(edit self, id: Str) -> Bool {
   require @songs.has(id)
+  claim before Storage.set(_, key, _) { key == key_of(id) or (id == old_id and key == old_key) }
 
   // The old copy goes first, or it would be listed again.
   if id == old_id and not Storage.set(:local, old_key, none) { return false }
@@ -93,6 +99,12 @@ pub fn Shelf.delete(edit self, id: Str) -> Bool {
 }
 
 fn Shelf.write(edit self, id: Str, take entry: Entry) -> Bool {
+  claim Storage.set.calls.size == 1 and result == (Storage.set returned true)
+  claim before Storage.set(area, _, saved) {
+    area == :local and saved is some(written) and read_entry(id, written) == old entry
+  }
+
+  proof song_code.reads_back(entry.song)
   music = song_code.encode(entry.song)
   text = json.encode(SavedEntry { name: entry.name, place: entry.place, music })
   if not Storage.set(:local, key_of(id), text) { return false }
