@@ -81,7 +81,7 @@ The brief leaves these open, so they're this page's choices.
   marked **Not saved** until a later change gets through.
 
 Each song is in the browser's local storage, under a key of its own that begins with `songs/`. There's
-room for some 17,000. A browser that's killed can lose its last minute of saves. The song that an
+room for nearly 20,000. A browser that's killed can lose its last minute of saves. The song that an
 earlier version of the page kept under `song` becomes "My song", once. What a tab that still runs
 that version saves there afterwards isn't taken in.
 
