@@ -87,7 +87,7 @@ that version saves there afterwards isn't taken in.
 
 ## What's proved
 
-These hold for every groove. The claims are in site/src, in the files that are named.
+These hold for every groove and every list. The claims are in site/src, in the files that are named.
 
 **Charge** (charge.stet, bar.stet)
 
@@ -108,6 +108,24 @@ These hold for every groove. The claims are in site/src, in the files that are n
 
 Those proofs stop at each step's figures. Turning them into a picture and a sound is only tested.
 
+**My songs** (desk.stet, shelf.stet, history.stet, app.stet)
+
+These are about the list as the tab last read it. Reading it, and what each button calls, are only
+tested.
+
+- Showing a song writes nothing to the list.
+- A change to a listed song changes only that song's music. A change to any other adds one song, as
+  Keep does, and touches none that's there. The change is saved unless the browser refuses it.
+- Undo and Redo add no song, and remove none. They can change only the music of the song that's open
+  both before and after, and only to that of one of its own steps. Once another tab's change to a
+  song has been taken in, all of that song's steps have the new music.
+- Rename changes one name and nothing else, and Delete removes one song and no other. No song is
+  deleted without a yes to a question. That the question names the right song is only tested.
+- Each of those writes only its own song's key, apart from the old page's copy of "My song", which
+  goes with it. What's written reads back as it was.
+- The name that's chosen for a new song isn't among the taken ones (song_name.stet). Gathering those,
+  and that its number is the lowest, are only tested.
+
 **The rest**
 
 - The bars chosen for a download are one whole loop if that's 32 bars or fewer, and otherwise the
@@ -118,8 +136,8 @@ Those proofs stop at each step's figures. Turning them into a picture and a soun
   (gesture.stet). What a press lands on, that a smaller slip is still a click, and the pile or gap
   that a drag sets, are only tested.
 - Every song reads back from its text just as it was written, and no link or saved text makes the
-  code that reads it panic (song_code.stet). Which song is saved, and when, is only tested. A link
-  has no checksum, so one with a mistyped symbol may open as a slightly different song.
+  code that reads it panic (song_code.stet). A link or a save has no checksum, so one with a
+  mistyped symbol may open as a slightly different song.
 
 Apart from that last one, the claims are about calls that return. A limit that the compiler can't
 prove, such as an index or the cap of 8 wires, is checked at run time.
@@ -127,8 +145,11 @@ prove, such as an index or the cap of 8 wires, is checked at run time.
 ## What's only tested
 
 - All that the page draws and does: painting, touch, keys, undo, saving, links, and the figures in
-  the lanes, the preview and the ledger. Random sessions of links, changes, Undo, Back and two tabs
-  check that an unchanged shared song is never saved.
+  the lanes, the preview and the ledger. Random sessions of links, presets, the dice, changes, Undo,
+  Back, reloads and two tabs check that no song is lost, and that looking at one saves nothing.
+- That three tabs lose no song and erase none of each other's work, over generated moves in which
+  the storage fills up. If two tabs save the same song within a few milliseconds, the later one wins.
+- That a full list, of nearly 20,000 songs, doesn't break the beat (test/full_list.mjs).
 - That two fingers change nothing, over generated sessions of touches, and that they zoom the built
   page (test/pinch.mjs). The touches are Chromium's emulated ones, and no real phone was tried.
 - Which hits sound and when, including after an edit, a mute, a new tempo or a jump to another bar.
@@ -145,6 +166,14 @@ No test has a real sound card, and nobody has yet judged the sound by ear.
 
 ## Stet's parts
 
-The page uses the starter's look, icons, the dialog, menus, toasts, tooltips, shortcuts, extra/undo
-and extra/data_table. The keys inside a lane bypass widgets/shortcuts, since they belong to the lane
-that has the focus, and its sheet would list every digit and arrow as a command of its own.
+The page uses the starter's look, icons, the dialog, menus, toasts, tooltips, shortcuts and
+extra/data_table. It leaves these:
+
+- The keys inside a lane bypass widgets/shortcuts, since they belong to the lane that has the focus,
+  and its sheet would list every digit and arrow as a command of its own.
+- extra/undo can only forget all of its steps, and another tab's change should end just those in
+  one song.
+- My songs is a plain list and not an extra/data_table. Its order is fixed, each row is a button, and
+  the form for a new name opens inside the row.
+- Songs aren't in `storage.records`, which reaches the disk a moment after a change. The page has to
+  know at once whether a song has joined the list.

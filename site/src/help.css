@@ -3,6 +3,7 @@ header { display: flex; align-items: center; justify-content: space-between }
 h2 { margin: 0 }
 h3 { margin: 1rem 0 0.25rem; color: var(--brass); font-size: 1rem }
 p { margin: 0; font-size: 0.9rem }
+p + p { margin-top: 0.4rem }
 
 .topics { display: flex; flex-wrap: wrap; gap: 0 2.5rem }
 .topics > :first-child { flex: 3 1 20rem }

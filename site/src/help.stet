@@ -50,6 +50,13 @@ view Basics() {
     <p>
       "What isn't spent is carried into the next bar, which may then play differently. Move one knob by a single unit, and watch the length of the loop change."
     </p>
+    <h3>"My songs keeps your work"</h3>
+    <p>
+      "Each change is saved at once in this browser, to the open song alone. A preset, the dice or a link replaces nothing. It shows a song that's not kept yet, which joins My songs when you change it or press Keep. Keep a copy lets you try things on a second one."
+    </p>
+    <p>
+      "Open, rename or delete a song in My songs. Undo and Redo step through this tab's changes and openings, but not renaming or deleting."
+    </p>
     <h3>"Two fingers zoom"</h3>
     <p>
       "Pinch the lanes, away from the knobs, to read the small figures. A second finger takes back what the first one did, so a pinch never changes your song."
