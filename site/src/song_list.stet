@@ -27,6 +27,13 @@ pub view SongList() {
 view Songs(on.pick) {
   live ids = studio.shelf.newest_first()
 
+  // A long list draws only the rows that are near, so autofocus might not find this one.
+  task focus_open_song {
+    id = studio.kept_id else return
+    Window.reveal_row("songs", id)
+    Window.focus("pick-{id}")
+  }
+
   fn pick(id: Str) {
     studio.pick(id)
     player.go_to(0)
@@ -37,7 +44,7 @@ view Songs(on.pick) {
   if @ids.is_empty() {
     <p class="muted">"There are none yet. Change a song, or press Keep, and it joins this list."</p>
   }
-  <ul tabindex="-1">
+  <ul id="songs" tabindex="-1">
     for id in @ids row_height 48 {
       entry = studio.shelf.songs.get(id) else continue
       <Row id={id} entry={entry} on.pick={pick(id)}/>
@@ -69,7 +76,7 @@ view Row(id: Str, entry: Entry, on.pick) {
   }
 
   <li class="song">
-    <button class="plain pick" aria-current={@is_open} autofocus={@is_open} on.click={on.pick()}>
+    <button id="pick-{id}" class="plain pick" aria-current={@is_open} on.click={on.pick()}>
       <b class="name">{entry.name}</b>
       " "
       if @is_open { <span class="badge primary">"Open"</span> " " }

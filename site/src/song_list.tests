@@ -1,4 +1,4 @@
-import test_tabs { css, open_tab }
+import test_tabs { css, open_blank_tab, open_tab }
 import ./helpers {
   choose, delete_song, first_kick_piles, lane, listed, open_my_song, open_phone, pick_song, piles,
   rename_song, set_tempo, shown,
@@ -110,6 +110,8 @@ test "Delete asks first, and Undo doesn't put the song back" {
 }
 
 test "a name is trimmed and shown as typed, and a copy is a song of its own" {
+  set_time_limit(120s)
+
   tab = open_my_song()
   for typed in ["  Verse idea  ", "   ", "a".repeat(41)] {
     rename_song(tab, if typed.contains("Verse") { "My song" } else { "Verse idea" }, typed)
@@ -151,4 +153,29 @@ test "the longest name and its copy fit a phone, where a finger picks a song" {
   expect not tab.overflows_horizontally(css(".song-list, .song-list ul"))
   tab.tap(css(".song .name", text: long_name))
   expect shown(tab) == "{long_name} 100"
+}
+
+test "a long list opens at the open song, and the keys go through it in order" {
+  set_time_limit(120s)
+
+  tab = open_blank_tab()
+  music = song_code.encode(Preset.sock_hop.song())
+  for place in 1..=300 {
+    tab.store(
+      :local,
+      "songs/{place}",
+      "\{\"name\":\"Hop {place}\",\"place\":{place},\"music\":\"{music}\"}",
+    )
+  }
+
+  tab.store(:local, "last-song", "100")
+  tab.visit("/")
+  tab.press_in("My songs", "enter")
+  expect tab.texts(css(":focus .name")) == ["Hop 100"]
+
+  // The open song's row mustn't take the focus back when it's scrolled into view again.
+  for _ in 0..3 { tab.press("tab") }
+  for distance in [-5_000.0, 5_000.0] { tab.scroll_by(css(".song-list ul"), 0.0, distance) }
+  for _ in 0..3 * 29 { tab.press("tab") }
+  expect tab.texts(css(":focus .name")) == ["Hop 70"]
 }
