@@ -110,8 +110,8 @@ Those proofs stop at each step's figures. Turning them into a picture and a soun
 
 **My songs** (desk.stet, shelf.stet, history.stet, app.stet)
 
-These are about the list as the tab last read it. Reading it, and what each button calls, are only
-tested.
+These are about the list as the tab last read it. Reading it, what each button calls, and that Keep,
+Undo, Redo, Rename and Delete do save when there's room, are only tested.
 
 - Showing a song writes nothing to the list.
 - A change to a listed song changes only that song's music. A change to any other adds one song, as

@@ -61,7 +61,7 @@ pub fn Desk.change(edit self, song: Song, new_id: Str) -> Bool {
       and agree_except(old @shelf, @shelf, id)
       and @shelf.songs[id] == Entry { ..(old @shelf).songs[id], song: @shelf.songs[id].song }
   } else {
-    adds_only(old @shelf, @shelf, new_id)
+    adds_only(old @shelf, @shelf, new_id) and result == (@kept_id() == new_id)
   }
 
   is_saved = if @kept_id() is some(id) { @shelf.set_music(id, song) } else { @join(new_id, song) }
@@ -96,6 +96,7 @@ fn Desk.join(edit self, new_id: Str, song: Song) -> Bool {
 // A step within one listed song is a change, and is saved. Any other only shows a song.
 pub fn Desk.go(edit self, direction: Direction) -> Bool {
   require @history.can_go(direction)
+  claim @history.sheets == old @history.sheets
   claim every id: Text {
     (was, now) = ((old @shelf).songs.get(id), @shelf.songs.get(id))
     now == was
