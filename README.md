@@ -2,7 +2,8 @@
 
 Five drummers shuffle across carpet in their socks. Each gathers charge from the pile, and sparks
 at any doorknob that it can afford. What's left is carried into the next bar, so one painted bar
-becomes a groove that takes many bars to come round. The page synthesizes all of its sound.
+becomes a groove that takes many bars to come round. A song can walk them through several rooms, to
+save up charge in one and spend it in the next. The page synthesizes all of its sound.
 
 It's written in Stet, whose pages are experimental. It has been tried only in Chromium.
 
@@ -21,19 +22,24 @@ It's written in Stet, whose pages are experimental. It has been tried only in Ch
   bell.
 - **Pinch** the lanes to zoom. Two fingers never change the song.
 - **Drag from a socket** to another lane to run a wire, or add one in the list of wires.
+- The **route**, above the lanes, has the song's stops. Pick one to go there and change it.
+  **New room** and **Visit again** add one.
 - The **preview** shows each bar up to the repeat. Click one to see it in the lanes and the ledger.
 - **My songs** lists the songs that are saved in this browser, to open, rename or delete.
-- You can copy a song as a link, or download one loop as a WAV file. If the loop is over 32 bars,
-  the file has the song's first 32. Press **?** for the keys.
+- You can copy a song as a link, or download it as a WAV file. Press **?** for the keys.
 
 ## The rules
 
 1. Charge is counted in whole units, and all of it is stored, sparked or drained.
 2. A knob fires only when its gap is paid for.
-3. A repeat is reported only when every lane's leftover charge matches too.
+3. A repeat is reported only when the place in the route and every lane's leftover charge match. It
+   then plays the same for ever, rooms and all.
 4. Two fingers on the lanes never change a song.
 5. A song leaves your list only when you delete it, and changes only when you change that very song.
 6. Looking at a preset, a roll of the dice or a link never adds to your list.
+7. In any room, a bar starts with exactly what the last one left, and all that grounding takes is
+   counted as drained.
+8. Editing one room never changes another.
 
 The brief leaves these open, so they're this page's choices.
 
@@ -55,6 +61,29 @@ The brief leaves these open, so they're this page's choices.
   zoom if it begins on a knob, or if the first finger has already dragged along a floor.
 - The preview looks 999 bars ahead. If there's no repeat by then, it says so, and the song plays on.
 - A muted lane still works its wires. It's left out of a download.
+
+## Rooms and the route
+
+- A song has 1 to 8 **rooms**, A to H. Each is a bar with its own carpet, knobs and wires. Tempo,
+  swing and mutes are shared.
+- The **route** has 1 to 16 **stops**, each a room that's played for 1 to 16 bars. A lap is at most
+  64 bars, and then it starts again. Charge is carried through every door.
+- A **grounded** stop drains all that every drummer holds, after the wires of its last step.
+- Picking a stop goes to its first bar in the first lap. **New room** copies the shown room under the
+  first free letter, in a stop after the present one. **Visit again** adds a stop for the shown room
+  at the end. Both are one bar, not grounded.
+- A stop can be given more or fewer bars, grounded, moved, and removed unless it's alone. A room goes
+  with its last stop, and the others keep their letters.
+- Each edit to the route is one change. It goes to that stop's first bar, or after a removal to the
+  previous stop's, or else bar 1. What would pass a limit is refused, with the reason.
+- The lanes and wires show the present bar's room, and an edit holds for all of that room's stops.
+  During a drag they stay in the room where it began, while the music goes on.
+- When stopped, an Undo or Redo in another room goes to that room's first bar.
+- A download is one whole loop, from the first start of a lap that's inside the loop. If the loop is
+  over 64 bars, or there's none, it's as many whole laps from bar 1 as fit in 64.
+- Old links and saves, the first four presets, the dice and Bare floors are room A for one bar.
+- A lane draws the limit of 24, and has different marks for overflow, a draining wire and grounding.
+  It also marks a knob that fires in none of the preview's bars.
 
 ## My songs
 
