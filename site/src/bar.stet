@@ -22,7 +22,7 @@ pub spec fn after_steps(groove: Groove, start: Charges, count: Int) -> Charges {
   after_step(groove, count - 1, after_steps(groove, start, count - 1))
 }
 
-// What every drummer carries into the next bar.
+// What every drummer carries into the next bar, unless this one is grounded.
 pub fn leftovers(groove: Groove, start: Charges) -> Charges {
   claim result == after_steps(groove, start, steps_per_bar)
 
@@ -43,19 +43,30 @@ pub type Walk { pub readonly steps: List<Account>, pub readonly total: Account }
   claim @total.sparked == @steps.sum(account => account.sparked)
   claim @total.drained == @steps.sum(account => account.drained)
 
-pub fn walk(groove: Groove, start: Charges, drum: Drum) -> Walk {
+// A bar that's grounded plays as any other, until the wires of its last step have acted.
+pub fn walk(groove: Groove, start: Charges, drum: Drum, is_grounded: Bool = false) -> Walk {
   claim every step in 0..steps_per_bar {
-    result.steps[step] == shuffle(groove, step, after_steps(groove, start, step), drum)
+    account = shuffle(groove, step, after_steps(groove, start, step), drum)
+    result.steps[step] == if is_grounded and step == 15 { account.then_grounded() } else { account }
   }
 
   claim result.total.carried_in == start[Int(drum)]
-  claim result.total.stored == leftovers(groove, start)[Int(drum)]
+  spec left = leftovers(groove, start)[Int(drum)]
+  claim (result.total.stored, result.total.grounded)
+    == if is_grounded { (0, left) } else { (left, 0) }
 
   var charges = start, steps = List<Account>(), total = Account(start[Int(drum)])
   for step in 0..steps_per_bar {
-    invariant charges == after_steps(groove, start, step) and total.stored == charges[Int(drum)]
+    invariant charges == after_steps(groove, start, step)
+    invariant total.stored + total.grounded == charges[Int(drum)]
+    invariant if is_grounded and step == steps_per_bar {
+      total.stored == 0
+    } else {
+      total.grounded == 0
+    }
 
-    account = shuffle(groove, step, charges, drum)
+    var account = shuffle(groove, step, charges, drum)
+    if is_grounded and step == steps_per_bar - 1 { account = account.then_grounded() }
     total = total.followed_by(account)
     steps.push(account)
     charges = after_step(groove, step, charges)

@@ -19,9 +19,13 @@ pub type Account {
   pub readonly sparked: Int = 0,
   pub readonly drained: Int = 0,
   pub readonly stored: Charge,
+  // Two parts of what's drained. The rest went down a wire.
+  pub readonly overflowed: Int = 0,
+  pub readonly grounded: Int = 0,
 }
   claim @carried_in + @gathered + @wired_in == @stored + @sparked + @drained
   claim @gathered >= 0 and @wired_in >= 0 and @sparked >= 0 and @drained >= 0
+  claim @overflowed >= 0 and @grounded >= 0 and @overflowed + @grounded <= @drained
 
 // An account in which nothing has happened yet.
 pub fn Account.new(charge: Charge) -> Account { Account { carried_in: charge, stored: charge } }
@@ -36,7 +40,19 @@ pub fn Account.followed_by(self, next: Account) -> Account {
     sparked: @sparked + next.sparked,
     drained: @drained + next.drained,
     stored: next.stored,
+    overflowed: @overflowed + next.overflowed,
+    grounded: @grounded + next.grounded,
   }
+}
+
+pub fn Account.drained_by_wire(self) -> Int { @drained - @overflowed - @grounded }
+
+// Grounding drains all that the drummer would have kept.
+pub fn Account.then_grounded(self) -> Account {
+  claim result.stored == 0 and result.drained == @drained + @stored
+  claim result.sparked == @sparked and result.drained_by_wire() == @drained_by_wire()
+
+  Account { ..self, drained: @drained + @stored, grounded: @grounded + @stored, stored: 0 }
 }
 
 // What a drummer who arrives with this charge spends on the tile's doorknob, which is 0 if there's
@@ -89,6 +105,8 @@ pub fn shuffle(groove: Groove, step: Step, charges: Charges, drum: Drum) -> Acco
   // what's then over 24 units goes into the floor.
   claim result.wired_in == given
   claim result.stored == min(24, max(0, in_hand - result.sparked + given - taken))
+  claim result.drained_by_wire() == min(taken, in_hand - result.sparked + given)
+  claim result.grounded == 0
 
   // Nobody sparks on credit, even if a wire is about to pay it back.
   claim result.sparked <= in_hand
@@ -112,6 +130,8 @@ pub fn shuffle(groove: Groove, step: Step, charges: Charges, drum: Drum) -> Acco
   sparked = spark_cost(tile, carried_in)
   wired_in = wired_total(groove, step, charges, drum, :charges)
   held = carried_in + tile.pile - sparked + wired_in
-  stored = (held - wired_total(groove, step, charges, drum, :drains)).clamp(0, capacity)
-  Account { carried_in, gathered: tile.pile, wired_in, sparked, drained: held - stored, stored }
+  left = max(0, held - wired_total(groove, step, charges, drum, :drains))
+  stored = min(left, capacity)
+  (drained, overflowed) = (held - stored, left - stored)
+  Account { carried_in, gathered: tile.pile, wired_in, sparked, drained, stored, overflowed }
 }

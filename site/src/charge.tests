@@ -42,3 +42,14 @@ test "a wire can drain what another brings on the same step" {
   account = shuffle(groove, 0, [3, 0, 0, 0, 0], :snare)
   expect account is Account { wired_in: 6, drained: 4, stored: 3, .. }
 }
+
+test "a wire, the limit and grounding each take their own part of what's drained" {
+  account = shuffle(
+    two_knobs([kick_to_snare(:drains, 2), kick_to_snare(:charges, 9)]),
+    0,
+    [3, 23, 0, 0, 0],
+    :snare,
+  ).then_grounded()
+  expect account is Account { sparked: 4, drained: 29, overflowed: 3, grounded: 24, stored: 0, .. }
+  expect account.drained_by_wire() == 2
+}

@@ -18,7 +18,7 @@ data Entry {
 Entry is fields.Fields
 
 fn entry(drum: Drum, account: Account) -> Entry {
-  Account { carried_in, gathered, wired_in, sparked, drained, stored } = account
+  Account { carried_in, gathered, wired_in, sparked, drained, stored, .. } = account
   Entry { lane: drum.label, carried_in, gathered, wired_in, sparked, drained, stored }
 }
 
