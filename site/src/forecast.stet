@@ -1,76 +1,119 @@
-// Works out when a groove repeats. Bars are counted from 0, and every drummer starts uncharged.
+// Works out when a song repeats. Bars are counted from 0, and every drummer starts uncharged.
 import ./bar { Walk, after_steps, leftovers, walk }
 import ./charge { Charges, no_charges, shuffle }
 import ./groove { Drum, Groove, lane_count, steps_per_bar }
+import ./route { Route }
 
 // How many bars the forecast looks ahead. Some grooves take millions to come round.
 pub const horizon = 999
 
+// The carpet, knobs and wires that a bar is played on.
+pub spec fn played_in(route: Route, bar: Int) -> Groove {
+  route.groove(route.room_in(bar.floor_mod(route.lap())))
+}
+
+pub spec fn ends_grounded(route: Route, bar: Int) -> Bool {
+  route.is_grounded(bar.floor_mod(route.lap()))
+}
+
 // What the drummers carry into a bar, found by playing every bar before it.
-pub spec fn carried_into(groove: Groove, bar: Int) -> Charges {
+pub spec fn carried_into(route: Route, bar: Int) -> Charges {
   claim if bar == 0 {
     every charge in result { charge == 0 }
   }
 
-  if bar <= 0 { no_charges } else { leftovers(groove, carried_into(groove, bar - 1)) }
+  if bar <= 0 or ends_grounded(route, bar - 1) { return no_charges }
+  leftovers(played_in(route, bar - 1), carried_into(route, bar - 1))
+}
+
+// Whether two bars start at the same place in the route, with the same charge in every lane.
+pub spec fn start_alike(route: Route, one: Int, other: Int) -> Bool {
+  one % route.lap() == other % route.lap()
+    and carried_into(route, one) == carried_into(route, other)
+}
+
+fn left_by(route: Route, bar: Size, start: Charges) -> Charges {
+  claim if start == carried_into(route, bar) { result == carried_into(route, bar + 1) }
+
+  if route.is_grounded(bar) {
+    no_charges
+  } else {
+    leftovers(route.groove(route.room_in(bar)), start)
+  }
 }
 
 // The first `lead_in` bars are played once, and the next `length` bars go round for ever.
 pub data Repeat { lead_in: Int, length: Int }
 
 pub type Forecast {
-  pub readonly groove: Groove,
+  pub readonly route: Route,
   // What's carried into each bar, up to the repeat or the horizon.
   starts: List<Charges>,
-  // The bar whose start is matched by the last one's leftovers.
+  // The bar that starts just as the one after the last would.
   returns_to: Int?,
 }
   claim 1 <= @starts.size <= horizon
-  claim every bar in 0..@starts.size { @starts[bar] == carried_into(@groove, bar) }
+  claim every bar in 0..@starts.size { @starts[bar] == carried_into(@route, bar) }
   claim every later in 0..@starts.size {
-    every earlier in 0..later { @starts[earlier] != @starts[later] }
+    every earlier in 0..later { not start_alike(@route, earlier, later) }
   }
   claim if @returns_to is some(bar) {
-    0 <= bar < @starts.size and @starts[bar] == carried_into(@groove, @starts.size)
+    0 <= bar < @starts.size and start_alike(@route, bar, @starts.size)
   } else {
-    @starts.size == horizon and not @starts.has(carried_into(@groove, horizon))
+    @starts.size == horizon and every bar in 0..horizon { not start_alike(@route, bar, horizon) }
   }
 
-pub fn Forecast.new(take groove: Groove) -> Forecast {
-  claim result.groove == groove
+pub fn Forecast.new(take route: Route) -> Forecast {
+  claim result.route == route
   claim terminates
 
   var starts: List<Charges> = [no_charges]
   loop {
     invariant 1 <= starts.size <= horizon
-    invariant every bar in 0..starts.size { starts[bar] == carried_into(groove, bar) }
+    invariant every bar in 0..starts.size { starts[bar] == carried_into(route, bar) }
     invariant every later in 0..starts.size {
-      every earlier in 0..later { starts[earlier] != starts[later] }
+      every earlier in 0..later { not start_alike(route, earlier, later) }
     }
 
-    next = leftovers(groove, starts[starts.size - 1])
-    returns_to = starts.find(next)
+    next = left_by(route, starts.size - 1, starts[starts.size - 1])
+    returns_to = find_alike(starts, next, route.lap())
     if returns_to is not none or starts.size == horizon {
-      return Forecast { groove, starts, returns_to }
+      return Forecast { route, starts, returns_to }
     }
 
     starts.push(next)
   }
 }
 
+// An earlier bar that's at the same place in its lap as the next one, and has the same start.
+fn find_alike(starts: [Charges], next: Charges, lap: Size) -> Int? {
+  require lap >= 1
+  claim if result is some(bar) {
+    0 <= bar < starts.size and bar % lap == starts.size % lap and starts[bar] == next
+  } else {
+    every bar in 0..starts.size { bar % lap != starts.size % lap or starts[bar] != next }
+  }
+
+  place = starts.size % lap
+  for bar, start in starts {
+    if bar % lap == place and start == next { return bar }
+  }
+
+  none
+}
+
 pub fn Forecast.repeat(self) -> Repeat? {
-  // A repeat is reported only if every lane's leftover charge matches.
+  // A repeat is reported only if the place in the route and every lane's leftover charge match.
   claim if result is some(found) {
     found.lead_in >= 0
       and found.length >= 1
-      and carried_into(@groove, found.lead_in + found.length)
-        == carried_into(@groove, found.lead_in)
+      and start_alike(@route, found.lead_in + found.length, found.lead_in)
   }
 
   // If there's a repeat within 999 bars, the first one is reported.
   claim every later in 0..=999 {
     every earlier in 0..later {
-      if carried_into(@groove, earlier) == carried_into(@groove, later) {
+      if start_alike(@route, earlier, later) {
         result is some(found) and found.lead_in + found.length <= later
       }
     }
@@ -89,7 +132,7 @@ pub fn Forecast.bar_count(self) -> Int {
 
 // The first bar that's known to play just as this one does.
 pub fn Forecast.first_like(self, bar: Size) -> Size {
-  claim carried_into(@groove, result) == carried_into(@groove, bar)
+  claim start_alike(@route, result, bar)
 
   // It's always one of the preview's bars, unless there's no repeat to go round.
   claim if @repeat() is none or bar < @bar_count() { result == bar } else { result < @bar_count() }
@@ -98,7 +141,7 @@ pub fn Forecast.first_like(self, bar: Size) -> Size {
   var first = bar
   while first >= @starts.size {
     first -= found.length
-    proof repeats_for_ever(@groove, found, first)
+    proof repeats_for_ever(@route, found, first)
   }
 
   first
@@ -107,15 +150,15 @@ pub fn Forecast.first_like(self, bar: Size) -> Size {
 // What the drummers carry into any bar, even one past the horizon.
 pub fn Forecast.start_of(self, bar: Size) -> Charges {
   // Going round the loop never makes up charge or loses any.
-  claim result == carried_into(@groove, bar)
+  claim result == carried_into(@route, bar)
 
   wanted = @first_like(bar)
   known = min(wanted, @starts.size - 1)
   var charges = @starts[known]
   for played in known..wanted {
-    invariant charges == carried_into(@groove, played)
+    invariant charges == carried_into(@route, played)
 
-    charges = leftovers(@groove, charges)
+    charges = left_by(@route, played, charges)
   }
 
   charges
@@ -123,17 +166,27 @@ pub fn Forecast.start_of(self, bar: Size) -> Charges {
 
 // Each drummer's walk through a bar.
 pub fn Forecast.walks_in(self, bar: Size) -> List<Walk> {
+  spec groove = played_in(@route, bar)
+  spec start = carried_into(@route, bar)
+
   claim result.size == lane_count
   claim every lane in 0..lane_count {
-    result[lane].total.carried_in == carried_into(@groove, bar)[lane]
-      and result[lane].total.stored == carried_into(@groove, bar + 1)[lane]
+    result[lane].total.carried_in == carried_into(@route, bar)[lane]
+      and result[lane].total.stored == carried_into(@route, bar + 1)[lane]
+  }
+
+  // A grounded bar drains all that it would have left, and no other loses any to grounding.
+  claim every lane in 0..lane_count {
+    result[lane].total.grounded
+      == if ends_grounded(@route, bar) { leftovers(groove, start)[lane] } else { 0 }
   }
 
   // Every step that's played or drawn keeps the rules for carpet, knobs and wires.
   claim every drum: Drum {
     every step in 0..steps_per_bar {
+      account = shuffle(groove, step, after_steps(groove, start, step), drum)
       result[Int(drum)].steps[step]
-        == shuffle(@groove, step, after_steps(@groove, carried_into(@groove, bar), step), drum)
+        == if step == 15 and ends_grounded(@route, bar) { account.then_grounded() } else { account }
     }
   }
 
@@ -141,20 +194,20 @@ pub fn Forecast.walks_in(self, bar: Size) -> List<Walk> {
   claim every lane in 0..lane_count {
     every step, account in result[lane].steps {
       account.sparked == 0
-        or (@groove.lanes[lane][step].gap == account.sparked
+        or (groove.lanes[lane][step].gap == account.sparked
           and account.sparked <= account.carried_in + account.gathered)
     }
   }
 
-  start = @start_of(bar)
-  Drum.all.map(drum => walk(@groove, start, drum))
+  (charges, room, is_grounded) = (@start_of(bar), @route.room_in(bar), @route.is_grounded(bar))
+  Drum.all.map(drum => walk(@route.groove(room), charges, drum, is_grounded: is_grounded))
 }
 
-// Once the leftovers have matched, so do those of every later bar.
-proof fn repeats_for_ever(groove: Groove, found: Repeat, bar: Int) {
+// Once the place and the leftovers have matched, so do those of every later bar.
+proof fn repeats_for_ever(route: Route, found: Repeat, bar: Int) {
   require 0 <= found.lead_in <= bar and found.length >= 1
-  require carried_into(groove, found.lead_in + found.length) == carried_into(groove, found.lead_in)
-  claim carried_into(groove, bar + found.length) == carried_into(groove, bar)
+  require start_alike(route, found.lead_in + found.length, found.lead_in)
+  claim start_alike(route, bar + found.length, bar)
 
-  if bar > found.lead_in { repeats_for_ever(groove, found, bar - 1) }
+  if bar > found.lead_in { repeats_for_ever(route, found, bar - 1) }
 }

@@ -1,15 +1,19 @@
+import random
 import ./bar { walk }
+import ./charge { Account }
 import ./groove { Drum, Gap, Pile, Step, Wire }
+import ./helpers { route_of, save_and_spend }
+import ./presets { Preset }
 
 test "bare floors repeat every bar" {
-  expect Forecast(Groove {}).repeat() == Repeat { lead_in: 0, length: 1 }
+  expect Forecast(Route(Groove {})).repeat() == Repeat { lead_in: 0, length: 1 }
 }
 
 test "lanes that come round in 3 and 4 bars repeat together in 12" {
   var groove = Groove {}
   groove.lay(:kick, "1000000000000000", [(0, 3)])
   groove.lay(:bell, "1000000000000000", [(0, 4)])
-  forecast = Forecast(groove)
+  forecast = Forecast(Route(groove))
   expect forecast.repeat() == Repeat { lead_in: 0, length: 12 }
   expect forecast.first_like(29) == 5
   expect forecast.start_of(29) == [2, 0, 0, 0, 1]
@@ -18,7 +22,7 @@ test "lanes that come round in 3 and 4 bars repeat together in 12" {
 test "bars that sound the same aren't a repeat while charge is still building up" {
   var groove = Groove {}
   groove.lay(:kick, "5000000000000000", [(0, 3)])
-  forecast = Forecast(groove)
+  forecast = Forecast(Route(groove))
   expect walk(groove, forecast.start_of(each(0..20)), :kick).hits() == [0]
   expect forecast.repeat() == Repeat { lead_in: 12, length: 1 }
 }
@@ -28,10 +32,68 @@ test "a groove that's too long to forecast reports no repeat, and still plays on
   groove.lay(:kick, "1000000000000000", [(0, 7)])
   groove.lay(:snare, "1000000000000000", [(0, 11)])
   groove.lay(:hat, "1000000000000000", [(0, 13)])
-  forecast = Forecast(groove)
+  forecast = Forecast(Route(groove))
   expect forecast.repeat() is none
   expect forecast.start_of(1000) == [6, 10, 12, 0, 0]
   expect forecast.start_of(1001) == no_charges
+}
+
+fn kick_leftovers(forecast: Forecast) -> List<Int> {
+  List.filled_by(forecast.bar_count(), bar => forecast.walks_in(bar)[0].total.stored)
+}
+
+fn kick_hits(forecast: Forecast) -> List<List<Int>> {
+  List.filled_by(forecast.bar_count(), bar => forecast.walks_in(bar)[0].hits())
+}
+
+test "what's saved in one room is spent in the next" {
+  forecast = Forecast(save_and_spend("A1 B1"))
+  expect kick_leftovers(forecast) == [16, 6, 22, 2, 18, 8, 24, 4, 20, 0]
+  expect kick_hits(forecast) == [[], [0], [], [0, 4], [], [0], [], [0, 4], [], [0, 4]]
+  expect forecast.repeat() == Repeat { lead_in: 0, length: 10 }
+}
+
+test "a grounded stop drains what's left, in its own bar" {
+  after_spending = Forecast(save_and_spend("A1 B1!"))
+  expect after_spending.repeat() == Repeat { lead_in: 0, length: 2 }
+  expect after_spending.walks_in(1)[0].total
+    is Account { carried_in: 16, sparked: 10, drained: 6, stored: 0, .. }
+
+  after_saving = Forecast(save_and_spend("A1! B1"))
+  expect after_saving.walks_in(0)[0].total.drained == 16 and kick_hits(after_saving) == [[], []]
+  expect after_saving.repeat() == Repeat { lead_in: 0, length: 2 }
+}
+
+test "a loop can begin in the middle of a lap" {
+  forecast = Forecast(save_and_spend("A2 B1"))
+  expect kick_leftovers(forecast) == [16, 24, 4, 20, 24]
+  expect forecast.repeat() == Repeat { lead_in: 2, length: 3 } and forecast.first_like(5) == 2
+}
+
+test "the same leftovers at another place in the route aren't a repeat" {
+  var groove = Groove {}
+  groove.lay(:kick, "4000000000000000", [(0, 4)])
+  forecast = Forecast(route_of("A3 B1", [groove, Groove {}]))
+  expect kick_leftovers(forecast) == [0, 0, 0, 0] and kick_hits(forecast) == [[0], [0], [0], []]
+  expect forecast.repeat() == Repeat { lead_in: 0, length: 4 }
+}
+
+test "a stop's bars set the length of the loop" {
+  (stop, length) = each(("A1", 12), ("A8", 24), ("A16", 48), ("A7", 84))
+  expect Forecast(route_of(stop, [Preset.sock_hop.song().groove])).repeat()
+    == Repeat { lead_in: 1, length }
+}
+
+test "grounding Sock hop after 4 bars keeps their hits, and repeats them" {
+  groove = Preset.sock_hop.song().groove
+  (plain, grounded) = (Forecast(Route(copy groove)), Forecast(route_of("A4!", [groove])))
+  expect grounded.repeat() == Repeat { lead_in: 0, length: 4 }
+  for bar in 0..4 {
+    expect grounded.walks_in(bar).map(lane => lane.hits())
+      == plain.walks_in(bar).map(lane => lane.hits())
+  }
+
+  expect grounded.walks_in(3).map(lane => lane.total.drained) == [0, 0, 17, 1, 10]
 }
 
 // The rules written out plainly, a wire at a time. It returns the bar's hits.
@@ -67,7 +129,7 @@ test "every bar matches a plain model that never loops" (
     groove.set_gap(drum, step, gap)
   }
 
-  forecast = Forecast(groove)
+  forecast = Forecast(Route(groove))
   var held = List.filled(5, 0)
   for bar in 0..30 {
     start = forecast.start_of(bar)
@@ -77,4 +139,61 @@ test "every bar matches a plain model that never loops" (
       expect walk(groove, start, drum).hits() == hits.filter(hit => hit.0 == drum).map(hit => hit.1)
     }
   }
+}
+
+// Most tiles are bare, so that the loops are of many lengths.
+fn random_groove(edit rng: random.Rng) -> Groove {
+  var groove = Groove {}
+  for _ in 0..rng.below(12) {
+    (drum, step) = (Drum.all[rng.below(5)], rng.below(16))
+    groove.set_pile(drum, step, rng.below(9))
+    groove.set_gap(drum, rng.below(16), 1 + rng.below(20))
+    to = Drum.all[rng.below(5)]
+    if to != drum and groove.wires.size < 8 {
+      groove.wires.push(Wire {
+        from: drum,
+        to,
+        effect: if step < 6 { :drains } else { :charges },
+        amount: 1 + rng.below(9),
+      })
+    }
+  }
+
+  groove
+}
+
+test "a route's bars and its repeat match a plain model that walks from stop to stop" (seed: u32) {
+  var rng = random.new(seed), grooves = List<Groove>(), stops = List<(Int, Int, Bool)>()
+  for room in 0..1 + rng.below(3) {
+    grooves.push(random_groove(edit rng))
+    for _ in 0..1 + rng.below(2) { stops.push((room, 1 + rng.below(3), rng.below(8) == 0)) }
+  }
+
+  rng.shuffle(edit stops)
+  words = stops.map(stop => "{["A", "B", "C"][stop.0]}{stop.1}{if stop.2 { "!" } else { "" }}")
+  forecast = Forecast(route_of(words.join(" "), grooves))
+
+  var held = List.filled(5, 0), seen = List<(Int, Int, List<Int>)>(), first_repeat: Repeat? = none
+  while seen.size < 40 {
+    for stop, (room, bars, is_grounded) in stops {
+      for within in 0..bars {
+        bar = seen.size
+        start = (stop, within, copy held)
+        if first_repeat is none and seen.find(start) is some(lead_in) {
+          first_repeat = Repeat { lead_in, length: bar - lead_in }
+        }
+
+        hits = model_bar(grooves[room], edit held)
+        if is_grounded and within == bars - 1 { held.fill(0) }
+        for lane, found in forecast.walks_in(bar) {
+          expect found.total.carried_in == start.2[lane] and found.total.stored == held[lane]
+          expect found.hits() == hits.filter(hit => Int(hit.0) == lane).map(hit => hit.1)
+        }
+
+        seen.push(start)
+      }
+    }
+  }
+
+  expect first_repeat == if forecast.bar_count() < seen.size { forecast.repeat() } else { none }
 }

@@ -1,12 +1,34 @@
 // Steps and questions that the page tests share. Places in a lane are worked out here by hand.
 import test_tabs { BrowserTab, css, open_blank_tab, open_tab }
-import ./groove { Drum, Gap }
+import ./groove { Drum, Gap, Groove }
 import ./presets { Preset }
+import ./route { Room, Rooms, Route, Stop }
 import ./song { Song }
 import ./song_code
 import ./speaker { Speaker }
 
 pub const first_kick_piles = "8311234431001234"
+
+// Reads stops such as "A2 B1!", in which ! is grounding. The grooves are for A, B and so on.
+pub fn route_of(stops: Str, grooves: [Groove]) -> Route {
+  var rooms: Rooms = [none; 8]
+  for at, groove in grooves { rooms[at] = groove }
+  list = stops.split(' ').list().map(word => Stop {
+    room: Room.all[Int(word[0] - 'A')],
+    bars: word[1..].replace("!", "").to_int() else panic("a stop needs its bars"),
+    is_grounded: word.ends_with("!"),
+  })
+
+  Route.of(rooms, list) else panic("that isn't a route")
+}
+
+// In room A the kick gathers 1 on every step, and in room B it has three knobs of 10.
+pub fn save_and_spend(stops: Str) -> Route {
+  var saving = Groove {}, spending = Groove {}
+  saving.lay(:kick, "1111111111111111", [])
+  spending.lay(:kick, "0000000000000000", [(0, 10), (4, 10), (8, 10)])
+  route_of(stops, [saving, spending])
+}
 
 pub fn lane(name: Str) -> Text { css("#lane-{name}") }
 

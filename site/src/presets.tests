@@ -1,4 +1,5 @@
 import ./forecast { Forecast, Repeat }
+import ./route { Route }
 
 // These lengths were worked out by a separate program.
 test "each preset repeats when it was meant to" {
@@ -8,5 +9,5 @@ test "each preset repeats when it was meant to" {
     (Preset.slow_storm, 24),
     (Preset.crossed_wires, 15),
   )
-  expect Forecast(preset.song().groove).repeat() == Repeat { lead_in: 1, length }
+  expect Forecast(Route(preset.song().groove)).repeat() == Repeat { lead_in: 1, length }
 }

@@ -1,6 +1,7 @@
 // Renders a song as a WAV file.
 import ./forecast { Forecast, Repeat, carried_into }
 import ./groove { Drum, steps_per_bar }
+import ./route { Route }
 import ./song { Song }
 import ./synth { sample_rate, samples_in }
 
@@ -20,8 +21,8 @@ pub fn Excerpt.of(forecast: Forecast) -> Excerpt {
 
   // A file that's called a loop ends with just the charge that it began with.
   claim if result.is_loop {
-    carried_into(forecast.groove, result.first + result.count)
-      == carried_into(forecast.groove, result.first)
+    carried_into(forecast.route, result.first + result.count)
+      == carried_into(forecast.route, result.first)
   }
 
   if forecast.repeat() is some(found) and found.length <= max_bars {
@@ -43,7 +44,7 @@ pub fn wav(song: Song, excerpt: Excerpt, drums: [Drum]) -> List<u8> {
 }
 
 fn mix(song: Song, excerpt: Excerpt, drums: [Drum]) -> List<F32> {
-  forecast = Forecast(song.groove)
+  forecast = Forecast(Route(song.groove))
   length = samples_in(F64(excerpt.count) * song.bar_seconds())
   var track = List.filled(length, F32(0.0)), time = 0.0, hits = Map<(Drum, Int), List<F32>>()
   for bar in excerpt.first..excerpt.first + excerpt.count {

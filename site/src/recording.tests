@@ -11,11 +11,11 @@ fn lone_bell() -> Song {
 fn is_silent(samples: [F32]) -> Bool { samples.all(sample => sample == 0.0) }
 
 test "a loop is recorded without its lead-in, and a long one is cut short" {
-  expect Excerpt.of(Forecast(Preset.sock_hop.song().groove))
+  expect Excerpt.of(Forecast(Route(Preset.sock_hop.song().groove)))
     == Excerpt { first: 1, count: 12, is_loop: true }
   var groove = lone_bell().groove
   groove.lay(:kick, "1000000000000000", [(0, 17)])
-  expect Excerpt.of(Forecast(groove)) == Excerpt { first: 0, count: 32, is_loop: false }
+  expect Excerpt.of(Forecast(Route(groove))) == Excerpt { first: 0, count: 32, is_loop: false }
 }
 
 test "a loop of 32 bars is recorded whole, and one of 33 isn't" {
@@ -23,11 +23,11 @@ test "a loop of 32 bars is recorded whole, and one of 33 isn't" {
   var groove = Groove { wires: [Wire { from: :kick, to: :snare, effect: :charges, amount: 1 }] }
   groove.lay(:kick, "1000000000000000", [(0, 16)])
   groove.lay(:snare, "0000000000000000", [(1, 2)])
-  expect Excerpt.of(Forecast(copy groove)) == Excerpt { first: 0, count: 32, is_loop: true }
+  expect Excerpt.of(Forecast(Route(copy groove))) == Excerpt { first: 0, count: 32, is_loop: true }
 
   groove.set_gap(:kick, 0, 11)
   groove.set_gap(:snare, 1, 3)
-  expect Excerpt.of(Forecast(groove)) == Excerpt { first: 0, count: 32, is_loop: false }
+  expect Excerpt.of(Forecast(Route(groove))) == Excerpt { first: 0, count: 32, is_loop: false }
 }
 
 test "a hit lands on its sample, and its tail comes round to the start of a loop" {

@@ -10,6 +10,7 @@ import ./gesture { Gesture, Point }
 import ./groove { Drum, Step, Tile, Wire }
 import ./history { Direction, Sheet }
 import ./layout { Layout }
+import ./route { Route }
 import ./shelf { watched_prefix }
 import ./song { Song }
 import ./song_code
@@ -35,7 +36,7 @@ pub var stroke: Stroke? = none
 pub var is_pinching = false
 
 pub live groove = @song.groove
-pub live forecast = Forecast(@groove)
+pub live forecast = Forecast(Route(@groove))
 pub live can_undo = @desk.history.can_go(:undo)
 pub live can_redo = @desk.history.can_go(:redo)
 

@@ -4,6 +4,7 @@ import math { tau }
 import random { Rng }
 import ./forecast { Forecast }
 import ./groove { Drum, Groove, max_gap, max_pile, steps_per_bar }
+import ./route { Route }
 import ./song { Song }
 
 const max_tries = 40
@@ -22,7 +23,7 @@ pub fn song(seed: Int) -> Song {
   var rng = random.new(seed)
   var groove = draft(edit rng)
   for _ in 0..max_tries {
-    if Forecast(copy groove).repeat() is some(found)
+    if Forecast(Route(copy groove)).repeat() is some(found)
         and found.lead_in <= 3
         and 3 <= found.length <= 24 {
       break
