@@ -4,8 +4,8 @@ import assert from "node:assert/strict"
 import { test } from "node:test"
 import { song, withSong } from "./support/browser.mjs"
 
-// 32 bars of four seconds each, at two bytes a sample.
-const largestFile = 2 * 128 * 44_100
+// 64 bars of four seconds each, at two bytes a sample.
+const largestFile = 2 * 256 * 44_100
 
 // The slowest tempo, a wide knob on every step, and no repeat within 999 bars.
 const heaviest = song(60, 0, Object.fromEntries(

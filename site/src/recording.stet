@@ -1,34 +1,39 @@
 // Renders a song as a WAV file.
-import ./forecast { Forecast, Repeat, carried_into }
+import ./forecast { Forecast, start_alike }
 import ./groove { Drum, steps_per_bar }
 import ./route { Route }
 import ./song { Song }
 import ./synth { sample_rate, samples_in }
 
-// At the slowest tempo, this is two minutes and 11 MB.
-pub const max_bars = 32
+// At the slowest tempo, this is over four minutes and 23 MB.
+pub const max_bars = 64
 
 // The bars to record. If they're a whole loop, the file can be played round and round.
 pub data Excerpt { first: Size, count: Size, is_loop: Bool }
 
 pub fn Excerpt.of(forecast: Forecast) -> Excerpt {
-  claim result.is_loop == (forecast.repeat() is some(found) and found.length <= 32)
+  // A file starts at the start of a lap, and has only whole laps.
+  claim result.first % forecast.route.lap() == 0 and result.count % forecast.route.lap() == 0
+
+  claim result.is_loop == (forecast.repeat() is some(found) and found.length <= 64)
   claim if result.is_loop {
-    forecast.repeat() == Repeat { lead_in: result.first, length: result.count }
+    forecast.repeat() is some(found)
+      and result.count == found.length
+      and found.lead_in <= result.first < found.lead_in + forecast.route.lap()
   } else {
-    result.first == 0 and result.count == 32
+    result.first == 0 and result.count <= 64 < result.count + forecast.route.lap()
   }
 
   // A file that's called a loop ends with just the charge that it began with.
   claim if result.is_loop {
-    carried_into(forecast.route, result.first + result.count)
-      == carried_into(forecast.route, result.first)
+    start_alike(forecast.route, result.first + result.count, result.first)
   }
 
+  lap = forecast.route.lap()
   if forecast.repeat() is some(found) and found.length <= max_bars {
-    Excerpt { first: found.lead_in, count: found.length, is_loop: true }
+    Excerpt { first: found.lead_in.ceil_div(lap) * lap, count: found.length, is_loop: true }
   } else {
-    Excerpt { first: 0, count: max_bars, is_loop: false }
+    Excerpt { first: 0, count: max_bars / lap * lap, is_loop: false }
   }
 }
 

@@ -1,4 +1,5 @@
 import ./groove { Groove, Wire }
+import ./helpers { route_of, save_and_spend }
 import ./presets { Preset }
 
 // A bar is two seconds, and the bell rings on the last step of every second one.
@@ -15,19 +16,32 @@ test "a loop is recorded without its lead-in, and a long one is cut short" {
     == Excerpt { first: 1, count: 12, is_loop: true }
   var groove = lone_bell().groove
   groove.lay(:kick, "1000000000000000", [(0, 17)])
-  expect Excerpt.of(Forecast(Route(groove))) == Excerpt { first: 0, count: 32, is_loop: false }
+  groove.lay(:hat, "1000000000000000", [(0, 3)])
+  expect Excerpt.of(Forecast(Route(groove))) == Excerpt { first: 0, count: 64, is_loop: false }
 }
 
-test "a loop of 32 bars is recorded whole, and one of 33 isn't" {
-  // The kick sparks in every 16th bar, and it takes two of its sparks to pay for the snare's.
+test "a loop of 64 bars is recorded whole, and one of 65 isn't" {
+  // The kick sparks in every 16th bar, and it takes four of its sparks to pay for the snare's.
   var groove = Groove { wires: [Wire { from: :kick, to: :snare, effect: :charges, amount: 1 }] }
   groove.lay(:kick, "1000000000000000", [(0, 16)])
-  groove.lay(:snare, "0000000000000000", [(1, 2)])
-  expect Excerpt.of(Forecast(Route(copy groove))) == Excerpt { first: 0, count: 32, is_loop: true }
+  groove.lay(:snare, "0000000000000000", [(1, 4)])
+  expect Excerpt.of(Forecast(Route(copy groove))) == Excerpt { first: 0, count: 64, is_loop: true }
 
-  groove.set_gap(:kick, 0, 11)
-  groove.set_gap(:snare, 1, 3)
-  expect Excerpt.of(Forecast(Route(groove))) == Excerpt { first: 0, count: 32, is_loop: false }
+  groove.set_gap(:kick, 0, 13)
+  groove.set_gap(:snare, 1, 5)
+  expect Excerpt.of(Forecast(Route(groove))) == Excerpt { first: 0, count: 64, is_loop: false }
+}
+
+test "a loop is recorded from the start of a lap, and a long one in whole laps" {
+  (stop, excerpt) = each(
+    ("A8", Excerpt { first: 8, count: 24, is_loop: true }),
+    ("A16", Excerpt { first: 16, count: 48, is_loop: true }),
+    ("A7", Excerpt { first: 0, count: 63, is_loop: false }),
+    ("A4!", Excerpt { first: 0, count: 4, is_loop: true }),
+  )
+  expect Excerpt.of(Forecast(route_of(stop, [Preset.sock_hop.song().groove]))) == excerpt
+  expect Excerpt.of(Forecast(save_and_spend("A2 B1")))
+    == Excerpt { first: 3, count: 3, is_loop: true }
 }
 
 test "a hit lands on its sample, and its tail comes round to the start of a loop" {

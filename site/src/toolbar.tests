@@ -73,12 +73,12 @@ test "the download follows the sliders" {
   expect tab.downloads()[0].body[44..].find_where(byte => byte != 0) == 2 * 7_938
 }
 
-// Lanes that come round in 3 and 11 bars repeat together in 33.
-test "a loop that's too long is cut to 32 bars, and the page says so" {
-  tab = open_tab("/#v1-180-0--13{"0".repeat(30)}1b{"0".repeat(126)}")
+// Lanes that come round in 5 and 13 bars repeat together in 65.
+test "a loop that's too long is cut to 64 bars, and the page says so" {
+  tab = open_tab("/#v1-180-0--15{"0".repeat(30)}1d{"0".repeat(126)}")
   download_from(tab)
-  expect tab.is_visible("The loop is too long for one file, so here are the first 32 bars.")
-  expect tab.downloads()[0].body.size == 44 + 2 * 32 * 58_800
+  expect tab.is_visible("The loop is too long for one file, so here are the first 64 bars.")
+  expect tab.downloads()[0].body.size == 44 + 2 * 64 * 58_800
 }
 
 test "a change while the file is being mixed doesn't get into it" {
