@@ -1,5 +1,6 @@
 // The step that the keys and the inspector act on.
 import ./groove { Drum, Step, Tile, max_pile, steps_per_bar }
+import ./player
 import ./studio
 
 const usual_gap = 8
@@ -28,9 +29,9 @@ pub fn press_key(drum: Drum, event: KeyEvent) {
     "ArrowLeft" => select(drum, max(step - 1, 0))
     "ArrowRight" => select(drum, min(step + 1, steps_per_bar - 1))
     else => {
-      tile = after_key(studio.groove.tile(drum, step), event) else return
+      tile = after_key(player.groove.tile(drum, step), event) else return
       select(drum, step)
-      studio.set_tile(drum, step, tile)
+      studio.set_tile(player.room, drum, step, tile)
     }
   }
 

@@ -80,12 +80,12 @@ test "the same leftovers at another place in the route aren't a repeat" {
 
 test "a stop's bars set the length of the loop" {
   (stop, length) = each(("A1", 12), ("A8", 24), ("A16", 48), ("A7", 84))
-  expect Forecast(route_of(stop, [Preset.sock_hop.song().groove])).repeat()
+  expect Forecast(route_of(stop, [Preset.sock_hop.song().route.groove(:a)])).repeat()
     == Repeat { lead_in: 1, length }
 }
 
 test "grounding Sock hop after 4 bars keeps their hits, and repeats them" {
-  groove = Preset.sock_hop.song().groove
+  groove = Preset.sock_hop.song().route.groove(:a)
   (plain, grounded) = (Forecast(Route(copy groove)), Forecast(route_of("A4!", [groove])))
   expect grounded.repeat() == Repeat { lead_in: 0, length: 4 }
   for bar in 0..4 {

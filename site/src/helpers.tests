@@ -22,6 +22,21 @@ pub fn route_of(stops: Str, grooves: [Groove]) -> Route {
   Route.of(rooms, list) else panic("that isn't a route")
 }
 
+// Eight different rooms, each with eight wires, in 16 stops and 64 bars.
+pub fn largest_song() -> Song {
+  grooves = List.filled_by(8, room => {
+    var groove = copy Preset.all[room % 4].song().route.groove(:a)
+    groove.set_pile(:kick, 1, room)
+    while groove.wires.size < 8 { groove.connect(Drum.all[room % 4], :bell) }
+    groove
+  })
+
+  route = route_of("H16 A1! B2 C3 D4! E5 F6 G7 A1 B2 C3! D4 E5 F2 G2 H1!", grooves)
+  Song { route, tempo: 140, swing: 12 }
+}
+
+pub fn link_to(route: Route) -> Text { "/#{song_code.encode(Song { route, tempo: 120, swing: 0 })}" }
+
 // In room A the kick gathers 1 on every step, and in room B it has three knobs of 10.
 pub fn save_and_spend(stops: Str) -> Route {
   var saving = Groove {}, spending = Groove {}

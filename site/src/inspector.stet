@@ -20,7 +20,7 @@ pub view Inspector() {
 }
 
 view Details(spot: Spot) {
-  live tile = studio.groove.tile(spot.drum, spot.step)
+  live tile = player.groove.tile(spot.drum, spot.step)
   live account = player.walks[Int(spot.drum)].steps[spot.step]
 
   <p
@@ -36,14 +36,14 @@ view Details(spot: Spot) {
     amount={@tile.pile}
     most={max_pile}
     zero="0"
-    on.nudge={studio.set_tile(spot.drum, spot.step, @tile.thickened(value))}
+    on.nudge={studio.set_tile(player.room, spot.drum, spot.step, @tile.thickened(value))}
   />
   <Stepper
     label="Gap"
     amount={@tile.gap else 0}
     most={max_gap}
     zero="no knob"
-    on.nudge={studio.set_tile(spot.drum, spot.step, @tile.widened(value))}
+    on.nudge={studio.set_tile(player.room, spot.drum, spot.step, @tile.widened(value))}
   />
 }
 

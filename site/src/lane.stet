@@ -6,6 +6,7 @@ import ./furnishings { Carpet, Corridor, Door, Knob, Transfers }
 import ./gesture { Gesture, Point }
 import ./groove { Drum, steps_per_bar }
 import ./layout { Layout, gap_at, hand_y, knob_radius, knob_y, lane_height, pile_y }
+import ./player
 import ./shapes
 import ./studio
 
@@ -14,7 +15,7 @@ pub view Lane(drum: Drum, walk: Walk, layout: Layout) {
 
   // What a press would do where the pointer is.
   live aim = if @pointer is some(pointer) {
-    Gesture.at(studio.groove, drum, layout, pointer)
+    Gesture.at(player.groove, drum, layout, pointer)
   } else {
     none
   }
@@ -42,7 +43,7 @@ pub view Lane(drum: Drum, walk: Walk, layout: Layout) {
     on.keydown={cursor.press_key(drum, event)}
     on.pointerdown={
       if event.button == 0 and not event.ctrl and not fingers.is_extra(event.handle) {
-        studio.press(event.id, event.touch, drum, layout, locate(event))
+        studio.press(event.id, event.touch, player.room, drum, layout, locate(event))
       }
       follow(event)
     }
@@ -88,12 +89,12 @@ view Picture(drum: Drum, walk: Walk, layout: Layout) {
 
   <Corridor layout={layout}/>
   for step in 0..steps_per_bar {
-    if studio.groove.tile(drum, step).gap is not none { <Door layout={layout} step={step}/> }
+    if player.groove.tile(drum, step).gap is not none { <Door layout={layout} step={step}/> }
   }
   <path class="swell-fill" d="{@swell} V{hand_y} H0 Z"/>
   <path class="swell" d={@swell}/>
   for step, account in walk.steps key step {
-    tile = studio.groove.tile(drum, step)
+    tile = player.groove.tile(drum, step)
     <Carpet layout={layout} step={step} pile={tile.pile}/>
     if tile.gap is some(gap) {
       <Knob x={layout.center(step)} step={step} gap={gap} fires={account.sparked > 0}/>
@@ -110,7 +111,7 @@ view Picture(drum: Drum, walk: Walk, layout: Layout) {
 
 // Says what a lane still lacks.
 view Hints(drum: Drum, x: F64) {
-  live tiles = studio.groove.lanes[Int(drum)]
+  live tiles = player.groove.lanes[Int(drum)]
 
   if @tiles.all(tile => tile.gap is none) {
     <text class="hint" x={x} y={hand_y / 2.0}>"Click up here to hang a doorknob"</text>

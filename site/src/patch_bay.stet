@@ -42,10 +42,10 @@ pub view PatchBay() {
     to = lane_at(end) else return
     if from == to {
       toasts.show("Drag from a socket to another lane, to run a wire there.")
-    } else if studio.groove.wires.size == max_wires {
+    } else if player.groove.wires.size == max_wires {
       toasts.show("All {max_wires} wires are in use. Cut one first.")
     } else {
-      studio.add_wire(from, to)
+      studio.add_wire(player.room, from, to)
     }
   }
 
@@ -59,8 +59,8 @@ pub view PatchBay() {
     on.pointerup={plug_in()}
     on.pointercancel={@pull = none}
   >
-    for index, wire in studio.groove.wires key index {
-      <Cable wires={studio.groove.wires} index={index} wire={wire}/>
+    for index, wire in player.groove.wires key index {
+      <Cable wires={player.groove.wires} index={index} wire={wire}/>
     }
     for drum in Drum.all {
       <g

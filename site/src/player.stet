@@ -40,6 +40,8 @@ var due = 0.0
 
 // The bar that the lanes show. An edit may have shortened the loop since it was chosen.
 pub live shown_bar = studio.forecast.first_like(@current_bar)
+pub live room = studio.route.room_in(@shown_bar)
+pub live groove = studio.route.groove(@room)
 pub live walks = studio.forecast.walks_in(@shown_bar)
 
 live upcoming_bar = @upcoming.bar

@@ -1,5 +1,6 @@
 // Songs to start from.
 import ./groove { Groove, Wire }
+import ./route { Route }
 import ./song { Song }
 
 pub table Preset | label: Str      | blurb: Str {
@@ -11,10 +12,10 @@ pub table Preset | label: Str      | blurb: Str {
 
 pub fn Preset.song(self) -> Song {
   match self {
-    :sock_hop => Song { groove: sock_hop(), tempo: 100, swing: 16 }
-    :shag_disco => Song { groove: shag_disco(), tempo: 120, swing: 0 }
-    :slow_storm => Song { groove: slow_storm(), tempo: 84, swing: 8 }
-    :crossed_wires => Song { groove: crossed_wires(), tempo: 128, swing: 10 }
+    :sock_hop => Song { route: Route(sock_hop()), tempo: 100, swing: 16 }
+    :shag_disco => Song { route: Route(shag_disco()), tempo: 120, swing: 0 }
+    :slow_storm => Song { route: Route(slow_storm()), tempo: 84, swing: 8 }
+    :crossed_wires => Song { route: Route(crossed_wires()), tempo: 128, swing: 10 }
   }
 }
 

@@ -1,5 +1,4 @@
 import ./forecast { Forecast, Repeat }
-import ./route { Route }
 
 // These lengths were worked out by a separate program.
 test "each preset repeats when it was meant to" {
@@ -9,5 +8,5 @@ test "each preset repeats when it was meant to" {
     (Preset.slow_storm, 24),
     (Preset.crossed_wires, 15),
   )
-  expect Forecast(Route(preset.song().groove)).repeat() == Repeat { lead_in: 1, length }
+  expect Forecast(preset.song().route).repeat() == Repeat { lead_in: 1, length }
 }

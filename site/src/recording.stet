@@ -1,7 +1,6 @@
 // Renders a song as a WAV file.
 import ./forecast { Forecast, start_alike }
 import ./groove { Drum, steps_per_bar }
-import ./route { Route }
 import ./song { Song }
 import ./synth { sample_rate, samples_in }
 
@@ -49,7 +48,7 @@ pub fn wav(song: Song, excerpt: Excerpt, drums: [Drum]) -> List<u8> {
 }
 
 fn mix(song: Song, excerpt: Excerpt, drums: [Drum]) -> List<F32> {
-  forecast = Forecast(Route(song.groove))
+  forecast = Forecast(song.route)
   length = samples_in(F64(excerpt.count) * song.bar_seconds())
   var track = List.filled(length, F32(0.0)), time = 0.0, hits = Map<(Drum, Int), List<F32>>()
   for bar in excerpt.first..excerpt.first + excerpt.count {

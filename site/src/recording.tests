@@ -1,20 +1,21 @@
 import ./groove { Groove, Wire }
 import ./helpers { route_of, save_and_spend }
 import ./presets { Preset }
+import ./route { Route }
 
 // A bar is two seconds, and the bell rings on the last step of every second one.
 fn lone_bell() -> Song {
   var groove = Groove {}
   groove.lay(:bell, "5000000000000000", [(15, 10)])
-  Song { groove, tempo: 120, swing: 0 }
+  Song { route: Route(groove), tempo: 120, swing: 0 }
 }
 
 fn is_silent(samples: [F32]) -> Bool { samples.all(sample => sample == 0.0) }
 
 test "a loop is recorded without its lead-in, and a long one is cut short" {
-  expect Excerpt.of(Forecast(Route(Preset.sock_hop.song().groove)))
+  expect Excerpt.of(Forecast(Preset.sock_hop.song().route))
     == Excerpt { first: 1, count: 12, is_loop: true }
-  var groove = lone_bell().groove
+  var groove = copy lone_bell().route.groove(:a)
   groove.lay(:kick, "1000000000000000", [(0, 17)])
   groove.lay(:hat, "1000000000000000", [(0, 3)])
   expect Excerpt.of(Forecast(Route(groove))) == Excerpt { first: 0, count: 64, is_loop: false }
@@ -39,7 +40,7 @@ test "a loop is recorded from the start of a lap, and a long one in whole laps" 
     ("A7", Excerpt { first: 0, count: 63, is_loop: false }),
     ("A4!", Excerpt { first: 0, count: 4, is_loop: true }),
   )
-  expect Excerpt.of(Forecast(route_of(stop, [Preset.sock_hop.song().groove]))) == excerpt
+  expect Excerpt.of(Forecast(route_of(stop, [Preset.sock_hop.song().route.groove(:a)]))) == excerpt
   expect Excerpt.of(Forecast(save_and_spend("A2 B1")))
     == Excerpt { first: 3, count: 3, is_loop: true }
 }
@@ -73,7 +74,7 @@ test "swing delays every second step in the file, and leaves the bar as long as 
   (swing, delay) = each((0, 0), (20, 1_323), (40, 2_646))
   var groove = Groove {}
   groove.lay(:hat, "1110000000000001", [(0, 1), (1, 1), (2, 1), (15, 1)])
-  levels = levels_in(wav(Song { groove, tempo: 100, swing }, one_bar, Drum.all))
+  levels = levels_in(wav(Song { route: Route(groove), tempo: 100, swing }, one_bar, Drum.all))
 
   var expected = List.filled(16 * 6_615, 0.0)
   for start in [0, 6_615 + delay, 2 * 6_615, 15 * 6_615 + delay] {
@@ -87,7 +88,7 @@ test "swing delays every second step in the file, and leaves the bar as long as 
 test "hits that land together are added up, and their peaks are rounded off and not clipped" {
   var groove = Groove {}
   for drum in Drum.all { groove.lay(drum, "8000000000000000", [(0, 8)]) }
-  levels = levels_in(wav(Song { groove, tempo: 120, swing: 0 }, one_bar, Drum.all))
+  levels = levels_in(wav(Song { route: Route(groove), tempo: 120, swing: 0 }, one_bar, Drum.all))
   hits = Drum.all.map(drum => synth.hit(drum, 8))
   sums = List.filled_by(4_000, at => hits.sum(hit => F64(hit[at])))
 
@@ -107,4 +108,16 @@ test "the header says 16-bit mono at 44,100 samples a second, and how long the f
   expect file.le32(24) == 44_100 and file.le32(28) == 88_200
   expect file.le16(32) == 2 and file.le16(34) == 16
   expect file[36..].starts_with("data") and file.le32(40) == 176_400
+}
+
+// A bar is 88,200 samples, and its fifth step is a quarter of that in.
+test "each bar of a file is played in its own room" {
+  song = Song { route: save_and_spend("A2 B1"), tempo: 120, swing: 0 }
+  track = mix(song, Excerpt.of(Forecast(song.route)), Drum.all)
+  var expected = List.filled(3 * 88_200, F32(0.0))
+  for start in [176_400, 176_400 + 22_050] {
+    for offset, sample in synth.hit(:kick, 10) { expected[start + offset] += sample }
+  }
+
+  expect track == expected
 }

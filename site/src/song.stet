@@ -1,5 +1,6 @@
-// A groove, and the pace that it's played at.
+// A route through some rooms, and the pace that it's played at.
 import ./groove { Groove, Step, steps_per_bar }
+import ./route { Route }
 
 pub const min_tempo = 60
 pub const max_tempo = 180
@@ -11,7 +12,7 @@ pub type Tempo = Int where min_tempo <= it <= max_tempo
 // How late every second step comes, as a percentage of a step.
 pub type Swing = Int where 0 <= it <= max_swing
 
-pub data Song { groove: Groove, tempo: Tempo, swing: Swing }
+pub data Song { route: Route, tempo: Tempo, swing: Swing }
 
 pub fn Song.bar_seconds(self) -> F64 { 4.0 * 60.0 / F64(@tempo) }
 
@@ -22,6 +23,6 @@ pub fn Song.step_seconds(self, step: Step) -> F64 {
 }
 
 test "swing lends time from each second step to the one before it" {
-  song = Song { groove: Groove {}, tempo: 120, swing: 50 }
+  song = Song { route: Route(Groove {}), tempo: 120, swing: 50 }
   expect song.step_seconds(0) == 0.1875 and song.step_seconds(1) == 0.0625
 }

@@ -1,27 +1,46 @@
-// Writes a song as a short text, for storage and for links. Its parts are joined by dashes: the
-// version, the tempo, the swing, four symbols for each wire, and two for each tile.
+// Writes a song as a short text, for storage and for links. Its parts are joined by dashes, and
+// begin with the version, the tempo and the swing.
+//
+// Version 1 is for a song that's just room A for one bar. It goes on with that room: four symbols
+// for each wire, and then two for each tile. Version 2 goes on with three symbols for each stop.
+// Then, for each letter from A to H, it has a dot and the room, or an x if there's none.
 import ./groove {
   Drum, Effect, Gap, Groove, Pile, Tile, Wire, WireAmount, lane_count, max_wires, steps_per_bar,
 }
+import ./route { Bars, Room, Rooms, Route, Stop, max_rooms }
 import ./song { Song, Swing, Tempo }
 
 const symbols = "0123456789abcdefghijk"
 
 pub fn encode(song: Song) -> Text {
-  wires = spell(wire_numbers(song.groove.wires))
-  "v1-{song.tempo}-{song.swing}-{wires}-{spell(tile_numbers(song.groove))}"
+  if song.route.stops == [Stop { room: :a }] {
+    return "v1-{song.tempo}-{song.swing}-{room_text(song.route.rooms[0])}"
+  }
+
+  var code = "v2-{song.tempo}-{song.swing}-{spell(stop_numbers(song.route.stops))}"
+  for room in song.route.rooms { code.add(".{room_text(room)}") }
+  code
 }
 
-// Returns none if the text isn't a song's. The tiles come last and their number is fixed, so a link
-// that has been cut short is always noticed.
+// Returns none if the text isn't a song's. The number of rooms and of their tiles is fixed, and
+// they come last, so a link that has been cut short is always noticed.
 pub fn decode(code: Str) -> Song? {
   claim never panics
 
-  ["v1", tempo, swing, wires, tiles] = code.split('-').list() else return none
+  sections = code.split('.').list()
+  head = (try sections.first()).split('-').list()
+  route = match head {
+    ["v1", _, _, wires, tiles] if sections.size == 1 =>
+      Route(try read_groove(try read_numbers(tiles), try read_numbers(wires)))
+    ["v2", _, _, stops] =>
+      try Route.of(try read_rooms(sections[1..]), try read_stops(try read_numbers(stops)))
+    else => return none
+  }
+
   Song {
-    groove: try read_groove(try read_numbers(tiles), try read_numbers(wires)),
-    tempo: try Tempo.of(try tempo.to_int()),
-    swing: try Swing.of(try swing.to_int()),
+    route,
+    tempo: try Tempo.of(try head[1].to_int()),
+    swing: try Swing.of(try head[2].to_int()),
   }
 }
 
@@ -29,23 +48,27 @@ pub fn decode(code: Str) -> Song? {
 pub proof fn reads_back(song: Song) {
   claim decode(encode(song)) == song
 
-  (wires, tiles) = (wire_numbers(song.groove.wires), tile_numbers(song.groove))
+  prove every room in song.route.rooms { room_text(room) != "" } by { room_reads_back(room) }
+}
+
+proof fn room_reads_back(room: Groove?) {
+  claim not room_text(room).bytes.has('.')
+  claim if room is some(groove) {
+    room_text(room) != "x" and read_room(room_text(room)) == groove
+  }
+
+  groove = room else return
+  (wires, tiles) = (wire_numbers(groove.wires), tile_numbers(groove))
   numbers_read_back(wires)
   numbers_read_back(tiles)
-  groove_reads_back(song.groove)
-  prove encode(song).bytes.parts('-') == [
-    "v1".bytes,
-    "{song.tempo}".bytes,
-    "{song.swing}".bytes,
-    spell(wires).bytes,
-    spell(tiles).bytes,
-  ]
+  groove_reads_back(groove)
+  prove room_text(room).bytes.parts('-') == [spell(wires).bytes, spell(tiles).bytes]
 }
 
 proof fn numbers_read_back(numbers: [Int]) {
   require every number in numbers { 0 <= number < symbols.size }
   claim read_numbers(spell(numbers)) is some(found) and found[..] == numbers
-  claim not spell(numbers).bytes.has('-')
+  claim not spell(numbers).bytes.has('-') and not spell(numbers).bytes.has('.')
 }
 
 proof fn groove_reads_back(groove: Groove) {
@@ -58,6 +81,24 @@ proof fn groove_reads_back(groove: Groove) {
     at = lane * steps_per_bar + step
     prove found.lanes[at / 16][at % 16] == groove.lanes[at / 16][at % 16]
   }
+}
+
+fn room_text(room: Groove?) -> Text {
+  groove = room else return "x"
+  "{spell(wire_numbers(groove.wires))}-{spell(tile_numbers(groove))}"
+}
+
+fn stop_numbers(stops: [Stop]) -> List<Int> {
+  claim result.size == 3 * stops.size
+  claim every number in result { 0 <= number < symbols.size }
+  claim every at in 0..stops.size { read_stop(result[3 * at..3 * at + 3]) == stops[at] }
+
+  var numbers = List<Int>()
+  for stop in stops {
+    numbers.extend([Int(stop.room), stop.bars, if stop.is_grounded { 1 } else { 0 }])
+  }
+
+  numbers
 }
 
 fn tile_numbers(groove: Groove) -> List<Int> {
@@ -112,6 +153,37 @@ fn read_numbers(text: Str) -> List<Int>? {
   var numbers = List<Int>()
   for byte in text.bytes { numbers.push(try symbols.find(byte)) }
   numbers
+}
+
+fn read_rooms(texts: [Str]) -> Rooms? {
+  if texts.size != max_rooms { return none }
+  var rooms: Rooms = [none; max_rooms]
+  for at, text in texts {
+    if text != "x" { rooms[at] = try read_room(text) }
+  }
+
+  rooms
+}
+
+fn read_room(text: Str) -> Groove? {
+  [wires, tiles] = text.split('-').list() else return none
+  read_groove(try read_numbers(tiles), try read_numbers(wires))
+}
+
+fn read_stops(numbers: [Int]) -> List<Stop>? {
+  if numbers.size % 3 != 0 { return none }
+  var stops = List<Stop>()
+  for at in 0..numbers.size / 3 { stops.push(try read_stop(numbers[3 * at..3 * at + 3])) }
+  stops
+}
+
+fn read_stop(numbers: [Int]) -> Stop? {
+  [room, bars, grounding] = numbers else return none
+  Stop {
+    room: try Room.all.get(room),
+    bars: try Bars.of(bars),
+    is_grounded: try [false, true].get(grounding),
+  }
 }
 
 fn read_groove(tiles: [Int], wires: [Int]) -> Groove? {

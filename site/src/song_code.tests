@@ -1,16 +1,58 @@
+import ./helpers { largest_song, route_of }
 import ./presets { Preset }
 
-test "every song reads back as it was written" (song: Song) { expect decode(encode(song)) == song }
+test "every song reads back as it was written" (
+  grooves: [Groove; 2],
+  stops: List<Stop>,
+  tempo: Tempo,
+  swing: Swing,
+) {
+  var rooms: Rooms = [none; 8], fitting = List<Stop>()
+  for stop in stops {
+    if fitting.size == 16 or fitting.sum(other => other.bars) + stop.bars > 64 { break }
+    rooms[Int(stop.room)] = grooves[fitting.size % 2]
+    fitting.push(stop)
+  }
+
+  route = if stops.is_empty() {
+    Route(grooves[0])
+  } else {
+    Route.of(rooms, fitting) else panic("it fits")
+  }
+
+  song = Song { route, tempo, swing }
+  expect decode(encode(song)) == song
+}
 
 test "the format stays as it is, so that old links go on working" {
   var groove = Groove { wires: [Wire { from: :bell, to: :hat, effect: :drains, amount: 9 }] }
   groove.lay(:kick, "8300000000000000", [(0, 20)])
-  expect encode(Song { groove, tempo: 90, swing: 5 }) == "v1-90-5-4219-8k30" + "0".repeat(156)
+  expect encode(Song { route: Route(groove), tempo: 90, swing: 5 })
+    == "v1-90-5-4219-8k30" + "0".repeat(156)
+
+  route = route_of("B16! A2", [Groove {}, copy groove])
+  expect encode(Song { route, tempo: 90, swing: 5 })
+    == "v2-90-5-1g1020.-{"0".repeat(160)}.4219-8k30{"0".repeat(156)}.x.x.x.x.x.x"
 }
 
 test "a code that's cut short is refused" {
   code = encode(Preset.sock_hop.song())
   expect decode(code.first_bytes(each(0..code.size))) is none
+}
+
+test "a code with rooms that's cut short is refused" {
+  song = each(largest_song(), Song { ..largest_song(), route: route_of("A2", [Groove {}]) })
+  code = encode(song)
+  expect decode(code) == song
+  for size in 0..code.size { expect decode(code.first_bytes(size)) is none }
+}
+
+test "a code whose route breaks a limit, or doesn't match its rooms, is refused" {
+  stops =
+    each("", "000", "0h0", "012", "810", "01", "110", "010110", "010".repeat(17), "0d0".repeat(5))
+  rooms = ".-{"0".repeat(160)}.x.x.x.x.x.x.x"
+  expect decode("v2-90-5-{"040".repeat(16)}{rooms}") is not none
+  expect decode("v2-90-5-{stops}{rooms}") is none and decode("v2-90-5-010{rooms}.x") is none
 }
 
 test "a code that breaks a limit is refused" {
@@ -30,8 +72,8 @@ test "a code that breaks a limit is refused" {
   expect decode(start + "0".repeat(158)) is none
 }
 
-test "a damaged code never panics" (at: u8, byte: u8) {
-  var bytes = encode(Preset.crossed_wires.song()).into_bytes()
+test "a damaged code never panics" (at: u16, byte: u8) {
+  var bytes = encode(each(Preset.crossed_wires.song(), largest_song())).into_bytes()
   bytes[Int(at) % bytes.size] = byte
   _ = decode(bytes.utf8_lossy())
 }

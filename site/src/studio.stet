@@ -7,10 +7,10 @@ import ./bookmark
 import ./desk { sheet_of }
 import ./forecast { Forecast }
 import ./gesture { Gesture, Point }
-import ./groove { Drum, Step, Tile, Wire }
+import ./groove { Drum, Groove, Step, Tile, Wire }
 import ./history { Direction, Sheet }
 import ./layout { Layout }
-import ./route { Route }
+import ./route { Room }
 import ./shelf { watched_prefix }
 import ./song { Song }
 import ./song_code
@@ -19,6 +19,7 @@ import ./song_code
 pub data Stroke {
   pointer: Int,
   is_finger: Bool,
+  room: Room,
   drum: Drum,
   gesture: Gesture,
   has_stopped: Bool = false,
@@ -35,8 +36,8 @@ pub var stroke: Stroke? = none
 // Nothing is edited during a pinch.
 pub var is_pinching = false
 
-pub live groove = @song.groove
-pub live forecast = Forecast(Route(@groove))
+pub live route = @song.route
+pub live forecast = Forecast(@route)
 pub live can_undo = @desk.history.can_go(:undo)
 pub live can_redo = @desk.history.can_go(:redo)
 
@@ -173,16 +174,30 @@ pub fn delete(id: Str) {
   if not @desk.delete(id) { report_refusal() }
 }
 
-pub fn set_tile(drum: Drum, step: Step, tile: Tile) {
-  change(song => song.groove.lanes[Int(drum)][step] = tile)
+// Settling first may take in another tab's change, in which the room has gone.
+fn change_room(room: Room, make_change: pure fn(edit Groove)) {
+  change(song => {
+    if not song.route.has(room) { return }
+    var groove = copy song.route.groove(room)
+    make_change(edit groove)
+    song.route.set_groove(room, groove)
+  })
 }
 
-pub fn add_wire(from: Drum, to: Drum) { change(song => song.groove.connect(from, to)) }
+pub fn set_tile(room: Room, drum: Drum, step: Step, tile: Tile) {
+  change_room(room, groove => groove.lanes[Int(drum)][step] = tile)
+}
 
-pub fn set_wire(index: Int, wire: Wire) { change(song => song.groove.wires[index] = wire) }
+pub fn add_wire(room: Room, from: Drum, to: Drum) {
+  change_room(room, groove => groove.connect(from, to))
+}
 
-pub fn cut_wire(index: Int) {
-  change(song => { _ = song.groove.wires.remove(index) })
+pub fn set_wire(room: Room, index: Int, wire: Wire) {
+  change_room(room, groove => groove.wires[index] = wire)
+}
+
+pub fn cut_wire(room: Room, index: Int) {
+  change_room(room, groove => { _ = groove.wires.remove(index) })
 }
 
 pub fn go(direction: Direction) {
@@ -191,27 +206,33 @@ pub fn go(direction: Direction) {
   if not @is_pinching and @desk.history.can_go(direction) { finish(@desk.go(direction)) }
 }
 
-pub fn press(pointer: Int, is_finger: Bool, drum: Drum, layout: Layout, point: Point) {
+pub fn press(pointer: Int, is_finger: Bool, room: Room, drum: Drum, layout: Layout, point: Point) {
   if @is_pinching { return }
   settle()
-  gesture = Gesture.at(@groove, drum, layout, point) else return
-  @stroke = Stroke { pointer, is_finger, drum, gesture }
+  if not @route.has(room) { return }
+  gesture = Gesture.at(@route.groove(room), drum, layout, point) else return
+  @stroke = Stroke { pointer, is_finger, room, drum, gesture }
   drag(pointer, layout, point)
 }
 
 pub fn drag(pointer: Int, layout: Layout, point: Point) {
   if edit @stroke is some(stroke) and stroke.pointer == pointer and not stroke.has_stopped {
-    var changed = copy @groove
+    var changed = copy @route.groove(stroke.room)
     stroke.gesture.move_to(edit changed, stroke.drum, layout, point)
-
-    // Most moves change nothing, and needn't set off a new forecast.
-    if changed != @groove { @song.groove = changed }
+    show_stroke(stroke.room, changed)
   }
+}
+
+// Most moves change nothing, and needn't set off a new forecast.
+fn show_stroke(room: Room, take changed: Groove) {
+  if changed != @route.groove(room) { @song.route.set_groove(room, changed) }
 }
 
 pub fn release(pointer: Int) {
   if @stroke is some(stroke) and stroke.pointer == pointer {
-    if not stroke.has_stopped { stroke.gesture.release(edit @song.groove, stroke.drum) }
+    var changed = copy @route.groove(stroke.room)
+    if not stroke.has_stopped { stroke.gesture.release(edit changed, stroke.drum) }
+    show_stroke(stroke.room, changed)
     settle()
   }
 }

@@ -32,7 +32,7 @@ pub fn song(seed: Int) -> Song {
     groove = draft(edit rng)
   }
 
-  Song { groove, tempo: rng.between(88, 128), swing: 8 * rng.below(4) }
+  Song { route: Route(groove), tempo: rng.between(88, 128), swing: 8 * rng.below(4) }
 }
 
 fn draft(edit rng: Rng) -> Groove {

@@ -9,6 +9,7 @@ import ./help
 import ./player
 import ./presets { Preset }
 import ./recording { Excerpt }
+import ./route { Route }
 import ./song { Song }
 import ./song_code
 import ./studio
@@ -86,7 +87,7 @@ view GrooveMenu() {
     <Choice
       label="Bare floors"
       blurb="Start from nothing"
-      on.pick={start_from("Untitled", Song { ..studio.song, groove: Groove {} })}
+      on.pick={start_from("Untitled", Song { ..studio.song, route: Route(Groove {}) })}
     />
   </menus.Menu>
 }

@@ -1,10 +1,11 @@
 // The list of wires, in which each reads as a sentence that can be changed.
 import icons { Icon }
 import ./groove { Drum, Effect, Wire, max_wire_amount, max_wires }
+import ./player
 import ./studio
 
 pub view Wiring() {
-  live wires = studio.groove.wires
+  live wires = player.groove.wires
 
   <section class="card wiring" aria-label="Wires" tabindex="-1">
     <header>
@@ -15,7 +16,7 @@ pub view Wiring() {
       <button
         class="small"
         disabled={@wires.size == max_wires}
-        on.click={studio.add_wire(:kick, :snare)}
+        on.click={studio.add_wire(player.room, :kick, :snare)}
       >
         <Icon name={icons.plus}/>
         "Add a wire"
@@ -35,7 +36,7 @@ pub view Wiring() {
 view WireRow(index: Int, wire: Wire) {
   live name = "Wire {index + 1}"
 
-  fn rewire(changed: Wire) { studio.set_wire(index, changed) }
+  fn rewire(changed: Wire) { studio.set_wire(player.room, index, changed) }
 
   <li class="{wire.effect.name}">
     <DrumSelect label="{@name} from" drum={wire.from} on.pick={rewire(wire.leading_from(value))}/>
@@ -59,7 +60,7 @@ view WireRow(index: Int, wire: Wire) {
       class="ghost icon small"
       aria-label="Cut wire {index + 1}"
       data-tip="Cut this wire"
-      on.click={studio.cut_wire(index)}
+      on.click={studio.cut_wire(player.room, index)}
     >
       <Icon name={icons.scissors}/>
     </button>
