@@ -107,3 +107,113 @@ pub fn Route.is_grounded(self, bar: Size) -> Bool {
   position = @position_of(bar)
   @stops[position.stop].is_grounded and position.bar + 1 == @stops[position.stop].bars
 }
+
+pub type Edit =
+  | new_room(copy_of: Room)
+  | visit_again(Room)
+  | set_bars(Bars)
+  | set_grounded(Bool)
+  | move_earlier
+  | move_later
+  | remove
+
+pub table Refusal | reason: Text {
+  no_free_letter  | "A song can have up to {max_rooms} rooms. Remove all of a room's stops to free its letter."
+  too_many_stops  | "A route can have up to {max_stops} stops. Remove one first."
+  lap_too_long    | "A lap can have up to {max_lap} bars, and that would make it longer."
+  only_stop       | "A route needs a stop, and this is its only one."
+  already_first   | "This stop is already the first."
+  already_last    | "This stop is already the last."
+}
+
+// Makes an edit at a stop, and returns the stop to go to.
+pub fn Route.apply(edit self, at: Size, change: Edit) -> Size {
+  require at < @stops.size
+  require if change is :new_room(room) | :visit_again(room) { @has(room) }
+  claim if fails { identical(self, old self) } else { result < @stops.size }
+
+  // No edit to the route changes what's in a room, or its letter.
+  claim every room: Room {
+    not (@has(room) and (old self).has(room)) or @rooms[Int(room)] == (old @rooms)[Int(room)]
+  }
+
+  match change {
+    :new_room(original) => @add_room(at + 1, original)
+    :visit_again(room) => @add_visit(room)
+    :set_bars(bars) => @set_stop(at, Stop { ..@stops[at], bars })
+    :set_grounded(is_grounded) => @set_stop(at, Stop { ..@stops[at], is_grounded })
+    :move_earlier => if at == 0 { fail Refusal.already_first } else { @swap_stops(at, at - 1) }
+    :move_later => if at + 1 == @stops.size {
+      fail Refusal.already_last
+    } else {
+      @swap_stops(at, at + 1)
+    }
+    :remove => @remove_stop(at)
+  }
+}
+
+fn Route.check_space_for_stop(self) {
+  if @stops.size == max_stops { fail Refusal.too_many_stops }
+  if @lap() == max_lap { fail Refusal.lap_too_long }
+}
+
+fn Route.add_room(edit self, at: Size, original: Room) -> Size {
+  require at <= @stops.size and @has(original)
+  claim fails
+    == ((old @stops).size == 16
+      or (old self).lap() == 64
+      or every room: Room { (old self).has(room) })
+  claim if succeeds {
+    room = @stops[at].room
+    @stops == (old @stops)[..at] + [Stop { room, bars: 1, is_grounded: false }] + (old @stops)[at..]
+      and @rooms[Int(room)] == (old @rooms)[Int(original)]
+      and (old @rooms).find(none) == Int(room)
+  }
+
+  room = Room.all[@rooms.find(none) else fail Refusal.no_free_letter]
+  @check_space_for_stop()
+  @rooms[Int(room)] = copy @rooms[Int(original)]
+  @stops.insert(at, Stop { room })
+  at
+}
+
+fn Route.add_visit(edit self, room: Room) -> Size {
+  require @has(room)
+  claim fails == ((old @stops).size == 16 or (old self).lap() == 64)
+  claim if succeeds {
+    @stops == old @stops + [Stop { room, bars: 1, is_grounded: false }]
+  }
+
+  @check_space_for_stop()
+  @stops.push(Stop { room })
+  @stops.size - 1
+}
+
+fn Route.set_stop(edit self, at: Size, stop: Stop) -> Size {
+  require at < @stops.size and stop.room == @stops[at].room
+  claim fails == ((old self).lap() - (old @stops)[at].bars + stop.bars > 64)
+  claim if succeeds { @stops == (old @stops).with_item_at(at, stop) }
+
+  if @lap() - @stops[at].bars + stop.bars > max_lap { fail Refusal.lap_too_long }
+  @stops[at] = stop
+  at
+}
+
+fn Route.swap_stops(edit self, from: Size, to: Size) -> Size {
+  require from < @stops.size and to < @stops.size
+
+  @stops.swap(from, to)
+  to
+}
+
+// A room goes with its last stop.
+fn Route.remove_stop(edit self, at: Size) -> Size {
+  require at < @stops.size
+  claim fails == ((old @stops).size == 1)
+  claim if succeeds { @stops == (old @stops).without(at) }
+
+  if @stops.size == 1 { fail Refusal.only_stop }
+  room = @stops.remove(at).room
+  if not visits(@stops, room) { @rooms[Int(room)] = none }
+  max(0, at - 1)
+}
