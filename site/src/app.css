@@ -14,6 +14,13 @@ h1 small {
   text-transform: uppercase;
 }
 
+.overview { display: grid; grid-template-columns: minmax(0, 1fr); gap: inherit }
+
+/* Sharing a row keeps all five lanes on a laptop's first screen. */
+@media (min-width: 78rem) {
+  .overview { --song-width: 26rem; grid-template-columns: var(--song-width) minmax(0, 1fr); gap: 0 }
+}
+
 .panels { display: grid; grid-template-columns: minmax(0, 2fr) minmax(0, 3fr); gap: inherit }
 
 @media (max-width: 66rem) {

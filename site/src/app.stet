@@ -6,6 +6,7 @@ import ./commands
 import ./help { Help }
 import ./ledger { Ledger }
 import ./preview { BarCounter, Preview }
+import ./route_bar { RouteBar }
 import ./shelf
 import ./song_bar { SongBar }
 import ./speaker { Speaker, WebAudio }
@@ -28,7 +29,7 @@ view Page() {
       <BarCounter/>
       <Toolbar/>
     </header>
-    <SongBar/>
+    <div class="overview"><SongBar/><RouteBar/></div>
     <Stage/>
     <Preview/>
     <div class="panels"><Wiring/><Ledger/></div>

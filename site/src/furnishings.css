@@ -23,3 +23,4 @@ text { text-anchor: middle; dominant-baseline: central; font-size: 10px; font-we
 .knob.fires text { fill: #33200a }
 
 .transfer { fill: var(--wire); stroke: #171226; stroke-width: 3; paint-order: stroke }
+.earth { fill: none; stroke: var(--ground); stroke-width: 1.5; stroke-linecap: round }

@@ -54,6 +54,11 @@ pub view Transfers(x: F64, account: Account) {
   }
 }
 
+// The sign for grounding, which is 10 units across.
+pub view Earth(x: F64, y: F64) {
+  <path class="earth" d="M{x} {y - 5.0} v4 m-5 0 h10 m-8 3 h6 m-4 3 h2"/>
+}
+
 // The shine on a doorknob that fires, which all the lanes share.
 pub view Brass() {
   <svg class="sr-only" aria-hidden="true">

@@ -88,6 +88,15 @@ pub fn open_my_song() -> BrowserTab {
   tab
 }
 
+pub fn pick_stop(tab: BrowserTab, number: Int) { tab.click(css(".route li:nth-child({number}) button")) }
+
+pub fn set_bars(tab: BrowserTab, bars: Int) { tab.type("Bars at this stop", bars.with_noun("bar", "bars")) }
+
+// The route's letters, and the present bar.
+pub fn place(tab: BrowserTab) -> Text {
+  "{tab.texts(css(".stop b")).join("")}, {tab.texts(css(".counter b")).join("")}"
+}
+
 pub fn set_tempo(tab: BrowserTab, tempo: Int) {
   tab.type("Tempo", "{tempo}")
   tab.press("tab")

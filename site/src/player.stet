@@ -28,6 +28,9 @@ pub var muted = Set<Drum>()
 pub var step: Step? = none
 pub var progress = 0.0
 
+// The bar that was last gone to, which the playing moves on from.
+pub var picked_bar: Size = 0
+
 var current_bar: Size = 0
 var cues = List<Cue>()
 
@@ -61,7 +64,8 @@ pub fn toggle() {
 
 // Shows this bar, and plays on from its start.
 pub fn go_to(bar: Size) {
-  @current_bar = studio.forecast.first_like(bar)
+  @picked_bar = studio.forecast.first_like(bar)
+  @current_bar = @picked_bar
   @step = none
 
   (now, is_under_way) = (seconds_now(), not @cues.is_empty())

@@ -1,5 +1,5 @@
 /* It's always one line high, so the lanes don't move when a stroke puts the song on the list. */
-.song-bar { display: flex; align-items: center; gap: 0.6rem; height: 2rem }
+.song-bar { display: flex; align-items: center; gap: 0.6rem; height: 2.4rem }
 .song-bar > :global(button) { flex: none }
 
 p { display: flex; align-items: center; gap: 0.5rem; min-width: 0; margin: 0 }

@@ -10,7 +10,7 @@ import ./gesture { Gesture, Point }
 import ./groove { Drum, Groove, Step, Tile, Wire }
 import ./history { Direction, Sheet }
 import ./layout { Layout }
-import ./route { Room }
+import ./route { Room, Route }
 import ./shelf { watched_prefix }
 import ./song { Song }
 import ./song_code
@@ -172,6 +172,13 @@ pub fn rename(id: Str, name: Str) {
 pub fn delete(id: Str) {
   catch_up()
   if not @desk.delete(id) { report_refusal() }
+}
+
+// Returns false if a pinch or another tab's change came first.
+pub fn set_route(changed: Route) -> Bool {
+  was = copy @route
+  change(song => if song.route == was { song.route = changed })
+  @route == changed
 }
 
 // Settling first may take in another tab's change, in which the room has gone.

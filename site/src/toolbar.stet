@@ -99,6 +99,6 @@ view Choice(label: Str, blurb: Str, on.pick) {
   </menus.MenuItem>
 }
 
-view Tool(label: Str, children: view(), ...button) {
+pub view Tool(label: Str, children: view(), ...button) {
   <button class="ghost icon" aria-label={label} data-tip={label} ...>children()</button>
 }

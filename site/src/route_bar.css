@@ -1,0 +1,33 @@
+.route { display: flex; flex-wrap: wrap; align-items: center; justify-content: end; gap: 0.4rem 0.75rem }
+.stops { display: flex; flex: 1 1 auto; align-items: center; gap: 0.6rem }
+h2 { margin: 0; color: var(--muted-foreground); font-size: 0.95rem }
+ol { display: flex; flex-wrap: wrap; gap: 0.25rem; margin: 0; padding: 0; list-style: none; outline: none }
+
+/* Every stop is one size, so the lanes don't move as the mark goes from one to the next. */
+.stop { position: relative; display: grid; place-content: center; gap: 0; width: 3.3rem; height: 2.4rem; padding: 0; overflow: hidden; border: 1px solid var(--border); border-radius: 7px; background: var(--card); text-align: center }
+.stop:hover, .stop.picked { border-color: var(--muted-foreground) }
+.stop[aria-current="true"] { background: #ffcf5a22; color: var(--brass) }
+.stop.picked[aria-current="true"] { border-color: var(--brass) }
+.stop b { display: flex; align-items: center; justify-content: center; gap: 0.2rem; line-height: 1.1 }
+.stop small { color: inherit; font-size: 0.68rem; line-height: 1.2; white-space: nowrap }
+.progress { position: absolute; bottom: 0; left: 0; height: 3px; background: var(--brass) }
+.earth-icon { width: 0.85rem; height: 0.85rem }
+
+.controls { display: flex; align-items: center; min-height: 2.4rem; gap: 0.3rem }
+#picked-stop { min-width: 4.6rem; color: var(--muted-foreground); font-size: 0.85rem; white-space: nowrap }
+#picked-stop b { color: var(--foreground) }
+select { flex: none; width: auto }
+.grounding[aria-pressed="false"] { --ground: currentColor }
+.grounding[aria-pressed="true"] { background: #5fe6f526; color: var(--ground); box-shadow: inset 0 0 0 1px var(--ground) }
+
+/* More stops get a row of their own, which reaches back under the song's name, so that the buttons
+   stay where they are. This matches the query in app.css. */
+@media (min-width: 78rem) {
+  .many { order: 1; flex-basis: 100%; min-width: calc(100% + var(--song-width)); margin-inline-start: calc(-1 * var(--song-width)) }
+}
+
+@media (max-width: 52rem) {
+  h2 { display: none }
+  .picked-stop { flex: 1 1 20rem; gap: 0.15rem; min-width: 0 }
+  #picked-stop { flex: 1; min-width: 0; font-size: 0.75rem; white-space: normal }
+}

@@ -1,0 +1,115 @@
+// The route's stops, and the controls that change them.
+import icons { Icon }
+import widgets/toasts
+import ./furnishings { Earth }
+import ./player
+import ./route { Edit, Stop, max_stop_bars }
+import ./studio
+import ./toolbar { Tool }
+
+live present = studio.route.position_of(player.shown_bar)
+
+// The stop that the controls act on. It doesn't follow the playing, or it could change under a
+// finger that's on its way to Remove.
+live picked = studio.route.position_of(player.picked_bar).stop
+
+fn go_to_stop(stop: Size) { player.go_to(studio.route.first_bar(stop)) }
+
+fn edit_at(at: Size, change: Edit) {
+  var changed = copy studio.route
+  stop = changed.apply(at, change) catch refusal {
+    toasts.show(refusal.reason, kind: :warning)
+    return
+  }
+
+  if studio.set_route(changed) { go_to_stop(stop) }
+}
+
+pub view RouteBar() {
+  <section class="route" aria-label="Route">
+    <div class="stops" class.many={studio.route.stops.size > 3}>
+      <h2>"Route"</h2>
+      <ol tabindex="-1">
+        for index, stop in studio.route.stops key index {
+          <li><StopButton index={index} stop={stop}/></li>
+        }
+      </ol>
+    </div>
+    <div class="controls">
+      <button class="small" on.click={edit_at(@present.stop, :new_room(player.room))}>
+        "New room"
+      </button>
+      <button class="small" on.click={edit_at(@present.stop, :visit_again(player.room))}>
+        "Visit again"
+      </button>
+    </div>
+    <StopControls index={@picked} stop={studio.route.stops[@picked]}/>
+  </section>
+}
+
+view StopButton(index: Size, stop: Stop) {
+  live is_present = @present.stop == index
+  live length = if @is_present {
+    "{@present.bar + 1} of {stop.bars}"
+  } else {
+    stop.bars.with_noun("bar", "bars")
+  }
+
+  live grounding = if stop.is_grounded { ", grounded" } else { "" }
+
+  <button
+    class="plain stop"
+    class.picked={@picked == index}
+    aria-label="Stop {index + 1}: room {stop.room.letter}, {if @is_present { "bar " } else { "" }}{@length}{@grounding}"
+    aria-current={@is_present}
+    on.click={go_to_stop(index)}
+  >
+    <b>
+      {stop.room.letter}
+      if stop.is_grounded { <EarthIcon/> }
+    </b>
+    " "
+    <small>{@length}</small>
+    if @is_present {
+      <span class="progress" style.width="{100 * (@present.bar + 1) / stop.bars}%"></span>
+    }
+  </button>
+}
+
+view StopControls(index: Size, stop: Stop) {
+  <div class="controls picked-stop" role="group" aria-labelledby="picked-stop">
+    <span id="picked-stop">"Stop {index + 1} · " <b>{stop.room.letter}</b></span>
+    <select
+      aria-label="Bars at this stop"
+      value={stop.bars}
+      on.change={edit_at(index, :set_bars(value))}
+    >
+      for bars in 1..=max_stop_bars {
+        <option value="{bars}">{bars.with_noun("bar", "bars")}</option>
+      }
+    </select>
+    <button
+      class="small grounding"
+      aria-label="Grounded"
+      aria-pressed={stop.is_grounded}
+      data-tip="Drain every drummer as this stop ends"
+      on.click={edit_at(index, :set_grounded(not stop.is_grounded))}
+    >
+      <EarthIcon/>
+      <span class="wide-only">"Grounded"</span>
+    </button>
+    <Tool label="Move earlier" on.click={edit_at(index, :move_earlier)}>
+      <Icon name={icons.arrow_left}/>
+    </Tool>
+    <Tool label="Move later" on.click={edit_at(index, :move_later)}>
+      <Icon name={icons.arrow_right}/>
+    </Tool>
+    <Tool label="Remove this stop" on.click={edit_at(index, :remove)}>
+      <Icon name={icons.trash_2}/>
+    </Tool>
+  </div>
+}
+
+view EarthIcon() {
+  <svg class="earth-icon" viewBox="-6 -6 12 12" aria-hidden="true"><Earth x={0.0} y={0.0}/></svg>
+}
