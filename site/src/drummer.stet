@@ -15,7 +15,7 @@ pub view Drummer(walk: Walk, charge: Charge, layout: Layout) {
   live slide = player.progress.pow(3.0) * (4.0 - 3.0 * player.progress)
 
   <svg class="drummer" viewBox="0 0 {layout.width()} {lane_height}" aria-hidden="true">
-    if player.step is some(now) {
+    if player.shown_step is some(now) {
       <Figure
         x={layout.center(now) + @slide * layout.step_width}
         stride={((F64(now) + @slide) * pi).cos()}

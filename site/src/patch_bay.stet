@@ -4,7 +4,7 @@ import ./gesture { Point }
 import ./groove { Drum, Wire, lane_count, max_wires }
 import ./layout { lane_height }
 import ./player
-import ./studio
+import ./studio { Pull }
 
 const width = 150.0
 const height: F64 = lane_height * F64(lane_count)
@@ -12,9 +12,6 @@ const socket_x = 20.0
 
 // The heights at which wires enter a lane, measured from its socket.
 const arrivals = [-22.0, 22.0, -38.0, 38.0, -54.0, 54.0]
-
-// A wire that's being pulled out of a socket.
-data Pull { from: Drum, end: Point }
 
 fn socket_y(drum: Drum) -> F64 { (F64(Int(drum)) + 0.5) * lane_height }
 
@@ -25,27 +22,20 @@ fn lane_at(point: Point) -> Drum? {
 fn locate(event: PointerEvent) -> Point { Point.of(event, width) }
 
 pub view PatchBay() {
-  var pull: Pull? = none
-
-  task let_go_in_pinch {
-    run while studio.is_pinching and @pull is not none
-
-    @pull = none
-  }
-
   fn pick_up(point: Point) {
-    @pull = lane_at(point).map(from => Pull { from, end: point })
+    studio.set_pull(lane_at(point).map(from => Pull { room: player.room, from, end: point }))
   }
 
   fn plug_in() {
-    Pull { from, end } = @pull.take() else return
+    Pull { room, from, end } = copy studio.pull else return
+    studio.set_pull(none)
     to = lane_at(end) else return
     if from == to {
       toasts.show("Drag from a socket to another lane, to run a wire there.")
-    } else if player.groove.wires.size == max_wires {
+    } else if studio.route.groove(room).wires.size == max_wires {
       toasts.show("All {max_wires} wires are in use. Cut one first.")
     } else {
-      studio.add_wire(player.room, from, to)
+      studio.add_wire(room, from, to)
     }
   }
 
@@ -55,9 +45,9 @@ pub view PatchBay() {
     role="img"
     aria-label="Wires between the lanes"
     on.pointerdown={if event.button == 0 and not event.target_is_self { pick_up(locate(event)) }}
-    on.pointermove={if edit @pull is some(pull) { pull.end = locate(event) }}
+    on.pointermove={studio.set_pull(studio.pull.map(pull => Pull { ..pull, end: locate(event) }))}
     on.pointerup={plug_in()}
-    on.pointercancel={@pull = none}
+    on.pointercancel={studio.set_pull(none)}
   >
     for index, wire in player.groove.wires key index {
       <Cable wires={player.groove.wires} index={index} wire={wire}/>
@@ -65,7 +55,7 @@ pub view PatchBay() {
     for drum in Drum.all {
       <g
         class="socket {drum.name}"
-        class.aimed={@pull is some(pull) and lane_at(pull.end) == drum}
+        class.aimed={studio.pull is some(pull) and lane_at(pull.end) == drum}
         transform="translate({socket_x} {socket_y(drum)})"
         data-tip="Drag to another lane to wire it"
       >
@@ -73,7 +63,7 @@ pub view PatchBay() {
         <path d="M-4 -4.5 v3.5 M4 -4.5 v3.5 M0 4.5 v0.5"/>
       </g>
     }
-    if @pull is some(Pull { from, end }) {
+    if studio.pull is some(Pull { from, end, .. }) {
       <path
         class="loose"
         d="M{socket_x} {socket_y(from)} C{width} {socket_y(from)} {width} {end.y} {end.x} {end.y}"
@@ -83,7 +73,7 @@ pub view PatchBay() {
 }
 
 view Cable(wires: [Wire], index: Int, wire: Wire) {
-  live is_live = player.step is some(step) and player.walks[Int(wire.from)].steps[step].sparked > 0
+  live is_live = player.shown_step is some(step) and player.walks[Int(wire.from)].steps[step].sparked > 0
 
   // Each wire has a track of its own, and those that end in one lane take turns for a height.
   live track_x = 40.0 + 108.0 * F64(index + 1) / F64(wires.size + 1)

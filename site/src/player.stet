@@ -25,7 +25,7 @@ pub var is_playing = false
 pub var muted = Set<Drum>()
 
 // The step that's being heard, and how much of it has passed, from 0 to 1.
-pub var step: Step? = none
+var step: Step? = none
 pub var progress = 0.0
 
 // The bar that was last gone to, which the playing moves on from.
@@ -41,8 +41,23 @@ var sent = List<Hit>()
 var upcoming = Place { bar: 0, step: 0 }
 var due = 0.0
 
-// The bar that the lanes show. An edit may have shortened the loop since it was chosen.
-pub live shown_bar = studio.forecast.first_like(@current_bar)
+// What the lanes showed before the present bar came.
+var last_shown: Size = 0
+
+// An edit may have shortened the loop since this bar was chosen.
+pub live present_bar = studio.forecast.first_like(@current_bar)
+
+// The lanes follow the present bar, except out of the room where a drag began.
+live is_left_behind =
+  studio.dragged_room is some(dragged) and dragged != studio.route.room_in(@present_bar)
+
+pub live shown_bar = if @is_left_behind {
+  studio.forecast.first_like(@last_shown)
+} else {
+  @present_bar
+}
+
+pub live shown_step = if @is_left_behind { none } else { @step }
 pub live room = studio.route.room_in(@shown_bar)
 pub live groove = studio.route.groove(@room)
 pub live walks = studio.forecast.walks_in(@shown_bar)
@@ -59,13 +74,13 @@ pub fn toggle() {
 
   @sent.clear()
   @cues.clear()
-  go_to(@shown_bar)
+  go_to(@present_bar)
 }
 
 // Shows this bar, and plays on from its start.
 pub fn go_to(bar: Size) {
   @picked_bar = studio.forecast.first_like(bar)
-  @current_bar = @picked_bar
+  arrive_at(@picked_bar)
   @step = none
 
   (now, is_under_way) = (seconds_now(), not @cues.is_empty())
@@ -75,7 +90,12 @@ pub fn go_to(bar: Size) {
   if is_under_way { cue_ahead(now) }
 }
 
-pub fn skip(bars: Int) { go_to(max(0, @shown_bar + bars)) }
+fn arrive_at(bar: Size) {
+  @last_shown = @shown_bar
+  @current_bar = bar
+}
+
+pub fn skip(bars: Int) { go_to(max(0, @present_bar + bars)) }
 
 pub fn toggle_mute(drum: Drum) {
   if @muted.has(drum) { @muted.swap_remove(drum) } else { @muted.add(drum) }
@@ -175,7 +195,7 @@ task follow {
     _ = await Window.next_frame()
     now = seconds_now()
     cue = @cues.last_where(cue => cue.at <= now) else continue
-    @current_bar = cue.place.bar
+    arrive_at(cue.place.bar)
     @step = cue.place.step
     @progress = min(1.0, (now - cue.at) / cue.length)
   }

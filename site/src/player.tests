@@ -1,6 +1,9 @@
 import random
 import test_tabs { css, open_tab, wait }
-import ./helpers { Ear, click_at, gap_y, lane }
+import ./helpers {
+  Ear, carpet_y, click_at, gap_y, knobs, lane, link_to, pick_stop, piles, place, press_at,
+  save_and_spend, step_x,
+}
 
 with test_tabs, Speaker = Ear {}
 
@@ -193,4 +196,63 @@ test "in any session, nothing is left to sound after Stop, and no drum's hit is 
   }
 
   expect heard(:hat).size > 0
+}
+
+// A bar is two seconds here. The first hit is in bar 2.
+test "the rooms are heard in turn, with the charge that's carried through each door" {
+  tab = open_tab(link_to(save_and_spend("A1 B1")))
+  tab.set_frame_rate(5)
+  tab.click("Play")
+  wait(23s)
+  expect heard(:kick).map(hit => hit.1)
+    == [0, 4_000, 4_500, 8_000, 12_000, 12_500, 16_000, 16_500, 20_000]
+  expect place(tab) == "AB, Bar 2" and knobs(tab, "kick") == "10 10 10"
+}
+
+// The bell marks the start of bar 1.
+test "a stroke keeps the lanes in its room, while the music goes on to the next" {
+  var route = save_and_spend("A1 B1"), first_room = copy route.groove(:a)
+  first_room.lay(:bell, "1000000000000000", [(0, 1)])
+  route.set_groove(:a, first_room)
+  tab = open_tab(link_to(route))
+  tab.set_frame_rate(5)
+  tab.click("Play")
+  press_at(tab, "hat", 0, carpet_y(3))
+  wait(2_500ms)
+  tab.point_at(lane("hat"), step_x(3), carpet_y(3))
+  expect place(tab) == "AB, Bar 2" and tab.texts(css(".ruler .room")) == ["Room A"]
+  expect piles(tab, "hat") == "3333000000000000" and knobs(tab, "kick") == ""
+  expect heard(:kick) == [(10, 2_000)] and heard(:bell) == [(1, 0)]
+
+  tab.pointer_up()
+  expect piles(tab, "hat") == "0000000000000000" and knobs(tab, "kick") == "10 10 10"
+  wait(2s)
+  expect place(tab) == "AB, Bar 3" and piles(tab, "hat") == "3333000000000000"
+  tab.click("Undo")
+  expect piles(tab, "hat") == "0000000000000000" and place(tab) == "AB, Bar 3"
+}
+
+test "during a stroke the lanes follow the bars of its own room, and wait in the last of them" {
+  tab = open_tab(link_to(save_and_spend("A2 B2")))
+  tab.set_frame_rate(5)
+  tab.click("Play")
+  press_at(tab, "hat", 0, carpet_y(3))
+  wait(6_500ms)
+  expect place(tab) == "AB, Bar 4" and tab.texts(css("#lane-kick .carried")) == ["in 16", "out 24"]
+  expect tab.texts(css(".kick .held")) == ["holds 16"]
+}
+
+test "a wire that's pulled across a door is added to the room where it began" {
+  tab = open_tab(link_to(save_and_spend("A1 B1")))
+  tab.set_frame_rate(5)
+  tab.click("Play")
+  tab.point_at(css("#patch-bay"), 20.0, 189.0)
+  tab.pointer_down()
+  wait(2_500ms)
+  tab.point_at(css("#patch-bay"), 30.0, 60.0)
+  expect place(tab) == "AB, Bar 2" and tab.is_visible("Wires in room A")
+  tab.pointer_up()
+  expect tab.is_visible("Wires in room B") and tab.count(css(".cable")) == 0
+  pick_stop(tab, 1)
+  expect tab.texts(css(".cable")) == ["+3"]
 }

@@ -7,7 +7,7 @@ import ./route { Edit, Stop, max_stop_bars }
 import ./studio
 import ./toolbar { Tool }
 
-live present = studio.route.position_of(player.shown_bar)
+live present = studio.route.position_of(player.present_bar)
 
 // The stop that the controls act on. It doesn't follow the playing, or it could change under a
 // finger that's on its way to Remove.

@@ -10,6 +10,7 @@
 
 .ruler { grid-column: 2; width: 100% }
 .ruler text { fill: #857c9c; font-size: 10px; text-anchor: middle }
+.ruler .room { fill: var(--brass); font-weight: 700; text-anchor: start }
 .ruler .downbeat { fill: var(--foreground); font-size: 12px; font-weight: 700 }
 
 .storey { display: contents }

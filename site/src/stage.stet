@@ -36,7 +36,7 @@ pub view Stage() {
 
 view Storey(drum: Drum, layout: Layout) {
   live walk = player.walks[Int(drum)]
-  live held = if player.step is some(step) {
+  live held = if player.shown_step is some(step) {
     @walk.steps[step].stored
   } else {
     @walk.total.carried_in
@@ -68,6 +68,7 @@ view Storey(drum: Drum, layout: Layout) {
 // Counts the steps as a drummer would: "1 e & a 2 e & a".
 view Ruler(layout: Layout) {
   <svg class="ruler" viewBox="0 0 {layout.width()} 20" aria-hidden="true">
+    <text class="room" x="2" y="14">"Room {player.room.letter}"</text>
     for step in 0..steps_per_bar {
       <text class.downbeat={step % 4 == 0} x={layout.center(step)} y="14">
         match step % 4 {

@@ -25,6 +25,9 @@ pub data Stroke {
   has_stopped: Bool = false,
 }
 
+// A wire that's being pulled out of a socket.
+pub data Pull { room: Room, from: Drum, end: Point }
+
 var desk = bookmark.first_desk()
 
 // How things stood before the stroke or slide that's under way.
@@ -32,6 +35,8 @@ live settled = @desk.history.now()
 
 pub var song = @settled.song
 pub var stroke: Stroke? = none
+pub var pull: Pull? = none
+pub live dragged_room: Room? = if @stroke is some(stroke) { stroke.room } else { @pull?.room }
 
 // Nothing is edited during a pinch.
 pub var is_pinching = false
@@ -72,9 +77,10 @@ action report_refusal() {
   await sleep(8s)
 }
 
-// Drops any stroke or slide that's under way.
+// Drops any stroke, pull or slide that's under way.
 fn show_settled() {
   @stroke = none
+  @pull = none
   @song = @settled.song
 }
 
@@ -197,6 +203,10 @@ pub fn set_tile(room: Room, drum: Drum, step: Step, tile: Tile) {
 
 pub fn add_wire(room: Room, from: Drum, to: Drum) {
   change_room(room, groove => groove.connect(from, to))
+}
+
+pub fn set_pull(moved: Pull?) {
+  if not @is_pinching { @pull = moved }
 }
 
 pub fn set_wire(room: Room, index: Int, wire: Wire) {

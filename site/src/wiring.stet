@@ -10,7 +10,7 @@ pub view Wiring() {
   <section class="card wiring" aria-label="Wires" tabindex="-1">
     <header>
       <hgroup>
-        <h2>"Wires"</h2>
+        <h2>"Wires in room {player.room.letter}"</h2>
         <p>"One lane's spark can charge or drain another. You can have up to {max_wires}."</p>
       </hgroup>
       <button
@@ -27,7 +27,9 @@ pub view Wiring() {
         "There are none yet. Add one, and the drummers will listen to each other."
       </p>
     }
-    <ul>
+    // The rows start over in each room, so that a list which was opened in one can't change
+    // another.
+    <ul key={player.room}>
       for index, wire in @wires key index { <WireRow index={index} wire={wire}/> }
     </ul>
   </section>
