@@ -2,7 +2,6 @@
 import widgets/shortcuts { Command }
 import ./help
 import ./player
-import ./studio
 import ./toolbar
 
 pub type Action = play | previous_bar | next_bar | surprise | undo | redo | help
@@ -26,8 +25,8 @@ pub fn press(event: KeyEvent) {
     :previous_bar => player.skip(-1)
     :next_bar => player.skip(1)
     :surprise => toolbar.surprise_me()
-    :undo => studio.go(:undo)
-    :redo => studio.go(:redo)
+    :undo => toolbar.step(:undo)
+    :redo => toolbar.step(:redo)
     :help => help.open()
   }
 }

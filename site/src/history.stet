@@ -7,6 +7,11 @@ const max_steps = 200
 // page's address until it's changed or kept.
 pub data Sheet { id: Text? = none, name: Text, song: Song, is_link: Bool = false }
 
+// Songs that were never kept have no ids, so they go by their names.
+pub fn Sheet.is_same_song(self, other: Sheet) -> Bool {
+  @id == other.id and @name == other.name and not (@is_link and other.is_link)
+}
+
 pub type History { pub readonly sheets: List<Sheet>, at: Int }
   claim 0 <= @at < @sheets.size
 

@@ -90,6 +90,8 @@ pub fn go_to(bar: Size) {
   if is_under_way { cue_ahead(now) }
 }
 
+pub fn go_to_stop(stop: Size) { go_to(studio.route.first_bar(stop)) }
+
 fn arrive_at(bar: Size) {
   @last_shown = @shown_bar
   @current_bar = bar

@@ -79,6 +79,11 @@ pub fn Route.lap(self) -> Int {
 // Where a stop begins, in the first lap.
 pub fn Route.first_bar(self, stop: Size) -> Size { bars_in(@stops[..stop]) }
 
+// The first stop whose room is new, or has something else in it than it had.
+pub fn Route.first_changed_stop(self, was: Route) -> Size? {
+  @stops.find_where(stop => @rooms[Int(stop.room)] != was.rooms[Int(stop.room)])
+}
+
 // A stop, and a bar within it.
 pub data Position { stop: Size, bar: Size }
 

@@ -13,8 +13,6 @@ live present = studio.route.position_of(player.present_bar)
 // finger that's on its way to Remove.
 live picked = studio.route.position_of(player.picked_bar).stop
 
-fn go_to_stop(stop: Size) { player.go_to(studio.route.first_bar(stop)) }
-
 fn edit_at(at: Size, change: Edit) {
   var changed = copy studio.route
   stop = changed.apply(at, change) catch refusal {
@@ -22,7 +20,7 @@ fn edit_at(at: Size, change: Edit) {
     return
   }
 
-  if studio.set_route(changed) { go_to_stop(stop) }
+  if studio.set_route(changed) { player.go_to_stop(stop) }
 }
 
 pub view RouteBar() {
@@ -62,7 +60,7 @@ view StopButton(index: Size, stop: Stop) {
     class.picked={@picked == index}
     aria-label="Stop {index + 1}: room {stop.room.letter}, {if @is_present { "bar " } else { "" }}{@length}{@grounding}"
     aria-current={@is_present}
-    on.click={go_to_stop(index)}
+    on.click={player.go_to_stop(index)}
   >
     <b>
       {stop.room.letter}

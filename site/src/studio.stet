@@ -217,10 +217,14 @@ pub fn cut_wire(room: Room, index: Int) {
   change_room(room, groove => { _ = groove.wires.remove(index) })
 }
 
-pub fn go(direction: Direction) {
+// If the step changes a room of the open song, or brings one back, this returns its first stop.
+pub fn go(direction: Direction) -> Size? {
   settle()
   catch_up()
-  if not @is_pinching and @desk.history.can_go(direction) { finish(@desk.go(direction)) }
+  if @is_pinching or not @desk.history.can_go(direction) { return none }
+  was = copy @settled
+  finish(@desk.go(direction))
+  if @settled.is_same_song(was) { @route.first_changed_stop(was.song.route) } else { none }
 }
 
 pub fn press(pointer: Int, is_finger: Bool, room: Room, drum: Drum, layout: Layout, point: Point) {

@@ -6,6 +6,7 @@ import widgets/menus
 import widgets/toasts
 import ./groove { Drum, Groove }
 import ./help
+import ./history { Direction }
 import ./player
 import ./presets { Preset }
 import ./recording { Excerpt }
@@ -22,6 +23,14 @@ fn start_from(name: Str, song: Song) {
 
 pub fn surprise_me() {
   start_from("Surprise", surprise.song(Random.below(1_000_000_000)))
+}
+
+// When it's stopped, the lanes go to the room that has changed.
+pub fn step(direction: Direction) {
+  stop = studio.go(direction) else return
+  if not player.is_playing and studio.route.stops[stop].room != player.room {
+    player.go_to_stop(stop)
+  }
 }
 
 action copy_link() {
@@ -57,10 +66,10 @@ pub view Toolbar() {
   <div class="toolbar">
     <GrooveMenu/>
     <Tool label="Surprise me" on.click={surprise_me()}><Icon name={icons.dices}/></Tool>
-    <Tool label="Undo" disabled={not studio.can_undo} on.click={studio.go(:undo)}>
+    <Tool label="Undo" disabled={not studio.can_undo} on.click={step(:undo)}>
       <Icon name={icons.undo_2}/>
     </Tool>
-    <Tool label="Redo" disabled={not studio.can_redo} on.click={studio.go(:redo)}>
+    <Tool label="Redo" disabled={not studio.can_redo} on.click={step(:redo)}>
       <Icon name={icons.redo_2}/>
     </Tool>
     <Tool label="Copy a link" on.click={copy_link()}><Icon name={icons.link}/></Tool>
