@@ -1,6 +1,6 @@
 // Songs to start from.
 import ./groove { Groove, Wire }
-import ./route { Route }
+import ./route { Rooms, Route, Stop }
 import ./song { Song }
 
 pub table Preset | label: Str      | blurb: Str {
@@ -8,6 +8,7 @@ pub table Preset | label: Str      | blurb: Str {
   shag_disco     | "Shag disco"    | "Four on the floor, in deep pile"
   slow_storm     | "Slow storm"    | "Long swells that break on the toms"
   crossed_wires  | "Crossed wires" | "Two lanes with no carpet at all"
+  big_drop       | "Big drop"      | "A verse, a build that saves up, and a drop"
 }
 
 pub fn Preset.song(self) -> Song {
@@ -16,6 +17,7 @@ pub fn Preset.song(self) -> Song {
     :shag_disco => Song { route: Route(shag_disco()), tempo: 120, swing: 0 }
     :slow_storm => Song { route: Route(slow_storm()), tempo: 84, swing: 8 }
     :crossed_wires => Song { route: Route(crossed_wires()), tempo: 128, swing: 10 }
+    :big_drop => Song { route: big_drop(), tempo: 124, swing: 0 }
   }
 }
 
@@ -86,5 +88,53 @@ fn crossed_wires() -> Groove {
   ])
   groove.lay(:tom, "0000000000000000", [(2, 9), (6, 12), (14, 14)])
   groove.lay(:bell, "0000000000000000", [(1, 9), (5, 12), (7, 12), (9, 8), (13, 8)])
+  groove
+}
+
+fn big_drop() -> Route {
+  rooms: Rooms = [verse(), build(), drop(), none, none, none, none, none]
+  stops: List<Stop> = [
+    Stop { room: :a, bars: 8 },
+    Stop { room: :b, bars: 4 },
+    Stop { room: :c, bars: 4, is_grounded: true },
+  ]
+  Route.of(rooms, stops) else panic("each of the rooms has a stop")
+}
+
+fn verse() -> Groove {
+  var groove = Groove {}
+  groove.lay(:kick, "8111112221110111", [(0, 8), (6, 7), (10, 8), (15, 13)])
+  groove.lay(:snare, "0123400001234001", [(4, 10), (12, 10), (15, 4)])
+  groove.lay(:hat, "3121212121212133", [
+    (0, 3), (2, 3), (4, 3), (6, 3), (8, 3), (10, 3), (12, 3), (14, 4), (15, 6),
+  ])
+  groove.lay(:tom, "0000000000011100", [(13, 12)])
+  groove.lay(:bell, "0122100001221000", [(3, 9), (6, 7), (11, 8)])
+  groove
+}
+
+// The snare rolls, while the kick, the tom and the bell have no knobs, and fill up.
+fn build() -> Groove {
+  var groove = Groove {}
+  groove.lay(:kick, "1001001001001001", [])
+  groove.lay(:snare, "2121222233446788", [
+    (0, 2), (2, 3), (4, 3), (6, 4), (8, 5), (10, 7), (12, 10), (13, 7), (14, 8), (15, 8),
+  ])
+  groove.lay(:hat, "2111211121112111", [(0, 2), (4, 5), (8, 5), (12, 5)])
+  groove.lay(:tom, "0000000011111100", [])
+  groove.lay(:bell, "0000000000011111", [])
+  groove
+}
+
+// Those three each spend 6 more than they gather, so what they've saved lasts just four bars.
+fn drop() -> Groove {
+  var groove = Groove {}
+  groove.lay(:kick, "8123812381238000", [(0, 14), (4, 14), (8, 14), (12, 14)])
+  groove.lay(:snare, "0135700001357000", [(4, 16), (12, 16)])
+  groove.lay(:hat, "1363136313631363", [
+    (1, 4), (2, 6), (3, 3), (6, 10), (7, 3), (10, 10), (11, 3), (14, 10), (15, 3),
+  ])
+  groove.lay(:tom, "0000000000000460", [(3, 6), (14, 10)])
+  groove.lay(:bell, "0012000001230000", [(0, 6), (11, 9)])
   groove
 }

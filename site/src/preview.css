@@ -12,6 +12,7 @@ label { flex: 0 1 18rem; gap: 0; font-size: 0.8rem }
 .bar svg { display: block; width: 100%; height: auto }
 
 .title { fill: var(--foreground); font-size: 11px; font-weight: 700 }
+.room { fill: var(--brass); font-size: 11px; font-weight: 700; text-anchor: middle }
 .caption { fill: var(--muted-foreground); font-size: 9px; text-anchor: middle }
 .beats { stroke: #ffffff14 }
 .hits { stroke: var(--lane); stroke-width: 3.6; stroke-linecap: round }

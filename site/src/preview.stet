@@ -2,6 +2,7 @@
 import icons { Icon }
 import ./bar { Walk }
 import ./forecast { horizon }
+import ./furnishings { Earth }
 import ./groove { Drum }
 import ./player
 import ./studio
@@ -17,11 +18,16 @@ live headline = match @repeat {
   none => "No repeat within {horizon} bars"
 }
 
+// In a lap of one bar, every bar is at the same place.
+live same_place = if studio.route.lap() > 1 { ", at the same place in the route" } else { "" }
+live at_end = if studio.route.lap() > 1 { " at the end of the route" } else { "" }
+
 live reason = match @repeat {
   some(found) if found.lead_in == 0 =>
-    "Bar {@bar_count} leaves every lane empty, so it goes back to bar 1."
-  some(found) => "Bar {@bar_count} leaves every lane the same charge as bar {found.lead_in} did, so it goes back to bar {found.lead_in + 1}."
-  none => "Bars may sound alike, but no two of these leave the same charge in every lane."
+    "Bar {@bar_count} leaves every lane empty{@at_end}, so it goes back to bar 1."
+  some(found) => "Bar {@bar_count} leaves every lane the same charge as bar {found.lead_in} did{@same_place}, so it goes back to bar {found.lead_in + 1}."
+  none =>
+    "Bars may sound alike, but no two of these leave the same charge in every lane{@same_place}."
 }
 
 // The short form, which stays beside the Play button.
@@ -74,6 +80,8 @@ pub view Preview() {
 
 view BarCard(bar: Size) {
   live walks = studio.forecast.walks_in(bar)
+  live room = studio.route.room_in(bar)
+  live is_grounded = studio.route.is_grounded(bar)
   live is_lead_in = @repeat is some(found) and bar < found.lead_in
 
   // The two bars whose leftovers match.
@@ -84,6 +92,7 @@ view BarCard(bar: Size) {
     class.lead-in={@is_lead_in}
     class.matched={@is_match}
     aria-label="Go to bar {bar + 1}"
+    aria-description="Room {@room.letter}{if @is_grounded { ", grounded" } else { "" }}"
     aria-current={bar == player.present_bar}
     on.click={player.go_to(bar)}
   >
@@ -91,7 +100,12 @@ view BarCard(bar: Size) {
       <text class="title" x="5" y="12">
         if @is_lead_in { "{bar + 1} · lead-in" } else { "{bar + 1}" }
       </text>
-      <text class="caption" x="93" y="12">"left"</text>
+      <text class="room" x="78" y="12">{@room.letter}</text>
+      if @is_grounded {
+        <Earth x={93.0} y={8.0}/>
+      } else {
+        <text class="caption" x="93" y="12">"left"</text>
+      }
       <rect x="85" y="16" width="16" height="53" rx="3"/>
       <path class="beats" d="M7 18 v49 M26.2 18 v49 M45.4 18 v49 M64.6 18 v49"/>
       for lane, drum in Drum.all key lane {

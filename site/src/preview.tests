@@ -1,5 +1,5 @@
 import test_tabs { BrowserTab, css, open_tab, wait }
-import ./helpers { Ear }
+import ./helpers { Ear, link_to, save_and_spend }
 import ./speaker { Speaker }
 
 with test_tabs, Speaker = Ear {}
@@ -62,4 +62,15 @@ test "a groove with no repeat in sight says so, and can be stepped past the hori
   // Undo brings back a lead-in of 1 and a loop of 12, in which bar 1001 is bar 5.
   tab.click("Undo")
   expect tab.texts(css(".counter b")) == ["Bar 5"]
+}
+
+test "the preview names each bar's room, and marks the last bar of a grounded stop" {
+  tab = open_tab(link_to(save_and_spend("A1 B2! A1")))
+  expect tab.texts(css(".bar .room")) == ["A", "B", "B", "A", "A", "B", "B"]
+  expect tab.texts(css(".bar:has(.earth) .title")) == ["3 · lead-in", "7"]
+  expect tab.attribute("Go to bar 3", "aria-description") == "Room B, grounded"
+  expect tab.texts(css(".bar .kick .leftover")) == ["16", "6", "0", "16", "24", "4", "0"]
+  expect tab.is_visible(
+    "Bar 7 leaves every lane the same charge as bar 3 did, at the same place in the route, so it goes back to bar 4."
+  )
 }
