@@ -18,6 +18,7 @@ html, body { background: #141020 }
   --border: #322a4b;
   --brass: #ffcf5a;
   --spark: #dff6ff;
+  --overflow: #fff1dc;
   --ground: #5fe6f5;
 }
 

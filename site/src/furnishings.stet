@@ -1,5 +1,5 @@
 // The things that a lane's picture is made of.
-import ./charge { Account }
+import ./charge { Account, capacity }
 import ./groove { Gap, Pile, steps_per_bar }
 import ./layout { Layout, charge_y, floor_y, hand_y, knob_radius, knob_y, lane_height }
 import ./shapes
@@ -14,6 +14,14 @@ pub view Corridor(layout: Layout) {
     <path class="seam" d="M{layout.left(step)} 0 V{floor_y}"/>
   }
   <rect class="floor" y={floor_y} width={layout.width()} height={lane_height - floor_y}/>
+}
+
+// The most that a drummer can carry on to the next step.
+pub view Limit(layout: Layout) {
+  <g class="limit">
+    <path d="M0 {charge_y(capacity)} H{layout.width()}"/>
+    <text x={layout.landing / 2.0} y={charge_y(capacity) - 6.0}>"max {capacity}"</text>
+  </g>
 }
 
 pub view Door(layout: Layout, step: Int) {
@@ -44,14 +52,23 @@ pub view Knob(x: F64, step: Int, gap: Gap, fires: Bool) {
   </g>
 }
 
-// Marks the charge that arrives by wire on a step, and the charge that's drained.
+// Marks the charge that comes or goes by wire on a step, and what spills over the limit.
 pub view Transfers(x: F64, account: Account) {
   if account.wired_in > 0 {
     <text class="transfer charges" x={x} y={hand_y - 18.0}>"+{account.wired_in}"</text>
   }
-  if account.drained > 0 {
-    <text class="transfer drains" x={x} y={hand_y - 7.0}>"−{account.drained}"</text>
+  if account.drained_by_wire() > 0 {
+    <text class="transfer drains" x={x} y={hand_y - 7.0}>"−{account.drained_by_wire()}"</text>
   }
+  if account.overflowed > 0 {
+    <text class="transfer overflow" x={x} y={charge_y(capacity) - 6.0}>"▲{account.overflowed}"</text>
+  }
+}
+
+// Stands on the last landing of a grounded bar, even if there's nothing to drain.
+pub view Grounding(x: F64, amount: Int) {
+  if amount > 0 { <text class="transfer grounding" x={x} y={hand_y + 9.0}>"−{amount}"</text> }
+  <Earth x={x} y={hand_y + 22.0}/>
 }
 
 // The sign for grounding, which is 10 units across.

@@ -56,7 +56,9 @@ fn story(account: Account, knob: Gap?) -> Text {
   }
 
   if account.wired_in > 0 { text += ", gets {account.wired_in} by wire" }
-  if account.drained > 0 { text += ", has {account.drained} drained" }
+  if account.drained_by_wire() > 0 { text += ", has {account.drained_by_wire()} drained by wire" }
+  if account.overflowed > 0 { text += ", spills {account.overflowed} over the limit" }
+  if account.grounded > 0 { text += ", has {account.grounded} grounded" }
   "{text} and keeps {account.stored}."
 }
 

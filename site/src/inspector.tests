@@ -11,7 +11,7 @@ test "pointing at a step tells what happens there" {
   expect told(tab)
     == "Bell, step 7: arrives with 9, gathers 0, is 5 short of the knob, gets 2 by wire and keeps 11."
   tab.point_at(lane("hat"), step_x(11), 60.0)
-  expect told(tab) == "Hat, step 12: arrives with 3, gathers 2, has 2 drained and keeps 3."
+  expect told(tab) == "Hat, step 12: arrives with 3, gathers 2, has 2 drained by wire and keeps 3."
 }
 
 test "the buttons change the step that was last touched" {

@@ -2,7 +2,7 @@
 import ./bar { Walk }
 import ./cursor { Spot }
 import ./fingers
-import ./furnishings { Carpet, Corridor, Door, Knob, Transfers }
+import ./furnishings { Carpet, Corridor, Door, Grounding, Knob, Limit, Transfers }
 import ./gesture { Gesture, Point }
 import ./groove { Drum, steps_per_bar }
 import ./layout { Layout, gap_at, hand_y, knob_radius, knob_y, lane_height, pile_y }
@@ -91,6 +91,7 @@ view Picture(drum: Drum, walk: Walk, layout: Layout) {
   for step in 0..steps_per_bar {
     if player.groove.tile(drum, step).gap is not none { <Door layout={layout} step={step}/> }
   }
+  <Limit layout={layout}/>
   <path class="swell-fill" d="{@swell} V{hand_y} H0 Z"/>
   <path class="swell" d={@swell}/>
   for step, account in walk.steps key step {
@@ -100,6 +101,9 @@ view Picture(drum: Drum, walk: Walk, layout: Layout) {
       <Knob x={layout.center(step)} step={step} gap={gap} fires={account.sparked > 0}/>
     }
     <Transfers x={layout.center(step) + layout.step_width / 3.0} account={account}/>
+  }
+  if studio.route.is_grounded(player.shown_bar) {
+    <Grounding x={layout.width() - layout.landing / 2.0} amount={walk.total.grounded}/>
   }
   <text class="carried" x={layout.landing / 2.0} y={lane_height - 6.0}>
     "in {walk.total.carried_in}"

@@ -1,4 +1,6 @@
 import test_tabs { css, open_tab }
+import ./groove { Groove, Wire }
+import ./helpers { lane, link_to, route_of, step_x }
 
 with test_tabs
 
@@ -19,4 +21,32 @@ test "the swell just touches a knob that takes all of the charge" {
   swell = tab.attribute(css("#lane-kick .swell"), "d") else ""
   expect swell.starts_with("M0.0,79.0 52.0,79.0 80.0,55.0 80.0,79.0 136.0,70.0")
   expect swell.contains("416.0,37.0 416.0,70.0") and swell.ends_with("1000.0,49.0")
+}
+
+test "the highest swell stays in view, and comes back down to the line of the limit" {
+  var groove = Groove {}
+  groove.lay(:tom, "8888000000000000", [])
+  tab = open_tab(link_to(route_of("A1", [groove])))
+  expect (tab.attribute(css("#lane-tom .swell"), "d") else "").contains("248.0,2.2 248.0,13.4")
+  expect tab.attribute(css("#lane-tom .limit path"), "d") == "M0 13.4 H1000"
+  expect tab.texts(css("#lane-tom .limit")) == ["max 24"]
+}
+
+test "a draining wire, overflow and grounding each have their own mark, even on one step" {
+  var groove = Groove { wires: [Wire { from: :kick, to: :tom, effect: :drains, amount: 3 }] }
+  groove.lay(:kick, "0000000000000001", [(15, 1)])
+  groove.lay(:tom, "8880000000000008", [])
+  tab = open_tab(link_to(route_of("A1! A1", [groove])))
+  marks =
+    ["drains", "overflow", "grounding"].map(kind => tab.texts(css("#lane-tom .{kind}")).join(" "))
+  expect marks == ["−3", "▲5", "−24"] and tab.count(css(".lane .earth")) == 5
+  expect (tab.attribute(css("#lane-tom .swell"), "d") else "").ends_with(
+    "974.0,13.4 974.0,79.0 1000.0,79.0"
+  )
+  tab.point_at(lane("tom"), step_x(15), 60.0)
+  expect tab.texts(css(".inspector p")) == [
+    "Tom, step 16: arrives with 24, gathers 8, has 3 drained by wire, spills 5 over the limit, has 24 grounded and keeps 0.",
+  ]
+  tab.click("Next bar")
+  expect tab.count(css(".lane .earth, .lane .grounding")) == 0
 }

@@ -10,9 +10,17 @@ pub const knob_radius = 9.0
 pub const hand_y = 79.0
 
 const charge_scale = 3.0
+
+// No knob is wider than this scale reaches, so above it the swell is drawn flatter. That leaves room
+// for the most that a drummer can have in hand, which is the limit and a step of the thickest pile.
+const high_charge_scale = 1.4
+
 const pile_scale = 4.0
 
-pub fn charge_y(charge: Int) -> F64 { hand_y - F64(charge) * charge_scale }
+pub fn charge_y(charge: Int) -> F64 {
+  low = min(charge, max_gap)
+  hand_y - F64(low) * charge_scale - F64(charge - low) * high_charge_scale
+}
 
 // The middle of a doorknob. The gap is measured to its underside.
 pub fn knob_y(gap: Int) -> F64 { charge_y(gap) - knob_radius }

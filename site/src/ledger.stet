@@ -43,7 +43,7 @@ pub view Ledger() {
     <hgroup>
       <h2>"Where the charge goes in bar {player.shown_bar + 1}"</h2>
       <p>
-        "Charge drains down a wire, or into the floor if a drummer is left with more than {capacity}."
+        "Charge drains down a wire, over the limit of {capacity}, or at the end of a grounded stop."
       </p>
     </hgroup>
     <data_table.Table table={@table} label="Charge in each lane"/>

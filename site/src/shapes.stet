@@ -32,7 +32,13 @@ pub fn swell(layout: Layout, walk: Walk) -> Text {
   for step, account in walk.steps {
     x = layout.center(step)
     in_hand = account.carried_in + account.gathered
-    path.add(" {point(x, charge_y(in_hand))} {point(x, charge_y(account.stored))}")
+    path.add(" {point(x, charge_y(in_hand))} {point(x, charge_y(account.stored + account.grounded))}")
+  }
+
+  // Grounding is drawn on the landing, so that it isn't taken for a spark.
+  if walk.total.grounded > 0 {
+    x = layout.width() - layout.landing / 2.0
+    path.add(" {point(x, charge_y(walk.total.grounded))} {point(x, hand_y)}")
   }
 
   path + " {point(layout.width(), charge_y(walk.total.stored))}"
