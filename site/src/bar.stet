@@ -1,6 +1,6 @@
 // Plays a groove for one bar.
 import ./charge { Account, Charges, shuffle }
-import ./groove { Drum, Groove, Step, steps_per_bar }
+import ./groove { Drum, Groove, Step, lane_count, steps_per_bar }
 
 // What every drummer holds after this step.
 fn after_step(groove: Groove, step: Step, charges: Charges) -> Charges {
@@ -30,6 +30,31 @@ pub fn leftovers(groove: Groove, start: Charges) -> Charges {
   for step in 0..steps_per_bar { charges = after_step(groove, step, charges) }
 
   charges
+}
+
+// A Bool for each step of each lane.
+pub type Marks = [[Bool; steps_per_bar]; lane_count]
+
+// Rubs out the marks on the knobs that fire in this bar.
+pub fn unmark_fired(edit marks: Marks, groove: Groove, start: Charges) {
+  claim every drum: Drum {
+    every step in 0..steps_per_bar {
+      marks[Int(drum)][step] == ((old marks)[Int(drum)][step] and not fires(groove, start, drum, step))
+    }
+  }
+
+  var charges = start
+  for step in 0..steps_per_bar {
+    for drum in Drum.all {
+      if marks[Int(drum)][step] and shuffle(groove, step, charges, drum).sparked > 0 { marks[Int(drum)][step] = false }
+    }
+
+    charges = after_step(groove, step, charges)
+  }
+}
+
+pub spec fn fires(groove: Groove, start: Charges, drum: Drum, step: Step) -> Bool {
+  shuffle(groove, step, after_steps(groove, start, step), drum).sparked > 0
 }
 
 // One drummer's bar, with an account for each step and one for all of them together.

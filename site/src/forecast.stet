@@ -1,8 +1,8 @@
 // Works out when a song repeats. Bars are counted from 0, and every drummer starts uncharged.
-import ./bar { Walk, after_steps, leftovers, walk }
+import ./bar { Marks, Walk, after_steps, fires, leftovers, unmark_fired, walk }
 import ./charge { Charges, no_charges, shuffle }
 import ./groove { Drum, Groove, lane_count, steps_per_bar }
-import ./route { Route }
+import ./route { Room, Route }
 
 // How many bars the forecast looks ahead. Some grooves take millions to come round.
 pub const horizon = 999
@@ -201,6 +201,34 @@ pub fn Forecast.walks_in(self, bar: Size) -> List<Walk> {
 
   (charges, room, is_grounded) = (@start_of(bar), @route.room_in(bar), @route.is_grounded(bar))
   Drum.all.map(drum => walk(@route.groove(room), charges, drum, is_grounded: is_grounded))
+}
+
+// The knobs of a room that fire in none of the preview's bars.
+pub fn Forecast.idle_knobs(self, room: Room) -> Marks {
+  require @route.has(room)
+  claim every drum: Drum {
+    every step in 0..steps_per_bar {
+      result[Int(drum)][step]
+        == (@route.groove(room).tile(drum, step).gap is not none and every bar in 0..@bar_count() {
+          @route.room_in(bar) != room
+            or not fires(@route.groove(room), carried_into(@route, bar), drum, step)
+        })
+    }
+  }
+
+  groove = @route.groove(room)
+  var idle: Marks = [[false; steps_per_bar]; lane_count]
+  for lane in 0..lane_count {
+    for step in 0..steps_per_bar { idle[lane][step] = groove.lanes[lane][step].gap is not none }
+  }
+
+  for bar, start in @starts {
+    if @route.room_in(bar) == room and idle.any(lane => lane.has(true)) {
+      unmark_fired(edit idle, groove, start)
+    }
+  }
+
+  idle
 }
 
 // Once the place and the leftovers have matched, so do those of every later bar.

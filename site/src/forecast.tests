@@ -174,6 +174,7 @@ test "a route's bars and its repeat match a plain model that walks from stop to 
   forecast = Forecast(route_of(words.join(" "), grooves))
 
   var held = List.filled(5, 0), seen = List<(Int, Int, List<Int>)>(), first_repeat: Repeat? = none
+  var fired = Set<(Int, Drum, Int)>()
   while seen.size < 40 {
     for stop, (room, bars, is_grounded) in stops {
       for within in 0..bars {
@@ -184,6 +185,7 @@ test "a route's bars and its repeat match a plain model that walks from stop to 
         }
 
         hits = model_bar(grooves[room], edit held)
+        for (drum, step) in hits { fired.add((room, drum, step)) }
         if is_grounded and within == bars - 1 { held.fill(0) }
         for lane, found in forecast.walks_in(bar) {
           expect found.total.carried_in == start.2[lane] and found.total.stored == held[lane]
@@ -191,6 +193,18 @@ test "a route's bars and its repeat match a plain model that walks from stop to 
         }
 
         seen.push(start)
+      }
+    }
+  }
+
+  if forecast.bar_count() <= seen.size {
+    for room, groove in grooves {
+      idle = forecast.idle_knobs(Room.all[room])
+      for lane, drum in Drum.all {
+        for step in 0..16 {
+          expect idle[lane][step]
+            == (groove.tile(drum, step).gap is not none and not fired.has((room, drum, step)))
+        }
       }
     }
   }

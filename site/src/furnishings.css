@@ -21,6 +21,8 @@ text { text-anchor: middle; dominant-baseline: central; font-size: 10px; font-we
 .knob.fires path { stroke: var(--spark); stroke-width: 1.4; stroke-dasharray: none }
 .knob.fires circle { fill: url(#brass); stroke: #6b4410 }
 .knob.fires text { fill: #33200a }
+.knob.idle circle { fill: #171226; stroke: #ff6b6b; stroke-width: 1.5; stroke-dasharray: 3 2 }
+.knob.idle .cross { stroke: #ff6b6b; stroke-width: 2; stroke-dasharray: none }
 
 .transfer { fill: var(--wire); stroke: #171226; stroke-width: 3; paint-order: stroke }
 .earth { fill: none; stroke: var(--ground); stroke-width: 1.5; stroke-linecap: round }

@@ -44,11 +44,13 @@ pub view Carpet(layout: Layout, step: Int, pile: Pile) {
   </text>
 }
 
-pub view Knob(x: F64, step: Int, gap: Gap, fires: Bool) {
-  <g class="knob" class.fires={fires}>
+// An idle knob fires in none of the preview's bars. One that fires past them isn't marked just then.
+pub view Knob(x: F64, step: Int, gap: Gap, fires: Bool, is_idle: Bool) {
+  <g class="knob" class.fires={fires} class.idle={is_idle and not fires}>
     <path d={if fires { shapes.bolt(x, gap, step) } else { "M{x} {hand_y} V{charge_y(gap)}" }}/>
     <circle cx={x} cy={knob_y(gap)} r={knob_radius}/>
     <text x={x} y={knob_y(gap)}>"{gap}"</text>
+    if is_idle and not fires { <path class="cross" d="M{x - 4.0} {knob_y(gap) + knob_radius + 2.0} l8 8 m0 -8 l-8 8"/> }
   </g>
 }
 

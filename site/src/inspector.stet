@@ -30,6 +30,9 @@ view Details(spot: Spot) {
   >
     <b>"{spot.drum.label}, step {spot.step + 1}: "</b>
     {story(@account, @tile.gap)}
+    if player.idle_knobs[Int(spot.drum)][spot.step] {
+      " This knob fires in none of the preview's bars."
+    }
   </p>
   <Stepper
     label="Pile"

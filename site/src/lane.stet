@@ -98,7 +98,13 @@ view Picture(drum: Drum, walk: Walk, layout: Layout) {
     tile = player.groove.tile(drum, step)
     <Carpet layout={layout} step={step} pile={tile.pile}/>
     if tile.gap is some(gap) {
-      <Knob x={layout.center(step)} step={step} gap={gap} fires={account.sparked > 0}/>
+      <Knob
+        x={layout.center(step)}
+        step={step}
+        gap={gap}
+        fires={account.sparked > 0}
+        is_idle={player.idle_knobs[Int(drum)][step]}
+      />
     }
     <Transfers x={layout.center(step) + layout.step_width / 3.0} account={account}/>
   }

@@ -1,6 +1,6 @@
-import test_tabs { css, open_tab }
+import test_tabs { BrowserTab, css, open_tab }
 import ./groove { Groove, Wire }
-import ./helpers { lane, link_to, route_of, step_x }
+import ./helpers { lane, link_to, route_of, save_and_spend, step_x }
 
 with test_tabs
 
@@ -49,4 +49,20 @@ test "a draining wire, overflow and grounding each have their own mark, even on 
   ]
   tab.click("Next bar")
   expect tab.count(css(".lane .earth, .lane .grounding")) == 0
+}
+
+fn idle_places(tab: BrowserTab) -> List<Int> {
+  [0, 4, 8].filter(step => tab.count(css("#lane-kick .idle circle[cx='{80 + 56 * step}']")) == 1)
+}
+
+test "a knob that never fires is marked, and one that only rests isn't" {
+  tab = open_tab(link_to(save_and_spend("A1 B1")))
+  tab.click("Next bar")
+  expect tab.count(css(".fires")) == 1 and idle_places(tab) == [8]
+  tab.press_in(lane("kick"), "left")
+  tab.click("Go to bar 1")
+  tab.click("Grounded")
+  tab.click("Next bar")
+  expect idle_places(tab) == [0, 4, 8] and tab.count(css(".cross")) == 3
+  expect tab.has_text(css(".inspector"), "This knob fires in none of the preview's bars.")
 }

@@ -60,6 +60,7 @@ pub live shown_bar = if @is_left_behind {
 pub live shown_step = if @is_left_behind { none } else { @step }
 pub live room = studio.route.room_in(@shown_bar)
 pub live groove = studio.route.groove(@room)
+pub live idle_knobs = studio.forecast.idle_knobs(@room)
 pub live walks = studio.forecast.walks_in(@shown_bar)
 
 live upcoming_bar = @upcoming.bar
