@@ -1,4 +1,4 @@
-import test_tabs { css, open_tab }
+import test_tabs { css, open_blank_tab, open_tab }
 import ./helpers { carpet_y, first_kick_piles, gap_y, knobs, lane, open_phone, phone_x, piles }
 
 with test_tabs
@@ -15,6 +15,17 @@ test "the page fits a phone, where a finger paints carpet and drags knobs" {
   tab.finger_move(lane("kick"), phone_x(0), gap_y(19))
   tab.finger_up()
   expect knobs(tab, "kick") == "19 11 11 20"
+}
+
+test "on a phone, help shares the toolbar's row, and the ledger is one short table" {
+  tab = open_blank_tab()
+  tab.add_touch_screen()
+  tab.resize(each(320, 390), 740)
+  tab.visit("/")
+  expect tab.bounding_box("How it works").y == tab.bounding_box("Surprise me").y
+  expect tab.bounding_box(css(".ledger table")).height < 200.0
+  expect tab.bounding_box(css(".ledger table")).width < tab.bounding_box(css(".ledger")).width
+  expect not tab.overflows_horizontally(css("html"))
 }
 
 test "scrolling a phone across a lane changes nothing" {

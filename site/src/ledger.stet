@@ -46,6 +46,6 @@ pub view Ledger() {
         "Charge drains down a wire, over the limit of {capacity}, or at the end of a grounded stop."
       </p>
     </hgroup>
-    <data_table.Table table={@table} label="Charge in each lane"/>
+    <data_table.Table table={@table} label="Charge in each lane" cards={false}/>
   </section>
 }

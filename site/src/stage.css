@@ -45,6 +45,7 @@ h2 { margin: 0; color: var(--lane); font-size: 1.15rem }
   .stage { display: block; margin-inline: -0.6rem; border-inline: 0; border-radius: 0 }
   .bay, .bay-title { display: none }
   .ruler { display: block }
+  .ruler .room { font-size: 9px }
   header { grid-template-columns: 3.5rem auto 1fr 3.5rem; gap: 0.6rem }
   h2 { font-size: 1rem }
   .gauge, .held { grid-column: auto }
