@@ -1,5 +1,5 @@
 // Plays a groove for one bar.
-import ./charge { Account, Charges, shuffle }
+import ./charge { Account, Charges, is_grounding_of, shuffle }
 import ./groove { Drum, Groove, Step, lane_count, steps_per_bar }
 
 // What every drummer holds after this step.
@@ -35,18 +35,55 @@ pub fn leftovers(groove: Groove, start: Charges) -> Charges {
 // A Bool for each step of each lane.
 pub type Marks = [[Bool; steps_per_bar]; lane_count]
 
+pub fn mark_knobs(groove: Groove) -> Marks {
+  claim every lane in 0..lane_count {
+    every step in 0..steps_per_bar {
+      result[lane][step] == (groove.lanes[lane][step].gap is not none)
+    }
+  }
+
+  var marks: Marks = [[false; steps_per_bar]; lane_count]
+  for lane in 0..lane_count {
+    var row = [false; steps_per_bar]
+    for step in 0..steps_per_bar { row[step] = groove.lanes[lane][step].gap is not none }
+    marks[lane] = row
+  }
+
+  marks
+}
+
 // Rubs out the marks on the knobs that fire in this bar.
 pub fn unmark_fired(edit marks: Marks, groove: Groove, start: Charges) {
   claim every drum: Drum {
     every step in 0..steps_per_bar {
-      marks[Int(drum)][step] == ((old marks)[Int(drum)][step] and not fires(groove, start, drum, step))
+      marks[Int(drum)][step]
+        == ((old marks)[Int(drum)][step] and not fires(groove, start, drum, step))
     }
   }
 
   var charges = start
   for step in 0..steps_per_bar {
-    for drum in Drum.all {
-      if marks[Int(drum)][step] and shuffle(groove, step, charges, drum).sparked > 0 { marks[Int(drum)][step] = false }
+    invariant charges == after_steps(groove, start, step)
+    invariant every drum: Drum {
+      every at in 0..steps_per_bar {
+        marks[Int(drum)][at]
+          == ((old marks)[Int(drum)][at] and not (at < step and fires(groove, start, drum, at)))
+      }
+    }
+
+    spec before = marks
+    for done, drum in Drum.all {
+      invariant every other: Drum {
+        every at in 0..steps_per_bar {
+          marks[Int(other)][at]
+            == (before[Int(other)][at]
+              and not (at == step and Int(other) < done and fires(groove, start, other, at)))
+        }
+      }
+
+      if marks[Int(drum)][step] and shuffle(groove, step, charges, drum).sparked > 0 {
+        marks[Int(drum)][step] = false
+      }
     }
 
     charges = after_step(groove, step, charges)
@@ -72,7 +109,17 @@ pub type Walk { pub readonly steps: List<Account>, pub readonly total: Account }
 pub fn walk(groove: Groove, start: Charges, drum: Drum, is_grounded: Bool = false) -> Walk {
   claim every step in 0..steps_per_bar {
     account = shuffle(groove, step, after_steps(groove, start, step), drum)
-    result.steps[step] == if is_grounded and step == 15 { account.then_grounded() } else { account }
+    if is_grounded and step == 15 {
+      is_grounding_of(account, result.steps[step])
+    } else {
+      result.steps[step] == account
+    }
+  }
+
+  claim every step, account in result.steps {
+    account.sparked == 0
+      or (groove.tile(drum, step).gap == account.sparked
+        and account.sparked <= account.carried_in + account.gathered)
   }
 
   claim result.total.carried_in == start[Int(drum)]

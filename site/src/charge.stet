@@ -47,10 +47,17 @@ pub fn Account.followed_by(self, next: Account) -> Account {
 
 pub fn Account.drained_by_wire(self) -> Int { @drained - @overflowed - @grounded }
 
-// Grounding drains all that the drummer would have kept.
+// Grounding drains all that the drummer would have kept, and changes nothing else.
+pub spec fn is_grounding_of(was: Account, now: Account) -> Bool {
+  now.stored == 0
+    and now.drained == was.drained + was.stored
+    and now.grounded == was.grounded + was.stored
+    and (now.carried_in, now.gathered, now.wired_in, now.sparked, now.overflowed)
+      == (was.carried_in, was.gathered, was.wired_in, was.sparked, was.overflowed)
+}
+
 pub fn Account.then_grounded(self) -> Account {
-  claim result.stored == 0 and result.drained == @drained + @stored
-  claim result.sparked == @sparked and result.drained_by_wire() == @drained_by_wire()
+  claim is_grounding_of(self, result)
 
   Account { ..self, drained: @drained + @stored, grounded: @grounded + @stored, stored: 0 }
 }

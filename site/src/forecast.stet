@@ -1,7 +1,7 @@
 // Works out when a song repeats. Bars are counted from 0, and every drummer starts uncharged.
-import ./bar { Marks, Walk, after_steps, fires, leftovers, unmark_fired, walk }
-import ./charge { Charges, no_charges, shuffle }
-import ./groove { Drum, Groove, lane_count, steps_per_bar }
+import ./bar { Marks, Walk, after_steps, fires, leftovers, mark_knobs, unmark_fired, walk }
+import ./charge { Charges, is_grounding_of, no_charges, shuffle }
+import ./groove { Drum, Groove, Step, lane_count, steps_per_bar }
 import ./route { Room, Route }
 
 // How many bars the forecast looks ahead. Some grooves take millions to come round.
@@ -69,6 +69,7 @@ pub fn Forecast.new(take route: Route) -> Forecast {
 
   var starts: List<Charges> = [no_charges]
   loop {
+    decreases horizon - starts.size
     invariant 1 <= starts.size <= horizon
     invariant every bar in 0..starts.size { starts[bar] == carried_into(route, bar) }
     invariant every later in 0..starts.size {
@@ -185,8 +186,12 @@ pub fn Forecast.walks_in(self, bar: Size) -> List<Walk> {
   claim every drum: Drum {
     every step in 0..steps_per_bar {
       account = shuffle(groove, step, after_steps(groove, start, step), drum)
-      result[Int(drum)].steps[step]
-        == if step == 15 and ends_grounded(@route, bar) { account.then_grounded() } else { account }
+      played = result[Int(drum)].steps[step]
+      if step == 15 and ends_grounded(@route, bar) {
+        is_grounding_of(account, played)
+      } else {
+        played == account
+      }
     }
   }
 
@@ -203,32 +208,56 @@ pub fn Forecast.walks_in(self, bar: Size) -> List<Walk> {
   Drum.all.map(drum => walk(@route.groove(room), charges, drum, is_grounded: is_grounded))
 }
 
+// Whether there's a knob here that fires in none of the first `bars` bars.
+spec fn is_idle_until(route: Route, room: Room, drum: Drum, step: Step, bars: Int) -> Bool {
+  route.rooms[Int(room)] is some(groove)
+    and groove.tile(drum, step).gap is not none
+    and every bar in 0..bars {
+      route.room_in(bar.floor_mod(route.lap())) != room
+        or not fires(groove, carried_into(route, bar), drum, step)
+    }
+}
+
 // The knobs of a room that fire in none of the preview's bars.
 pub fn Forecast.idle_knobs(self, room: Room) -> Marks {
   require @route.has(room)
   claim every drum: Drum {
     every step in 0..steps_per_bar {
-      result[Int(drum)][step]
-        == (@route.groove(room).tile(drum, step).gap is not none and every bar in 0..@bar_count() {
-          @route.room_in(bar) != room
-            or not fires(@route.groove(room), carried_into(@route, bar), drum, step)
-        })
+      result[Int(drum)][step] == is_idle_until(@route, room, drum, step, @bar_count())
     }
   }
 
   groove = @route.groove(room)
-  var idle: Marks = [[false; steps_per_bar]; lane_count]
-  for lane in 0..lane_count {
-    for step in 0..steps_per_bar { idle[lane][step] = groove.lanes[lane][step].gap is not none }
-  }
-
+  var idle = mark_knobs(groove)
   for bar, start in @starts {
+    invariant every drum: Drum {
+      every step in 0..steps_per_bar {
+        idle[Int(drum)][step] == is_idle_until(@route, room, drum, step, bar)
+      }
+    }
+
     if @route.room_in(bar) == room and idle.any(lane => lane.has(true)) {
       unmark_fired(edit idle, groove, start)
     }
   }
 
   idle
+}
+
+// From its lead-in on, a song plays each bar just as it does the one that's a loop later.
+pub proof fn plays_the_same_for_ever(forecast: Forecast, bar: Size, later: Size) {
+  require forecast.repeat() is some(found) and bar >= found.lead_in and later == bar + found.length
+  claim start_alike(forecast.route, later, bar)
+  claim forecast.route.position_of(later) == forecast.route.position_of(bar)
+  claim forecast.route.room_in(later) == forecast.route.room_in(bar)
+  claim every drum: Drum {
+    every step in 0..steps_per_bar {
+      forecast.walks_in(later)[Int(drum)].steps[step]
+        == forecast.walks_in(bar)[Int(drum)].steps[step]
+    }
+  }
+
+  if forecast.repeat() is some(found) { repeats_for_ever(forecast.route, found, bar) }
 }
 
 // Once the place and the leftovers have matched, so do those of every later bar.

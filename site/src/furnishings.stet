@@ -44,13 +44,16 @@ pub view Carpet(layout: Layout, step: Int, pile: Pile) {
   </text>
 }
 
-// An idle knob fires in none of the preview's bars. One that fires past them isn't marked just then.
+// An idle knob fires in none of the preview's bars. One that fires past them isn't marked just
+// then.
 pub view Knob(x: F64, step: Int, gap: Gap, fires: Bool, is_idle: Bool) {
   <g class="knob" class.fires={fires} class.idle={is_idle and not fires}>
     <path d={if fires { shapes.bolt(x, gap, step) } else { "M{x} {hand_y} V{charge_y(gap)}" }}/>
     <circle cx={x} cy={knob_y(gap)} r={knob_radius}/>
     <text x={x} y={knob_y(gap)}>"{gap}"</text>
-    if is_idle and not fires { <path class="cross" d="M{x - 4.0} {knob_y(gap) + knob_radius + 2.0} l8 8 m0 -8 l-8 8"/> }
+    if is_idle and not fires {
+      <path class="cross" d="M{x - 4.0} {knob_y(gap) + knob_radius + 2.0} l8 8 m0 -8 l-8 8"/>
+    }
   </g>
 }
 
@@ -63,13 +66,17 @@ pub view Transfers(x: F64, account: Account) {
     <text class="transfer drains" x={x} y={hand_y - 7.0}>"−{account.drained_by_wire()}"</text>
   }
   if account.overflowed > 0 {
-    <text class="transfer overflow" x={x} y={charge_y(capacity) - 6.0}>"▲{account.overflowed}"</text>
+    <text class="transfer overflow" x={x} y={charge_y(capacity) - 6.0}>
+      "▲{account.overflowed}"
+    </text>
   }
 }
 
 // Stands on the last landing of a grounded bar, even if there's nothing to drain.
 pub view Grounding(x: F64, amount: Int) {
-  if amount > 0 { <text class="transfer grounding" x={x} y={hand_y + 9.0}>"−{amount}"</text> }
+  if amount > 0 {
+    <text class="transfer grounding" x={x} y={hand_y + 9.0}>"−{amount}"</text>
+  }
   <Earth x={x} y={hand_y + 22.0}/>
 }
 

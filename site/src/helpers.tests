@@ -35,7 +35,9 @@ pub fn largest_song() -> Song {
   Song { route, tempo: 140, swing: 12 }
 }
 
-pub fn link_to(route: Route) -> Text { "/#{song_code.encode(Song { route, tempo: 120, swing: 0 })}" }
+pub fn link_to(route: Route) -> Text {
+  "/#{song_code.encode(Song { route, tempo: 120, swing: 0 })}"
+}
 
 // In room A the kick gathers 1 on every step, and in room B it has three knobs of 10.
 pub fn save_and_spend(stops: Str) -> Route {
@@ -88,9 +90,13 @@ pub fn open_my_song() -> BrowserTab {
   tab
 }
 
-pub fn pick_stop(tab: BrowserTab, number: Int) { tab.click(css(".route li:nth-child({number}) button")) }
+pub fn pick_stop(tab: BrowserTab, number: Int) {
+  tab.click(css(".route li:nth-child({number}) button"))
+}
 
-pub fn set_bars(tab: BrowserTab, bars: Int) { tab.type("Bars at this stop", bars.with_noun("bar", "bars")) }
+pub fn set_bars(tab: BrowserTab, bars: Int) {
+  tab.type("Bars at this stop", bars.with_noun("bar", "bars"))
+}
 
 // The route's letters, and the present bar.
 pub fn place(tab: BrowserTab) -> Text {

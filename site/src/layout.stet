@@ -11,8 +11,9 @@ pub const hand_y = 79.0
 
 const charge_scale = 3.0
 
-// No knob is wider than this scale reaches, so above it the swell is drawn flatter. That leaves room
-// for the most that a drummer can have in hand, which is the limit and a step of the thickest pile.
+// No knob is wider than this scale reaches, so above it the swell is drawn flatter. That leaves
+// room for the most that a drummer can have in hand, which is the limit and a step of the thickest
+// pile.
 const high_charge_scale = 1.4
 
 const pile_scale = 4.0

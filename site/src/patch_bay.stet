@@ -73,7 +73,8 @@ pub view PatchBay() {
 }
 
 view Cable(wires: [Wire], index: Int, wire: Wire) {
-  live is_live = player.shown_step is some(step) and player.walks[Int(wire.from)].steps[step].sparked > 0
+  live is_live =
+    player.shown_step is some(step) and player.walks[Int(wire.from)].steps[step].sparked > 0
 
   // Each wire has a track of its own, and those that end in one lane take turns for a height.
   live track_x = 40.0 + 108.0 * F64(index + 1) / F64(wires.size + 1)

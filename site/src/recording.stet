@@ -1,5 +1,5 @@
 // Renders a song as a WAV file.
-import ./forecast { Forecast, start_alike }
+import ./forecast { Forecast, plays_the_same_for_ever, start_alike }
 import ./groove { Drum, steps_per_bar }
 import ./song { Song }
 import ./synth { sample_rate, samples_in }
@@ -30,7 +30,9 @@ pub fn Excerpt.of(forecast: Forecast) -> Excerpt {
 
   lap = forecast.route.lap()
   if forecast.repeat() is some(found) and found.length <= max_bars {
-    Excerpt { first: found.lead_in.ceil_div(lap) * lap, count: found.length, is_loop: true }
+    first = found.lead_in.ceil_div(lap) * lap
+    proof plays_the_same_for_ever(forecast, first, first + found.length)
+    Excerpt { first, count: found.length, is_loop: true }
   } else {
     Excerpt { first: 0, count: max_bars / lap * lap, is_loop: false }
   }

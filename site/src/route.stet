@@ -92,7 +92,7 @@ pub fn Route.position_of(self, bar: Size) -> Position { @position_in_lap(bar % @
 pub fn Route.position_in_lap(self, bar: Size) -> Position {
   require bar < @lap()
   claim result.stop < @stops.size and result.bar < @stops[result.stop].bars
-  claim @first_bar(result.stop) + result.bar == bar
+  claim bars_in(@stops[..result.stop]) + result.bar == bar
 
   var stop = 0, left = bar
   while left >= @stops[stop].bars {
@@ -105,10 +105,21 @@ pub fn Route.position_in_lap(self, bar: Size) -> Position {
   Position { stop, bar: left }
 }
 
-pub fn Route.room_in(self, bar: Size) -> Room { @stops[@position_of(bar).stop].room }
+pub fn Route.room_in(self, bar: Size) -> Room {
+  claim any at, stop in @stops {
+    stop.room == result
+      and bars_in(@stops[..at]) <= bar % @lap() < bars_in(@stops[..at]) + stop.bars
+  }
+
+  @stops[@position_of(bar).stop].room
+}
 
 // Only the last bar of a grounded stop is.
 pub fn Route.is_grounded(self, bar: Size) -> Bool {
+  claim result == any at, stop in @stops {
+    stop.is_grounded and bar % @lap() + 1 == bars_in(@stops[..at]) + stop.bars
+  }
+
   position = @position_of(bar)
   @stops[position.stop].is_grounded and position.bar + 1 == @stops[position.stop].bars
 }
@@ -137,6 +148,34 @@ pub fn Route.apply(edit self, at: Size, change: Edit) -> Size {
   require if change is :new_room(room) | :visit_again(room) { @has(room) }
   claim if fails { identical(self, old self) } else { result < @stops.size }
 
+  // An edit is refused only if it would pass a limit, and otherwise does just what it says.
+  spec was = old @stops
+  spec is_full = was.size == 16 or bars_in(was) == 64
+  claim fails == match change {
+    :new_room(_) => is_full or not (old @rooms).has(none)
+    :visit_again(_) => is_full
+    :set_bars(bars) => bars_in(was) - was[at].bars + bars > 64
+    :set_grounded(_) => false
+    :move_earlier => at == 0
+    :move_later => at == was.size - 1
+    :remove => was.size == 1
+  }
+
+  claim fails or match change {
+    :new_room(original) => result == at + 1
+      and @stops.without(result) == was
+      and @stops[result] is Stop { room, bars: 1, is_grounded: false }
+      and (old @rooms).find(none) == Int(room)
+      and @rooms[Int(room)] == (old @rooms)[Int(original)]
+    :visit_again(room) => result == was.size and @stops == was + [Stop { room }]
+    :set_bars(bars) => result == at and @stops == was.with_item_at(at, Stop { ..was[at], bars })
+    :set_grounded(is_grounded) =>
+      result == at and @stops == was.with_item_at(at, Stop { ..was[at], is_grounded })
+    :move_earlier | :move_later => result == (if change == :move_later { at + 1 } else { at - 1 })
+      and @stops == was.with_item_at(at, was[result]).with_item_at(result, was[at])
+    :remove => result == max(0, at - 1) and @stops == was.without(at)
+  }
+
   // No edit to the route changes what's in a room, or its letter.
   claim every room: Room {
     not (@has(room) and (old self).has(room)) or @rooms[Int(room)] == (old @rooms)[Int(room)]
@@ -164,16 +203,6 @@ fn Route.check_space_for_stop(self) {
 
 fn Route.add_room(edit self, at: Size, original: Room) -> Size {
   require at <= @stops.size and @has(original)
-  claim fails
-    == ((old @stops).size == 16
-      or (old self).lap() == 64
-      or every room: Room { (old self).has(room) })
-  claim if succeeds {
-    room = @stops[at].room
-    @stops == (old @stops)[..at] + [Stop { room, bars: 1, is_grounded: false }] + (old @stops)[at..]
-      and @rooms[Int(room)] == (old @rooms)[Int(original)]
-      and (old @rooms).find(none) == Int(room)
-  }
 
   room = Room.all[@rooms.find(none) else fail Refusal.no_free_letter]
   @check_space_for_stop()
@@ -184,10 +213,6 @@ fn Route.add_room(edit self, at: Size, original: Room) -> Size {
 
 fn Route.add_visit(edit self, room: Room) -> Size {
   require @has(room)
-  claim fails == ((old @stops).size == 16 or (old self).lap() == 64)
-  claim if succeeds {
-    @stops == old @stops + [Stop { room, bars: 1, is_grounded: false }]
-  }
 
   @check_space_for_stop()
   @stops.push(Stop { room })
@@ -196,8 +221,6 @@ fn Route.add_visit(edit self, room: Room) -> Size {
 
 fn Route.set_stop(edit self, at: Size, stop: Stop) -> Size {
   require at < @stops.size and stop.room == @stops[at].room
-  claim fails == ((old self).lap() - (old @stops)[at].bars + stop.bars > 64)
-  claim if succeeds { @stops == (old @stops).with_item_at(at, stop) }
 
   if @lap() - @stops[at].bars + stop.bars > max_lap { fail Refusal.lap_too_long }
   @stops[at] = stop
@@ -214,8 +237,6 @@ fn Route.swap_stops(edit self, from: Size, to: Size) -> Size {
 // A room goes with its last stop.
 fn Route.remove_stop(edit self, at: Size) -> Size {
   require at < @stops.size
-  claim fails == ((old @stops).size == 1)
-  claim if succeeds { @stops == (old @stops).without(at) }
 
   if @stops.size == 1 { fail Refusal.only_stop }
   room = @stops.remove(at).room

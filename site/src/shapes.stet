@@ -32,7 +32,9 @@ pub fn swell(layout: Layout, walk: Walk) -> Text {
   for step, account in walk.steps {
     x = layout.center(step)
     in_hand = account.carried_in + account.gathered
-    path.add(" {point(x, charge_y(in_hand))} {point(x, charge_y(account.stored + account.grounded))}")
+    path.add(
+      " {point(x, charge_y(in_hand))} {point(x, charge_y(account.stored + account.grounded))}"
+    )
   }
 
   // Grounding is drawn on the landing, so that it isn't taken for a spark.

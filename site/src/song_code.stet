@@ -12,14 +12,14 @@ import ./song { Song, Swing, Tempo }
 
 const symbols = "0123456789abcdefghijk"
 
+const longest_room = 4 * max_wires + 1 + 2 * lane_count * steps_per_bar
+
 pub fn encode(song: Song) -> Text {
   if song.route.stops == [Stop { room: :a }] {
     return "v1-{song.tempo}-{song.swing}-{room_text(song.route.rooms[0])}"
   }
 
-  var code = "v2-{song.tempo}-{song.swing}-{spell(stop_numbers(song.route.stops))}"
-  for room in song.route.rooms { code.add(".{room_text(room)}") }
-  code
+  with_rooms(head_text(song), song.route.rooms)
 }
 
 // Returns none if the text isn't a song's. The number of rooms and of their tiles is fixed, and
@@ -48,14 +48,73 @@ pub fn decode(code: Str) -> Song? {
 pub proof fn reads_back(song: Song) {
   claim decode(encode(song)) == song
 
-  prove every room in song.route.rooms { room_text(room) != "" } by { room_reads_back(room) }
+  route = song.route
+  if route.stops == [Stop { room: :a }] {
+    plain_song_reads_back(song)
+    return
+  }
+
+  numbers_read_back(stop_numbers(route.stops))
+  head = head_text(song)
+  prove head.bytes.parts('-') == [
+    "v2".bytes,
+    "{song.tempo}".bytes,
+    "{song.swing}".bytes,
+    spell(stop_numbers(route.stops)).bytes,
+  ]
+  prove read_stops(stop_numbers(route.stops)) == route.stops
+  sections = encode(song).split('.').list()
+  prove sections.size == 9 and sections[0] == head
+  prove every at in 0..8 { sections[at + 1] == room_text(route.rooms[at]) }
+  rooms_read_back(sections[1..], route.rooms)
+}
+
+proof fn rooms_read_back(texts: [Str], rooms: Rooms) {
+  require texts.size == 8 and every at in 0..8 { texts[at] == room_text(rooms[at]) }
+  claim read_rooms(texts) == rooms
+
+  prove every at in 0..8 {
+    if rooms[at] is none {
+      texts[at] == "x"
+    } else {
+      texts[at] != "x" and read_room(texts[at]) == rooms[at]
+    }
+  } by {
+    room_reads_back(rooms[at])
+  }
+
+  found = read_rooms(texts) else return
+  prove every at in 0..8 { found[at] == rooms[at] }
+}
+
+proof fn plain_song_reads_back(song: Song) {
+  require song.route.stops == [Stop { room: :a }]
+  claim decode(encode(song)) == song
+
+  groove = song.route.groove(:a)
+  (wires, tiles) = (wire_numbers(groove.wires), tile_numbers(groove))
+  numbers_read_back(wires)
+  numbers_read_back(tiles)
+  groove_reads_back(groove)
+  prove not encode(song).bytes.has('.')
+  prove encode(song).bytes.parts('-') == [
+    "v1".bytes,
+    "{song.tempo}".bytes,
+    "{song.swing}".bytes,
+    spell(wires).bytes,
+    spell(tiles).bytes,
+  ]
+  prove song.route == Route(groove)
+}
+
+spec fn is_well_written(room: Groove?) -> Bool {
+  text = room_text(room)
+  not text.bytes.has('.')
+    and if room is some(groove) { text != "x" and read_room(text) == groove } else { text == "x" }
 }
 
 proof fn room_reads_back(room: Groove?) {
-  claim not room_text(room).bytes.has('.')
-  claim if room is some(groove) {
-    room_text(room) != "x" and read_room(room_text(room)) == groove
-  }
+  claim is_well_written(room)
 
   groove = room else return
   (wires, tiles) = (wire_numbers(groove.wires), tile_numbers(groove))
@@ -81,6 +140,27 @@ proof fn groove_reads_back(groove: Groove) {
     at = lane * steps_per_bar + step
     prove found.lanes[at / 16][at % 16] == groove.lanes[at / 16][at % 16]
   }
+}
+
+fn head_text(song: Song) -> Text {
+  "v2-{song.tempo}-{song.swing}-{spell(stop_numbers(song.route.stops))}"
+}
+
+fn with_rooms(head: Str, rooms: Rooms) -> Text {
+  claim result.bytes.parts('.')
+    == head.bytes.parts('.') + rooms[..].map(room => room_text(room).bytes)
+
+  var code: Text = head
+  for at, room in rooms {
+    invariant code.bytes.parts('.')
+      == head.bytes.parts('.') + rooms[..at].map(done => room_text(done).bytes)
+
+    proof room_reads_back(room)
+    proof parts_join(code.bytes, '.', room_text(room).bytes)
+    code.add(".{room_text(room)}")
+  }
+
+  code
 }
 
 fn room_text(room: Groove?) -> Text {
@@ -156,6 +236,14 @@ fn read_numbers(text: Str) -> List<Int>? {
 }
 
 fn read_rooms(texts: [Str]) -> Rooms? {
+  claim if result is some(rooms) {
+    texts.size == 8 and every at in 0..8 {
+      rooms[at] == if texts[at] == "x" { none } else { read_room(texts[at]) }
+    }
+  } else {
+    texts.size != 8 or any at in 0..8 { texts[at] != "x" and read_room(texts[at]) is none }
+  }
+
   if texts.size != max_rooms { return none }
   var rooms: Rooms = [none; max_rooms]
   for at, text in texts {
@@ -166,11 +254,23 @@ fn read_rooms(texts: [Str]) -> Rooms? {
 }
 
 fn read_room(text: Str) -> Groove? {
+  claim never panics
+  claim terminates
+
+  if text.size > longest_room { return none }
   [wires, tiles] = text.split('-').list() else return none
   read_groove(try read_numbers(tiles), try read_numbers(wires))
 }
 
 fn read_stops(numbers: [Int]) -> List<Stop>? {
+  claim if result is some(stops) {
+    3 * stops.size == numbers.size
+      and every at in 0..stops.size { read_stop(numbers[3 * at..3 * at + 3]) == stops[at] }
+  } else {
+    numbers.size % 3 != 0
+      or any at in 0..numbers.size / 3 { read_stop(numbers[3 * at..3 * at + 3]) is none }
+  }
+
   if numbers.size % 3 != 0 { return none }
   var stops = List<Stop>()
   for at in 0..numbers.size / 3 { stops.push(try read_stop(numbers[3 * at..3 * at + 3])) }
@@ -211,7 +311,12 @@ fn read_groove(tiles: [Int], wires: [Int]) -> Groove? {
       try read_tile(tiles[2 * at], tiles[2 * at + 1])
   }
 
-  for at in 0..wires.size / 4 { groove.wires.push(try read_wire(wires[4 * at..4 * at + 4])) }
+  for at in 0..wires.size / 4 {
+    invariant groove.wires.size == at
+
+    groove.wires.push(try read_wire(wires[4 * at..4 * at + 4]))
+  }
+
   groove
 }
 
