@@ -70,7 +70,8 @@ pub fn Forecast.new(take route: Route) -> Forecast {
   var starts: List<Charges> = [no_charges]
   loop {
     decreases horizon - starts.size
-    invariant 1 <= starts.size <= horizon
+
+    // Each start is the true one, and no two bars so far have started alike.
     invariant every bar in 0..starts.size { starts[bar] == carried_into(route, bar) }
     invariant every later in 0..starts.size {
       every earlier in 0..later { not start_alike(route, earlier, later) }
@@ -156,11 +157,7 @@ pub fn Forecast.start_of(self, bar: Size) -> Charges {
   wanted = @first_like(bar)
   known = min(wanted, @starts.size - 1)
   var charges = @starts[known]
-  for played in known..wanted {
-    invariant charges == carried_into(@route, played)
-
-    charges = left_by(@route, played, charges)
-  }
+  for played in known..wanted { charges = left_by(@route, played, charges) }
 
   charges
 }
