@@ -2,7 +2,7 @@
 // Tries the built page on the song that makes the most work for it.
 import assert from "node:assert/strict"
 import { test } from "node:test"
-import { song, withSong } from "./support/browser.mjs"
+import { song, withRooms, withSong } from "./support/browser.mjs"
 
 // 64 bars of four seconds each, at two bytes a sample.
 const largestFile = 2 * 256 * 44_100
@@ -31,6 +31,33 @@ test("no button at the top breaks the heaviest song's beat, on a machine half as
       if (label === "Download as WAV") await page.run(() => ear.until(() => ear.download))
       const longest = await page.run(() => ear.longestFreeze())
       assert.ok(longest < 1_500, `${label} froze the page for ${longest} ms`)
+    }
+
+    assert.ok(await page.run(() => ear.download.size) >= largestFile)
+  })
+})
+
+// Eight of those rooms, with eight wires in each, in 16 stops and 64 bars.
+const largest = withRooms(
+  Array(8).fill(heaviest),
+  Array.from({ length: 16 }, (_, stop) => [stop % 8, 4]),
+  "0111".repeat(4) + "2411".repeat(4),
+)
+
+test("no edit to the largest route breaks its beat, on a machine half as fast", async t => {
+  await withSong(largest, async page => {
+    assert.equal(await page.text(".preview h2"), "No repeat within 999 bars")
+    await page.click(".play")
+    await page.send("Emulation.setCPUThrottlingRate", { rate: 2 })
+    await page.run(() => ear.timeFreezes())
+
+    const labels = ["Move later", "Remove this stop", "Undo", "Grounded", "Undo", "Download as WAV"]
+    for (const selector of ["#lane-kick", ...labels.map(label => `[aria-label='${label}']`)]) {
+      await page.click(selector)
+      if (selector.includes("Download")) await page.run(() => ear.until(() => ear.download))
+      const longest = await page.run(() => ear.longestFreeze())
+      t.diagnostic(`${selector}: ${Math.round(longest)} ms`)
+      assert.ok(longest < 1_500, `${selector} froze the page for ${longest} ms`)
     }
 
     assert.ok(await page.run(() => ear.download.size) >= largestFile)

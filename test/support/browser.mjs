@@ -94,6 +94,15 @@ export function song(tempo, swing, { kick = "", snare = "", hat = "", tom = "", 
   return `v1-${tempo}-${swing}--${tiles.join("")}`
 }
 
+// A link with rooms A, B and so on, each of which is taken from a song's link. A stop is a room's
+// index and its bars.
+export function withRooms(songs, stops, wires = "") {
+  const [, tempo, swing] = songs[0].split("-")
+  const route = stops.map(([room, bars]) => `${room}${bars.toString(17)}0`).join("")
+  const rooms = Array.from({ length: 8 }, (_, at) => songs[at] ? `${wires}-${songs[at].slice(-160)}` : "x")
+  return [`v2-${tempo}-${swing}-${route}`, ...rooms].join(".")
+}
+
 // Opens a song's link in a new browser, so that none of the page's code has been warmed up.
 export async function withSong(code, use) {
   const server = await serve(process.env.SITE)
