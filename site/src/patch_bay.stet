@@ -22,12 +22,12 @@ fn lane_at(point: Point) -> Drum? {
 fn locate(event: PointerEvent) -> Point { Point.of(event, width) }
 
 pub view PatchBay() {
-  fn pick_up(point: Point) {
-    studio.set_pull(lane_at(point).map(from => Pull { room: player.room, from, end: point }))
+  fn pick_up(point: Point, is_finger: Bool) {
+    studio.set_pull(lane_at(point).map(from => Pull { is_finger, room: player.room, from, end: point }))
   }
 
   fn plug_in() {
-    Pull { room, from, end } = copy studio.pull else return
+    Pull { room, from, end, .. } = copy studio.pull else return
     studio.set_pull(none)
     to = lane_at(end) else return
     if from == to {
@@ -44,9 +44,11 @@ pub view PatchBay() {
     viewBox="0 0 {width} {height}"
     role="img"
     aria-label="Wires between the lanes"
-    on.pointerdown={if event.button == 0 and not event.target_is_self { pick_up(locate(event)) }}
+    on.pointerdown={if event.button == 0 and not event.target_is_self { pick_up(locate(event), event.touch) }}
     on.pointermove={studio.set_pull(studio.pull.map(pull => Pull { ..pull, end: locate(event) }))}
     on.pointerup={plug_in()}
+    // A context menu swallows a button's release, which would leave the lanes stuck in this room.
+    on.contextmenu={if studio.pull?.is_finger == false { studio.set_pull(none) }}
     on.pointercancel={studio.set_pull(none)}
   >
     for index, wire in player.groove.wires key index {

@@ -26,7 +26,7 @@ pub data Stroke {
 }
 
 // A wire that's being pulled out of a socket.
-pub data Pull { room: Room, from: Drum, end: Point }
+pub data Pull { is_finger: Bool, room: Room, from: Drum, end: Point }
 
 var desk = bookmark.first_desk()
 

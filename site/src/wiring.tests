@@ -64,3 +64,14 @@ test "a wire is drawn from its lane's socket into the lane that it acts on" {
   expect (tab.attribute(css(".cable.drains path"), "d") else "").starts_with("M20 441 ")
   expect tab.attribute(css(".cable.drains text"), "y") == "293"
 }
+
+test "a context menu drops a wire that's being pulled, so that the lanes can leave the room" {
+  tab = open_tab("/")
+  tab.click("New room")
+  tab.point_at(css("#patch-bay"), 20.0, 189.0)
+  tab.pointer_down()
+  tab.press("[")
+  expect tab.is_visible("Wires in room B") and tab.count(css(".loose")) == 1
+  tab.fire_event(css("#patch-bay"), "contextmenu")
+  expect tab.is_visible("Wires in room A") and tab.count(css(".loose")) == 0
+}
