@@ -85,6 +85,19 @@ The brief leaves these open, so they're this page's choices.
 - A lane draws the limit of 24, and has different marks for overflow, a draining wire and grounding.
   It also marks a knob that fires in none of the preview's bars.
 
+The ticket for rooms leaves these open.
+
+- While it plays, a stop's controls stay with the stop that was last picked, and name it. Otherwise
+  the stop could change just as you pressed Remove. New room goes by the present stop.
+- In a grounded step, what's over 24 is still marked as overflow, and grounding takes the rest.
+- An Undo or Redo that brings a room back goes to that room. One of any other edit to the route, of
+  the tempo or of an opening stays at the same bar number.
+- A drag is a stroke in a lane, or a wire that's pulled from a socket. Once the music has left its
+  room, the lanes and the ledger keep that room's last bar, and the drummers wait by the door.
+- The list of wires starts over at each door, which closes a drop-down that's open in it.
+- The preview's bars are all of those up to the repeat, or 999, and not just the 30 on its page.
+- Above the widest gap, of 20, a swell is drawn flatter, so that it fits the lane.
+
 ## My songs
 
 - The list has each song's name and tempo, newest first by when it joined, and marks the open one.
@@ -110,32 +123,51 @@ The brief leaves these open, so they're this page's choices.
   marked **Not saved** until a later change gets through.
 
 Each song is in the browser's local storage, under a key of its own that begins with `songs/`. There's
-room for nearly 20,000. A browser that's killed can lose its last minute of saves. The song that an
+room for nearly 20,000 of one room, or about 3,000 of eight. A browser that's killed can lose its last minute of saves. The song that an
 earlier version of the page kept under `song` becomes "My song", once. What a tab that still runs
 that version saves there afterwards isn't taken in.
 
+A song that's room A for one bar is saved and linked just as it was before there were rooms. A tab
+that still runs that older page says that it can't read any other song, and leaves it alone.
+
 ## What's proved
 
-These hold for every groove and every list. The claims are in site/src, in the files that are named.
+These hold for every song and every list. The claims are in site/src, in the files that are named.
 
-**Charge** (charge.stet, bar.stet)
+**Charge** (charge.stet, bar.stet, forecast.stet)
 
 - In every step and every bar, what a lane carries in, gathers and gets by wire equals what it
-  stores, sparks and has drained. Each step and each bar starts with just what the last one left.
+  stores, sparks and has drained. Each step and each bar starts with just what the last one left, in
+  any room.
 - A drummer gathers exactly the pile.
 - A knob fires exactly when its drummer can pay, and costs exactly its gap.
 - A wire acts on just the steps where its own lane sparks. A charging wire then brings exactly its
   amount, and a draining wire takes its amount, or all that's there. Nothing else is drained, except
-  what's left over 24 units.
+  what's left over 24 units, and by grounding.
+- Grounding acts on just the last step of a grounded stop's last bar, after the wires. It leaves
+  every lane empty, and all that it takes is counted as drained.
 
 **The repeat** (forecast.stet)
 
-- A reported repeat has the same leftover charge in every lane, and so do all the bars after it,
-  one loop apart. If there's a repeat within 999 bars, the first one is reported.
+- A reported repeat has the same place in the route, and the same leftover charge in every lane. From
+  then on, bars that are one loop apart have the same room and the same figures at every step. If
+  there's a repeat within 999 bars, the first one is reported.
 - Going round the loop gives the same charges as playing every bar from an empty start, and every
   step of every bar keeps the rules above.
+- The knobs that are found never to fire are just those that fire in none of the preview's bars.
 
 Those proofs stop at each step's figures. Turning them into a picture and a sound is only tested.
+
+**Rooms and the route** (route.stet)
+
+- Every route has 1 to 16 stops and at most 64 bars. Every stop has a room, and every room a stop.
+- Each bar is played in the room of the stop that it falls in.
+- Changing what's in one room changes no other room, and no stop. That the page passes the room
+  that's shown, or the one where a drag began, is only tested.
+- An edit to the route makes just the change that it names, and alters no room that stays. A new room
+  is an exact copy, under the first free letter. An edit is refused exactly when it would pass a limit,
+  remove the only stop or move one off an end, and then it changes nothing. The reason that's given,
+  which edit each button makes, and the bar that the page then goes to, are only tested.
 
 **My songs** (desk.stet, shelf.stet, history.stet, app.stet)
 
@@ -157,16 +189,18 @@ Undo, Redo, Rename and Delete do save when there's room, are only tested.
 
 **The rest**
 
-- The bars chosen for a download are one whole loop if that's 32 bars or fewer, and otherwise the
-  song's first 32 (recording.stet). Mixing them is only tested.
+- The bars chosen for a download are one whole loop if that's 64 bars or fewer, from the first start
+  of a lap inside it. Otherwise they're as many whole laps from bar 1 as fit in 64 (recording.stet).
+  Mixing them is only tested.
 - Painting changes nothing but its own lane's carpet. Dragging a knob changes nothing but its gap,
   and never takes it away. A click on a knob takes it away, and changes nothing else. A press that
   has moved, in any direction, by more than a slip of 2 or 3 pixels is no longer a click
   (gesture.stet). What a press lands on, that a smaller slip is still a click, and the pile or gap
   that a drag sets, are only tested.
 - Every song reads back from its text just as it was written, and no link or saved text makes the
-  code that reads it panic (song_code.stet). A link or a save has no checksum, so one with a
-  mistyped symbol may open as a slightly different song.
+  code that reads it panic (song_code.stet). That one which is cut short is refused is only tested.
+  A link or a save has no checksum, so one with a mistyped symbol may open as a slightly different
+  song.
 
 Apart from that last one, the claims are about calls that return. A limit that the compiler can't
 prove, such as an index or the cap of 8 wires, is checked at run time.
@@ -187,8 +221,10 @@ prove, such as an index or the cap of 8 wires, is checked at run time.
   One song has to match its WAV file sample for sample. Another has to keep its beat to the
   millisecond while carpet is painted, the page freezes or the audio device pauses. The script also
   checks Mute and Stop, and that the sparks are drawn as they're heard.
+- That a song of two rooms matches its WAV file while a stroke goes on through the door
+  (test/rooms.mjs).
 - That no button at the top of the page holds it up for long enough to break the beat, even with the
-  largest download (test/heavy.mjs).
+  largest download or the largest route (test/heavy.mjs).
 
 The recording is made in a headless browser, before the sound is converted to the card's own rate.
 No test has a real sound card, and nobody has yet judged the sound by ear.
@@ -204,5 +240,9 @@ extra/data_table. It leaves these:
   one song.
 - My songs is a plain list and not an extra/data_table. Its order is fixed, each row is a button, and
   the form for a new name opens inside the row.
+- The route isn't an extra/sortable list, which follows each row by an id. Two stops can be just
+  alike, and the ticket moves one by a single place, which two buttons do by any device.
+- Nor is it widgets/tabs. The present stop moves by itself as the song plays, and picking that same
+  stop has to go back to its first bar.
 - Songs aren't in `storage.records`, which reaches the disk a moment after a change. The page has to
   know at once whether a song has joined the list.

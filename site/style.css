@@ -22,7 +22,7 @@ html, body { background: #141020 }
   --ground: #5fe6f5;
 }
 
-/* Each drum and each kind of wire keeps its color wherever it's drawn. */
+/* Each drum and each way that charge comes or goes keeps its color wherever it's drawn. */
 .kick { --lane: #ff7a66 }
 .snare { --lane: #f5b04c }
 .hat { --lane: #5fd6ae }
@@ -30,6 +30,8 @@ html, body { background: #141020 }
 .bell { --lane: #d394ff }
 .charges { --wire: #c9f56b }
 .drains { --wire: #ff8fbd }
+.overflow { --wire: var(--overflow) }
+.grounding { --wire: var(--ground) }
 
 .card { display: grid; grid-template-columns: minmax(0, 1fr); align-content: start; gap: 0.75rem; padding: 0.9rem 1rem 1rem; border-radius: 14px }
 .card > header { display: flex; flex-wrap: wrap; align-items: center; justify-content: space-between; gap: 0.5rem 1rem; margin: 0 }

@@ -23,7 +23,7 @@ test "the brackets move between bars, and the question mark explains" {
   for key in ["]", "]", "["] { tab.press(key) }
   expect tab.texts(css(".counter b")) == ["Bar 2"]
   tab.press("?")
-  expect tab.is_visible("Carpet gives charge")
+  expect tab.is_visible("Carpet gives charge") and tab.is_visible("Rooms make a song")
   tab.click("Close")
   expect not tab.is_visible("Carpet gives charge")
 }

@@ -85,6 +85,10 @@ pub view Earth(x: F64, y: F64) {
   <path class="earth" d="M{x} {y - 5.0} v4 m-5 0 h10 m-8 3 h6 m-4 3 h2"/>
 }
 
+pub view EarthIcon() {
+  <svg class="earth-icon" viewBox="-6 -6 12 12" aria-hidden="true"><Earth x={0.0} y={0.0}/></svg>
+}
+
 // The shine on a doorknob that fires, which all the lanes share.
 pub view Brass() {
   <svg class="sr-only" aria-hidden="true">

@@ -8,3 +8,5 @@ p + p { margin-top: 0.4rem }
 .topics { display: flex; flex-wrap: wrap; gap: 0 2.5rem }
 .topics > :first-child { flex: 3 1 20rem }
 .topics > :last-child { flex: 2 1 14rem }
+
+.marks dd { display: flex; align-items: center; gap: 0.2rem; color: var(--wire); font-weight: 700 }

@@ -3,7 +3,10 @@ import widgets/dialog
 import widgets/shortcuts
 import ./charge { capacity }
 import ./commands
+import ./furnishings { EarthIcon }
 import ./groove { max_gap, max_pile }
+import ./recording { max_bars }
+import ./route { max_lap, max_rooms, max_stop_bars, max_stops }
 
 const lane_keys: List<(Text, Text)> = [
   ("Choose a step", "← →"),
@@ -36,11 +39,11 @@ view Basics() {
   <div>
     <h3>"Carpet gives charge"</h3>
     <p>
-      "Drag along a floor to paint it. A drummer gathers from 0 to {max_pile} units at each step, and can carry up to {capacity}. The rest drains away."
+      "Drag along a floor to paint it. A drummer gathers from 0 to {max_pile} units at each step, and can carry up to {capacity}, which is the dashed line. The rest drains away."
     </p>
     <h3>"Doorknobs spend it"</h3>
     <p>
-      "Click a wall to hang a knob, drag it to set a gap of 1 to {max_gap}, and click it to take it away. Brass knobs fire in this bar, and gray ones are out of reach. Wider gaps hit harder, open the hat, and play lower notes on the tom and the bell."
+      "Click a wall to hang a knob, drag it to set a gap of 1 to {max_gap}, and click it to take it away. Brass knobs fire in this bar, and gray ones are out of reach. One with a red cross fires in none of the preview's bars. Wider gaps hit harder, open the hat, and play lower notes on the tom and the bell."
     </p>
     <h3>"Wires pass it on"</h3>
     <p>
@@ -49,6 +52,17 @@ view Basics() {
     <h3>"Leftovers make the groove"</h3>
     <p>
       "What isn't spent is carried into the next bar, which may then play differently. Move one knob by a single unit, and watch the length of the loop change."
+    </p>
+    <h3>"Rooms make a song"</h3>
+    <p>
+      "A song has up to {max_rooms} rooms, each with its own carpet, knobs and wires. The route, above the lanes, walks through them in up to {max_stops} stops of 1 to {max_stop_bars} bars, and {max_lap} bars in all. Charge is carried through every door, so a build can save up for a drop. Try Big drop, in Grooves."
+    </p>
+    <p>
+      "New room copies the room that's shown, and Visit again gives it another stop. An edit to a room holds for all of its stops. Pick a stop to set its bars, ground it, move it or remove it."
+    </p>
+    <h3>"Grounding sets the loop"</h3>
+    <p>
+      "A grounded stop drains every drummer as it ends, so the song repeats with each lap. A download is one whole loop of up to {max_bars} bars, or else as many whole laps as fit."
     </p>
     <h3>"My songs keeps your work"</h3>
     <p>
@@ -73,6 +87,13 @@ view Keys() {
       for (purpose, keys) in lane_keys key purpose {
         <div><dt>{purpose}</dt><dd><kbd>{keys}</kbd></dd></div>
       }
+    </dl>
+    <h3>"Marks in a lane"</h3>
+    <dl class="shortcuts marks">
+      <div><dt>"Brought by a wire"</dt><dd class="charges">"+2"</dd></div>
+      <div><dt>"Drained by a wire"</dt><dd class="drains">"−2"</dd></div>
+      <div><dt>"Spilled over {capacity}"</dt><dd class="overflow">"▲2"</dd></div>
+      <div><dt>"Drained by grounding"</dt><dd class="grounding">"−2" <EarthIcon/></dd></div>
     </dl>
   </div>
 }

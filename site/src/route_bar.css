@@ -11,7 +11,6 @@ ol { display: flex; flex-wrap: wrap; gap: 0.25rem; margin: 0; padding: 0; list-s
 .stop b { display: flex; align-items: center; justify-content: center; gap: 0.2rem; line-height: 1.1 }
 .stop small { color: inherit; font-size: 0.68rem; line-height: 1.2; white-space: nowrap }
 .progress { position: absolute; bottom: 0; left: 0; height: 3px; background: var(--brass) }
-.earth-icon { width: 0.85rem; height: 0.85rem }
 
 .controls { display: flex; align-items: center; min-height: 2.4rem; gap: 0.3rem }
 #picked-stop { min-width: 4.6rem; color: var(--muted-foreground); font-size: 0.85rem; white-space: nowrap }

@@ -1,7 +1,7 @@
 // The route's stops, and the controls that change them.
 import icons { Icon }
 import widgets/toasts
-import ./furnishings { Earth }
+import ./furnishings { EarthIcon }
 import ./player
 import ./route { Edit, Stop, max_stop_bars }
 import ./studio
@@ -106,8 +106,4 @@ view StopControls(index: Size, stop: Stop) {
       <Icon name={icons.trash_2}/>
     </Tool>
   </div>
-}
-
-view EarthIcon() {
-  <svg class="earth-icon" viewBox="-6 -6 12 12" aria-hidden="true"><Earth x={0.0} y={0.0}/></svg>
 }
