@@ -165,9 +165,9 @@ Those proofs stop at each step's figures. Turning them into a picture and a soun
 - Changing what's in one room changes no other room, and no stop. That the page passes the room
   that's shown, or the one where a drag began, is only tested.
 - An edit to the route makes just the change that it names, and alters no room that stays. A new room
-  is an exact copy, under the first free letter. An edit is refused exactly when it would pass a limit,
-  remove the only stop or move one off an end, and then it changes nothing. The reason that's given,
-  which edit each button makes, and the bar that the page then goes to, are only tested.
+  is an exact copy, under the first free letter. An edit is refused exactly when it would pass a
+  limit, remove the only stop or move one off an end, and then it changes nothing. The reason that's
+  given, which edit each button makes, and the bar that the page then goes to, are only tested.
 
 **My songs** (desk.stet, shelf.stet, history.stet, app.stet)
 

@@ -23,7 +23,8 @@ fn locate(event: PointerEvent) -> Point { Point.of(event, width) }
 
 pub view PatchBay() {
   fn pick_up(point: Point, is_finger: Bool) {
-    studio.set_pull(lane_at(point).map(from => Pull { is_finger, room: player.room, from, end: point }))
+    from = lane_at(point) else return
+    studio.set_pull(Pull { is_finger, room: player.room, from, end: point })
   }
 
   fn plug_in() {
@@ -44,7 +45,9 @@ pub view PatchBay() {
     viewBox="0 0 {width} {height}"
     role="img"
     aria-label="Wires between the lanes"
-    on.pointerdown={if event.button == 0 and not event.target_is_self { pick_up(locate(event), event.touch) }}
+    on.pointerdown={
+      if event.button == 0 and not event.target_is_self { pick_up(locate(event), event.touch) }
+    }
     on.pointermove={studio.set_pull(studio.pull.map(pull => Pull { ..pull, end: locate(event) }))}
     on.pointerup={plug_in()}
     // A context menu swallows a button's release, which would leave the lanes stuck in this room.
