@@ -32,14 +32,17 @@ It's written in Stet, whose pages are experimental. It has been tried only in Ch
 
 1. Charge is counted in whole units, and all of it is stored, sparked or drained.
 2. A knob fires only when its gap is paid for.
-3. A repeat is reported only when the place in the route and every lane's leftover charge match. It
-   then plays the same for ever, rooms and all.
+3. A repeat is reported only when the place in the route, the place in the knobs' turns and every
+   lane's leftover charge match. It then plays the same for ever, rooms and all.
 4. Two fingers on the lanes never change a song.
 5. A song leaves your list only when you delete it, and changes only when you change that very song.
 6. Looking at a preset, a roll of the dice or a link never adds to your list.
 7. In any room, a bar starts with exactly what the last one left, and all that grounding takes is
    counted as drained.
 8. Editing one room never changes another.
+9. A locked knob never fires, and takes no charge.
+10. A song whose knobs are all for every bar plays, links and downloads exactly as it did before
+    there were turns.
 
 The brief leaves these open, so they're this page's choices.
 
@@ -97,6 +100,26 @@ The ticket for rooms leaves these open.
 - The list of wires starts over at each door, which closes a drop-down that's open in it.
 - The preview's bars are all of those up to the repeat, or 999, and not just the 30 on its page.
 - Above the widest gap, of 20, a swell is drawn flatter, so that it fits the lane.
+
+## Turns
+
+- Each knob has a **turn**: every bar, odd bars, even bars, the first of every four (1, 5, 9…) or the
+  last of every four (4, 8, 12…). Bars are counted from bar 1, straight on through every stop and lap.
+- Outside its turn a knob is **locked**. The drummer walks past, nothing sounds, and no wire acts for
+  it. In its turn it fires if its gap is paid for.
+- Setting a turn is one change. A new knob is for every bar, changing its gap keeps its turn, and New
+  room copies it.
+- A knob that isn't for every bar shows its turn. While it's locked it looks so, and the step's story
+  says "locked".
+- Links and saves keep turns. In old ones, the presets and the dice, every knob is for every bar.
+
+The ticket for turns leaves these open.
+
+- A loop has to bring the turns round too. So it's an even number of bars if any knob is for odd or
+  even bars, and a multiple of four if any is for one bar in four, even if that knob never fires.
+- A turn that's set while it plays goes by the bar number on show, which goes back at each repeat.
+- A download still begins at the first start of a lap inside the loop. So after a lead-in, a fill
+  that's in the song's bar 4 may come earlier in the file.
 
 ## My songs
 
