@@ -9,6 +9,10 @@ import ./speaker { Speaker }
 
 pub const first_kick_piles = "8311234431001234"
 
+// What the page put in two presets' links, before knobs had turns.
+pub const old_sock_hop = "v1-100-16-04023212-8830101020304b4030100b001020304k102040602f100005102040607j30101932203520354035203520352033405g47000010102020303g4040505a403a2f102040504b20100e001020303e20100800"
+pub const old_big_drop = "v2-124-0-080140241.-8810101010102720201018100010101d001020304a000000001020304a00001433102310231023102310231023103436000000000000000000000010101c000000102029100007000010202810000000.-100000100000100000100000100000102210231023202420353047406a778888221010102510101025101010251010100000000000000000101010101010000000000000000000000000001010101010.-8e1020308e1020308e1020308e000000001030507g000000001030507g0000001034663310306a3310306a3310306a3300000006000000000000000000406a0006001020000000000010203900000000.x.x.x.x.x"
+
 // Reads stops such as "A2 B1!", in which ! is grounding. The grooves are for A, B and so on.
 pub fn route_of(stops: Str, grooves: [Groove]) -> Route {
   var rooms: Rooms = [none; 8]
@@ -80,6 +84,12 @@ pub fn click_at(tab: BrowserTab, name: Str, step: Int, y: F64) {
 pub fn choose(tab: BrowserTab, name: Str) {
   tab.click("Grooves")
   tab.click(css("[role=menuitem]", showing: name))
+}
+
+// Copies a link, and returns what follows its #.
+pub fn copy_code(tab: BrowserTab) -> Text {
+  tab.click("Copy a link")
+  (tab.copied() else "").cut('#').1 else panic("no link was copied")
 }
 
 // A browser in which the page that kept one song has saved Sock hop, at a tempo of 90.

@@ -1,7 +1,10 @@
+import codec
+import sha256 { sha256 }
 import ./groove { Groove, Wire }
-import ./helpers { route_of, save_and_spend }
+import ./helpers { old_big_drop, old_sock_hop, route_of, save_and_spend }
 import ./presets { Preset }
 import ./route { Route }
+import ./song_code
 
 // A bar is two seconds, and the bell rings on the last step of every second one.
 fn lone_bell() -> Song {
@@ -120,4 +123,14 @@ test "each bar of a file is played in its own room" {
   }
 
   expect track == expected
+}
+
+// These are the hashes of the files that the program made before knobs had turns.
+test "an old link's download is as it was, byte for byte" {
+  (code, hash) = each(
+    (old_sock_hop, "8800fab862010bec37bcfeeb96a80194449badf08d5cdea0b943be16cf9fb948"),
+    (old_big_drop, "d87cc11e6414f4b952bd039f1f0c8172ba6d27bc03d1b3eee5cf42ade240704d"),
+  )
+  song = song_code.decode(code) else panic("an old link was refused")
+  expect codec.hex(sha256(wav(song, Excerpt.of(Forecast(song.route)), Drum.all))) == hash
 }

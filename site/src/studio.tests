@@ -1,8 +1,8 @@
 import random
 import test_tabs { BrowserTab, css, open_blank_tab, open_tab }
 import ./helpers {
-  carpet_y, choose, delete_song, first_kick_piles, knobs, lane, listed, open_my_song, pick_song,
-  largest_song, link_to, press_at, rename_song, save_and_spend, piles, set_tempo, shown,
+  carpet_y, choose, copy_code, delete_song, first_kick_piles, knobs, lane, listed, open_my_song,
+  pick_song, largest_song, link_to, press_at, rename_song, save_and_spend, piles, set_tempo, shown,
 }
 
 with test_tabs
@@ -12,13 +12,6 @@ const edited_piles = "2311234431001234"
 // The kick has one tuft and one knob, and the other lanes are bare.
 const link = "/#v1-90-5--13" + "0".repeat(158)
 
-// The music of the song on show, as its link has it.
-fn code(tab: BrowserTab) -> Text {
-  tab.click("Copy a link")
-  (_, fragment) = (tab.copied() else "").cut('#')
-  fragment else panic("a link has a fragment")
-}
-
 // Whether this text will still be in the browser once the tab has closed.
 fn is_stored(tab: BrowserTab, text: Str) -> Bool {
   tab.stored_keys(:local).any(key => (tab.stored(:local, key) else "").contains(text))
@@ -27,18 +20,18 @@ fn is_stored(tab: BrowserTab, text: Str) -> Bool {
 test "your song outlasts the dice and a reload" {
   tab = open_tab("/")
   tab.press_in(lane("kick"), "2")
-  mine = code(tab)
+  mine = copy_code(tab)
   tab.click("Surprise me")
   tab.reload()
   expect is_stored(tab, mine)
   pick_song(tab, "Sock hop")
-  expect code(tab) == mine
+  expect copy_code(tab) == mine
 }
 
 test "your song outlasts a change to a friend's" {
   tab = open_tab("/")
   tab.press_in(lane("kick"), "2")
-  mine = code(tab)
+  mine = copy_code(tab)
   tab.visit(link)
   tab.press_in("Tempo", "right")
   expect tab.value("Tempo") == "91" and is_stored(tab, mine)
@@ -72,7 +65,7 @@ test "in any session, every song that was changed stays saved, and looking saves
     }
 
     if errand is :paint | :nudge_tempo {
-      in_hand[which] = code(tab)
+      in_hand[which] = copy_code(tab)
     } else {
       if errand != :reload and in_hand[which].take() is some(song) { left.push(song) }
       expect all_stored(tab) == before
@@ -156,7 +149,7 @@ test "the largest song is the same after a reload and through a link, unless tha
   tab = open_tab("/#{whole}")
   tab.click("Keep")
   tab.reload()
-  expect tab.address() == "/" and code(tab) == whole and code(open_tab("/")) == whole
+  expect tab.address() == "/" and copy_code(tab) == whole and copy_code(open_tab("/")) == whole
 
   friend = open_tab("/#{whole.first_bytes(whole.size - 1)}", browser: "friend")
   expect friend.is_visible("That link is damaged, so its groove couldn't be opened.")

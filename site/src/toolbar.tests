@@ -1,7 +1,8 @@
 import test_tabs { BrowserTab, becomes_true, css, open_tab }
 import ./groove { Groove, Wire }
 import ./helpers {
-  choose, first_kick_piles, lane, link_to, pick_stop, piles, place, route_of, save_and_spend,
+  choose, copy_code, first_kick_piles, lane, link_to, old_big_drop, old_sock_hop, pick_stop, piles,
+  place, route_of, save_and_spend,
 }
 
 with test_tabs
@@ -136,4 +137,12 @@ test "undoing a tempo, or an opening, stays in the same bar" {
   }
 
   expect tab.value("Tempo") == "120"
+}
+
+test "an old link is copied just as it came, and its preset still has that link" {
+  (name, code) = each(("Sock hop", old_sock_hop), ("Big drop", old_big_drop))
+  tab = open_tab("/#{code}")
+  expect tab.is_visible("Shared groove") and copy_code(tab) == code
+  choose(tab, name)
+  expect copy_code(tab) == code
 }
