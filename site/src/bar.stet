@@ -38,14 +38,14 @@ pub type Marks = [[Bool; steps_per_bar]; lane_count]
 pub fn mark_knobs(groove: Groove) -> Marks {
   claim every lane in 0..lane_count {
     every step in 0..steps_per_bar {
-      result[lane][step] == (groove.lanes[lane][step].gap is not none)
+      result[lane][step] == (groove.lanes[lane][step].knob is not none)
     }
   }
 
   var marks: Marks = [[false; steps_per_bar]; lane_count]
   for lane in 0..lane_count {
     var row = [false; steps_per_bar]
-    for step in 0..steps_per_bar { row[step] = groove.lanes[lane][step].gap is not none }
+    for step in 0..steps_per_bar { row[step] = groove.lanes[lane][step].knob is not none }
     marks[lane] = row
   }
 
@@ -118,7 +118,7 @@ pub fn walk(groove: Groove, start: Charges, drum: Drum, is_grounded: Bool = fals
 
   claim every step, account in result.steps {
     account.sparked == 0
-      or (groove.tile(drum, step).gap == account.sparked
+      or (groove.tile(drum, step).knob?.gap == account.sparked
         and account.sparked <= account.carried_in + account.gathered)
   }
 

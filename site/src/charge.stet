@@ -65,7 +65,7 @@ pub fn Account.then_grounded(self) -> Account {
 // What a drummer who arrives with this charge spends on the tile's doorknob, which is 0 if there's
 // no spark.
 fn spark_cost(tile: Tile, charge: Charge) -> Int {
-  if tile.gap is some(gap) and gap <= charge + tile.pile { gap } else { 0 }
+  if tile.knob?.gap is some(gap) and gap <= charge + tile.pile { gap } else { 0 }
 }
 
 // The total of the wires with this effect that lead to `drum` from a lane that sparks.
@@ -83,7 +83,7 @@ fn wired_total(groove: Groove, step: Step, charges: Charges, drum: Drum, effect:
 // Whether this drummer is at a knob, with enough in hand to pay for its gap.
 spec fn can_pay(groove: Groove, step: Step, charges: Charges, drum: Drum) -> Bool {
   tile = groove.lanes[Int(drum)][step]
-  tile.gap is some(gap) and charges[Int(drum)] + tile.pile >= gap
+  tile.knob?.gap is some(gap) and charges[Int(drum)] + tile.pile >= gap
 }
 
 // What the wires into a lane are set to move, counting only those whose own lane sparks.
@@ -105,7 +105,7 @@ pub fn shuffle(groove: Groove, step: Step, charges: Charges, drum: Drum) -> Acco
   claim result.carried_in == charges[Int(drum)] and result.gathered == here.pile
 
   // A knob fires exactly when its gap can be paid for, and it costs just that.
-  claim result.sparked == if here.gap is some(gap) and in_hand >= gap { gap } else { 0 }
+  claim result.sparked == if here.knob?.gap is some(gap) and in_hand >= gap { gap } else { 0 }
   claim (result.sparked > 0) == can_pay(groove, step, charges, drum)
 
   // Each wire moves exactly its amount when its lane sparks. A drain stops at nothing left, and

@@ -42,7 +42,7 @@ fn after_key(tile: Tile, event: KeyEvent) -> Tile? {
   match event.key {
     "ArrowUp" => if event.shift { tile.widened(1) } else { tile.thickened(1) }
     "ArrowDown" => if event.shift { tile.widened(-1) } else { tile.thickened(-1) }
-    "Enter" => Tile { ..tile, gap: if tile.gap is none { usual_gap } else { none } }
+    "Enter" => tile.with_gap(if tile.knob is none { usual_gap } else { none })
     else => Tile { ..tile, pile: (try event.key.parse_digits(10)).clamp(0, max_pile) }
   }
 }

@@ -196,7 +196,7 @@ pub fn Forecast.walks_in(self, bar: Size) -> List<Walk> {
   claim every lane in 0..lane_count {
     every step, account in result[lane].steps {
       account.sparked == 0
-        or (groove.lanes[lane][step].gap == account.sparked
+        or (groove.lanes[lane][step].knob?.gap == account.sparked
           and account.sparked <= account.carried_in + account.gathered)
     }
   }
@@ -208,7 +208,7 @@ pub fn Forecast.walks_in(self, bar: Size) -> List<Walk> {
 // Whether there's a knob here that fires in none of the first `bars` bars.
 spec fn is_idle_until(route: Route, room: Room, drum: Drum, step: Step, bars: Int) -> Bool {
   route.rooms[Int(room)] is some(groove)
-    and groove.tile(drum, step).gap is not none
+    and groove.tile(drum, step).knob is not none
     and every bar in 0..bars {
       route.room_in(bar.floor_mod(route.lap())) != room
         or not fires(groove, carried_into(route, bar), drum, step)

@@ -102,7 +102,7 @@ fn model_bar(groove: Groove, edit held: List<Int>) -> List<(Drum, Int)> {
   for step in 0..16 {
     for lane, drum in Drum.all {
       held[lane] += groove.lanes[lane][step].pile
-      if groove.lanes[lane][step].gap is some(gap) and held[lane] >= gap {
+      if groove.lanes[lane][step].knob?.gap is some(gap) and held[lane] >= gap {
         held[lane] -= gap
         hits.push((drum, step))
       }
@@ -203,7 +203,7 @@ test "a route's bars and its repeat match a plain model that walks from stop to 
       for lane, drum in Drum.all {
         for step in 0..16 {
           expect idle[lane][step]
-            == (groove.tile(drum, step).gap is not none and not fired.has((room, drum, step)))
+            == (groove.tile(drum, step).knob is not none and not fired.has((room, drum, step)))
         }
       }
     }

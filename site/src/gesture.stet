@@ -1,6 +1,6 @@
 // What a press and a drag in a lane do to a groove. A press near the floor paints carpet, and one
 // on the wall places or picks up a doorknob.
-import ./groove { Drum, Groove, Pile, Step, lane_count, max_pile, steps_per_bar }
+import ./groove { Drum, Groove, Pile, Step, Turn, lane_count, max_pile, steps_per_bar }
 import ./layout { Layout, gap_at, hand_y, knob_radius, knob_y, pile_at }
 
 // How far the pointer may slip, in any direction, before a click on a doorknob becomes a drag.
@@ -27,7 +27,7 @@ pub fn Gesture.at(groove: Groove, drum: Drum, layout: Layout, point: Point) -> G
   if not (layout.left(step) <= point.x <= layout.left(step + 1)) { return none }
   if point.y > hand_y { return :painting(step, pile_at(point.y)) }
 
-  if groove.tile(drum, step).gap is some(gap) {
+  if groove.tile(drum, step).knob?.gap is some(gap) {
     offset = knob_y(gap) - point.y
     distance = offset.hypot(layout.center(step) - point.x)
     if distance <= knob_radius + slip { return :pressing(step, point, offset) }
@@ -53,8 +53,8 @@ pub fn Gesture.move_to(edit self, edit groove: Groove, drum: Drum, layout: Layou
   claim (self is :painting(_, _)) == (old self is :painting(_, _))
   claim self is :painting(_, _) or @step() == (old self).step()
 
-  // Painting changes only its own lane's carpet, and dragging only its own knob, which it never
-  // takes away.
+  // Painting changes only its own lane's carpet, and dragging only its own knob's gap. That
+  // knob is never taken away, and keeps its turn, or is for every bar if it's new.
   claim groove.wires == old groove.wires
   claim every lane in 0..lane_count {
     every step in 0..steps_per_bar {
@@ -62,9 +62,11 @@ pub fn Gesture.move_to(edit self, edit groove: Groove, drum: Drum, layout: Layou
       now == was
         or (lane == Int(drum)
           and if old self is :painting(_, _) {
-            now.gap == was.gap
+            now.knob == was.knob
           } else {
-            step == (old self).step() and now.pile == was.pile and now.gap is not none
+            step == (old self).step()
+              and now.pile == was.pile
+              and now.knob?.turn == (was.knob?.turn else Turn.every_bar)
           })
     }
   }
@@ -92,7 +94,7 @@ pub fn Gesture.release(self, edit groove: Groove, drum: Drum) {
     every step in 0..steps_per_bar {
       (was, now) = ((old groove).lanes[lane][step], groove.lanes[lane][step])
       is_clicked = self is :pressing(_, _, _) and lane == Int(drum) and step == @step()
-      now.pile == was.pile and now.gap == if is_clicked { none } else { was.gap }
+      now.pile == was.pile and now.knob == if is_clicked { none } else { was.knob }
     }
   }
 

@@ -24,7 +24,22 @@ pub type Pile = Int where 0 <= it <= max_pile
 // The distance to a doorknob, which is the charge that a spark to it costs.
 pub type Gap = Int where 1 <= it <= max_gap
 
-pub data Tile { pile: Pile = 0, gap: Gap? = none }
+// The bars in which a doorknob may fire.
+pub type Turn = every_bar | odd_bars | even_bars | first_of_four | last_of_four
+
+pub data Knob { gap: Gap, turn: Turn = :every_bar }
+
+pub data Tile { pile: Pile = 0, knob: Knob? = none }
+
+// A gap of none takes the doorknob away. One that stays keeps its turn, and a new one is for every
+// bar.
+pub fn Tile.with_gap(self, gap: Gap?) -> Tile {
+  Tile { ..self, knob: gap.map(width => Knob { gap: width, turn: @knob?.turn else :every_bar }) }
+}
+
+pub fn Tile.with_turn(self, turn: Turn) -> Tile {
+  Tile { ..self, knob: @knob.map(knob => Knob { ..knob, turn }) }
+}
 
 pub fn Tile.thickened(self, units: Int) -> Tile {
   Tile { ..self, pile: (@pile + units).clamp(0, max_pile) }
@@ -32,7 +47,7 @@ pub fn Tile.thickened(self, units: Int) -> Tile {
 
 // Widening a tile with no doorknob gives it one, and closing the gap takes it away.
 pub fn Tile.widened(self, units: Int) -> Tile {
-  Tile { ..self, gap: Gap.of(min((@gap else 0) + units, max_gap)) }
+  @with_gap(Gap.of(min((@knob?.gap else 0) + units, max_gap)))
 }
 
 pub type Effect = charges | drains
@@ -61,9 +76,8 @@ pub fn Groove.set_pile(edit self, drum: Drum, step: Step, pile: Pile) {
   @lanes[Int(drum)][step].pile = pile
 }
 
-// A gap of none takes the doorknob away.
 pub fn Groove.set_gap(edit self, drum: Drum, step: Step, gap: Gap?) {
-  @lanes[Int(drum)][step].gap = gap
+  @lanes[Int(drum)][step] = @tile(drum, step).with_gap(gap)
 }
 
 // Adds a wire that's strong enough to be heard.

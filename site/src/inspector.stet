@@ -29,7 +29,7 @@ view Details(spot: Spot) {
     aria-atomic="true"
   >
     <b>"{spot.drum.label}, step {spot.step + 1}: "</b>
-    {story(@account, @tile.gap)}
+    {story(@account, @tile.knob?.gap)}
     if player.idle_knobs[Int(spot.drum)][spot.step] {
       " This knob fires in none of the preview's bars."
     }
@@ -43,7 +43,7 @@ view Details(spot: Spot) {
   />
   <Stepper
     label="Gap"
-    amount={@tile.gap else 0}
+    amount={@tile.knob?.gap else 0}
     most={max_gap}
     zero="no knob"
     on.nudge={studio.set_tile(player.room, spot.drum, spot.step, @tile.widened(value))}

@@ -89,7 +89,7 @@ view Picture(drum: Drum, walk: Walk, layout: Layout) {
 
   <Corridor layout={layout}/>
   for step in 0..steps_per_bar {
-    if player.groove.tile(drum, step).gap is not none { <Door layout={layout} step={step}/> }
+    if player.groove.tile(drum, step).knob is not none { <Door layout={layout} step={step}/> }
   }
   <Limit layout={layout}/>
   <path class="swell-fill" d="{@swell} V{hand_y} H0 Z"/>
@@ -97,7 +97,7 @@ view Picture(drum: Drum, walk: Walk, layout: Layout) {
   for step, account in walk.steps key step {
     tile = player.groove.tile(drum, step)
     <Carpet layout={layout} step={step} pile={tile.pile}/>
-    if tile.gap is some(gap) {
+    if tile.knob?.gap is some(gap) {
       <Knob
         x={layout.center(step)}
         step={step}
@@ -123,7 +123,7 @@ view Picture(drum: Drum, walk: Walk, layout: Layout) {
 view Hints(drum: Drum, x: F64) {
   live tiles = player.groove.lanes[Int(drum)]
 
-  if @tiles.all(tile => tile.gap is none) {
+  if @tiles.all(tile => tile.knob is none) {
     <text class="hint" x={x} y={hand_y / 2.0}>"Click up here to hang a doorknob"</text>
   }
   if @tiles.all(tile => tile.pile == 0) {

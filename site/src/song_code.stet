@@ -4,13 +4,20 @@
 // Version 1 is for a song that's just room A for one bar. It goes on with that room: four symbols
 // for each wire, and then two for each tile. Version 2 goes on with three symbols for each stop.
 // Then, for each letter from A to H, it has a dot and the room, or an x if there's none.
+//
+// A tile's first symbol has its pile and its knob's turn, and the second has the gap. A turn of
+// every bar adds nothing to the pile, so such a song has the text that it had before there were
+// turns. A page from that time refuses any other, as a pile that's too thick.
 import ./groove {
-  Drum, Effect, Gap, Groove, Pile, Tile, Wire, WireAmount, lane_count, max_wires, steps_per_bar,
+  Drum, Effect, Gap, Groove, Knob, Tile, Turn, Wire, WireAmount, lane_count, max_pile, max_wires,
+  steps_per_bar,
 }
 import ./route { Bars, Room, Rooms, Route, Stop, max_rooms }
 import ./song { Song, Swing, Tempo }
 
-const symbols = "0123456789abcdefghijk"
+const symbols = "0123456789abcdefghijklmnopqrstuvwxyzABCDEFGHI"
+
+const pile_count = max_pile + 1
 
 const longest_room = 4 * max_wires + 1 + 2 * lane_count * steps_per_bar
 
@@ -184,8 +191,8 @@ fn tile_numbers(groove: Groove) -> List<Int> {
   var numbers = List<Int>()
   for at in 0..lane_count * steps_per_bar {
     tile = groove.lanes[at / steps_per_bar][at % steps_per_bar]
-    numbers.push(tile.pile)
-    numbers.push(tile.gap else 0)
+    numbers.push(tile.pile + pile_count * Int(tile.knob?.turn else Turn.every_bar))
+    numbers.push(tile.knob?.gap else 0)
   }
 
   numbers
@@ -307,8 +314,11 @@ fn read_groove(tiles: [Int], wires: [Int]) -> Groove? {
   groove
 }
 
-fn read_tile(pile: Int, gap: Int) -> Tile? {
-  Tile { pile: try Pile.of(pile), gap: if gap == 0 { none } else { try Gap.of(gap) } }
+fn read_tile(pile_and_turn: Int, gap: Int) -> Tile? {
+  pile = pile_and_turn.floor_mod(pile_count)
+  turn = try Turn.all.get(pile_and_turn.floor_div(pile_count))
+  if gap == 0 and turn == :every_bar { return Tile { pile } }
+  Tile { pile, knob: Knob { gap: try Gap.of(gap), turn } }
 }
 
 fn read_wire(numbers: [Int]) -> Wire? {

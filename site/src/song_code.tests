@@ -1,4 +1,4 @@
-import ./helpers { largest_song, route_of }
+import ./helpers { largest_song, old_big_drop, old_sock_hop, route_of }
 import ./presets { Preset }
 
 test "every song reads back as it was written" (
@@ -35,6 +35,27 @@ test "the format stays as it is, so that old links go on working" {
     == "v2-90-5-1g1020.-{"0".repeat(160)}.4219-8k30{"0".repeat(156)}.x.x.x.x.x.x"
 }
 
+test "a turn is written in its tile's first symbol, and that stays as it is too" {
+  var groove = Groove {}
+  for step, turn in Turn.all {
+    groove.lanes[0][step] = Tile { pile: 2 * step, knob: Knob { gap: 20 - step, turn } }
+  }
+
+  song = Song { route: Route(groove), tempo: 90, swing: 5 }
+  code = "v1-90-5--0kbjmixhIg" + "0".repeat(150)
+  expect encode(song) == code and decode(code) == song
+  for size in 0..code.size { expect decode(code.first_bytes(size)) is none }
+}
+
+test "an old link opens with every knob for every bar" {
+  song = decode(each(old_sock_hop, old_big_drop)) else panic("an old link was refused")
+  for groove in song.route.rooms.filter_map(room => room) {
+    for lane in groove.lanes {
+      expect lane.filter_map(tile => tile.knob).all(knob => knob.turn == :every_bar)
+    }
+  }
+}
+
 test "a code that's cut short is refused" {
   code = encode(Preset.sock_hop.song())
   expect decode(code.first_bytes(each(0..code.size))) is none
@@ -62,6 +83,8 @@ test "a code that breaks a limit is refused" {
     "v1-90-51--00",
     "v1-90-5--90",
     "v1-90-5--0l",
+    "v1-90-5--I0",
+    "v1-90-5--J1",
     "v1-90-5-1101-00",
     "v1-90-5-1501-00",
     "v1-90-5-1200-00",
