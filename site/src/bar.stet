@@ -1,33 +1,33 @@
 // Plays a groove for one bar.
 import ./charge { Account, Charges, is_grounding_of, shuffle }
-import ./groove { Drum, Groove, Step, lane_count, steps_per_bar }
+import ./groove { Drum, Groove, Phase, Step, lane_count, steps_per_bar }
 
 // What every drummer holds after this step.
-fn after_step(groove: Groove, step: Step, charges: Charges) -> Charges {
+fn after_step(groove: Groove, phase: Phase, step: Step, charges: Charges) -> Charges {
   claim every drum: Drum {
-    result[Int(drum)] == shuffle(groove, step, charges, drum).stored
+    result[Int(drum)] == shuffle(groove, phase, step, charges, drum).stored
   }
 
   var after = charges
   for drum in Drum.all {
-    after[Int(drum)] = shuffle(groove, step, charges, drum).stored
+    after[Int(drum)] = shuffle(groove, phase, step, charges, drum).stored
   }
 
   after
 }
 
 // What every drummer holds after the first `count` steps of a bar.
-pub spec fn after_steps(groove: Groove, start: Charges, count: Int) -> Charges {
+pub spec fn after_steps(groove: Groove, phase: Phase, start: Charges, count: Int) -> Charges {
   if count <= 0 or count > steps_per_bar { return start }
-  after_step(groove, count - 1, after_steps(groove, start, count - 1))
+  after_step(groove, phase, count - 1, after_steps(groove, phase, start, count - 1))
 }
 
 // What every drummer carries into the next bar, unless this one is grounded.
-pub fn leftovers(groove: Groove, start: Charges) -> Charges {
-  claim result == after_steps(groove, start, steps_per_bar)
+pub fn leftovers(groove: Groove, phase: Phase, start: Charges) -> Charges {
+  claim result == after_steps(groove, phase, start, steps_per_bar)
 
   var charges = start
-  for step in 0..steps_per_bar { charges = after_step(groove, step, charges) }
+  for step in 0..steps_per_bar { charges = after_step(groove, phase, step, charges) }
 
   charges
 }
@@ -53,21 +53,22 @@ pub fn mark_knobs(groove: Groove) -> Marks {
 }
 
 // Rubs out the marks on the knobs that fire in this bar.
-pub fn unmark_fired(edit marks: Marks, groove: Groove, start: Charges) {
+pub fn unmark_fired(edit marks: Marks, groove: Groove, phase: Phase, start: Charges) {
   claim every drum: Drum {
     every step in 0..steps_per_bar {
       marks[Int(drum)][step]
-        == ((old marks)[Int(drum)][step] and not fires(groove, start, drum, step))
+        == ((old marks)[Int(drum)][step] and not fires(groove, phase, start, drum, step))
     }
   }
 
   var charges = start
   for step in 0..steps_per_bar {
-    invariant charges == after_steps(groove, start, step)
+    invariant charges == after_steps(groove, phase, start, step)
     invariant every drum: Drum {
       every at in 0..steps_per_bar {
         marks[Int(drum)][at]
-          == ((old marks)[Int(drum)][at] and not (at < step and fires(groove, start, drum, at)))
+          == ((old marks)[Int(drum)][at]
+            and not (at < step and fires(groove, phase, start, drum, at)))
       }
     }
 
@@ -77,21 +78,21 @@ pub fn unmark_fired(edit marks: Marks, groove: Groove, start: Charges) {
         every at in 0..steps_per_bar {
           marks[Int(other)][at]
             == (before[Int(other)][at]
-              and not (at == step and Int(other) < done and fires(groove, start, other, at)))
+              and not (at == step and Int(other) < done and fires(groove, phase, start, other, at)))
         }
       }
 
-      if marks[Int(drum)][step] and shuffle(groove, step, charges, drum).sparked > 0 {
+      if marks[Int(drum)][step] and shuffle(groove, phase, step, charges, drum).sparked > 0 {
         marks[Int(drum)][step] = false
       }
     }
 
-    charges = after_step(groove, step, charges)
+    charges = after_step(groove, phase, step, charges)
   }
 }
 
-pub spec fn fires(groove: Groove, start: Charges, drum: Drum, step: Step) -> Bool {
-  shuffle(groove, step, after_steps(groove, start, step), drum).sparked > 0
+pub spec fn fires(groove: Groove, phase: Phase, start: Charges, drum: Drum, step: Step) -> Bool {
+  shuffle(groove, phase, step, after_steps(groove, phase, start, step), drum).sparked > 0
 }
 
 // One drummer's bar, with an account for each step and one for all of them together.
@@ -106,9 +107,15 @@ pub type Walk { pub readonly steps: List<Account>, pub readonly total: Account }
   claim @total.drained == @steps.sum(account => account.drained)
 
 // A bar that's grounded plays as any other, until the wires of its last step have acted.
-pub fn walk(groove: Groove, start: Charges, drum: Drum, is_grounded: Bool = false) -> Walk {
+pub fn walk(
+  groove: Groove,
+  phase: Phase,
+  start: Charges,
+  drum: Drum,
+  is_grounded: Bool = false,
+) -> Walk {
   claim every step in 0..steps_per_bar {
-    account = shuffle(groove, step, after_steps(groove, start, step), drum)
+    account = shuffle(groove, phase, step, after_steps(groove, phase, start, step), drum)
     if is_grounded and step == 15 {
       is_grounding_of(account, result.steps[step])
     } else {
@@ -123,13 +130,13 @@ pub fn walk(groove: Groove, start: Charges, drum: Drum, is_grounded: Bool = fals
   }
 
   claim result.total.carried_in == start[Int(drum)]
-  spec left = leftovers(groove, start)[Int(drum)]
+  spec left = leftovers(groove, phase, start)[Int(drum)]
   claim (result.total.stored, result.total.grounded)
     == if is_grounded { (0, left) } else { (left, 0) }
 
   var charges = start, steps = List<Account>(), total = Account(start[Int(drum)])
   for step in 0..steps_per_bar {
-    invariant charges == after_steps(groove, start, step)
+    invariant charges == after_steps(groove, phase, start, step)
     invariant total.stored + total.grounded == charges[Int(drum)]
     invariant if is_grounded and step == steps_per_bar {
       total.stored == 0
@@ -137,11 +144,11 @@ pub fn walk(groove: Groove, start: Charges, drum: Drum, is_grounded: Bool = fals
       total.grounded == 0
     }
 
-    var account = shuffle(groove, step, charges, drum)
+    var account = shuffle(groove, phase, step, charges, drum)
     if is_grounded and step == steps_per_bar - 1 { account = account.then_grounded() }
     total = total.followed_by(account)
     steps.push(account)
-    charges = after_step(groove, step, charges)
+    charges = after_step(groove, phase, step, charges)
   }
 
   Walk { steps, total }

@@ -1,6 +1,6 @@
 // How charge moves in one step. Every drummer gathers from the carpet and sparks if that pays for
 // the gap. Only then do the wires act, so no lane goes first and a ring of wires can't run away.
-import ./groove { Drum, Effect, Groove, Step, Tile, lane_count }
+import ./groove { Drum, Effect, Groove, Phase, Step, Tile, lane_count }
 
 // The most that a drummer can carry from one step to the next. The rest drains into the floor.
 // Without a limit, a lane that gathers more than it spends would never repeat.
@@ -64,49 +64,74 @@ pub fn Account.then_grounded(self) -> Account {
 
 // What a drummer who arrives with this charge spends on the tile's doorknob, which is 0 if there's
 // no spark.
-fn spark_cost(tile: Tile, charge: Charge) -> Int {
-  if tile.knob?.gap is some(gap) and gap <= charge + tile.pile { gap } else { 0 }
+fn spark_cost(tile: Tile, phase: Phase, charge: Charge) -> Int {
+  knob = tile.knob else return 0
+  if knob.gap <= charge + tile.pile and not knob.is_locked(phase) { knob.gap } else { 0 }
 }
 
 // The total of the wires with this effect that lead to `drum` from a lane that sparks.
-fn wired_total(groove: Groove, step: Step, charges: Charges, drum: Drum, effect: Effect) -> Int {
+fn wired_total(
+  groove: Groove,
+  phase: Phase,
+  step: Step,
+  charges: Charges,
+  drum: Drum,
+  effect: Effect,
+) -> Int {
   claim result >= 0
 
   groove.wires.sum(wire => {
     is_live = wire.to == drum
       and wire.effect == effect
-      and spark_cost(groove.tile(wire.from, step), charges[Int(wire.from)]) > 0
+      and spark_cost(groove.tile(wire.from, step), phase, charges[Int(wire.from)]) > 0
     if is_live { wire.amount } else { 0 }
   })
 }
 
-// Whether this drummer is at a knob, with enough in hand to pay for its gap.
-spec fn can_pay(groove: Groove, step: Step, charges: Charges, drum: Drum) -> Bool {
+// Whether this drummer is at a knob that isn't locked, with enough in hand to pay for its gap.
+spec fn can_pay(groove: Groove, phase: Phase, step: Step, charges: Charges, drum: Drum) -> Bool {
   tile = groove.lanes[Int(drum)][step]
-  tile.knob?.gap is some(gap) and charges[Int(drum)] + tile.pile >= gap
+  tile.knob is some(knob)
+    and not knob.is_locked(phase)
+    and charges[Int(drum)] + tile.pile >= knob.gap
 }
 
 // What the wires into a lane are set to move, counting only those whose own lane sparks.
-spec fn triggered(groove: Groove, step: Step, charges: Charges, to: Drum, effect: Effect) -> Int {
+spec fn triggered(
+  groove: Groove,
+  phase: Phase,
+  step: Step,
+  charges: Charges,
+  to: Drum,
+  effect: Effect,
+) -> Int {
   groove.wires
     .filter(
-      wire => wire.to == to and wire.effect == effect and can_pay(groove, step, charges, wire.from)
+      wire => wire.to == to
+        and wire.effect == effect
+        and can_pay(groove, phase, step, charges, wire.from)
     )
     .sum(wire => wire.amount)
 }
 
 // One drummer's step, given what every drummer arrived with.
-pub fn shuffle(groove: Groove, step: Step, charges: Charges, drum: Drum) -> Account {
+pub fn shuffle(groove: Groove, phase: Phase, step: Step, charges: Charges, drum: Drum) -> Account {
   spec here = groove.lanes[Int(drum)][step]
   spec in_hand = charges[Int(drum)] + here.pile
-  spec given = triggered(groove, step, charges, drum, :charges)
-  spec taken = triggered(groove, step, charges, drum, :drains)
+  spec given = triggered(groove, phase, step, charges, drum, :charges)
+  spec taken = triggered(groove, phase, step, charges, drum, :drains)
 
   claim result.carried_in == charges[Int(drum)] and result.gathered == here.pile
 
-  // A knob fires exactly when its gap can be paid for, and it costs just that.
-  claim result.sparked == if here.knob?.gap is some(gap) and in_hand >= gap { gap } else { 0 }
-  claim (result.sparked > 0) == can_pay(groove, step, charges, drum)
+  // A knob fires exactly when it's in its turn and its gap can be paid for, and it costs just that.
+  claim result.sparked
+    == if here.knob is some(knob) and not knob.is_locked(phase) and in_hand >= knob.gap {
+      knob.gap
+    } else {
+      0
+    }
+
+  claim (result.sparked > 0) == can_pay(groove, phase, step, charges, drum)
 
   // Each wire moves exactly its amount when its lane sparks. A drain stops at nothing left, and
   // what's then over 24 units goes into the floor.
@@ -122,22 +147,26 @@ pub fn shuffle(groove: Groove, step: Step, charges: Charges, drum: Drum) -> Acco
   // its other end.
   claim if result.wired_in != 0 {
     any wire in groove.wires {
-      wire.to == drum and wire.effect == :charges and can_pay(groove, step, charges, wire.from)
+      wire.to == drum
+        and wire.effect == :charges
+        and can_pay(groove, phase, step, charges, wire.from)
     }
   }
 
   claim if result.drained != 0 and result.stored != capacity {
     any wire in groove.wires {
-      wire.to == drum and wire.effect == :drains and can_pay(groove, step, charges, wire.from)
+      wire.to == drum
+        and wire.effect == :drains
+        and can_pay(groove, phase, step, charges, wire.from)
     }
   }
 
   tile = groove.tile(drum, step)
   carried_in = charges[Int(drum)]
-  sparked = spark_cost(tile, carried_in)
-  wired_in = wired_total(groove, step, charges, drum, :charges)
+  sparked = spark_cost(tile, phase, carried_in)
+  wired_in = wired_total(groove, phase, step, charges, drum, :charges)
   held = carried_in + tile.pile - sparked + wired_in
-  left = max(0, held - wired_total(groove, step, charges, drum, :drains))
+  left = max(0, held - wired_total(groove, phase, step, charges, drum, :drains))
   stored = min(left, capacity)
   (drained, overflowed) = (held - stored, left - stored)
   Account { carried_in, gathered: tile.pile, wired_in, sparked, drained, stored, overflowed }

@@ -1,7 +1,7 @@
 // Works out when a song repeats. Bars are counted from 0, and every drummer starts uncharged.
 import ./bar { Marks, Walk, after_steps, fires, leftovers, mark_knobs, unmark_fired, walk }
 import ./charge { Charges, is_grounding_of, no_charges, shuffle }
-import ./groove { Drum, Groove, Step, lane_count, steps_per_bar }
+import ./groove { Drum, Groove, Phase, Step, lane_count, phase_of, steps_per_bar }
 import ./route { Room, Route }
 
 // How many bars the forecast looks ahead. Some grooves take millions to come round.
@@ -11,6 +11,8 @@ pub const horizon = 999
 pub spec fn played_in(route: Route, bar: Int) -> Groove {
   route.groove(route.room_in(bar.floor_mod(route.lap())))
 }
+
+spec fn phase_in(bar: Int) -> Phase { bar.floor_mod(4) }
 
 pub spec fn ends_grounded(route: Route, bar: Int) -> Bool {
   route.is_grounded(bar.floor_mod(route.lap()))
@@ -23,12 +25,14 @@ pub spec fn carried_into(route: Route, bar: Int) -> Charges {
   }
 
   if bar <= 0 or ends_grounded(route, bar - 1) { return no_charges }
-  leftovers(played_in(route, bar - 1), carried_into(route, bar - 1))
+  leftovers(played_in(route, bar - 1), phase_in(bar - 1), carried_into(route, bar - 1))
 }
 
-// Whether two bars start at the same place in the route, with the same charge in every lane.
+// Whether two bars start at the same place in the route and in the knobs' turns, with the same
+// charge in every lane.
 pub spec fn start_alike(route: Route, one: Int, other: Int) -> Bool {
   one % route.lap() == other % route.lap()
+    and one % route.turn_cycle() == other % route.turn_cycle()
     and carried_into(route, one) == carried_into(route, other)
 }
 
@@ -38,7 +42,7 @@ fn left_by(route: Route, bar: Size, start: Charges) -> Charges {
   if route.is_grounded(bar) {
     no_charges
   } else {
-    leftovers(route.groove(route.room_in(bar)), start)
+    leftovers(route.groove(route.room_in(bar)), phase_of(bar), start)
   }
 }
 
@@ -67,6 +71,7 @@ pub fn Forecast.new(take route: Route) -> Forecast {
   claim result.route == route
   claim terminates
 
+  turn_cycle = route.turn_cycle()
   var starts: List<Charges> = [no_charges]
   loop {
     decreases horizon - starts.size
@@ -78,7 +83,7 @@ pub fn Forecast.new(take route: Route) -> Forecast {
     }
 
     next = left_by(route, starts.size - 1, starts[starts.size - 1])
-    returns_to = find_alike(starts, next, route.lap())
+    returns_to = find_alike(starts, next, route.lap(), turn_cycle)
     if returns_to is not none or starts.size == horizon {
       return Forecast { route, starts, returns_to }
     }
@@ -87,25 +92,34 @@ pub fn Forecast.new(take route: Route) -> Forecast {
   }
 }
 
-// An earlier bar that's at the same place in its lap as the next one, and has the same start.
-fn find_alike(starts: [Charges], next: Charges, lap: Size) -> Int? {
-  require lap >= 1
+// An earlier bar that's at the same place in its lap and in the turns as the next one, and has the
+// same start.
+fn find_alike(starts: [Charges], next: Charges, lap: Size, turn_cycle: Size) -> Int? {
+  require lap >= 1 and turn_cycle >= 1
   claim if result is some(bar) {
-    0 <= bar < starts.size and bar % lap == starts.size % lap and starts[bar] == next
+    0 <= bar < starts.size
+      and bar % lap == starts.size % lap
+      and bar % turn_cycle == starts.size % turn_cycle
+      and starts[bar] == next
   } else {
-    every bar in 0..starts.size { bar % lap != starts.size % lap or starts[bar] != next }
+    every bar in 0..starts.size {
+      bar % lap != starts.size % lap
+        or bar % turn_cycle != starts.size % turn_cycle
+        or starts[bar] != next
+    }
   }
 
-  place = starts.size % lap
+  (place, place_in_turns) = (starts.size % lap, starts.size % turn_cycle)
   for bar, start in starts {
-    if bar % lap == place and start == next { return bar }
+    if bar % lap == place and bar % turn_cycle == place_in_turns and start == next { return bar }
   }
 
   none
 }
 
 pub fn Forecast.repeat(self) -> Repeat? {
-  // A repeat is reported only if the place in the route and every lane's leftover charge match.
+  // A repeat is reported only if the place in the route, the place in the turns and every lane's
+  // leftover charge match.
   claim if result is some(found) {
     found.lead_in >= 0
       and found.length >= 1
@@ -165,6 +179,7 @@ pub fn Forecast.start_of(self, bar: Size) -> Charges {
 // Each drummer's walk through a bar.
 pub fn Forecast.walks_in(self, bar: Size) -> List<Walk> {
   spec groove = played_in(@route, bar)
+  spec phase = phase_in(bar)
   spec start = carried_into(@route, bar)
 
   claim result.size == lane_count
@@ -176,13 +191,13 @@ pub fn Forecast.walks_in(self, bar: Size) -> List<Walk> {
   // A grounded bar drains all that it would have left, and no other loses any to grounding.
   claim every lane in 0..lane_count {
     result[lane].total.grounded
-      == if ends_grounded(@route, bar) { leftovers(groove, start)[lane] } else { 0 }
+      == if ends_grounded(@route, bar) { leftovers(groove, phase, start)[lane] } else { 0 }
   }
 
   // Every step that's played or drawn keeps the rules for carpet, knobs and wires.
   claim every drum: Drum {
     every step in 0..steps_per_bar {
-      account = shuffle(groove, step, after_steps(groove, start, step), drum)
+      account = shuffle(groove, phase, step, after_steps(groove, phase, start, step), drum)
       played = result[Int(drum)].steps[step]
       if step == 15 and ends_grounded(@route, bar) {
         is_grounding_of(account, played)
@@ -202,7 +217,9 @@ pub fn Forecast.walks_in(self, bar: Size) -> List<Walk> {
   }
 
   (charges, room, is_grounded) = (@start_of(bar), @route.room_in(bar), @route.is_grounded(bar))
-  Drum.all.map(drum => walk(@route.groove(room), charges, drum, is_grounded: is_grounded))
+  Drum.all.map(
+    drum => walk(@route.groove(room), phase_of(bar), charges, drum, is_grounded: is_grounded)
+  )
 }
 
 // Whether there's a knob here that fires in none of the first `bars` bars.
@@ -211,7 +228,7 @@ spec fn is_idle_until(route: Route, room: Room, drum: Drum, step: Step, bars: In
     and groove.tile(drum, step).knob is not none
     and every bar in 0..bars {
       route.room_in(bar.floor_mod(route.lap())) != room
-        or not fires(groove, carried_into(route, bar), drum, step)
+        or not fires(groove, phase_in(bar), carried_into(route, bar), drum, step)
     }
 }
 
@@ -234,7 +251,7 @@ pub fn Forecast.idle_knobs(self, room: Room) -> Marks {
     }
 
     if @route.room_in(bar) == room and idle.any(lane => lane.has(true)) {
-      unmark_fired(edit idle, groove, start)
+      unmark_fired(edit idle, groove, phase_of(bar), start)
     }
   }
 

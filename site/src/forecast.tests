@@ -1,8 +1,8 @@
 import random
 import ./bar { walk }
 import ./charge { Account }
-import ./groove { Drum, Gap, Pile, Step, Wire }
-import ./helpers { route_of, save_and_spend }
+import ./groove { Drum, Gap, Pile, Step, Turn, Wire }
+import ./helpers { hang, lone_kick, route_of, save_and_spend }
 import ./presets { Preset }
 
 test "bare floors repeat every bar" {
@@ -23,7 +23,7 @@ test "bars that sound the same aren't a repeat while charge is still building up
   var groove = Groove {}
   groove.lay(:kick, "5000000000000000", [(0, 3)])
   forecast = Forecast(Route(groove))
-  expect walk(groove, forecast.start_of(each(0..20)), :kick).hits() == [0]
+  expect walk(groove, 0, forecast.start_of(each(0..20)), :kick).hits() == [0]
   expect forecast.repeat() == Repeat { lead_in: 12, length: 1 }
 }
 
@@ -96,14 +96,109 @@ test "grounding Sock hop after 4 bars keeps their hits, and repeats them" {
   expect grounded.walks_in(3).map(lane => lane.total.drained) == [0, 0, 17, 1, 10]
 }
 
+// The bars in which the kick sounds, counted from 1, and each bar's leftover.
+fn kick_in_first(bars: Int, route: Route) -> (List<Int>, List<Int>) {
+  forecast = Forecast(route)
+  totals = List.filled_by(bars, bar => forecast.walks_in(bar)[0].total)
+  sounding = List.filled_by(bars, bar => bar + 1).filter(number => totals[number - 1].sparked > 0)
+  (sounding, totals.map(total => total.stored))
+}
+
+test "a knob sounds only in its turn, and the charge builds up meanwhile" {
+  expect kick_in_first(8, route_of("A4", [lone_kick(:last_of_four)]))
+    == ([4, 8], [4, 8, 12, 12, 16, 20, 24, 24])
+  expect kick_in_first(4, route_of("A4", [lone_kick(:first_of_four)])) == ([1], [0, 4, 8, 12])
+  expect kick_in_first(4, route_of("A4", [lone_kick(:odd_bars)])) == ([1, 3], [0, 4, 4, 8])
+  expect kick_in_first(4, route_of("A4", [lone_kick(:even_bars)])) == ([2, 4], [4, 4, 8, 8])
+}
+
+test "turns are counted from bar 1, through every stop and lap" {
+  rooms = [lone_kick(:even_bars), Groove {}]
+  expect kick_in_first(4, route_of("B1 A3", rooms)).0 == [2, 4]
+  expect kick_in_first(4, route_of("A3 B1", rooms)).0 == [2]
+  expect kick_in_first(12, route_of("A2 B1", rooms)).0 == [2, 4, 8, 10]
+}
+
+test "no wire acts for a locked knob" {
+  var groove = lone_kick(:even_bars)
+  groove.connect(:kick, :snare)
+  groove.set_gap(:snare, 4, 3)
+  forecast = Forecast(route_of("A4!", [groove]))
+  for bar in 0..4 {
+    [kick, snare, ..] = forecast.walks_in(bar) else panic("there are five lanes")
+    expect (kick.hits(), snare.hits(), snare.total.wired_in)
+      == if bar is 0 | 2 { ([], [], 0) } else { ([0], [4], 3) }
+  }
+
+  expect forecast.walks_in(3)[0].total.drained == 8
+}
+
+// The kick fills up, and then every bar leaves it 24.
+test "the same leftovers at another place in the turns aren't a repeat" {
+  (turn, stop, length) = each(
+    (Turn.last_of_four, "A1", 4),
+    (Turn.last_of_four, "A3", 12),
+    (Turn.first_of_four, "A6", 12),
+    (Turn.odd_bars, "A1", 2),
+    (Turn.even_bars, "A3", 6),
+    (Turn.even_bars, "A4", 4),
+  )
+  expect Forecast(route_of(stop, [lone_kick(turn)])).repeat()?.length == length
+}
+
+test "turns go on past the horizon" {
+  var groove = lone_kick(:last_of_four)
+  for (drum, gap) in [(Drum.snare, 7), (Drum.hat, 11), (Drum.tom, 13)] {
+    groove.lay(drum, "1000000000000000", [(0, gap)])
+  }
+
+  forecast = Forecast(Route(groove))
+  expect forecast.repeat() is none
+  for number in 997..=1008 {
+    expect forecast.walks_in(number - 1)[0].total.sparked == if number % 4 == 0 { 4 } else { 0 }
+  }
+}
+
+test "a knob whose room never comes in its turn is found never to fire" {
+  (turn, is_idle) = each((Turn.even_bars, true), (Turn.odd_bars, false))
+  forecast = Forecast(route_of("A1 B1", [lone_kick(turn), Groove {}]))
+  expect forecast.idle_knobs(:a)[0][0] == is_idle
+}
+
+test "a fill in Big drop adds one hit to its last bar, and changes no other" {
+  var route = Preset.big_drop.song().route, drop = copy route.groove(:c)
+  plain = Forecast(copy route)
+  hang(edit drop, :hat, 12, 8, :last_of_four)
+  route.set_groove(:c, drop)
+  filled = Forecast(route)
+  for bar in 0..15 { expect filled.walks_in(bar) == plain.walks_in(bar) }
+
+  var hits = plain.walks_in(15).map(lane => lane.hits())
+  hits[2] = (hits[2] + [12]).sorted()
+  expect filled.walks_in(15).map(lane => lane.hits()) == hits
+  expect filled.walks_in(15)[2].total.drained == 4 and filled.repeat() == plain.repeat()
+}
+
+// The bar's number is counted from 1.
+fn model_allows(turn: Turn, number: Int) -> Bool {
+  match turn {
+    :every_bar => true
+    :odd_bars => number % 2 == 1
+    :even_bars => number % 2 == 0
+    :first_of_four => number % 4 == 1
+    :last_of_four => number % 4 == 0
+  }
+}
+
 // The rules written out plainly, a wire at a time. It returns the bar's hits.
-fn model_bar(groove: Groove, edit held: List<Int>) -> List<(Drum, Int)> {
+fn model_bar(groove: Groove, number: Int, edit held: List<Int>) -> List<(Drum, Int)> {
   var hits = List<(Drum, Int)>()
   for step in 0..16 {
     for lane, drum in Drum.all {
       held[lane] += groove.lanes[lane][step].pile
-      if groove.lanes[lane][step].knob?.gap is some(gap) and held[lane] >= gap {
-        held[lane] -= gap
+      knob = groove.lanes[lane][step].knob else continue
+      if model_allows(knob.turn, number) and held[lane] >= knob.gap {
+        held[lane] -= knob.gap
         hits.push((drum, step))
       }
     }
@@ -120,13 +215,13 @@ fn model_bar(groove: Groove, edit held: List<Int>) -> List<(Drum, Int)> {
 }
 
 test "every bar matches a plain model that never loops" (
-  tiles: List<(Drum, Step, Pile, Gap?)>,
+  tiles: List<(Drum, Step, Pile, Gap?, Turn)>,
   wires: List<Wire>,
 ) {
   var groove = Groove { wires: wires[..min(wires.size, 8)] }
-  for (drum, step, pile, gap) in tiles {
+  for (drum, step, pile, gap, turn) in tiles {
     groove.set_pile(drum, step, pile)
-    groove.set_gap(drum, step, gap)
+    hang(edit groove, drum, step, gap, turn)
   }
 
   forecast = Forecast(Route(groove))
@@ -134,20 +229,21 @@ test "every bar matches a plain model that never loops" (
   for bar in 0..30 {
     start = forecast.start_of(bar)
     expect Drum.all.all(drum => start[Int(drum)] == held[Int(drum)])
-    hits = model_bar(groove, edit held)
+    hits = model_bar(groove, bar + 1, edit held)
     for drum in Drum.all {
-      expect walk(groove, start, drum).hits() == hits.filter(hit => hit.0 == drum).map(hit => hit.1)
+      expect walk(groove, phase_of(bar), start, drum).hits()
+        == hits.filter(hit => hit.0 == drum).map(hit => hit.1)
     }
   }
 }
 
 // Most tiles are bare, so that the loops are of many lengths.
-fn random_groove(edit rng: random.Rng) -> Groove {
+fn random_groove(edit rng: random.Rng, turns: [Turn]) -> Groove {
   var groove = Groove {}
   for _ in 0..rng.below(12) {
     (drum, step) = (Drum.all[rng.below(5)], rng.below(16))
     groove.set_pile(drum, step, rng.below(9))
-    groove.set_gap(drum, rng.below(16), 1 + rng.below(20))
+    hang(edit groove, drum, rng.below(16), 1 + rng.below(20), turns[rng.below(turns.size)])
     to = Drum.all[rng.below(5)]
     if to != drum and groove.wires.size < 8 {
       groove.wires.push(Wire {
@@ -164,8 +260,9 @@ fn random_groove(edit rng: random.Rng) -> Groove {
 
 test "a route's bars and its repeat match a plain model that walks from stop to stop" (seed: u32) {
   var rng = random.new(seed), grooves = List<Groove>(), stops = List<(Int, Int, Bool)>()
+  turns = Turn.all[..each(1, 3, 5)]
   for room in 0..1 + rng.below(3) {
-    grooves.push(random_groove(edit rng))
+    grooves.push(random_groove(edit rng, turns))
     for _ in 0..1 + rng.below(2) { stops.push((room, 1 + rng.below(3), rng.below(8) == 0)) }
   }
 
@@ -173,18 +270,26 @@ test "a route's bars and its repeat match a plain model that walks from stop to 
   words = stops.map(stop => "{["A", "B", "C"][stop.0]}{stop.1}{if stop.2 { "!" } else { "" }}")
   forecast = Forecast(route_of(words.join(" "), grooves))
 
-  var held = List.filled(5, 0), seen = List<(Int, Int, List<Int>)>(), first_repeat: Repeat? = none
-  var fired = Set<(Int, Drum, Int)>()
+  var knobs = List<Turn>()
+  for groove in grooves {
+    for lane in groove.lanes { knobs.extend(lane.filter_map(tile => tile.knob?.turn)) }
+  }
+
+  var held = List.filled(5, 0), seen = List<(Int, Int, List<Int>, List<Bool>)>()
+  var fired = Set<(Int, Drum, Int)>(), first_repeat: Repeat? = none
   while seen.size < 40 {
     for stop, (room, bars, is_grounded) in stops {
       for within in 0..bars {
         bar = seen.size
-        start = (stop, within, copy held)
+
+        // Two bars are at the same place in the turns if they have the same locks ahead of them.
+        locks = [1, 2, 3, 4].flat_map(ahead => knobs.map(turn => model_allows(turn, bar + ahead)))
+        start = (stop, within, copy held, locks)
         if first_repeat is none and seen.find(start) is some(lead_in) {
           first_repeat = Repeat { lead_in, length: bar - lead_in }
         }
 
-        hits = model_bar(grooves[room], edit held)
+        hits = model_bar(grooves[room], bar + 1, edit held)
         for (drum, step) in hits { fired.add((room, drum, step)) }
         if is_grounded and within == bars - 1 { held.fill(0) }
         for lane, found in forecast.walks_in(bar) {

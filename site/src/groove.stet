@@ -27,7 +27,24 @@ pub type Gap = Int where 1 <= it <= max_gap
 // The bars in which a doorknob may fire.
 pub type Turn = every_bar | odd_bars | even_bars | first_of_four | last_of_four
 
+// A bar's place in its four, from 0. It's all that a turn needs to know about the bar.
+pub type Phase = Int where 0 <= it < 4
+
+// Bars are counted from 0 here, so this is 0 for the song's bars 1, 5, 9 and so on.
+pub fn phase_of(bar: Size) -> Phase { bar % 4 }
+
+table is_due(turn: Turn, phase: Phase) -> Bool {
+  :every_bar     | _      => true
+  :odd_bars      | 0 or 2 => true
+  :even_bars     | 1 or 3 => true
+  :first_of_four | 0      => true
+  :last_of_four  | 3      => true
+  _              | _      => false
+}
+
 pub data Knob { gap: Gap, turn: Turn = :every_bar }
+
+pub fn Knob.is_locked(self, phase: Phase) -> Bool { not is_due(@turn, phase) }
 
 pub data Tile { pile: Pile = 0, knob: Knob? = none }
 
@@ -71,6 +88,10 @@ pub data Groove {
 } where wires.size <= max_wires
 
 pub fn Groove.tile(self, drum: Drum, step: Step) -> Tile { @lanes[Int(drum)][step] }
+
+pub fn Groove.has_turn(self, turn: Turn) -> Bool {
+  @lanes.any(lane => lane.any(tile => tile.knob?.turn == turn))
+}
 
 pub fn Groove.set_pile(edit self, drum: Drum, step: Step, pile: Pile) {
   @lanes[Int(drum)][step].pile = pile

@@ -1,6 +1,6 @@
 // Steps and questions that the page tests share. Places in a lane are worked out here by hand.
 import test_tabs { BrowserTab, css, open_blank_tab, open_tab }
-import ./groove { Drum, Gap, Groove }
+import ./groove { Drum, Gap, Groove, Step, Turn }
 import ./presets { Preset }
 import ./route { Room, Rooms, Route, Stop }
 import ./song { Song }
@@ -49,6 +49,18 @@ pub fn save_and_spend(stops: Str) -> Route {
   saving.lay(:kick, "1111111111111111", [])
   spending.lay(:kick, "0000000000000000", [(0, 10), (4, 10), (8, 10)])
   route_of(stops, [saving, spending])
+}
+
+pub fn hang(edit groove: Groove, drum: Drum, step: Step, gap: Gap?, turn: Turn) {
+  groove.lanes[Int(drum)][step] = groove.tile(drum, step).with_gap(gap).with_turn(turn)
+}
+
+// The kick has some carpet and a knob on its first step, and all else is bare.
+pub fn lone_kick(turn: Turn, pile: Int = 4, gap: Int = 4) -> Groove {
+  var groove = Groove {}
+  groove.set_pile(:kick, 0, pile)
+  hang(edit groove, :kick, 0, gap, turn)
+  groove
 }
 
 pub fn lane(name: Str) -> Text { css("#lane-{name}") }

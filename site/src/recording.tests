@@ -1,7 +1,7 @@
 import codec
 import sha256 { sha256 }
 import ./groove { Groove, Wire }
-import ./helpers { old_big_drop, old_sock_hop, route_of, save_and_spend }
+import ./helpers { lone_kick, old_big_drop, old_sock_hop, route_of, save_and_spend }
 import ./presets { Preset }
 import ./route { Route }
 import ./song_code
@@ -123,6 +123,30 @@ test "each bar of a file is played in its own room" {
   }
 
   expect track == expected
+}
+
+test "a file follows the turns, which are counted from the song's bar 1 and not from its own" {
+  var wired = lone_kick(:even_bars)
+  wired.connect(:kick, :snare)
+  wired.set_gap(:snare, 4, 3)
+  (route, first, hits): (Route, Int, List<(Drum, Int, Int)>) = each(
+    (
+      route_of("A4!", [wired]),
+      0,
+      [(Drum.kick, 4, 16), (Drum.snare, 3, 20), (Drum.kick, 4, 48), (Drum.snare, 3, 52)],
+    ),
+    (route_of("A1", [lone_kick(:last_of_four)]), 7, [(Drum.kick, 4, 0)]),
+  )
+  excerpt = Excerpt.of(Forecast(copy route))
+  expect excerpt == Excerpt { first, count: 4, is_loop: true }
+
+  // At 100 beats a minute, a step is 6,615 samples.
+  var expected = List.filled(64 * 6_615, F32(0.0))
+  for (drum, gap, step) in hits {
+    for offset, sample in synth.hit(drum, gap) { expected[step * 6_615 + offset] += sample }
+  }
+
+  expect mix(Song { route, tempo: 100, swing: 0 }, excerpt, Drum.all) == expected
 }
 
 // These are the hashes of the files that the program made before knobs had turns.

@@ -1,5 +1,5 @@
 // A song's rooms, and the order that they're walked in. Bars and stops are counted from 0.
-import ./groove { Groove }
+import ./groove { Groove, Turn }
 
 pub const max_rooms = 8
 pub const max_stops = 16
@@ -74,6 +74,16 @@ pub fn Route.lap(self) -> Int {
   claim 1 <= result <= 64
 
   bars_in(@stops)
+}
+
+fn Route.has_turn(self, turn: Turn) -> Bool {
+  @rooms.any(room => room is some(groove) and groove.has_turn(turn))
+}
+
+// How many bars it takes for every knob's turn to come round.
+pub fn Route.turn_cycle(self) -> Int {
+  if @has_turn(:first_of_four) or @has_turn(:last_of_four) { return 4 }
+  if @has_turn(:odd_bars) or @has_turn(:even_bars) { 2 } else { 1 }
 }
 
 // Where a stop begins, in the first lap.
