@@ -21,8 +21,16 @@ text { text-anchor: middle; dominant-baseline: central; font-size: 10px; font-we
 .knob.fires path { stroke: var(--spark); stroke-width: 1.4; stroke-dasharray: none }
 .knob.fires circle { fill: url(#brass); stroke: #6b4410 }
 .knob.fires text { fill: #33200a }
-.knob.idle circle { fill: #171226; stroke: #ff6b6b; stroke-width: 1.5; stroke-dasharray: 3 2 }
+.knob.locked rect { fill: #8f87a8; stroke: #171226 }
+.knob.locked .shackle { stroke: #b0a7c7; stroke-width: 2; stroke-dasharray: none }
+.knob.locked:not(.idle) text { fill: #171226 }
+.knob.idle :is(circle, rect) { fill: #171226; stroke: #ff6b6b; stroke-width: 1.5; stroke-dasharray: 3 2 }
 .knob.idle .cross { stroke: #ff6b6b; stroke-width: 2; stroke-dasharray: none }
+
+.turn rect { fill: #f3eefc }
+.turn text { fill: #171226; font-size: 9px }
+.turn.locked rect { fill: #171226; stroke: #857c9c; stroke-width: 0.8 }
+.turn.locked text { fill: #d5cee6 }
 
 .transfer { fill: var(--wire); stroke: #171226; stroke-width: 3; paint-order: stroke }
 .earth { fill: none; stroke: var(--ground); stroke-width: 1.5; stroke-linecap: round }

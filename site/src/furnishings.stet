@@ -1,6 +1,6 @@
 // The things that a lane's picture is made of.
 import ./charge { Account, capacity }
-import ./groove { Gap, Pile, steps_per_bar }
+import ./groove { Knob, Pile, steps_per_bar }
 import ./layout { Layout, charge_y, floor_y, hand_y, knob_radius, knob_y, lane_height }
 import ./shapes
 
@@ -46,15 +46,35 @@ pub view Carpet(layout: Layout, step: Int, pile: Pile) {
 
 // An idle knob fires in none of the preview's bars. One that fires past them isn't marked just
 // then.
-pub view Knob(x: F64, step: Int, gap: Gap, fires: Bool, is_idle: Bool) {
-  <g class="knob" class.fires={fires} class.idle={is_idle and not fires}>
-    <path d={if fires { shapes.bolt(x, gap, step) } else { "M{x} {hand_y} V{charge_y(gap)}" }}/>
-    <circle cx={x} cy={knob_y(gap)} r={knob_radius}/>
-    <text x={x} y={knob_y(gap)}>"{gap}"</text>
+pub view Doorknob(x: F64, step: Int, knob: Knob, fires: Bool, is_locked: Bool, is_idle: Bool) {
+  live y = knob_y(knob.gap)
+  live underside = charge_y(knob.gap)
+  live has_tag = knob.turn != :every_bar
+
+  <g class="knob" class.fires={fires} class.locked={is_locked} class.idle={is_idle and not fires}>
+    if is_locked {
+      <path class="shackle" d="M{x - 4.5} {@y - 3.0} v-2 a4.5 4.5 0 0 1 9 0 v2"/>
+      <rect x={x - knob_radius} y={@y - 3.0} width={2.0 * knob_radius} height="12" rx="2"/>
+    } else {
+      <path d={if fires { shapes.bolt(x, knob.gap, step) } else { "M{x} {hand_y} V{@underside}" }}/>
+      <circle cx={x} cy={@y} r={knob_radius}/>
+    }
+    <text x={x} y={if is_locked { @y + 3.0 } else { @y }}>
+      "{knob.gap}"
+    </text>
     if is_idle and not fires {
-      <path class="cross" d="M{x - 4.0} {knob_y(gap) + knob_radius + 2.0} l8 8 m0 -8 l-8 8"/>
+      <path
+        class="cross"
+        d="M{x - 4.0} {@underside + (if @has_tag { 14.0 } else { 2.0 })} l8 8 m0 -8 l-8 8"
+      />
     }
   </g>
+  if @has_tag {
+    <g class="turn" class.locked={is_locked}>
+      <rect x={x - 12.0} y={@underside + 1.5} width="24" height="10.5" rx="3"/>
+      <text x={x} y={@underside + 6.5}>{knob.turn.tag}</text>
+    </g>
+  }
 }
 
 // Marks the charge that comes or goes by wire on a step, and what spills over the limit.

@@ -24,8 +24,14 @@ pub type Pile = Int where 0 <= it <= max_pile
 // The distance to a doorknob, which is the charge that a spark to it costs.
 pub type Gap = Int where 1 <= it <= max_gap
 
-// The bars in which a doorknob may fire.
-pub type Turn = every_bar | odd_bars | even_bars | first_of_four | last_of_four
+// The bars in which a doorknob may fire. The tag hangs from it in the lane.
+pub table Turn  | tag: Str {
+  every_bar     | ""
+  odd_bars      | "odd"
+  even_bars     | "even"
+  first_of_four | "1st"
+  last_of_four  | "4th"
+}
 
 // A bar's place in its four, from 0. It's all that a turn needs to know about the bar.
 pub type Phase = Int where 0 <= it < 4

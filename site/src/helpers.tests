@@ -77,6 +77,9 @@ pub fn piles(tab: BrowserTab, name: Str) -> Text { tab.texts(css("#lane-{name} .
 
 pub fn knobs(tab: BrowserTab, name: Str) -> Text { tab.texts(css("#lane-{name} .knob")).join(" ") }
 
+// The step's story.
+pub fn told(tab: BrowserTab) -> Text { tab.texts(css(".inspector p")).join("") }
+
 pub fn open_phone(width: Int = 360) -> BrowserTab {
   tab = open_tab("/")
   tab.resize(width, 740)

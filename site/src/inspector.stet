@@ -2,7 +2,7 @@
 import icons { Icon }
 import ./charge { Account }
 import ./cursor { Spot }
-import ./groove { Gap, max_gap, max_pile }
+import ./groove { Knob, Phase, max_gap, max_pile }
 import ./player
 import ./studio
 
@@ -29,7 +29,7 @@ view Details(spot: Spot) {
     aria-atomic="true"
   >
     <b>"{spot.drum.label}, step {spot.step + 1}: "</b>
-    {story(@account, @tile.knob?.gap)}
+    {story(@account, @tile.knob, player.phase)}
     if player.idle_knobs[Int(spot.drum)][spot.step] {
       " This knob fires in none of the preview's bars."
     }
@@ -50,12 +50,14 @@ view Details(spot: Spot) {
   />
 }
 
-fn story(account: Account, knob: Gap?) -> Text {
+fn story(account: Account, hung: Knob?, phase: Phase) -> Text {
   var text = "arrives with {account.carried_in}, gathers {account.gathered}"
   if account.sparked > 0 {
     text += ", sparks {account.sparked}"
-  } else if knob is some(gap) {
-    text += ", is {gap - account.carried_in - account.gathered} short of the knob"
+  } else if hung is some(knob) and knob.is_locked(phase) {
+    text += ", finds the knob locked"
+  } else if hung is some(knob) {
+    text += ", is {knob.gap - account.carried_in - account.gathered} short of the knob"
   }
 
   if account.wired_in > 0 { text += ", gets {account.wired_in} by wire" }

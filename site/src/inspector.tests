@@ -1,9 +1,9 @@
-import test_tabs { BrowserTab, css, open_tab }
-import ./helpers { carpet_y, click_at, knobs, lane, piles, step_x }
+import test_tabs { css, open_tab }
+import ./helpers {
+  carpet_y, click_at, knobs, lane, link_to, lone_kick, piles, route_of, step_x, told,
+}
 
 with test_tabs
-
-fn told(tab: BrowserTab) -> Text { tab.texts(css(".inspector p")).join("") }
 
 test "pointing at a step tells what happens there" {
   tab = open_tab("/")
@@ -36,4 +36,25 @@ test "a lane can be edited with the keys alone" {
   tab.press("left")
   tab.press("enter")
   expect knobs(tab, "tom") == "16 10 10 15"
+}
+
+test "the story says that a knob is locked, and how far short it is only in its turn" {
+  tab = open_tab(link_to(route_of("A4", [lone_kick(:even_bars, pile: 1, gap: 6)])))
+  tab.focus(lane("kick"))
+  for story in [
+    "arrives with 0, gathers 1, finds the knob locked and keeps 1.",
+    "arrives with 1, gathers 1, is 4 short of the knob and keeps 2.",
+    "arrives with 2, gathers 1, finds the knob locked and keeps 3.",
+    "arrives with 3, gathers 1, is 2 short of the knob and keeps 4.",
+    "arrives with 4, gathers 1, finds the knob locked and keeps 5.",
+    "arrives with 5, gathers 1, sparks 6 and keeps 0.",
+  ] {
+    expect told(tab) == "Kick, step 1: {story}" and tab.count(css(".idle")) == 0
+    tab.press("]")
+  }
+
+  tab.click("Grounded")
+  expect tab.count(css(".knob.locked.idle .cross")) == 1 and tab.count(css(".bar")) == 4
+  expect told(tab).ends_with("locked and keeps 1. This knob fires in none of the preview's bars.")
+  expect tab.count(css(".bar .hits[d='']")) == 4 * 5
 }

@@ -2,7 +2,7 @@
 import ./bar { Walk }
 import ./cursor { Spot }
 import ./fingers
-import ./furnishings { Carpet, Corridor, Door, Grounding, Knob, Limit, Transfers }
+import ./furnishings { Carpet, Corridor, Door, Doorknob, Grounding, Limit, Transfers }
 import ./gesture { Gesture, Point }
 import ./groove { Drum, steps_per_bar }
 import ./layout { Layout, gap_at, hand_y, knob_radius, knob_y, lane_height, pile_y }
@@ -97,12 +97,13 @@ view Picture(drum: Drum, walk: Walk, layout: Layout) {
   for step, account in walk.steps key step {
     tile = player.groove.tile(drum, step)
     <Carpet layout={layout} step={step} pile={tile.pile}/>
-    if tile.knob?.gap is some(gap) {
-      <Knob
+    if tile.knob is some(knob) {
+      <Doorknob
         x={layout.center(step)}
         step={step}
-        gap={gap}
+        knob={knob}
         fires={account.sparked > 0}
+        is_locked={knob.is_locked(player.phase)}
         is_idle={player.idle_knobs[Int(drum)][step]}
       />
     }

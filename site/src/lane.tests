@@ -1,6 +1,6 @@
 import test_tabs { BrowserTab, css, open_tab }
-import ./groove { Groove, Wire }
-import ./helpers { lane, link_to, route_of, save_and_spend, step_x }
+import ./groove { Groove, Turn, Wire }
+import ./helpers { hang, lane, link_to, lone_kick, route_of, save_and_spend, step_x, told }
 
 with test_tabs
 
@@ -65,4 +65,26 @@ test "a knob that never fires is marked, and one that only rests isn't" {
   tab.click("Next bar")
   expect idle_places(tab) == [0, 4, 8] and tab.count(css(".cross")) == 3
   expect tab.has_text(css(".inspector"), "This knob fires in none of the preview's bars.")
+}
+
+test "a knob shows its turn unless that's every bar, and is a padlock outside it" {
+  var groove = Groove {}
+  groove.lay(:hat, "8888800000000000", [])
+  for step, turn in Turn.all { hang(edit groove, :hat, step, step + 1, turn) }
+  tab = open_tab(link_to(route_of("A1!", [groove])))
+  for (firing, locked) in [("124", "35"), ("13", "245"), ("12", "345"), ("135", "24")] {
+    expect tab.texts(css(".turn")) == ["odd", "even", "1st", "4th"]
+    expect tab.texts(css(".knob.fires")).join("") == firing
+    expect tab.texts(css(".knob:has(.shackle)")).join("") == locked
+    tab.click("Next bar")
+  }
+}
+
+test "a knob that's locked in this bar takes no charge, and isn't marked as never firing" {
+  tab = open_tab(link_to(route_of("A4", [lone_kick(:last_of_four)])))
+  tab.click("Go to bar 3")
+  tab.focus(lane("kick"))
+  expect tab.count(css(".knob.locked")) == 1 and tab.count(css(".fires, .idle")) == 0
+  expect told(tab) == "Kick, step 1: arrives with 8, gathers 4, finds the knob locked and keeps 12."
+  expect tab.texts(css(".ledger tbody tr"))[0] == "Kick 8 4 0 0 0 12"
 }

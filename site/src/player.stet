@@ -4,7 +4,7 @@
 // The player keeps no charge of its own. It reads each bar from the forecast, so what's heard is
 // what's drawn, even just after an edit.
 import widgets/toasts
-import ./groove { Drum, Gap, Step, steps_per_bar }
+import ./groove { Drum, Gap, Step, phase_of, steps_per_bar }
 import ./speaker { Speaker, seconds_now }
 import ./studio
 
@@ -58,6 +58,7 @@ pub live shown_bar = if @is_left_behind {
 }
 
 pub live shown_step = if @is_left_behind { none } else { @step }
+pub live phase = phase_of(@shown_bar)
 pub live room = studio.route.room_in(@shown_bar)
 pub live groove = studio.route.groove(@room)
 pub live idle_knobs = studio.forecast.idle_knobs(@room)

@@ -1,8 +1,8 @@
 import random
 import test_tabs { css, open_tab, wait }
 import ./helpers {
-  Ear, carpet_y, click_at, gap_y, knobs, lane, link_to, pick_stop, piles, place, press_at,
-  save_and_spend, step_x,
+  Ear, carpet_y, click_at, gap_y, knobs, lane, link_to, lone_kick, pick_stop, piles, place,
+  press_at, route_of, save_and_spend, step_x,
 }
 
 with test_tabs, Speaker = Ear {}
@@ -255,4 +255,14 @@ test "a wire that's pulled across a door is added to the room where it began" {
   expect tab.is_visible("Wires in room B") and tab.count(css(".cable")) == 0
   pick_stop(tab, 1)
   expect tab.texts(css(".cable")) == ["+3"]
+}
+
+// The first hit is in bar 4, and the loop goes back from bar 11 to bar 8.
+test "a knob is heard only in its turn, before the repeat and after it" {
+  tab = open_tab(link_to(route_of("A1", [lone_kick(:last_of_four)])))
+  tab.set_frame_rate(2)
+  tab.click("Play")
+  wait(33s)
+  expect heard(:kick) == [(4, 0), (4, 8_000), (4, 16_000), (4, 24_000)]
+  expect place(tab) == "A, Bar 9" and tab.count(css(".knob.locked")) == 1
 }

@@ -18,9 +18,17 @@ live headline = match @repeat {
   none => "No repeat within {horizon} bars"
 }
 
-// In a lap of one bar, every bar is at the same place.
-live same_place = if studio.route.lap() > 1 { ", at the same place in the route" } else { "" }
-live at_end = if studio.route.lap() > 1 { " at the end of the route" } else { "" }
+// What has to come round, besides the charge. In a cycle of one bar, every bar is at the same
+// place.
+live cycles: Text? = match (studio.route.lap() > 1, studio.route.turn_cycle() > 1) {
+  (true, true) => "the route and the knobs' turns"
+  (true, false) => "the route"
+  (false, true) => "the knobs' turns"
+  (false, false) => none
+}
+
+live same_place = if @cycles is some(cycles) { ", at the same place in {cycles}" } else { "" }
+live at_end = if @cycles is some(cycles) { " at the end of {cycles}" } else { "" }
 
 live reason = match @repeat {
   some(found) if found.lead_in == 0 =>

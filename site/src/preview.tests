@@ -1,5 +1,5 @@
 import test_tabs { BrowserTab, css, open_tab, wait }
-import ./helpers { Ear, link_to, save_and_spend }
+import ./helpers { Ear, link_to, lone_kick, route_of, save_and_spend }
 import ./speaker { Speaker }
 
 with test_tabs, Speaker = Ear {}
@@ -73,4 +73,15 @@ test "the preview names each bar's room, and marks the last bar of a grounded st
   expect tab.is_visible(
     "Bar 7 leaves every lane the same charge as bar 3 did, at the same place in the route, so it goes back to bar 4."
   )
+}
+
+test "the preview follows the turns, and says that they have to come round too" {
+  (stop, place) = each(("A1", "the knobs' turns"), ("A4", "the route and the knobs' turns"))
+  tab = open_tab(link_to(route_of(stop, [lone_kick(:last_of_four)])))
+  expect tab.texts(css(".bar .kick .leftover")).join(" ") == "4 8 12 12 16 20 24 24 24 24 24"
+  expect tab.texts(css(".bar:has(.kick .hits[d^=M]) .title")) == ["4 · lead-in", "8"]
+  expect tab.texts(css(".preview hgroup > *")) == [
+    "Repeats every 4 bars",
+    "Bar 11 leaves every lane the same charge as bar 7 did, at the same place in {place}, so it goes back to bar 8.",
+  ]
 }
