@@ -1,5 +1,5 @@
 // The step that the keys and the inspector act on.
-import ./groove { Drum, Step, Tile, max_pile, steps_per_bar }
+import ./groove { Drum, Step, Tile, Turn, max_pile, steps_per_bar }
 import ./player
 import ./studio
 
@@ -39,6 +39,10 @@ pub fn press_key(drum: Drum, event: KeyEvent) {
 }
 
 fn after_key(tile: Tile, event: KeyEvent) -> Tile? {
+  if Turn.all.first_where(turn => turn.letter == event.key.upper_ascii()) is some(turn) {
+    return tile.with_turn(turn)
+  }
+
   match event.key {
     "ArrowUp" => if event.shift { tile.widened(1) } else { tile.thickened(1) }
     "ArrowDown" => if event.shift { tile.widened(-1) } else { tile.thickened(-1) }

@@ -24,13 +24,13 @@ pub type Pile = Int where 0 <= it <= max_pile
 // The distance to a doorknob, which is the charge that a spark to it costs.
 pub type Gap = Int where 1 <= it <= max_gap
 
-// The bars in which a doorknob may fire. The tag hangs from it in the lane.
-pub table Turn  | tag: Str {
-  every_bar     | ""
-  odd_bars      | "odd"
-  even_bars     | "even"
-  first_of_four | "1st"
-  last_of_four  | "4th"
+// The bars in which a doorknob may fire. Its tag hangs from it in the lane, where a letter sets it.
+pub table Turn  | label: Str  | tag: Str | letter: Str | bars: Str {
+  every_bar     | "Every bar" | ""       | "A"         | "All bars"
+  odd_bars      | "Odd"       | "odd"    | "O"         | "Bars 1, 3, 5 and so on"
+  even_bars     | "Even"      | "even"   | "E"         | "Bars 2, 4, 6 and so on"
+  first_of_four | "1st of 4"  | "1st"    | "F"         | "Bars 1, 5, 9 and so on"
+  last_of_four  | "4th of 4"  | "4th"    | "L"         | "Bars 4, 8, 12 and so on"
 }
 
 // A bar's place in its four, from 0. It's all that a turn needs to know about the bar.

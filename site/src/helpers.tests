@@ -80,6 +80,8 @@ pub fn knobs(tab: BrowserTab, name: Str) -> Text { tab.texts(css("#lane-{name} .
 // The step's story.
 pub fn told(tab: BrowserTab) -> Text { tab.texts(css(".inspector p")).join("") }
 
+pub fn turns(tab: BrowserTab) -> Text { tab.texts(css(".lane .turn")).join(" ") }
+
 pub fn open_phone(width: Int = 360) -> BrowserTab {
   tab = open_tab("/")
   tab.resize(width, 740)

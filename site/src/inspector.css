@@ -15,9 +15,12 @@
   font-size: 0.875rem;
 }
 
-p { flex: 1 1 20rem; margin: 0 }
+p { flex: 1 1 20rem; margin: 0; line-height: 1.15 }
 b { color: var(--lane, var(--brass)) }
 
-.stepper { display: flex; align-items: center }
-.stepper span { margin-right: 0.4rem; color: var(--muted-foreground) }
+.stepper, .turns { display: flex; align-items: center }
+.stepper span, .turns > span { margin-right: 0.4rem; color: var(--muted-foreground) }
 .stepper strong { width: 3.6rem; font-size: 0.8rem; text-align: center }
+
+.turns button { padding-inline: 0.45rem; font-size: 0.8rem; white-space: nowrap }
+.turns button[aria-pressed="true"] { background: var(--foreground); color: var(--background) }

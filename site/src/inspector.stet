@@ -2,7 +2,7 @@
 import icons { Icon }
 import ./charge { Account }
 import ./cursor { Spot }
-import ./groove { Knob, Phase, max_gap, max_pile }
+import ./groove { Knob, Phase, Turn, max_gap, max_pile }
 import ./player
 import ./studio
 
@@ -48,6 +48,10 @@ view Details(spot: Spot) {
     zero="no knob"
     on.nudge={studio.set_tile(player.room, spot.drum, spot.step, @tile.widened(value))}
   />
+  <Turns
+    chosen={@tile.knob?.turn}
+    on.choose={studio.set_tile(player.room, spot.drum, spot.step, @tile.with_turn(value))}
+  />
 }
 
 fn story(account: Account, hung: Knob?, phase: Phase) -> Text {
@@ -89,5 +93,25 @@ view Stepper(label: Str, amount: Int, most: Int, zero: Str, on.nudge: Int) {
     >
       <Icon name={icons.plus}/>
     </button>
+  </div>
+}
+
+// These are buttons, since a drop-down's arrow keys would make a change of each turn on the way.
+view Turns(chosen: Turn?, on.choose: Turn) {
+  <div class="turns" role="group" aria-label="Turn">
+    <span>"Turn"</span>
+    <div class="segmented">
+      for turn in Turn.all {
+        <button
+          class="small"
+          aria-pressed={chosen == turn}
+          data-tip="{turn.bars}. In a lane, press {turn.letter}."
+          disabled={chosen is none}
+          on.click={on.choose(turn)}
+        >
+          {turn.label}
+        </button>
+      }
+    </div>
   </div>
 }

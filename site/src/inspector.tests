@@ -1,6 +1,8 @@
 import test_tabs { css, open_tab }
+import ./groove { Turn }
 import ./helpers {
-  carpet_y, click_at, knobs, lane, link_to, lone_kick, piles, route_of, step_x, told,
+  carpet_y, choose, click_at, copy_code, gap_y, knobs, listed, pick_stop, press_at, turns, lane,
+  link_to, lone_kick, piles, route_of, step_x, told,
 }
 
 with test_tabs
@@ -57,4 +59,84 @@ test "the story says that a knob is locked, and how far short it is only in its 
   expect tab.count(css(".knob.locked.idle .cross")) == 1 and tab.count(css(".bar")) == 4
   expect told(tab).ends_with("locked and keeps 1. This knob fires in none of the preview's bars.")
   expect tab.count(css(".bar .hits[d='']")) == 4 * 5
+}
+
+test "each turn is set by a button or a letter, as one change that's saved" {
+  (button, letter, tag) = each(
+    ("Every bar", "a", ""),
+    ("Odd", "o", "odd"),
+    ("Even", "e", "even"),
+    ("1st of 4", "f", "1st"),
+    ("4th of 4", "shift+l", "4th"),
+  )
+  (was, old_tag) = if tag == "odd" { (Turn.even_bars, "even") } else { (Turn.odd_bars, "odd") }
+  tab = open_tab(link_to(route_of("A4", [lone_kick(was)])))
+  tab.focus(lane("kick"))
+  match each("click", "enter", "letter") {
+    "click" => tab.click(button)
+    "enter" => tab.press_in(button, "enter")
+    else => tab.press(letter)
+  }
+
+  expect turns(tab) == tag and tab.texts(css(".turns [aria-pressed=true]")) == [button]
+  expect knobs(tab, "kick") == "4" and turns(open_tab("/")) == tag
+  tab.click("Undo")
+  expect turns(tab) == old_tag
+}
+
+test "a step with no knob has no turn, and picking the one that a knob has changes nothing" {
+  tab = open_tab("/")
+  tab.focus(lane("kick"))
+  tab.click("Every bar")
+  for key in ["right", "o"] { tab.press_in(lane("kick"), key) }
+  expect tab.count(css(".turns button:disabled")) == 5 and turns(tab) == ""
+  expect tab.is_disabled("Undo") and listed(tab) == []
+}
+
+test "a turn outlasts a drag, goes with its knob, and is copied to a new room" {
+  tab = open_tab(link_to(route_of("A4", [lone_kick(:every_bar)])))
+  tab.focus(lane("kick"))
+  tab.click("Odd")
+  press_at(tab, "kick", 0, gap_y(4))
+  tab.point_at(lane("kick"), step_x(0), gap_y(9))
+  tab.pointer_up()
+  expect knobs(tab, "kick") == "9" and turns(tab) == "odd"
+
+  for _ in 0..2 { click_at(tab, "kick", 0, gap_y(9)) }
+  expect knobs(tab, "kick") == "9" and turns(tab) == ""
+  for _ in 0..2 { tab.click("Undo") }
+  expect knobs(tab, "kick") == "9" and turns(tab) == "odd"
+
+  tab.click("New room")
+  expect turns(tab) == "odd"
+  tab.click("Even")
+  expect turns(tab) == "even"
+  pick_stop(tab, 1)
+  expect turns(tab) == "odd"
+}
+
+test "the keys keep a knob's turn while it hangs, and no longer" {
+  tab = open_tab(link_to(route_of("A4", [lone_kick(:odd_bars)])))
+  for key in ["shift+up", "up", "2"] { tab.press_in(lane("kick"), key) }
+  expect knobs(tab, "kick") == "5" and turns(tab) == "odd"
+  for _ in 0..2 { tab.press("enter") }
+  expect knobs(tab, "kick") == "8" and turns(tab) == ""
+}
+
+test "a fill in Big drop is the same after a reload and through a link, unless that's cut short" {
+  tab = open_tab("/")
+  choose(tab, "Big drop")
+  pick_stop(tab, 3)
+  for key in List.filled(12, "right") + ["enter", "l"] { tab.press_in(lane("hat"), key) }
+  code = copy_code(tab)
+  tab.reload()
+  for page in [tab, open_tab("/#{code}", browser: "friend")] {
+    page.click("Go to bar 16")
+    expect page.texts(css("#lane-hat .fires")).join(" ") == "4 6 3 10 3 10 3 8 10 3"
+    expect turns(page) == "4th" and copy_code(page) == code
+    expect page.texts(css(".ledger td:nth-child(6)")) == ["0", "0", "4", "0", "0"]
+  }
+
+  stranger = open_tab("/#{code.first_bytes(code.size - 1)}", browser: "stranger")
+  expect stranger.is_visible("That link is damaged, so its groove couldn't be opened.")
 }

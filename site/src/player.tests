@@ -266,3 +266,15 @@ test "a knob is heard only in its turn, before the repeat and after it" {
   expect heard(:kick) == [(4, 0), (4, 8_000), (4, 16_000), (4, 24_000)]
   expect place(tab) == "A, Bar 9" and tab.count(css(".knob.locked")) == 1
 }
+
+// The song repeats every bar, so it's still in bar 1 when the turn is set.
+test "a turn that's set while it plays takes back the hit that was sent for the next bar" {
+  tab = open_tab(link_to(route_of("A1", [lone_kick(:every_bar)])))
+  tab.set_frame_rate(5)
+  tab.click("Play")
+  wait(3_500ms)
+  tab.press_in(lane("kick"), "o")
+  wait(7s)
+  expect heard(:kick).map(hit => hit.1) == [0, 2_000, 6_000, 10_000]
+  expect Speaker.cancel.calls.size == 1
+}
