@@ -1,5 +1,7 @@
 import test_tabs { css, open_blank_tab, open_tab }
-import ./helpers { carpet_y, first_kick_piles, gap_y, knobs, lane, open_phone, phone_x, piles }
+import ./helpers {
+  carpet_y, first_kick_piles, gap_y, knobs, lane, open_phone, phone_x, piles, turns,
+}
 
 with test_tabs
 
@@ -26,6 +28,21 @@ test "on a phone, help shares the toolbar's row, and the ledger is one short tab
   expect tab.bounding_box(css(".ledger table")).height < 200.0
   expect tab.bounding_box(css(".ledger table")).width < tab.bounding_box(css(".ledger")).width
   expect not tab.overflows_horizontally(css("html"))
+}
+
+test "on a phone, a finger picks a knob and sets its turn, as one change" {
+  tab = open_blank_tab()
+  tab.add_touch_screen()
+  tab.resize(each(320, 390), 740)
+  tab.visit("/")
+  tab.finger_down(lane("snare"), 15.0, 40.0)
+  tab.finger_up()
+  tab.tap("Next knob")
+  tab.tap("4th of 4")
+  expect tab.texts(css("#lane-snare .locked")) == ["15", "4th"]
+  expect not tab.overflows_horizontally(css(".inspector"))
+  tab.tap("Undo")
+  expect turns(tab) == "" and tab.is_disabled("Undo")
 }
 
 test "scrolling a phone across a lane changes nothing" {

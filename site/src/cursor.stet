@@ -1,5 +1,5 @@
 // The step that the keys and the inspector act on.
-import ./groove { Drum, Step, Tile, Turn, max_pile, steps_per_bar }
+import ./groove { Drum, Step, Tile, Turn, lane_count, max_pile, steps_per_bar }
 import ./player
 import ./studio
 
@@ -21,6 +21,21 @@ pub fn hover(spot: Spot?) { @hovered = spot }
 
 // Moves to this lane, and stays on the same step.
 pub fn enter(drum: Drum) { select(drum, @selected?.step else 0) }
+
+// Moves to the next knob of the room, or with -1 to the previous one, going from lane to lane. A
+// press on a knob would take it away, so this is how to reach one and leave it as it is.
+pub fn seek_knob(direction: Int) {
+  places = lane_count * steps_per_bar
+  from = @selected.map(spot => Int(spot.drum) * steps_per_bar + spot.step) else min(0, -direction)
+  for distance in 1..=places {
+    at = (from + direction * distance).floor_mod(places)
+    (drum, step) = (Drum.all[at / steps_per_bar], at % steps_per_bar)
+    if player.groove.tile(drum, step).knob is not none {
+      select(drum, step)
+      return
+    }
+  }
+}
 
 pub fn press_key(drum: Drum, event: KeyEvent) {
   if event.ctrl or event.meta or event.alt { return }

@@ -1,7 +1,9 @@
 // The things that a lane's picture is made of.
 import ./charge { Account, capacity }
 import ./groove { Knob, Pile, steps_per_bar }
-import ./layout { Layout, charge_y, floor_y, hand_y, knob_radius, knob_y, lane_height }
+import ./layout {
+  Layout, charge_y, floor_y, hand_y, knob_radius, knob_y, lane_height, tag_depth, tag_width,
+}
 import ./shapes
 
 pub view Corridor(layout: Layout) {
@@ -65,13 +67,19 @@ pub view Doorknob(x: F64, step: Int, knob: Knob, fires: Bool, is_locked: Bool, i
     if is_idle and not fires {
       <path
         class="cross"
-        d="M{x - 4.0} {@underside + (if @has_tag { 14.0 } else { 2.0 })} l8 8 m0 -8 l-8 8"
+        d="M{x - 4.0} {@underside + 2.0 + (if @has_tag { tag_depth } else { 0.0 })} l8 8 m0 -8 l-8 8"
       />
     }
   </g>
   if @has_tag {
     <g class="turn" class.locked={is_locked}>
-      <rect x={x - 12.0} y={@underside + 1.5} width="24" height="10.5" rx="3"/>
+      <rect
+        x={x - tag_width / 2.0}
+        y={@underside + 1.5}
+        width={tag_width}
+        height={tag_depth - 1.5}
+        rx="3"
+      />
       <text x={x} y={@underside + 6.5}>{knob.turn.tag}</text>
     </g>
   }

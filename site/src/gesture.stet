@@ -1,7 +1,9 @@
 // What a press and a drag in a lane do to a groove. A press near the floor paints carpet, and one
 // on the wall places or picks up a doorknob.
 import ./groove { Drum, Groove, Pile, Step, Turn, lane_count, max_pile, steps_per_bar }
-import ./layout { Layout, gap_at, hand_y, knob_radius, knob_y, pile_at }
+import ./layout {
+  Layout, charge_y, gap_at, hand_y, knob_radius, knob_y, pile_at, tag_depth, tag_width,
+}
 
 // How far the pointer may slip, in any direction, before a click on a doorknob becomes a drag.
 const slip = 2.5
@@ -25,6 +27,15 @@ pub type Gesture =
 pub fn Gesture.at(groove: Groove, drum: Drum, layout: Layout, point: Point) -> Gesture? {
   step = layout.step_at(point.x)
   if not (layout.left(step) <= point.x <= layout.left(step + 1)) { return none }
+
+  // A knob's tag is a handle, so a click on it only picks the step.
+  if groove.tile(drum, step).knob is some(knob)
+      and knob.turn != :every_bar
+      and 0.0 < point.y - charge_y(knob.gap) <= tag_depth
+      and (point.x - layout.center(step)).abs() <= tag_width / 2.0 {
+    return :dragging(step, knob_y(knob.gap) - point.y)
+  }
+
   if point.y > hand_y { return :painting(step, pile_at(point.y)) }
 
   if groove.tile(drum, step).knob?.gap is some(gap) {

@@ -15,7 +15,8 @@
   font-size: 0.875rem;
 }
 
-p { flex: 1 1 20rem; margin: 0; line-height: 1.15 }
+.seek { display: flex; gap: 0.2rem; margin-right: -0.5rem }
+p { flex: 1 1 min(20rem, 100% - 6rem); margin: 0; line-height: 1.15 }
 b { color: var(--lane, var(--brass)) }
 
 .stepper, .turns { display: flex; align-items: center }
@@ -24,3 +25,11 @@ b { color: var(--lane, var(--brass)) }
 
 .turns button { padding-inline: 0.45rem; font-size: 0.8rem; white-space: nowrap }
 .turns button[aria-pressed="true"] { background: var(--foreground); color: var(--background) }
+
+@media (max-width: 30rem) {
+  .inspector { column-gap: 0.6rem; padding-inline: 0.6rem }
+  .seek { margin-right: 0 }
+  .stepper strong { width: 2.2rem; line-height: 1 }
+  .turns, .segmented, .turns button { flex: auto }
+  .turns button { padding-inline: 0.15rem }
+}

@@ -8,6 +8,24 @@ import ./studio
 
 pub view Inspector() {
   <div class="inspector">
+    <div class="seek">
+      <button
+        class="icon small"
+        aria-label="Previous knob"
+        data-tip="Previous knob"
+        on.click={cursor.seek_knob(-1)}
+      >
+        <Icon name={icons.chevron_left}/>
+      </button>
+      <button
+        class="icon small"
+        aria-label="Next knob"
+        data-tip="Next knob"
+        on.click={cursor.seek_knob(1)}
+      >
+        <Icon name={icons.chevron_right}/>
+      </button>
+    </div>
     if cursor.inspected is some(spot) {
       <Details spot={spot}/>
     } else {

@@ -1,5 +1,5 @@
 import test_tabs { css, open_tab }
-import ./groove { Turn }
+import ./groove { Groove, Turn }
 import ./helpers {
   carpet_y, choose, click_at, copy_code, gap_y, knobs, listed, pick_stop, press_at, turns, lane,
   link_to, lone_kick, piles, route_of, step_x, told,
@@ -72,12 +72,7 @@ test "each turn is set by a button or a letter, as one change that's saved" {
   (was, old_tag) = if tag == "odd" { (Turn.even_bars, "even") } else { (Turn.odd_bars, "odd") }
   tab = open_tab(link_to(route_of("A4", [lone_kick(was)])))
   tab.focus(lane("kick"))
-  match each("click", "enter", "letter") {
-    "click" => tab.click(button)
-    "enter" => tab.press_in(button, "enter")
-    else => tab.press(letter)
-  }
-
+  if each(true, false) { tab.click(button) } else { tab.press(letter) }
   expect turns(tab) == tag and tab.texts(css(".turns [aria-pressed=true]")) == [button]
   expect knobs(tab, "kick") == "4" and turns(open_tab("/")) == tag
   tab.click("Undo")
@@ -109,7 +104,7 @@ test "a turn outlasts a drag, goes with its knob, and is copied to a new room" {
 
   tab.click("New room")
   expect turns(tab) == "odd"
-  tab.click("Even")
+  tab.press_in("Even", "enter")
   expect turns(tab) == "even"
   pick_stop(tab, 1)
   expect turns(tab) == "odd"
@@ -139,4 +134,31 @@ test "a fill in Big drop is the same after a reload and through a link, unless t
 
   stranger = open_tab("/#{code.first_bytes(code.size - 1)}", browser: "stranger")
   expect stranger.is_visible("That link is damaged, so its groove couldn't be opened.")
+}
+
+test "the arrows go round the room's knobs, and change nothing" {
+  var groove = lone_kick(:every_bar)
+  groove.lay(:tom, "0000000000000000", [(2, 5), (15, 9)])
+  (arrow, spots) = each(
+    ("Next knob", ["Kick, step 1:", "Tom, step 3:", "Tom, step 16:", "Kick, step 1:"]),
+    ("Previous knob", ["Tom, step 16:", "Tom, step 3:", "Kick, step 1:", "Tom, step 16:"]),
+  )
+  tab = open_tab(link_to(route_of("A1 B1", [groove, Groove {}])))
+  for spot in spots {
+    tab.click(arrow)
+    expect told(tab).starts_with(spot)
+  }
+
+  pick_stop(tab, 2)
+  tab.click(arrow)
+  expect told(tab).starts_with(spots[3]) and listed(tab) == []
+}
+
+test "a click on a knob's tag picks it, and leaves its gap and the carpet alone" {
+  gap = each(1, 12)
+  tab = open_tab(link_to(route_of("A1", [lone_kick(:odd_bars, gap: gap)])))
+  click_at(tab, "kick", 0, gap_y(gap) + 16.0)
+  expect knobs(tab, "kick") == "{gap}" and tab.is_visible("Not kept yet")
+  tab.click("Even")
+  expect turns(tab) == "even"
 }

@@ -142,9 +142,10 @@ view Ghost(layout: Layout, aim: Gesture, y: F64) {
         cy={y + offset}
         r={knob_radius + 3.0}
       />
-      :dragging(step, _) => {
-        <circle cx={layout.center(step)} cy={knob_y(gap_at(y))} r={knob_radius}/>
-        <text x={layout.center(step) - 18.0} y={knob_y(gap_at(y))}>"{gap_at(y)}"</text>
+      :dragging(step, offset) => {
+        gap = gap_at(y + offset)
+        <circle cx={layout.center(step)} cy={knob_y(gap)} r={knob_radius}/>
+        <text x={layout.center(step) - 18.0} y={knob_y(gap)}>"{gap}"</text>
       }
     }
   </g>

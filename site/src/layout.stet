@@ -6,6 +6,10 @@ pub const lane_height = 126.0
 pub const floor_y = 113.0
 pub const knob_radius = 9.0
 
+// The tag that shows a knob's turn reaches this far below the knob.
+pub const tag_depth = 12.0
+pub const tag_width = 24.0
+
 // A drummer's fingertip, which is where a charge or a gap of 0 would be.
 pub const hand_y = 79.0
 
