@@ -16,7 +16,11 @@ ol { display: flex; flex-wrap: wrap; gap: 0.25rem; margin: 0; padding: 0; list-s
 #picked-stop { min-width: 4.6rem; color: var(--muted-foreground); font-size: 0.85rem; white-space: nowrap }
 #picked-stop b { color: var(--foreground) }
 select { flex: none; width: auto }
-.grounding[aria-pressed="false"] { --ground: currentColor }
+
+/* It's one size in either state, so the buttons beside it stay where they are. */
+.grounding { width: 7.6rem; white-space: nowrap }
+.grounding small { display: none }
+.grounding[aria-pressed="false"] { --ground: currentColor; background: none; color: var(--muted-foreground); box-shadow: inset 0 0 0 1px var(--border) }
 .grounding[aria-pressed="true"] { background: #5fe6f526; color: var(--ground); box-shadow: inset 0 0 0 1px var(--ground) }
 
 /* More stops get a row of their own, which reaches back under the song's name, so that the buttons
@@ -29,4 +33,7 @@ select { flex: none; width: auto }
   h2 { display: none }
   .picked-stop { flex: 1 1 20rem; gap: 0.15rem; min-width: 0 }
   #picked-stop { flex: 1; min-width: 0; font-size: 0.75rem; white-space: normal }
+  .grounding { flex-direction: column; gap: 0; width: 2.3rem; padding: 0 }
+  .grounding span { display: none }
+  .grounding small { display: block; color: inherit; font-size: 0.7rem; line-height: 1 }
 }

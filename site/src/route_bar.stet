@@ -94,7 +94,12 @@ view StopControls(index: Size, stop: Stop) {
       on.click={edit_at(index, :set_grounded(not stop.is_grounded))}
     >
       <EarthIcon/>
-      <span class="wide-only">"Grounded"</span>
+      <span>
+        if stop.is_grounded { "Grounded" } else { "Not grounded" }
+      </span>
+      <small>
+        if stop.is_grounded { "on" } else { "off" }
+      </small>
     </button>
     <Tool label="Move earlier" on.click={edit_at(index, :move_earlier)}>
       <Icon name={icons.arrow_left}/>

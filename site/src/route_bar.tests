@@ -139,3 +139,14 @@ test "the longest route fits a phone, and a finger can change it" {
   tab.tap("Grounded")
   expect tab.is_visible("Stop 15: room H, bar 1 of 1")
 }
+
+test "the grounding button says in words whether it's on, on a phone too" {
+  (width, off, on) = each((1280, "Not grounded", "Grounded"), (360, "off", "on"))
+  tab = open_tab("/")
+  tab.resize(width, 740)
+  expect tab.texts(css(".route .grounding")) == [off]
+  before = tab.bounding_box(css(".route .grounding"))
+  tab.click(css(".route .grounding"))
+  expect tab.texts(css(".route .grounding")) == [on]
+  expect tab.bounding_box(css(".route .grounding")).width == before.width
+}
