@@ -37,4 +37,4 @@ text { text-anchor: middle; dominant-baseline: central; font-size: 10px; font-we
 .earth-icon { width: 0.85rem; height: 0.85rem }
 
 .limit path { stroke: var(--overflow); stroke-dasharray: 6 5; opacity: 0.35 }
-.limit text { fill: var(--overflow); font-size: 8.5px; font-weight: 400; opacity: 0.8 }
+.limit text { fill: var(--overflow); font-size: 8.5px; font-weight: 400; stroke: #171226; stroke-width: 3; paint-order: stroke }

@@ -21,8 +21,8 @@ pub view Corridor(layout: Layout) {
 // The most that a drummer can carry on to the next step.
 pub view Limit(layout: Layout) {
   <g class="limit">
-    <path d="M0 {charge_y(capacity)} H{layout.width()}"/>
-    <text x={layout.landing / 2.0} y={charge_y(capacity) - 6.0}>"max {capacity}"</text>
+    <path d="M{layout.landing} {charge_y(capacity)} H{layout.width()}"/>
+    <text x={layout.landing / 2.0} y={charge_y(capacity)}>"max {capacity}"</text>
   </g>
 }
 
@@ -94,7 +94,7 @@ pub view Transfers(x: F64, account: Account) {
     <text class="transfer drains" x={x} y={hand_y - 7.0}>"−{account.drained_by_wire()}"</text>
   }
   if account.overflowed > 0 {
-    <text class="transfer overflow" x={x} y={charge_y(capacity) - 6.0}>
+    <text class="transfer overflow" x={x} y={charge_y(capacity)}>
       "▲{account.overflowed}"
     </text>
   }

@@ -71,7 +71,7 @@ pub fn phone_x(step: Int) -> F64 { 46.5 + 25.0 * F64(step) }
 
 pub fn carpet_y(pile: Int) -> F64 { F64(113 - 4 * pile) }
 
-pub fn gap_y(gap: Int) -> F64 { F64(70 - 3 * gap) }
+pub fn gap_y(gap: Int) -> F64 { 70.0 - 2.5 * F64(gap) }
 
 pub fn piles(tab: BrowserTab, name: Str) -> Text { tab.texts(css("#lane-{name} .pile")).join("") }
 

@@ -91,9 +91,9 @@ view Picture(drum: Drum, walk: Walk, layout: Layout) {
   for step in 0..steps_per_bar {
     if player.groove.tile(drum, step).knob is not none { <Door layout={layout} step={step}/> }
   }
-  <Limit layout={layout}/>
   <path class="swell-fill" d="{@swell} V{hand_y} H0 Z"/>
   <path class="swell" d={@swell}/>
+  <Limit layout={layout}/>
   for step, account in walk.steps key step {
     tile = player.groove.tile(drum, step)
     <Carpet layout={layout} step={step} pile={tile.pile}/>

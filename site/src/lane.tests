@@ -17,19 +17,26 @@ test "a lane shows its carpet, its knobs, and which of them fire" {
 
 test "the swell just touches a knob that takes all of the charge" {
   tab = open_tab("/")
-  expect tab.attribute(css("#lane-kick circle[cx='80']"), "cy") == "46"
+  expect tab.attribute(css("#lane-kick circle[cx='80']"), "cy") == "50"
   swell = tab.attribute(css("#lane-kick .swell"), "d") else ""
-  expect swell.starts_with("M0.0,79.0 52.0,79.0 80.0,55.0 80.0,79.0 136.0,70.0")
-  expect swell.contains("416.0,37.0 416.0,70.0") and swell.ends_with("1000.0,49.0")
+  expect swell.starts_with("M0.0,79.0 52.0,79.0 80.0,59.0 80.0,79.0 136.0,71.5")
+  expect swell.contains("416.0,44.0 416.0,71.5") and swell.ends_with("1000.0,54.0")
 }
 
 test "the highest swell stays in view, and comes back down to the line of the limit" {
   var groove = Groove {}
   groove.lay(:tom, "8888000000000000", [])
   tab = open_tab(link_to(route_of("A1", [groove])))
-  expect (tab.attribute(css("#lane-tom .swell"), "d") else "").contains("248.0,2.2 248.0,13.4")
-  expect tab.attribute(css("#lane-tom .limit path"), "d") == "M0 13.4 H1000"
+  expect (tab.attribute(css("#lane-tom .swell"), "d") else "").contains("248.0,1.2 248.0,6.0")
+  expect tab.attribute(css("#lane-tom .limit path"), "d") == "M52 6 H1000"
   expect tab.texts(css("#lane-tom .limit")) == ["max 24"]
+}
+
+test "the widest knob hangs clear below the line of the limit, locked or not" {
+  (turn, top) = each((Turn.every_bar, "circle"), (Turn.even_bars, ".shackle"))
+  tab = open_tab(link_to(route_of("A1", [lone_kick(turn, gap: 20)])))
+  line = tab.bounding_box(css("#lane-kick .limit path"))
+  expect tab.bounding_box(css("#lane-kick .knob {top}")).y > line.y + line.height + 2.0
 }
 
 test "a draining wire, overflow and grounding each have their own mark, even on one step" {
@@ -41,7 +48,7 @@ test "a draining wire, overflow and grounding each have their own mark, even on 
     ["drains", "overflow", "grounding"].map(kind => tab.texts(css("#lane-tom .{kind}")).join(" "))
   expect marks == ["−3", "▲5", "−24"] and tab.count(css(".lane .earth")) == 5
   expect (tab.attribute(css("#lane-tom .swell"), "d") else "").ends_with(
-    "974.0,13.4 974.0,79.0 1000.0,79.0"
+    "974.0,6.0 974.0,79.0 1000.0,79.0"
   )
   tab.point_at(lane("tom"), step_x(15), 60.0)
   expect tab.texts(css(".inspector p")) == [

@@ -1,5 +1,6 @@
 // Where things are in a lane's picture. Charge and gaps share one scale, so a doorknob fires just
 // where the swell of charge rises to meet it.
+import ./charge { capacity }
 import ./groove { Gap, Pile, Step, max_gap, max_pile, steps_per_bar }
 
 pub const lane_height = 126.0
@@ -13,18 +14,22 @@ pub const tag_width = 24.0
 // A drummer's fingertip, which is where a charge or a gap of 0 would be.
 pub const hand_y = 79.0
 
-const charge_scale = 3.0
+const charge_scale = 2.5
 
-// No knob is wider than this scale reaches, so above it the swell is drawn flatter. That leaves
-// room for the most that a drummer can have in hand, which is the limit and a step of the thickest
-// pile.
-const high_charge_scale = 1.4
+// A knob stands on its gap, so from the widest gap to the limit the swell is drawn steeper, which
+// puts the limit's line clear of every knob. Above that it's flatter, to leave room for the most
+// that a drummer can have in hand, which is the limit and a step of the thickest pile.
+const steep_charge_scale = 5.75
+const flat_charge_scale = 0.6
 
 const pile_scale = 4.0
 
 pub fn charge_y(charge: Int) -> F64 {
-  low = min(charge, max_gap)
-  hand_y - F64(low) * charge_scale - F64(charge - low) * high_charge_scale
+  (low, held) = (min(charge, max_gap), min(charge, capacity))
+  hand_y
+    - F64(low) * charge_scale
+    - F64(held - low) * steep_charge_scale
+    - F64(charge - held) * flat_charge_scale
 }
 
 // The middle of a doorknob. The gap is measured to its underside.
