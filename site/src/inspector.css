@@ -16,7 +16,7 @@
 }
 
 .seek { display: flex; gap: 0.2rem; margin-right: -0.5rem }
-p { flex: 1 1 min(20rem, 100% - 6rem); margin: 0; line-height: 1.15 }
+p { flex: 1 1 15rem; margin: 0; line-height: 1.15 }
 b { color: var(--lane, var(--brass)) }
 
 .stepper, .turns { display: flex; align-items: center }
@@ -25,6 +25,12 @@ b { color: var(--lane, var(--brass)) }
 
 .turns button { padding-inline: 0.45rem; font-size: 0.8rem; white-space: nowrap }
 .turns button[aria-pressed="true"] { background: var(--foreground); color: var(--background) }
+
+/* The story gets a row of its own, and the arrows stay put as it grows. */
+@media (max-width: 66rem) {
+  p { flex-basis: calc(100% - 6rem) }
+  .seek { align-self: end }
+}
 
 @media (max-width: 30rem) {
   .inspector { column-gap: 0.6rem; padding-inline: 0.6rem }
