@@ -1,6 +1,6 @@
 // Plays a groove for one bar.
-import ./charge { Account, Charges, is_grounding_of, shuffle }
-import ./groove { Drum, Groove, Phase, Step, lane_count, steps_per_bar }
+import ./charge { Account, Charges, is_grounding_of, shuffle, shuffles_alike }
+import ./groove { Drum, Groove, Phase, Step, lane_count, locks_alike, steps_per_bar }
 
 // What every drummer holds after this step.
 fn after_step(groove: Groove, phase: Phase, step: Step, charges: Charges) -> Charges {
@@ -20,6 +20,16 @@ fn after_step(groove: Groove, phase: Phase, step: Step, charges: Charges) -> Cha
 pub spec fn after_steps(groove: Groove, phase: Phase, start: Charges, count: Int) -> Charges {
   if count <= 0 or count > steps_per_bar { return start }
   after_step(groove, phase, count - 1, after_steps(groove, phase, start, count - 1))
+}
+
+// The phase matters to a bar only through its locks.
+pub proof fn steps_alike(groove: Groove, one: Phase, other: Phase, start: Charges, count: Int) {
+  require locks_alike(groove, one, other)
+  claim after_steps(groove, one, start, count) == after_steps(groove, other, start, count)
+
+  if count <= 0 or count > steps_per_bar { return }
+  steps_alike(groove, one, other, start, count - 1)
+  shuffles_alike(groove, one, other, count - 1, after_steps(groove, one, start, count - 1))
 }
 
 // What every drummer carries into the next bar, unless this one is grounded.

@@ -1,6 +1,6 @@
 // How charge moves in one step. Every drummer gathers from the carpet and sparks if that pays for
 // the gap. Only then do the wires act, so no lane goes first and a ring of wires can't run away.
-import ./groove { Drum, Effect, Groove, Phase, Step, Tile, lane_count }
+import ./groove { Drum, Effect, Groove, Phase, Step, Tile, lane_count, locks_alike }
 
 // The most that a drummer can carry from one step to the next. The rest drains into the floor.
 // Without a limit, a lane that gathers more than it spends would never repeat.
@@ -170,4 +170,49 @@ pub fn shuffle(groove: Groove, phase: Phase, step: Step, charges: Charges, drum:
   stored = min(left, capacity)
   (drained, overflowed) = (held - stored, left - stored)
   Account { carried_in, gathered: tile.pile, wired_in, sparked, drained, stored, overflowed }
+}
+
+// A locked knob costs nobody anything, and sets nothing off: every drummer's step goes just as it
+// would if the knob weren't there.
+pub proof fn locked_is_as_bare(
+  groove: Groove,
+  phase: Phase,
+  step: Step,
+  charges: Charges,
+  lane: Drum,
+  drum: Drum,
+) {
+  require groove.tile(lane, step).knob is some(knob) and knob.is_locked(phase)
+  claim shuffle(groove, phase, step, charges, drum)
+    == shuffle(without_knob(groove, lane, step), phase, step, charges, drum)
+
+  bare = without_knob(groove, lane, step)
+  prove every other: Drum {
+    can_pay(groove, phase, step, charges, other) == can_pay(bare, phase, step, charges, other)
+  }
+
+  prove every effect: Effect {
+    triggered(groove, phase, step, charges, drum, effect)
+      == triggered(bare, phase, step, charges, drum, effect)
+  }
+}
+
+spec fn without_knob(groove: Groove, drum: Drum, step: Step) -> Groove {
+  var bare = groove
+  bare.lanes[Int(drum)][step].knob = none
+  bare
+}
+
+// The phase matters to a step only through its locks.
+pub proof fn shuffles_alike(
+  groove: Groove,
+  one: Phase,
+  other: Phase,
+  step: Step,
+  charges: Charges,
+) {
+  require locks_alike(groove, one, other)
+  claim every drum: Drum {
+    shuffle(groove, one, step, charges, drum) == shuffle(groove, other, step, charges, drum)
+  }
 }

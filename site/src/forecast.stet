@@ -1,7 +1,11 @@
 // Works out when a song repeats. Bars are counted from 0, and every drummer starts uncharged.
-import ./bar { Marks, Walk, after_steps, fires, leftovers, mark_knobs, unmark_fired, walk }
-import ./charge { Charges, is_grounding_of, no_charges, shuffle }
-import ./groove { Drum, Groove, Phase, Step, lane_count, phase_of, steps_per_bar }
+import ./bar {
+  Marks, Walk, after_steps, fires, leftovers, mark_knobs, steps_alike, unmark_fired, walk,
+}
+import ./charge { Charges, is_grounding_of, no_charges, shuffle, shuffles_alike }
+import ./groove {
+  Drum, Groove, Phase, Step, Turn, lane_count, locks_alike, phase_of, steps_per_bar,
+}
 import ./route { Room, Route }
 
 // How many bars the forecast looks ahead. Some grooves take millions to come round.
@@ -258,12 +262,35 @@ pub fn Forecast.idle_knobs(self, room: Room) -> Marks {
   idle
 }
 
+// The ticket's words for each turn. A bar's number is counted from 1.
+spec fn is_in_turn(turn: Turn, number: Int) -> Bool {
+  match turn {
+    :every_bar => true
+    :odd_bars => number % 2 == 1
+    :even_bars => number % 2 == 0
+    :first_of_four => number % 4 == 1
+    :last_of_four => number % 4 == 0
+  }
+}
+
+// In any bar that's played or drawn, a knob fires exactly when it's in its turn and paid for.
+pub proof fn keeps_turns(forecast: Forecast, bar: Size, drum: Drum, step: Step) {
+  spec account = forecast.walks_in(bar)[Int(drum)].steps[step]
+  claim if played_in(forecast.route, bar).tile(drum, step).knob is some(knob) {
+    is_paid_for = account.carried_in + account.gathered >= knob.gap
+    knob.is_locked(phase_of(bar)) != is_in_turn(knob.turn, bar + 1)
+      and account.sparked
+        == if is_in_turn(knob.turn, bar + 1) and is_paid_for { knob.gap } else { 0 }
+  }
+}
+
 // From its lead-in on, a song plays each bar just as it does the one that's a loop later.
 pub proof fn plays_the_same_for_ever(forecast: Forecast, bar: Size, later: Size) {
   require forecast.repeat() is some(found) and bar >= found.lead_in and later == bar + found.length
   claim start_alike(forecast.route, later, bar)
   claim forecast.route.position_of(later) == forecast.route.position_of(bar)
   claim forecast.route.room_in(later) == forecast.route.room_in(bar)
+  claim locks_alike(played_in(forecast.route, bar), phase_of(later), phase_of(bar))
   claim every drum: Drum {
     every step in 0..steps_per_bar {
       forecast.walks_in(later)[Int(drum)].steps[step]
@@ -272,13 +299,41 @@ pub proof fn plays_the_same_for_ever(forecast: Forecast, bar: Size, later: Size)
   }
 
   if forecast.repeat() is some(found) { repeats_for_ever(forecast.route, found, bar) }
+  turns_come_round(forecast.route, later, bar)
+  (groove, start) = (played_in(forecast.route, bar), carried_into(forecast.route, bar))
+  (one, other) = (phase_in(later), phase_in(bar))
+  prove every drum: Drum {
+    every step in 0..steps_per_bar {
+      shuffle(groove, one, step, after_steps(groove, one, start, step), drum)
+        == shuffle(groove, other, step, after_steps(groove, other, start, step), drum)
+    }
+  } by {
+    steps_alike(groove, one, other, start, step)
+    shuffles_alike(groove, one, other, step, after_steps(groove, one, start, step))
+  }
 }
 
-// Once the place and the leftovers have matched, so do those of every later bar.
+// Bars that are at the same place in the turns have the same locks.
+proof fn turns_come_round(route: Route, one: Int, other: Int) {
+  require one >= 0 and other >= 0 and one % route.turn_cycle() == other % route.turn_cycle()
+  claim locks_alike(played_in(route, other), phase_in(one), phase_in(other))
+}
+
+// Once the places and the leftovers have matched, so do those of every later bar.
 proof fn repeats_for_ever(route: Route, found: Repeat, bar: Int) {
   require 0 <= found.lead_in <= bar and found.length >= 1
   require start_alike(route, found.lead_in + found.length, found.lead_in)
   claim start_alike(route, bar + found.length, bar)
 
-  if bar > found.lead_in { repeats_for_ever(route, found, bar - 1) }
+  if bar == found.lead_in { return }
+  (last, last_again) = (bar - 1, bar - 1 + found.length)
+  repeats_for_ever(route, found, last)
+  turns_come_round(route, last_again, last)
+  steps_alike(
+    played_in(route, last),
+    phase_in(last_again),
+    phase_in(last),
+    carried_into(route, last),
+    steps_per_bar,
+  )
 }

@@ -94,9 +94,7 @@ pub view Transfers(x: F64, account: Account) {
     <text class="transfer drains" x={x} y={hand_y - 7.0}>"−{account.drained_by_wire()}"</text>
   }
   if account.overflowed > 0 {
-    <text class="transfer overflow" x={x} y={charge_y(capacity)}>
-      "▲{account.overflowed}"
-    </text>
+    <text class="transfer overflow" x={x} y={charge_y(capacity)}>"▲{account.overflowed}"</text>
   }
 }
 

@@ -99,6 +99,17 @@ pub fn Groove.has_turn(self, turn: Turn) -> Bool {
   @lanes.any(lane => lane.any(tile => tile.knob?.turn == turn))
 }
 
+// Whether the same knobs are locked in both phases.
+pub spec fn locks_alike(groove: Groove, one: Phase, other: Phase) -> Bool {
+  every lane in 0..lane_count {
+    every step in 0..steps_per_bar {
+      if groove.lanes[lane][step].knob is some(knob) {
+        knob.is_locked(one) == knob.is_locked(other)
+      }
+    }
+  }
+}
+
 pub fn Groove.set_pile(edit self, drum: Drum, step: Step, pile: Pile) {
   @lanes[Int(drum)][step].pile = pile
 }

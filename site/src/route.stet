@@ -80,8 +80,23 @@ fn Route.has_turn(self, turn: Turn) -> Bool {
   @rooms.any(room => room is some(groove) and groove.has_turn(turn))
 }
 
+spec fn needs_cycle(groove: Groove, bars: Int) -> Bool {
+  any lane in groove.lanes {
+    any tile in lane {
+      tile.knob is some(knob) and match knob.turn {
+        :every_bar => bars == 1
+        :odd_bars | :even_bars => bars == 2
+        :first_of_four | :last_of_four => bars == 4
+      }
+    }
+  }
+}
+
 // How many bars it takes for every knob's turn to come round.
 pub fn Route.turn_cycle(self) -> Int {
+  // It's no longer than some knob needs, so a song without turns repeats as soon as it ever did.
+  claim result == 1 or any room in @rooms { room is some(groove) and needs_cycle(groove, result) }
+
   if @has_turn(:first_of_four) or @has_turn(:last_of_four) { return 4 }
   if @has_turn(:odd_bars) or @has_turn(:even_bars) { 2 } else { 1 }
 }

@@ -188,6 +188,14 @@ fn tile_numbers(groove: Groove) -> List<Int> {
       == groove.lanes[at / steps_per_bar][at % steps_per_bar]
   }
 
+  // A tile that has no other turn than every bar is just its pile and its gap, as it always was.
+  claim every at in 0..lane_count * steps_per_bar {
+    tile = groove.lanes[at / steps_per_bar][at % steps_per_bar]
+    if tile.knob is none or tile.knob?.turn == Turn.every_bar {
+      result[2 * at] == tile.pile and result[2 * at + 1] == (tile.knob?.gap else 0)
+    }
+  }
+
   var numbers = List<Int>()
   for at in 0..lane_count * steps_per_bar {
     tile = groove.lanes[at / steps_per_bar][at % steps_per_bar]
