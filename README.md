@@ -20,6 +20,9 @@ It's written in Stet, whose pages are experimental. It has been tried only in Ch
 - **Click a wall** to hang a doorknob. Drag it up or down to set its gap, and click it to take it
   away. A wider gap costs more and hits harder. It also opens the hat, and lowers the tom and the
   bell.
+- Set a knob's **turn** under the lanes, beside the step's pile and gap, or in a lane with A, O, E, F
+  or L: all bars, odd, even, and the first or last of four. The two arrows there go from knob to knob
+  without changing any.
 - **Pinch** the lanes to zoom. Two fingers never change the song.
 - **Drag from a socket** to another lane to run a wire, or add one in the list of wires.
 - The **route**, above the lanes, has the song's stops. Pick one to go there and change it.
@@ -76,7 +79,8 @@ The brief leaves these open, so they're this page's choices.
   first free letter, in a stop after the present one. **Visit again** adds a stop for the shown room
   at the end. Both are one bar, not grounded.
 - A stop can be given more or fewer bars, grounded, moved, and removed unless it's alone. A room goes
-  with its last stop, and the others keep their letters.
+  with its last stop, and the others keep their letters. The button for grounding says "Not grounded"
+  or "Grounded", and on a phone "off" or "on".
 - Each edit to the route is one change. It goes to that stop's first bar, or after a removal to the
   previous stop's, or else bar 1. What would pass a limit is refused, with the reason.
 - The lanes and wires show the present bar's room, and an edit holds for all of that room's stops.
@@ -99,7 +103,8 @@ The ticket for rooms leaves these open.
   room, the lanes and the ledger keep that room's last bar, and the drummers wait by the door.
 - The list of wires starts over at each door, which closes a drop-down that's open in it.
 - The preview's bars are all of those up to the repeat, or 999, and not just the 30 on its page.
-- Above the widest gap, of 20, a swell is drawn flatter, so that it fits the lane.
+- A swell is drawn steeper from 20 to 24, so that the limit's line is above every knob, and flatter
+  over 24, so that it fits the lane.
 
 ## Turns
 
@@ -120,6 +125,9 @@ The ticket for turns leaves these open.
 - A turn that's set while it plays goes by the bar number on show, which goes back at each repeat.
 - A download still begins at the first start of a lap inside the loop. So after a lead-in, a fill
   that's in the song's bar 4 may come earlier in the file.
+- A locked knob is drawn as a padlock. A turn is a tag under the knob, and a click on the tag picks
+  the step and changes nothing.
+- A knob whose gap is closed to nothing is taken away, and its turn goes with it.
 
 ## My songs
 
@@ -150,8 +158,9 @@ room for nearly 20,000 of one room, or about 3,000 of eight. A browser that's ki
 earlier version of the page kept under `song` becomes "My song", once. What a tab that still runs
 that version saves there afterwards isn't taken in.
 
-A song that's room A for one bar is saved and linked just as it was before there were rooms. A tab
-that still runs that older page says that it can't read any other song, and leaves it alone.
+A song that's room A for one bar, with no turns, is saved and linked just as it was before there were
+rooms. Turns make a song's text no longer. A tab that still runs a page from before rooms, or before
+turns, says that it can't read a song that has them, and leaves it alone.
 
 ## What's proved
 
@@ -163,7 +172,10 @@ These hold for every song and every list. The claims are in site/src, in the fil
   stores, sparks and has drained. Each step and each bar starts with just what the last one left, in
   any room.
 - A drummer gathers exactly the pile.
-- A knob fires exactly when its drummer can pay, and costs exactly its gap.
+- A knob fires exactly when it's in its turn and its drummer can pay, and costs exactly its gap. The
+  turn goes by the bar's number in the song, in any room or lap.
+- A locked knob never fires and takes no charge. Every drummer's step goes just as it would if that
+  knob weren't there, wires and all.
 - A wire acts on just the steps where its own lane sparks. A charging wire then brings exactly its
   amount, and a draining wire takes its amount, or all that's there. Nothing else is drained, except
   what's left over 24 units, and by grounding.
@@ -172,9 +184,11 @@ These hold for every song and every list. The claims are in site/src, in the fil
 
 **The repeat** (forecast.stet)
 
-- A reported repeat has the same place in the route, and the same leftover charge in every lane. From
-  then on, bars that are one loop apart have the same room and the same figures at every step. If
-  there's a repeat within 999 bars, the first one is reported.
+- A reported repeat has the same place in the route and in the turns, and the same leftover charge in
+  every lane. From then on, bars that are one loop apart have the same room, the same locks and the
+  same figures at every step. If there's such a repeat within 999 bars, the first one is reported.
+- Turns hold a repeat to a multiple of 2 or 4 bars only if some knob has such a turn (route.stet). So
+  they do nothing to a song whose knobs are all for every bar.
 - Going round the loop gives the same charges as playing every bar from an empty start, and every
   step of every bar keeps the rules above.
 - The knobs that are found never to fire are just those that fire in none of the preview's bars.
@@ -216,10 +230,12 @@ Undo, Redo, Rename and Delete do save when there's room, are only tested.
   of a lap inside it. Otherwise they're as many whole laps from bar 1 as fit in 64 (recording.stet).
   Mixing them is only tested.
 - Painting changes nothing but its own lane's carpet. Dragging a knob changes nothing but its gap,
-  and never takes it away. A click on a knob takes it away, and changes nothing else. A press that
-  has moved, in any direction, by more than a slip of 2 or 3 pixels is no longer a click
-  (gesture.stet). What a press lands on, that a smaller slip is still a click, and the pile or gap
-  that a drag sets, are only tested.
+  and never takes it away. One that a press hangs is for every bar. A click on a knob takes it away,
+  and changes nothing else. A press that has moved, in any direction, by more than a slip of 2 or 3
+  pixels is no longer a click (gesture.stet). What a press lands on, that a smaller slip is still a
+  click, the pile or gap that a drag sets, and what the keys and buttons do to a turn, are only tested.
+- A tile is written as just its pile and its gap, as before, unless its knob has a turn other than
+  every bar (song_code.stet).
 - Every song reads back from its text just as it was written, and no link or saved text makes the
   code that reads it panic (song_code.stet). That one which is cut short is refused is only tested.
   A link or a save has no checksum, so one with a mistyped symbol may open as a slightly different
@@ -239,6 +255,8 @@ prove, such as an index or the cap of 8 wires, is checked at run time.
 - That two fingers change nothing, over generated sessions of touches, and that they zoom the built
   page (test/pinch.mjs). The touches are Chromium's emulated ones, and no real phone was tried.
 - Which hits sound and when, including after an edit, a mute, a new tempo or a jump to another bar.
+- That whole links and downloads are as they were before turns. Sock hop's and Big drop's are
+  compared with the earlier program's, byte for byte.
 - The drums' levels and pitches, and the WAV file's header, timing, swing and limiter.
 - What comes out of Web Audio. test/sound.mjs records the built page in Chromium, on the real clock.
   One song has to match its WAV file sample for sample. Another has to keep its beat to the
@@ -267,5 +285,7 @@ extra/data_table. It leaves these:
   alike, and the ticket moves one by a single place, which two buttons do by any device.
 - Nor is it widgets/tabs. The present stop moves by itself as the song plays, and picking that same
   stop has to go back to its first bar.
+- A turn is five buttons in the look's segmented group, and not a drop-down, whose arrow keys would
+  make a change of each turn on the way.
 - Songs aren't in `storage.records`, which reaches the disk a moment after a change. The page has to
   know at once whether a song has joined the list.

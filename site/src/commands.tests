@@ -24,6 +24,7 @@ test "the brackets move between bars, and the question mark explains" {
   expect tab.texts(css(".counter b")) == ["Bar 2"]
   tab.press("?")
   expect tab.is_visible("Carpet gives charge") and tab.is_visible("Rooms make a song")
+  expect tab.is_visible("A knob can wait its turn") and tab.is_visible("F L")
   tab.click("Close")
   expect not tab.is_visible("Carpet gives charge")
 }

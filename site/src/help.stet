@@ -4,7 +4,7 @@ import widgets/shortcuts
 import ./charge { capacity }
 import ./commands
 import ./furnishings { EarthIcon }
-import ./groove { max_gap, max_pile }
+import ./groove { Turn, max_gap, max_pile }
 import ./recording { max_bars }
 import ./route { max_lap, max_rooms, max_stop_bars, max_stops }
 
@@ -14,6 +14,9 @@ const lane_keys: List<(Text, Text)> = [
   ("Set the pile", "0 to {max_pile}"),
   ("Add or remove a knob", "Enter"),
   ("Change the gap", "Shift ↑ ↓"),
+  ("Fire in all bars", Turn.every_bar.letter),
+  ("Fire in odd or even bars", "{Turn.odd_bars.letter} {Turn.even_bars.letter}"),
+  ("Fire in the first or last of four", "{Turn.first_of_four.letter} {Turn.last_of_four.letter}"),
 ]
 
 var is_open = false
@@ -45,6 +48,13 @@ view Basics() {
     <p>
       "Click a wall to hang a knob, drag it to set a gap of 1 to {max_gap}, and click it to take it away. Brass knobs fire in this bar, and gray ones are out of reach. One with a red cross fires in none of the preview's bars. Wider gaps hit harder, open the hat, and play lower notes on the tom and the bell."
     </p>
+    <h3>"A knob can wait its turn"</h3>
+    <p>
+      "Its turn is every bar, odd bars, even bars, the first of every four (1, 5, 9…) or the last (4, 8, 12…), which suits a fill. Bars are counted from bar 1, through every stop and lap. Outside its turn a knob is a padlock, and the drummer walks past with the charge unspent. The song repeats only once the turns have come round too."
+    </p>
+    <p>
+      "Set the turn under the lanes, beside the step's pile and gap. To pick a knob without changing it, use the two arrows there, or click its tag. A click on either end of a lane takes the arrows to that lane."
+    </p>
     <h3>"Wires pass it on"</h3>
     <p>
       "A wire acts after all of a step's sparks, so what it brings is spent on a later step. A muted lane still works its wires."
@@ -62,7 +72,7 @@ view Basics() {
     </p>
     <h3>"Grounding sets the loop"</h3>
     <p>
-      "A grounded stop drains every drummer as it ends, so the song repeats with each lap. A download is one whole loop of up to {max_bars} bars, or else as many whole laps as fit."
+      "A grounded stop drains every drummer as it ends, so the song repeats with each lap, or with every second or fourth if the turns take that long to come round. A download is one whole loop of up to {max_bars} bars, or else as many whole laps as fit."
     </p>
     <h3>"My songs keeps your work"</h3>
     <p>
