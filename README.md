@@ -265,7 +265,7 @@ prove, such as an index or the cap of 8 wires, is checked at run time.
 - That a song of two rooms matches its WAV file while a stroke goes on through the door
   (test/rooms.mjs).
 - That no button at the top of the page holds it up for long enough to break the beat, even with the
-  largest download or the largest route (test/heavy.mjs).
+  largest download or the largest route, and nor does setting a turn (test/heavy.mjs).
 
 The recording is made in a headless browser, before the sound is converted to the card's own rate.
 No test has a real sound card, and nobody has yet judged the sound by ear.

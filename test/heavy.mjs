@@ -64,6 +64,32 @@ test("no edit to the largest route breaks its beat, on a machine half as fast", 
   })
 })
 
+// The same, with each of the turns four times in the bell's lane. Turns in every lane would fill them
+// all to the limit, and so bring an early repeat.
+const largestWithTurns = largest.replaceAll("8b".repeat(15) + "7b", "hbqbzbIb".repeat(4))
+
+test("no turn that's set in the largest route breaks its beat, on a machine half as fast", async t => {
+  await withSong(largestWithTurns, async page => {
+    assert.equal(await page.text(".lane .turn"), "oddeven1st4th".repeat(4))
+    assert.equal(await page.text(".preview h2"), "No repeat within 999 bars")
+    await page.click("[aria-label='Previous knob']")
+    await page.click(".play")
+    await page.send("Emulation.setCPUThrottlingRate", { rate: 2 })
+    await page.run(() => ear.timeFreezes())
+
+    for (const selector of [".turns button:first-child", "[aria-label='Download as WAV']"]) {
+      await page.click(selector)
+      if (selector.includes("Download")) await page.run(() => ear.until(() => ear.download))
+      const longest = await page.run(() => ear.longestFreeze())
+      t.diagnostic(`${selector}: ${Math.round(longest)} ms`)
+      assert.ok(longest < 1_500, `${selector} froze the page for ${longest} ms`)
+    }
+
+    assert.equal(await page.text(".song-bar p"), "Shared groove")
+    assert.ok(await page.run(() => ear.download.size) >= largestFile)
+  })
+})
+
 test("a download still works if the worker that mixes it can't be loaded", async () => {
   await withSong(heaviest, async page => {
     await page.run(() => {
