@@ -1,4 +1,4 @@
-.route { display: flex; flex-wrap: wrap; align-items: center; justify-content: end; gap: 0.4rem 0.75rem }
+.route { display: flex; flex-wrap: wrap; align-items: center; justify-content: end; gap: 0.4rem }
 .stops { display: flex; flex: 1 1 auto; align-items: center; gap: 0.6rem }
 h2 { margin: 0; color: var(--muted-foreground); font-size: 0.95rem }
 ol { display: flex; flex-wrap: wrap; gap: 0.25rem; margin: 0; padding: 0; list-style: none; outline: none }
@@ -12,13 +12,13 @@ ol { display: flex; flex-wrap: wrap; gap: 0.25rem; margin: 0; padding: 0; list-s
 .stop small { color: inherit; font-size: 0.68rem; line-height: 1.2; white-space: nowrap }
 .progress { position: absolute; bottom: 0; left: 0; height: 3px; background: var(--brass) }
 
-.controls { display: flex; align-items: center; min-height: 2.4rem; gap: 0.3rem }
+.controls { display: flex; align-items: center; min-height: 2.4rem; gap: 0.2rem }
 #picked-stop { min-width: 4.6rem; color: var(--muted-foreground); font-size: 0.85rem; white-space: nowrap }
 #picked-stop b { color: var(--foreground) }
 select { flex: none; width: auto }
 
 /* It's one size in either state, so the buttons beside it stay where they are. */
-.grounding { width: 7.6rem; white-space: nowrap }
+.grounding { width: 7.2rem; padding-inline: 0; white-space: nowrap }
 .grounding small { display: none }
 .grounding[aria-pressed="false"] { --ground: currentColor; background: none; color: var(--muted-foreground); box-shadow: inset 0 0 0 1px var(--border) }
 .grounding[aria-pressed="true"] { background: #5fe6f526; color: var(--ground); box-shadow: inset 0 0 0 1px var(--ground) }

@@ -150,3 +150,9 @@ test "the grounding button says in words whether it's on, on a phone too" {
   expect tab.texts(css(".route .grounding")) == [on]
   expect tab.bounding_box(css(".route .grounding")).width == before.width
 }
+
+test "three stops and their controls share one row on a small laptop" {
+  tab = open_tab(link_to(save_and_spend("A1 B1 A1")))
+  tab.resize(1250, 800)
+  expect tab.bounding_box(css(".route")).height < 50.0
+}
