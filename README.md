@@ -159,7 +159,7 @@ earlier version of the page kept under `song` becomes "My song", once. What a ta
 that version saves there afterwards isn't taken in.
 
 A song that's room A for one bar, with no turns, is saved and linked just as it was before there were
-rooms. Turns make a song's text no longer. A tab that still runs a page from before rooms, or before
+rooms. Turns take no extra space. A tab that still runs a page from before rooms, or from before
 turns, says that it can't read a song that has them, and leaves it alone.
 
 ## What's proved
