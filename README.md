@@ -187,19 +187,20 @@ These hold for every song and every list. The claims are in site/src, in the fil
 - A reported repeat has the same place in the route and in the turns, and the same leftover charge in
   every lane. From then on, bars that are one loop apart have the same room, the same locks and the
   same figures at every step. If there's such a repeat within 999 bars, the first one is reported.
-- Turns hold a repeat to a multiple of 2 or 4 bars only if some knob has such a turn (route.stet). So
-  they do nothing to a song whose knobs are all for every bar.
-- Going round the loop gives the same charges as playing every bar from an empty start, and every
-  step of every bar keeps the rules above.
+- A repeat waits for the turns to come round only if some knob needs it to. So they never delay it in
+  a song whose knobs are all for every bar (route.stet).
+- Going round the loop gives the same charges as playing straight on from bar 1, and every step of
+  every bar keeps the rules above.
 - The knobs that are found never to fire are just those that fire in none of the preview's bars.
 
-Those proofs stop at each step's figures. Turning them into a picture and a sound is only tested.
+Those proofs give the figures for a bar, once its number is known. Which bar is shown or played next,
+as after an edit, is only tested. So is turning the figures into a picture and a sound.
 
 **Rooms and the route** (route.stet)
 
 - Every route has 1 to 16 stops and at most 64 bars. Every stop has a room, and every room a stop.
 - Each bar is played in the room of the stop that it falls in.
-- Changing what's in one room changes no other room, and no stop. That the page passes the room
+- Changing what's in one room changes no other room, and no stop. That your edit goes to the room
   that's shown, or the one where a drag began, is only tested.
 - An edit to the route makes just the change that it names, and alters no room that stays. A new room
   is an exact copy, under the first free letter. An edit is refused exactly when it would pass a
@@ -208,41 +209,51 @@ Those proofs stop at each step's figures. Turning them into a picture and a soun
 
 **My songs** (desk.stet, shelf.stet, history.stet, app.stet)
 
-These are about the list as the tab last read it. Reading it, what each button calls, and that Keep,
-Undo, Redo, Rename and Delete do save when there's room, are only tested.
+These are about the list as the tab last read it. Reading it, keeping each song under a key of its
+own, and what each button does are only tested. So is that Keep, Undo, Redo, Rename and Delete do save
+when there's room.
 
 - Showing a song writes nothing to the list.
 - A change to a listed song changes only that song's music. A change to any other adds one song, as
-  Keep does, and touches none that's there. The change is saved unless the browser refuses it.
-- Undo and Redo add no song, and remove none. They can change only the music of the song that's open
-  both before and after, and only to that of one of its own steps. Once another tab's change to a
-  song has been taken in, all of that song's steps have the new music.
+  Keep does, and touches none that's there.
+- A finished change is saved unless the browser refuses it. A stroke or a slide isn't saved while it's
+  under way, and noticing that it has ended is only tested.
+- Undo and Redo add no song, and remove none. A step within one song changes only that song's music,
+  to a version from its own history. A step to another song changes nothing on the list.
+- Once this tab has taken in another tab's change to a song, Undo and Redo can't erase that change.
 - Rename changes one name and nothing else, and Delete removes one song and no other. No song is
   deleted without a yes to a question. That the question names the right song is only tested.
 - Each of those writes only its own song's key, apart from the old page's copy of "My song", which
   goes with it. What's written reads back as it was.
-- The name that's chosen for a new song isn't among the taken ones (song_name.stet). Gathering those,
-  and that its number is the lowest, are only tested.
+- A new song gets none of the names that were found to be taken (song_name.stet). Finding those, and
+  that its number is the lowest, are only tested.
 
-**The rest**
+**Painting and knobs** (gesture.stet)
+
+- Painting changes nothing but its own lane's carpet.
+- Dragging a knob changes nothing but its gap, and never takes it away. A knob that you hang by
+  pressing the wall is for every bar.
+- A click on a knob takes it away, and changes nothing else.
+- A press that slips by more than about a seventh of a knob's width is a drag, and no longer a click.
+  That's from 2 pixels in a small window to 5 on a tablet.
+
+What a press lands on, that a smaller slip is still a click, the pile or gap that a drag sets, and what
+the keys and buttons do to a turn, are only tested. So is a click on a knob's tag, which counts as a
+drag, and can change the gap if it slips (REVIEWS.md).
+
+**Downloads, links and saves**
 
 - The bars chosen for a download are one whole loop if that's 64 bars or fewer, from the first start
   of a lap inside it. Otherwise they're as many whole laps from bar 1 as fit in 64 (recording.stet).
   Mixing them is only tested.
-- Painting changes nothing but its own lane's carpet. Dragging a knob changes nothing but its gap,
-  and never takes it away. One that a press hangs is for every bar. A click on a knob takes it away,
-  and changes nothing else. A press that has moved, in any direction, by more than a slip of 2 or 3
-  pixels is no longer a click (gesture.stet). What a press lands on, that a smaller slip is still a
-  click, the pile or gap that a drag sets, and what the keys and buttons do to a turn, are only tested.
-- A tile is written as just its pile and its gap, as before, unless its knob has a turn other than
-  every bar (song_code.stet).
-- Every song reads back from its text just as it was written, and no link or saved text makes the
-  code that reads it panic (song_code.stet). That one which is cut short is refused is only tested.
-  A link or a save has no checksum, so one with a mistyped symbol may open as a slightly different
-  song.
+- In a link or a save, a step's pile and gap are written as they were before turns, unless its knob
+  isn't for every bar (song_code.stet).
+- Every song reads back from its link or save just as it was written, and no damaged one can crash
+  the code that reads its music (song_code.stet). Refusing one that's cut short is only tested.
+  There's no checksum, so one with a mistyped symbol may open as a slightly different song.
 
-Apart from that last one, the claims are about calls that return. A limit that the compiler can't
-prove, such as an index or the cap of 8 wires, is checked at run time.
+Apart from that last one, the claims say what happens when an action finishes, and not that it always
+does. A limit that the compiler can't prove, such as the cap of 8 wires, is checked as the page runs.
 
 ## What's only tested
 
