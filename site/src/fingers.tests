@@ -1,10 +1,8 @@
 import random
-import test_tabs { BrowserTab, css, open_tab }
-import ./helpers { carpet_y, gap_y, knobs, lane, open_phone, phone_x, piles, step_x }
+import test_tabs { css, open_tab }
+import ./helpers { carpet_y, gap_y, knobs, lane, music, open_phone, phone_x, piles, step_x }
 
 with test_tabs
-
-fn music(tab: BrowserTab) -> List<Text> { tab.texts(css(".pile, .knob, .cable")) }
 
 test "a second finger takes back what the first did, on a floor or a knob" {
   tab = open_phone(width: 390)

@@ -1,5 +1,6 @@
 // Steps and questions that the page tests share. Places in a lane are worked out here by hand.
 import test_tabs { BrowserTab, css, open_blank_tab, open_tab }
+import ./gesture { Point }
 import ./groove { Drum, Gap, Groove, Step, Turn }
 import ./presets { Preset }
 import ./route { Room, Rooms, Route, Stop }
@@ -87,6 +88,44 @@ pub fn open_phone(width: Int = 360) -> BrowserTab {
   tab.resize(width, 740)
   tab
 }
+
+// A window, and whether it's pressed by a finger or by a mouse.
+pub data Screen { width: Int, height: Int, is_touch: Bool }
+
+pub fn mouse_screen(width: Int, height: Int) -> Screen { Screen { width, height, is_touch: false } }
+
+pub fn touch_screen(width: Int, height: Int) -> Screen { Screen { width, height, is_touch: true } }
+
+pub fn Screen.open(self, address: Str) -> BrowserTab {
+  tab = open_blank_tab()
+  if @is_touch { tab.add_touch_screen() }
+  tab.resize(@width, @height)
+  tab.visit(address)
+  tab
+}
+
+// Presses a place in the window, whatever is there by now.
+pub fn Screen.press(self, tab: BrowserTab, point: Point) {
+  // All that's behind a dialog is out of a test's reach.
+  top = css(["dialog.confirm", "dialog"].first_where(name => tab.count(css(name)) > 0) else "html")
+  box = tab.bounding_box(top)
+  if @is_touch {
+    tab.finger_down(top, point.x - box.x, point.y - box.y)
+    tab.finger_up()
+  } else {
+    tab.point_at(top, point.x - box.x, point.y - box.y)
+    tab.pointer_down()
+    tab.pointer_up()
+  }
+}
+
+pub fn middle_of(tab: BrowserTab, target: Str) -> Point {
+  box = tab.bounding_box(target)
+  Point { x: box.x + box.width / 2.0, y: box.y + box.height / 2.0 }
+}
+
+// The figures in the lanes and on the wires.
+pub fn music(tab: BrowserTab) -> List<Text> { tab.texts(css(".pile, .knob, .cable")) }
 
 pub fn press_at(tab: BrowserTab, name: Str, step: Int, y: F64) {
   tab.point_at(lane(name), step_x(step), y)
