@@ -12,6 +12,12 @@ fn press_twice(screen: Screen, tab: BrowserTab, point: Point) {
   screen.press(tab, point)
 }
 
+// Where a knob of gap 3 would hang on the kick's step 9, in a wide lane or a narrow one.
+fn bare_wall(tab: BrowserTab) -> Point {
+  box = tab.bounding_box(css("#lane-kick"))
+  Point { x: box.x + 0.527 * box.width, y: box.y + 0.5 * box.height }
+}
+
 test "a double click on a song in My songs opens it as it was saved" {
   set_time_limit(120s)
 
@@ -27,7 +33,7 @@ test "a double click on a song in My songs opens it as it was saved" {
   expect music(screen.open("/")) == saved
 
   wait(1s)
-  screen.press(tab, middle_of(tab, css("#lane-kick")))
+  screen.press(tab, bare_wall(tab))
   expect knobs(tab, "kick") == "8 11 3 11 20"
 }
 
@@ -42,4 +48,86 @@ test "a double click on a preset opens it unchanged, and doesn't keep it" {
   }
 
   expect listed(tab) == []
+}
+
+type Closing =
+  | pick_song
+  | close_list
+  | outside_list
+  | rename
+  | cancel_rename
+  | delete
+  | cancel_delete
+  | pick_preset
+  | outside_menu
+  | close_help
+  | outside_help
+  | dismiss_notice
+
+// Opens something, and returns a place where a press closes it.
+fn Closing.prepare(self, tab: BrowserTab) -> Point {
+  (buttons, closer): (List<Text>, Text?) = match self {
+    :pick_song => (["My songs"], css(".song .name", text: "Sock hop 2"))
+    :close_list => (["My songs"], "Close")
+    :outside_list => (["My songs"], none)
+    :rename => (["My songs", "Rename Sock hop 2 2"], css(".song form .primary"))
+    :cancel_rename => (["My songs", "Rename Sock hop 2 2"], "Cancel")
+    :delete => (["My songs", "Delete Sock hop 2"], "Delete")
+    :cancel_delete => (["My songs", "Delete Sock hop 2"], "Cancel")
+    :pick_preset => (["Grooves"], css("[role=menuitem]", showing: "Big drop"))
+    :outside_menu => (["Grooves"], none)
+    :close_help => (["How it works"], "Close")
+    :outside_help => (["How it works"], none)
+    :dismiss_notice => (["Copy a link"], "Dismiss")
+  }
+
+  lane = tab.bounding_box(css("#lane-kick"))
+  for button in buttons { tab.click(button) }
+  wait(1s)
+  if closer is some(target) { return middle_of(tab, target) }
+  Point { x: lane.x + 4.0, y: lane.y + 20.0 }
+}
+
+test "whatever a press closes, a second one in about the same place does nothing" {
+  set_time_limit(120s)
+
+  (screen, closing) = (each(mouse_screen(1280, 720), touch_screen(390, 740)), each(Closing.all))
+  tab = screen.open("/")
+  for _ in 0..3 { tab.press_in(css("#keep"), "enter") }
+  first = closing.prepare(tab)
+  open = tab.count(css("dialog, [role=menu], form, .toast"))
+  screen.press(tab, first)
+  expect tab.count(css("dialog, [role=menu], form, .toast")) < open
+
+  // The step's story follows a mouse, but the mark in the lane shows a step that's been picked.
+  shown_parts = css(".pile, .knob, .cursor, .song-bar, .route, .song, dialog, :focus")
+  before = tab.texts(shown_parts)
+  wait(350ms)
+  screen.press(tab, Point { x: first.x + 3.0, y: first.y - 6.0 })
+  expect tab.texts(shown_parts) == before
+}
+
+test "quick presses all count if they close nothing, or are somewhere else" {
+  screen = each(mouse_screen(1280, 720), touch_screen(390, 740))
+  tab = screen.open("/")
+  wall = bare_wall(tab)
+  tab.click("My songs")
+  screen.press(tab, middle_of(tab, "Close"))
+  for expected in ["8 11 3 11 20", "8 11 11 20", "8 11 3 11 20"] {
+    screen.press(tab, wall)
+    expect knobs(tab, "kick") == expected
+  }
+}
+
+// A test can't press in a drop-down's list, so a key picks from it.
+test "a press does nothing just after a pick from a drop-down that was opened by a press" {
+  screen = mouse_screen(1280, 720)
+  tab = screen.open("/")
+  screen.press(tab, middle_of(tab, "Bars at this stop"))
+  tab.type("Bars at this stop", "2 bars")
+  for expected in ["8 11 11 20", "8 11 3 11 20"] {
+    wait(300ms)
+    screen.press(tab, bare_wall(tab))
+    expect knobs(tab, "kick") == expected
+  }
 }
