@@ -68,6 +68,12 @@ The brief leaves these open, so they're this page's choices.
 - The preview looks 999 bars ahead. If there's no repeat by then, it says so, and the song plays on.
 - A muted lane still works its wires. It's left out of a download.
 
+## Stray presses
+
+- For 0.4 s after a click or tap closes a list, menu, dialog or notice, another press within 40 pixels
+  of it does nothing. So a double click only opens a song. After a pick from a drop-down that holds
+  anywhere, since the browser doesn't say where the pick was.
+
 ## Rooms and the route
 
 - A song has 1 to 8 **rooms**, A to H. Each is a bar with its own carpet, knobs and wires. Tempo,

@@ -5,6 +5,7 @@ import ./bookmark
 import ./commands
 import ./help { Help }
 import ./ledger { Ledger }
+import ./presses
 import ./preview { BarCounter, Preview }
 import ./route_bar { RouteBar }
 import ./shelf
