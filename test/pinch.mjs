@@ -6,38 +6,24 @@ import { song, withSong } from "./support/browser.mjs"
 
 const music = ".pile, .knob"
 
-async function usePhone(page) {
-  const screen = { width: 390, height: 800, deviceScaleFactor: 2, mobile: true }
-  await page.send("Emulation.setDeviceMetricsOverride", screen)
-  await page.send("Emulation.setTouchEmulationEnabled", { enabled: true, maxTouchPoints: 5 })
-  await page.box("#lane-kick[viewBox='0 0 468 126']")
-}
-
-// Each finger is an [id, x, y].
-async function touch(page, type, ...fingers) {
-  const touchPoints = fingers.map(([id, x, y]) => ({ id, x, y }))
-  await page.send("Input.dispatchTouchEvent", { type, touchPoints })
-  await page.run(() => new Promise(requestAnimationFrame))
-}
-
 for (const [place, down] of [["bare wall", 0.3], ["the floor", 0.8]]) {
   test(`two fingers that land on ${place} and spread zoom the page, and change nothing`, async () => {
     await withSong(song(100, 0, { kick: "18" }), async page => {
-      await usePhone(page)
+      await page.usePhone(800)
       const before = await page.text(music)
       const lane = await page.box("#lane-snare")
       const y = lane.y + down * lane.height
       const apart = distance => [[1, 195 - distance, y], [2, 195 + distance, y]]
 
-      await touch(page, "touchStart", ...apart(30))
+      await page.touch("touchStart", ...apart(30))
       for (let distance = 40; distance <= 120; distance += 10) {
-        await touch(page, "touchMove", ...apart(distance))
+        await page.touch("touchMove", ...apart(distance))
       }
 
       // The browser has taken both fingers over, and one of them is lifted and put down afresh.
-      await touch(page, "touchEnd", apart(120)[1])
-      await touch(page, "touchStart", apart(120)[0], [3, 250, y])
-      await touch(page, "touchEnd")
+      await page.touch("touchEnd", apart(120)[1])
+      await page.touch("touchStart", apart(120)[0], [3, 250, y])
+      await page.touch("touchEnd")
 
       assert.ok(await page.run(() => visualViewport.scale) > 2, "the page didn't zoom")
       assert.equal(await page.text(music), before)

@@ -86,6 +86,20 @@ class Page {
   }
 
   click(selector) { return this.drag(selector, [[0.5, 0.5]]) }
+
+  async usePhone(height) {
+    const screen = { width: 390, height, deviceScaleFactor: 2, mobile: true }
+    await this.send("Emulation.setDeviceMetricsOverride", screen)
+    await this.send("Emulation.setTouchEmulationEnabled", { enabled: true, maxTouchPoints: 5 })
+    await this.box("#lane-kick[viewBox='0 0 468 126']")
+  }
+
+  // Each finger is an [id, x, y].
+  async touch(type, ...fingers) {
+    const touchPoints = fingers.map(([id, x, y]) => ({ id, x, y }))
+    await this.send("Input.dispatchTouchEvent", { type, touchPoints })
+    await this.run(() => new Promise(requestAnimationFrame))
+  }
 }
 
 // A song's link. Each lane has a symbol for each step's pile and one for its gap.
