@@ -48,3 +48,16 @@ test("a tap that stops the page only stops it, and one a second later hangs a kn
     assert.equal(await page.text("#lane-snare .knob"), "1553199")
   })
 })
+
+// Only the magnified part of the window moves, and the document stays where it is.
+test("a tap that stops a zoomed page only stops it", async () => {
+  await withSong("", async page => {
+    await page.usePhone(740)
+    const before = await page.text(music)
+    await page.send("Emulation.setPageScaleFactor", { pageScaleFactor: 4 })
+    await flick(page, 50, 150, -50)
+    await page.run(() => ear.until(() => visualViewport.offsetTop > 300))
+    await tap(page, 50, 130)
+    await expectUnchanged(page, before)
+  })
+})

@@ -131,3 +131,62 @@ test "a press does nothing just after a pick from a drop-down that was opened by
     expect knobs(tab, "kick") == expected
   }
 }
+
+// A place on each slider and button above the lanes, and on a wall, a floor and a knob's door.
+fn touch_points(tab: BrowserTab) -> List<Point> {
+  lane = tab.bounding_box(css("#lane-kick"))
+  tab.bounding_boxes(css(".transport input, #keep, .route .controls button"))
+      .map(box => Point { x: box.x + 0.8 * box.width, y: box.y + 0.5 * box.height })
+    + [(0.527, 0.5), (0.527, 0.7), (0.1, 0.15)].map(((across, down)) => Point {
+      x: across * lane.width,
+      y: lane.y + down * lane.height,
+    })
+}
+
+fn swipe_up(tab: BrowserTab, from: Point, distance: F64) {
+  y = from.y - tab.bounding_box(css("html")).y
+  tab.finger_down(css("html"), from.x, y)
+  tab.finger_move(css("html"), from.x, y - distance)
+  tab.finger_up()
+}
+
+// All that the page shows of a song.
+fn song_in(tab: BrowserTab) -> List<Text> {
+  music(tab)
+    + tab.texts(css(".transport, .song-bar, .route"))
+    + [tab.value("Tempo"), tab.value("Swing")]
+}
+
+test "a finger that scrolls the page changes nothing, wherever it sets off" {
+  set_time_limit(120s)
+
+  tab = touch_screen(390, 740).open("/")
+  before = song_in(tab)
+  for point in touch_points(tab) {
+    swipe_up(tab, point, 60.0)
+    expect tab.bounding_box(css("html")).y < 0.0 and song_in(tab) == before
+    tab.scroll_by(css("#lane-kick"), 0.0, -200.0)
+    wait(1s)
+  }
+}
+
+test "a tap does nothing just after a finger has scrolled the page, wherever it lands" {
+  set_time_limit(120s)
+
+  screen = touch_screen(390, 740)
+  tab = screen.open("/")
+  before = song_in(tab)
+  for at in 0..touch_points(tab).size {
+    swipe_up(tab, middle_of(tab, css(".storey.kick h2")), 40.0)
+    wait(350ms)
+    screen.press(tab, touch_points(tab)[at])
+    expect song_in(tab) == before
+    tab.scroll_by(css("#lane-kick"), 0.0, -200.0)
+    wait(1s)
+  }
+
+  swipe_up(tab, middle_of(tab, css(".storey.kick h2")), 40.0)
+  wait(500ms)
+  screen.press(tab, bare_wall(tab))
+  expect knobs(tab, "kick") == "8 11 3 11 20"
+}
