@@ -73,6 +73,10 @@ The brief leaves these open, so they're this page's choices.
 - For 0.4 s after a click or tap closes a list, menu, dialog or notice, another press within 40 pixels
   of it does nothing. So a double click only opens a song. After a pick from a drop-down that holds
   anywhere, since the browser doesn't say where the pick was.
+- Once a finger has moved the page, a touch does nothing but stop it or move it again, until the
+  page has been still for 0.4 s.
+- A finger that scrolls takes back what it did on landing, in a lane or on a slider. One that sets off
+  from a knob drags it, and doesn't scroll.
 
 ## Rooms and the route
 

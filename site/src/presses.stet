@@ -10,13 +10,26 @@ const reach = 40.0
 data Press { down: browser.PointerEvent, open: List<Element>, has_picked: Bool = false }
 
 var last: Press? = none
+
+// Whether the press that's under way has been dropped, and whether its click will be.
+pub var is_stray = false
 var drops_click = false
+
+// Whether the browser took the last press over. The page also scrolls when an edit resizes it, and
+// that mustn't cost the next tap.
+var is_panning = false
 
 // The wait begins at a frame, so that a song that's slow to open doesn't use it up.
 action await_second_half() {
   restart if running
 
   _ = await Window.next_frame()
+  await sleep(pause)
+}
+
+action await_stillness() {
+  restart if running
+
   await sleep(pause)
 }
 
@@ -34,15 +47,27 @@ fn drop(event: browser.Event) {
 }
 
 fn begin(event: browser.PointerEvent) {
-  @drops_click = follows_closing(event)
-  if @drops_click {
+  @is_stray = follows_closing(event) or (await_stillness.running and event.pointer_type != "mouse")
+  @drops_click = @is_stray
+  if @is_stray {
     drop(event)
     return
   }
 
+  @is_panning = false
   var open = document.query_selector_all("dialog, [role=menu], form")
   if event.target?.as<Element>()?.closest(".toast") is some(notice) { open.push(notice) }
   @last = Press { down: event, open }
+}
+
+fn lift() {
+  if not @is_stray { await_second_half() }
+  @is_stray = false
+}
+
+fn hand_over() {
+  @is_panning = true
+  @is_stray = false
 }
 
 // A drop-down's list is the browser's own, so the page isn't told when or where it's pressed.
@@ -62,7 +87,17 @@ fn click(event: browser.PointerEvent) {
 
 task listen {
   window.on_pointerdown(event => begin(event), capture: true)
-  window.on_pointerup(_ => if not @drops_click { await_second_half() }, capture: true)
+  window.on_pointerup(_ => lift(), capture: true)
+  window.on_pointercancel(_ => hand_over(), capture: true)
   window.on_click(event => click(event), capture: true)
   window.on_change(event => pick(event), capture: true)
+}
+
+task follow_scrolling {
+  run while @is_panning
+
+  window.on_scroll(_ => await_stillness(), capture: true)
+
+  // A zoomed page can move in the window without scrolling.
+  if window.visual_viewport is some(viewport) { viewport.on_scroll(_ => await_stillness()) }
 }

@@ -143,10 +143,10 @@ fn touch_points(tab: BrowserTab) -> List<Point> {
     })
 }
 
-fn swipe_up(tab: BrowserTab, from: Point, distance: F64) {
+fn swipe_up(tab: BrowserTab, from: Point, distance: F64, sideways: F64 = 0.0) {
   y = from.y - tab.bounding_box(css("html")).y
   tab.finger_down(css("html"), from.x, y)
-  tab.finger_move(css("html"), from.x, y - distance)
+  tab.finger_move(css("html"), from.x + sideways, y - distance)
   tab.finger_up()
 }
 
@@ -168,6 +168,15 @@ test "a finger that scrolls the page changes nothing, wherever it sets off" {
     tab.scroll_by(css("#lane-kick"), 0.0, -200.0)
     wait(1s)
   }
+}
+
+test "a slider ignores a finger that scrolls at a slant, and then works as before" {
+  tab = touch_screen(390, 740).open("/")
+  before = song_in(tab)
+  swipe_up(tab, touch_points(tab)[0], 64.0, sideways: -64.0)
+  expect tab.bounding_box(css("html")).y < 0.0 and song_in(tab) == before
+  tab.press_in("Tempo", "right")
+  expect shown(tab) == "Sock hop 101"
 }
 
 test "a tap does nothing just after a finger has scrolled the page, wherever it lands" {

@@ -78,7 +78,7 @@ action report_refusal() {
 }
 
 // Drops any stroke, pull or slide that's under way.
-fn show_settled() {
+pub fn show_settled() {
   @stroke = none
   @pull = none
   @song = @settled.song

@@ -1,6 +1,7 @@
 // The controls for playing.
 import icons { Icon }
 import ./player
+import ./presses
 import ./song { max_swing, max_tempo, min_tempo }
 import ./studio
 
@@ -35,6 +36,9 @@ pub view Transport() {
 }
 
 view Slider(label: Str, unit: Str, amount: Int, low: Int, high: Int, on.slide: Int) {
+  // The browser moves a slider under a finger even if that finger turns out to scroll the page.
+  var is_scrolling = false
+
   <label>
     <span>"{label} " <b>"{amount}{unit}"</b></span>
     <input
@@ -43,7 +47,13 @@ view Slider(label: Str, unit: Str, amount: Int, low: Int, high: Int, on.slide: I
       min={low}
       max={high}
       value={amount}
-      on.input={on.slide(value)}
+      on.input={if not (@is_scrolling or presses.is_stray) { on.slide(value) }}
+      on.pointercancel={
+        @is_scrolling = event.touch
+        studio.show_settled()
+      }
+      on.touchend={@is_scrolling = false}
+      on.touchcancel={@is_scrolling = false}
       on.change={studio.settle()}
     />
   </label>
