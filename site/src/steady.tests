@@ -1,15 +1,16 @@
 import test_tabs { BrowserTab, css, wait }
 import ./gesture { Point }
 import ./helpers {
-  Screen, hang, link_to, listed, lone_kick, middle_of, place, route_of, told, touch_screen,
+  Screen, hang, link_to, listed, lone_kick, middle_of, mouse_screen, place, route_of, told,
+  touch_screen,
 }
 
 with test_tabs
 
-// Scrolls the target as near to the middle of the window as it will go, and says where that is.
-fn centered(screen: Screen, tab: BrowserTab, target: Str) -> Point {
-  distance = middle_of(tab, target).y - F64(screen.height) / 2.0
-  tab.scroll_by(css("h1"), 0.0, distance)
+// Scrolls the target as near to this height as it will go, and says where it then is. The story
+// keeps to the window's foot for part of the way, so that takes a few tries.
+fn brought_to(tab: BrowserTab, target: Str, y: F64) -> Point {
+  for _ in 0..3 { tab.scroll_by(target, 0.0, middle_of(tab, target).y - y) }
   middle_of(tab, target)
 }
 
@@ -33,14 +34,14 @@ test "a second tap on Next knob picks the second knob" {
 test "three taps on Visit again make no new room" {
   screen = touch_screen(768, 1024)
   tab = screen.open("/")
-  press_slowly(screen, tab, centered(screen, tab, "Visit again"), 3)
+  press_slowly(screen, tab, brought_to(tab, "Visit again", 512.0), 3)
   expect place(tab) == "AAAA, Bar 4"
 }
 
 test "three taps on a wire's scissors add no wire" {
   screen = touch_screen(768, 1024)
   tab = screen.open("/")
-  press_slowly(screen, tab, centered(screen, tab, "Cut wire 1"), 3)
+  press_slowly(screen, tab, brought_to(tab, "Cut wire 1", 512.0), 3)
   expect tab.count(css(".wiring li")) == 0
 }
 
@@ -50,4 +51,53 @@ test "a tap on a carpet doesn't also press what the story brings under the finge
   lane = tab.bounding_box(css("#lane-snare"))
   screen.press(tab, Point { x: 60.0, y: lane.y + 0.8 * lane.height })
   expect told(tab).starts_with("Snare, step 2:")
+}
+
+// These change the story's length, the number of stops and of wires, and the preview's height.
+const presses: List<(Text, Int)> = [
+  ("Next knob", 4),
+  ("Gap down", 2),
+  ("Pile down", 2),
+  ("4th of 4", 1),
+  ("Previous knob", 1),
+  ("Undo", 5),
+  ("Add a wire", 2),
+  ("Cut wire 1", 3),
+  ("Visit again", 3),
+  ("New room", 1),
+  ("Remove this stop", 4),
+  ("Surprise me", 1),
+]
+
+test "no button is moved by being pressed, on any screen, however the page is scrolled" {
+  set_time_limit(180s)
+
+  (screen, y) = each(
+    (touch_screen(320, 740), 720.0),
+    (touch_screen(390, 740), 60.0),
+    (touch_screen(768, 1024), 60.0),
+    (touch_screen(1024, 1366), 1340.0),
+    (mouse_screen(1024, 768), 740.0),
+    (mouse_screen(1920, 970), 60.0),
+  )
+  tab = screen.open("/")
+  for (button, times) in presses {
+    point = brought_to(tab, button, y)
+    for _ in 0..times {
+      screen.press(tab, point)
+      now = middle_of(tab, button)
+      expect (button, (now.x - point.x).hypot(now.y - point.y) < 2.0) == (button, true)
+    }
+  }
+}
+
+test "a tap on a lane presses no button, wherever the story's box then reaches" {
+  screen = each(touch_screen(390, 740), touch_screen(430, 700), touch_screen(768, 1024))
+  tab = screen.open("/")
+  edge = tab.bounding_box(css(".inspector")).y
+  lane = tab.bounding_boxes(css(".lane")).last_where(box => box.y < edge) else panic("no lane")
+  tab.scroll_by(css(".inspector"), 0.0, lane.y + 0.9 * lane.height - edge)
+  screen.press(tab, Point { x: 0.155 * lane.width, y: edge - 3.0 })
+  expect told(tab).contains("step 2:") and tab.count(css("button:focus")) == 0
+  expect tab.bounding_boxes(css(".inspector button")).all(box => box.y > edge - 3.0)
 }
