@@ -7,33 +7,40 @@ import ./player
 import ./studio
 
 pub view Inspector() {
-  <div class="inspector">
-    <div class="seek">
-      <button
-        class="icon small"
-        aria-label="Previous knob"
-        data-tip="Previous knob"
-        on.click={cursor.seek_knob(-1)}
-      >
-        <Icon name={icons.chevron_left}/>
-      </button>
-      <button
-        class="icon small"
-        aria-label="Next knob"
-        data-tip="Next knob"
-        on.click={cursor.seek_knob(1)}
-      >
-        <Icon name={icons.chevron_right}/>
-      </button>
+  <div class="dock">
+    <div class="inspector">
+      <Arrows/>
+      if cursor.inspected is some(spot) {
+        <Details spot={spot}/>
+      } else {
+        <p class="hint">
+          <b>"Drag along a floor"</b> " to paint carpet, since thicker pile gathers more charge. "
+          <b>"Click a wall"</b>
+          " to hang a doorknob. It sparks when the swell of charge reaches it."
+        </p>
+      }
     </div>
-    if cursor.inspected is some(spot) {
-      <Details spot={spot}/>
-    } else {
-      <p>
-        <b>"Drag along a floor"</b> " to paint carpet, since thicker pile gathers more charge. "
-        <b>"Click a wall"</b> " to hang a doorknob. It sparks when the swell of charge reaches it."
-      </p>
-    }
+  </div>
+}
+
+view Arrows() {
+  <div class="seek">
+    <button
+      class="icon small"
+      aria-label="Previous knob"
+      data-tip="Previous knob"
+      on.click={cursor.seek_knob(-1)}
+    >
+      <Icon name={icons.chevron_left}/>
+    </button>
+    <button
+      class="icon small"
+      aria-label="Next knob"
+      data-tip="Next knob"
+      on.click={cursor.seek_knob(1)}
+    >
+      <Icon name={icons.chevron_right}/>
+    </button>
   </div>
 }
 
@@ -42,7 +49,7 @@ view Details(spot: Spot) {
   live account = player.walks[Int(spot.drum)].steps[spot.step]
 
   <p
-    class="{spot.drum.name}"
+    class="story {spot.drum.name}"
     aria-live={if player.is_playing { "off" } else { "polite" }}
     aria-atomic="true"
   >

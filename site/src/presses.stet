@@ -55,8 +55,12 @@ fn begin(event: browser.PointerEvent) {
   }
 
   @is_panning = false
+  target = event.target?.as<Element>() else return
+
+  // A tap's click goes to whatever is there as it ends, which may be the story that it has opened.
+  @drops_click = target.closest(".lane, #patch-bay") is not none
   var open = document.query_selector_all("dialog, [role=menu], form")
-  if event.target?.as<Element>()?.closest(".toast") is some(notice) { open.push(notice) }
+  if target.closest(".toast") is some(notice) { open.push(notice) }
   @last = Press { down: event, open }
 }
 
