@@ -1,5 +1,6 @@
-.route { display: flex; flex-wrap: wrap; align-items: center; justify-content: end; gap: 0.4rem }
-.stops { display: flex; flex: 1 1 auto; align-items: center; gap: 0.6rem }
+/* The buttons have cells of their own, so they stay where they are as stops come and go. */
+.route { display: grid; grid-template-columns: minmax(0, 1fr) auto auto; align-items: start; gap: 0.4rem }
+.stops { display: flex; grid-area: 1 / 1; align-items: center; gap: 0.6rem; overflow-anchor: none }
 h2 { margin: 0; color: var(--muted-foreground); font-size: 0.95rem }
 ol { display: flex; flex-wrap: wrap; gap: 0.25rem; margin: 0; padding: 0; list-style: none; outline: none }
 
@@ -12,8 +13,9 @@ ol { display: flex; flex-wrap: wrap; gap: 0.25rem; margin: 0; padding: 0; list-s
 .stop small { color: inherit; font-size: 0.68rem; line-height: 1.2; white-space: nowrap }
 .progress { position: absolute; bottom: 0; left: 0; height: 3px; background: var(--brass) }
 
-.controls { display: flex; align-items: center; min-height: 2.4rem; gap: 0.2rem }
-#picked-stop { min-width: 4.6rem; color: var(--muted-foreground); font-size: 0.85rem; white-space: nowrap }
+.controls { display: flex; grid-area: 1 / 2; align-items: center; min-height: 2.4rem; gap: 0.2rem }
+.picked-stop { grid-area: 1 / 3 }
+#picked-stop { width: 4.6rem; color: var(--muted-foreground); font-size: 0.85rem; white-space: nowrap }
 #picked-stop b { color: var(--foreground) }
 select { flex: none; width: auto }
 
@@ -23,17 +25,36 @@ select { flex: none; width: auto }
 .grounding[aria-pressed="false"] { --ground: currentColor; background: none; color: var(--muted-foreground); box-shadow: inset 0 0 0 1px var(--border) }
 .grounding[aria-pressed="true"] { background: #5fe6f526; color: var(--ground); box-shadow: inset 0 0 0 1px var(--ground) }
 
-/* More stops get a row of their own, which reaches back under the song's name, so that the buttons
-   stay where they are. This matches the query in app.css. */
+/* More stops get a row of their own, under the buttons. */
+.many { grid-area: 2 / 1 / auto / -1 }
+
+/* It reaches back under the song's name. This matches the query in app.css. */
 @media (min-width: 78rem) {
-  .many { order: 1; flex-basis: 100%; min-width: calc(100% + var(--song-width)); margin-inline-start: calc(-1 * var(--song-width)) }
+  .many { margin-inline-start: calc(-1 * var(--song-width)) }
+}
+
+@media (pointer: coarse) {
+  .stops, .controls { min-height: 2.75rem }
 }
 
 @media (max-width: 52rem) {
   h2 { display: none }
-  .picked-stop { flex: 1 1 20rem; gap: 0.15rem; min-width: 0 }
-  #picked-stop { flex: 1; min-width: 0; font-size: 0.75rem; white-space: normal }
+  .picked-stop { gap: 0.15rem }
+  #picked-stop { font-size: 0.75rem }
   .grounding { flex-direction: column; gap: 0; width: 2.3rem; padding: 0 }
   .grounding span { display: none }
   .grounding small { display: block; color: inherit; font-size: 0.7rem; line-height: 1 }
+}
+
+@media (max-width: 47rem) {
+  .route { grid-template-columns: minmax(0, 1fr) auto }
+  .stops, .controls { min-height: 2.4rem }
+  .picked-stop { grid-area: 2 / 1 / auto / -1 }
+  #picked-stop { flex: 1; min-width: 0; white-space: normal }
+  .many { grid-row: 3 }
+}
+
+/* Only two stops fit beside the buttons. */
+@media (max-width: 24rem) {
+  .stops:has(li + li + li) { grid-area: 3 / 1 / auto / -1 }
 }
