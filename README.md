@@ -77,6 +77,9 @@ The brief leaves these open, so they're this page's choices.
   page has been still for 0.4 s.
 - A finger that scrolls takes back what it did on landing, in a lane or on a slider. One that sets off
   from a knob drags it, and doesn't scroll.
+- One tap does one thing. The step's buttons, the route's and the wires' stay where they are when
+  they're pressed, so a tap in the same place does the same again, or nothing. To that end the story
+  grows upwards, a long route goes under its buttons, and the page scrolls to keep the wires in place.
 
 ## Rooms and the route
 

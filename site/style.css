@@ -5,6 +5,9 @@
 /* The page is always dark, since sparks show best at night. */
 html, body { background: #141020 }
 
+/* In a tall window, a scroll bar that came and went would move every button sideways. */
+html { scrollbar-gutter: stable }
+
 .dark {
   --font-heading: "Iowan Old Style", Georgia, "DejaVu Serif", serif;
   --background: #141020;

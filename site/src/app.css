@@ -1,4 +1,4 @@
-main { display: grid; grid-template-columns: minmax(0, 1fr); gap: 0.6rem; max-width: 88rem; margin: auto; padding: 0.75rem 1.25rem 3rem }
+main { display: grid; grid-template-columns: minmax(0, 1fr); align-content: start; gap: 0.6rem; max-width: 88rem; margin: auto; padding: 0.75rem 1.25rem 3rem }
 
 .masthead { display: flex; flex-wrap: wrap; align-items: center; justify-content: space-between; gap: 0.6rem 1.25rem }
 
@@ -18,7 +18,7 @@ h1 small {
 
 /* Sharing a row keeps all five lanes on a laptop's first screen. */
 @media (min-width: 78rem) {
-  .overview { --song-width: 26rem; grid-template-columns: var(--song-width) minmax(0, 1fr); gap: 0 }
+  .overview { --song-width: 25rem; grid-template-columns: var(--song-width) minmax(0, 1fr); gap: 0 }
 }
 
 .panels { display: grid; grid-template-columns: minmax(0, 2fr) minmax(0, 3fr); gap: inherit }

@@ -12,6 +12,7 @@ import ./shelf
 import ./song_bar { SongBar }
 import ./speaker { Speaker, WebAudio }
 import ./stage { Stage }
+import ./steady
 import ./toolbar { Toolbar }
 import ./transport { Transport }
 import ./wiring { Wiring }
@@ -23,7 +24,7 @@ claim never uses Storage.set except [shelf.Shelf.write, shelf.Shelf.delete, book
 claim before shelf.Shelf.delete(_, _) { dialog.confirm returned true }
 
 view Page() {
-  <main class="dark" on.keydown={commands.press(event)}>
+  <main class="dark" style.min-height="{steady.least_height}px" on.keydown={commands.press(event)}>
     <header class="masthead">
       <h1>"Carpet " <em>"Spark"</em> " " <small>"drum machine"</small></h1>
       <Transport/>
@@ -33,7 +34,7 @@ view Page() {
     <div class="overview"><SongBar/><RouteBar/></div>
     <Stage/>
     <Preview/>
-    <div class="panels"><Wiring/><Ledger/></div>
+    <div class="panels" style.margin-top="{steady.slack}px"><Wiring/><Ledger/></div>
     <Help/>
     <dialog.ConfirmDialog/>
     <tooltips.Tooltips/>

@@ -52,6 +52,11 @@ select { flex: none; width: auto }
   .picked-stop { grid-area: 2 / 1 / auto / -1 }
   #picked-stop { flex: 1; min-width: 0; white-space: normal }
   .many { grid-row: 3 }
+
+  /* A second line of stops would push the picked one's buttons down, so a few get narrower. */
+  .stops:not(.many) ol { flex-wrap: nowrap; min-width: 0 }
+  li { min-width: 0 }
+  .stop { max-width: 100% }
 }
 
 /* Only two stops fit beside the buttons. */

@@ -8,9 +8,10 @@ import ./helpers {
 with test_tabs
 
 // Scrolls the target as near to this height as it will go, and says where it then is. The story
-// keeps to the window's foot for part of the way, so that takes a few tries.
+// keeps to the window's foot for part of the way, so that takes two tries.
 fn brought_to(tab: BrowserTab, target: Str, y: F64) -> Point {
-  for _ in 0..3 { tab.scroll_by(target, 0.0, middle_of(tab, target).y - y) }
+  tab.scroll_by(target, 0.0, 0.0)
+  for _ in 0..2 { tab.scroll_by(target, 0.0, middle_of(tab, target).y - y) }
   middle_of(tab, target)
 }
 
@@ -84,7 +85,7 @@ test "no button is moved by being pressed, on any screen, however the page is sc
   for (button, times) in presses {
     point = brought_to(tab, button, y)
     for _ in 0..times {
-      screen.press(tab, point)
+      if screen.is_touch { tab.tap(button) } else { tab.click(button) }
       now = middle_of(tab, button)
       expect (button, (now.x - point.x).hypot(now.y - point.y) < 2.0) == (button, true)
     }

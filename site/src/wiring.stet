@@ -2,6 +2,7 @@
 import icons { Icon }
 import ./groove { Drum, Effect, Wire, max_wire_amount, max_wires }
 import ./player
+import ./steady
 import ./studio
 
 pub view Wiring() {
@@ -16,7 +17,10 @@ pub view Wiring() {
       <button
         class="small"
         disabled={@wires.size == max_wires}
-        on.click={studio.add_wire(player.room, :kick, :snare)}
+        on.click={
+          steady.hold_wires()
+          studio.add_wire(player.room, :kick, :snare)
+        }
       >
         <Icon name={icons.plus}/>
         "Add a wire"
@@ -38,7 +42,10 @@ pub view Wiring() {
 view WireRow(index: Int, wire: Wire) {
   live name = "Wire {index + 1}"
 
-  fn rewire(changed: Wire) { studio.set_wire(player.room, index, changed) }
+  fn rewire(changed: Wire) {
+    steady.hold_wires()
+    studio.set_wire(player.room, index, changed)
+  }
 
   <li class="{wire.effect.name}">
     <DrumSelect label="{@name} from" drum={wire.from} on.pick={rewire(wire.leading_from(value))}/>
@@ -62,7 +69,10 @@ view WireRow(index: Int, wire: Wire) {
       class="ghost icon small"
       aria-label="Cut wire {index + 1}"
       data-tip="Cut this wire"
-      on.click={studio.cut_wire(player.room, index)}
+      on.click={
+        steady.hold_wires()
+        studio.cut_wire(player.room, index)
+      }
     >
       <Icon name={icons.scissors}/>
     </button>
