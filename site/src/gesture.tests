@@ -1,6 +1,7 @@
 import test_tabs { css, open_tab }
 import ./helpers {
-  carpet_y, click_at, first_kick_piles, gap_y, knobs, lane, piles, press_at, step_x,
+  carpet_y, click_at, first_kick_piles, gap_y, hang, knobs, lane, link_to, listed, mouse_screen,
+  phone_x, piles, press_at, route_of, step_x, told, touch_screen, turns,
 }
 
 with test_tabs
@@ -65,6 +66,48 @@ test "a click that slips a little still takes a knob away" {
   tab.point_at(lane("kick"), step_x(6) + 1.0, gap_y(11) + 1.0)
   tab.pointer_up()
   expect knobs(tab, "kick") == "8 11 20"
+}
+
+fn link_with_tag() -> Text {
+  var groove = Groove {}
+  groove.set_pile(:kick, 4, 3)
+  hang(edit groove, :kick, 4, 8, :even_bars)
+  link_to(route_of("A1", [groove]))
+}
+
+const tag_y = 65.0
+
+test "a click on a knob's tag that slips a little only picks the step" {
+  (screen, pixels) = each(
+    (mouse_screen(1024, 768), 1.0),
+    (mouse_screen(1280, 720), 2.0),
+    (touch_screen(390, 740), 2.0),
+  )
+  tab = screen.open(link_with_tag())
+  slip = pixels * 126.0 / tab.bounding_box(lane("kick")).height
+  for y in [tag_y - slip, tag_y + slip] {
+    if screen.is_touch {
+      tab.finger_down(lane("kick"), phone_x(4), tag_y)
+      tab.finger_move(lane("kick"), phone_x(4), y)
+      tab.finger_up()
+    } else {
+      press_at(tab, "kick", 4, tag_y)
+      tab.point_at(lane("kick"), step_x(4), y)
+      tab.pointer_up()
+    }
+
+    expect told(tab).starts_with("Kick, step 5:") and knobs(tab, "kick") == "8"
+  }
+
+  expect listed(tab) == []
+}
+
+test "a longer drag from a knob's tag sets its gap, and keeps its turn" {
+  tab = open_tab(link_with_tag())
+  press_at(tab, "kick", 4, tag_y)
+  tab.point_at(lane("kick"), step_x(4), tag_y + 15.0)
+  tab.pointer_up()
+  expect knobs(tab, "kick") == "2" and turns(tab) == "even"
 }
 
 test "a click on a landing changes nothing" {
