@@ -112,6 +112,36 @@ pub fn Gesture.release(self, edit groove: Groove, drum: Drum) {
   if self is :pressing(step, _, _) { groove.set_gap(drum, step, none) }
 }
 
+spec fn is_near(start: Point, point: Point) -> Bool {
+  not ((point.x - start.x).abs() > 2.5 or (point.y - start.y).abs() > 2.5)
+}
+
+// What's left by a press, one move and a release. A lane takes the press itself as a move too.
+spec fn after_click(
+  groove: Groove,
+  drum: Drum,
+  layout: Layout,
+  start: Point,
+  end: Point,
+) -> Groove {
+  var gesture = Gesture.at(groove, drum, layout, start) else return groove
+  var changed = groove
+  gesture.move_to(edit changed, drum, layout, start)
+  gesture.move_to(edit changed, drum, layout, end)
+  gesture.release(edit changed, drum)
+  changed
+}
+
+// Picking a knob by its tag changes nothing, if it slips no further than a click on the knob may.
+pub proof fn picks_by_tag(groove: Groove, drum: Drum, layout: Layout, start: Point, end: Point) {
+  require groove.tile(drum, layout.step_at(start.x)).knob is some(knob)
+    and knob.turn != :every_bar
+    and 0.0 < start.y - charge_y(knob.gap) <= 12.0
+    and (start.x - layout.center(layout.step_at(start.x))).abs() <= 12.0
+  require is_near(start, end)
+  claim after_click(groove, drum, layout, start, end) == groove
+}
+
 // A quick stroke skips steps, so those between its ends are filled in along a straight line.
 fn paint_slope(edit groove: Groove, drum: Drum, from: (Step, Pile), to: (Step, Pile)) {
   for step in min(from.0, to.0) + 1..max(from.0, to.0) {
