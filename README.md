@@ -139,7 +139,8 @@ The ticket for turns leaves these open.
 - A download still begins at the first start of a lap inside the loop. So after a lead-in, a fill
   that's in the song's bar 4 may come earlier in the file.
 - A locked knob is drawn as a padlock. A turn is a tag under the knob, and a click on the tag picks
-  the step and changes nothing.
+  the step and changes nothing. It may slip as far as a click on the knob. A longer drag sets the gap,
+  but a finger that goes on up or down from a tag scrolls the page.
 - A knob whose gap is closed to nothing is taken away, and its turn goes with it.
 
 ## My songs
@@ -248,11 +249,12 @@ when there's room.
   pressing the wall is for every bar.
 - A click on a knob takes it away, and changes nothing else.
 - A press that slips by more than about a seventh of a knob's width is a drag, and no longer a click.
-  That's from 2 pixels in a small window to 5 on a tablet.
+  That's from 2 pixels in a small window to 5 on a tablet. Until then, a press on a knob or its tag
+  is still a click.
+- A click on a knob's tag changes nothing.
 
-What a press lands on, that a smaller slip is still a click, the pile or gap that a drag sets, and what
-the keys and buttons do to a turn, are only tested. So is a click on a knob's tag, which counts as a
-drag, and can change the gap if it slips (REVIEWS.md).
+Turning pixels into a place in a lane, what a press lands on apart from a tag, the pile or gap that a
+drag sets, and what the keys and buttons do to a turn, are only tested.
 
 **Downloads, links and saves**
 

@@ -5,7 +5,7 @@ import ./layout {
   Layout, charge_y, gap_at, hand_y, knob_radius, knob_y, pile_at, tag_depth, tag_width,
 }
 
-// How far the pointer may slip, in any direction, before a click on a doorknob becomes a drag.
+// How far the pointer may slip, in any direction, before a click on a knob or a tag is a drag.
 const slip = 2.5
 
 // A place in a picture.
@@ -20,6 +20,8 @@ pub type Gesture =
   | painting(step: Step, pile: Pile)
   // The pointer is down on a doorknob, and hasn't moved yet.
   | pressing(step: Step, start: Point, offset: F64)
+  // The same, on its tag.
+  | picking(step: Step, start: Point, offset: F64)
   // The doorknob's middle stays `offset` below the pointer, so that it doesn't jump when grabbed.
   | dragging(step: Step, offset: F64)
 
@@ -33,7 +35,7 @@ pub fn Gesture.at(groove: Groove, drum: Drum, layout: Layout, point: Point) -> G
       and knob.turn != :every_bar
       and 0.0 < point.y - charge_y(knob.gap) <= tag_depth
       and (point.x - layout.center(step)).abs() <= tag_width / 2.0 {
-    return :dragging(step, knob_y(knob.gap) - point.y)
+    return :picking(step, point, knob_y(knob.gap) - point.y)
   }
 
   if point.y > hand_y { return :painting(step, pile_at(point.y)) }
@@ -49,15 +51,19 @@ pub fn Gesture.at(groove: Groove, drum: Drum, layout: Layout, point: Point) -> G
 
 pub fn Gesture.step(self) -> Step {
   match self {
-    :painting(step, _) | :pressing(step, _, _) | :dragging(step, _) => step
+    :painting(step, _) | :pressing(step, _, _) | :picking(step, _, _) | :dragging(step, _) => step
   }
 }
 
 pub fn Gesture.move_to(edit self, edit groove: Groove, drum: Drum, layout: Layout, point: Point) {
   // A drag never turns back into a click, and a press stays one only while the pointer is near.
-  claim if self is :pressing(_, start, _) {
-    identical(self, old self)
-      and not ((point.x - start.x).abs() > 2.5 or (point.y - start.y).abs() > 2.5)
+  claim if self is :pressing(_, start, _) | :picking(_, start, _) {
+    identical(self, old self) and is_near(start, point)
+  }
+
+  // Until then, moving it changes nothing.
+  claim if old self is :pressing(_, start, _) | :picking(_, start, _) and is_near(start, point) {
+    identical(self, old self) and groove == old groove
   }
 
   // A stroke goes on painting, or else keeps hold of the knob that it began on.
@@ -82,7 +88,7 @@ pub fn Gesture.move_to(edit self, edit groove: Groove, drum: Drum, layout: Layou
     }
   }
 
-  if self is :pressing(step, start, offset)
+  if self is :pressing(step, start, offset) | :picking(step, start, offset)
       and ((point.x - start.x).abs() > slip or (point.y - start.y).abs() > slip) {
     self = :dragging(step, offset)
   }
@@ -93,7 +99,7 @@ pub fn Gesture.move_to(edit self, edit groove: Groove, drum: Drum, layout: Layou
       paint_slope(edit groove, drum, (last_step, last_pile), (step, pile))
       self = :painting(step, pile)
     }
-    :pressing(_, _, _) => {}
+    :pressing(_, _, _) | :picking(_, _, _) => {}
     :dragging(step, offset) => groove.set_gap(drum, step, gap_at(point.y + offset))
   }
 }
@@ -140,6 +146,11 @@ pub proof fn picks_by_tag(groove: Groove, drum: Drum, layout: Layout, start: Poi
     and (start.x - layout.center(layout.step_at(start.x))).abs() <= 12.0
   require is_near(start, end)
   claim after_click(groove, drum, layout, start, end) == groove
+
+  prove is_near(start, start)
+  prove if Gesture.at(groove, drum, layout, start) is some(gesture) {
+    gesture is :picking(_, from, _) and identical(from, start)
+  }
 }
 
 // A quick stroke skips steps, so those between its ends are filled in along a straight line.

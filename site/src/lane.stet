@@ -142,7 +142,7 @@ view Ghost(layout: Layout, aim: Gesture, y: F64) {
         cy={y + offset}
         r={knob_radius + 3.0}
       />
-      :dragging(step, offset) => {
+      :picking(step, _, offset) | :dragging(step, offset) => {
         gap = gap_at(y + offset)
         <circle cx={layout.center(step)} cy={knob_y(gap)} r={knob_radius}/>
         <text x={layout.center(step) - 18.0} y={knob_y(gap)}>"{gap}"</text>
