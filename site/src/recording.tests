@@ -1,7 +1,7 @@
 import codec
 import sha256 { sha256 }
-import ./groove { Groove, Wire }
-import ./helpers { lone_kick, old_big_drop, old_sock_hop, route_of, save_and_spend }
+import ./groove { Groove, Turn, Wire }
+import ./helpers { hang, lone_kick, old_big_drop, old_sock_hop, route_of, save_and_spend }
 import ./presets { Preset }
 import ./route { Route }
 import ./song_code
@@ -147,6 +147,36 @@ test "a file follows the turns, which are counted from the song's bar 1 and not 
   }
 
   expect mix(Song { route, tempo: 100, swing: 0 }, excerpt, Drum.all) == expected
+}
+
+// The bars of a song's download, counted from 1, in which a drum is hit on this step.
+fn bars_with_hit(route: Route, drum: Drum, step: Int) -> List<Int> {
+  // At 100 beats a minute, a step is 6,615 samples.
+  excerpt = Excerpt.of(Forecast(copy route))
+  track = mix(Song { route, tempo: 100, swing: 0 }, excerpt, [drum])
+  List.filled_by(excerpt.count, bar => bar + 1).filter(bar => {
+    start = ((bar - 1) * 16 + step) * 6_615
+    track[start..start + 500].any(sample => sample > 0.3)
+  })
+}
+
+test "a fill is in its own bar of the file" {
+  (stop, turn, first, count, bars): (Str, Turn, Int, Int, List<Int>) = each(
+    ("A1", Turn.last_of_four, 9, 4, [4]),
+    ("A3", Turn.last_of_four, 13, 12, [4, 8, 12]),
+    ("A1", Turn.even_bars, 13, 2, [2]),
+    ("A4", Turn.last_of_four, 9, 4, [4]),
+  )
+  route = route_of(stop, [lone_kick(turn)])
+  expect Excerpt.of(Forecast(copy route)) == Excerpt { first: first - 1, count, is_loop: true }
+  expect bars_with_hit(route, :kick, 0) == bars
+}
+
+test "Sock hop with a fill is recorded from its bar 5, and has the fill in every fourth bar" {
+  var groove = copy Preset.sock_hop.song().route.groove(:a)
+  hang(edit groove, :kick, 15, 20, :last_of_four)
+  expect Excerpt.of(Forecast(Route(copy groove))) == Excerpt { first: 4, count: 12, is_loop: true }
+  expect bars_with_hit(Route(groove), :kick, 15) == [4, 8, 12]
 }
 
 // These are the hashes of the files that the program made before knobs had turns.
