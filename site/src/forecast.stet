@@ -263,7 +263,7 @@ pub fn Forecast.idle_knobs(self, room: Room) -> Marks {
 }
 
 // The ticket's words for each turn. A bar's number is counted from 1.
-spec fn is_in_turn(turn: Turn, number: Int) -> Bool {
+pub spec fn is_in_turn(turn: Turn, number: Int) -> Bool {
   match turn {
     :every_bar => true
     :odd_bars => number % 2 == 1

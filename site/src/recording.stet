@@ -1,6 +1,8 @@
 // Renders a song as a WAV file.
-import ./forecast { Forecast, plays_the_same_for_ever, start_alike }
-import ./groove { Drum, steps_per_bar }
+import ./forecast {
+  Forecast, is_in_turn, keeps_turns, played_in, plays_the_same_for_ever, start_alike,
+}
+import ./groove { Drum, Step, steps_per_bar }
 import ./song { Song }
 import ./synth { sample_rate, samples_in }
 
@@ -36,6 +38,17 @@ pub fn Excerpt.of(forecast: Forecast) -> Excerpt {
   } else {
     Excerpt { first: 0, count: max_bars / lap * lap, is_loop: false }
   }
+}
+
+// A download has each knob's hits only in its turn, counting from the file's own first bar.
+pub proof fn keeps_turns_in_file(forecast: Forecast, bar: Size, drum: Drum, step: Step) {
+  claim if played_in(forecast.route, bar).tile(drum, step).knob is some(knob)
+      and forecast.walks_in(bar)[Int(drum)].steps[step].sparked > 0
+      and bar >= Excerpt.of(forecast).first {
+    is_in_turn(knob.turn, bar - Excerpt.of(forecast).first + 1)
+  }
+
+  keeps_turns(forecast, bar, drum, step)
 }
 
 pub fn wav(song: Song, excerpt: Excerpt, drums: [Drum]) -> List<u8> {
