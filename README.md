@@ -46,6 +46,8 @@ It's written in Stet, whose pages are experimental. It has been tried only in Ch
 9. A locked knob never fires, and takes no charge.
 10. A song whose knobs are all for every bar plays, links and downloads exactly as it did before
     there were turns.
+11. Opening a song, scrolling the page and picking a knob never change a song, or add one to your list.
+12. A download has each knob's hits only in its turn, counting from the file's own first bar.
 
 The brief leaves these open, so they're this page's choices.
 
@@ -99,8 +101,8 @@ The brief leaves these open, so they're this page's choices.
 - The lanes and wires show the present bar's room, and an edit holds for all of that room's stops.
   During a drag they stay in the room where it began, while the music goes on.
 - When stopped, an Undo or Redo in another room goes to that room's first bar.
-- A download is one whole loop, from the first start of a lap that's inside the loop. If the loop is
-  over 64 bars, or there's none, it's as many whole laps from bar 1 as fit in 64.
+- A download is one whole loop, from the first bar inside the loop that starts both a lap and the
+  turns. If the loop is over 64 bars, or there's none, it's as many whole laps from bar 1 as fit in 64.
 - Old links and saves, the first four presets, the dice and Bare floors are room A for one bar.
 - A lane draws the limit of 24, and has different marks for overflow, a draining wire and grounding.
   It also marks a knob that fires in none of the preview's bars.
@@ -130,14 +132,14 @@ The ticket for rooms leaves these open.
 - A knob that isn't for every bar shows its turn. While it's locked it looks so, and the step's story
   says "locked".
 - Links and saves keep turns. In old ones, the presets and the dice, every knob is for every bar.
+- The turns start at bars 1, 5, 9 and so on if any knob is for one bar in four, and else at odd bars
+  if any is for odd or even bars. A download begins at one of those, so a fill stays in its bar.
 
 The ticket for turns leaves these open.
 
 - A loop has to bring the turns round too. So it's an even number of bars if any knob is for odd or
   even bars, and a multiple of four if any is for one bar in four, even if that knob never fires.
 - A turn that's set while it plays goes by the bar number on show, which goes back at each repeat.
-- A download still begins at the first start of a lap inside the loop. So after a lead-in, a fill
-  that's in the song's bar 4 may come earlier in the file.
 - A locked knob is drawn as a padlock. A turn is a tag under the knob, and a click on the tag picks
   the step and changes nothing. It may slip as far as a click on the knob. A longer drag sets the gap,
   but a finger that goes on up or down from a tag scrolls the page.
@@ -258,9 +260,11 @@ drag sets, and what the keys and buttons do to a turn, are only tested.
 
 **Downloads, links and saves**
 
-- The bars chosen for a download are one whole loop if that's 64 bars or fewer, from the first start
-  of a lap inside it. Otherwise they're as many whole laps from bar 1 as fit in 64 (recording.stet).
-  Mixing them is only tested.
+- The bars chosen for a download are one whole loop if that's 64 bars or fewer, from the first bar
+  inside it that starts both a lap and the turns. Otherwise they're as many whole laps from bar 1 as
+  fit in 64 (recording.stet).
+- In those bars a knob fires only in its turn, counting from the first of them. Mixing them into a
+  file is only tested.
 - In a link or a save, a step's pile and gap are written as they were before turns, unless its knob
   isn't for every bar (song_code.stet).
 - Every song reads back from its link or save just as it was written, and no damaged one can crash

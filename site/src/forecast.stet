@@ -314,7 +314,7 @@ pub proof fn plays_the_same_for_ever(forecast: Forecast, bar: Size, later: Size)
 }
 
 // Bars that are at the same place in the turns have the same locks.
-proof fn turns_come_round(route: Route, one: Int, other: Int) {
+pub proof fn turns_come_round(route: Route, one: Int, other: Int) {
   require one >= 0 and other >= 0 and one % route.turn_cycle() == other % route.turn_cycle()
   claim locks_alike(played_in(route, other), phase_in(one), phase_in(other))
 }

@@ -72,7 +72,7 @@ view Basics() {
     </p>
     <h3>"Grounding sets the loop"</h3>
     <p>
-      "A grounded stop drains every drummer as it ends, so the song repeats with each lap, or with every second or fourth if the turns take that long to come round. A download is one whole loop of up to {max_bars} bars, or else as many whole laps as fit."
+      "A grounded stop drains every drummer as it ends, so the song repeats with each lap, or with every second or fourth if the turns take that long to come round. A download is one whole loop of up to {max_bars} bars, or else as many whole laps as fit. It begins where a lap and the turns both start, so a fill for the last of every four is in the file's bars 4, 8 and 12."
     </p>
     <h3>"My songs keeps your work"</h3>
     <p>

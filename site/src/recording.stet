@@ -1,8 +1,10 @@
 // Renders a song as a WAV file.
 import ./forecast {
   Forecast, is_in_turn, keeps_turns, played_in, plays_the_same_for_ever, start_alike,
+  turns_come_round,
 }
 import ./groove { Drum, Step, steps_per_bar }
+import ./route { Route }
 import ./song { Song }
 import ./synth { sample_rate, samples_in }
 
@@ -12,15 +14,20 @@ pub const max_bars = 64
 // The bars to record. If they're a whole loop, the file can be played round and round.
 pub data Excerpt { first: Size, count: Size, is_loop: Bool }
 
+spec fn starts_round(route: Route, bar: Int) -> Bool {
+  bar % route.lap() == 0 and bar % route.turn_cycle() == 0
+}
+
 pub fn Excerpt.of(forecast: Forecast) -> Excerpt {
-  // A file starts at the start of a lap, and has only whole laps.
-  claim result.first % forecast.route.lap() == 0 and result.count % forecast.route.lap() == 0
+  // A file starts both a lap and the turns, and has only whole laps.
+  claim starts_round(forecast.route, result.first) and result.count % forecast.route.lap() == 0
 
   claim result.is_loop == (forecast.repeat() is some(found) and found.length <= 64)
   claim if result.is_loop {
     forecast.repeat() is some(found)
       and result.count == found.length
-      and found.lead_in <= result.first < found.lead_in + forecast.route.lap()
+      and found.lead_in <= result.first
+      and every bar in found.lead_in..result.first { not starts_round(forecast.route, bar) }
   } else {
     result.first == 0 and result.count <= 64 < result.count + forecast.route.lap()
   }
@@ -30,9 +37,19 @@ pub fn Excerpt.of(forecast: Forecast) -> Excerpt {
     start_alike(forecast.route, result.first + result.count, result.first)
   }
 
-  lap = forecast.route.lap()
+  (lap, turn_cycle) = (forecast.route.lap(), forecast.route.turn_cycle())
   if forecast.repeat() is some(found) and found.length <= max_bars {
-    first = found.lead_in.ceil_div(lap) * lap
+    // Four laps always bring the turns round, so the search ends by then.
+    spec latest = found.lead_in.ceil_div(4 * lap) * 4 * lap
+    prove latest % lap == 0 and latest % 4 == 0
+    var first = found.lead_in
+    while first % lap != 0 or first % turn_cycle != 0 {
+      invariant found.lead_in <= first <= latest
+      invariant every bar in found.lead_in..first { not starts_round(forecast.route, bar) }
+
+      first += 1
+    }
+
     proof plays_the_same_for_ever(forecast, first, first + found.length)
     Excerpt { first, count: found.length, is_loop: true }
   } else {
@@ -49,6 +66,8 @@ pub proof fn keeps_turns_in_file(forecast: Forecast, bar: Size, drum: Drum, step
   }
 
   keeps_turns(forecast, bar, drum, step)
+  first = Excerpt.of(forecast).first
+  if bar >= first { turns_come_round(forecast.route, bar - first, bar) }
 }
 
 pub fn wav(song: Song, excerpt: Excerpt, drums: [Drum]) -> List<u8> {

@@ -3,7 +3,6 @@ import sha256 { sha256 }
 import ./groove { Groove, Turn, Wire }
 import ./helpers { hang, lone_kick, old_big_drop, old_sock_hop, route_of, save_and_spend }
 import ./presets { Preset }
-import ./route { Route }
 import ./song_code
 
 // A bar is two seconds, and the bell rings on the last step of every second one.
@@ -125,7 +124,7 @@ test "each bar of a file is played in its own room" {
   expect track == expected
 }
 
-test "a file follows the turns, which are counted from the song's bar 1 and not from its own" {
+test "a file follows the turns, even after a lead-in" {
   var wired = lone_kick(:even_bars)
   wired.connect(:kick, :snare)
   wired.set_gap(:snare, 4, 3)
@@ -135,7 +134,7 @@ test "a file follows the turns, which are counted from the song's bar 1 and not 
       0,
       [(Drum.kick, 4, 16), (Drum.snare, 3, 20), (Drum.kick, 4, 48), (Drum.snare, 3, 52)],
     ),
-    (route_of("A1", [lone_kick(:last_of_four)]), 7, [(Drum.kick, 4, 0)]),
+    (route_of("A1", [lone_kick(:last_of_four)]), 8, [(Drum.kick, 4, 48)]),
   )
   excerpt = Excerpt.of(Forecast(copy route))
   expect excerpt == Excerpt { first, count: 4, is_loop: true }
