@@ -284,6 +284,10 @@ does. A limit that the compiler can't prove, such as the cap of 8 wires, is chec
 - That a full list, of nearly 20,000 songs, doesn't break the beat (test/full_list.mjs).
 - That two fingers change nothing, over generated sessions of touches, and that they zoom the built
   page (test/pinch.mjs). The touches are Chromium's emulated ones, and no real phone was tried.
+- That stray presses do nothing, over each way of closing a list, menu or dialog, and a finger that
+  scrolls from or stops on a slider, a button or a lane. test/flick.mjs taps the built page as it
+  glides. No test can press inside a drop-down's own list, so a key picks from it.
+- That the buttons stay where they are as they're pressed, on six screens from 320 to 1,920 pixels wide.
 - Which hits sound and when, including after an edit, a mute, a new tempo or a jump to another bar.
 - That whole links and downloads are as they were before turns. Sock hop's and Big drop's are
   compared with the earlier program's, byte for byte.

@@ -1,5 +1,8 @@
 # Reviews
 
+Since these were written, the first review's bugs 1 and 5 and its question about a fill have been dealt
+with, and so have the second's bugs 1 to 3. The rest stand.
+
 ## 2027-01-08, after turns (e6a1774)
 
 I drove the built page in Chromium, by mouse, keys and emulated touch, from 320 to 1,920 pixels wide.

@@ -53,7 +53,7 @@ view Basics() {
       "Its turn is every bar, odd bars, even bars, the first of every four (1, 5, 9…) or the last (4, 8, 12…), which suits a fill. Bars are counted from bar 1, through every stop and lap. Outside its turn a knob is a padlock, and the drummer walks past with the charge unspent. The song repeats only once the turns have come round too."
     </p>
     <p>
-      "Set the turn under the lanes, beside the step's pile and gap. To pick a knob without changing it, use the two arrows there, or click its tag. A click on either end of a lane takes the arrows to that lane."
+      "Set the turn under the lanes, beside the step's pile and gap. To pick a knob without changing it, use the two arrows there, or click its tag. A drag from the tag sets the gap. A click on either end of a lane takes the arrows to that lane."
     </p>
     <h3>"Wires pass it on"</h3>
     <p>
@@ -80,6 +80,10 @@ view Basics() {
     </p>
     <p>
       "Open, rename or delete a song in My songs. Undo and Redo step through this tab's changes and openings, but not renaming or deleting."
+    </p>
+    <h3>"Looking changes nothing"</h3>
+    <p>
+      "The second half of a double click or tap does nothing if the first closed a list, a menu or a dialog. A tap on a page that's still gliding only stops it. In both cases, presses count again within half a second."
     </p>
     <h3>"Two fingers zoom"</h3>
     <p>

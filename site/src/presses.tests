@@ -179,6 +179,15 @@ test "a slider ignores a finger that scrolls at a slant, and then works as befor
   expect shown(tab) == "Sock hop 101"
 }
 
+test "a slide that's interrupted is taken back" {
+  tab = touch_screen(390, 740).open("/")
+  tab.finger_down("Tempo", 40.0, 10.0)
+  tab.finger_move("Tempo", 100.0, 10.0)
+  expect tab.value("Tempo") != "100"
+  tab.cancel_touch()
+  expect shown(tab) == "Sock hop, Not kept yet 100"
+}
+
 test "a tap does nothing just after a finger has scrolled the page, wherever it lands" {
   set_time_limit(120s)
 
