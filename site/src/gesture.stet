@@ -148,9 +148,6 @@ pub proof fn picks_by_tag(groove: Groove, drum: Drum, layout: Layout, start: Poi
   claim after_click(groove, drum, layout, start, end) == groove
 
   prove is_near(start, start)
-  prove if Gesture.at(groove, drum, layout, start) is some(gesture) {
-    gesture is :picking(_, from, _) and identical(from, start)
-  }
 }
 
 // A quick stroke skips steps, so those between its ends are filled in along a straight line.

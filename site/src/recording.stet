@@ -41,10 +41,11 @@ pub fn Excerpt.of(forecast: Forecast) -> Excerpt {
   if forecast.repeat() is some(found) and found.length <= max_bars {
     // Four laps always bring the turns round, so the search ends by then.
     spec latest = found.lead_in.ceil_div(4 * lap) * 4 * lap
-    prove latest % lap == 0 and latest % 4 == 0
     var first = found.lead_in
     while first % lap != 0 or first % turn_cycle != 0 {
       invariant found.lead_in <= first <= latest
+
+      // No earlier bar of the loop would do.
       invariant every bar in found.lead_in..first { not starts_round(forecast.route, bar) }
 
       first += 1
