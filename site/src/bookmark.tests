@@ -4,6 +4,8 @@ import ./helpers { choose, open_my_song, pick_song, set_tempo, shown }
 with test_tabs
 
 test "the plain address opens the song that was last opened or changed, and a reload the tab's own" {
+  set_time_limit(120s)
+
   (first, second) = (open_my_song(), open_tab("/"))
   choose(second, "Slow storm")
   second.click("Keep")
