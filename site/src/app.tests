@@ -1,12 +1,12 @@
-import test_tabs { css, open_blank_tab, open_tab }
+import test_tabs { css, open_tab }
 import ./helpers {
-  carpet_y, first_kick_piles, gap_y, knobs, lane, open_phone, phone_x, piles, turns,
+  carpet_y, first_kick_piles, gap_y, knobs, lane, phone_x, piles, touch_screen, turns,
 }
 
 with test_tabs
 
 test "the page fits a phone, where a finger paints carpet and drags knobs" {
-  tab = open_phone()
+  tab = touch_screen(360, 740).open("/")
   expect not tab.overflows_horizontally(css("html"))
   tab.finger_down(lane("kick"), phone_x(12), carpet_y(6))
   tab.finger_move(lane("kick"), phone_x(15), carpet_y(6))
@@ -19,11 +19,15 @@ test "the page fits a phone, where a finger paints carpet and drags knobs" {
   expect knobs(tab, "kick") == "19 11 11 20"
 }
 
+test "a window that's made as narrow as a phone gets a phone's lanes, and the page fits it" {
+  tab = open_tab("/")
+  tab.resize(360, 740)
+  expect not tab.overflows_horizontally(css("html"))
+  expect tab.attribute(lane("kick"), "viewBox") == "0 0 468 126"
+}
+
 test "on a phone, help shares the toolbar's row, and the ledger is one short table" {
-  tab = open_blank_tab()
-  tab.add_touch_screen()
-  tab.resize(each(320, 390), 740)
-  tab.visit("/")
+  tab = touch_screen(each(320, 390), 740).open("/")
   expect tab.bounding_box("How it works").y == tab.bounding_box("Surprise me").y
   expect tab.bounding_box(css(".ledger table")).height < 200.0
   expect tab.bounding_box(css(".ledger table")).width < tab.bounding_box(css(".ledger")).width
@@ -31,10 +35,7 @@ test "on a phone, help shares the toolbar's row, and the ledger is one short tab
 }
 
 test "on a phone, a finger picks a knob and sets its turn, as one change" {
-  tab = open_blank_tab()
-  tab.add_touch_screen()
-  tab.resize(each(320, 390), 740)
-  tab.visit("/")
+  tab = touch_screen(each(320, 390), 740).open("/")
   tab.finger_down(lane("snare"), 15.0, 40.0)
   tab.finger_up()
   tab.tap("Next knob")
@@ -46,7 +47,7 @@ test "on a phone, a finger picks a knob and sets its turn, as one change" {
 }
 
 test "scrolling a phone across a lane changes nothing" {
-  tab = open_phone()
+  tab = touch_screen(360, 740).open("/")
   tab.finger_down(lane("kick"), phone_x(3), carpet_y(5))
   tab.finger_move(lane("kick"), phone_x(3), -60.0)
   tab.finger_up()

@@ -1,11 +1,11 @@
 import random
 import test_tabs { css, open_tab }
-import ./helpers { carpet_y, gap_y, knobs, lane, music, open_phone, phone_x, piles, step_x }
+import ./helpers { carpet_y, gap_y, knobs, lane, music, phone_x, piles, step_x, touch_screen }
 
 with test_tabs
 
 test "a second finger takes back what the first did, on a floor or a knob" {
-  tab = open_phone(width: 390)
+  tab = touch_screen(390, 740).open("/")
   (before, y) = (music(tab), each(carpet_y(2), gap_y(11)))
   tab.finger_down(lane("kick"), phone_x(6), y)
   tab.finger_move(lane("kick"), phone_x(8), y - 6.0)
@@ -87,7 +87,7 @@ test "from when a second finger lands until the last one lifts, the song is as i
 }
 
 test "a finger that rests keeps what it has painted, and doesn't take a knob away" {
-  tab = open_phone()
+  tab = touch_screen(360, 740).open("/")
   for (step, y) in [(1, carpet_y(7)), (6, gap_y(11))] {
     tab.finger_down(lane("kick"), phone_x(step), y)
     tab.fire_event(lane("kick"), "contextmenu")
@@ -101,7 +101,7 @@ test "a finger that rests keeps what it has painted, and doesn't take a knob awa
 
 // The inspector's first words give way to a step's story as soon as a lane is touched.
 test "a pinch ends even if what a finger landed on has gone, or the touch is interrupted" {
-  tab = open_phone()
+  tab = touch_screen(360, 740).open("/")
   tab.finger_down(css(".inspector p"), 40.0, 10.0)
   tab.finger_down(lane("kick"), phone_x(1), carpet_y(7), finger: 2)
   tab.finger_up(finger: 2)

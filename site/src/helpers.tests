@@ -1,5 +1,5 @@
 // Steps and questions that the page tests share. Places in a lane are worked out here by hand.
-import test_tabs { BrowserTab, css, open_blank_tab, open_tab }
+import test_tabs { BrowserTab, becomes_true, css, open_blank_tab }
 import ./gesture { Point }
 import ./groove { Drum, Gap, Groove, Step, Turn }
 import ./presets { Preset }
@@ -83,12 +83,6 @@ pub fn told(tab: BrowserTab) -> Text { tab.texts(css(".inspector p")).join("") }
 
 pub fn turns(tab: BrowserTab) -> Text { tab.texts(css(".lane .turn")).join(" ") }
 
-pub fn open_phone(width: Int = 360) -> BrowserTab {
-  tab = open_tab("/")
-  tab.resize(width, 740)
-  tab
-}
-
 // A window, and whether it's pressed by a finger or by a mouse.
 pub data Screen { width: Int, height: Int, is_touch: Bool }
 
@@ -146,6 +140,11 @@ pub fn choose(tab: BrowserTab, name: Str) {
 pub fn copy_code(tab: BrowserTab) -> Text {
   tab.click("Copy a link")
   (tab.copied() else "").cut('#').1 else panic("no link was copied")
+}
+
+pub fn download_from(tab: BrowserTab) {
+  tab.click("Download as WAV")
+  expect becomes_true(1s, () => tab.downloads().size == 1)
 }
 
 // A browser in which the page that kept one song has saved Sock hop, at a tempo of 90.

@@ -1,6 +1,8 @@
 import test_tabs { BrowserTab, css, open_tab }
 import ./groove { Groove, Turn, Wire }
-import ./helpers { hang, lane, link_to, lone_kick, route_of, save_and_spend, step_x, told }
+import ./helpers {
+  first_kick_piles, hang, lane, link_to, lone_kick, piles, route_of, save_and_spend, step_x, told,
+}
 
 with test_tabs
 
@@ -8,7 +10,7 @@ with test_tabs
 // gathers 8 and spends 11, and then has only 10 for the last knob.
 test "a lane shows its carpet, its knobs, and which of them fire" {
   tab = open_tab("/")
-  expect tab.texts(css("#lane-kick .pile")).join("") == "8311234431001234"
+  expect piles(tab, "kick") == first_kick_piles
   expect tab.texts(css("#lane-kick .knob")) == ["8", "11", "11", "20"]
   expect tab.texts(css("#lane-kick .knob.fires")) == ["8", "11", "11"]
   expect tab.texts(css("#lane-kick .carried")) == ["in 0", "out 10"]
@@ -51,9 +53,8 @@ test "a draining wire, overflow and grounding each have their own mark, even on 
     "974.0,6.0 974.0,79.0 1000.0,79.0"
   )
   tab.point_at(lane("tom"), step_x(15), 60.0)
-  expect tab.texts(css(".inspector p")) == [
-    "Tom, step 16: arrives with 24, gathers 8, has 3 drained by wire, spills 5 over the limit, has 24 grounded and keeps 0.",
-  ]
+  expect told(tab)
+    == "Tom, step 16: arrives with 24, gathers 8, has 3 drained by wire, spills 5 over the limit, has 24 grounded and keeps 0."
   tab.click("Next bar")
   expect tab.count(css(".lane .earth, .lane .grounding")) == 0
 }

@@ -1,7 +1,7 @@
-import test_tabs { BrowserTab, becomes_true, css, open_blank_tab, open_tab, role, wait }
+import test_tabs { BrowserTab, css, open_tab, role, wait }
 import ./helpers {
-  Ear, carpet_y, click_at, first_kick_piles, largest_song, link_to, listed, pick_stop, piles, place,
-  save_and_spend, set_bars,
+  Ear, carpet_y, click_at, download_from, first_kick_piles, largest_song, link_to, listed,
+  old_sock_hop, pick_stop, piles, place, save_and_spend, set_bars, touch_screen,
 }
 import ./speaker { Speaker }
 
@@ -9,11 +9,8 @@ with test_tabs, Speaker = Ear {}
 
 fn stops(tab: BrowserTab) -> List<Text> { tab.texts(css(".stop")) }
 
-// A link that the page made before it had rooms.
-const sock_hop = "/#v1-100-16-04023212-8830101020304b4030100b001020304k102040602f100005102040607j30101932203520354035203520352033405g47000010102020303g4040505a403a2f102040504b20100e001020303e20100800"
-
 test "an old link is room A for one bar, and its stop sets the length of the loop" {
-  tab = open_tab(sock_hop)
+  tab = open_tab("/#{old_sock_hop}")
   expect stops(tab) == ["A 1 of 1"] and tab.attribute("Grounded", "aria-pressed") == "false"
   expect tab.texts(css(".preview h2")) == ["Repeats every 12 bars"]
     and tab.count(css(".lead-in")) == 1
@@ -27,8 +24,7 @@ test "an old link is room A for one bar, and its stop sets the length of the loo
     and tab.count(css(".lead-in")) == 0
   tab.click("Go to bar 4")
   expect tab.texts(css(".ledger td:nth-child(6)")) == ["0", "0", "17", "1", "10"]
-  tab.click("Download as WAV")
-  expect becomes_true(1s, () => tab.downloads().size == 1)
+  download_from(tab)
   expect tab.downloads()[0].body.size == 44 + 2 * 44_100 * 96 / 10
 }
 
@@ -129,10 +125,7 @@ test "two tabs follow each other's route, even when the room on show is removed"
 }
 
 test "the longest route fits a phone, and a finger can change it" {
-  tab = open_blank_tab()
-  tab.add_touch_screen()
-  tab.resize(360, 740)
-  tab.visit(link_to(largest_song().route))
+  tab = touch_screen(360, 740).open(link_to(largest_song().route))
   expect not tab.overflows_horizontally(css("html"))
   tab.tap("Stop 16: room H, 1 bar, grounded")
   tab.tap("Move earlier")

@@ -1,7 +1,7 @@
-import test_tabs { css, open_blank_tab, open_tab }
+import test_tabs { css, open_blank_tab, open_tab, wait }
 import ./helpers {
-  choose, delete_song, first_kick_piles, lane, listed, open_my_song, open_phone, pick_song, piles,
-  rename_song, set_tempo, shown,
+  choose, delete_song, first_kick_piles, lane, listed, open_my_song, pick_song, piles, rename_song,
+  set_tempo, shown, touch_screen,
 }
 import ./presets { Preset }
 import ./song_code
@@ -143,9 +143,12 @@ test "a name that's refused is explained, and Escape leaves the list open" {
 }
 
 test "the longest name and its copy fit a phone, where a finger picks a song" {
-  (tab, long_name) = (open_phone(), "W".repeat(40))
+  (tab, long_name) = (touch_screen(360, 740).open("/"), "W".repeat(40))
   tab.tap("Keep")
   rename_song(tab, "Sock hop", long_name)
+
+  // Close was just under this button, so a tap at once would be the second half of a double one.
+  wait(500ms)
   tab.tap("Keep a copy")
   tab.reload()
   expect shown(tab) == "{long_name} 2 100" and not tab.overflows_horizontally(css("html"))

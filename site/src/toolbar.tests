@@ -1,16 +1,11 @@
-import test_tabs { BrowserTab, becomes_true, css, open_tab }
+import test_tabs { becomes_true, css, open_tab }
 import ./groove { Groove, Wire }
 import ./helpers {
-  choose, copy_code, first_kick_piles, lane, link_to, old_big_drop, old_sock_hop, pick_stop, piles,
-  place, route_of, save_and_spend,
+  choose, copy_code, download_from, first_kick_piles, lane, link_to, old_big_drop, old_sock_hop,
+  pick_stop, piles, place, route_of, save_and_spend,
 }
 
 with test_tabs
-
-fn download_from(tab: BrowserTab) {
-  tab.click("Download as WAV")
-  expect becomes_true(1s, () => tab.downloads().size == 1)
-}
 
 test "a preset starts from its first bar, and can be undone" {
   tab = open_tab("/")
