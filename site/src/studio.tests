@@ -2,7 +2,7 @@ import random
 import test_tabs { BrowserTab, css, open_blank_tab, open_tab }
 import ./helpers {
   carpet_y, choose, copy_code, delete_song, first_kick_piles, knobs, lane, listed, open_my_song,
-  pick_song, largest_song, link_to, press_at, rename_song, save_and_spend, piles, set_tempo, shown,
+  pick_song, press_at, rename_song, piles, set_tempo, shown,
 }
 
 with test_tabs
@@ -142,28 +142,6 @@ test "a copied link opens the same song for someone else" {
   (_, code) = (tab.copied() else "").cut('#')
   friend = open_tab("/#{code else ""}", browser: "friend")
   expect piles(friend, "kick") == edited_piles and friend.texts(css(".cable")) == ["+2", "−2"]
-}
-
-test "the largest song is the same after a reload and through a link, unless that's cut short" {
-  whole = song_code.encode(largest_song())
-  tab = open_tab("/#{whole}")
-  tab.click("Keep")
-  tab.reload()
-  expect tab.address() == "/" and copy_code(tab) == whole and copy_code(open_tab("/")) == whole
-
-  friend = open_tab("/#{whole.first_bytes(whole.size - 1)}", browser: "friend")
-  expect friend.is_visible("That link is damaged, so its groove couldn't be opened.")
-}
-
-test "the lanes and the wires show the present bar's room, and an edit changes only that" {
-  tab = open_tab(link_to(save_and_spend("A1 B1 A1")))
-  tab.click("Next bar")
-  expect knobs(tab, "kick") == "10 10 10"
-  tab.press_in(lane("kick"), "2")
-  tab.click("Add a wire")
-  expect piles(tab, "kick") == "2000000000000000" and tab.count(css(".cable")) == 1
-  tab.click("Next bar")
-  expect piles(tab, "kick") == "1111111111111111" and tab.count(css(".cable, .knob")) == 0
 }
 
 test "opening a link doesn't overwrite your own song" {

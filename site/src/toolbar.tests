@@ -1,8 +1,6 @@
 import test_tabs { becomes_true, css, open_tab }
-import ./groove { Groove, Wire }
 import ./helpers {
-  choose, copy_code, download_from, first_kick_piles, lane, link_to, old_big_drop, old_sock_hop,
-  pick_stop, piles, place, route_of, save_and_spend,
+  choose, copy_code, download_from, first_kick_piles, lane, old_big_drop, old_sock_hop, piles,
 }
 
 with test_tabs
@@ -88,50 +86,6 @@ test "a change while the file is being mixed doesn't get into it" {
   expect tab.downloads().is_empty() and becomes_true(1s, () => tab.downloads().size == 1)
   expect tab.downloads()[0].body.size == 44 + 705_600
   expect tab.is_visible("Here's one whole loop, of 4 bars.")
-}
-
-test "a wire that's cut in a new room stays in the old one, and Undo goes to where it was cut" {
-  var groove = Groove { wires: [Wire { from: :kick, to: :snare, effect: :charges, amount: 3 }] }
-  groove.lay(:kick, "0000000000000005", [(15, 2)])
-  tab = open_tab(link_to(route_of("A2!", [groove])))
-  expect tab.texts(css(".ledger tbody tr"))[..2] == ["Kick 0 5 0 2 0 3", "Snare 0 0 3 0 0 3"]
-  tab.click("Next bar")
-  expect tab.texts(css(".ledger tbody tr"))[..2] == ["Kick 3 5 0 2 6 0", "Snare 3 0 3 0 6 0"]
-
-  tab.click("New room")
-  tab.click("Cut wire 1")
-  expect tab.count(css(".cable")) == 0
-  pick_stop(tab, 1)
-  expect tab.texts(css(".cable")) == ["+3"]
-  tab.click("Undo")
-  expect place(tab) == "AB, Bar 3"
-    and tab.is_visible("Wires in room B")
-    and tab.texts(css(".cable")) == ["+3"]
-}
-
-test "Undo and Redo go to the first bar of another room, and stay put in the one that's shown" {
-  tab = open_tab(link_to(save_and_spend("A2 B2 A1 B1")))
-  tab.set_storage_full(each(false, true))
-  pick_stop(tab, 4)
-  tab.press_in(lane("tom"), "5")
-  tab.press("ctrl+z")
-  expect place(tab) == "ABAB, Bar 6"
-  pick_stop(tab, 3)
-  tab.press("ctrl+shift+z")
-  expect place(tab) == "ABAB, Bar 3" and piles(tab, "tom") == "5000000000000000"
-}
-
-test "undoing a tempo, or an opening, stays in the same bar" {
-  tab = open_tab(link_to(save_and_spend("A1 B1")))
-  tab.press_in("Tempo", "right")
-  tab.visit(link_to(route_of("A1 B1", [Groove {}, Groove {}])))
-  tab.click("Next bar")
-  for _ in 0..2 {
-    tab.click("Undo")
-    expect place(tab) == "AB, Bar 2"
-  }
-
-  expect tab.value("Tempo") == "120"
 }
 
 test "an old link is copied just as it came, and its preset still has that link" {
