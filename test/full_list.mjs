@@ -3,6 +3,7 @@
 import assert from "node:assert/strict"
 import { test } from "node:test"
 import { song, withSong } from "./support/browser.mjs"
+import { playAndTimeFreezes } from "./support/checks.mjs"
 
 const music = song(100, 0, { kick: "18" })
 
@@ -18,7 +19,6 @@ function fillStorage(music) {
   }
 }
 
-// Hits are sent 1.5 s ahead, so the beat has a gap if the page is held up for longer than that.
 test("a full list refuses a song until one is deleted, and nothing on it breaks the beat", async t => {
   await withSong(music, async page => {
     const count = await page.run(fillStorage, music)
@@ -30,14 +30,7 @@ test("a full list refuses a song until one is deleted, and nothing on it breaks 
     t.diagnostic(`${count} songs load in ${Math.round(performance.now() - start)} ms`)
 
     await page.run(() => ear.open())
-    await page.click(".play")
-    await page.run(() => ear.timeFreezes())
-    async function press(selector) {
-      await page.click(selector)
-      const longest = await page.run(() => ear.longestFreeze())
-      t.diagnostic(`${selector}: ${Math.round(longest)} ms`)
-      assert.ok(longest < 1_500, `${selector} froze the page for ${longest} ms`)
-    }
+    const press = await playAndTimeFreezes(t, page)
 
     await press("#keep")
     assert.match(await page.text(".toast"), /refused to save/)

@@ -3,6 +3,7 @@
 import assert from "node:assert/strict"
 import { test } from "node:test"
 import { song, withRooms, withSong } from "./support/browser.mjs"
+import { playAndTimeFreezes } from "./support/checks.mjs"
 
 // 64 bars of four seconds each, at two bytes a sample.
 const largestFile = 2 * 256 * 44_100
@@ -13,12 +14,9 @@ const heaviest = song(60, 0, Object.fromEntries(
     .map(([drum, gap]) => [drum, `8${gap}`.repeat(15) + `7${gap}`]),
 ))
 
-// Hits are sent 1.5 s ahead, so the beat has a gap if the page is held up for longer than that.
-test("no button at the top breaks the heaviest song's beat, on a machine half as fast", async () => {
+test("no button at the top breaks the heaviest song's beat, on a machine half as fast", async t => {
   await withSong(heaviest, async page => {
-    await page.click(".play")
-    await page.send("Emulation.setCPUThrottlingRate", { rate: 2 })
-    await page.run(() => ear.timeFreezes())
+    const press = await playAndTimeFreezes(t, page, 2)
 
     // These come last, since they replace the song.
     const last = ["Surprise me", "Undo"]
@@ -26,11 +24,11 @@ test("no button at the top breaks the heaviest song's beat, on a machine half as
       document.querySelectorAll(".masthead button[aria-label]:enabled"),
       button => button.ariaLabel,
     ))
+
+    // The help covers the page once it's open, so these are pressed without the mouse.
     for (const label of [...labels.filter(label => !last.includes(label)), ...last]) {
-      await page.run(label => document.querySelector(`button[aria-label='${label}']`).click(), label)
-      if (label === "Download as WAV") await page.run(() => ear.until(() => ear.download))
-      const longest = await page.run(() => ear.longestFreeze())
-      assert.ok(longest < 1_500, `${label} froze the page for ${longest} ms`)
+      const button = `button[aria-label='${label}']`
+      await press(button, () => page.run(button => document.querySelector(button).click(), button))
     }
 
     assert.ok(await page.run(() => ear.download.size) >= largestFile)
@@ -47,18 +45,11 @@ const largest = withRooms(
 test("no edit to the largest route breaks its beat, on a machine half as fast", async t => {
   await withSong(largest, async page => {
     assert.equal(await page.text(".preview h2"), "No repeat within 999 bars")
-    await page.click(".play")
-    await page.send("Emulation.setCPUThrottlingRate", { rate: 2 })
-    await page.run(() => ear.timeFreezes())
+    const press = await playAndTimeFreezes(t, page, 2)
 
     const labels = ["Move later", "Remove this stop", "Undo", "Grounded", "Undo", "Download as WAV"]
-    for (const selector of ["#lane-kick", ...labels.map(label => `[aria-label='${label}']`)]) {
-      await page.click(selector)
-      if (selector.includes("Download")) await page.run(() => ear.until(() => ear.download))
-      const longest = await page.run(() => ear.longestFreeze())
-      t.diagnostic(`${selector}: ${Math.round(longest)} ms`)
-      assert.ok(longest < 1_500, `${selector} froze the page for ${longest} ms`)
-    }
+    await press("#lane-kick")
+    for (const label of labels) await press(`[aria-label='${label}']`)
 
     assert.ok(await page.run(() => ear.download.size) >= largestFile)
   })
@@ -73,17 +64,10 @@ test("no turn that's set in the largest route breaks its beat, on a machine half
     assert.equal(await page.text(".lane .turn"), "oddeven1st4th".repeat(4))
     assert.equal(await page.text(".preview h2"), "No repeat within 999 bars")
     await page.click("[aria-label='Previous knob']")
-    await page.click(".play")
-    await page.send("Emulation.setCPUThrottlingRate", { rate: 2 })
-    await page.run(() => ear.timeFreezes())
+    const press = await playAndTimeFreezes(t, page, 2)
 
-    for (const selector of [".turns button:first-child", "[aria-label='Download as WAV']"]) {
-      await page.click(selector)
-      if (selector.includes("Download")) await page.run(() => ear.until(() => ear.download))
-      const longest = await page.run(() => ear.longestFreeze())
-      t.diagnostic(`${selector}: ${Math.round(longest)} ms`)
-      assert.ok(longest < 1_500, `${selector} froze the page for ${longest} ms`)
-    }
+    await press(".turns button:first-child")
+    await press("[aria-label='Download as WAV']")
 
     assert.equal(await page.text(".song-bar p"), "Shared groove")
     assert.ok(await page.run(() => ear.download.size) >= largestFile)

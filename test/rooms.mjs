@@ -3,6 +3,7 @@
 import assert from "node:assert/strict"
 import { test } from "node:test"
 import { song, withRooms, withSong } from "./support/browser.mjs"
+import { assertHeardAs } from "./support/checks.mjs"
 
 // Room A has a snare, and saves up the charge for room B's kick. The hat has no knobs in either, so
 // painting it changes nothing that's heard.
@@ -33,9 +34,6 @@ test("a stroke that goes on through a door stays in its room, and the next is he
     assert.equal(await shown(), "Room B" + "0".repeat(16))
 
     await page.run(() => ear.listen(3))
-    const heard = await page.run(() => ear.samples)
-    const start = heard.findIndex(sample => sample !== 0)
-    const wrong = file.findIndex((sample, at) => !(Math.abs(heard[start + at] - sample) < 0.001))
-    assert.equal(wrong, -1, `sample ${wrong} is ${heard[start + wrong]}, and not ${file[wrong]}`)
+    await assertHeardAs(page, file)
   })
 })

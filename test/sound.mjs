@@ -4,6 +4,7 @@
 import assert from "node:assert/strict"
 import { test } from "node:test"
 import { song, withSong } from "./support/browser.mjs"
+import { assertHeardAs } from "./support/checks.mjs"
 
 const sampleRate = 44_100
 
@@ -36,11 +37,8 @@ test("Play is heard at once, and matches the WAV file sample for sample", async 
     await page.run(slowDownSynthesis)
     await page.click(".play")
     await page.run(() => ear.listen(6))
-    const heard = await page.run(() => ear.samples)
-    const start = heard.findIndex(sample => sample !== 0)
-    assert.ok(0 <= start && start < sampleRate, "nothing was heard in the first second")
-    const wrong = file.findIndex((sample, at) => !(Math.abs(heard[start + at] - sample) < 0.001))
-    assert.equal(wrong, -1, `sample ${wrong} is ${heard[start + wrong]}, and not ${file[wrong]}`)
+    const silence = await assertHeardAs(page, file)
+    assert.ok(silence < sampleRate, "nothing was heard in the first second")
   })
 })
 
