@@ -1,7 +1,7 @@
 import test_tabs { css, open_tab }
 import ./helpers {
-  carpet_y, click_at, first_kick_piles, gap_y, hang, knobs, lane, link_to, listed, mouse_screen,
-  phone_x, piles, press_at, route_of, step_x, told, touch_screen, turns,
+  carpet_y, click_at, first_kick_piles, gap_y, knobs, lane, link_with_tag, listed, mouse_screen,
+  phone_x, piles, press_at, step_x, told, touch_screen, turns,
 }
 
 with test_tabs
@@ -66,13 +66,6 @@ test "a click that slips a little still takes a knob away" {
   tab.point_at(lane("kick"), step_x(6) + 1.0, gap_y(11) + 1.0)
   tab.pointer_up()
   expect knobs(tab, "kick") == "8 11 20"
-}
-
-fn link_with_tag() -> Text {
-  var groove = Groove {}
-  groove.set_pile(:kick, 4, 3)
-  hang(edit groove, :kick, 4, 8, :even_bars)
-  link_to(route_of("A1", [groove]))
 }
 
 const tag_y = 65.0

@@ -64,6 +64,14 @@ pub fn lone_kick(turn: Turn, pile: Int = 4, gap: Int = 4) -> Groove {
   groove
 }
 
+// The kick has pile 3 on step 5, and a knob of gap 8 there for even bars.
+pub fn link_with_tag() -> Text {
+  var groove = Groove {}
+  groove.set_pile(:kick, 4, 3)
+  hang(edit groove, :kick, 4, 8, :even_bars)
+  link_to(route_of("A1", [groove]))
+}
+
 pub fn lane(name: Str) -> Text { css("#lane-{name}") }
 
 pub fn step_x(step: Int) -> F64 { F64(80 + 56 * step) }

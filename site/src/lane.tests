@@ -1,7 +1,8 @@
 import test_tabs { BrowserTab, css, open_tab }
 import ./groove { Groove, Turn, Wire }
 import ./helpers {
-  first_kick_piles, hang, lane, link_to, lone_kick, piles, route_of, save_and_spend, step_x, told,
+  first_kick_piles, gap_y, hang, lane, link_to, listed, lone_kick, mouse_screen, piles, route_of,
+  save_and_spend, step_x, told,
 }
 
 with test_tabs
@@ -95,4 +96,14 @@ test "a knob that's locked in this bar takes no charge, and isn't marked as neve
   expect tab.count(css(".knob.locked")) == 1 and tab.count(css(".fires, .idle")) == 0
   expect told(tab) == "Kick, step 1: arrives with 8, gathers 4, finds the knob locked and keeps 12."
   expect tab.texts(css(".ledger tbody tr"))[0] == "Kick 8 4 0 0 0 12"
+}
+
+test "a mouse at rest on a wall outlines the knob that it would hang, and changes nothing" {
+  tab = mouse_screen(1280, 720).open("/")
+  tab.point_at(lane("kick"), step_x(3), gap_y(12))
+  expect tab.texts(css(".outline")) == ["12"]
+  expect told(tab) == "Kick, step 4: arrives with 4, gathers 1 and keeps 5."
+  tab.hover(css("h1"))
+  expect tab.count(css(".outline")) == 0 and told(tab).starts_with("Drag along a floor")
+  expect listed(tab) == []
 }

@@ -1,7 +1,8 @@
 import test_tabs { BrowserTab, css, wait }
 import ./gesture { Point }
 import ./helpers {
-  Screen, choose, knobs, listed, middle_of, mouse_screen, music, shown, touch_screen,
+  Screen, choose, gap_y, knobs, lane, link_with_tag, listed, middle_of, mouse_screen, music,
+  phone_x, shown, touch_screen, turns,
 }
 
 with test_tabs
@@ -81,11 +82,11 @@ fn Closing.prepare(self, tab: BrowserTab) -> Point {
     :dismiss_notice => (["Copy a link"], "Dismiss")
   }
 
-  lane = tab.bounding_box(css("#lane-kick"))
+  box = tab.bounding_box(css("#lane-kick"))
   for button in buttons { tab.click(button) }
   wait(1s)
   if closer is some(target) { return middle_of(tab, target) }
-  Point { x: lane.x + 4.0, y: lane.y + 20.0 }
+  Point { x: box.x + 4.0, y: box.y + 20.0 }
 }
 
 test "whatever a press closes, a second one in about the same place does nothing" {
@@ -134,12 +135,12 @@ test "a press does nothing just after a pick from a drop-down that was opened by
 
 // A place on each slider and button above the lanes, and on a wall, a floor and a knob's door.
 fn touch_points(tab: BrowserTab) -> List<Point> {
-  lane = tab.bounding_box(css("#lane-kick"))
+  kick = tab.bounding_box(css("#lane-kick"))
   tab.bounding_boxes(css(".transport input, #keep, .route .controls button"))
       .map(box => Point { x: box.x + 0.8 * box.width, y: box.y + 0.5 * box.height })
     + [(0.527, 0.5), (0.527, 0.7), (0.1, 0.15)].map(((across, down)) => Point {
-      x: across * lane.width,
-      y: lane.y + down * lane.height,
+      x: across * kick.width,
+      y: kick.y + down * kick.height,
     })
 }
 
@@ -207,4 +208,35 @@ test "a tap does nothing just after a finger has scrolled the page, wherever it 
   wait(500ms)
   screen.press(tab, bare_wall(tab))
   expect knobs(tab, "kick") == "8 11 3 11 20"
+}
+
+test "a finger that goes up from a tag scrolls the page, and one from its knob sets the gap" {
+  tab = touch_screen(390, 740).open(link_with_tag())
+  tab.tap("Dismiss")
+  swipe_up(tab, middle_of(tab, css(".lane .turn rect")), 80.0)
+  top = tab.bounding_box(css("html")).y
+  expect top < 0.0 and knobs(tab, "kick") == "8" and tab.stored_keys(:local).is_empty()
+
+  wait(1s)
+  swipe_up(tab, middle_of(tab, css(".knob text")), 80.0)
+  expect tab.bounding_box(css("html")).y == top
+  expect knobs(tab, "kick") == "20" and turns(tab) == "even"
+  expect listed(tab) == ["Shared groove Open 120 bpm"]
+}
+
+test "just after a finger has scrolled the page, a mouse's press counts where a tap doesn't" {
+  (is_touch, expected) = each((true, "8 11 11 20"), (false, "8 12 11 11 20"))
+  tab = touch_screen(390, 740).open("/")
+  swipe_up(tab, middle_of(tab, css(".storey.kick h2")), 40.0)
+  wait(250ms)
+  if is_touch {
+    tab.finger_down(lane("kick"), phone_x(3), gap_y(12))
+    tab.finger_up()
+  } else {
+    tab.point_at(lane("kick"), phone_x(3), gap_y(12))
+    tab.pointer_down()
+    tab.pointer_up()
+  }
+
+  expect knobs(tab, "kick") == expected and tab.stored_keys(:local).is_empty() == is_touch
 }

@@ -178,6 +178,16 @@ test "Sock hop with a fill is recorded from its bar 5, and has the fill in every
   expect bars_with_hit(Route(groove), :kick, 15) == [4, 8, 12]
 }
 
+test "a loop that's too long is recorded from bar 1, and still has its fill in every fourth bar" {
+  set_time_limit(120s)
+
+  var groove = copy Preset.sock_hop.song().route.groove(:a)
+  hang(edit groove, :kick, 15, 20, :last_of_four)
+  route = route_of("A7", [groove])
+  expect Excerpt.of(Forecast(copy route)) == Excerpt { first: 0, count: 63, is_loop: false }
+  expect bars_with_hit(route, :kick, 15) == List.filled_by(15, fill => 4 * (fill + 1))
+}
+
 // These are the hashes of the files that the program made before knobs had turns.
 test "an old link's download is as it was, byte for byte" {
   (code, hash) = each(

@@ -1,8 +1,9 @@
 // Songs of several rooms: where an edit goes, where Undo goes, and what's saved.
-import test_tabs { css, open_tab }
+import test_tabs { BrowserTab, css, open_tab }
 import ./groove { Groove, Wire }
 import ./helpers {
-  copy_code, knobs, lane, largest_song, link_to, pick_stop, piles, place, route_of, save_and_spend,
+  choose, copy_code, knobs, lane, largest_song, link_to, pick_stop, piles, place, route_of,
+  save_and_spend,
 }
 import ./song_code
 
@@ -50,6 +51,24 @@ test "Undo and Redo go to the first bar of another room, and stay put in the one
   expect place(tab) == "ABAB, Bar 3" and piles(tab, "tom") == "5000000000000000"
 }
 
+// The bar and its room, and the stop that the controls act on.
+fn whereabouts(tab: BrowserTab) -> List<Text> {
+  [place(tab)] + tab.texts(css("#picked-stop, .ruler .room"))
+}
+
+test "Undo goes to the room that it brings back, and Redo stays at that bar" {
+  tab = open_tab("/")
+  choose(tab, "Big drop")
+  pick_stop(tab, 2)
+  tab.click("Remove this stop")
+  expect whereabouts(tab) == ["AC, Bar 1", "Stop 1 · A", "Room A"]
+  expect tab.texts(css(".preview h2")) == ["Repeats every 12 bars"]
+  tab.click("Undo")
+  expect whereabouts(tab) == ["ABC, Bar 9", "Stop 2 · B", "Room B"]
+  tab.click("Redo")
+  expect whereabouts(tab) == ["AC, Bar 9", "Stop 2 · C", "Room C"]
+}
+
 test "undoing a tempo, or an opening, stays in the same bar" {
   tab = open_tab(link_to(save_and_spend("A1 B1")))
   tab.press_in("Tempo", "right")
@@ -72,4 +91,14 @@ test "the largest song is the same after a reload and through a link, unless tha
 
   friend = open_tab("/#{whole.first_bytes(whole.size - 1)}", browser: "friend")
   expect friend.is_visible("That link is damaged, so its groove couldn't be opened.")
+}
+
+test "a link to one room for one bar is copied in the short form only if that's room A" {
+  room = "-13" + "0".repeat(158)
+  in_room_b = "v2-90-5-110.x.{room}.x.x.x.x.x.x"
+  (opened, letter, copied) =
+    each(("v2-90-5-010.{room}.x.x.x.x.x.x.x", "A", "v1-90-5-{room}"), (in_room_b, "B", in_room_b))
+  tab = open_tab("/#{opened}")
+  expect tab.texts(css(".stop")) == ["{letter} 1 of 1"] and knobs(tab, "kick") == "3"
+  expect tab.texts(css(".preview h2")) == ["Repeats every 3 bars"] and copy_code(tab) == copied
 }

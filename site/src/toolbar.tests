@@ -1,6 +1,7 @@
 import test_tabs { becomes_true, css, open_tab }
 import ./helpers {
-  choose, copy_code, download_from, first_kick_piles, lane, old_big_drop, old_sock_hop, piles,
+  choose, copy_code, download_from, first_kick_piles, lane, listed, old_big_drop, old_sock_hop,
+  piles, set_bars, shown, turns,
 }
 
 with test_tabs
@@ -22,6 +23,22 @@ test "bare floors have no carpet, knobs or wires" {
   expect tab.texts(css("#lane-hat .hint"))
     == ["Click up here to hang a doorknob", "Drag along here to paint carpet"]
   expect tab.is_visible("Bar 1 leaves every lane empty, so it goes back to bar 1.")
+}
+
+test "a mute is no part of a song and lasts until a reload, and Bare floors keeps the pace" {
+  tab = open_tab("/")
+  tab.click("Mute Kick")
+  expect tab.is_disabled("Undo") and listed(tab) == [] and copy_code(tab) == old_sock_hop
+
+  choose(tab, "Big drop")
+  choose(tab, "Bare floors")
+  expect tab.attribute("Mute Kick", "aria-pressed") == "true"
+  expect shown(tab) == "Untitled, Not kept yet 124" and tab.value("Swing") == "0"
+  expect tab.texts(css(".stop")) == ["A 1 of 1"]
+
+  tab.reload()
+  expect shown(tab) == "Untitled, Not kept yet 124"
+  expect tab.attribute("Mute Kick", "aria-pressed") == "false"
 }
 
 test "each surprise is different" {
@@ -76,6 +93,17 @@ test "a loop that's too long is cut to 64 bars, and the page says so" {
   download_from(tab)
   expect tab.is_visible("The loop is too long for one file, so here are the first 64 bars.")
   expect tab.downloads()[0].body.size == 44 + 2 * 64 * 58_800
+}
+
+test "a loop that's too long is cut to whole laps, and the page says how many bars that is" {
+  set_time_limit(120s)
+
+  tab = open_tab("/")
+  for key in List.filled(15, "right") + ["l"] { tab.press_in(lane("kick"), key) }
+  set_bars(tab, 7)
+  expect turns(tab) == "4th" and tab.texts(css(".preview h2")) == ["Repeats every 84 bars"]
+  download_from(tab)
+  expect tab.is_visible("The loop is too long for one file, so here are the first 63 bars.")
 }
 
 test "a change while the file is being mixed doesn't get into it" {
