@@ -46,7 +46,7 @@ pub fn press_key(drum: Drum, event: KeyEvent) {
     else => {
       tile = after_key(player.groove.tile(drum, step), event) else return
       select(drum, step)
-      studio.set_tile(player.room, drum, step, tile)
+      studio.set_tile(player.letter, drum, step, tile)
     }
   }
 

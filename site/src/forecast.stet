@@ -6,14 +6,14 @@ import ./charge { Charges, is_grounding_of, no_charges, shuffle, shuffles_alike 
 import ./groove {
   Drum, Groove, Phase, Step, Turn, lane_count, locks_alike, phase_of, steps_per_bar,
 }
-import ./route { Room, Route }
+import ./route { RoomLetter, Route }
 
 // How many bars the forecast looks ahead. Some grooves take millions to come round.
 pub const horizon = 999
 
 // The carpet, knobs and wires that a bar is played on.
 pub spec fn played_in(route: Route, bar: Int) -> Groove {
-  route.groove(route.room_in(bar.floor_mod(route.lap())))
+  route.groove(route.letter_in(bar.floor_mod(route.lap())))
 }
 
 spec fn phase_in(bar: Int) -> Phase { bar.floor_mod(4) }
@@ -46,7 +46,7 @@ fn left_by(route: Route, bar: Size, start: Charges) -> Charges {
   if route.is_grounded(bar) {
     no_charges
   } else {
-    leftovers(route.groove(route.room_in(bar)), phase_of(bar), start)
+    leftovers(route.groove(route.letter_in(bar)), phase_of(bar), start)
   }
 }
 
@@ -220,41 +220,41 @@ pub fn Forecast.walks_in(self, bar: Size) -> List<Walk> {
     }
   }
 
-  (charges, room, is_grounded) = (@start_of(bar), @route.room_in(bar), @route.is_grounded(bar))
+  (charges, letter, is_grounded) = (@start_of(bar), @route.letter_in(bar), @route.is_grounded(bar))
   Drum.all.map(
-    drum => walk(@route.groove(room), phase_of(bar), charges, drum, is_grounded: is_grounded)
+    drum => walk(@route.groove(letter), phase_of(bar), charges, drum, is_grounded: is_grounded)
   )
 }
 
 // Whether there's a knob here that fires in none of the first `bars` bars.
-spec fn is_idle_until(route: Route, room: Room, drum: Drum, step: Step, bars: Int) -> Bool {
-  route.rooms[Int(room)] is some(groove)
+spec fn is_idle_until(route: Route, letter: RoomLetter, drum: Drum, step: Step, bars: Int) -> Bool {
+  route.rooms[Int(letter)] is some(groove)
     and groove.tile(drum, step).knob is not none
     and every bar in 0..bars {
-      route.room_in(bar.floor_mod(route.lap())) != room
+      route.letter_in(bar.floor_mod(route.lap())) != letter
         or not fires(groove, phase_in(bar), carried_into(route, bar), drum, step)
     }
 }
 
 // The knobs of a room that fire in none of the preview's bars.
-pub fn Forecast.idle_knobs(self, room: Room) -> Marks {
-  require @route.has(room)
+pub fn Forecast.idle_knobs(self, letter: RoomLetter) -> Marks {
+  require @route.has(letter)
   claim every drum: Drum {
     every step in 0..steps_per_bar {
-      result[Int(drum)][step] == is_idle_until(@route, room, drum, step, @bar_count())
+      result[Int(drum)][step] == is_idle_until(@route, letter, drum, step, @bar_count())
     }
   }
 
-  groove = @route.groove(room)
+  groove = @route.groove(letter)
   var idle = mark_knobs(groove)
   for bar, start in @starts {
     invariant every drum: Drum {
       every step in 0..steps_per_bar {
-        idle[Int(drum)][step] == is_idle_until(@route, room, drum, step, bar)
+        idle[Int(drum)][step] == is_idle_until(@route, letter, drum, step, bar)
       }
     }
 
-    if @route.room_in(bar) == room and idle.any(lane => lane.has(true)) {
+    if @route.letter_in(bar) == letter and idle.any(lane => lane.has(true)) {
       unmark_fired(edit idle, groove, phase_of(bar), start)
     }
   }
@@ -289,7 +289,7 @@ pub proof fn plays_the_same_for_ever(forecast: Forecast, bar: Size, later: Size)
   require forecast.repeat() is some(found) and bar >= found.lead_in and later == bar + found.length
   claim start_alike(forecast.route, later, bar)
   claim forecast.route.position_of(later) == forecast.route.position_of(bar)
-  claim forecast.route.room_in(later) == forecast.route.room_in(bar)
+  claim forecast.route.letter_in(later) == forecast.route.letter_in(bar)
   claim locks_alike(played_in(forecast.route, bar), phase_of(later), phase_of(bar))
   claim every drum: Drum {
     every step in 0..steps_per_bar {

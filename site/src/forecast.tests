@@ -304,7 +304,7 @@ test "a route's bars and its repeat match a plain model that walks from stop to 
 
   if forecast.bar_count() <= seen.size {
     for room, groove in grooves {
-      idle = forecast.idle_knobs(Room.all[room])
+      idle = forecast.idle_knobs(RoomLetter.all[room])
       for lane, drum in Drum.all {
         for step in 0..16 {
           expect idle[lane][step]

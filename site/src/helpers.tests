@@ -3,7 +3,7 @@ import test_tabs { BrowserTab, becomes_true, css, open_blank_tab }
 import ./gesture { Point }
 import ./groove { Drum, Gap, Groove, Step, Turn }
 import ./presets { Preset }
-import ./route { Room, Rooms, Route, Stop }
+import ./route { RoomLetter, Rooms, Route, Stop }
 import ./song { Song }
 import ./song_code
 import ./speaker { Speaker }
@@ -19,7 +19,7 @@ pub fn route_of(stops: Str, grooves: [Groove]) -> Route {
   var rooms: Rooms = [none; 8]
   for at, groove in grooves { rooms[at] = groove }
   list = stops.split(' ').list().map(word => Stop {
-    room: Room.all[Int(word[0] - 'A')],
+    letter: RoomLetter.all[Int(word[0] - 'A')],
     bars: word[1..].replace("!", "").to_int() else panic("a stop needs its bars"),
     is_grounded: word.ends_with("!"),
   })

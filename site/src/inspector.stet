@@ -64,18 +64,18 @@ view Details(spot: Spot) {
     amount={@tile.pile}
     most={max_pile}
     zero="0"
-    on.nudge={studio.set_tile(player.room, spot.drum, spot.step, @tile.thickened(value))}
+    on.nudge={studio.set_tile(player.letter, spot.drum, spot.step, @tile.thickened(value))}
   />
   <Stepper
     label="Gap"
     amount={@tile.knob?.gap else 0}
     most={max_gap}
     zero="no knob"
-    on.nudge={studio.set_tile(player.room, spot.drum, spot.step, @tile.widened(value))}
+    on.nudge={studio.set_tile(player.letter, spot.drum, spot.step, @tile.widened(value))}
   />
   <Turns
     chosen={@tile.knob?.turn}
-    on.choose={studio.set_tile(player.room, spot.drum, spot.step, @tile.with_turn(value))}
+    on.choose={studio.set_tile(player.letter, spot.drum, spot.step, @tile.with_turn(value))}
   />
 }
 

@@ -43,7 +43,7 @@ pub view Lane(drum: Drum, walk: Walk, layout: Layout) {
     on.keydown={cursor.press_key(drum, event)}
     on.pointerdown={
       if event.button == 0 and not event.ctrl and not fingers.is_extra(event.handle) {
-        studio.press(event.id, event.touch, player.room, drum, layout, locate(event))
+        studio.press(event.id, event.touch, player.letter, drum, layout, locate(event))
       }
       follow(event)
     }

@@ -24,19 +24,19 @@ fn locate(event: PointerEvent) -> Point { Point.of(event, width) }
 pub view PatchBay() {
   fn pick_up(point: Point, is_finger: Bool) {
     from = lane_at(point) else return
-    studio.set_pull(Pull { is_finger, room: player.room, from, end: point })
+    studio.set_pull(Pull { is_finger, letter: player.letter, from, end: point })
   }
 
   fn plug_in() {
-    Pull { room, from, end, .. } = copy studio.pull else return
+    Pull { letter, from, end, .. } = copy studio.pull else return
     studio.set_pull(none)
     to = lane_at(end) else return
     if from == to {
       toasts.show("Drag from a socket to another lane, to run a wire there.")
-    } else if studio.route.groove(room).wires.size == max_wires {
+    } else if studio.route.groove(letter).wires.size == max_wires {
       toasts.show("All {max_wires} wires are in use. Cut one first.")
     } else {
-      studio.add_wire(room, from, to)
+      studio.add_wire(letter, from, to)
     }
   }
 

@@ -49,7 +49,7 @@ pub live present_bar = studio.forecast.first_like(@current_bar)
 
 // The lanes follow the present bar, except out of the room where a drag began.
 live is_left_behind =
-  studio.dragged_room is some(dragged) and dragged != studio.route.room_in(@present_bar)
+  studio.dragged_letter is some(dragged) and dragged != studio.route.letter_in(@present_bar)
 
 pub live shown_bar = if @is_left_behind {
   studio.forecast.first_like(@last_shown)
@@ -59,9 +59,9 @@ pub live shown_bar = if @is_left_behind {
 
 pub live shown_step = if @is_left_behind { none } else { @step }
 pub live phase = phase_of(@shown_bar)
-pub live room = studio.route.room_in(@shown_bar)
-pub live groove = studio.route.groove(@room)
-pub live idle_knobs = studio.forecast.idle_knobs(@room)
+pub live letter = studio.route.letter_in(@shown_bar)
+pub live groove = studio.route.groove(@letter)
+pub live idle_knobs = studio.forecast.idle_knobs(@letter)
 pub live walks = studio.forecast.walks_in(@shown_bar)
 
 live upcoming_bar = @upcoming.bar

@@ -94,9 +94,9 @@ fn crossed_wires() -> Groove {
 fn big_drop() -> Route {
   rooms: Rooms = [verse(), build(), drop(), none, none, none, none, none]
   stops: List<Stop> = [
-    Stop { room: :a, bars: 8 },
-    Stop { room: :b, bars: 4 },
-    Stop { room: :c, bars: 4, is_grounded: true },
+    Stop { letter: :a, bars: 8 },
+    Stop { letter: :b, bars: 4 },
+    Stop { letter: :c, bars: 4, is_grounded: true },
   ]
   Route.of(rooms, stops) else panic("each of the rooms has a stop")
 }

@@ -88,7 +88,7 @@ pub view Preview() {
 
 view BarCard(bar: Size) {
   live walks = studio.forecast.walks_in(bar)
-  live room = studio.route.room_in(bar)
+  live letter = studio.route.letter_in(bar)
   live is_grounded = studio.route.is_grounded(bar)
   live is_lead_in = @repeat is some(found) and bar < found.lead_in
 
@@ -100,7 +100,7 @@ view BarCard(bar: Size) {
     class.lead-in={@is_lead_in}
     class.matched={@is_match}
     aria-label="Go to bar {bar + 1}"
-    aria-description="Room {@room.letter}{if @is_grounded { ", grounded" } else { "" }}"
+    aria-description="Room {@letter.label}{if @is_grounded { ", grounded" } else { "" }}"
     aria-current={bar == player.present_bar}
     on.click={player.go_to(bar)}
   >
@@ -108,7 +108,7 @@ view BarCard(bar: Size) {
       <text class="title" x="5" y="12">
         if @is_lead_in { "{bar + 1} · lead-in" } else { "{bar + 1}" }
       </text>
-      <text class="room" x="78" y="12">{@room.letter}</text>
+      <text class="room" x="78" y="12">{@letter.label}</text>
       if @is_grounded {
         <Earth x={93.0} y={8.0}/>
       } else {

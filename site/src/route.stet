@@ -6,25 +6,26 @@ pub const max_stops = 16
 pub const max_stop_bars = 16
 pub const max_lap = 64
 
-pub table Room | letter: Str {
-  a            | "A"
-  b            | "B"
-  c            | "C"
-  d            | "D"
-  e            | "E"
-  f            | "F"
-  g            | "G"
-  h            | "H"
+// What a room is called. It keeps its letter for as long as it's in the song.
+pub table RoomLetter | label: Str {
+  a                  | "A"
+  b                  | "B"
+  c                  | "C"
+  d                  | "D"
+  e                  | "E"
+  f                  | "F"
+  g                  | "G"
+  h                  | "H"
 }
 
 pub type Bars = Int where 1 <= it <= max_stop_bars
 
-pub data Stop { room: Room, bars: Bars = 1, is_grounded: Bool = false }
+pub data Stop { letter: RoomLetter, bars: Bars = 1, is_grounded: Bool = false }
 
 // What's in each room, or none if its letter is free.
 pub type Rooms = [Groove?; max_rooms]
 
-fn visits(stops: [Stop], room: Room) -> Bool { stops.any(stop => stop.room == room) }
+fn visits(stops: [Stop], letter: RoomLetter) -> Bool { stops.any(stop => stop.letter == letter) }
 
 fn bars_in(stops: [Stop]) -> Int {
   claim result >= stops.size
@@ -35,38 +36,41 @@ fn bars_in(stops: [Stop]) -> Int {
 pub type Route { pub readonly rooms: Rooms, pub readonly stops: List<Stop> }
   claim 1 <= @stops.size <= 16 and bars_in(@stops) <= 64
   // Every stop has a room, and every room has a stop.
-  claim every room: Room { (@rooms[Int(room)] is not none) == visits(@stops, room) }
+  claim every letter: RoomLetter { (@rooms[Int(letter)] is not none) == visits(@stops, letter) }
 
 // Room A for one bar.
 pub fn Route.new(take groove: Groove) -> Route {
-  Route { rooms: [groove, none, none, none, none, none, none, none], stops: [Stop { room: :a }] }
+  Route { rooms: [groove, none, none, none, none, none, none, none], stops: [Stop { letter: :a }] }
 }
 
 // Returns none if these don't make a route.
 pub fn Route.of(take rooms: Rooms, take stops: List<Stop>) -> Route? {
   if not (1 <= stops.size <= max_stops) or bars_in(stops) > max_lap { return none }
-  if Room.all.any(room => (rooms[Int(room)] is not none) != visits(stops, room)) { return none }
+  if RoomLetter.all.any(letter => (rooms[Int(letter)] is not none) != visits(stops, letter)) {
+    return none
+  }
+
   Route { rooms, stops }
 }
 
-pub fn Route.has(self, room: Room) -> Bool { @rooms[Int(room)] is not none }
+pub fn Route.has(self, letter: RoomLetter) -> Bool { @rooms[Int(letter)] is not none }
 
-pub fn Route.groove(self, room: Room) -> read Groove {
-  require @has(room)
+pub fn Route.groove(self, letter: RoomLetter) -> read Groove {
+  require @has(letter)
 
-  @rooms[Int(room)] else panic("that letter is free")
+  @rooms[Int(letter)] else panic("that letter is free")
 }
 
-pub fn Route.set_groove(edit self, room: Room, take groove: Groove) {
-  require @has(room)
-  claim @rooms[Int(room)] == old groove and @stops == old @stops
+pub fn Route.set_groove(edit self, letter: RoomLetter, take groove: Groove) {
+  require @has(letter)
+  claim @rooms[Int(letter)] == old groove and @stops == old @stops
 
   // Editing one room never changes another.
-  claim every other: Room {
-    other == room or @rooms[Int(other)] == (old @rooms)[Int(other)]
+  claim every other: RoomLetter {
+    other == letter or @rooms[Int(other)] == (old @rooms)[Int(other)]
   }
 
-  @rooms[Int(room)] = groove
+  @rooms[Int(letter)] = groove
 }
 
 // How many bars a lap has.
@@ -106,7 +110,7 @@ pub fn Route.first_bar(self, stop: Size) -> Size { bars_in(@stops[..stop]) }
 
 // The first stop whose room is new, or has something else in it than it had.
 pub fn Route.first_changed_stop(self, was: Route) -> Size? {
-  @stops.find_where(stop => @rooms[Int(stop.room)] != was.rooms[Int(stop.room)])
+  @stops.find_where(stop => @rooms[Int(stop.letter)] != was.rooms[Int(stop.letter)])
 }
 
 // A stop, and a bar within it.
@@ -130,13 +134,13 @@ pub fn Route.position_in_lap(self, bar: Size) -> Position {
   Position { stop, bar: left }
 }
 
-pub fn Route.room_in(self, bar: Size) -> Room {
+pub fn Route.letter_in(self, bar: Size) -> RoomLetter {
   claim any at, stop in @stops {
-    stop.room == result
+    stop.letter == result
       and bars_in(@stops[..at]) <= bar % @lap() < bars_in(@stops[..at]) + stop.bars
   }
 
-  @stops[@position_of(bar).stop].room
+  @stops[@position_of(bar).stop].letter
 }
 
 // Only the last bar of a grounded stop is.
@@ -150,8 +154,8 @@ pub fn Route.is_grounded(self, bar: Size) -> Bool {
 }
 
 pub type Edit =
-  | new_room(copy_of: Room)
-  | visit_again(Room)
+  | new_room(copy_of: RoomLetter)
+  | visit_again(RoomLetter)
   | set_bars(Bars)
   | set_grounded(Bool)
   | move_earlier
@@ -170,7 +174,7 @@ pub table Refusal | reason: Text {
 // Makes an edit at a stop, and returns the stop to go to.
 pub fn Route.apply(edit self, at: Size, change: Edit) -> Size {
   require at < @stops.size
-  require if change is :new_room(room) | :visit_again(room) { @has(room) }
+  require if change is :new_room(letter) | :visit_again(letter) { @has(letter) }
   claim if fails { identical(self, old self) } else { result < @stops.size }
 
   // An edit is refused only if it would pass a limit, and otherwise does just what it says.
@@ -189,10 +193,10 @@ pub fn Route.apply(edit self, at: Size, change: Edit) -> Size {
   claim fails or match change {
     :new_room(original) => result == at + 1
       and @stops.without(result) == was
-      and @stops[result] is Stop { room, bars: 1, is_grounded: false }
-      and (old @rooms).find(none) == Int(room)
-      and @rooms[Int(room)] == (old @rooms)[Int(original)]
-    :visit_again(room) => result == was.size and @stops == was + [Stop { room }]
+      and @stops[result] is Stop { letter, bars: 1, is_grounded: false }
+      and (old @rooms).find(none) == Int(letter)
+      and @rooms[Int(letter)] == (old @rooms)[Int(original)]
+    :visit_again(letter) => result == was.size and @stops == was + [Stop { letter }]
     :set_bars(bars) => result == at and @stops == was.with_item_at(at, Stop { ..was[at], bars })
     :set_grounded(is_grounded) =>
       result == at and @stops == was.with_item_at(at, Stop { ..was[at], is_grounded })
@@ -202,13 +206,14 @@ pub fn Route.apply(edit self, at: Size, change: Edit) -> Size {
   }
 
   // No edit to the route changes what's in a room, or its letter.
-  claim every room: Room {
-    not (@has(room) and (old self).has(room)) or @rooms[Int(room)] == (old @rooms)[Int(room)]
+  claim every letter: RoomLetter {
+    not (@has(letter) and (old self).has(letter))
+      or @rooms[Int(letter)] == (old @rooms)[Int(letter)]
   }
 
   match change {
     :new_room(original) => @add_room(at + 1, original)
-    :visit_again(room) => @add_visit(room)
+    :visit_again(letter) => @add_visit(letter)
     :set_bars(bars) => @set_stop(at, Stop { ..@stops[at], bars })
     :set_grounded(is_grounded) => @set_stop(at, Stop { ..@stops[at], is_grounded })
     :move_earlier => if at == 0 { fail Refusal.already_first } else { @swap_stops(at, at - 1) }
@@ -226,26 +231,26 @@ fn Route.check_space_for_stop(self) {
   if @lap() == max_lap { fail Refusal.lap_too_long }
 }
 
-fn Route.add_room(edit self, at: Size, original: Room) -> Size {
+fn Route.add_room(edit self, at: Size, original: RoomLetter) -> Size {
   require at <= @stops.size and @has(original)
 
-  room = Room.all[@rooms.find(none) else fail Refusal.no_free_letter]
+  letter = RoomLetter.all[@rooms.find(none) else fail Refusal.no_free_letter]
   @check_space_for_stop()
-  @rooms[Int(room)] = copy @rooms[Int(original)]
-  @stops.insert(at, Stop { room })
+  @rooms[Int(letter)] = copy @rooms[Int(original)]
+  @stops.insert(at, Stop { letter })
   at
 }
 
-fn Route.add_visit(edit self, room: Room) -> Size {
-  require @has(room)
+fn Route.add_visit(edit self, letter: RoomLetter) -> Size {
+  require @has(letter)
 
   @check_space_for_stop()
-  @stops.push(Stop { room })
+  @stops.push(Stop { letter })
   @stops.size - 1
 }
 
 fn Route.set_stop(edit self, at: Size, stop: Stop) -> Size {
-  require at < @stops.size and stop.room == @stops[at].room
+  require at < @stops.size and stop.letter == @stops[at].letter
 
   if @lap() - @stops[at].bars + stop.bars > max_lap { fail Refusal.lap_too_long }
   @stops[at] = stop
@@ -264,7 +269,7 @@ fn Route.remove_stop(edit self, at: Size) -> Size {
   require at < @stops.size
 
   if @stops.size == 1 { fail Refusal.only_stop }
-  room = @stops.remove(at).room
-  if not visits(@stops, room) { @rooms[Int(room)] = none }
+  letter = @stops.remove(at).letter
+  if not visits(@stops, letter) { @rooms[Int(letter)] = none }
   max(0, at - 1)
 }

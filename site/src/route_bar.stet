@@ -34,10 +34,10 @@ pub view RouteBar() {
       </ol>
     </div>
     <div class="controls">
-      <button class="small" on.click={edit_at(@present.stop, :new_room(player.room))}>
+      <button class="small" on.click={edit_at(@present.stop, :new_room(player.letter))}>
         "New room"
       </button>
-      <button class="small" on.click={edit_at(@present.stop, :visit_again(player.room))}>
+      <button class="small" on.click={edit_at(@present.stop, :visit_again(player.letter))}>
         "Visit again"
       </button>
     </div>
@@ -58,12 +58,12 @@ view StopButton(index: Size, stop: Stop) {
   <button
     class="plain stop"
     class.picked={@picked == index}
-    aria-label="Stop {index + 1}: room {stop.room.letter}, {if @is_present { "bar " } else { "" }}{@length}{@grounding}"
+    aria-label="Stop {index + 1}: room {stop.letter.label}, {if @is_present { "bar " } else { "" }}{@length}{@grounding}"
     aria-current={@is_present}
     on.click={player.go_to_stop(index)}
   >
     <b>
-      {stop.room.letter}
+      {stop.letter.label}
       if stop.is_grounded { <EarthIcon/> }
     </b>
     " "
@@ -76,7 +76,7 @@ view StopButton(index: Size, stop: Stop) {
 
 view StopControls(index: Size, stop: Stop) {
   <div class="controls picked-stop" role="group" aria-labelledby="picked-stop">
-    <span id="picked-stop">"Stop {index + 1} · " <b>{stop.room.letter}</b></span>
+    <span id="picked-stop">"Stop {index + 1} · " <b>{stop.letter.label}</b></span>
     <select
       aria-label="Bars at this stop"
       value={stop.bars}

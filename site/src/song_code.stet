@@ -12,7 +12,7 @@ import ./groove {
   Drum, Effect, Gap, Groove, Knob, Tile, Turn, Wire, WireAmount, lane_count, max_pile, max_wires,
   steps_per_bar,
 }
-import ./route { Bars, Room, Rooms, Route, Stop, max_rooms }
+import ./route { Bars, RoomLetter, Rooms, Route, Stop, max_rooms }
 import ./song { Song, Swing, Tempo }
 
 const symbols = "0123456789abcdefghijklmnopqrstuvwxyzABCDEFGHI"
@@ -22,7 +22,7 @@ const pile_count = max_pile + 1
 const longest_room = 4 * max_wires + 1 + 2 * lane_count * steps_per_bar
 
 pub fn encode(song: Song) -> Text {
-  if song.route.stops == [Stop { room: :a }] {
+  if song.route.stops == [Stop { letter: :a }] {
     return "v1-{song.tempo}-{song.swing}-{room_text(song.route.rooms[0])}"
   }
 
@@ -56,7 +56,7 @@ pub proof fn reads_back(song: Song) {
   claim decode(encode(song)) == song
 
   route = song.route
-  if route.stops == [Stop { room: :a }] {
+  if route.stops == [Stop { letter: :a }] {
     plain_song_reads_back(song)
     return
   }
@@ -92,7 +92,7 @@ proof fn rooms_read_back(texts: [Str], rooms: Rooms) {
 }
 
 proof fn plain_song_reads_back(song: Song) {
-  require song.route.stops == [Stop { room: :a }]
+  require song.route.stops == [Stop { letter: :a }]
   claim decode(encode(song)) == song
 
   groove = song.route.groove(:a)
@@ -174,7 +174,7 @@ fn stop_numbers(stops: [Stop]) -> List<Int> {
 
   var numbers = List<Int>()
   for stop in stops {
-    numbers.extend([Int(stop.room), stop.bars, if stop.is_grounded { 1 } else { 0 }])
+    numbers.extend([Int(stop.letter), stop.bars, if stop.is_grounded { 1 } else { 0 }])
   }
 
   numbers
@@ -285,9 +285,9 @@ fn read_stops(numbers: [Int]) -> List<Stop>? {
 }
 
 fn read_stop(numbers: [Int]) -> Stop? {
-  [room, bars, grounding] = numbers else return none
+  [letter, bars, grounding] = numbers else return none
   Stop {
-    room: try Room.all.get(room),
+    letter: try RoomLetter.all.get(letter),
     bars: try Bars.of(bars),
     is_grounded: try [false, true].get(grounding),
   }

@@ -10,7 +10,7 @@ test "every song reads back as it was written" (
   var rooms: Rooms = [none; 8], fitting = List<Stop>()
   for stop in stops {
     if fitting.size == 16 or fitting.sum(other => other.bars) + stop.bars > 64 { break }
-    rooms[Int(stop.room)] = grooves[fitting.size % 2]
+    rooms[Int(stop.letter)] = grooves[fitting.size % 2]
     fitting.push(stop)
   }
 

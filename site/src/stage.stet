@@ -68,7 +68,7 @@ view Storey(drum: Drum, layout: Layout) {
 // Counts the steps as a drummer would: "1 e & a 2 e & a".
 view Ruler(layout: Layout) {
   <svg class="ruler" viewBox="0 0 {layout.width()} 20" aria-hidden="true">
-    <text class="room" x="2" y="14">"Room {player.room.letter}"</text>
+    <text class="room" x="2" y="14">"Room {player.letter.label}"</text>
     for step in 0..steps_per_bar {
       <text class.downbeat={step % 4 == 0} x={layout.center(step)} y="14">
         match step % 4 {

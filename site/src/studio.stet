@@ -10,7 +10,7 @@ import ./gesture { Gesture, Point }
 import ./groove { Drum, Groove, Step, Tile, Wire }
 import ./history { Direction, Sheet }
 import ./layout { Layout }
-import ./route { Room, Route }
+import ./route { RoomLetter, Route }
 import ./shelf { watched_prefix }
 import ./song { Song }
 import ./song_code
@@ -19,14 +19,14 @@ import ./song_code
 pub data Stroke {
   pointer: Int,
   is_finger: Bool,
-  room: Room,
+  letter: RoomLetter,
   drum: Drum,
   gesture: Gesture,
   has_stopped: Bool = false,
 }
 
 // A wire that's being pulled out of a socket.
-pub data Pull { is_finger: Bool, room: Room, from: Drum, end: Point }
+pub data Pull { is_finger: Bool, letter: RoomLetter, from: Drum, end: Point }
 
 var desk = bookmark.first_desk()
 
@@ -36,7 +36,12 @@ live settled = @desk.history.now()
 pub var song = @settled.song
 pub var stroke: Stroke? = none
 pub var pull: Pull? = none
-pub live dragged_room: Room? = if @stroke is some(stroke) { stroke.room } else { @pull?.room }
+
+pub live dragged_letter: RoomLetter? = if @stroke is some(stroke) {
+  stroke.letter
+} else {
+  @pull?.letter
+}
 
 // Nothing is edited during a pinch.
 pub var is_pinching = false
@@ -188,33 +193,33 @@ pub fn set_route(changed: Route) -> Bool {
 }
 
 // Settling first may take in another tab's change, in which the room has gone.
-fn change_room(room: Room, make_change: pure fn(edit Groove)) {
+fn change_room(letter: RoomLetter, make_change: pure fn(edit Groove)) {
   change(song => {
-    if not song.route.has(room) { return }
-    var groove = copy song.route.groove(room)
+    if not song.route.has(letter) { return }
+    var groove = copy song.route.groove(letter)
     make_change(edit groove)
-    song.route.set_groove(room, groove)
+    song.route.set_groove(letter, groove)
   })
 }
 
-pub fn set_tile(room: Room, drum: Drum, step: Step, tile: Tile) {
-  change_room(room, groove => groove.lanes[Int(drum)][step] = tile)
+pub fn set_tile(letter: RoomLetter, drum: Drum, step: Step, tile: Tile) {
+  change_room(letter, groove => groove.lanes[Int(drum)][step] = tile)
 }
 
-pub fn add_wire(room: Room, from: Drum, to: Drum) {
-  change_room(room, groove => groove.connect(from, to))
+pub fn add_wire(letter: RoomLetter, from: Drum, to: Drum) {
+  change_room(letter, groove => groove.connect(from, to))
 }
 
 pub fn set_pull(moved: Pull?) {
   if not @is_pinching { @pull = moved }
 }
 
-pub fn set_wire(room: Room, index: Int, wire: Wire) {
-  change_room(room, groove => groove.wires[index] = wire)
+pub fn set_wire(letter: RoomLetter, index: Int, wire: Wire) {
+  change_room(letter, groove => groove.wires[index] = wire)
 }
 
-pub fn cut_wire(room: Room, index: Int) {
-  change_room(room, groove => { _ = groove.wires.remove(index) })
+pub fn cut_wire(letter: RoomLetter, index: Int) {
+  change_room(letter, groove => { _ = groove.wires.remove(index) })
 }
 
 // If the step changes a room of the open song, or brings one back, this returns its first stop.
@@ -227,33 +232,40 @@ pub fn go(direction: Direction) -> Size? {
   if @settled.is_same_song(was) { @route.first_changed_stop(was.song.route) } else { none }
 }
 
-pub fn press(pointer: Int, is_finger: Bool, room: Room, drum: Drum, layout: Layout, point: Point) {
+pub fn press(
+  pointer: Int,
+  is_finger: Bool,
+  letter: RoomLetter,
+  drum: Drum,
+  layout: Layout,
+  point: Point,
+) {
   if @is_pinching { return }
   settle()
-  if not @route.has(room) { return }
-  gesture = Gesture.at(@route.groove(room), drum, layout, point) else return
-  @stroke = Stroke { pointer, is_finger, room, drum, gesture }
+  if not @route.has(letter) { return }
+  gesture = Gesture.at(@route.groove(letter), drum, layout, point) else return
+  @stroke = Stroke { pointer, is_finger, letter, drum, gesture }
   drag(pointer, layout, point)
 }
 
 pub fn drag(pointer: Int, layout: Layout, point: Point) {
   if edit @stroke is some(stroke) and stroke.pointer == pointer and not stroke.has_stopped {
-    var changed = copy @route.groove(stroke.room)
+    var changed = copy @route.groove(stroke.letter)
     stroke.gesture.move_to(edit changed, stroke.drum, layout, point)
-    show_stroke(stroke.room, changed)
+    show_stroke(stroke.letter, changed)
   }
 }
 
 // Most moves change nothing, and needn't set off a new forecast.
-fn show_stroke(room: Room, take changed: Groove) {
-  if changed != @route.groove(room) { @song.route.set_groove(room, changed) }
+fn show_stroke(letter: RoomLetter, take changed: Groove) {
+  if changed != @route.groove(letter) { @song.route.set_groove(letter, changed) }
 }
 
 pub fn release(pointer: Int) {
   if @stroke is some(stroke) and stroke.pointer == pointer {
-    var changed = copy @route.groove(stroke.room)
+    var changed = copy @route.groove(stroke.letter)
     if not stroke.has_stopped { stroke.gesture.release(edit changed, stroke.drum) }
-    show_stroke(stroke.room, changed)
+    show_stroke(stroke.letter, changed)
     settle()
   }
 }

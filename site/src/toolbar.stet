@@ -28,7 +28,7 @@ pub fn surprise_me() {
 // When it's stopped, the lanes go to the room that has changed.
 pub fn step(direction: Direction) {
   stop = studio.go(direction) else return
-  if not player.is_playing and studio.route.stops[stop].room != player.room {
+  if not player.is_playing and studio.route.stops[stop].letter != player.letter {
     player.go_to_stop(stop)
   }
 }
