@@ -1,43 +1,43 @@
-// Plays a groove for one bar.
+// Plays a room for one bar.
 import ./charge { Account, Charges, is_grounding_of, shuffle, shuffles_alike }
-import ./groove { Drum, Groove, Phase, Step, lane_count, locks_alike, steps_per_bar }
+import ./room { Drum, Phase, Room, Step, lane_count, locks_alike, steps_per_bar }
 
 // What every drummer holds after this step.
-fn after_step(groove: Groove, phase: Phase, step: Step, charges: Charges) -> Charges {
+fn after_step(room: Room, phase: Phase, step: Step, charges: Charges) -> Charges {
   claim every drum: Drum {
-    result[Int(drum)] == shuffle(groove, phase, step, charges, drum).stored
+    result[Int(drum)] == shuffle(room, phase, step, charges, drum).stored
   }
 
   var after = charges
   for drum in Drum.all {
-    after[Int(drum)] = shuffle(groove, phase, step, charges, drum).stored
+    after[Int(drum)] = shuffle(room, phase, step, charges, drum).stored
   }
 
   after
 }
 
 // What every drummer holds after the first `count` steps of a bar.
-pub spec fn after_steps(groove: Groove, phase: Phase, start: Charges, count: Int) -> Charges {
+pub spec fn after_steps(room: Room, phase: Phase, start: Charges, count: Int) -> Charges {
   if count <= 0 or count > steps_per_bar { return start }
-  after_step(groove, phase, count - 1, after_steps(groove, phase, start, count - 1))
+  after_step(room, phase, count - 1, after_steps(room, phase, start, count - 1))
 }
 
 // The phase matters to a bar only through its locks.
-pub proof fn steps_alike(groove: Groove, one: Phase, other: Phase, start: Charges, count: Int) {
-  require locks_alike(groove, one, other)
-  claim after_steps(groove, one, start, count) == after_steps(groove, other, start, count)
+pub proof fn steps_alike(room: Room, one: Phase, other: Phase, start: Charges, count: Int) {
+  require locks_alike(room, one, other)
+  claim after_steps(room, one, start, count) == after_steps(room, other, start, count)
 
   if count <= 0 or count > steps_per_bar { return }
-  steps_alike(groove, one, other, start, count - 1)
-  shuffles_alike(groove, one, other, count - 1, after_steps(groove, one, start, count - 1))
+  steps_alike(room, one, other, start, count - 1)
+  shuffles_alike(room, one, other, count - 1, after_steps(room, one, start, count - 1))
 }
 
 // What every drummer carries into the next bar, unless this one is grounded.
-pub fn leftovers(groove: Groove, phase: Phase, start: Charges) -> Charges {
-  claim result == after_steps(groove, phase, start, steps_per_bar)
+pub fn leftovers(room: Room, phase: Phase, start: Charges) -> Charges {
+  claim result == after_steps(room, phase, start, steps_per_bar)
 
   var charges = start
-  for step in 0..steps_per_bar { charges = after_step(groove, phase, step, charges) }
+  for step in 0..steps_per_bar { charges = after_step(room, phase, step, charges) }
 
   charges
 }
@@ -45,17 +45,17 @@ pub fn leftovers(groove: Groove, phase: Phase, start: Charges) -> Charges {
 // A Bool for each step of each lane.
 pub type Marks = [[Bool; steps_per_bar]; lane_count]
 
-pub fn mark_knobs(groove: Groove) -> Marks {
+pub fn mark_knobs(room: Room) -> Marks {
   claim every lane in 0..lane_count {
     every step in 0..steps_per_bar {
-      result[lane][step] == (groove.lanes[lane][step].knob is not none)
+      result[lane][step] == (room.lanes[lane][step].knob is not none)
     }
   }
 
   var marks: Marks = [[false; steps_per_bar]; lane_count]
   for lane in 0..lane_count {
     var row = [false; steps_per_bar]
-    for step in 0..steps_per_bar { row[step] = groove.lanes[lane][step].knob is not none }
+    for step in 0..steps_per_bar { row[step] = room.lanes[lane][step].knob is not none }
     marks[lane] = row
   }
 
@@ -63,22 +63,22 @@ pub fn mark_knobs(groove: Groove) -> Marks {
 }
 
 // Rubs out the marks on the knobs that fire in this bar.
-pub fn unmark_fired(edit marks: Marks, groove: Groove, phase: Phase, start: Charges) {
+pub fn unmark_fired(edit marks: Marks, room: Room, phase: Phase, start: Charges) {
   claim every drum: Drum {
     every step in 0..steps_per_bar {
       marks[Int(drum)][step]
-        == ((old marks)[Int(drum)][step] and not fires(groove, phase, start, drum, step))
+        == ((old marks)[Int(drum)][step] and not fires(room, phase, start, drum, step))
     }
   }
 
   var charges = start
   for step in 0..steps_per_bar {
-    invariant charges == after_steps(groove, phase, start, step)
+    invariant charges == after_steps(room, phase, start, step)
     invariant every drum: Drum {
       every at in 0..steps_per_bar {
         marks[Int(drum)][at]
           == ((old marks)[Int(drum)][at]
-            and not (at < step and fires(groove, phase, start, drum, at)))
+            and not (at < step and fires(room, phase, start, drum, at)))
       }
     }
 
@@ -88,21 +88,21 @@ pub fn unmark_fired(edit marks: Marks, groove: Groove, phase: Phase, start: Char
         every at in 0..steps_per_bar {
           marks[Int(other)][at]
             == (before[Int(other)][at]
-              and not (at == step and Int(other) < done and fires(groove, phase, start, other, at)))
+              and not (at == step and Int(other) < done and fires(room, phase, start, other, at)))
         }
       }
 
-      if marks[Int(drum)][step] and shuffle(groove, phase, step, charges, drum).sparked > 0 {
+      if marks[Int(drum)][step] and shuffle(room, phase, step, charges, drum).sparked > 0 {
         marks[Int(drum)][step] = false
       }
     }
 
-    charges = after_step(groove, phase, step, charges)
+    charges = after_step(room, phase, step, charges)
   }
 }
 
-pub spec fn fires(groove: Groove, phase: Phase, start: Charges, drum: Drum, step: Step) -> Bool {
-  shuffle(groove, phase, step, after_steps(groove, phase, start, step), drum).sparked > 0
+pub spec fn fires(room: Room, phase: Phase, start: Charges, drum: Drum, step: Step) -> Bool {
+  shuffle(room, phase, step, after_steps(room, phase, start, step), drum).sparked > 0
 }
 
 // One drummer's bar, with an account for each step and one for all of them together.
@@ -118,14 +118,14 @@ pub type Walk { pub readonly steps: List<Account>, pub readonly total: Account }
 
 // A bar that's grounded plays as any other, until the wires of its last step have acted.
 pub fn walk(
-  groove: Groove,
+  room: Room,
   phase: Phase,
   start: Charges,
   drum: Drum,
   is_grounded: Bool = false,
 ) -> Walk {
   claim every step in 0..steps_per_bar {
-    account = shuffle(groove, phase, step, after_steps(groove, phase, start, step), drum)
+    account = shuffle(room, phase, step, after_steps(room, phase, start, step), drum)
     if is_grounded and step == 15 {
       is_grounding_of(account, result.steps[step])
     } else {
@@ -135,18 +135,18 @@ pub fn walk(
 
   claim every step, account in result.steps {
     account.sparked == 0
-      or (groove.tile(drum, step).knob?.gap == account.sparked
+      or (room.tile(drum, step).knob?.gap == account.sparked
         and account.sparked <= account.carried_in + account.gathered)
   }
 
   claim result.total.carried_in == start[Int(drum)]
-  spec left = leftovers(groove, phase, start)[Int(drum)]
+  spec left = leftovers(room, phase, start)[Int(drum)]
   claim (result.total.stored, result.total.grounded)
     == if is_grounded { (0, left) } else { (left, 0) }
 
   var charges = start, steps = List<Account>(), total = Account(start[Int(drum)])
   for step in 0..steps_per_bar {
-    invariant charges == after_steps(groove, phase, start, step)
+    invariant charges == after_steps(room, phase, start, step)
     invariant total.stored + total.grounded == charges[Int(drum)]
     invariant if is_grounded and step == steps_per_bar {
       total.stored == 0
@@ -154,11 +154,11 @@ pub fn walk(
       total.grounded == 0
     }
 
-    var account = shuffle(groove, phase, step, charges, drum)
+    var account = shuffle(room, phase, step, charges, drum)
     if is_grounded and step == steps_per_bar - 1 { account = account.then_grounded() }
     total = total.followed_by(account)
     steps.push(account)
-    charges = after_step(groove, phase, step, charges)
+    charges = after_step(room, phase, step, charges)
   }
 
   Walk { steps, total }

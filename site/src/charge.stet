@@ -1,6 +1,6 @@
 // How charge moves in one step. Every drummer gathers from the carpet and sparks if that pays for
 // the gap. Only then do the wires act, so no lane goes first and a ring of wires can't run away.
-import ./groove { Drum, Effect, Groove, Phase, Step, Tile, lane_count, locks_alike }
+import ./room { Drum, Effect, Phase, Room, Step, Tile, lane_count, locks_alike }
 
 // The most that a drummer can carry from one step to the next. The rest drains into the floor.
 // Without a limit, a lane that gathers more than it spends would never repeat.
@@ -71,7 +71,7 @@ fn spark_cost(tile: Tile, phase: Phase, charge: Charge) -> Int {
 
 // The total of the wires with this effect that lead to `drum` from a lane that sparks.
 fn wired_total(
-  groove: Groove,
+  room: Room,
   phase: Phase,
   step: Step,
   charges: Charges,
@@ -80,17 +80,17 @@ fn wired_total(
 ) -> Int {
   claim result >= 0
 
-  groove.wires.sum(wire => {
+  room.wires.sum(wire => {
     is_live = wire.to == drum
       and wire.effect == effect
-      and spark_cost(groove.tile(wire.from, step), phase, charges[Int(wire.from)]) > 0
+      and spark_cost(room.tile(wire.from, step), phase, charges[Int(wire.from)]) > 0
     if is_live { wire.amount } else { 0 }
   })
 }
 
 // Whether this drummer is at a knob that isn't locked, with enough in hand to pay for its gap.
-spec fn can_pay(groove: Groove, phase: Phase, step: Step, charges: Charges, drum: Drum) -> Bool {
-  tile = groove.lanes[Int(drum)][step]
+spec fn can_pay(room: Room, phase: Phase, step: Step, charges: Charges, drum: Drum) -> Bool {
+  tile = room.lanes[Int(drum)][step]
   tile.knob is some(knob)
     and not knob.is_locked(phase)
     and charges[Int(drum)] + tile.pile >= knob.gap
@@ -98,28 +98,28 @@ spec fn can_pay(groove: Groove, phase: Phase, step: Step, charges: Charges, drum
 
 // What the wires into a lane are set to move, counting only those whose own lane sparks.
 spec fn triggered(
-  groove: Groove,
+  room: Room,
   phase: Phase,
   step: Step,
   charges: Charges,
   to: Drum,
   effect: Effect,
 ) -> Int {
-  groove.wires
+  room.wires
     .filter(
       wire => wire.to == to
         and wire.effect == effect
-        and can_pay(groove, phase, step, charges, wire.from)
+        and can_pay(room, phase, step, charges, wire.from)
     )
     .sum(wire => wire.amount)
 }
 
 // One drummer's step, given what every drummer arrived with.
-pub fn shuffle(groove: Groove, phase: Phase, step: Step, charges: Charges, drum: Drum) -> Account {
-  spec here = groove.lanes[Int(drum)][step]
+pub fn shuffle(room: Room, phase: Phase, step: Step, charges: Charges, drum: Drum) -> Account {
+  spec here = room.lanes[Int(drum)][step]
   spec in_hand = charges[Int(drum)] + here.pile
-  spec given = triggered(groove, phase, step, charges, drum, :charges)
-  spec taken = triggered(groove, phase, step, charges, drum, :drains)
+  spec given = triggered(room, phase, step, charges, drum, :charges)
+  spec taken = triggered(room, phase, step, charges, drum, :drains)
 
   claim result.carried_in == charges[Int(drum)] and result.gathered == here.pile
 
@@ -131,7 +131,7 @@ pub fn shuffle(groove: Groove, phase: Phase, step: Step, charges: Charges, drum:
       0
     }
 
-  claim (result.sparked > 0) == can_pay(groove, phase, step, charges, drum)
+  claim (result.sparked > 0) == can_pay(room, phase, step, charges, drum)
 
   // Each wire moves exactly its amount when its lane sparks. A drain stops at nothing left, and
   // what's then over 24 units goes into the floor.
@@ -146,27 +146,23 @@ pub fn shuffle(groove: Groove, phase: Phase, step: Step, charges: Charges, drum:
   // Charge doesn't turn up, or go missing while there's room for it, without a wire and a spark at
   // its other end.
   claim if result.wired_in != 0 {
-    any wire in groove.wires {
-      wire.to == drum
-        and wire.effect == :charges
-        and can_pay(groove, phase, step, charges, wire.from)
+    any wire in room.wires {
+      wire.to == drum and wire.effect == :charges and can_pay(room, phase, step, charges, wire.from)
     }
   }
 
   claim if result.drained != 0 and result.stored != capacity {
-    any wire in groove.wires {
-      wire.to == drum
-        and wire.effect == :drains
-        and can_pay(groove, phase, step, charges, wire.from)
+    any wire in room.wires {
+      wire.to == drum and wire.effect == :drains and can_pay(room, phase, step, charges, wire.from)
     }
   }
 
-  tile = groove.tile(drum, step)
+  tile = room.tile(drum, step)
   carried_in = charges[Int(drum)]
   sparked = spark_cost(tile, phase, carried_in)
-  wired_in = wired_total(groove, phase, step, charges, drum, :charges)
+  wired_in = wired_total(room, phase, step, charges, drum, :charges)
   held = carried_in + tile.pile - sparked + wired_in
-  left = max(0, held - wired_total(groove, phase, step, charges, drum, :drains))
+  left = max(0, held - wired_total(room, phase, step, charges, drum, :drains))
   stored = min(left, capacity)
   (drained, overflowed) = (held - stored, left - stored)
   Account { carried_in, gathered: tile.pile, wired_in, sparked, drained, stored, overflowed }
@@ -175,44 +171,38 @@ pub fn shuffle(groove: Groove, phase: Phase, step: Step, charges: Charges, drum:
 // A locked knob costs nobody anything, and sets nothing off: every drummer's step goes just as it
 // would if the knob weren't there.
 pub proof fn locked_is_as_bare(
-  groove: Groove,
+  room: Room,
   phase: Phase,
   step: Step,
   charges: Charges,
   lane: Drum,
   drum: Drum,
 ) {
-  require groove.tile(lane, step).knob is some(knob) and knob.is_locked(phase)
-  claim shuffle(groove, phase, step, charges, drum)
-    == shuffle(without_knob(groove, lane, step), phase, step, charges, drum)
+  require room.tile(lane, step).knob is some(knob) and knob.is_locked(phase)
+  claim shuffle(room, phase, step, charges, drum)
+    == shuffle(without_knob(room, lane, step), phase, step, charges, drum)
 
-  bare = without_knob(groove, lane, step)
+  bare = without_knob(room, lane, step)
   prove every other: Drum {
-    can_pay(groove, phase, step, charges, other) == can_pay(bare, phase, step, charges, other)
+    can_pay(room, phase, step, charges, other) == can_pay(bare, phase, step, charges, other)
   }
 
   prove every effect: Effect {
-    triggered(groove, phase, step, charges, drum, effect)
+    triggered(room, phase, step, charges, drum, effect)
       == triggered(bare, phase, step, charges, drum, effect)
   }
 }
 
-spec fn without_knob(groove: Groove, drum: Drum, step: Step) -> Groove {
-  var bare = groove
+spec fn without_knob(room: Room, drum: Drum, step: Step) -> Room {
+  var bare = room
   bare.lanes[Int(drum)][step].knob = none
   bare
 }
 
 // The phase matters to a step only through its locks.
-pub proof fn shuffles_alike(
-  groove: Groove,
-  one: Phase,
-  other: Phase,
-  step: Step,
-  charges: Charges,
-) {
-  require locks_alike(groove, one, other)
+pub proof fn shuffles_alike(room: Room, one: Phase, other: Phase, step: Step, charges: Charges) {
+  require locks_alike(room, one, other)
   claim every drum: Drum {
-    shuffle(groove, one, step, charges, drum) == shuffle(groove, other, step, charges, drum)
+    shuffle(room, one, step, charges, drum) == shuffle(room, other, step, charges, drum)
   }
 }

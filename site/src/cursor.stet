@@ -1,6 +1,6 @@
 // The step that the keys and the inspector act on.
-import ./groove { Drum, Step, Tile, Turn, lane_count, max_pile, steps_per_bar }
 import ./player
+import ./room { Drum, Step, Tile, Turn, lane_count, max_pile, steps_per_bar }
 import ./studio
 
 const usual_gap = 8
@@ -30,7 +30,7 @@ pub fn seek_knob(direction: Int) {
   for distance in 1..=places {
     at = (from + direction * distance).floor_mod(places)
     (drum, step) = (Drum.all[at / steps_per_bar], at % steps_per_bar)
-    if player.groove.tile(drum, step).knob is not none {
+    if player.room.tile(drum, step).knob is not none {
       select(drum, step)
       return
     }
@@ -44,7 +44,7 @@ pub fn press_key(drum: Drum, event: KeyEvent) {
     "ArrowLeft" => select(drum, max(step - 1, 0))
     "ArrowRight" => select(drum, min(step + 1, steps_per_bar - 1))
     else => {
-      tile = after_key(player.groove.tile(drum, step), event) else return
+      tile = after_key(player.room.tile(drum, step), event) else return
       select(drum, step)
       studio.set_tile(player.letter, drum, step, tile)
     }

@@ -1,6 +1,6 @@
 import page { FakeStorage }
 import random
-import ./groove { Groove }
+import ./room { Room }
 import ./route { Route }
 
 with Storage = FakeStorage.new()
@@ -8,7 +8,7 @@ with Storage = FakeStorage.new()
 type Move = look | pick | change | keep | undo | redo | rename | delete | fill_storage
 
 // No two turns have the same music.
-fn music(turn: Int) -> Song { Song { route: Route(Groove {}), tempo: 60 + turn, swing: 0 } }
+fn music(turn: Int) -> Song { Song { route: Route(Room {}), tempo: 60 + turn, swing: 0 } }
 
 // What's saved is read afresh after each move, and judged by the ticket's rules alone.
 test "three tabs lose no song, and change only the one that they're told to" (seed: u32) {

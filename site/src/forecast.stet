@@ -3,17 +3,15 @@ import ./bar {
   Marks, Walk, after_steps, fires, leftovers, mark_knobs, steps_alike, unmark_fired, walk,
 }
 import ./charge { Charges, is_grounding_of, no_charges, shuffle, shuffles_alike }
-import ./groove {
-  Drum, Groove, Phase, Step, Turn, lane_count, locks_alike, phase_of, steps_per_bar,
-}
+import ./room { Drum, Phase, Room, Step, Turn, lane_count, locks_alike, phase_of, steps_per_bar }
 import ./route { RoomLetter, Route }
 
-// How many bars the forecast looks ahead. Some grooves take millions to come round.
+// How many bars the forecast looks ahead. Some songs take millions to come round.
 pub const horizon = 999
 
 // The carpet, knobs and wires that a bar is played on.
-pub spec fn played_in(route: Route, bar: Int) -> Groove {
-  route.groove(route.letter_in(bar.floor_mod(route.lap())))
+pub spec fn played_in(route: Route, bar: Int) -> Room {
+  route.room(route.letter_in(bar.floor_mod(route.lap())))
 }
 
 spec fn phase_in(bar: Int) -> Phase { bar.floor_mod(4) }
@@ -46,7 +44,7 @@ fn left_by(route: Route, bar: Size, start: Charges) -> Charges {
   if route.is_grounded(bar) {
     no_charges
   } else {
-    leftovers(route.groove(route.letter_in(bar)), phase_of(bar), start)
+    leftovers(route.room(route.letter_in(bar)), phase_of(bar), start)
   }
 }
 
@@ -182,7 +180,7 @@ pub fn Forecast.start_of(self, bar: Size) -> Charges {
 
 // Each drummer's walk through a bar.
 pub fn Forecast.walks_in(self, bar: Size) -> List<Walk> {
-  spec groove = played_in(@route, bar)
+  spec room = played_in(@route, bar)
   spec phase = phase_in(bar)
   spec start = carried_into(@route, bar)
 
@@ -195,13 +193,13 @@ pub fn Forecast.walks_in(self, bar: Size) -> List<Walk> {
   // A grounded bar drains all that it would have left, and no other loses any to grounding.
   claim every lane in 0..lane_count {
     result[lane].total.grounded
-      == if ends_grounded(@route, bar) { leftovers(groove, phase, start)[lane] } else { 0 }
+      == if ends_grounded(@route, bar) { leftovers(room, phase, start)[lane] } else { 0 }
   }
 
   // Every step that's played or drawn keeps the rules for carpet, knobs and wires.
   claim every drum: Drum {
     every step in 0..steps_per_bar {
-      account = shuffle(groove, phase, step, after_steps(groove, phase, start, step), drum)
+      account = shuffle(room, phase, step, after_steps(room, phase, start, step), drum)
       played = result[Int(drum)].steps[step]
       if step == 15 and ends_grounded(@route, bar) {
         is_grounding_of(account, played)
@@ -215,24 +213,24 @@ pub fn Forecast.walks_in(self, bar: Size) -> List<Walk> {
   claim every lane in 0..lane_count {
     every step, account in result[lane].steps {
       account.sparked == 0
-        or (groove.lanes[lane][step].knob?.gap == account.sparked
+        or (room.lanes[lane][step].knob?.gap == account.sparked
           and account.sparked <= account.carried_in + account.gathered)
     }
   }
 
   (charges, letter, is_grounded) = (@start_of(bar), @route.letter_in(bar), @route.is_grounded(bar))
   Drum.all.map(
-    drum => walk(@route.groove(letter), phase_of(bar), charges, drum, is_grounded: is_grounded)
+    drum => walk(@route.room(letter), phase_of(bar), charges, drum, is_grounded: is_grounded)
   )
 }
 
 // Whether there's a knob here that fires in none of the first `bars` bars.
 spec fn is_idle_until(route: Route, letter: RoomLetter, drum: Drum, step: Step, bars: Int) -> Bool {
-  route.rooms[Int(letter)] is some(groove)
-    and groove.tile(drum, step).knob is not none
+  route.rooms[Int(letter)] is some(room)
+    and room.tile(drum, step).knob is not none
     and every bar in 0..bars {
       route.letter_in(bar.floor_mod(route.lap())) != letter
-        or not fires(groove, phase_in(bar), carried_into(route, bar), drum, step)
+        or not fires(room, phase_in(bar), carried_into(route, bar), drum, step)
     }
 }
 
@@ -245,8 +243,8 @@ pub fn Forecast.idle_knobs(self, letter: RoomLetter) -> Marks {
     }
   }
 
-  groove = @route.groove(letter)
-  var idle = mark_knobs(groove)
+  room = @route.room(letter)
+  var idle = mark_knobs(room)
   for bar, start in @starts {
     invariant every drum: Drum {
       every step in 0..steps_per_bar {
@@ -255,7 +253,7 @@ pub fn Forecast.idle_knobs(self, letter: RoomLetter) -> Marks {
     }
 
     if @route.letter_in(bar) == letter and idle.any(lane => lane.has(true)) {
-      unmark_fired(edit idle, groove, phase_of(bar), start)
+      unmark_fired(edit idle, room, phase_of(bar), start)
     }
   }
 
@@ -300,16 +298,16 @@ pub proof fn plays_the_same_for_ever(forecast: Forecast, bar: Size, later: Size)
 
   if forecast.repeat() is some(found) { repeats_for_ever(forecast.route, found, bar) }
   turns_come_round(forecast.route, later, bar)
-  (groove, start) = (played_in(forecast.route, bar), carried_into(forecast.route, bar))
+  (room, start) = (played_in(forecast.route, bar), carried_into(forecast.route, bar))
   (one, other) = (phase_in(later), phase_in(bar))
   prove every drum: Drum {
     every step in 0..steps_per_bar {
-      shuffle(groove, one, step, after_steps(groove, one, start, step), drum)
-        == shuffle(groove, other, step, after_steps(groove, other, start, step), drum)
+      shuffle(room, one, step, after_steps(room, one, start, step), drum)
+        == shuffle(room, other, step, after_steps(room, other, start, step), drum)
     }
   } by {
-    steps_alike(groove, one, other, start, step)
-    shuffles_alike(groove, one, other, step, after_steps(groove, one, start, step))
+    steps_alike(room, one, other, start, step)
+    shuffles_alike(room, one, other, step, after_steps(room, one, start, step))
   }
 }
 

@@ -1,38 +1,38 @@
 import random
 import ./bar { walk }
 import ./charge { Account }
-import ./groove { Drum, Gap, Pile, Step, Turn, Wire }
 import ./helpers { hang, lone_kick, route_of, save_and_spend }
 import ./presets { Preset }
+import ./room { Drum, Gap, Pile, Step, Turn, Wire }
 
 test "bare floors repeat every bar" {
-  expect Forecast(Route(Groove {})).repeat() == Repeat { lead_in: 0, length: 1 }
+  expect Forecast(Route(Room {})).repeat() == Repeat { lead_in: 0, length: 1 }
 }
 
 test "lanes that come round in 3 and 4 bars repeat together in 12" {
-  var groove = Groove {}
-  groove.lay(:kick, "1000000000000000", [(0, 3)])
-  groove.lay(:bell, "1000000000000000", [(0, 4)])
-  forecast = Forecast(Route(groove))
+  var room = Room {}
+  room.lay(:kick, "1000000000000000", [(0, 3)])
+  room.lay(:bell, "1000000000000000", [(0, 4)])
+  forecast = Forecast(Route(room))
   expect forecast.repeat() == Repeat { lead_in: 0, length: 12 }
   expect forecast.first_like(29) == 5
   expect forecast.start_of(29) == [2, 0, 0, 0, 1]
 }
 
 test "bars that sound the same aren't a repeat while charge is still building up" {
-  var groove = Groove {}
-  groove.lay(:kick, "5000000000000000", [(0, 3)])
-  forecast = Forecast(Route(groove))
-  expect walk(groove, 0, forecast.start_of(each(0..20)), :kick).hits() == [0]
+  var room = Room {}
+  room.lay(:kick, "5000000000000000", [(0, 3)])
+  forecast = Forecast(Route(room))
+  expect walk(room, 0, forecast.start_of(each(0..20)), :kick).hits() == [0]
   expect forecast.repeat() == Repeat { lead_in: 12, length: 1 }
 }
 
-test "a groove that's too long to forecast reports no repeat, and still plays on" {
-  var groove = Groove {}
-  groove.lay(:kick, "1000000000000000", [(0, 7)])
-  groove.lay(:snare, "1000000000000000", [(0, 11)])
-  groove.lay(:hat, "1000000000000000", [(0, 13)])
-  forecast = Forecast(Route(groove))
+test "a song that's too long to forecast reports no repeat, and still plays on" {
+  var room = Room {}
+  room.lay(:kick, "1000000000000000", [(0, 7)])
+  room.lay(:snare, "1000000000000000", [(0, 11)])
+  room.lay(:hat, "1000000000000000", [(0, 13)])
+  forecast = Forecast(Route(room))
   expect forecast.repeat() is none
   expect forecast.start_of(1000) == [6, 10, 12, 0, 0]
   expect forecast.start_of(1001) == no_charges
@@ -71,22 +71,22 @@ test "a loop can begin in the middle of a lap" {
 }
 
 test "the same leftovers at another place in the route aren't a repeat" {
-  var groove = Groove {}
-  groove.lay(:kick, "4000000000000000", [(0, 4)])
-  forecast = Forecast(route_of("A3 B1", [groove, Groove {}]))
+  var room = Room {}
+  room.lay(:kick, "4000000000000000", [(0, 4)])
+  forecast = Forecast(route_of("A3 B1", [room, Room {}]))
   expect kick_leftovers(forecast) == [0, 0, 0, 0] and kick_hits(forecast) == [[0], [0], [0], []]
   expect forecast.repeat() == Repeat { lead_in: 0, length: 4 }
 }
 
 test "a stop's bars set the length of the loop" {
   (stop, length) = each(("A1", 12), ("A8", 24), ("A16", 48), ("A7", 84))
-  expect Forecast(route_of(stop, [Preset.sock_hop.song().route.groove(:a)])).repeat()
+  expect Forecast(route_of(stop, [Preset.sock_hop.song().route.room(:a)])).repeat()
     == Repeat { lead_in: 1, length }
 }
 
 test "grounding Sock hop after 4 bars keeps their hits, and repeats them" {
-  groove = Preset.sock_hop.song().route.groove(:a)
-  (plain, grounded) = (Forecast(Route(copy groove)), Forecast(route_of("A4!", [groove])))
+  room = Preset.sock_hop.song().route.room(:a)
+  (plain, grounded) = (Forecast(Route(copy room)), Forecast(route_of("A4!", [room])))
   expect grounded.repeat() == Repeat { lead_in: 0, length: 4 }
   for bar in 0..4 {
     expect grounded.walks_in(bar).map(lane => lane.hits())
@@ -113,17 +113,17 @@ test "a knob sounds only in its turn, and the charge builds up meanwhile" {
 }
 
 test "turns are counted from bar 1, through every stop and lap" {
-  rooms = [lone_kick(:even_bars), Groove {}]
+  rooms = [lone_kick(:even_bars), Room {}]
   expect kick_in_first(4, route_of("B1 A3", rooms)).0 == [2, 4]
   expect kick_in_first(4, route_of("A3 B1", rooms)).0 == [2]
   expect kick_in_first(12, route_of("A2 B1", rooms)).0 == [2, 4, 8, 10]
 }
 
 test "no wire acts for a locked knob" {
-  var groove = lone_kick(:even_bars)
-  groove.connect(:kick, :snare)
-  groove.set_gap(:snare, 4, 3)
-  forecast = Forecast(route_of("A4!", [groove]))
+  var room = lone_kick(:even_bars)
+  room.connect(:kick, :snare)
+  room.set_gap(:snare, 4, 3)
+  forecast = Forecast(route_of("A4!", [room]))
   for bar in 0..4 {
     [kick, snare, ..] = forecast.walks_in(bar) else panic("there are five lanes")
     expect (kick.hits(), snare.hits(), snare.total.wired_in)
@@ -147,12 +147,12 @@ test "the same leftovers at another place in the turns aren't a repeat" {
 }
 
 test "turns go on past the horizon" {
-  var groove = lone_kick(:last_of_four)
+  var room = lone_kick(:last_of_four)
   for (drum, gap) in [(Drum.snare, 7), (Drum.hat, 11), (Drum.tom, 13)] {
-    groove.lay(drum, "1000000000000000", [(0, gap)])
+    room.lay(drum, "1000000000000000", [(0, gap)])
   }
 
-  forecast = Forecast(Route(groove))
+  forecast = Forecast(Route(room))
   expect forecast.repeat() is none
   for number in 997..=1008 {
     expect forecast.walks_in(number - 1)[0].total.sparked == if number % 4 == 0 { 4 } else { 0 }
@@ -161,15 +161,15 @@ test "turns go on past the horizon" {
 
 test "a knob whose room never comes in its turn is found never to fire" {
   (turn, is_idle) = each((Turn.even_bars, true), (Turn.odd_bars, false))
-  forecast = Forecast(route_of("A1 B1", [lone_kick(turn), Groove {}]))
+  forecast = Forecast(route_of("A1 B1", [lone_kick(turn), Room {}]))
   expect forecast.idle_knobs(:a)[0][0] == is_idle
 }
 
 test "a fill in Big drop adds one hit to its last bar, and changes no other" {
-  var route = Preset.big_drop.song().route, drop = copy route.groove(:c)
+  var route = Preset.big_drop.song().route, drop = copy route.room(:c)
   plain = Forecast(copy route)
   hang(edit drop, :hat, 12, 8, :last_of_four)
-  route.set_groove(:c, drop)
+  route.set_room(:c, drop)
   filled = Forecast(route)
   for bar in 0..15 { expect filled.walks_in(bar) == plain.walks_in(bar) }
 
@@ -191,19 +191,19 @@ fn model_allows(turn: Turn, number: Int) -> Bool {
 }
 
 // The rules written out plainly, a wire at a time. It returns the bar's hits.
-fn model_bar(groove: Groove, number: Int, edit held: List<Int>) -> List<(Drum, Int)> {
+fn model_bar(room: Room, number: Int, edit held: List<Int>) -> List<(Drum, Int)> {
   var hits = List<(Drum, Int)>()
   for step in 0..16 {
     for lane, drum in Drum.all {
-      held[lane] += groove.lanes[lane][step].pile
-      knob = groove.lanes[lane][step].knob else continue
+      held[lane] += room.lanes[lane][step].pile
+      knob = room.lanes[lane][step].knob else continue
       if model_allows(knob.turn, number) and held[lane] >= knob.gap {
         held[lane] -= knob.gap
         hits.push((drum, step))
       }
     }
 
-    for wire in groove.wires {
+    for wire in room.wires {
       if not hits.has((wire.from, step)) { continue }
       held[Int(wire.to)] += if wire.effect == :charges { wire.amount } else { -wire.amount }
     }
@@ -218,35 +218,35 @@ test "every bar matches a plain model that never loops" (
   tiles: List<(Drum, Step, Pile, Gap?, Turn)>,
   wires: List<Wire>,
 ) {
-  var groove = Groove { wires: wires[..min(wires.size, 8)] }
+  var room = Room { wires: wires[..min(wires.size, 8)] }
   for (drum, step, pile, gap, turn) in tiles {
-    groove.set_pile(drum, step, pile)
-    hang(edit groove, drum, step, gap, turn)
+    room.set_pile(drum, step, pile)
+    hang(edit room, drum, step, gap, turn)
   }
 
-  forecast = Forecast(Route(groove))
+  forecast = Forecast(Route(room))
   var held = List.filled(5, 0)
   for bar in 0..30 {
     start = forecast.start_of(bar)
     expect Drum.all.all(drum => start[Int(drum)] == held[Int(drum)])
-    hits = model_bar(groove, bar + 1, edit held)
+    hits = model_bar(room, bar + 1, edit held)
     for drum in Drum.all {
-      expect walk(groove, phase_of(bar), start, drum).hits()
+      expect walk(room, phase_of(bar), start, drum).hits()
         == hits.filter(hit => hit.0 == drum).map(hit => hit.1)
     }
   }
 }
 
 // Most tiles are bare, so that the loops are of many lengths.
-fn random_groove(edit rng: random.Rng, turns: [Turn]) -> Groove {
-  var groove = Groove {}
+fn random_room(edit rng: random.Rng, turns: [Turn]) -> Room {
+  var room = Room {}
   for _ in 0..rng.below(12) {
     (drum, step) = (Drum.all[rng.below(5)], rng.below(16))
-    groove.set_pile(drum, step, rng.below(9))
-    hang(edit groove, drum, rng.below(16), 1 + rng.below(20), turns[rng.below(turns.size)])
+    room.set_pile(drum, step, rng.below(9))
+    hang(edit room, drum, rng.below(16), 1 + rng.below(20), turns[rng.below(turns.size)])
     to = Drum.all[rng.below(5)]
-    if to != drum and groove.wires.size < 8 {
-      groove.wires.push(Wire {
+    if to != drum and room.wires.size < 8 {
+      room.wires.push(Wire {
         from: drum,
         to,
         effect: if step < 6 { :drains } else { :charges },
@@ -255,30 +255,30 @@ fn random_groove(edit rng: random.Rng, turns: [Turn]) -> Groove {
     }
   }
 
-  groove
+  room
 }
 
 test "a route's bars and its repeat match a plain model that walks from stop to stop" (seed: u32) {
-  var rng = random.new(seed), grooves = List<Groove>(), stops = List<(Int, Int, Bool)>()
+  var rng = random.new(seed), rooms = List<Room>(), stops = List<(Int, Int, Bool)>()
   turns = Turn.all[..each(1, 3, 5)]
-  for room in 0..1 + rng.below(3) {
-    grooves.push(random_groove(edit rng, turns))
-    for _ in 0..1 + rng.below(2) { stops.push((room, 1 + rng.below(3), rng.below(8) == 0)) }
+  for letter in 0..1 + rng.below(3) {
+    rooms.push(random_room(edit rng, turns))
+    for _ in 0..1 + rng.below(2) { stops.push((letter, 1 + rng.below(3), rng.below(8) == 0)) }
   }
 
   rng.shuffle(edit stops)
   words = stops.map(stop => "{["A", "B", "C"][stop.0]}{stop.1}{if stop.2 { "!" } else { "" }}")
-  forecast = Forecast(route_of(words.join(" "), grooves))
+  forecast = Forecast(route_of(words.join(" "), rooms))
 
   var knobs = List<Turn>()
-  for groove in grooves {
-    for lane in groove.lanes { knobs.extend(lane.filter_map(tile => tile.knob?.turn)) }
+  for room in rooms {
+    for lane in room.lanes { knobs.extend(lane.filter_map(tile => tile.knob?.turn)) }
   }
 
   var held = List.filled(5, 0), seen = List<(Int, Int, List<Int>, List<Bool>)>()
   var fired = Set<(Int, Drum, Int)>(), first_repeat: Repeat? = none
   while seen.size < 40 {
-    for stop, (room, bars, is_grounded) in stops {
+    for stop, (letter, bars, is_grounded) in stops {
       for within in 0..bars {
         bar = seen.size
 
@@ -289,8 +289,8 @@ test "a route's bars and its repeat match a plain model that walks from stop to 
           first_repeat = Repeat { lead_in, length: bar - lead_in }
         }
 
-        hits = model_bar(grooves[room], bar + 1, edit held)
-        for (drum, step) in hits { fired.add((room, drum, step)) }
+        hits = model_bar(rooms[letter], bar + 1, edit held)
+        for (drum, step) in hits { fired.add((letter, drum, step)) }
         if is_grounded and within == bars - 1 { held.fill(0) }
         for lane, found in forecast.walks_in(bar) {
           expect found.total.carried_in == start.2[lane] and found.total.stored == held[lane]
@@ -303,12 +303,12 @@ test "a route's bars and its repeat match a plain model that walks from stop to 
   }
 
   if forecast.bar_count() <= seen.size {
-    for room, groove in grooves {
-      idle = forecast.idle_knobs(RoomLetter.all[room])
+    for letter, room in rooms {
+      idle = forecast.idle_knobs(RoomLetter.all[letter])
       for lane, drum in Drum.all {
         for step in 0..16 {
           expect idle[lane][step]
-            == (groove.tile(drum, step).knob is not none and not fired.has((room, drum, step)))
+            == (room.tile(drum, step).knob is not none and not fired.has((letter, drum, step)))
         }
       }
     }

@@ -1,9 +1,9 @@
 // The things that a lane's picture is made of.
 import ./charge { Account, capacity }
-import ./groove { Knob, Pile, steps_per_bar }
 import ./layout {
   Layout, charge_y, floor_y, hand_y, knob_radius, knob_y, lane_height, tag_depth, tag_width,
 }
+import ./room { Knob, Pile, steps_per_bar }
 import ./shapes
 
 pub view Corridor(layout: Layout) {

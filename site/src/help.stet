@@ -4,8 +4,8 @@ import widgets/shortcuts
 import ./charge { capacity }
 import ./commands
 import ./furnishings { EarthIcon }
-import ./groove { Turn, max_gap, max_pile }
 import ./recording { max_bars }
+import ./room { Turn, max_gap, max_pile }
 import ./route { max_lap, max_rooms, max_stop_bars, max_stops }
 
 const lane_keys: List<(Text, Text)> = [

@@ -1,8 +1,8 @@
 // Steps and questions that the page tests share. Places in a lane are worked out here by hand.
 import test_tabs { BrowserTab, becomes_true, css, open_blank_tab }
 import ./gesture { Point }
-import ./groove { Drum, Gap, Groove, Step, Turn }
 import ./presets { Preset }
+import ./room { Drum, Gap, Room, Step, Turn }
 import ./route { RoomLetter, Rooms, Route, Stop }
 import ./song { Song }
 import ./song_code
@@ -14,29 +14,29 @@ pub const first_kick_piles = "8311234431001234"
 pub const old_sock_hop = "v1-100-16-04023212-8830101020304b4030100b001020304k102040602f100005102040607j30101932203520354035203520352033405g47000010102020303g4040505a403a2f102040504b20100e001020303e20100800"
 pub const old_big_drop = "v2-124-0-080140241.-8810101010102720201018100010101d001020304a000000001020304a00001433102310231023102310231023103436000000000000000000000010101c000000102029100007000010202810000000.-100000100000100000100000100000102210231023202420353047406a778888221010102510101025101010251010100000000000000000101010101010000000000000000000000000001010101010.-8e1020308e1020308e1020308e000000001030507g000000001030507g0000001034663310306a3310306a3310306a3300000006000000000000000000406a0006001020000000000010203900000000.x.x.x.x.x"
 
-// Reads stops such as "A2 B1!", in which ! is grounding. The grooves are for A, B and so on.
-pub fn route_of(stops: Str, grooves: [Groove]) -> Route {
-  var rooms: Rooms = [none; 8]
-  for at, groove in grooves { rooms[at] = groove }
+// Reads stops such as "A2 B1!", in which ! is grounding. The rooms are A, B and so on.
+pub fn route_of(stops: Str, rooms: [Room]) -> Route {
+  var slots: Rooms = [none; 8]
+  for at, room in rooms { slots[at] = room }
   list = stops.split(' ').list().map(word => Stop {
     letter: RoomLetter.all[Int(word[0] - 'A')],
     bars: word[1..].replace("!", "").to_int() else panic("a stop needs its bars"),
     is_grounded: word.ends_with("!"),
   })
 
-  Route.of(rooms, list) else panic("that isn't a route")
+  Route.of(slots, list) else panic("that isn't a route")
 }
 
 // Eight different rooms, each with eight wires, in 16 stops and 64 bars.
 pub fn largest_song() -> Song {
-  grooves = List.filled_by(8, room => {
-    var groove = copy Preset.all[room % 4].song().route.groove(:a)
-    groove.set_pile(:kick, 1, room)
-    while groove.wires.size < 8 { groove.connect(Drum.all[room % 4], :bell) }
-    groove
+  rooms = List.filled_by(8, at => {
+    var room = copy Preset.all[at % 4].song().route.room(:a)
+    room.set_pile(:kick, 1, at)
+    while room.wires.size < 8 { room.connect(Drum.all[at % 4], :bell) }
+    room
   })
 
-  route = route_of("H16 A1! B2 C3 D4! E5 F6 G7 A1 B2 C3! D4 E5 F2 G2 H1!", grooves)
+  route = route_of("H16 A1! B2 C3 D4! E5 F6 G7 A1 B2 C3! D4 E5 F2 G2 H1!", rooms)
   Song { route, tempo: 140, swing: 12 }
 }
 
@@ -46,30 +46,30 @@ pub fn link_to(route: Route) -> Text {
 
 // In room A the kick gathers 1 on every step, and in room B it has three knobs of 10.
 pub fn save_and_spend(stops: Str) -> Route {
-  var saving = Groove {}, spending = Groove {}
+  var saving = Room {}, spending = Room {}
   saving.lay(:kick, "1111111111111111", [])
   spending.lay(:kick, "0000000000000000", [(0, 10), (4, 10), (8, 10)])
   route_of(stops, [saving, spending])
 }
 
-pub fn hang(edit groove: Groove, drum: Drum, step: Step, gap: Gap?, turn: Turn) {
-  groove.lanes[Int(drum)][step] = groove.tile(drum, step).with_gap(gap).with_turn(turn)
+pub fn hang(edit room: Room, drum: Drum, step: Step, gap: Gap?, turn: Turn) {
+  room.lanes[Int(drum)][step] = room.tile(drum, step).with_gap(gap).with_turn(turn)
 }
 
 // The kick has some carpet and a knob on its first step, and all else is bare.
-pub fn lone_kick(turn: Turn, pile: Int = 4, gap: Int = 4) -> Groove {
-  var groove = Groove {}
-  groove.set_pile(:kick, 0, pile)
-  hang(edit groove, :kick, 0, gap, turn)
-  groove
+pub fn lone_kick(turn: Turn, pile: Int = 4, gap: Int = 4) -> Room {
+  var room = Room {}
+  room.set_pile(:kick, 0, pile)
+  hang(edit room, :kick, 0, gap, turn)
+  room
 }
 
 // The kick has pile 3 on step 5, and a knob of gap 8 there for even bars.
 pub fn link_with_tag() -> Text {
-  var groove = Groove {}
-  groove.set_pile(:kick, 4, 3)
-  hang(edit groove, :kick, 4, 8, :even_bars)
-  link_to(route_of("A1", [groove]))
+  var room = Room {}
+  room.set_pile(:kick, 4, 3)
+  hang(edit room, :kick, 4, 8, :even_bars)
+  link_to(route_of("A1", [room]))
 }
 
 pub fn lane(name: Str) -> Text { css("#lane-{name}") }

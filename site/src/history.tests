@@ -1,7 +1,7 @@
-import ./groove { Groove }
+import ./room { Room }
 import ./route { Route }
 
-fn song_at(tempo: Int) -> Song { Song { route: Route(Groove {}), tempo, swing: 0 } }
+fn song_at(tempo: Int) -> Song { Song { route: Route(Room {}), tempo, swing: 0 } }
 
 fn sheet(id: Str, tempo: Int) -> Sheet { Sheet { id, name: id, song: song_at(tempo) } }
 

@@ -2,8 +2,8 @@
 import icons { Icon }
 import ./charge { Account }
 import ./cursor { Spot }
-import ./groove { Knob, Phase, Turn, max_gap, max_pile }
 import ./player
+import ./room { Knob, Phase, Turn, max_gap, max_pile }
 import ./studio
 
 pub view Inspector() {
@@ -45,7 +45,7 @@ view Arrows() {
 }
 
 view Details(spot: Spot) {
-  live tile = player.groove.tile(spot.drum, spot.step)
+  live tile = player.room.tile(spot.drum, spot.step)
   live account = player.walks[Int(spot.drum)].steps[spot.step]
 
   <p

@@ -1,9 +1,9 @@
 import test_tabs { css, open_tab }
-import ./groove { Groove, Turn }
 import ./helpers {
   carpet_y, choose, click_at, copy_code, gap_y, knobs, listed, pick_stop, press_at, turns, lane,
   link_to, lone_kick, piles, route_of, step_x, told,
 }
+import ./room { Room, Turn }
 
 with test_tabs
 
@@ -137,13 +137,13 @@ test "a fill in Big drop is the same after a reload and through a link, unless t
 }
 
 test "the arrows go round the room's knobs, and change nothing" {
-  var groove = lone_kick(:every_bar)
-  groove.lay(:tom, "0000000000000000", [(2, 5), (15, 9)])
+  var room = lone_kick(:every_bar)
+  room.lay(:tom, "0000000000000000", [(2, 5), (15, 9)])
   (arrow, spots) = each(
     ("Next knob", ["Kick, step 1:", "Tom, step 3:", "Tom, step 16:", "Kick, step 1:"]),
     ("Previous knob", ["Tom, step 16:", "Tom, step 3:", "Kick, step 1:", "Tom, step 16:"]),
   )
-  tab = open_tab(link_to(route_of("A1 B1", [groove, Groove {}])))
+  tab = open_tab(link_to(route_of("A1 B1", [room, Room {}])))
   for spot in spots {
     tab.click(arrow)
     expect told(tab).starts_with(spot)

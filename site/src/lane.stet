@@ -4,9 +4,9 @@ import ./cursor { Spot }
 import ./fingers
 import ./furnishings { Carpet, Corridor, Door, Doorknob, Grounding, Limit, Transfers }
 import ./gesture { Gesture, Point }
-import ./groove { Drum, steps_per_bar }
 import ./layout { Layout, gap_at, hand_y, knob_radius, knob_y, lane_height, pile_y }
 import ./player
+import ./room { Drum, steps_per_bar }
 import ./shapes
 import ./studio
 
@@ -15,7 +15,7 @@ pub view Lane(drum: Drum, walk: Walk, layout: Layout) {
 
   // What a press would do where the pointer is.
   live aim = if @pointer is some(pointer) {
-    Gesture.at(player.groove, drum, layout, pointer)
+    Gesture.at(player.room, drum, layout, pointer)
   } else {
     none
   }
@@ -89,13 +89,13 @@ view Picture(drum: Drum, walk: Walk, layout: Layout) {
 
   <Corridor layout={layout}/>
   for step in 0..steps_per_bar {
-    if player.groove.tile(drum, step).knob is not none { <Door layout={layout} step={step}/> }
+    if player.room.tile(drum, step).knob is not none { <Door layout={layout} step={step}/> }
   }
   <path class="swell-fill" d="{@swell} V{hand_y} H0 Z"/>
   <path class="swell" d={@swell}/>
   <Limit layout={layout}/>
   for step, account in walk.steps key step {
-    tile = player.groove.tile(drum, step)
+    tile = player.room.tile(drum, step)
     <Carpet layout={layout} step={step} pile={tile.pile}/>
     if tile.knob is some(knob) {
       <Doorknob
@@ -122,7 +122,7 @@ view Picture(drum: Drum, walk: Walk, layout: Layout) {
 
 // Says what a lane still lacks.
 view Hints(drum: Drum, x: F64) {
-  live tiles = player.groove.lanes[Int(drum)]
+  live tiles = player.room.lanes[Int(drum)]
 
   if @tiles.all(tile => tile.knob is none) {
     <text class="hint" x={x} y={hand_y / 2.0}>"Click up here to hang a doorknob"</text>

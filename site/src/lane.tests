@@ -1,9 +1,9 @@
 import test_tabs { BrowserTab, css, open_tab }
-import ./groove { Groove, Turn, Wire }
 import ./helpers {
   first_kick_piles, gap_y, hang, lane, link_to, listed, lone_kick, mouse_screen, piles, route_of,
   save_and_spend, step_x, told,
 }
+import ./room { Room, Turn, Wire }
 
 with test_tabs
 
@@ -27,9 +27,9 @@ test "the swell just touches a knob that takes all of the charge" {
 }
 
 test "the highest swell stays in view, and comes back down to the line of the limit" {
-  var groove = Groove {}
-  groove.lay(:tom, "8888000000000000", [])
-  tab = open_tab(link_to(route_of("A1", [groove])))
+  var room = Room {}
+  room.lay(:tom, "8888000000000000", [])
+  tab = open_tab(link_to(route_of("A1", [room])))
   expect (tab.attribute(css("#lane-tom .swell"), "d") else "").contains("248.0,1.2 248.0,6.0")
   expect tab.attribute(css("#lane-tom .limit path"), "d") == "M52 6 H1000"
   expect tab.texts(css("#lane-tom .limit")) == ["max 24"]
@@ -43,10 +43,10 @@ test "the widest knob hangs clear below the line of the limit, locked or not" {
 }
 
 test "a draining wire, overflow and grounding each have their own mark, even on one step" {
-  var groove = Groove { wires: [Wire { from: :kick, to: :tom, effect: :drains, amount: 3 }] }
-  groove.lay(:kick, "0000000000000001", [(15, 1)])
-  groove.lay(:tom, "8880000000000008", [])
-  tab = open_tab(link_to(route_of("A1! A1", [groove])))
+  var room = Room { wires: [Wire { from: :kick, to: :tom, effect: :drains, amount: 3 }] }
+  room.lay(:kick, "0000000000000001", [(15, 1)])
+  room.lay(:tom, "8880000000000008", [])
+  tab = open_tab(link_to(route_of("A1! A1", [room])))
   marks =
     ["drains", "overflow", "grounding"].map(kind => tab.texts(css("#lane-tom .{kind}")).join(" "))
   expect marks == ["−3", "▲5", "−24"] and tab.count(css(".lane .earth")) == 5
@@ -77,10 +77,10 @@ test "a knob that never fires is marked, and one that only rests isn't" {
 }
 
 test "a knob shows its turn unless that's every bar, and is a padlock outside it" {
-  var groove = Groove {}
-  groove.lay(:hat, "8888800000000000", [])
-  for step, turn in Turn.all { hang(edit groove, :hat, step, step + 1, turn) }
-  tab = open_tab(link_to(route_of("A1!", [groove])))
+  var room = Room {}
+  room.lay(:hat, "8888800000000000", [])
+  for step, turn in Turn.all { hang(edit room, :hat, step, step + 1, turn) }
+  tab = open_tab(link_to(route_of("A1!", [room])))
   for (firing, locked) in [("124", "35"), ("13", "245"), ("12", "345"), ("135", "24")] {
     expect tab.texts(css(".turn")) == ["odd", "even", "1st", "4th"]
     expect tab.texts(css(".knob.fires")).join("") == firing

@@ -1,7 +1,7 @@
 // Where things are in a lane's picture. Charge and gaps share one scale, so a doorknob fires just
 // where the swell of charge rises to meet it.
 import ./charge { capacity }
-import ./groove { Gap, Pile, Step, max_gap, max_pile, steps_per_bar }
+import ./room { Gap, Pile, Step, max_gap, max_pile, steps_per_bar }
 
 pub const lane_height = 126.0
 pub const floor_y = 113.0

@@ -2,8 +2,8 @@
 import fields
 import extra/data_table
 import ./charge { Account, capacity }
-import ./groove { Drum }
 import ./player
+import ./room { Drum }
 
 data Entry {
   lane: Text,

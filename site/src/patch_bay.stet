@@ -1,9 +1,9 @@
 // The wires as they run between the lanes, and the sockets that a new one is dragged from.
 import widgets/toasts
 import ./gesture { Point }
-import ./groove { Drum, Wire, lane_count, max_wires }
 import ./layout { lane_height }
 import ./player
+import ./room { Drum, Wire, lane_count, max_wires }
 import ./studio { Pull }
 
 const width = 150.0
@@ -33,7 +33,7 @@ pub view PatchBay() {
     to = lane_at(end) else return
     if from == to {
       toasts.show("Drag from a socket to another lane, to run a wire there.")
-    } else if studio.route.groove(letter).wires.size == max_wires {
+    } else if studio.route.room(letter).wires.size == max_wires {
       toasts.show("All {max_wires} wires are in use. Cut one first.")
     } else {
       studio.add_wire(letter, from, to)
@@ -54,8 +54,8 @@ pub view PatchBay() {
     on.contextmenu={if studio.pull?.is_finger == false { studio.set_pull(none) }}
     on.pointercancel={studio.set_pull(none)}
   >
-    for index, wire in player.groove.wires key index {
-      <Cable wires={player.groove.wires} index={index} wire={wire}/>
+    for index, wire in player.room.wires key index {
+      <Cable wires={player.room.wires} index={index} wire={wire}/>
     }
     for drum in Drum.all {
       <g

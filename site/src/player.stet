@@ -4,7 +4,7 @@
 // The player keeps no charge of its own. It reads each bar from the forecast, so what's heard is
 // what's drawn, even just after an edit.
 import widgets/toasts
-import ./groove { Drum, Gap, Step, phase_of, steps_per_bar }
+import ./room { Drum, Gap, Step, phase_of, steps_per_bar }
 import ./speaker { Speaker, seconds_now }
 import ./studio
 
@@ -60,7 +60,7 @@ pub live shown_bar = if @is_left_behind {
 pub live shown_step = if @is_left_behind { none } else { @step }
 pub live phase = phase_of(@shown_bar)
 pub live letter = studio.route.letter_in(@shown_bar)
-pub live groove = studio.route.groove(@letter)
+pub live room = studio.route.room(@letter)
 pub live idle_knobs = studio.forecast.idle_knobs(@letter)
 pub live walks = studio.forecast.walks_in(@shown_bar)
 
@@ -143,7 +143,7 @@ fn rewind_to(time: F64) {
 
 // Cues steps up to the lookahead. Their hits take the place of any that were sent for that time.
 fn cue_ahead(now: F64) {
-  // After a stall, the groove picks up where it was, and doesn't rush through what it missed.
+  // After a stall, the song picks up where it was, and doesn't rush through what it missed.
   if @due <= now { @due = now + notice / 2.0 }
   @cues.retain(cue => cue.at + cue.length > now)
 

@@ -211,9 +211,9 @@ test "the rooms are heard in turn, with the charge that's carried through each d
 
 // The bell marks the start of bar 1.
 test "a stroke keeps the lanes in its room, while the music goes on to the next" {
-  var route = save_and_spend("A1 B1"), first_room = copy route.groove(:a)
+  var route = save_and_spend("A1 B1"), first_room = copy route.room(:a)
   first_room.lay(:bell, "1000000000000000", [(0, 1)])
-  route.set_groove(:a, first_room)
+  route.set_room(:a, first_room)
   tab = open_tab(link_to(route))
   tab.set_frame_rate(5)
   tab.click("Play")

@@ -1,10 +1,10 @@
-// Shows how many bars pass before the groove repeats, and what each of them plays.
+// Shows how many bars pass before the song repeats, and what each of them plays.
 import icons { Icon }
 import ./bar { Walk }
 import ./forecast { horizon }
 import ./furnishings { Earth }
-import ./groove { Drum }
 import ./player
+import ./room { Drum }
 import ./studio
 
 const bars_per_page = 30

@@ -48,7 +48,7 @@ test "playing past the last bar skips the lead-in" {
 }
 
 // Three lanes gather one unit a bar, for knobs of 7, 11 and 13. They meet again after 1,001 bars.
-test "a groove with no repeat in sight says so, and can be stepped past the horizon" {
+test "a song with no repeat in sight says so, and can be stepped past the horizon" {
   bare = "0".repeat(30)
   tab = open_tab("/#v1-120-0--17{bare}1b{bare}1d{bare}00{bare}00{bare}")
   expect tab.texts(css(".preview h2")) == ["No repeat within 999 bars"]

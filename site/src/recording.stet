@@ -3,7 +3,7 @@ import ./forecast {
   Forecast, is_in_turn, keeps_turns, played_in, plays_the_same_for_ever, start_alike,
   turns_come_round,
 }
-import ./groove { Drum, Step, steps_per_bar }
+import ./room { Drum, Step, steps_per_bar }
 import ./route { Route }
 import ./song { Song }
 import ./synth { sample_rate, samples_in }

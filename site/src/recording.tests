@@ -1,15 +1,15 @@
 import codec
 import sha256 { sha256 }
-import ./groove { Groove, Turn, Wire }
 import ./helpers { hang, lone_kick, old_big_drop, old_sock_hop, route_of, save_and_spend }
 import ./presets { Preset }
+import ./room { Room, Turn, Wire }
 import ./song_code
 
 // A bar is two seconds, and the bell rings on the last step of every second one.
 fn lone_bell() -> Song {
-  var groove = Groove {}
-  groove.lay(:bell, "5000000000000000", [(15, 10)])
-  Song { route: Route(groove), tempo: 120, swing: 0 }
+  var room = Room {}
+  room.lay(:bell, "5000000000000000", [(15, 10)])
+  Song { route: Route(room), tempo: 120, swing: 0 }
 }
 
 fn is_silent(samples: [F32]) -> Bool { samples.all(sample => sample == 0.0) }
@@ -17,22 +17,22 @@ fn is_silent(samples: [F32]) -> Bool { samples.all(sample => sample == 0.0) }
 test "a loop is recorded without its lead-in, and a long one is cut short" {
   expect Excerpt.of(Forecast(Preset.sock_hop.song().route))
     == Excerpt { first: 1, count: 12, is_loop: true }
-  var groove = copy lone_bell().route.groove(:a)
-  groove.lay(:kick, "1000000000000000", [(0, 17)])
-  groove.lay(:hat, "1000000000000000", [(0, 3)])
-  expect Excerpt.of(Forecast(Route(groove))) == Excerpt { first: 0, count: 64, is_loop: false }
+  var room = copy lone_bell().route.room(:a)
+  room.lay(:kick, "1000000000000000", [(0, 17)])
+  room.lay(:hat, "1000000000000000", [(0, 3)])
+  expect Excerpt.of(Forecast(Route(room))) == Excerpt { first: 0, count: 64, is_loop: false }
 }
 
 test "a loop of 64 bars is recorded whole, and one of 65 isn't" {
   // The kick sparks in every 16th bar, and it takes four of its sparks to pay for the snare's.
-  var groove = Groove { wires: [Wire { from: :kick, to: :snare, effect: :charges, amount: 1 }] }
-  groove.lay(:kick, "1000000000000000", [(0, 16)])
-  groove.lay(:snare, "0000000000000000", [(1, 4)])
-  expect Excerpt.of(Forecast(Route(copy groove))) == Excerpt { first: 0, count: 64, is_loop: true }
+  var room = Room { wires: [Wire { from: :kick, to: :snare, effect: :charges, amount: 1 }] }
+  room.lay(:kick, "1000000000000000", [(0, 16)])
+  room.lay(:snare, "0000000000000000", [(1, 4)])
+  expect Excerpt.of(Forecast(Route(copy room))) == Excerpt { first: 0, count: 64, is_loop: true }
 
-  groove.set_gap(:kick, 0, 13)
-  groove.set_gap(:snare, 1, 5)
-  expect Excerpt.of(Forecast(Route(groove))) == Excerpt { first: 0, count: 64, is_loop: false }
+  room.set_gap(:kick, 0, 13)
+  room.set_gap(:snare, 1, 5)
+  expect Excerpt.of(Forecast(Route(room))) == Excerpt { first: 0, count: 64, is_loop: false }
 }
 
 test "a loop is recorded from the start of a lap, and a long one in whole laps" {
@@ -42,7 +42,7 @@ test "a loop is recorded from the start of a lap, and a long one in whole laps" 
     ("A7", Excerpt { first: 0, count: 63, is_loop: false }),
     ("A4!", Excerpt { first: 0, count: 4, is_loop: true }),
   )
-  expect Excerpt.of(Forecast(route_of(stop, [Preset.sock_hop.song().route.groove(:a)]))) == excerpt
+  expect Excerpt.of(Forecast(route_of(stop, [Preset.sock_hop.song().route.room(:a)]))) == excerpt
   expect Excerpt.of(Forecast(save_and_spend("A2 B1")))
     == Excerpt { first: 3, count: 3, is_loop: true }
 }
@@ -74,9 +74,9 @@ const one_bar = Excerpt { first: 0, count: 1, is_loop: true }
 // At 100 beats a minute, a step is 6,615 samples.
 test "swing delays every second step in the file, and leaves the bar as long as it was" {
   (swing, delay) = each((0, 0), (20, 1_323), (40, 2_646))
-  var groove = Groove {}
-  groove.lay(:hat, "1110000000000001", [(0, 1), (1, 1), (2, 1), (15, 1)])
-  levels = levels_in(wav(Song { route: Route(groove), tempo: 100, swing }, one_bar, Drum.all))
+  var room = Room {}
+  room.lay(:hat, "1110000000000001", [(0, 1), (1, 1), (2, 1), (15, 1)])
+  levels = levels_in(wav(Song { route: Route(room), tempo: 100, swing }, one_bar, Drum.all))
 
   var expected = List.filled(16 * 6_615, 0.0)
   for start in [0, 6_615 + delay, 2 * 6_615, 15 * 6_615 + delay] {
@@ -88,9 +88,9 @@ test "swing delays every second step in the file, and leaves the bar as long as 
 }
 
 test "hits that land together are added up, and their peaks are rounded off and not clipped" {
-  var groove = Groove {}
-  for drum in Drum.all { groove.lay(drum, "8000000000000000", [(0, 8)]) }
-  levels = levels_in(wav(Song { route: Route(groove), tempo: 120, swing: 0 }, one_bar, Drum.all))
+  var room = Room {}
+  for drum in Drum.all { room.lay(drum, "8000000000000000", [(0, 8)]) }
+  levels = levels_in(wav(Song { route: Route(room), tempo: 120, swing: 0 }, one_bar, Drum.all))
   hits = Drum.all.map(drum => synth.hit(drum, 8))
   sums = List.filled_by(4_000, at => hits.sum(hit => F64(hit[at])))
 
@@ -172,18 +172,18 @@ test "a fill is in its own bar of the file" {
 }
 
 test "Sock hop with a fill is recorded from its bar 5, and has the fill in every fourth bar" {
-  var groove = copy Preset.sock_hop.song().route.groove(:a)
-  hang(edit groove, :kick, 15, 20, :last_of_four)
-  expect Excerpt.of(Forecast(Route(copy groove))) == Excerpt { first: 4, count: 12, is_loop: true }
-  expect bars_with_hit(Route(groove), :kick, 15) == [4, 8, 12]
+  var room = copy Preset.sock_hop.song().route.room(:a)
+  hang(edit room, :kick, 15, 20, :last_of_four)
+  expect Excerpt.of(Forecast(Route(copy room))) == Excerpt { first: 4, count: 12, is_loop: true }
+  expect bars_with_hit(Route(room), :kick, 15) == [4, 8, 12]
 }
 
 test "a loop that's too long is recorded from bar 1, and still has its fill in every fourth bar" {
   set_time_limit(120s)
 
-  var groove = copy Preset.sock_hop.song().route.groove(:a)
-  hang(edit groove, :kick, 15, 20, :last_of_four)
-  route = route_of("A7", [groove])
+  var room = copy Preset.sock_hop.song().route.room(:a)
+  hang(edit room, :kick, 15, 20, :last_of_four)
+  route = route_of("A7", [room])
   expect Excerpt.of(Forecast(copy route)) == Excerpt { first: 0, count: 63, is_loop: false }
   expect bars_with_hit(route, :kick, 15) == List.filled_by(15, fill => 4 * (fill + 1))
 }

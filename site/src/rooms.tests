@@ -1,10 +1,10 @@
 // Songs of several rooms: where an edit goes, where Undo goes, and what's saved.
 import test_tabs { BrowserTab, css, open_tab }
-import ./groove { Groove, Wire }
 import ./helpers {
   choose, copy_code, knobs, lane, largest_song, link_to, pick_stop, piles, place, route_of,
   save_and_spend,
 }
+import ./room { Room, Wire }
 import ./song_code
 
 with test_tabs
@@ -21,9 +21,9 @@ test "the lanes and the wires show the present bar's room, and an edit changes o
 }
 
 test "a wire that's cut in a new room stays in the old one, and Undo goes to where it was cut" {
-  var groove = Groove { wires: [Wire { from: :kick, to: :snare, effect: :charges, amount: 3 }] }
-  groove.lay(:kick, "0000000000000005", [(15, 2)])
-  tab = open_tab(link_to(route_of("A2!", [groove])))
+  var room = Room { wires: [Wire { from: :kick, to: :snare, effect: :charges, amount: 3 }] }
+  room.lay(:kick, "0000000000000005", [(15, 2)])
+  tab = open_tab(link_to(route_of("A2!", [room])))
   expect tab.texts(css(".ledger tbody tr"))[..2] == ["Kick 0 5 0 2 0 3", "Snare 0 0 3 0 0 3"]
   tab.click("Next bar")
   expect tab.texts(css(".ledger tbody tr"))[..2] == ["Kick 3 5 0 2 6 0", "Snare 3 0 3 0 6 0"]
@@ -72,7 +72,7 @@ test "Undo goes to the room that it brings back, and Redo stays at that bar" {
 test "undoing a tempo, or an opening, stays in the same bar" {
   tab = open_tab(link_to(save_and_spend("A1 B1")))
   tab.press_in("Tempo", "right")
-  tab.visit(link_to(route_of("A1 B1", [Groove {}, Groove {}])))
+  tab.visit(link_to(route_of("A1 B1", [Room {}, Room {}])))
   tab.click("Next bar")
   for _ in 0..2 {
     tab.click("Undo")

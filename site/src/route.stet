@@ -1,5 +1,5 @@
 // A song's rooms, and the order that they're walked in. Bars and stops are counted from 0.
-import ./groove { Groove, Turn }
+import ./room { Room, Turn }
 
 pub const max_rooms = 8
 pub const max_stops = 16
@@ -22,8 +22,8 @@ pub type Bars = Int where 1 <= it <= max_stop_bars
 
 pub data Stop { letter: RoomLetter, bars: Bars = 1, is_grounded: Bool = false }
 
-// What's in each room, or none if its letter is free.
-pub type Rooms = [Groove?; max_rooms]
+// A slot for each letter, which has its room, or none if the letter is free.
+pub type Rooms = [Room?; max_rooms]
 
 fn visits(stops: [Stop], letter: RoomLetter) -> Bool { stops.any(stop => stop.letter == letter) }
 
@@ -39,8 +39,8 @@ pub type Route { pub readonly rooms: Rooms, pub readonly stops: List<Stop> }
   claim every letter: RoomLetter { (@rooms[Int(letter)] is not none) == visits(@stops, letter) }
 
 // Room A for one bar.
-pub fn Route.new(take groove: Groove) -> Route {
-  Route { rooms: [groove, none, none, none, none, none, none, none], stops: [Stop { letter: :a }] }
+pub fn Route.new(take room: Room) -> Route {
+  Route { rooms: [room, none, none, none, none, none, none, none], stops: [Stop { letter: :a }] }
 }
 
 // Returns none if these don't make a route.
@@ -55,22 +55,22 @@ pub fn Route.of(take rooms: Rooms, take stops: List<Stop>) -> Route? {
 
 pub fn Route.has(self, letter: RoomLetter) -> Bool { @rooms[Int(letter)] is not none }
 
-pub fn Route.groove(self, letter: RoomLetter) -> read Groove {
+pub fn Route.room(self, letter: RoomLetter) -> read Room {
   require @has(letter)
 
   @rooms[Int(letter)] else panic("that letter is free")
 }
 
-pub fn Route.set_groove(edit self, letter: RoomLetter, take groove: Groove) {
+pub fn Route.set_room(edit self, letter: RoomLetter, take room: Room) {
   require @has(letter)
-  claim @rooms[Int(letter)] == old groove and @stops == old @stops
+  claim @rooms[Int(letter)] == old room and @stops == old @stops
 
   // Editing one room never changes another.
   claim every other: RoomLetter {
     other == letter or @rooms[Int(other)] == (old @rooms)[Int(other)]
   }
 
-  @rooms[Int(letter)] = groove
+  @rooms[Int(letter)] = room
 }
 
 // How many bars a lap has.
@@ -81,11 +81,11 @@ pub fn Route.lap(self) -> Int {
 }
 
 fn Route.has_turn(self, turn: Turn) -> Bool {
-  @rooms.any(room => room is some(groove) and groove.has_turn(turn))
+  @rooms.any(slot => slot is some(room) and room.has_turn(turn))
 }
 
-spec fn needs_cycle(groove: Groove, bars: Int) -> Bool {
-  any lane in groove.lanes {
+spec fn needs_cycle(room: Room, bars: Int) -> Bool {
+  any lane in room.lanes {
     any tile in lane {
       tile.knob is some(knob) and match knob.turn {
         :every_bar => bars == 1
@@ -99,7 +99,7 @@ spec fn needs_cycle(groove: Groove, bars: Int) -> Bool {
 // How many bars it takes for every knob's turn to come round.
 pub fn Route.turn_cycle(self) -> Int {
   // It's no longer than some knob needs, so a song without turns repeats as soon as it ever did.
-  claim result == 1 or any room in @rooms { room is some(groove) and needs_cycle(groove, result) }
+  claim result == 1 or any slot in @rooms { slot is some(room) and needs_cycle(room, result) }
 
   if @has_turn(:first_of_four) or @has_turn(:last_of_four) { return 4 }
   if @has_turn(:odd_bars) or @has_turn(:even_bars) { 2 } else { 1 }

@@ -2,7 +2,7 @@ import ./helpers { route_of }
 
 // Room A for 2 bars, room C for 3 that are grounded, and A again for 1.
 fn there_and_back() -> Route {
-  rooms: Rooms = [Groove {}, none, Groove {}, none, none, none, none, none]
+  rooms: Rooms = [Room {}, none, Room {}, none, none, none, none, none]
   stops: List<Stop> = [
     Stop { letter: :a, bars: 2 },
     Stop { letter: :c, bars: 3, is_grounded: true },
@@ -20,7 +20,7 @@ test "each stop is played for its bars, and then the lap starts again" {
 }
 
 test "a route needs a room for each stop, a stop for each room, and to be within the limits" {
-  rooms = Route(Groove {}).rooms
+  rooms = Route(Room {}).rooms
   expect Route.of(copy rooms, List.filled(16, Stop { letter: :a, bars: 4 })) is not none
   expect Route.of(copy rooms, List.filled(17, Stop { letter: :a })) is none
   expect Route.of(copy rooms, List.filled(5, Stop { letter: :a, bars: 13 })) is none
@@ -30,16 +30,16 @@ test "a route needs a room for each stop, a stop for each room, and to be within
 }
 
 // A room that's known by the pile of its first tile.
-fn marked(pile: Int) -> Groove {
-  var groove = Groove {}
-  groove.set_pile(:kick, 0, pile)
-  groove
+fn marked(pile: Int) -> Room {
+  var room = Room {}
+  room.set_pile(:kick, 0, pile)
+  room
 }
 
 test "a new room is a copy under the first free letter, and a room goes with its last stop" {
   var route = route_of("A2! B3 C4! B5", [marked(1), marked(2), marked(3)])
-  expect route.apply(3, :remove) == 2 and route.groove(:b) == marked(2)
-  expect route.apply(1, :remove) == 0 and not route.has(:b) and route.groove(:c) == marked(3)
+  expect route.apply(3, :remove) == 2 and route.room(:b) == marked(2)
+  expect route.apply(1, :remove) == 0 and not route.has(:b) and route.room(:c) == marked(3)
   expect route.apply(1, :new_room(:c)) == 2 and route.apply(0, :new_room(:a)) == 1
   expect route.apply(0, :visit_again(:c)) == 4
   expect route == route_of("A2! D1 C4! B1 C1", [marked(1), marked(3), marked(3), marked(1)])

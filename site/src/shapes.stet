@@ -1,7 +1,7 @@
 // The outlines that a lane is drawn with, as SVG paths.
 import ./bar { Walk }
-import ./groove { Pile }
 import ./layout { Layout, charge_y, floor_y, hand_y, pile_y }
+import ./room { Pile }
 
 // A number from -1 to 1 that looks random, but doesn't change when the picture is redrawn.
 fn wobble(seed: Int) -> F64 { (F64(seed * seed % 1009) * 12.9898).sin() }

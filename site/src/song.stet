@@ -1,5 +1,6 @@
-// A route through some rooms, and the pace that it's played at.
-import ./groove { Groove, Step, steps_per_bar }
+// A route through some rooms, and the pace that it's played at. The page's own words call this a
+// groove as well as a song, but the code always says song.
+import ./room { Room, Step, steps_per_bar }
 import ./route { Route }
 
 pub const min_tempo = 60
@@ -23,6 +24,6 @@ pub fn Song.step_seconds(self, step: Step) -> F64 {
 }
 
 test "swing lends time from each second step to the one before it" {
-  song = Song { route: Route(Groove {}), tempo: 120, swing: 50 }
+  song = Song { route: Route(Room {}), tempo: 120, swing: 50 }
   expect song.step_seconds(0) == 0.1875 and song.step_seconds(1) == 0.0625
 }

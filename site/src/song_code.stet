@@ -8,8 +8,8 @@
 // A tile's first symbol has its pile and its knob's turn, and the second has the gap. A turn of
 // every bar adds nothing to the pile, so such a song has the text that it had before there were
 // turns. A page from that time refuses any other, as a pile that's too thick.
-import ./groove {
-  Drum, Effect, Gap, Groove, Knob, Tile, Turn, Wire, WireAmount, lane_count, max_pile, max_wires,
+import ./room {
+  Drum, Effect, Gap, Knob, Room, Tile, Turn, Wire, WireAmount, lane_count, max_pile, max_wires,
   steps_per_bar,
 }
 import ./route { Bars, RoomLetter, Rooms, Route, Stop, max_rooms }
@@ -38,7 +38,7 @@ pub fn decode(code: Str) -> Song? {
   head = (try sections.first()).split('-').list()
   route = match head {
     ["v1", _, _, wires, tiles] if sections.size == 1 =>
-      Route(try read_groove(try read_numbers(tiles), try read_numbers(wires)))
+      Route(try room_from(try read_numbers(tiles), try read_numbers(wires)))
     ["v2", _, _, stops] =>
       try Route.of(try read_rooms(sections[1..]), try read_stops(try read_numbers(stops)))
     else => return none
@@ -95,11 +95,11 @@ proof fn plain_song_reads_back(song: Song) {
   require song.route.stops == [Stop { letter: :a }]
   claim decode(encode(song)) == song
 
-  groove = song.route.groove(:a)
-  (wires, tiles) = (wire_numbers(groove.wires), tile_numbers(groove))
+  room = song.route.room(:a)
+  (wires, tiles) = (wire_numbers(room.wires), tile_numbers(room))
   numbers_read_back(wires)
   numbers_read_back(tiles)
-  groove_reads_back(groove)
+  room_numbers_read_back(room)
   prove not encode(song).bytes.has('.')
   prove encode(song).bytes.parts('-') == [
     "v1".bytes,
@@ -108,23 +108,23 @@ proof fn plain_song_reads_back(song: Song) {
     spell(wires).bytes,
     spell(tiles).bytes,
   ]
-  prove song.route == Route(groove)
+  prove song.route == Route(room)
 }
 
-spec fn is_well_written(room: Groove?) -> Bool {
-  text = room_text(room)
+spec fn is_well_written(slot: Room?) -> Bool {
+  text = room_text(slot)
   not text.bytes.has('.')
-    and if room is some(groove) { text != "x" and read_room(text) == groove } else { text == "x" }
+    and if slot is some(room) { text != "x" and read_room(text) == room } else { text == "x" }
 }
 
-proof fn room_reads_back(room: Groove?) {
-  claim is_well_written(room)
+proof fn room_reads_back(slot: Room?) {
+  claim is_well_written(slot)
 
-  groove = room else return
-  (wires, tiles) = (wire_numbers(groove.wires), tile_numbers(groove))
+  room = slot else return
+  (wires, tiles) = (wire_numbers(room.wires), tile_numbers(room))
   numbers_read_back(wires)
   numbers_read_back(tiles)
-  groove_reads_back(groove)
+  room_numbers_read_back(room)
 }
 
 proof fn numbers_read_back(numbers: [Int]) {
@@ -133,15 +133,15 @@ proof fn numbers_read_back(numbers: [Int]) {
   claim not spell(numbers).bytes.has('-') and not spell(numbers).bytes.has('.')
 }
 
-proof fn groove_reads_back(groove: Groove) {
-  claim read_groove(tile_numbers(groove), wire_numbers(groove.wires)) == groove
+proof fn room_numbers_read_back(room: Room) {
+  claim room_from(tile_numbers(room), wire_numbers(room.wires)) == room
 
-  found = read_groove(tile_numbers(groove), wire_numbers(groove.wires)) else return
+  found = room_from(tile_numbers(room), wire_numbers(room.wires)) else return
   prove every lane in 0..lane_count {
-    every step in 0..steps_per_bar { found.lanes[lane][step] == groove.lanes[lane][step] }
+    every step in 0..steps_per_bar { found.lanes[lane][step] == room.lanes[lane][step] }
   } by {
     at = lane * steps_per_bar + step
-    prove found.lanes[at / 16][at % 16] == groove.lanes[at / 16][at % 16]
+    prove found.lanes[at / 16][at % 16] == room.lanes[at / 16][at % 16]
   }
 }
 
@@ -151,20 +151,20 @@ fn head_text(song: Song) -> Text {
 
 fn with_rooms(head: Str, rooms: Rooms) -> Text {
   claim result.bytes.parts('.')
-    == head.bytes.parts('.') + rooms[..].map(room => room_text(room).bytes)
+    == head.bytes.parts('.') + rooms[..].map(slot => room_text(slot).bytes)
 
   var code: Text = head
-  for room in rooms {
-    proof room_reads_back(room)
-    code.add(".{room_text(room)}")
+  for slot in rooms {
+    proof room_reads_back(slot)
+    code.add(".{room_text(slot)}")
   }
 
   code
 }
 
-fn room_text(room: Groove?) -> Text {
-  groove = room else return "x"
-  "{spell(wire_numbers(groove.wires))}-{spell(tile_numbers(groove))}"
+fn room_text(slot: Room?) -> Text {
+  room = slot else return "x"
+  "{spell(wire_numbers(room.wires))}-{spell(tile_numbers(room))}"
 }
 
 fn stop_numbers(stops: [Stop]) -> List<Int> {
@@ -180,17 +180,17 @@ fn stop_numbers(stops: [Stop]) -> List<Int> {
   numbers
 }
 
-fn tile_numbers(groove: Groove) -> List<Int> {
+fn tile_numbers(room: Room) -> List<Int> {
   claim result.size == 2 * lane_count * steps_per_bar
   claim every number in result { 0 <= number < symbols.size }
   claim every at in 0..lane_count * steps_per_bar {
     read_tile(result[2 * at], result[2 * at + 1])
-      == groove.lanes[at / steps_per_bar][at % steps_per_bar]
+      == room.lanes[at / steps_per_bar][at % steps_per_bar]
   }
 
   // A tile that has no other turn than every bar is just its pile and its gap, as it always was.
   claim every at in 0..lane_count * steps_per_bar {
-    tile = groove.lanes[at / steps_per_bar][at % steps_per_bar]
+    tile = room.lanes[at / steps_per_bar][at % steps_per_bar]
     if tile.knob is none or tile.knob?.turn == Turn.every_bar {
       result[2 * at] == tile.pile and result[2 * at + 1] == (tile.knob?.gap else 0)
     }
@@ -198,7 +198,7 @@ fn tile_numbers(groove: Groove) -> List<Int> {
 
   var numbers = List<Int>()
   for at in 0..lane_count * steps_per_bar {
-    tile = groove.lanes[at / steps_per_bar][at % steps_per_bar]
+    tile = room.lanes[at / steps_per_bar][at % steps_per_bar]
     numbers.push(tile.pile + pile_count * Int(tile.knob?.turn else Turn.every_bar))
     numbers.push(tile.knob?.gap else 0)
   }
@@ -260,13 +260,13 @@ fn read_rooms(texts: [Str]) -> Rooms? {
   rooms
 }
 
-fn read_room(text: Str) -> Groove? {
+fn read_room(text: Str) -> Room? {
   claim never panics
   claim terminates
 
   if text.size > longest_room { return none }
   [wires, tiles] = text.split('-').list() else return none
-  read_groove(try read_numbers(tiles), try read_numbers(wires))
+  room_from(try read_numbers(tiles), try read_numbers(wires))
 }
 
 fn read_stops(numbers: [Int]) -> List<Stop>? {
@@ -293,17 +293,15 @@ fn read_stop(numbers: [Int]) -> Stop? {
   }
 }
 
-fn read_groove(tiles: [Int], wires: [Int]) -> Groove? {
+fn room_from(tiles: [Int], wires: [Int]) -> Room? {
   spec is_whole = tiles.size == 160 and wires.size <= 32 and wires.size % 4 == 0
-  claim if result is some(groove) {
+  claim if result is some(room) {
     is_whole
-      and 4 * groove.wires.size == wires.size
+      and 4 * room.wires.size == wires.size
       and (every at in 0..80 {
-        read_tile(tiles[2 * at], tiles[2 * at + 1]) == groove.lanes[at / 16][at % 16]
+        read_tile(tiles[2 * at], tiles[2 * at + 1]) == room.lanes[at / 16][at % 16]
       })
-      and every at in 0..groove.wires.size {
-        read_wire(wires[4 * at..4 * at + 4]) == groove.wires[at]
-      }
+      and every at in 0..room.wires.size { read_wire(wires[4 * at..4 * at + 4]) == room.wires[at] }
   } else {
     not is_whole
       or (any at in 0..80 { read_tile(tiles[2 * at], tiles[2 * at + 1]) is none })
@@ -312,14 +310,14 @@ fn read_groove(tiles: [Int], wires: [Int]) -> Groove? {
 
   if tiles.size != 2 * lane_count * steps_per_bar { return none }
   if wires.size > 4 * max_wires or wires.size % 4 != 0 { return none }
-  var groove = Groove {}
+  var room = Room {}
   for at in 0..lane_count * steps_per_bar {
-    groove.lanes[at / steps_per_bar][at % steps_per_bar] =
+    room.lanes[at / steps_per_bar][at % steps_per_bar] =
       try read_tile(tiles[2 * at], tiles[2 * at + 1])
   }
 
-  for at in 0..wires.size / 4 { groove.wires.push(try read_wire(wires[4 * at..4 * at + 4])) }
-  groove
+  for at in 0..wires.size / 4 { room.wires.push(try read_wire(wires[4 * at..4 * at + 4])) }
+  room
 }
 
 fn read_tile(pile_and_turn: Int, gap: Int) -> Tile? {

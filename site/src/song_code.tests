@@ -2,22 +2,22 @@ import ./helpers { largest_song, old_big_drop, old_sock_hop, route_of }
 import ./presets { Preset }
 
 test "every song reads back as it was written" (
-  grooves: [Groove; 2],
+  rooms: [Room; 2],
   stops: List<Stop>,
   tempo: Tempo,
   swing: Swing,
 ) {
-  var rooms: Rooms = [none; 8], fitting = List<Stop>()
+  var slots: Rooms = [none; 8], fitting = List<Stop>()
   for stop in stops {
     if fitting.size == 16 or fitting.sum(other => other.bars) + stop.bars > 64 { break }
-    rooms[Int(stop.letter)] = grooves[fitting.size % 2]
+    slots[Int(stop.letter)] = rooms[fitting.size % 2]
     fitting.push(stop)
   }
 
   route = if stops.is_empty() {
-    Route(grooves[0])
+    Route(rooms[0])
   } else {
-    Route.of(rooms, fitting) else panic("it fits")
+    Route.of(slots, fitting) else panic("it fits")
   }
 
   song = Song { route, tempo, swing }
@@ -25,23 +25,23 @@ test "every song reads back as it was written" (
 }
 
 test "the format stays as it is, so that old links go on working" {
-  var groove = Groove { wires: [Wire { from: :bell, to: :hat, effect: :drains, amount: 9 }] }
-  groove.lay(:kick, "8300000000000000", [(0, 20)])
-  expect encode(Song { route: Route(groove), tempo: 90, swing: 5 })
+  var room = Room { wires: [Wire { from: :bell, to: :hat, effect: :drains, amount: 9 }] }
+  room.lay(:kick, "8300000000000000", [(0, 20)])
+  expect encode(Song { route: Route(room), tempo: 90, swing: 5 })
     == "v1-90-5-4219-8k30" + "0".repeat(156)
 
-  route = route_of("B16! A2", [Groove {}, copy groove])
+  route = route_of("B16! A2", [Room {}, copy room])
   expect encode(Song { route, tempo: 90, swing: 5 })
     == "v2-90-5-1g1020.-{"0".repeat(160)}.4219-8k30{"0".repeat(156)}.x.x.x.x.x.x"
 }
 
 test "a turn is written in its tile's first symbol, and that stays as it is too" {
-  var groove = Groove {}
+  var room = Room {}
   for step, turn in Turn.all {
-    groove.lanes[0][step] = Tile { pile: 2 * step, knob: Knob { gap: 20 - step, turn } }
+    room.lanes[0][step] = Tile { pile: 2 * step, knob: Knob { gap: 20 - step, turn } }
   }
 
-  song = Song { route: Route(groove), tempo: 90, swing: 5 }
+  song = Song { route: Route(room), tempo: 90, swing: 5 }
   code = "v1-90-5--0kbjmixhIg" + "0".repeat(150)
   expect encode(song) == code and decode(code) == song
   for size in 0..code.size { expect decode(code.first_bytes(size)) is none }
@@ -49,8 +49,8 @@ test "a turn is written in its tile's first symbol, and that stays as it is too"
 
 test "an old link opens with every knob for every bar" {
   song = decode(each(old_sock_hop, old_big_drop)) else panic("an old link was refused")
-  for groove in song.route.rooms.filter_map(room => room) {
-    for lane in groove.lanes {
+  for room in song.route.rooms.filter_map(slot => slot) {
+    for lane in room.lanes {
       expect lane.filter_map(tile => tile.knob).all(knob => knob.turn == :every_bar)
     }
   }
@@ -62,7 +62,7 @@ test "a code that's cut short is refused" {
 }
 
 test "a code with rooms that's cut short is refused" {
-  song = each(largest_song(), Song { ..largest_song(), route: route_of("A2", [Groove {}]) })
+  song = each(largest_song(), Song { ..largest_song(), route: route_of("A2", [Room {}]) })
   code = encode(song)
   expect decode(code) == song
   for size in 0..code.size { expect decode(code.first_bytes(size)) is none }
@@ -71,9 +71,9 @@ test "a code with rooms that's cut short is refused" {
 test "a code whose route breaks a limit, or doesn't match its rooms, is refused" {
   stops =
     each("", "000", "0h0", "012", "810", "01", "110", "010110", "010".repeat(17), "0d0".repeat(5))
-  rooms = ".-{"0".repeat(160)}.x.x.x.x.x.x.x"
-  expect decode("v2-90-5-{"040".repeat(16)}{rooms}") is not none
-  expect decode("v2-90-5-{stops}{rooms}") is none and decode("v2-90-5-010{rooms}.x") is none
+  slots = ".-{"0".repeat(160)}.x.x.x.x.x.x.x"
+  expect decode("v2-90-5-{"040".repeat(16)}{slots}") is not none
+  expect decode("v2-90-5-{stops}{slots}") is none and decode("v2-90-5-010{slots}.x") is none
 }
 
 test "a code that breaks a limit is refused" {

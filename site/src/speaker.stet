@@ -1,6 +1,6 @@
 // Plays hits through Web Audio. It's a port, so that tests can listen in.
 import browser
-import ./groove { Drum, Gap }
+import ./room { Drum, Gap }
 import ./synth
 
 pub port Speaker {

@@ -3,12 +3,12 @@ import icons { Icon }
 import ./charge { capacity }
 import ./drummer { Drummer }
 import ./furnishings { Brass }
-import ./groove { Drum, steps_per_bar }
 import ./inspector { Inspector }
 import ./lane { Lane }
 import ./layout { Layout, narrow, wide }
 import ./patch_bay { PatchBay }
 import ./player
+import ./room { Drum, steps_per_bar }
 
 // This matches the query in stage.css.
 const small_screen = "(max-width: 52rem)"

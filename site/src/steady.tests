@@ -24,9 +24,9 @@ fn press_slowly(screen: Screen, tab: BrowserTab, point: Point, times: Int) {
 
 test "a second tap on Next knob picks the second knob" {
   screen = each(touch_screen(360, 740), touch_screen(390, 740), touch_screen(768, 1024))
-  var groove = lone_kick(:even_bars)
-  hang(edit groove, :kick, 4, 8, :every_bar)
-  tab = screen.open(link_to(route_of("A1", [groove])))
+  var room = lone_kick(:even_bars)
+  hang(edit room, :kick, 4, 8, :every_bar)
+  tab = screen.open(link_to(route_of("A1", [room])))
   tab.tap("Dismiss")
   press_slowly(screen, tab, middle_of(tab, "Next knob"), 2)
   expect told(tab).starts_with("Kick, step 5:") and listed(tab) == []

@@ -7,9 +7,9 @@ import ./bookmark
 import ./desk { sheet_of }
 import ./forecast { Forecast }
 import ./gesture { Gesture, Point }
-import ./groove { Drum, Groove, Step, Tile, Wire }
 import ./history { Direction, Sheet }
 import ./layout { Layout }
+import ./room { Drum, Room, Step, Tile, Wire }
 import ./route { RoomLetter, Route }
 import ./shelf { watched_prefix }
 import ./song { Song }
@@ -193,21 +193,21 @@ pub fn set_route(changed: Route) -> Bool {
 }
 
 // Settling first may take in another tab's change, in which the room has gone.
-fn change_room(letter: RoomLetter, make_change: pure fn(edit Groove)) {
+fn change_room(letter: RoomLetter, make_change: pure fn(edit Room)) {
   change(song => {
     if not song.route.has(letter) { return }
-    var groove = copy song.route.groove(letter)
-    make_change(edit groove)
-    song.route.set_groove(letter, groove)
+    var room = copy song.route.room(letter)
+    make_change(edit room)
+    song.route.set_room(letter, room)
   })
 }
 
 pub fn set_tile(letter: RoomLetter, drum: Drum, step: Step, tile: Tile) {
-  change_room(letter, groove => groove.lanes[Int(drum)][step] = tile)
+  change_room(letter, room => room.lanes[Int(drum)][step] = tile)
 }
 
 pub fn add_wire(letter: RoomLetter, from: Drum, to: Drum) {
-  change_room(letter, groove => groove.connect(from, to))
+  change_room(letter, room => room.connect(from, to))
 }
 
 pub fn set_pull(moved: Pull?) {
@@ -215,11 +215,11 @@ pub fn set_pull(moved: Pull?) {
 }
 
 pub fn set_wire(letter: RoomLetter, index: Int, wire: Wire) {
-  change_room(letter, groove => groove.wires[index] = wire)
+  change_room(letter, room => room.wires[index] = wire)
 }
 
 pub fn cut_wire(letter: RoomLetter, index: Int) {
-  change_room(letter, groove => { _ = groove.wires.remove(index) })
+  change_room(letter, room => { _ = room.wires.remove(index) })
 }
 
 // If the step changes a room of the open song, or brings one back, this returns its first stop.
@@ -243,27 +243,27 @@ pub fn press(
   if @is_pinching { return }
   settle()
   if not @route.has(letter) { return }
-  gesture = Gesture.at(@route.groove(letter), drum, layout, point) else return
+  gesture = Gesture.at(@route.room(letter), drum, layout, point) else return
   @stroke = Stroke { pointer, is_finger, letter, drum, gesture }
   drag(pointer, layout, point)
 }
 
 pub fn drag(pointer: Int, layout: Layout, point: Point) {
   if edit @stroke is some(stroke) and stroke.pointer == pointer and not stroke.has_stopped {
-    var changed = copy @route.groove(stroke.letter)
+    var changed = copy @route.room(stroke.letter)
     stroke.gesture.move_to(edit changed, stroke.drum, layout, point)
     show_stroke(stroke.letter, changed)
   }
 }
 
 // Most moves change nothing, and needn't set off a new forecast.
-fn show_stroke(letter: RoomLetter, take changed: Groove) {
-  if changed != @route.groove(letter) { @song.route.set_groove(letter, changed) }
+fn show_stroke(letter: RoomLetter, take changed: Room) {
+  if changed != @route.room(letter) { @song.route.set_room(letter, changed) }
 }
 
 pub fn release(pointer: Int) {
   if @stroke is some(stroke) and stroke.pointer == pointer {
-    var changed = copy @route.groove(stroke.letter)
+    var changed = copy @route.room(stroke.letter)
     if not stroke.has_stopped { stroke.gesture.release(edit changed, stroke.drum) }
     show_stroke(stroke.letter, changed)
     settle()

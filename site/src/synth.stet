@@ -2,7 +2,7 @@
 // longer. It also opens the hat, and plays a lower note on the tom and the bell.
 import math { tau }
 import random
-import ./groove { Drum, Gap, max_gap }
+import ./room { Drum, Gap, max_gap }
 
 pub const sample_rate = 44_100
 

@@ -4,12 +4,12 @@ import icons { Icon }
 import worker
 import widgets/menus
 import widgets/toasts
-import ./groove { Drum, Groove }
 import ./help
 import ./history { Direction }
 import ./player
 import ./presets { Preset }
 import ./recording { Excerpt }
+import ./room { Drum, Room }
 import ./route { Route }
 import ./song { Song }
 import ./song_code
@@ -64,7 +64,7 @@ action download() {
 
 pub view Toolbar() {
   <div class="toolbar">
-    <GrooveMenu/>
+    <PresetMenu/>
     <Tool label="Surprise me" on.click={surprise_me()}><Icon name={icons.dices}/></Tool>
     <Tool label="Undo" disabled={not studio.can_undo} on.click={step(:undo)}>
       <Icon name={icons.undo_2}/>
@@ -80,7 +80,7 @@ pub view Toolbar() {
   </div>
 }
 
-view GrooveMenu() {
+view PresetMenu() {
   <menus.Menu>
     view label() {
       "Grooves"
@@ -96,7 +96,7 @@ view GrooveMenu() {
     <Choice
       label="Bare floors"
       blurb="Start from nothing"
-      on.pick={start_from("Untitled", Song { ..studio.song, route: Route(Groove {}) })}
+      on.pick={start_from("Untitled", Song { ..studio.song, route: Route(Room {}) })}
     />
   </menus.Menu>
 }

@@ -1,12 +1,12 @@
 // The list of wires, in which each reads as a sentence that can be changed.
 import icons { Icon }
-import ./groove { Drum, Effect, Wire, max_wire_amount, max_wires }
 import ./player
+import ./room { Drum, Effect, Wire, max_wire_amount, max_wires }
 import ./steady
 import ./studio
 
 pub view Wiring() {
-  live wires = player.groove.wires
+  live wires = player.room.wires
 
   <section class="card wiring" aria-label="Wires" tabindex="-1">
     <header>

@@ -1,5 +1,5 @@
-// What a person makes: a carpet for each drummer, the doorknobs along it, and the wires between
-// the lanes.
+// A room is one bar's worth of lanes: a carpet for each drummer, the doorknobs along it, and the
+// wires between them.
 
 pub const lane_count = 5
 pub const steps_per_bar = 16
@@ -88,45 +88,43 @@ pub fn Wire.leading_to(self, to: Drum) -> Wire {
   Wire { ..self, to, from: if to == @from { @to } else { @from } }
 }
 
-pub data Groove {
+pub data Room {
   lanes: [[Tile; steps_per_bar]; lane_count] = [[Tile {}; steps_per_bar]; lane_count],
   wires: List<Wire> = [],
 } where wires.size <= max_wires
 
-pub fn Groove.tile(self, drum: Drum, step: Step) -> Tile { @lanes[Int(drum)][step] }
+pub fn Room.tile(self, drum: Drum, step: Step) -> Tile { @lanes[Int(drum)][step] }
 
-pub fn Groove.has_turn(self, turn: Turn) -> Bool {
+pub fn Room.has_turn(self, turn: Turn) -> Bool {
   @lanes.any(lane => lane.any(tile => tile.knob?.turn == turn))
 }
 
 // Whether the same knobs are locked in both phases.
-pub spec fn locks_alike(groove: Groove, one: Phase, other: Phase) -> Bool {
+pub spec fn locks_alike(room: Room, one: Phase, other: Phase) -> Bool {
   every lane in 0..lane_count {
     every step in 0..steps_per_bar {
-      if groove.lanes[lane][step].knob is some(knob) {
-        knob.is_locked(one) == knob.is_locked(other)
-      }
+      if room.lanes[lane][step].knob is some(knob) { knob.is_locked(one) == knob.is_locked(other) }
     }
   }
 }
 
-pub fn Groove.set_pile(edit self, drum: Drum, step: Step, pile: Pile) {
+pub fn Room.set_pile(edit self, drum: Drum, step: Step, pile: Pile) {
   @lanes[Int(drum)][step].pile = pile
 }
 
-pub fn Groove.set_gap(edit self, drum: Drum, step: Step, gap: Gap?) {
+pub fn Room.set_gap(edit self, drum: Drum, step: Step, gap: Gap?) {
   @lanes[Int(drum)][step] = @tile(drum, step).with_gap(gap)
 }
 
 // Adds a wire that's strong enough to be heard.
-pub fn Groove.connect(edit self, from: Drum, to: Drum) {
+pub fn Room.connect(edit self, from: Drum, to: Drum) {
   require from != to and @wires.size < max_wires
 
   @wires.push(Wire { from, to, effect: :charges, amount: 3 })
 }
 
 // Lays out a whole lane from a digit for each step's pile, and a (step, gap) for each doorknob.
-pub fn Groove.lay(edit self, drum: Drum, piles: Str, knobs: [(Step, Gap)]) {
+pub fn Room.lay(edit self, drum: Drum, piles: Str, knobs: [(Step, Gap)]) {
   require piles.size == steps_per_bar
 
   for step in 0..steps_per_bar {
