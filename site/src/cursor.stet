@@ -5,19 +5,20 @@ import ./studio
 
 const usual_gap = 8
 
-pub data Spot { drum: Drum, step: Step }
+// One drummer's step, in whichever bar is on show.
+pub data StepInLane { drum: Drum, step: Step }
 
-pub var selected: Spot? = none
-var hovered: Spot? = none
+pub var selected: StepInLane? = none
+var hovered: StepInLane? = none
 
-pub live inspected: Spot? = if @hovered is some(spot) { spot } else { @selected }
+pub live inspected: StepInLane? = if @hovered is some(at) { at } else { @selected }
 
 pub fn select(drum: Drum, step: Step) {
-  @selected = Spot { drum, step }
+  @selected = StepInLane { drum, step }
   @hovered = none
 }
 
-pub fn hover(spot: Spot?) { @hovered = spot }
+pub fn hover(at: StepInLane?) { @hovered = at }
 
 // Moves to this lane, and stays on the same step.
 pub fn enter(drum: Drum) { select(drum, @selected?.step else 0) }
@@ -25,11 +26,11 @@ pub fn enter(drum: Drum) { select(drum, @selected?.step else 0) }
 // Moves to the next knob of the room, or with -1 to the previous one, going from lane to lane. A
 // press on a knob would take it away, so this is how to reach one and leave it as it is.
 pub fn seek_knob(direction: Int) {
-  places = lane_count * steps_per_bar
-  from = @selected.map(spot => Int(spot.drum) * steps_per_bar + spot.step) else min(0, -direction)
-  for distance in 1..=places {
-    at = (from + direction * distance).floor_mod(places)
-    (drum, step) = (Drum.all[at / steps_per_bar], at % steps_per_bar)
+  tile_count = lane_count * steps_per_bar
+  from = @selected.map(at => Int(at.drum) * steps_per_bar + at.step) else min(0, -direction)
+  for distance in 1..=tile_count {
+    index = (from + direction * distance).floor_mod(tile_count)
+    (drum, step) = (Drum.all[index / steps_per_bar], index % steps_per_bar)
     if player.room.tile(drum, step).knob is not none {
       select(drum, step)
       return

@@ -7,32 +7,32 @@ with Storage = FakeStorage.new()
 
 type Move = look | pick | change | keep | undo | redo | rename | delete | fill_storage
 
-// No two turns have the same music.
-fn music(turn: Int) -> Song { Song { route: Route(Room {}), tempo: 60 + turn, swing: 0 } }
+// No two rounds have the same music.
+fn music(round: Int) -> Song { Song { route: Route(Room {}), tempo: 60 + round, swing: 0 } }
 
-// What's saved is read afresh after each move, and judged by the ticket's rules alone.
+// What's saved is read afresh after each move, and judged by README.md's rules for My songs alone.
 test "three tabs lose no song, and change only the one that they're told to" (seed: u32) {
   var rng = random.new(seed), saved = Shelf()
 
   // For a tab and a song, the music that it has had in that tab since another one changed it.
   var own_work = Map<(Int, Text), List<Song>>()
   var desks = List.filled(3, Desk(Shelf(), Sheet { name: "Hop", song: music(0) }))
-  for turn in 1..=80 {
+  for round in 1..=80 {
     (tab, move) = (rng.below(5) / 2, pick_move(edit rng))
     edit desk = desks[tab]
     (before, was, was_kept) = (copy saved, copy desk.history.now(), desk.kept_id())
     target = before.newest_first().get(rng.below(before.songs.size + 1)) else "gone"
     is_saved = match move {
       :look | :pick => {
-        fresh = Sheet { name: "Hop", song: music(turn) }
+        fresh = Sheet { name: "Hop", song: music(round) }
         desk.open(if move == :pick { sheet_of(before, target) else fresh } else { fresh })
         true
       }
-      :change => desk.change(music(turn), "{turn}")
-      :keep => desk.keep("{turn}")
+      :change => desk.change(music(round), "{round}")
+      :keep => desk.keep("{round}")
       :undo => not desk.history.can_go(:undo) or desk.go(:undo)
       :redo => not desk.history.can_go(:redo) or desk.go(:redo)
-      :rename => desk.rename(target, "Turn {turn}")
+      :rename => desk.rename(target, "Round {round}")
       :delete => desk.delete(target)
       :fill_storage => {
         Storage.is_full = not Storage.is_full and rng.below(3) == 0
@@ -52,7 +52,7 @@ test "three tabs lose no song, and change only the one that they're told to" (se
 
       after = saved.songs.get(id) else panic("{entry.name} was lost to {move.name}")
       is_renamed = move == :rename and id == target and is_saved
-      expect after.name == if is_renamed { "Turn {turn}" } else { entry.name }
+      expect after.name == if is_renamed { "Round {round}" } else { entry.name }
       if after.song == entry.song { continue }
 
       expect move is :change | :undo | :redo and was_kept == id and kept == id
@@ -67,7 +67,7 @@ test "three tabs lose no song, and change only the one that they're told to" (se
       expect kept == id and saved.newest_first()[0] == id and now.name.starts_with(was.name)
     }
 
-    if move == :change { expect now.song == music(turn) }
+    if move == :change { expect now.song == music(round) }
     if move is :keep | :rename | :delete { expect now.song == was.song }
     if move == :change and kept is some(id) {
       own_work.get_or_insert((tab, copy id), []).extend([was.song, now.song])

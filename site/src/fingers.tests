@@ -26,17 +26,17 @@ test "a second finger takes back what the first did, on a floor or a knob" {
   expect piles(tab, "kick") == "8311234431006666"
 }
 
-data Place { target: Text, x: F64, y: F64 }
+data TouchPoint { target: Text, x: F64, y: F64 }
 
 // A floor, bare wall, a knob, two sockets and a lane's name.
-fn places() -> List<Place> {
+fn places() -> List<TouchPoint> {
   [
-    Place { target: lane("kick"), x: step_x(4), y: carpet_y(7) },
-    Place { target: lane("hat"), x: step_x(9), y: gap_y(12) },
-    Place { target: lane("snare"), x: step_x(4), y: gap_y(15) },
-    Place { target: css("#patch-bay"), x: 20.0, y: 63.0 },
-    Place { target: css("#patch-bay"), x: 20.0, y: 189.0 },
-    Place { target: css(".storey.hat h2"), x: 10.0, y: 10.0 },
+    TouchPoint { target: lane("kick"), x: step_x(4), y: carpet_y(7) },
+    TouchPoint { target: lane("hat"), x: step_x(9), y: gap_y(12) },
+    TouchPoint { target: lane("snare"), x: step_x(4), y: gap_y(15) },
+    TouchPoint { target: css("#patch-bay"), x: 20.0, y: 63.0 },
+    TouchPoint { target: css("#patch-bay"), x: 20.0, y: 189.0 },
+    TouchPoint { target: css(".storey.hat h2"), x: 10.0, y: 10.0 },
   ]
 }
 

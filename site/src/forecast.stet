@@ -260,7 +260,8 @@ pub fn Forecast.idle_knobs(self, letter: RoomLetter) -> Marks {
   idle
 }
 
-// The ticket's words for each turn. A bar's number is counted from 1.
+// Each turn as README.md gives it, with a bar's number counted from 1. The code goes by room.stet's
+// own table, so a slip in either one fails `keeps_turns`.
 pub spec fn is_in_turn(turn: Turn, number: Int) -> Bool {
   match turn {
     :every_bar => true
@@ -286,7 +287,7 @@ pub proof fn keeps_turns(forecast: Forecast, bar: Size, drum: Drum, step: Step) 
 pub proof fn plays_the_same_for_ever(forecast: Forecast, bar: Size, later: Size) {
   require forecast.repeat() is some(found) and bar >= found.lead_in and later == bar + found.length
   claim start_alike(forecast.route, later, bar)
-  claim forecast.route.position_of(later) == forecast.route.position_of(bar)
+  claim forecast.route.locate(later) == forecast.route.locate(bar)
   claim forecast.route.letter_in(later) == forecast.route.letter_in(bar)
   claim locks_alike(played_in(forecast.route, bar), phase_of(later), phase_of(bar))
   claim every drum: Drum {

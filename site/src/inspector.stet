@@ -1,7 +1,7 @@
 // Tells the story of one step, and has buttons to set it exactly.
 import icons { Icon }
 import ./charge { Account }
-import ./cursor { Spot }
+import ./cursor { StepInLane }
 import ./player
 import ./room { Knob, Phase, Turn, max_gap, max_pile }
 import ./studio
@@ -10,8 +10,8 @@ pub view Inspector() {
   <div class="dock">
     <div class="inspector">
       <Arrows/>
-      if cursor.inspected is some(spot) {
-        <Details spot={spot}/>
+      if cursor.inspected is some(at) {
+        <Details at={at}/>
       } else {
         <p class="hint">
           <b>"Drag along a floor"</b> " to paint carpet, since thicker pile gathers more charge. "
@@ -44,18 +44,18 @@ view Arrows() {
   </div>
 }
 
-view Details(spot: Spot) {
-  live tile = player.room.tile(spot.drum, spot.step)
-  live account = player.walks[Int(spot.drum)].steps[spot.step]
+view Details(at: StepInLane) {
+  live tile = player.room.tile(at.drum, at.step)
+  live account = player.walks[Int(at.drum)].steps[at.step]
 
   <p
-    class="story {spot.drum.name}"
+    class="story {at.drum.name}"
     aria-live={if player.is_playing { "off" } else { "polite" }}
     aria-atomic="true"
   >
-    <b>"{spot.drum.label}, step {spot.step + 1}: "</b>
+    <b>"{at.drum.label}, step {at.step + 1}: "</b>
     {story(@account, @tile.knob, player.phase)}
-    if player.idle_knobs[Int(spot.drum)][spot.step] {
+    if player.idle_knobs[Int(at.drum)][at.step] {
       " This knob fires in none of the preview's bars."
     }
   </p>
@@ -64,18 +64,18 @@ view Details(spot: Spot) {
     amount={@tile.pile}
     most={max_pile}
     zero="0"
-    on.nudge={studio.set_tile(player.letter, spot.drum, spot.step, @tile.thickened(value))}
+    on.nudge={studio.set_tile(player.letter, at.drum, at.step, @tile.thickened(value))}
   />
   <Stepper
     label="Gap"
     amount={@tile.knob?.gap else 0}
     most={max_gap}
     zero="no knob"
-    on.nudge={studio.set_tile(player.letter, spot.drum, spot.step, @tile.widened(value))}
+    on.nudge={studio.set_tile(player.letter, at.drum, at.step, @tile.widened(value))}
   />
   <Turns
     chosen={@tile.knob?.turn}
-    on.choose={studio.set_tile(player.letter, spot.drum, spot.step, @tile.with_turn(value))}
+    on.choose={studio.set_tile(player.letter, at.drum, at.step, @tile.with_turn(value))}
   />
 }
 

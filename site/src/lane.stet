@@ -1,6 +1,6 @@
 // One drummer's corridor: the carpet, the doors, and the swell of charge between them.
 import ./bar { Walk }
-import ./cursor { Spot }
+import ./cursor { StepInLane }
 import ./fingers
 import ./furnishings { Carpet, Corridor, Door, Doorknob, Grounding, Limit, Transfers }
 import ./gesture { Gesture, Point }
@@ -27,7 +27,7 @@ pub view Lane(drum: Drum, walk: Walk, layout: Layout) {
     if studio.stroke is some(stroke) {
       cursor.select(stroke.drum, stroke.gesture.step())
     } else {
-      cursor.hover(@aim.map(gesture => Spot { drum, step: gesture.step() }))
+      cursor.hover(@aim.map(gesture => StepInLane { drum, step: gesture.step() }))
     }
   }
 
@@ -65,10 +65,10 @@ pub view Lane(drum: Drum, walk: Walk, layout: Layout) {
   >
     <Picture drum={drum} walk={walk} layout={layout}/>
     <Hints drum={drum} x={layout.width() / 2.0}/>
-    if cursor.selected is some(spot) and spot.drum == drum {
+    if cursor.selected is some(at) and at.drum == drum {
       <rect
         class="cursor"
-        x={layout.left(spot.step)}
+        x={layout.left(at.step)}
         y="1"
         width={layout.step_width}
         height={lane_height - 2.0}

@@ -81,12 +81,13 @@ view Cable(wires: [Wire], index: Int, wire: Wire) {
   live is_live =
     player.shown_step is some(step) and player.walks[Int(wire.from)].steps[step].sparked > 0
 
-  // Each wire has a track of its own, and those that end in one lane take turns for a height.
+  // Each wire has a track of its own, and its rank among those that end in one lane sets its
+  // height.
   live track_x = 40.0 + 108.0 * F64(index + 1) / F64(wires.size + 1)
-  live turn = wires[..index].count(other => other.to == wire.to)
+  live rank = wires[..index].count(other => other.to == wire.to)
   live direction = if Int(wire.to) > Int(wire.from) { 1.0 } else { -1.0 }
-  live end_y = socket_y(wire.to) + arrivals[@turn % arrivals.size]
-  live label_x = 29.0 + 26.0 * F64(@turn / arrivals.size)
+  live end_y = socket_y(wire.to) + arrivals[@rank % arrivals.size]
+  live label_x = 29.0 + 26.0 * F64(@rank / arrivals.size)
   live bend = 14.0 * @direction
 
   <g class="cable {wire.effect.name}" class.live={@is_live}>

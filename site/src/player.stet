@@ -14,12 +14,13 @@ const lookahead = 1.5
 // A step that's due within this many seconds is too near to change.
 const notice = 0.15
 
-pub data Place { bar: Size, step: Step }
+// A step of one of the song's bars, in all the lanes at once.
+data StepInSong { bar: Size, step: Step }
 
 data Hit { drum: Drum, gap: Gap, at: F64 }
 
 // A step that has been sent to the speaker, with its time and length in seconds.
-data Cue { place: Place, at: F64, length: F64 }
+data Cue { plays: StepInSong, at: F64, length: F64 }
 
 pub var is_playing = false
 pub var muted = Set<Drum>()
@@ -38,7 +39,7 @@ var cues = List<Cue>()
 var sent = List<Hit>()
 
 // The step after the last cue, and its time.
-var upcoming = Place { bar: 0, step: 0 }
+var upcoming = StepInSong { bar: 0, step: 0 }
 var due = 0.0
 
 // What the lanes showed before the present bar came.
@@ -88,7 +89,7 @@ pub fn go_to(bar: Size) {
   (now, is_under_way) = (seconds_now(), not @cues.is_empty())
   rewind_to(now + notice)
   @cues.clear()
-  @upcoming = Place { bar: @current_bar, step: 0 }
+  @upcoming = StepInSong { bar: @current_bar, step: 0 }
   if is_under_way { cue_ahead(now) }
 }
 
@@ -136,7 +137,7 @@ task follow_edits {
 // Drops the cues from this time on, so that their steps are cued afresh.
 fn rewind_to(time: F64) {
   first = @cues.find_where(cue => cue.at >= time) else return
-  @upcoming = @cues[first].place
+  @upcoming = @cues[first].plays
   @due = @cues[first].at
   @cues.truncate(first)
 }
@@ -170,14 +171,14 @@ fn cue_ahead(now: F64) {
 
 // Adds the upcoming step's cue, and moves on to the step after it.
 fn cue_upcoming() {
-  place = copy @upcoming
-  length = studio.song.step_seconds(place.step)
-  @cues.push(Cue { place, at: @due, length })
+  cued = copy @upcoming
+  length = studio.song.step_seconds(cued.step)
+  @cues.push(Cue { plays: cued, at: @due, length })
   @due += length
-  @upcoming = if place.step + 1 < steps_per_bar {
-    Place { ..place, step: place.step + 1 }
+  @upcoming = if cued.step + 1 < steps_per_bar {
+    StepInSong { ..cued, step: cued.step + 1 }
   } else {
-    Place { bar: studio.forecast.first_like(place.bar + 1), step: 0 }
+    StepInSong { bar: studio.forecast.first_like(cued.bar + 1), step: 0 }
   }
 }
 
@@ -199,8 +200,8 @@ task follow {
     _ = await Window.next_frame()
     now = seconds_now()
     cue = @cues.last_where(cue => cue.at <= now) else continue
-    arrive_at(cue.place.bar)
-    @step = cue.place.step
+    arrive_at(cue.plays.bar)
+    @step = cue.plays.step
     @progress = min(1.0, (now - cue.at) / cue.length)
   }
 }

@@ -113,12 +113,12 @@ pub fn Route.first_changed_stop(self, was: Route) -> Size? {
   @stops.find_where(stop => @rooms[Int(stop.letter)] != was.rooms[Int(stop.letter)])
 }
 
-// A stop, and a bar within it.
-pub data Position { stop: Size, bar: Size }
+// Where a bar of the song falls in the route: its stop, and which of that stop's bars it is.
+pub data BarInStop { stop: Size, bar: Size }
 
-pub fn Route.position_of(self, bar: Size) -> Position { @position_in_lap(bar % @lap()) }
+pub fn Route.locate(self, bar: Size) -> BarInStop { @locate_in_lap(bar % @lap()) }
 
-pub fn Route.position_in_lap(self, bar: Size) -> Position {
+pub fn Route.locate_in_lap(self, bar: Size) -> BarInStop {
   require bar < @lap()
   claim result.stop < @stops.size and result.bar < @stops[result.stop].bars
   claim bars_in(@stops[..result.stop]) + result.bar == bar
@@ -131,7 +131,7 @@ pub fn Route.position_in_lap(self, bar: Size) -> Position {
     stop += 1
   }
 
-  Position { stop, bar: left }
+  BarInStop { stop, bar: left }
 }
 
 pub fn Route.letter_in(self, bar: Size) -> RoomLetter {
@@ -140,7 +140,7 @@ pub fn Route.letter_in(self, bar: Size) -> RoomLetter {
       and bars_in(@stops[..at]) <= bar % @lap() < bars_in(@stops[..at]) + stop.bars
   }
 
-  @stops[@position_of(bar).stop].letter
+  @stops[@locate(bar).stop].letter
 }
 
 // Only the last bar of a grounded stop is.
@@ -149,8 +149,8 @@ pub fn Route.is_grounded(self, bar: Size) -> Bool {
     stop.is_grounded and bar % @lap() + 1 == bars_in(@stops[..at]) + stop.bars
   }
 
-  position = @position_of(bar)
-  @stops[position.stop].is_grounded and position.bar + 1 == @stops[position.stop].bars
+  found = @locate(bar)
+  @stops[found.stop].is_grounded and found.bar + 1 == @stops[found.stop].bars
 }
 
 pub type Edit =

@@ -16,7 +16,7 @@ test "each stop is played for its bars, and then the lap starts again" {
   expect route.lap() == 6 and [0, 1, 2].map(stop => route.first_bar(stop)) == [0, 2, 5]
   expect List.filled_by(13, bar => route.letter_in(bar).label).join("") == "AACCCAAACCCAA"
   expect List.filled_by(13, bar => bar).filter(bar => route.is_grounded(bar)) == [4, 10]
-  expect route.position_of(9) == Position { stop: 1, bar: 1 }
+  expect route.locate(9) == BarInStop { stop: 1, bar: 1 }
 }
 
 test "a route needs a room for each stop, a stop for each room, and to be within the limits" {

@@ -7,11 +7,11 @@ import ./route { Edit, Stop, max_stop_bars }
 import ./studio
 import ./toolbar { Tool }
 
-live present = studio.route.position_of(player.present_bar)
+live present = studio.route.locate(player.present_bar)
 
 // The stop that the controls act on. It doesn't follow the playing, or it could change under a
 // finger that's on its way to Remove.
-live picked = studio.route.position_of(player.picked_bar).stop
+live picked = studio.route.locate(player.picked_bar).stop
 
 fn edit_at(at: Size, change: Edit) {
   var changed = copy studio.route

@@ -4,7 +4,7 @@ import ./song_list { SongList }
 import ./studio
 
 pub view SongBar() {
-  // The two buttons take turns, so that a double click on Keep doesn't make a copy too.
+  // One button replaces the other, so that a double click on Keep doesn't make a copy too.
   fn keep() {
     studio.keep()
     Window.focus("keep")

@@ -51,7 +51,7 @@ test "in any session, every song that was changed stays saved, and looking saves
 
   // The songs that were changed and then left, and each tab's song if that has been changed.
   var left = List<Text>(), in_hand: List<Text?> = [none, none]
-  for turn in 0..30 {
+  for round in 0..30 {
     (which, errand) = (rng.below(2), Errand.all[rng.below(Errand.all.size)])
     (tab, before) = (tabs[which], all_stored(tabs[which]))
     match errand {
@@ -61,7 +61,7 @@ test "in any session, every song that was changed stays saved, and looking saves
       :preset => choose(tab, ["Sock hop", "Slow storm"][rng.below(2)])
       :dice => tab.click("Surprise me")
       :bare_floors => choose(tab, "Bare floors")
-      :link => tab.visit(link.replace("-90-", "-{90 + turn}-"))
+      :link => tab.visit(link.replace("-90-", "-{90 + round}-"))
     }
 
     if errand is :paint | :nudge_tempo {
