@@ -2,10 +2,10 @@
 import icons { Icon }
 import widgets/toasts
 import ./furnishings { EarthIcon }
+import ./icon_button { IconButton }
 import ./player
 import ./route { Edit, Stop, max_stop_bars }
 import ./studio
-import ./toolbar { Tool }
 
 live present = studio.route.locate(player.present_bar)
 
@@ -101,14 +101,14 @@ view StopControls(index: Size, stop: Stop) {
         if stop.is_grounded { "on" } else { "off" }
       </small>
     </button>
-    <Tool label="Move earlier" on.click={edit_at(index, :move_earlier)}>
+    <IconButton label="Move earlier" on.click={edit_at(index, :move_earlier)}>
       <Icon name={icons.arrow_left}/>
-    </Tool>
-    <Tool label="Move later" on.click={edit_at(index, :move_later)}>
+    </IconButton>
+    <IconButton label="Move later" on.click={edit_at(index, :move_later)}>
       <Icon name={icons.arrow_right}/>
-    </Tool>
-    <Tool label="Remove this stop" on.click={edit_at(index, :remove)}>
+    </IconButton>
+    <IconButton label="Remove this stop" on.click={edit_at(index, :remove)}>
       <Icon name={icons.trash_2}/>
-    </Tool>
+    </IconButton>
   </div>
 }

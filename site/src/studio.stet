@@ -223,7 +223,7 @@ pub fn cut_wire(letter: RoomLetter, index: Int) {
 }
 
 // If the step changes a room of the open song, or brings one back, this returns its first stop.
-pub fn go(direction: Direction) -> Size? {
+pub fn undo_or_redo(direction: Direction) -> Size? {
   settle()
   catch_up()
   if @is_pinching or not @desk.history.can_go(direction) { return none }

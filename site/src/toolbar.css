@@ -3,8 +3,7 @@
 .choice { display: grid; padding: 0.2rem 0; text-align: start }
 .choice small { color: var(--muted-foreground) }
 
-/* The buttons give up some width, so that they all fit one row of a phone. */
+/* The buttons all share one row of a phone. */
 @media (max-width: 52rem) {
   .toolbar { flex-wrap: nowrap; gap: 0 }
-  .icon { flex: 0 1 auto; min-width: 0 }
 }

@@ -4,8 +4,9 @@ import icons { Icon }
 import worker
 import widgets/menus
 import widgets/toasts
+import ./commands
 import ./help
-import ./history { Direction }
+import ./icon_button { IconButton }
 import ./player
 import ./presets { Preset }
 import ./recording { Excerpt }
@@ -14,24 +15,6 @@ import ./route { Route }
 import ./song { Song }
 import ./song_code
 import ./studio
-import ./surprise
-
-fn start_from(name: Str, song: Song) {
-  studio.look_at(name, song)
-  player.go_to(0)
-}
-
-pub fn surprise_me() {
-  start_from("Surprise", surprise.song(Random.below(1_000_000_000)))
-}
-
-// When it's stopped, the lanes go to the room that has changed.
-pub fn step(direction: Direction) {
-  stop = studio.go(direction) else return
-  if not player.is_playing and studio.route.stops[stop].letter != player.letter {
-    player.go_to_stop(stop)
-  }
-}
 
 action copy_link() {
   skip if running
@@ -65,18 +48,22 @@ action download() {
 pub view Toolbar() {
   <div class="toolbar">
     <PresetMenu/>
-    <Tool label="Surprise me" on.click={surprise_me()}><Icon name={icons.dices}/></Tool>
-    <Tool label="Undo" disabled={not studio.can_undo} on.click={step(:undo)}>
+    <IconButton label="Surprise me" on.click={commands.surprise_me()}>
+      <Icon name={icons.dices}/>
+    </IconButton>
+    <IconButton label="Undo" disabled={not studio.can_undo} on.click={commands.undo_or_redo(:undo)}>
       <Icon name={icons.undo_2}/>
-    </Tool>
-    <Tool label="Redo" disabled={not studio.can_redo} on.click={step(:redo)}>
+    </IconButton>
+    <IconButton label="Redo" disabled={not studio.can_redo} on.click={commands.undo_or_redo(:redo)}>
       <Icon name={icons.redo_2}/>
-    </Tool>
-    <Tool label="Copy a link" on.click={copy_link()}><Icon name={icons.link}/></Tool>
-    <Tool label="Download as WAV" aria-busy={download.running} on.click={download()}>
+    </IconButton>
+    <IconButton label="Copy a link" on.click={copy_link()}><Icon name={icons.link}/></IconButton>
+    <IconButton label="Download as WAV" aria-busy={download.running} on.click={download()}>
       <Icon name={icons.download}/>
-    </Tool>
-    <Tool label="How it works" on.click={help.open()}><Icon name={icons.circle_help}/></Tool>
+    </IconButton>
+    <IconButton label="How it works" on.click={help.open()}>
+      <Icon name={icons.circle_help}/>
+    </IconButton>
   </div>
 }
 
@@ -90,13 +77,13 @@ view PresetMenu() {
       <Choice
         label={preset.label}
         blurb={preset.blurb}
-        on.pick={start_from(preset.label, preset.song())}
+        on.pick={commands.start_from(preset.label, preset.song())}
       />
     }
     <Choice
       label="Bare floors"
       blurb="Start from nothing"
-      on.pick={start_from("Untitled", Song { ..studio.song, route: Route(Room {}) })}
+      on.pick={commands.start_from("Untitled", Song { ..studio.song, route: Route(Room {}) })}
     />
   </menus.Menu>
 }
@@ -106,8 +93,4 @@ view Choice(label: Str, blurb: Str, on.pick) {
   <menus.MenuItem on.click={on.pick()} on.keydown.space={event.stop_propagation()}>
     <span class="choice"><b>{label}</b><small>{blurb}</small></span>
   </menus.MenuItem>
-}
-
-pub view Tool(label: Str, children: view(), ...button) {
-  <button class="ghost icon" aria-label={label} data-tip={label} ...>children()</button>
 }
