@@ -6,6 +6,7 @@ import ./studio
 
 // What the pinch's fingers landed on.
 var touched = List<Element>()
+pub live is_pinching = not @touched.is_empty()
 
 // Whether this is a finger that isn't the first. Its pointerdown comes before its touchstart, so a
 // lane hears of it before the pinch has begun.
@@ -18,14 +19,17 @@ pub fn is_extra(handle: EventHandle) -> Bool {
 fn land(event: TouchEvent) {
   if event.touches.size < 2 { return }
   elements = event.touches.filter_map(touch => touch.target.as<Element>())
-  if studio.is_pinching or elements.any(element => element.closest(".stage") is not none) {
+  if @is_pinching or elements.any(element => element.closest(".stage") is not none) {
     @touched = elements
-    studio.begin_pinch()
+    studio.freeze()
   }
 }
 
 fn lift(event: TouchEvent) {
-  if event.touches.is_empty() { studio.end_pinch() }
+  if event.touches.is_empty() {
+    @touched = []
+    studio.thaw()
+  }
 }
 
 task hear_landings {
@@ -34,7 +38,7 @@ task hear_landings {
 
 // The window doesn't hear a finger lift if the element that it landed on has gone.
 task hear_lifts {
-  run while studio.is_pinching
+  run while @is_pinching
   restart on @touched
 
   for element in @touched {

@@ -1,6 +1,7 @@
 // One drummer's corridor: the carpet, the doors, and the swell of charge between them.
 import ./bar { Walk }
 import ./cursor { StepInLane }
+import ./drags
 import ./fingers
 import ./furnishings { Carpet, Corridor, Door, Doorknob, Grounding, Limit, Transfers }
 import ./gesture { Gesture, Point }
@@ -20,11 +21,9 @@ pub view Lane(drum: Drum, walk: Walk, layout: Layout) {
     none
   }
 
-  fn locate(event: PointerEvent) -> Point { Point.of(event, layout.width()) }
-
   fn follow(event: PointerEvent) {
-    @pointer = locate(event)
-    if studio.stroke is some(stroke) {
+    @pointer = Point.of(event, layout.width())
+    if drags.stroke is some(stroke) {
       cursor.select(stroke.drum, stroke.gesture.step())
     } else {
       cursor.hover(@aim.map(gesture => StepInLane { drum, step: gesture.step() }))
@@ -43,21 +42,19 @@ pub view Lane(drum: Drum, walk: Walk, layout: Layout) {
     on.keydown={cursor.press_key(drum, event)}
     on.pointerdown={
       if event.button == 0 and not event.ctrl and not fingers.is_extra(event.handle) {
-        studio.press(event.id, event.touch, player.letter, drum, layout, locate(event))
+        drags.begin_stroke(event, player.letter, drum, layout)
       }
       follow(event)
     }
     on.pointermove={
-      studio.drag(event.id, layout, locate(event))
+      drags.move_stroke(event, layout)
       follow(event)
     }
     // A finger that sets off up or down scrolls the page, unless it's on a knob.
-    on.touchstart={
-      if studio.stroke?.gesture is some(:pressing(_, _, _)) { event.prevent_default() }
-    }
-    on.pointerup={studio.release(event.id)}
-    on.contextmenu={studio.stop_for_menu()}
-    on.pointercancel={studio.cancel(event.id)}
+    on.touchstart={if drags.stroke?.gesture is some(:pressing(_, _, _)) { event.prevent_default() }}
+    on.pointerup={drags.finish_stroke(event)}
+    on.contextmenu={drags.stop_for_menu()}
+    on.pointercancel={drags.cancel_stroke(event)}
     on.pointerleave={
       @pointer = none
       cursor.hover(none)
@@ -77,8 +74,8 @@ pub view Lane(drum: Drum, walk: Walk, layout: Layout) {
     }
     if @pointer is some(pointer)
         and @aim is some(aim)
-        and studio.stroke is none
-        and not studio.is_pinching {
+        and drags.stroke is none
+        and not fingers.is_pinching {
       <Ghost layout={layout} aim={aim} y={pointer.y}/>
     }
   </svg>

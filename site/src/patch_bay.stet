@@ -1,10 +1,11 @@
 // The wires as they run between the lanes, and the sockets that a new one is dragged from.
 import widgets/toasts
+import ./drags { Pull }
 import ./gesture { Point }
 import ./layout { lane_height }
 import ./player
 import ./room { Drum, Wire, lane_count, max_wires }
-import ./studio { Pull }
+import ./studio
 
 const width = 150.0
 const height: F64 = lane_height * F64(lane_count)
@@ -24,12 +25,12 @@ fn locate(event: PointerEvent) -> Point { Point.of(event, width) }
 pub view PatchBay() {
   fn pick_up(point: Point, is_finger: Bool) {
     from = lane_at(point) else return
-    studio.set_pull(Pull { is_finger, letter: player.letter, from, end: point })
+    drags.set_pull(Pull { is_finger, letter: player.letter, from, end: point })
   }
 
   fn plug_in() {
-    Pull { letter, from, end, .. } = copy studio.pull else return
-    studio.set_pull(none)
+    Pull { letter, from, end, .. } = copy drags.pull else return
+    drags.set_pull(none)
     to = lane_at(end) else return
     if from == to {
       toasts.show("Drag from a socket to another lane, to run a wire there.")
@@ -48,11 +49,11 @@ pub view PatchBay() {
     on.pointerdown={
       if event.button == 0 and not event.target_is_self { pick_up(locate(event), event.touch) }
     }
-    on.pointermove={studio.set_pull(studio.pull.map(pull => Pull { ..pull, end: locate(event) }))}
+    on.pointermove={drags.set_pull(drags.pull.map(pull => Pull { ..pull, end: locate(event) }))}
     on.pointerup={plug_in()}
     // A context menu swallows a button's release, which would leave the lanes stuck in this room.
-    on.contextmenu={if studio.pull?.is_finger == false { studio.set_pull(none) }}
-    on.pointercancel={studio.set_pull(none)}
+    on.contextmenu={if drags.pull?.is_finger == false { drags.set_pull(none) }}
+    on.pointercancel={drags.set_pull(none)}
   >
     for index, wire in player.room.wires key index {
       <Cable wires={player.room.wires} index={index} wire={wire}/>
@@ -60,7 +61,7 @@ pub view PatchBay() {
     for drum in Drum.all {
       <g
         class="socket {drum.name}"
-        class.aimed={studio.pull is some(pull) and lane_at(pull.end) == drum}
+        class.aimed={drags.pull is some(pull) and lane_at(pull.end) == drum}
         transform="translate({socket_x} {socket_y(drum)})"
         data-tip="Drag to another lane to wire it"
       >
@@ -68,7 +69,7 @@ pub view PatchBay() {
         <path d="M-4 -4.5 v3.5 M4 -4.5 v3.5 M0 4.5 v0.5"/>
       </g>
     }
-    if studio.pull is some(Pull { from, end, .. }) {
+    if drags.pull is some(Pull { from, end, .. }) {
       <path
         class="loose"
         d="M{socket_x} {socket_y(from)} C{width} {socket_y(from)} {width} {end.y} {end.x} {end.y}"

@@ -4,6 +4,7 @@
 // The player keeps no charge of its own. It reads each bar from the forecast, so what's heard is
 // what's drawn, even just after an edit.
 import widgets/toasts
+import ./drags
 import ./room { Drum, Gap, Step, phase_of, steps_per_bar }
 import ./speaker { Speaker, seconds_now }
 import ./studio
@@ -50,7 +51,7 @@ pub live present_bar = studio.forecast.first_like(@current_bar)
 
 // The lanes follow the present bar, except out of the room where a drag began.
 live is_left_behind =
-  studio.dragged_letter is some(dragged) and dragged != studio.route.letter_in(@present_bar)
+  drags.letter is some(dragged) and dragged != studio.route.letter_in(@present_bar)
 
 pub live shown_bar = if @is_left_behind {
   studio.forecast.first_like(@last_shown)

@@ -1,50 +1,32 @@
 // The song that's being worked on, the list that it's saved in after each change, and the address.
+//
+// A change begins as a draft, which is shown and heard but not saved. Settling the draft saves it,
+// as one step of the history, and `show_settled` drops it.
 import page
 import router
 import storage
 import widgets/toasts
 import ./bookmark
 import ./desk { sheet_of }
+import ./drags
 import ./forecast { Forecast }
-import ./gesture { Gesture, Point }
 import ./history { Direction, Sheet }
-import ./layout { Layout }
 import ./room { Drum, Room, Step, Tile, Wire }
 import ./route { RoomLetter, Route }
 import ./shelf { watched_prefix }
 import ./song { Song }
 import ./song_code
 
-// A gesture that's under way. One that has stopped does no more, but can still be taken back.
-pub data Stroke {
-  pointer: Int,
-  is_finger: Bool,
-  letter: RoomLetter,
-  drum: Drum,
-  gesture: Gesture,
-  has_stopped: Bool = false,
-}
-
-// A wire that's being pulled out of a socket.
-pub data Pull { is_finger: Bool, letter: RoomLetter, from: Drum, end: Point }
-
 var desk = bookmark.first_desk()
 
-// How things stood before the stroke or slide that's under way.
+// How things stand without the draft.
 live settled = @desk.history.now()
 
+// The song with any draft in it.
 pub var song = @settled.song
-pub var stroke: Stroke? = none
-pub var pull: Pull? = none
 
-pub live dragged_letter: RoomLetter? = if @stroke is some(stroke) {
-  stroke.letter
-} else {
-  @pull?.letter
-}
-
-// Nothing is edited during a pinch.
-pub var is_pinching = false
+// While this is set, no draft can be made, and Undo and Redo do nothing.
+pub var is_frozen = false
 
 pub live route = @song.route
 pub live forecast = Forecast(@route)
@@ -82,12 +64,18 @@ action report_refusal() {
   await sleep(8s)
 }
 
-// Drops any stroke, pull or slide that's under way.
+// Drops the draft, and any drag that's under way.
 pub fn show_settled() {
-  @stroke = none
-  @pull = none
+  drags.forget_all()
   @song = @settled.song
 }
+
+pub fn freeze() {
+  @is_frozen = true
+  show_settled()
+}
+
+pub fn thaw() { @is_frozen = false }
 
 // Takes in what other tabs have done. A tab that was asleep may not have heard, so this also comes
 // before each save.
@@ -135,25 +123,25 @@ task follow_address {
   if @settled.is_link { show(bookmark.for_tab(@shelf) else bookmark.last(@shelf)) }
 }
 
-// Ends any stroke or slide, and makes all that it did one step of the history.
+// Saves the draft, as one step of the history. A stroke that was making it goes no further.
 pub fn settle() {
-  @stroke = none
+  drags.forget_stroke()
   if @song == @settled.song { return }
 
-  // If another tab has changed this song meanwhile, catching up drops the stroke.
+  // If another tab has changed this song meanwhile, catching up drops the draft.
   catch_up()
   if @song != @settled.song { finish(@desk.change(@song, page.uuid())) }
 }
 
 fn change(make_change: pure fn(edit Song)) {
   settle()
-  slide(make_change)
+  draft(make_change)
   settle()
 }
 
-// Makes a part of a change, as a slider does while it moves.
-pub fn slide(make_change: pure fn(edit Song)) {
-  if not @is_pinching { make_change(edit @song) }
+// Adds to the draft, as a slider or a stroke does while it moves.
+pub fn draft(make_change: pure fn(edit Song)) {
+  if not @is_frozen { make_change(edit @song) }
 }
 
 // Shows a song that isn't kept yet.
@@ -185,7 +173,7 @@ pub fn delete(id: Str) {
   if not @desk.delete(id) { report_refusal() }
 }
 
-// Returns false if a pinch or another tab's change came first.
+// Returns false if the song is frozen, or another tab's change came first.
 pub fn set_route(changed: Route) -> Bool {
   was = copy @route
   change(song => if song.route == was { song.route = changed })
@@ -210,10 +198,6 @@ pub fn add_wire(letter: RoomLetter, from: Drum, to: Drum) {
   change_room(letter, room => room.connect(from, to))
 }
 
-pub fn set_pull(moved: Pull?) {
-  if not @is_pinching { @pull = moved }
-}
-
 pub fn set_wire(letter: RoomLetter, index: Int, wire: Wire) {
   change_room(letter, room => room.wires[index] = wire)
 }
@@ -226,70 +210,8 @@ pub fn cut_wire(letter: RoomLetter, index: Int) {
 pub fn undo_or_redo(direction: Direction) -> Size? {
   settle()
   catch_up()
-  if @is_pinching or not @desk.history.can_go(direction) { return none }
+  if @is_frozen or not @desk.history.can_go(direction) { return none }
   was = copy @settled
   finish(@desk.go(direction))
   if @settled.is_same_song(was) { @route.first_changed_stop(was.song.route) } else { none }
 }
-
-pub fn press(
-  pointer: Int,
-  is_finger: Bool,
-  letter: RoomLetter,
-  drum: Drum,
-  layout: Layout,
-  point: Point,
-) {
-  if @is_pinching { return }
-  settle()
-  if not @route.has(letter) { return }
-  gesture = Gesture.at(@route.room(letter), drum, layout, point) else return
-  @stroke = Stroke { pointer, is_finger, letter, drum, gesture }
-  drag(pointer, layout, point)
-}
-
-pub fn drag(pointer: Int, layout: Layout, point: Point) {
-  if edit @stroke is some(stroke) and stroke.pointer == pointer and not stroke.has_stopped {
-    var changed = copy @route.room(stroke.letter)
-    stroke.gesture.move_to(edit changed, stroke.drum, layout, point)
-    show_stroke(stroke.letter, changed)
-  }
-}
-
-// Most moves change nothing, and needn't set off a new forecast.
-fn show_stroke(letter: RoomLetter, take changed: Room) {
-  if changed != @route.room(letter) { @song.route.set_room(letter, changed) }
-}
-
-pub fn release(pointer: Int) {
-  if @stroke is some(stroke) and stroke.pointer == pointer {
-    var changed = copy @route.room(stroke.letter)
-    if not stroke.has_stopped { stroke.gesture.release(edit changed, stroke.drum) }
-    show_stroke(stroke.letter, changed)
-    settle()
-  }
-}
-
-// A context menu ends a stroke, since it swallows a button's release. A phone asks for one whenever
-// a finger rests, and a second may yet join that, so a finger's stroke isn't settled until it
-// lifts.
-pub fn stop_for_menu() {
-  if edit @stroke is some(stroke) and stroke.is_finger {
-    stroke.has_stopped = true
-  } else {
-    settle()
-  }
-}
-
-// Takes back a stroke that the browser interrupted.
-pub fn cancel(pointer: Int) {
-  if @stroke is some(stroke) and stroke.pointer == pointer { show_settled() }
-}
-
-// Takes back what the first finger did.
-pub fn begin_pinch() {
-  @is_pinching = true
-  show_settled()
-}
-
-pub fn end_pinch() { @is_pinching = false }

@@ -22,7 +22,7 @@ pub view Transport() {
       amount={studio.song.tempo}
       low={min_tempo}
       high={max_tempo}
-      on.slide={studio.slide(song => song.tempo = value)}
+      on.slide={studio.draft(song => song.tempo = value)}
     />
     <Slider
       label="Swing"
@@ -30,7 +30,7 @@ pub view Transport() {
       amount={studio.song.swing}
       low={0}
       high={max_swing}
-      on.slide={studio.slide(song => song.swing = value)}
+      on.slide={studio.draft(song => song.swing = value)}
     />
   </div>
 }
