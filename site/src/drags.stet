@@ -1,4 +1,5 @@
 // The drag that's under way, which is a stroke in a lane or a wire that's pulled from a socket.
+// Whether a press may begin one is decided in presses.stet.
 import ./gesture { Gesture, Point }
 import ./layout { Layout }
 import ./room { Drum, Room }
@@ -25,7 +26,6 @@ pub var pull: Pull? = none
 pub live letter: RoomLetter? = if @stroke is some(stroke) { stroke.letter } else { @pull?.letter }
 
 pub fn begin_stroke(event: PointerEvent, letter: RoomLetter, drum: Drum, layout: Layout) {
-  if studio.is_frozen { return }
   studio.settle()
   if not studio.route.has(letter) { return }
   point = Point.of(event, layout.width())
@@ -52,15 +52,8 @@ pub fn finish_stroke(event: PointerEvent) {
   }
 }
 
-// A context menu ends a stroke, since it swallows a button's release. A phone asks for one whenever
-// a finger rests, and a second may yet join that, so a finger's stroke isn't settled until it
-// lifts.
-pub fn stop_for_menu() {
-  if edit @stroke is some(stroke) and stroke.is_finger {
-    stroke.has_stopped = true
-  } else {
-    studio.settle()
-  }
+pub fn stop_stroke() {
+  if edit @stroke is some(stroke) { stroke.has_stopped = true }
 }
 
 // Takes back a stroke that the browser interrupted.
@@ -75,9 +68,7 @@ fn draft_room(letter: RoomLetter, changed: Room) {
   }
 }
 
-pub fn set_pull(moved: Pull?) {
-  if not studio.is_frozen { @pull = moved }
-}
+pub fn set_pull(moved: Pull?) { @pull = moved }
 
 // The studio calls these two as it saves or drops the draft, so that no drag goes on in a song that
 // has changed under it.

@@ -2,11 +2,11 @@
 import ./bar { Walk }
 import ./cursor { StepInLane }
 import ./drags
-import ./fingers
 import ./furnishings { Carpet, Corridor, Door, Doorknob, Grounding, Limit, Transfers }
 import ./gesture { Gesture, Point }
 import ./layout { Layout, gap_at, hand_y, knob_radius, knob_y, lane_height, pile_y }
 import ./player
+import ./presses
 import ./room { Drum, steps_per_bar }
 import ./shapes
 import ./studio
@@ -41,20 +41,17 @@ pub view Lane(drum: Drum, walk: Walk, layout: Layout) {
     on.focus={cursor.enter(drum)}
     on.keydown={cursor.press_key(drum, event)}
     on.pointerdown={
-      if event.button == 0 and not event.ctrl and not fingers.is_extra(event.handle) {
-        drags.begin_stroke(event, player.letter, drum, layout)
-      }
+      if presses.may_stroke(event) { drags.begin_stroke(event, player.letter, drum, layout) }
       follow(event)
     }
     on.pointermove={
       drags.move_stroke(event, layout)
       follow(event)
     }
-    // A finger that sets off up or down scrolls the page, unless it's on a knob.
-    on.touchstart={if drags.stroke?.gesture is some(:pressing(_, _, _)) { event.prevent_default() }}
-    on.pointerup={drags.finish_stroke(event)}
-    on.contextmenu={drags.stop_for_menu()}
+    on.touchstart={if presses.holds_page_still() { event.prevent_default() }}
+    on.contextmenu={presses.menu_on_lane()}
     on.pointercancel={drags.cancel_stroke(event)}
+    on.pointerup={drags.finish_stroke(event)}
     on.pointerleave={
       @pointer = none
       cursor.hover(none)
@@ -75,7 +72,7 @@ pub view Lane(drum: Drum, walk: Walk, layout: Layout) {
     if @pointer is some(pointer)
         and @aim is some(aim)
         and drags.stroke is none
-        and not fingers.is_pinching {
+        and not presses.is_pinching {
       <Ghost layout={layout} aim={aim} y={pointer.y}/>
     }
   </svg>

@@ -4,6 +4,7 @@ import ./drags { Pull }
 import ./gesture { Point }
 import ./layout { lane_height }
 import ./player
+import ./presses
 import ./room { Drum, Wire, lane_count, max_wires }
 import ./studio
 
@@ -47,13 +48,14 @@ pub view PatchBay() {
     role="img"
     aria-label="Wires between the lanes"
     on.pointerdown={
-      if event.button == 0 and not event.target_is_self { pick_up(locate(event), event.touch) }
+      if presses.may_pull(event) and not event.target_is_self {
+        pick_up(locate(event), event.touch)
+      }
     }
     on.pointermove={drags.set_pull(drags.pull.map(pull => Pull { ..pull, end: locate(event) }))}
-    on.pointerup={plug_in()}
-    // A context menu swallows a button's release, which would leave the lanes stuck in this room.
-    on.contextmenu={if drags.pull?.is_finger == false { drags.set_pull(none) }}
+    on.contextmenu={presses.menu_on_sockets()}
     on.pointercancel={drags.set_pull(none)}
+    on.pointerup={plug_in()}
   >
     for index, wire in player.room.wires key index {
       <Cable wires={player.room.wires} index={index} wire={wire}/>

@@ -26,7 +26,7 @@ live settled = @desk.history.now()
 pub var song = @settled.song
 
 // While this is set, no draft can be made, and Undo and Redo do nothing.
-pub var is_frozen = false
+var is_frozen = false
 
 pub live route = @song.route
 pub live forecast = Forecast(@route)

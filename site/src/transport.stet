@@ -36,9 +36,6 @@ pub view Transport() {
 }
 
 view Slider(label: Str, unit: Str, amount: Int, low: Int, high: Int, on.slide: Int) {
-  // The browser moves a slider under a finger even if that finger turns out to scroll the page.
-  var is_scrolling = false
-
   <label>
     <span>"{label} " <b>"{amount}{unit}"</b></span>
     <input
@@ -47,13 +44,10 @@ view Slider(label: Str, unit: Str, amount: Int, low: Int, high: Int, on.slide: I
       min={low}
       max={high}
       value={amount}
-      on.input={if not (@is_scrolling or presses.is_stray) { on.slide(value) }}
-      on.pointercancel={
-        @is_scrolling = event.touch
-        studio.show_settled()
-      }
-      on.touchend={@is_scrolling = false}
-      on.touchcancel={@is_scrolling = false}
+      on.input={if presses.may_slide(label) { on.slide(value) }}
+      on.pointercancel={presses.cancel_slide(label, event)}
+      on.touchend={presses.leave_slider(label)}
+      on.touchcancel={presses.leave_slider(label)}
       on.change={studio.settle()}
     />
   </label>

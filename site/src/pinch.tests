@@ -1,3 +1,4 @@
+// Two fingers on the lanes, and one that rests there. The code is in presses.stet.
 import random
 import test_tabs { css, open_tab }
 import ./helpers { carpet_y, gap_y, knobs, lane, music, phone_x, piles, step_x, touch_screen }
