@@ -4,6 +4,7 @@ import widgets/shortcuts { Command }
 import ./help
 import ./history { Direction }
 import ./player
+import ./scene
 import ./song { Song }
 import ./studio
 import ./surprise
@@ -48,7 +49,7 @@ pub fn surprise_me() {
 // When it's stopped, the lanes go to the room that has changed.
 pub fn undo_or_redo(direction: Direction) {
   stop = studio.undo_or_redo(direction) else return
-  if not player.is_playing and studio.route.stops[stop].letter != player.letter {
+  if not player.is_playing and studio.route.stops[stop].letter != scene.letter {
     player.go_to_stop(stop)
   }
 }

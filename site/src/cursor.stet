@@ -1,6 +1,6 @@
 // The step that the keys and the inspector act on.
-import ./player
 import ./room { Drum, Step, Tile, Turn, lane_count, max_pile, steps_per_bar }
+import ./scene
 import ./studio
 
 const usual_gap = 8
@@ -31,7 +31,7 @@ pub fn seek_knob(direction: Int) {
   for distance in 1..=tile_count {
     index = (from + direction * distance).floor_mod(tile_count)
     (drum, step) = (Drum.all[index / steps_per_bar], index % steps_per_bar)
-    if player.room.tile(drum, step).knob is not none {
+    if scene.room.tile(drum, step).knob is not none {
       select(drum, step)
       return
     }
@@ -45,9 +45,9 @@ pub fn press_key(drum: Drum, event: KeyEvent) {
     "ArrowLeft" => select(drum, max(step - 1, 0))
     "ArrowRight" => select(drum, min(step + 1, steps_per_bar - 1))
     else => {
-      tile = after_key(player.room.tile(drum, step), event) else return
+      tile = after_key(scene.room.tile(drum, step), event) else return
       select(drum, step)
-      studio.set_tile(player.letter, drum, step, tile)
+      studio.set_tile(scene.letter, drum, step, tile)
     }
   }
 

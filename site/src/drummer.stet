@@ -4,7 +4,8 @@ import math { pi }
 import ./bar { Walk }
 import ./charge { Charge, capacity }
 import ./layout { Layout, hand_y, knob_radius, knob_y, lane_height }
-import ./player
+import ./playhead
+import ./scene
 import ./shapes
 
 // How many steps a spark takes to fade.
@@ -12,10 +13,10 @@ const afterglow = 2
 
 pub view Drummer(walk: Walk, charge: Charge, layout: Layout) {
   // The figure lingers at each knob, and then slides to the next.
-  live slide = player.progress.pow(3.0) * (4.0 - 3.0 * player.progress)
+  live slide = playhead.progress.pow(3.0) * (4.0 - 3.0 * playhead.progress)
 
   <svg class="drummer" viewBox="0 0 {layout.width()} {lane_height}" aria-hidden="true">
-    if player.shown_step is some(now) {
+    if scene.step is some(now) {
       <Figure
         x={layout.center(now) + @slide * layout.step_width}
         stride={((F64(now) + @slide) * pi).cos()}
@@ -24,7 +25,7 @@ pub view Drummer(walk: Walk, charge: Charge, layout: Layout) {
       />
       for step in max(0, now - afterglow + 1)..=now {
         gap = walk.steps[step].sparked
-        age = (F64(now - step) + player.progress) / F64(afterglow)
+        age = (F64(now - step) + playhead.progress) / F64(afterglow)
         if gap > 0 { <Spark x={layout.center(step)} gap={gap} age={age}/> }
       }
     } else {

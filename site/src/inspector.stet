@@ -4,6 +4,7 @@ import ./charge { Account }
 import ./cursor { StepInLane }
 import ./player
 import ./room { Knob, Phase, Turn, max_gap, max_pile }
+import ./scene
 import ./studio
 
 pub view Inspector() {
@@ -45,8 +46,8 @@ view Arrows() {
 }
 
 view Details(at: StepInLane) {
-  live tile = player.room.tile(at.drum, at.step)
-  live account = player.walks[Int(at.drum)].steps[at.step]
+  live tile = scene.room.tile(at.drum, at.step)
+  live account = scene.walks[Int(at.drum)].steps[at.step]
 
   <p
     class="story {at.drum.name}"
@@ -54,28 +55,26 @@ view Details(at: StepInLane) {
     aria-atomic="true"
   >
     <b>"{at.drum.label}, step {at.step + 1}: "</b>
-    {story(@account, @tile.knob, player.phase)}
-    if player.idle_knobs[Int(at.drum)][at.step] {
-      " This knob fires in none of the preview's bars."
-    }
+    {story(@account, @tile.knob, scene.phase)}
+    if scene.idle_knobs[Int(at.drum)][at.step] { " This knob fires in none of the preview's bars." }
   </p>
   <Stepper
     label="Pile"
     amount={@tile.pile}
     most={max_pile}
     zero="0"
-    on.nudge={studio.set_tile(player.letter, at.drum, at.step, @tile.thickened(value))}
+    on.nudge={studio.set_tile(scene.letter, at.drum, at.step, @tile.thickened(value))}
   />
   <Stepper
     label="Gap"
     amount={@tile.knob?.gap else 0}
     most={max_gap}
     zero="no knob"
-    on.nudge={studio.set_tile(player.letter, at.drum, at.step, @tile.widened(value))}
+    on.nudge={studio.set_tile(scene.letter, at.drum, at.step, @tile.widened(value))}
   />
   <Turns
     chosen={@tile.knob?.turn}
-    on.choose={studio.set_tile(player.letter, at.drum, at.step, @tile.with_turn(value))}
+    on.choose={studio.set_tile(scene.letter, at.drum, at.step, @tile.with_turn(value))}
   />
 }
 

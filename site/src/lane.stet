@@ -5,9 +5,9 @@ import ./drags
 import ./furnishings { Carpet, Corridor, Door, Doorknob, Grounding, Limit, Transfers }
 import ./gesture { Gesture, Point }
 import ./layout { Layout, gap_at, hand_y, knob_radius, knob_y, lane_height, pile_y }
-import ./player
 import ./presses
 import ./room { Drum, steps_per_bar }
+import ./scene
 import ./shapes
 import ./studio
 
@@ -16,7 +16,7 @@ pub view Lane(drum: Drum, walk: Walk, layout: Layout) {
 
   // What a press would do where the pointer is.
   live aim = if @pointer is some(pointer) {
-    Gesture.at(player.room, drum, layout, pointer)
+    Gesture.at(scene.room, drum, layout, pointer)
   } else {
     none
   }
@@ -41,7 +41,7 @@ pub view Lane(drum: Drum, walk: Walk, layout: Layout) {
     on.focus={cursor.enter(drum)}
     on.keydown={cursor.press_key(drum, event)}
     on.pointerdown={
-      if presses.may_stroke(event) { drags.begin_stroke(event, player.letter, drum, layout) }
+      if presses.may_stroke(event) { drags.begin_stroke(event, scene.letter, drum, layout) }
       follow(event)
     }
     on.pointermove={
@@ -83,13 +83,13 @@ view Picture(drum: Drum, walk: Walk, layout: Layout) {
 
   <Corridor layout={layout}/>
   for step in 0..steps_per_bar {
-    if player.room.tile(drum, step).knob is not none { <Door layout={layout} step={step}/> }
+    if scene.room.tile(drum, step).knob is not none { <Door layout={layout} step={step}/> }
   }
   <path class="swell-fill" d="{@swell} V{hand_y} H0 Z"/>
   <path class="swell" d={@swell}/>
   <Limit layout={layout}/>
   for step, account in walk.steps key step {
-    tile = player.room.tile(drum, step)
+    tile = scene.room.tile(drum, step)
     <Carpet layout={layout} step={step} pile={tile.pile}/>
     if tile.knob is some(knob) {
       <Doorknob
@@ -97,13 +97,13 @@ view Picture(drum: Drum, walk: Walk, layout: Layout) {
         step={step}
         knob={knob}
         fires={account.sparked > 0}
-        is_locked={knob.is_locked(player.phase)}
-        is_idle={player.idle_knobs[Int(drum)][step]}
+        is_locked={knob.is_locked(scene.phase)}
+        is_idle={scene.idle_knobs[Int(drum)][step]}
       />
     }
     <Transfers x={layout.center(step) + layout.step_width / 3.0} account={account}/>
   }
-  if studio.route.is_grounded(player.shown_bar) {
+  if studio.route.is_grounded(scene.bar) {
     <Grounding x={layout.width() - layout.landing / 2.0} amount={walk.total.grounded}/>
   }
   <text class="carried" x={layout.landing / 2.0} y={lane_height - 6.0}>
@@ -116,7 +116,7 @@ view Picture(drum: Drum, walk: Walk, layout: Layout) {
 
 // Says what a lane still lacks.
 view Hints(drum: Drum, x: F64) {
-  live tiles = player.room.lanes[Int(drum)]
+  live tiles = scene.room.lanes[Int(drum)]
 
   if @tiles.all(tile => tile.knob is none) {
     <text class="hint" x={x} y={hand_y / 2.0}>"Click up here to hang a doorknob"</text>

@@ -2,8 +2,8 @@
 import fields
 import extra/data_table
 import ./charge { Account, capacity }
-import ./player
 import ./room { Drum }
+import ./scene
 
 data Entry {
   lane: Text,
@@ -27,7 +27,7 @@ fn amount_column(field: Str, label: Str) -> data_table.Column {
 }
 
 pub view Ledger() {
-  live entries = Drum.all.map(drum => entry(drum, player.walks[Int(drum)].total))
+  live entries = Drum.all.map(drum => entry(drum, scene.walks[Int(drum)].total))
   live columns = [
     data_table.column("lane", "Lane", sortable: false),
     amount_column("carried_in", "Carried in"),
@@ -41,7 +41,7 @@ pub view Ledger() {
 
   <section class="card ledger" aria-label="Ledger">
     <hgroup>
-      <h2>"Where the charge goes in bar {player.shown_bar + 1}"</h2>
+      <h2>"Where the charge goes in bar {scene.bar + 1}"</h2>
       <p>
         "Charge drains down a wire, over the limit of {capacity}, or at the end of a grounded stop."
       </p>

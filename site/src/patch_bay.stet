@@ -3,9 +3,9 @@ import widgets/toasts
 import ./drags { Pull }
 import ./gesture { Point }
 import ./layout { lane_height }
-import ./player
 import ./presses
 import ./room { Drum, Wire, lane_count, max_wires }
+import ./scene
 import ./studio
 
 const width = 150.0
@@ -26,7 +26,7 @@ fn locate(event: PointerEvent) -> Point { Point.of(event, width) }
 pub view PatchBay() {
   fn pick_up(point: Point, is_finger: Bool) {
     from = lane_at(point) else return
-    drags.set_pull(Pull { is_finger, letter: player.letter, from, end: point })
+    drags.set_pull(Pull { is_finger, letter: scene.letter, from, end: point })
   }
 
   fn plug_in() {
@@ -57,8 +57,8 @@ pub view PatchBay() {
     on.pointercancel={drags.set_pull(none)}
     on.pointerup={plug_in()}
   >
-    for index, wire in player.room.wires key index {
-      <Cable wires={player.room.wires} index={index} wire={wire}/>
+    for index, wire in scene.room.wires key index {
+      <Cable wires={scene.room.wires} index={index} wire={wire}/>
     }
     for drum in Drum.all {
       <g
@@ -81,8 +81,7 @@ pub view PatchBay() {
 }
 
 view Cable(wires: [Wire], index: Int, wire: Wire) {
-  live is_live =
-    player.shown_step is some(step) and player.walks[Int(wire.from)].steps[step].sparked > 0
+  live is_live = scene.step is some(step) and scene.walks[Int(wire.from)].steps[step].sparked > 0
 
   // Each wire has a track of its own, and its rank among those that end in one lane sets its
   // height.

@@ -1,11 +1,11 @@
-// Plays the song. Steps are sent to the speaker well ahead, and shown when they're heard. After an
-// edit, the hits that it changes are taken back, and the rest are left to sound on time.
+// Plays the song. Steps are sent to the speaker well ahead, and the playhead moves as they're
+// heard. After an edit, the hits that it changes are taken back, and the rest sound on time.
 //
 // The player keeps no charge of its own. It reads each bar from the forecast, so what's heard is
 // what's drawn, even just after an edit.
 import widgets/toasts
-import ./drags
-import ./room { Drum, Gap, Step, phase_of, steps_per_bar }
+import ./playhead
+import ./room { Drum, Gap, Step, steps_per_bar }
 import ./speaker { Speaker, seconds_now }
 import ./studio
 
@@ -26,14 +26,6 @@ data Cue { plays: StepInSong, at: F64, length: F64 }
 pub var is_playing = false
 pub var muted = Set<Drum>()
 
-// The step that's being heard, and how much of it has passed, from 0 to 1.
-var step: Step? = none
-pub var progress = 0.0
-
-// The bar that was last gone to, which the playing moves on from.
-pub var picked_bar: Size = 0
-
-var current_bar: Size = 0
 var cues = List<Cue>()
 
 // The hits that the speaker has yet to play. After a jump, the nearest of them have no cue.
@@ -43,31 +35,9 @@ var sent = List<Hit>()
 var upcoming = StepInSong { bar: 0, step: 0 }
 var due = 0.0
 
-// What the lanes showed before the present bar came.
-var last_shown: Size = 0
-
-// An edit may have shortened the loop since this bar was chosen.
-pub live present_bar = studio.forecast.first_like(@current_bar)
-
-// The lanes follow the present bar, except out of the room where a drag began.
-live is_left_behind =
-  drags.letter is some(dragged) and dragged != studio.route.letter_in(@present_bar)
-
-pub live shown_bar = if @is_left_behind {
-  studio.forecast.first_like(@last_shown)
-} else {
-  @present_bar
-}
-
-pub live shown_step = if @is_left_behind { none } else { @step }
-pub live phase = phase_of(@shown_bar)
-pub live letter = studio.route.letter_in(@shown_bar)
-pub live room = studio.route.room(@letter)
-pub live idle_knobs = studio.forecast.idle_knobs(@letter)
-pub live walks = studio.forecast.walks_in(@shown_bar)
-
-live upcoming_bar = @upcoming.bar
-live upcoming_walks = studio.forecast.walks_in(@upcoming_bar)
+// The first of these changes only once a bar, so the second isn't worked out again at every step.
+live bar_to_cue = @upcoming.bar
+live walks_to_cue = studio.forecast.walks_in(@bar_to_cue)
 
 pub fn toggle() {
   @is_playing = not @is_playing
@@ -78,30 +48,23 @@ pub fn toggle() {
 
   @sent.clear()
   @cues.clear()
-  go_to(@present_bar)
+  go_to(playhead.bar)
 }
 
 // Shows this bar, and plays on from its start.
 pub fn go_to(bar: Size) {
-  @picked_bar = studio.forecast.first_like(bar)
-  arrive_at(@picked_bar)
-  @step = none
+  playhead.jump_to(bar)
 
   (now, is_under_way) = (seconds_now(), not @cues.is_empty())
   rewind_to(now + notice)
   @cues.clear()
-  @upcoming = StepInSong { bar: @current_bar, step: 0 }
+  @upcoming = StepInSong { bar: playhead.bar, step: 0 }
   if is_under_way { cue_ahead(now) }
 }
 
 pub fn go_to_stop(stop: Size) { go_to(studio.route.first_bar(stop)) }
 
-fn arrive_at(bar: Size) {
-  @last_shown = @shown_bar
-  @current_bar = bar
-}
-
-pub fn skip(bars: Int) { go_to(max(0, @present_bar + bars)) }
+pub fn skip(bars: Int) { go_to(max(0, playhead.bar + bars)) }
 
 pub fn toggle_mute(drum: Drum) {
   if @muted.has(drum) { @muted.swap_remove(drum) } else { @muted.add(drum) }
@@ -187,22 +150,20 @@ fn cue_upcoming() {
 fn hits_on(cued_step: Step, at: F64) -> List<Hit> {
   var hits = List<Hit>()
   for drum in Drum.all {
-    gap = @upcoming_walks[Int(drum)].steps[cued_step].sparked
+    gap = @walks_to_cue[Int(drum)].steps[cued_step].sparked
     if gap > 0 and not @muted.has(drum) { hits.push(Hit { drum, gap, at }) }
   }
 
   hits
 }
 
-task follow {
+task move_playhead {
   run while @is_playing
 
   loop {
     _ = await Window.next_frame()
     now = seconds_now()
     cue = @cues.last_where(cue => cue.at <= now) else continue
-    arrive_at(cue.plays.bar)
-    @step = cue.plays.step
-    @progress = min(1.0, (now - cue.at) / cue.length)
+    playhead.play_on_to(cue.plays.bar, cue.plays.step, min(1.0, (now - cue.at) / cue.length))
   }
 }

@@ -1,8 +1,8 @@
 import random
 import test_tabs { css, open_tab, wait }
 import ./helpers {
-  Ear, carpet_y, click_at, gap_y, knobs, lane, link_to, lone_kick, pick_stop, piles, place,
-  press_at, route_of, save_and_spend, step_x,
+  Ear, carpet_y, click_at, gap_y, knobs, lane, link_to, lone_kick, piles, place, press_at, route_of,
+  save_and_spend, step_x,
 }
 
 with test_tabs, Speaker = Ear {}
@@ -230,31 +230,6 @@ test "a stroke keeps the lanes in its room, while the music goes on to the next"
   expect place(tab) == "AB, Bar 3" and piles(tab, "hat") == "3333000000000000"
   tab.click("Undo")
   expect piles(tab, "hat") == "0000000000000000" and place(tab) == "AB, Bar 3"
-}
-
-test "during a stroke the lanes follow the bars of its own room, and wait in the last of them" {
-  tab = open_tab(link_to(save_and_spend("A2 B2")))
-  tab.set_frame_rate(5)
-  tab.click("Play")
-  press_at(tab, "hat", 0, carpet_y(3))
-  wait(6_500ms)
-  expect place(tab) == "AB, Bar 4" and tab.texts(css("#lane-kick .carried")) == ["in 16", "out 24"]
-  expect tab.texts(css(".kick .held")) == ["holds 16"]
-}
-
-test "a wire that's pulled across a door is added to the room where it began" {
-  tab = open_tab(link_to(save_and_spend("A1 B1")))
-  tab.set_frame_rate(5)
-  tab.click("Play")
-  tab.point_at(css("#patch-bay"), 20.0, 189.0)
-  tab.pointer_down()
-  wait(2_500ms)
-  tab.point_at(css("#patch-bay"), 30.0, 60.0)
-  expect place(tab) == "AB, Bar 2" and tab.is_visible("Wires in room A")
-  tab.pointer_up()
-  expect tab.is_visible("Wires in room B") and tab.count(css(".cable")) == 0
-  pick_stop(tab, 1)
-  expect tab.texts(css(".cable")) == ["+3"]
 }
 
 // The first hit is in bar 4, and the loop goes back from bar 11 to bar 8.

@@ -4,6 +4,7 @@ import ./bar { Walk }
 import ./forecast { horizon }
 import ./furnishings { Earth }
 import ./player
+import ./playhead
 import ./room { Drum }
 import ./studio
 
@@ -52,7 +53,7 @@ pub view BarCounter() {
     <button class="ghost icon small" aria-label="Previous bar" on.click={player.skip(-1)}>
       <Icon name={icons.chevron_left}/>
     </button>
-    <p><b>"Bar {player.present_bar + 1}"</b><span role="status">{@headline}</span></p>
+    <p><b>"Bar {playhead.bar + 1}"</b><span role="status">{@headline}</span></p>
     <button class="ghost icon small" aria-label="Next bar" on.click={player.skip(1)}>
       <Icon name={icons.chevron_right}/>
     </button>
@@ -60,7 +61,7 @@ pub view BarCounter() {
 }
 
 pub view Preview() {
-  live first = min(player.present_bar, @bar_count - 1) / bars_per_page * bars_per_page
+  live first = min(playhead.bar, @bar_count - 1) / bars_per_page * bars_per_page
   live end = min(@first + bars_per_page, @bar_count)
 
   <section class="card preview" aria-label="Preview">
@@ -74,7 +75,7 @@ pub view Preview() {
             aria-label="Go to bar"
             min="1"
             max={@bar_count}
-            value={player.present_bar + 1}
+            value={playhead.bar + 1}
             on.input={player.go_to(value - 1)}
           />
         </label>
@@ -101,7 +102,7 @@ view BarCard(bar: Size) {
     class.matched={@is_match}
     aria-label="Go to bar {bar + 1}"
     aria-description="Room {@letter.label}{if @is_grounded { ", grounded" } else { "" }}"
-    aria-current={bar == player.present_bar}
+    aria-current={bar == playhead.bar}
     on.click={player.go_to(bar)}
   >
     <svg viewBox="0 0 104 72" aria-hidden="true">

@@ -4,14 +4,12 @@ import widgets/toasts
 import ./furnishings { EarthIcon }
 import ./icon_button { IconButton }
 import ./player
+import ./playhead
 import ./route { Edit, Stop, max_stop_bars }
+import ./scene
 import ./studio
 
-live present = studio.route.locate(player.present_bar)
-
-// The stop that the controls act on. It doesn't follow the playing, or it could change under a
-// finger that's on its way to Remove.
-live picked = studio.route.locate(player.picked_bar).stop
+live present = studio.route.locate(playhead.bar)
 
 fn edit_at(at: Size, change: Edit) {
   var changed = copy studio.route
@@ -34,14 +32,14 @@ pub view RouteBar() {
       </ol>
     </div>
     <div class="controls">
-      <button class="small" on.click={edit_at(@present.stop, :new_room(player.letter))}>
+      <button class="small" on.click={edit_at(@present.stop, :new_room(scene.letter))}>
         "New room"
       </button>
-      <button class="small" on.click={edit_at(@present.stop, :visit_again(player.letter))}>
+      <button class="small" on.click={edit_at(@present.stop, :visit_again(scene.letter))}>
         "Visit again"
       </button>
     </div>
-    <StopControls index={@picked} stop={studio.route.stops[@picked]}/>
+    <StopControls index={playhead.picked_stop} stop={studio.route.stops[playhead.picked_stop]}/>
   </section>
 }
 
@@ -57,7 +55,7 @@ view StopButton(index: Size, stop: Stop) {
 
   <button
     class="plain stop"
-    class.picked={@picked == index}
+    class.picked={playhead.picked_stop == index}
     aria-label="Stop {index + 1}: room {stop.letter.label}, {if @is_present { "bar " } else { "" }}{@length}{@grounding}"
     aria-current={@is_present}
     on.click={player.go_to_stop(index)}

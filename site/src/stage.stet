@@ -9,6 +9,7 @@ import ./layout { Layout, narrow, wide }
 import ./patch_bay { PatchBay }
 import ./player
 import ./room { Drum, steps_per_bar }
+import ./scene
 
 // This matches the query in stage.css.
 const small_screen = "(max-width: 52rem)"
@@ -35,8 +36,8 @@ pub view Stage() {
 }
 
 view Storey(drum: Drum, layout: Layout) {
-  live walk = player.walks[Int(drum)]
-  live held = if player.shown_step is some(step) {
+  live walk = scene.walks[Int(drum)]
+  live held = if scene.step is some(step) {
     @walk.steps[step].stored
   } else {
     @walk.total.carried_in
@@ -68,7 +69,7 @@ view Storey(drum: Drum, layout: Layout) {
 // Counts the steps as a drummer would: "1 e & a 2 e & a".
 view Ruler(layout: Layout) {
   <svg class="ruler" viewBox="0 0 {layout.width()} 20" aria-hidden="true">
-    <text class="room" x="2" y="14">"Room {player.letter.label}"</text>
+    <text class="room" x="2" y="14">"Room {scene.letter.label}"</text>
     for step in 0..steps_per_bar {
       <text class.downbeat={step % 4 == 0} x={layout.center(step)} y="14">
         match step % 4 {

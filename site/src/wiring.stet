@@ -1,17 +1,17 @@
 // The list of wires, in which each reads as a sentence that can be changed.
 import icons { Icon }
-import ./player
 import ./room { Drum, Effect, Wire, max_wire_amount, max_wires }
+import ./scene
 import ./steady
 import ./studio
 
 pub view Wiring() {
-  live wires = player.room.wires
+  live wires = scene.room.wires
 
   <section class="card wiring" aria-label="Wires" tabindex="-1">
     <header>
       <hgroup>
-        <h2>"Wires in room {player.letter.label}"</h2>
+        <h2>"Wires in room {scene.letter.label}"</h2>
         <p>"One lane's spark can charge or drain another. You can have up to {max_wires}."</p>
       </hgroup>
       <button
@@ -19,7 +19,7 @@ pub view Wiring() {
         disabled={@wires.size == max_wires}
         on.click={
           steady.hold_wires()
-          studio.add_wire(player.letter, :kick, :snare)
+          studio.add_wire(scene.letter, :kick, :snare)
         }
       >
         <Icon name={icons.plus}/>
@@ -33,7 +33,7 @@ pub view Wiring() {
     }
     // The rows start over in each room, so that a list which was opened in one can't change
     // another.
-    <ul key={player.letter}>
+    <ul key={scene.letter}>
       for index, wire in @wires key index { <WireRow index={index} wire={wire}/> }
     </ul>
   </section>
@@ -44,7 +44,7 @@ view WireRow(index: Int, wire: Wire) {
 
   fn rewire(changed: Wire) {
     steady.hold_wires()
-    studio.set_wire(player.letter, index, changed)
+    studio.set_wire(scene.letter, index, changed)
   }
 
   <li class="{wire.effect.name}">
@@ -71,7 +71,7 @@ view WireRow(index: Int, wire: Wire) {
       data-tip="Cut this wire"
       on.click={
         steady.hold_wires()
-        studio.cut_wire(player.letter, index)
+        studio.cut_wire(scene.letter, index)
       }
     >
       <Icon name={icons.scissors}/>
