@@ -1,5 +1,9 @@
 /* The dock has one height, and the buttons stand on its foot. So they stay put as the story grows
-   upwards, whether the dock is at the foot of the window or of the lanes. */
+   upwards, whether the dock is at the foot of the window or of the lanes.
+
+   Each height here also fits 0.75rem of padding and border. A line of the story is 1.05rem, a row of
+   buttons is 2.25rem on a touch screen, and rows are 0.25rem apart. A story that needs more lines
+   than it's given scrolls. */
 .dock {
   position: sticky;
   bottom: 0;
@@ -7,7 +11,7 @@
   display: flex;
   grid-column: 1 / -1;
   align-items: end;
-  height: 3.9rem;
+  height: 3.9rem;  /* Three lines of story, beside the buttons */
   overflow-anchor: none;
   pointer-events: none;
 }
@@ -42,7 +46,7 @@ b { color: var(--lane, var(--brass)) }
 
 /* The story gets a row of its own. */
 @media (max-width: 78rem) {
-  .dock { height: 5.5rem }
+  .dock { height: 5.5rem }  /* Two lines of story, over one row of buttons */
   .inspector { grid-template-columns: repeat(4, auto); justify-content: space-between }
   .inspector:has(.hint) { grid-template-columns: auto minmax(0, 1fr) }
   .story { grid-area: 1 / 1 / auto / -1; contain: inline-size }
@@ -54,10 +58,12 @@ b { color: var(--lane, var(--brass)) }
   .stepper strong { width: 2.2rem; line-height: 1 }
 }
 
-/* So do the pile and the gap. The hint is as high as the buttons that take its place, so that none
-   of them appears under a finger that's on a lane. */
+/* So do the pile and the gap. */
 @media (max-width: 47rem) {
-  .dock { height: 10rem }
+  .dock { height: 10rem }  /* Four lines of story, over two rows of buttons */
+
+  /* Even with just the hint in it, the box reaches as high as those two rows. So no button appears
+     under a finger that's on a lane. */
   .inspector { grid-template-columns: auto 1fr auto; min-height: 5.15rem }
   .inspector:has(.story) .seek { grid-area: 3 / 1 }
   .stepper { grid-area: 2 / 1 / auto / 3 }

@@ -38,7 +38,7 @@ pub view PatchBay() {
     } else if studio.route.room(letter).wires.size == max_wires {
       toasts.show("All {max_wires} wires are in use. Cut one first.")
     } else {
-      studio.add_wire(letter, from, to)
+      studio.change_room(letter, room => room.connect(from, to))
     }
   }
 

@@ -1,5 +1,5 @@
 /* The buttons have cells of their own, so they stay where they are as stops come and go. */
-.route { display: grid; grid-template-columns: minmax(0, 1fr) auto auto; align-items: start; gap: 0.4rem }
+.route { --row-under-buttons: 2; display: grid; grid-template-columns: minmax(0, 1fr) auto auto; align-items: start; gap: 0.4rem }
 .stops { display: flex; grid-area: 1 / 1; align-items: center; gap: 0.6rem; overflow-anchor: none }
 h2 { margin: 0; color: var(--muted-foreground); font-size: 0.95rem }
 ol { display: flex; flex-wrap: wrap; gap: 0.25rem; margin: 0; padding: 0; list-style: none; outline: none }
@@ -25,14 +25,6 @@ select { flex: none; width: auto }
 .grounding[aria-pressed="false"] { --ground: currentColor; background: none; color: var(--muted-foreground); box-shadow: inset 0 0 0 1px var(--border) }
 .grounding[aria-pressed="true"] { background: #5fe6f526; color: var(--ground); box-shadow: inset 0 0 0 1px var(--ground) }
 
-/* More stops get a row of their own, under the buttons. */
-.many { grid-area: 2 / 1 / auto / -1 }
-
-/* It reaches back under the song's name. This matches the query in app.css. */
-@media (min-width: 78rem) {
-  .many { margin-inline-start: calc(-1 * var(--song-width)) }
-}
-
 @media (pointer: coarse) {
   .stops, .controls { min-height: 2.75rem }
 }
@@ -47,19 +39,25 @@ select { flex: none; width: auto }
 }
 
 @media (max-width: 47rem) {
-  .route { grid-template-columns: minmax(0, 1fr) auto }
+  .route { --row-under-buttons: 3; grid-template-columns: minmax(0, 1fr) auto }
   .stops, .controls { min-height: 2.4rem }
   .picked-stop { grid-area: 2 / 1 / auto / -1 }
   #picked-stop { flex: 1; min-width: 0; white-space: normal }
-  .many { grid-row: 3 }
 
   /* A second line of stops would push the picked one's buttons down, so a few get narrower. */
-  .stops:not(.many) ol { flex-wrap: nowrap; min-width: 0 }
+  ol { flex-wrap: var(--wrap, nowrap); min-width: 0 }
   li { min-width: 0 }
   .stop { max-width: 100% }
 }
 
-/* Only two stops fit beside the buttons. */
+/* Three stops fit beside the buttons, or two on the narrowest phones. More get a row of their own,
+   where they may wrap. It reaches back under the song's name, if app.css has put that beside it. */
+.stops:has(li:nth-child(4)) {
+  --wrap: wrap;
+  grid-area: var(--row-under-buttons) / 1 / auto / -1;
+  margin-inline-start: calc(-1 * var(--song-width, 0rem));
+}
+
 @media (max-width: 24rem) {
-  .stops:has(li + li + li) { grid-area: 3 / 1 / auto / -1 }
+  .stops:has(li:nth-child(3)) { grid-area: var(--row-under-buttons) / 1 / auto / -1 }
 }

@@ -23,7 +23,7 @@ fn edit_at(at: Size, change: Edit) {
 
 pub view RouteBar() {
   <section class="route" aria-label="Route">
-    <div class="stops" class.many={studio.route.stops.size > 3}>
+    <div class="stops">
       <h2>"Route"</h2>
       <ol tabindex="-1">
         for index, stop in studio.route.stops key index {

@@ -11,7 +11,7 @@ import ./desk { sheet_of }
 import ./drags
 import ./forecast { Forecast }
 import ./history { Direction, Sheet }
-import ./room { Drum, Room, Step, Tile, Wire }
+import ./room { Drum, Room, Step, Tile }
 import ./route { RoomLetter, Route }
 import ./shelf { watched_prefix }
 import ./song { Song }
@@ -181,7 +181,7 @@ pub fn set_route(changed: Route) -> Bool {
 }
 
 // Settling first may take in another tab's change, in which the room has gone.
-fn change_room(letter: RoomLetter, make_change: pure fn(edit Room)) {
+pub fn change_room(letter: RoomLetter, make_change: pure fn(edit Room)) {
   change(song => {
     if not song.route.has(letter) { return }
     var room = copy song.route.room(letter)
@@ -192,18 +192,6 @@ fn change_room(letter: RoomLetter, make_change: pure fn(edit Room)) {
 
 pub fn set_tile(letter: RoomLetter, drum: Drum, step: Step, tile: Tile) {
   change_room(letter, room => room.lanes[Int(drum)][step] = tile)
-}
-
-pub fn add_wire(letter: RoomLetter, from: Drum, to: Drum) {
-  change_room(letter, room => room.connect(from, to))
-}
-
-pub fn set_wire(letter: RoomLetter, index: Int, wire: Wire) {
-  change_room(letter, room => room.wires[index] = wire)
-}
-
-pub fn cut_wire(letter: RoomLetter, index: Int) {
-  change_room(letter, room => { _ = room.wires.remove(index) })
 }
 
 // If the step changes a room of the open song, or brings one back, this returns its first stop.

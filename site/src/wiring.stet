@@ -3,7 +3,14 @@ import icons { Icon }
 import ./room { Drum, Effect, Wire, max_wire_amount, max_wires }
 import ./scene
 import ./steady
-import ./studio
+
+fn add_wire() { steady.change_wires(room => room.connect(:kick, :snare)) }
+
+fn set_wire(index: Int, wire: Wire) { steady.change_wires(room => room.wires[index] = wire) }
+
+fn cut_wire(index: Int) {
+  steady.change_wires(room => { _ = room.wires.remove(index) })
+}
 
 pub view Wiring() {
   live wires = scene.room.wires
@@ -14,14 +21,7 @@ pub view Wiring() {
         <h2>"Wires in room {scene.letter.label}"</h2>
         <p>"One lane's spark can charge or drain another. You can have up to {max_wires}."</p>
       </hgroup>
-      <button
-        class="small"
-        disabled={@wires.size == max_wires}
-        on.click={
-          steady.hold_wires()
-          studio.add_wire(scene.letter, :kick, :snare)
-        }
-      >
+      <button class="small" disabled={@wires.size == max_wires} on.click={add_wire()}>
         <Icon name={icons.plus}/>
         "Add a wire"
       </button>
@@ -42,10 +42,7 @@ pub view Wiring() {
 view WireRow(index: Int, wire: Wire) {
   live name = "Wire {index + 1}"
 
-  fn rewire(changed: Wire) {
-    steady.hold_wires()
-    studio.set_wire(scene.letter, index, changed)
-  }
+  fn rewire(changed: Wire) { set_wire(index, changed) }
 
   <li class="{wire.effect.name}">
     <DrumSelect label="{@name} from" drum={wire.from} on.pick={rewire(wire.leading_from(value))}/>
@@ -69,10 +66,7 @@ view WireRow(index: Int, wire: Wire) {
       class="ghost icon small"
       aria-label="Cut wire {index + 1}"
       data-tip="Cut this wire"
-      on.click={
-        steady.hold_wires()
-        studio.cut_wire(scene.letter, index)
-      }
+      on.click={cut_wire(index)}
     >
       <Icon name={icons.scissors}/>
     </button>
