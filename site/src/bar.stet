@@ -133,12 +133,6 @@ pub fn walk(
     }
   }
 
-  claim every step, account in result.steps {
-    account.sparked == 0
-      or (room.tile(drum, step).knob?.gap == account.sparked
-        and account.sparked <= account.carried_in + account.gathered)
-  }
-
   claim result.total.carried_in == start[Int(drum)]
   spec left = leftovers(room, phase, start)[Int(drum)]
   claim (result.total.stored, result.total.grounded)

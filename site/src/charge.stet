@@ -140,6 +140,9 @@ pub fn shuffle(room: Room, phase: Phase, step: Step, charges: Charges, drum: Dru
   claim result.drained_by_wire() == min(taken, in_hand - result.sparked + given)
   claim result.grounded == 0
 
+  // The last three follow from those, and stay because they name the harm and not the rule. A slip
+  // that's made in both the code and an exact claim, or in `triggered`, would still break them.
+  //
   // Nobody sparks on credit, even if a wire is about to pay it back.
   claim result.sparked <= in_hand
 

@@ -209,16 +209,9 @@ pub fn Forecast.walks_in(self, bar: Size) -> List<Walk> {
     }
   }
 
-  // In any bar that's played or drawn, nothing sounds without a knob and the charge to reach it.
-  claim every lane in 0..lane_count {
-    every step, account in result[lane].steps {
-      account.sparked == 0
-        or (room.lanes[lane][step].knob?.gap == account.sparked
-          and account.sparked <= account.carried_in + account.gathered)
-    }
-  }
-
   (charges, letter, is_grounded) = (@start_of(bar), @route.letter_in(bar), @route.is_grounded(bar))
+  prove letter == @route.letter_in(bar.floor_mod(@route.lap())) and phase_of(bar) == phase
+  prove is_grounded == ends_grounded(@route, bar)
   Drum.all.map(
     drum => walk(@route.room(letter), phase_of(bar), charges, drum, is_grounded: is_grounded)
   )
@@ -272,7 +265,8 @@ pub spec fn is_in_turn(turn: Turn, number: Int) -> Bool {
   }
 }
 
-// In any bar that's played or drawn, a knob fires exactly when it's in its turn and paid for.
+// In any bar that's played or drawn, a knob fires exactly when it's in its turn and paid for, and
+// nothing sounds without a knob.
 pub proof fn keeps_turns(forecast: Forecast, bar: Size, drum: Drum, step: Step) {
   spec account = forecast.walks_in(bar)[Int(drum)].steps[step]
   claim if played_in(forecast.route, bar).tile(drum, step).knob is some(knob) {
@@ -280,6 +274,8 @@ pub proof fn keeps_turns(forecast: Forecast, bar: Size, drum: Drum, step: Step) 
     knob.is_locked(phase_of(bar)) != is_in_turn(knob.turn, bar + 1)
       and account.sparked
         == if is_in_turn(knob.turn, bar + 1) and is_paid_for { knob.gap } else { 0 }
+  } else {
+    account.sparked == 0
   }
 }
 
