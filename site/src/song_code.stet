@@ -29,122 +29,6 @@ pub fn encode(song: Song) -> Text {
   with_rooms(head_text(song), song.route.rooms)
 }
 
-// Returns none if the text isn't a song's. The number of rooms and of their tiles is fixed, and
-// they come last, so a link that has been cut short is always noticed.
-pub fn decode(code: Str) -> Song? {
-  claim never panics
-
-  sections = code.split('.').list()
-  head = (try sections.first()).split('-').list()
-  route = match head {
-    ["v1", _, _, wires, tiles] if sections.size == 1 =>
-      Route(try room_from(try read_numbers(tiles), try read_numbers(wires)))
-    ["v2", _, _, stops] =>
-      try Route.of(try read_rooms(sections[1..]), try read_stops(try read_numbers(stops)))
-    else => return none
-  }
-
-  Song {
-    route,
-    tempo: try Tempo.of(try head[1].to_int()),
-    swing: try Swing.of(try head[2].to_int()),
-  }
-}
-
-// A song that's saved or shared comes back just as it was.
-pub proof fn reads_back(song: Song) {
-  claim decode(encode(song)) == song
-
-  route = song.route
-  if route.stops == [Stop { letter: :a }] {
-    plain_song_reads_back(song)
-    return
-  }
-
-  numbers_read_back(stop_numbers(route.stops))
-  head = head_text(song)
-  prove head.bytes.parts('-') == [
-    "v2".bytes,
-    "{song.tempo}".bytes,
-    "{song.swing}".bytes,
-    spell(stop_numbers(route.stops)).bytes,
-  ]
-  prove read_stops(stop_numbers(route.stops)) == route.stops
-  sections = encode(song).split('.').list()
-  prove sections.size == 9 and sections[0] == head
-  prove every at in 0..8 { sections[at + 1] == room_text(route.rooms[at]) }
-  rooms_read_back(sections[1..], route.rooms)
-}
-
-proof fn rooms_read_back(texts: [Str], rooms: Rooms) {
-  require texts.size == 8 and every at in 0..8 { texts[at] == room_text(rooms[at]) }
-  claim read_rooms(texts) == rooms
-
-  prove every at in 0..8 {
-    if rooms[at] is none {
-      texts[at] == "x"
-    } else {
-      texts[at] != "x" and read_room(texts[at]) == rooms[at]
-    }
-  } by {
-    room_reads_back(rooms[at])
-  }
-}
-
-proof fn plain_song_reads_back(song: Song) {
-  require song.route.stops == [Stop { letter: :a }]
-  claim decode(encode(song)) == song
-
-  room = song.route.room(:a)
-  (wires, tiles) = (wire_numbers(room.wires), tile_numbers(room))
-  numbers_read_back(wires)
-  numbers_read_back(tiles)
-  room_numbers_read_back(room)
-  prove not encode(song).bytes.has('.')
-  prove encode(song).bytes.parts('-') == [
-    "v1".bytes,
-    "{song.tempo}".bytes,
-    "{song.swing}".bytes,
-    spell(wires).bytes,
-    spell(tiles).bytes,
-  ]
-  prove song.route == Route(room)
-}
-
-spec fn is_well_written(slot: Room?) -> Bool {
-  text = room_text(slot)
-  not text.bytes.has('.')
-    and if slot is some(room) { text != "x" and read_room(text) == room } else { text == "x" }
-}
-
-proof fn room_reads_back(slot: Room?) {
-  claim is_well_written(slot)
-
-  room = slot else return
-  (wires, tiles) = (wire_numbers(room.wires), tile_numbers(room))
-  numbers_read_back(wires)
-  numbers_read_back(tiles)
-  room_numbers_read_back(room)
-}
-
-proof fn numbers_read_back(numbers: [Int]) {
-  require every number in numbers { 0 <= number < symbols.size }
-  claim read_numbers(spell(numbers)) is some(found) and found[..] == numbers
-  claim not spell(numbers).bytes.has('-') and not spell(numbers).bytes.has('.')
-}
-
-proof fn room_numbers_read_back(room: Room) {
-  claim room_from(tile_numbers(room), wire_numbers(room.wires)) == room
-
-  found = room_from(tile_numbers(room), wire_numbers(room.wires)) else return
-  prove every lane in 0..lane_count {
-    every step in 0..steps_per_bar { found.lanes[lane][step] == room.lanes[lane][step] }
-  } by {
-    at = lane * steps_per_bar + step
-    prove found.lanes[at / 16][at % 16] == room.lanes[at / 16][at % 16]
-  }
-}
-
 fn head_text(song: Song) -> Text {
   "v2-{song.tempo}-{song.swing}-{spell(stop_numbers(song.route.stops))}"
 }
@@ -228,6 +112,28 @@ fn spell(numbers: [Int]) -> Text {
   var text = ""
   for number in numbers { text.push(symbols[number]) }
   text
+}
+
+// Returns none if the text isn't a song's. The number of rooms and of their tiles is fixed, and
+// they come last, so a link that has been cut short is always noticed.
+pub fn decode(code: Str) -> Song? {
+  claim never panics
+
+  sections = code.split('.').list()
+  head = (try sections.first()).split('-').list()
+  route = match head {
+    ["v1", _, _, wires, tiles] if sections.size == 1 =>
+      Route(try room_from(try read_numbers(tiles), try read_numbers(wires)))
+    ["v2", _, _, stops] =>
+      try Route.of(try read_rooms(sections[1..]), try read_stops(try read_numbers(stops)))
+    else => return none
+  }
+
+  Song {
+    route,
+    tempo: try Tempo.of(try head[1].to_int()),
+    swing: try Swing.of(try head[2].to_int()),
+  }
 }
 
 fn read_numbers(text: Str) -> List<Int>? {
@@ -335,5 +241,101 @@ fn read_wire(numbers: [Int]) -> Wire? {
     to: try Drum.all.get(to),
     effect: try Effect.all.get(effect),
     amount: try WireAmount.of(amount),
+  }
+}
+
+// The rest of the file is proofs.
+
+// A song that's saved or shared comes back just as it was.
+pub proof fn reads_back(song: Song) {
+  claim decode(encode(song)) == song
+
+  route = song.route
+  if route.stops == [Stop { letter: :a }] {
+    plain_song_reads_back(song)
+    return
+  }
+
+  numbers_read_back(stop_numbers(route.stops))
+  head = head_text(song)
+  prove head.bytes.parts('-') == [
+    "v2".bytes,
+    "{song.tempo}".bytes,
+    "{song.swing}".bytes,
+    spell(stop_numbers(route.stops)).bytes,
+  ]
+  prove read_stops(stop_numbers(route.stops)) == route.stops
+  sections = encode(song).split('.').list()
+  prove sections.size == 9 and sections[0] == head
+  prove every at in 0..8 { sections[at + 1] == room_text(route.rooms[at]) }
+  rooms_read_back(sections[1..], route.rooms)
+}
+
+proof fn rooms_read_back(texts: [Str], rooms: Rooms) {
+  require texts.size == 8 and every at in 0..8 { texts[at] == room_text(rooms[at]) }
+  claim read_rooms(texts) == rooms
+
+  prove every at in 0..8 {
+    if rooms[at] is none {
+      texts[at] == "x"
+    } else {
+      texts[at] != "x" and read_room(texts[at]) == rooms[at]
+    }
+  } by {
+    room_reads_back(rooms[at])
+  }
+}
+
+proof fn plain_song_reads_back(song: Song) {
+  require song.route.stops == [Stop { letter: :a }]
+  claim decode(encode(song)) == song
+
+  room = song.route.room(:a)
+  (wires, tiles) = (wire_numbers(room.wires), tile_numbers(room))
+  numbers_read_back(wires)
+  numbers_read_back(tiles)
+  room_numbers_read_back(room)
+  prove not encode(song).bytes.has('.')
+  prove encode(song).bytes.parts('-') == [
+    "v1".bytes,
+    "{song.tempo}".bytes,
+    "{song.swing}".bytes,
+    spell(wires).bytes,
+    spell(tiles).bytes,
+  ]
+  prove song.route == Route(room)
+}
+
+spec fn is_well_written(slot: Room?) -> Bool {
+  text = room_text(slot)
+  not text.bytes.has('.')
+    and if slot is some(room) { text != "x" and read_room(text) == room } else { text == "x" }
+}
+
+proof fn room_reads_back(slot: Room?) {
+  claim is_well_written(slot)
+
+  room = slot else return
+  (wires, tiles) = (wire_numbers(room.wires), tile_numbers(room))
+  numbers_read_back(wires)
+  numbers_read_back(tiles)
+  room_numbers_read_back(room)
+}
+
+proof fn numbers_read_back(numbers: [Int]) {
+  require every number in numbers { 0 <= number < symbols.size }
+  claim read_numbers(spell(numbers)) is some(found) and found[..] == numbers
+  claim not spell(numbers).bytes.has('-') and not spell(numbers).bytes.has('.')
+}
+
+proof fn room_numbers_read_back(room: Room) {
+  claim room_from(tile_numbers(room), wire_numbers(room.wires)) == room
+
+  found = room_from(tile_numbers(room), wire_numbers(room.wires)) else return
+  prove every lane in 0..lane_count {
+    every step in 0..steps_per_bar { found.lanes[lane][step] == room.lanes[lane][step] }
+  } by {
+    at = lane * steps_per_bar + step
+    prove found.lanes[at / 16][at % 16] == room.lanes[at / 16][at % 16]
   }
 }
