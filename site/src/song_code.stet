@@ -122,8 +122,7 @@ pub fn decode(code: Str) -> Song? {
   sections = code.split('.').list()
   head = (try sections.first()).split('-').list()
   route = match head {
-    ["v1", _, _, wires, tiles] if sections.size == 1 =>
-      Route(try room_from(try read_numbers(tiles), try read_numbers(wires)))
+    ["v1", _, _, wires, tiles] if sections.size == 1 => Route(try read_room(wires, tiles))
     ["v2", _, _, stops] =>
       try Route.of(try read_rooms(sections[1..]), try read_stops(try read_numbers(stops)))
     else => return none
@@ -151,27 +150,32 @@ fn read_numbers(text: Str) -> List<Int>? {
 fn read_rooms(texts: [Str]) -> Rooms? {
   claim if result is some(rooms) {
     texts.size == 8 and every at in 0..8 {
-      rooms[at] == if texts[at] == "x" { none } else { read_room(texts[at]) }
+      rooms[at] == if texts[at] == "x" { none } else { read_section(texts[at]) }
     }
   } else {
-    texts.size != 8 or any at in 0..8 { texts[at] != "x" and read_room(texts[at]) is none }
+    texts.size != 8 or any at in 0..8 { texts[at] != "x" and read_section(texts[at]) is none }
   }
 
   if texts.size != max_rooms { return none }
   var rooms: Rooms = [none; max_rooms]
   for at, text in texts {
-    if text != "x" { rooms[at] = try read_room(text) }
+    if text != "x" { rooms[at] = try read_section(text) }
   }
 
   rooms
 }
 
-fn read_room(text: Str) -> Room? {
+// A room in version 2, where it has a section to itself.
+fn read_section(text: Str) -> Room? {
   claim never panics
   claim terminates
 
   if text.size > longest_room { return none }
   [wires, tiles] = text.split('-').list() else return none
+  read_room(wires, tiles)
+}
+
+fn read_room(wires: Str, tiles: Str) -> Room? {
   room_from(try read_numbers(tiles), try read_numbers(wires))
 }
 
@@ -279,7 +283,7 @@ proof fn rooms_read_back(texts: [Str], rooms: Rooms) {
     if rooms[at] is none {
       texts[at] == "x"
     } else {
-      texts[at] != "x" and read_room(texts[at]) == rooms[at]
+      texts[at] != "x" and read_section(texts[at]) == rooms[at]
     }
   } by {
     room_reads_back(rooms[at])
@@ -291,17 +295,14 @@ proof fn plain_song_reads_back(song: Song) {
   claim decode(encode(song)) == song
 
   room = song.route.room(:a)
-  (wires, tiles) = (wire_numbers(room.wires), tile_numbers(room))
-  numbers_read_back(wires)
-  numbers_read_back(tiles)
-  room_numbers_read_back(room)
+  room_reads_back(room)
   prove not encode(song).bytes.has('.')
   prove encode(song).bytes.parts('-') == [
     "v1".bytes,
     "{song.tempo}".bytes,
     "{song.swing}".bytes,
-    spell(wires).bytes,
-    spell(tiles).bytes,
+    spell(wire_numbers(room.wires)).bytes,
+    spell(tile_numbers(room)).bytes,
   ]
   prove song.route == Route(room)
 }
@@ -309,7 +310,7 @@ proof fn plain_song_reads_back(song: Song) {
 spec fn is_well_written(slot: Room?) -> Bool {
   text = room_text(slot)
   not text.bytes.has('.')
-    and if slot is some(room) { text != "x" and read_room(text) == room } else { text == "x" }
+    and if slot is some(room) { text != "x" and read_section(text) == room } else { text == "x" }
 }
 
 proof fn room_reads_back(slot: Room?) {
