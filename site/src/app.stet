@@ -1,3 +1,4 @@
+// The whole page, and the claims that cover all of it.
 import widgets/dialog
 import widgets/toasts
 import widgets/tooltips

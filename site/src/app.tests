@@ -1,9 +1,31 @@
-import test_tabs { css, open_tab }
+import test_tabs { css, open_tab, wait }
 import ./helpers {
-  carpet_y, first_kick_piles, gap_y, knobs, lane, phone_x, piles, touch_screen, turns,
+  carpet_y, choose, click_at, download_from, first_kick_piles, gap_y, knobs, lane, listed, phone_x,
+  piles, press_at, step_x, touch_screen, turns,
 }
 
 with test_tabs
+
+test "README.md's first loop runs as shown" {
+  tab = open_tab("/")
+  choose(tab, "Bare floors")
+  wait(1s)
+  press_at(tab, "kick", 0, carpet_y(2))
+  tab.point_at(lane("kick"), step_x(3), carpet_y(2))
+  tab.pointer_up()
+  expect piles(tab, "kick") == "2222000000000000"
+
+  tab.point_at(lane("kick"), step_x(4), gap_y(12))
+  expect tab.texts(css(".outline")) == ["12"]
+  click_at(tab, "kick", 4, gap_y(12))
+  expect tab.texts(css(".preview h2")) == ["Repeats every 3 bars"]
+  expect tab.texts(css(".bar .kick .leftover")) == ["8", "4", "0"]
+  expect tab.texts(css(".bar:has(.kick .hits[d^=M]) .title")) == ["2", "3"]
+
+  download_from(tab)
+  expect tab.is_visible("Here's one whole loop, of 3 bars.")
+  expect tab.downloads()[0].name == "carpet-spark.wav" and listed(tab) == ["Untitled Open 100 bpm"]
+}
 
 test "the page fits a phone, where a finger paints carpet and drags knobs" {
   tab = touch_screen(360, 740).open("/")
