@@ -17,12 +17,12 @@ It's written in Stet. To start it, run this and open the address that it prints:
    gathers 8 units of charge in every bar.
 3. Point at the Kick's wall above step 5, where the ruler says 2. Move up or down until the outline
    says 12, and click. That hangs a doorknob with a gap of 12, which costs 12 units to reach.
-4. Read the preview, under the lanes. It says "Repeats every 3 bars". In bar 1 the drummer has only 8,
-   and carries them on. In bar 2 there are 16, so the knob fires and 4 are left. In bar 3 there are
-   just 12, so it fires again, and the lane is as empty as it began.
+4. Read the preview, under the lanes. It says "Repeats every 3 bars". In bar 1 the drummer has only
+   8, and carries them on. In bar 2 there are 16, so the knob fires and 4 are left. In bar 3 there
+   are just 12, so it fires again, and the lane is as empty as it began.
 5. Press **Play**, or Space, to hear one silent bar and two with a kick.
-6. Press **Download as WAV**, the arrow at the top right. The page says "Here's one whole loop, of 3
-   bars." and gives you carpet-spark.wav.
+6. Press **Download as WAV**, the downward arrow at the top right. The page says "Here's one whole
+   loop, of 3 bars." and gives you carpet-spark.wav.
 
 Your song is already in **My songs**, as "Untitled". Grooves has presets to start from, the dice make
 a song up, and **?** opens the help, which lists the keys.
@@ -69,8 +69,8 @@ a song up, and **?** opens the help, which lists the keys.
   for every bar, and a knob keeps its turn until it's taken away.
 - Outside its turn a knob is **locked**. It's drawn as a padlock, the story says "locked", nothing
   sounds, and no wire acts for it.
-- Any turn but every bar is shown on a tag under the knob. A click on the tag only picks the step, and
-  a drag from it sets the gap.
+- Any turn but every bar is shown on a tag under the knob. A click on the tag only picks the step,
+  and a drag from it sets the gap.
 
 ### Rooms and the route
 
@@ -149,8 +149,8 @@ there's none, the file is as many whole laps from bar 1 as fit in 64.
 ### Links and saves, old and new
 
 - **Copy a link** gives an address that holds the whole song, but not its name.
-- Each saved song is in the browser's local storage, under a key of its own that begins with `songs/`.
-  Nearly 20,000 songs of one room fit, or about 3,000 of eight, with or without turns.
+- Each saved song is in the browser's local storage, under a key of its own that begins with
+  `songs/`. Nearly 20,000 songs of one room fit, or about 3,000 of eight, with or without turns.
 - A link or save from before rooms opens as room A for one bar, and one from before turns has every
   knob for every bar. Such a song is still written just as it was then. A tab that runs an older page
   says that it can't read a song with rooms or turns that it doesn't know, and leaves it alone.
@@ -162,17 +162,17 @@ there's none, the file is as many whole laps from bar 1 as fit in 64.
 - Only the left button, without Ctrl, edits a lane. A press on a knob or its tag becomes a drag once
   it has slipped about a seventh of a knob's width, which is from 2 pixels in a small window to 5 on
   a tablet.
-- A finger that scrolls takes back what it did on landing, in a lane or on a slider. One that sets off
-  from a knob drags it and doesn't scroll, but one that goes up or down from a tag does.
+- A finger that scrolls takes back what it did on landing, in a lane or on a slider. One that sets
+  off from a knob drags it and doesn't scroll, but one that goes up or down from a tag does.
 - Once a finger has moved the page, a touch only stops it or moves it again, until the page has been
   still for 0.4 s.
 - Pinch the lanes to zoom. A second finger takes back what the first one did, if either is on the
   lanes, their names or the sockets. Nothing is then edited, even by a key, until all have lifted.
 - For 0.4 s after a press closes a list, menu, dialog or notice, another within 40 pixels of it does
   nothing, so a double click only opens a song. After a pick from a drop-down, that holds anywhere.
-- The step's buttons, the route's and the wires' stay where they are when they're pressed, so a second
-  tap does the same again, or nothing. To that end the story grows upwards, a long route goes under
-  its buttons, and the page scrolls to keep the wires in place.
+- The step's buttons, the route's and the wires' stay where they are when they're pressed, so a
+  second tap does the same again, or nothing. To that end the story grows upwards, a long route goes
+  under its buttons, and the page scrolls to keep the wires in place.
 
 ## Known limits
 
@@ -206,14 +206,14 @@ These hold for every song and every list. The claims are in the named files of s
   Changing a room changes no other. An edit to the route does just what it names, or else is refused
   for a limit and changes nothing.
 - **My songs** (desk, shelf, history, app), as the tab last read the list. Showing a song writes
-  nothing to it. A finished change is saved unless the browser refuses it. A change, Keep, Undo, Redo,
-  Rename and Delete each touch only their own song, and only Delete removes one, after a yes. Undo
-  can't erase another tab's change once this tab has taken that in.
+  nothing to it. A finished change is saved unless the browser refuses it. A change, Keep, Undo,
+  Redo, Rename and Delete each touch only their own song, and only Delete removes one, after a yes.
+  Undo can't erase another tab's change once this tab has taken that in.
 - **Strokes** (gesture). Painting changes only its lane's carpet, and dragging a knob only its gap. A
   click on a knob takes just that away, and a click on its tag changes nothing.
-- **Downloads and links** (recording, song_code). The bars for a download are chosen as said above, and
-  keep rule 4. Every song reads back from its link or save as it was written, and no damaged one can
-  crash the code that reads its music.
+- **Downloads and links** (recording, song_code). The bars for a download are chosen as said above,
+  and keep rule 4. Every song reads back from its link or save as it was written, and no damaged one
+  can crash the code that reads its music.
 
 Apart from that last one, the claims say what happens when an action finishes, and not that it always
 does. A limit that isn't proved, such as the cap of 8 wires, is checked as the page runs.
@@ -227,9 +227,9 @@ does. A limit that isn't proved, such as the cap of 8 wires, is checked as the p
   Random sessions in several tabs check that no song is lost, and that looking saves nothing.
 - So are the drums' sounds, when they're played, mixing a WAV file, and refusing a link that's cut
   short. Two old links and their downloads are compared with an earlier version's, byte for byte.
-- The scripts in test/ drive the built page on the real clock. They compare what comes out of Web Audio
-  with the WAV file, sample for sample, and check that neither the largest song nor a full list breaks
-  the beat. They also try a pinch, a gliding page and the mouse's other buttons.
+- The scripts in test/ drive the built page on the real clock. They compare what comes out of Web
+  Audio with the WAV file, sample for sample, and check that neither the largest song nor a full
+  list breaks the beat. They also try a pinch, a gliding page and the mouse's other buttons.
 
 ## Working on it
 
@@ -254,10 +254,10 @@ extra/data_table. It leaves these of Stet's parts:
 - The keys inside a lane bypass widgets/shortcuts, since they belong to the lane that has the focus,
   and its sheet would list every digit and arrow as a command.
 - extra/undo can only forget all of its steps, and another tab's change should end just one song's.
-- My songs isn't an extra/data_table. Its order is fixed, each row is a button, and the form for a new
-  name opens inside the row.
+- My songs isn't an extra/data_table. Its order is fixed, each row is a button, and the form for a
+  new name opens inside the row.
 - The route isn't extra/sortable, which follows each row by an id, since two stops can be just alike.
   Nor is it widgets/tabs, since picking the present stop has to go back to its first bar.
 - A turn is five buttons, since a drop-down's arrow keys would make a change of each turn on the way.
-- Songs aren't in `storage.records`, which saves a moment after a change. The page has to know at once
-  whether a song has joined the list.
+- Songs aren't in `storage.records`, which saves a moment after a change. The page has to know at
+  once whether a song has joined the list.
